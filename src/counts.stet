@@ -1,0 +1,72 @@
+// Counts cases by filtering them. Every count in a report comes from here, and none from the
+// search's own tables.
+import ./cases { Case }
+import ./conditions { Condition }
+import ./options { Options }
+
+pub data Counts {
+  cases: Size = 0,
+  failed: Size = 0,
+  // The last three leave out any case that has no previous result.
+  failed_before: Size = 0,
+  // These passed before, and fail now.
+  broke: Size = 0,
+  // These failed before, and pass now.
+  fixed: Size = 0,
+}
+
+// The cases that meet a condition. `counts` covers all of them, including those in `held_back`.
+pub data Group { condition: Condition, counts: Counts, held_back: Counts }
+
+pub fn Group.measure(cases: [Case], condition: Condition, options: Options) -> Group {
+  claim identical(result.condition, condition) and result.is_exact(cases, options)
+
+  var counts = Counts {}, held_back = Counts {}
+  for at, case in cases {
+    invariant counts.describe(cases[..at].filter(each => condition.matches(each)))
+    invariant held_back.describe(
+      cases[..at].filter(each => condition.matches(each) and options.holds_back(each.id))
+    )
+
+    if not condition.matches(case) { continue }
+    counts.add(case)
+    if options.holds_back(case.id) { held_back.add(case) }
+  }
+
+  Group { condition, counts, held_back }
+}
+
+pub fn Counts.add(edit self, case: Case) {
+  @cases += 1
+  if not case.passed { @failed += 1 }
+  if case.passed_before == false { @failed_before += 1 }
+  if case.is_broken() { @broke += 1 }
+  if case.is_fixed() { @fixed += 1 }
+}
+
+// Returns the counts for what's left when some of these cases are taken away.
+pub fn Counts.without(self, some_cases: Counts) -> Counts {
+  Counts {
+    cases: @cases - some_cases.cases,
+    failed: @failed - some_cases.failed,
+    failed_before: @failed_before - some_cases.failed_before,
+    broke: @broke - some_cases.broke,
+    fixed: @fixed - some_cases.fixed,
+  }
+}
+
+// Whether these are the counts of the cases in the list.
+pub spec fn Counts.describe(self, cases: [Case]) -> Bool {
+  @cases == cases.size
+    and @failed == cases.count(case => not case.passed)
+    and @failed_before == cases.count(case => case.passed_before == false)
+    and @broke == cases.count(case => case.passed_before == true and not case.passed)
+    and @fixed == cases.count(case => case.passed_before == false and case.passed)
+}
+
+pub spec fn Group.is_exact(self, cases: [Case], options: Options) -> Bool {
+  @counts.describe(cases.filter(case => @condition.matches(case)))
+    and @held_back.describe(
+      cases.filter(case => @condition.matches(case) and options.holds_back(case.id))
+    )
+}

@@ -1,0 +1,26 @@
+import ./cases { Value }
+import ./conditions { Term }
+
+fn case_in(area: Str, id: Str, passed_before: Bool?, passed: Bool) -> Case {
+  attributes = Map<Text, Value>.of_pairs([("area", :category(area))])
+  Case { id, attributes, passed, passed_before }
+}
+
+const rural = Condition { terms: [Term { attribute: "area", test: :equals("rural") }] }
+
+test "each kind of result is counted, in a group and in the rest" {
+  cases = [
+    case_in("rural", "a", true, false),
+    case_in("rural", "b", true, false),
+    case_in("rural", "c", false, true),
+    case_in("rural", "d", false, false),
+    case_in("rural", "e", none, false),
+    case_in("rural", "f", true, true),
+    case_in("urban", "g", true, false),
+  ]
+
+  counts = Group.measure(cases, rural, Options {}).counts
+  expect counts == Counts { cases: 6, failed: 4, failed_before: 2, broke: 2, fixed: 1 }
+  overall = Group.measure(cases, Condition { terms: [] }, Options {}).counts
+  expect overall.without(counts) == Counts { cases: 1, failed: 1, broke: 1 }
+}
