@@ -1,0 +1,36 @@
+// Reduces both kinds of search to one measure, so that the same rules serve for each.
+import ./cases { Goal }
+import ./counts { Counts }
+import ./options { Gap }
+
+// In a search for failures, `worse` counts those that failed, and `better` is 0. In a search for
+// regressions they count those that broke and those that were fixed, so a group whose results
+// merely flip back and forth comes out even.
+pub data Tally { cases: Size = 0, worse: Size = 0, better: Size = 0 }
+
+pub fn Tally.of(counts: Counts, goal: Goal) -> Tally {
+  match goal {
+    :failures => Tally { cases: counts.cases, worse: counts.failed }
+    :regressions => Tally { cases: counts.cases, worse: counts.broke, better: counts.fixed }
+  }
+}
+
+// The number of failures, or how far that number has risen.
+pub fn Tally.harm(self) -> Int { @worse - @better }
+
+pub fn Tally.without(self, inner: Tally) -> Tally {
+  Tally { cases: @cases - inner.cases, worse: @worse - inner.worse, better: @better - inner.better }
+}
+
+// Whether the harm per case is at least `gap`.
+pub fn Tally.reaches(self, gap: Gap) -> Bool {
+  @cases > 0 and i128(@harm()) * 10_000 >= i128(gap.units) * i128(@cases)
+}
+
+// Whether the harm per case is at least `gap` more than the other's.
+pub fn Tally.exceeds(self, other: Tally, gap: Gap) -> Bool {
+  difference = i128(@harm()) * i128(other.cases) - i128(other.harm()) * i128(@cases)
+  @cases > 0
+    and other.cases > 0
+    and difference * 10_000 >= i128(gap.units) * i128(@cases) * i128(other.cases)
+}
