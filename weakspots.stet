@@ -6,6 +6,8 @@ pub module
 import ./src/cases as input
 import ./src/conditions
 
+pub type Goal = input.Goal
+
 pub type Case = input.Case
 pub type Value = input.Value
 pub type InvalidCase = input.InvalidCase

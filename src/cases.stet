@@ -39,6 +39,14 @@ pub fn Case.is_broken(self) -> Bool { @passed_before == true and not @passed }
 
 pub fn Case.is_fixed(self) -> Bool { @passed_before == false and @passed }
 
+// Whether this case is an example of what the search looks for.
+pub fn Case.is_harmed(self, goal: Goal) -> Bool {
+  match goal {
+    :failures => not @passed
+    :regressions => @is_broken()
+  }
+}
+
 // Fails for the first case that can't be searched.
 pub fn validate(cases: [Case], goal: Goal) fails InvalidCase {
   var ids = Set<Str>()

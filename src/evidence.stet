@@ -1,0 +1,26 @@
+// The standard that a weak spot has to meet, on whichever cases it's judged by.
+import ./cases { Goal }
+import ./chance
+import ./options { Gap }
+import ./tally { Tally }
+
+// `everyone` and each of the simpler `parts` include the cases in `group`.
+pub data Evidence { goal: Goal, group: Tally, everyone: Tally, parts: List<Tally> = [] }
+
+// Whether the group is worse by `gap` than the rest, than each part, and than no harm at all. The
+// last keeps out a group that stood still while the rest improved.
+pub fn Evidence.shows_gap(self, gap: Gap) -> Bool {
+  @group.reaches(gap)
+    and @group.exceeds(@everyone.without(@group), gap)
+    and @parts.all(part => @group.exceeds(part, gap))
+}
+
+// Returns the p-value of the least convincing comparison, since all of them have to hold.
+pub fn Evidence.p_value(self) -> F64 {
+  var weakest = chance.of_standing_out(@group, @everyone)
+  for part in @parts { weakest = max(weakest, chance.of_standing_out(@group, part)) }
+  match @goal {
+    :failures => weakest
+    :regressions => max(weakest, chance.of_worsening(@group))
+  }
+}

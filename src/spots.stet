@@ -1,0 +1,88 @@
+// Decides whether a proposed condition is a weak spot. Nothing here trusts the search.
+import ./cases { Case, Goal }
+import ./conditions { Condition }
+import ./counts { Counts, Group }
+import ./evidence { Evidence }
+import ./options { Gap, Options }
+import ./tally { Tally }
+
+pub data Spot {
+  condition: Condition,
+  // All the cases that meet the condition, and all that don't.
+  counts: Counts,
+  rest: Counts,
+  // The same for just the held-back cases. The search picks conditions that look bad on the other
+  // cases, so these give the fairer estimate of how bad the spot is.
+  held_back: Counts,
+  held_back_rest: Counts,
+  // Each condition that has only some of this one's terms.
+  parts: List<Group>,
+  // From the held-back cases, and multiplied by the number of conditions that were tried on them.
+  p_value: F64,
+  // The first few cases in the spot that failed or, in a search for regressions, that broke.
+  examples: List<Case>,
+}
+
+// Returns the proposals that are weak spots both on all the cases and on the held-back ones alone.
+pub fn confirm(cases: [Case], proposals: [Condition], goal: Goal, options: Options) -> List<Spot> {
+  everyone = Group.measure(cases, Condition { terms: [] }, options)
+  proposals.filter_map(
+    condition => examine(cases, everyone, condition, proposals.size, goal, options)
+  )
+}
+
+fn examine(
+  cases: [Case],
+  everyone: Group,
+  condition: Condition,
+  proposal_count: Size,
+  goal: Goal,
+  options: Options,
+) -> Spot? {
+  group = Group.measure(cases, condition, options)
+  if group.counts.cases < options.min_size { return none }
+
+  parts = condition.simpler_parts().map(part => Group.measure(cases, part, options))
+  overall = Evidence {
+    goal,
+    group: Tally.of(group.counts, goal),
+    everyone: Tally.of(everyone.counts, goal),
+    parts: parts.map(part => Tally.of(part.counts, goal)),
+  }
+
+  held_back = Evidence {
+    goal,
+    group: Tally.of(group.held_back, goal),
+    everyone: Tally.of(everyone.held_back, goal),
+    parts: parts.map(part => Tally.of(part.held_back, goal)),
+  }
+
+  if not (overall.shows_gap(options.min_gap) and held_back.shows_gap(options.min_gap)) {
+    return none
+  }
+
+  // Each proposal is another chance for noise to pass, which Bonferroni's correction allows for.
+  p_value = held_back.p_value() * F64(proposal_count)
+  if not (p_value <= options.significance) { return none }
+
+  Spot {
+    condition,
+    counts: group.counts,
+    rest: everyone.counts.without(group.counts),
+    held_back: group.held_back,
+    held_back_rest: everyone.held_back.without(group.held_back),
+    parts,
+    p_value,
+    examples: find_examples(cases, condition, goal, options.max_examples),
+  }
+}
+
+fn find_examples(cases: [Case], condition: Condition, goal: Goal, limit: Size) -> List<Case> {
+  var examples = List<Case>()
+  for case in cases {
+    if examples.size == limit { break }
+    if case.is_harmed(goal) and condition.matches(case) { examples.push(case) }
+  }
+
+  examples
+}

@@ -1,0 +1,85 @@
+import ./helpers { Block, cases_of, condition }
+
+// Only rural flats are bad.
+fn addresses() -> List<Case> {
+  cases_of([
+    Block { attributes: "area=rural kind=flat", size: 40, failed: 38 },
+    Block { attributes: "area=rural kind=house", size: 200, failed: 4 },
+    Block { attributes: "area=urban kind=flat", size: 200, failed: 4 },
+  ])
+}
+
+fn is_confirmed(
+  cases: [Case],
+  description: Str,
+  goal: Goal = :failures,
+  options: Options = Options {},
+) -> Bool {
+  not confirm(cases, [condition(description)], goal, options).is_empty()
+}
+
+test "a spot comes with its counts, its examples and what it was compared with" {
+  cases = addresses()
+  proposals = [condition("area=urban"), condition("area=rural kind=flat")]
+  [spot] = confirm(cases, proposals, :failures, Options {}) else panic("there's one spot")
+  expect spot.counts == Counts { cases: 40, failed: 38, broke: 38 }
+  expect spot.rest == Counts { cases: 400, failed: 8, broke: 8 }
+  expect spot.held_back.cases == cases[..40].count(case => Options {}.holds_back(case.id))
+  expect spot.parts.map(part => "{part.condition}: {part.counts.failed}")
+    == [`area = "rural": 42`, `kind = "flat": 42`]
+  expect spot.examples.map(case => case.id) == ["0", "1", "2"]
+}
+
+test "a group of the minimum size is confirmed, and a smaller one isn't" {
+  expect is_confirmed(addresses(), "area=rural kind=flat", options: Options { min_size: 40 })
+  expect not is_confirmed(addresses(), "area=rural kind=flat", options: Options { min_size: 41 })
+}
+
+test "a term that adds little isn't confirmed, however sure the difference is" {
+  cases = cases_of([
+    Block { attributes: "area=rural kind=flat", size: 600, failed: 600 },
+    Block { attributes: "area=rural kind=house", size: 600, failed: 510 },
+    Block { attributes: "area=urban kind=flat", size: 600, failed: 0 },
+  ])
+
+  expect is_confirmed(cases, "area=rural") and not is_confirmed(cases, "area=rural kind=flat")
+}
+
+test "a term that may be luck isn't confirmed, however large the difference is" {
+  cases = cases_of([
+    Block { attributes: "area=rural kind=flat", size: 6, failed: 6 },
+    Block { attributes: "area=rural kind=house", size: 100, failed: 70 },
+    Block { attributes: "area=urban kind=flat", size: 300, failed: 0 },
+  ])
+
+  expect not is_confirmed(cases, "area=rural kind=flat", options: Options { min_size: 1 })
+}
+
+test "failures among just the searched cases confirm nothing" {
+  cases =
+    addresses().map(case => Case { ..case, passed: case.passed or Options {}.holds_back(case.id) })
+  expect not is_confirmed(cases, "area=rural kind=flat")
+}
+
+test "more proposals call for stronger evidence" {
+  cases = cases_of([
+    Block { attributes: "area=rural", size: 60, failed: 20 },
+    Block { attributes: "area=urban", size: 200, failed: 20 },
+  ])
+
+  proposals = [condition("area=rural")] + List.filled_by(500, i => condition("area=other{i}"))
+  expect is_confirmed(cases, "area=rural")
+  expect confirm(cases, proposals, :failures, Options {}).is_empty()
+}
+
+test "only a group that lost ground has regressed" {
+  cases = cases_of([
+    Block { attributes: "kind=broken", size: 200, failed: 80, fixed: 5 },
+    Block { attributes: "kind=flaky", size: 200, failed: 80, fixed: 80 },
+    Block { attributes: "kind=unchanged", size: 200, failed: 0 },
+    Block { attributes: "kind=improved", size: 600, failed: 0, fixed: 400 },
+  ])
+
+  kind = each("broken", "flaky", "unchanged", "improved")
+  expect is_confirmed(cases, "kind={kind}", :regressions) == (kind == "broken")
+}
