@@ -1,0 +1,134 @@
+// Lays out one attribute of the searched cases so that a single pass can tally all of its tests.
+//
+// Each case, or row, gets a code. Code 0 means that it lacks the attribute. Then come a code for
+// each stretch between cut-offs, one for all the rare categories, and one for each common category.
+// So each test accepts a range of codes, less at most one.
+import ./cases { Case, Goal, Value }
+import ./conditions { Test }
+import ./cuts
+import ./tally { Tally }
+
+pub type Outcome = even | worse | better
+
+pub fn Outcome.of(case: Case, goal: Goal) -> Outcome {
+  if case.is_harmed(goal) { return :worse }
+  if goal == :regressions and case.is_fixed() { :better } else { :even }
+}
+
+// A test, and the codes that it accepts, which are those in `from..to` apart from `except`.
+pub data Choice { test: Test, from: Size, to: Size, except: Size? = none }
+
+pub fn Choice.accepts(self, code: Size) -> Bool { @from <= code < @to and @except != code }
+
+pub type Column {
+  pub readonly attribute: Text,
+  pub readonly codes: List<u32>,
+  code_count: Size,
+  // The choices in a family are variations on one idea, such as `x < 3` and `x < 4`, so the search
+  // only pursues the best of them. The first family is always just `present`.
+  pub readonly families: List<List<Choice>>,
+}
+
+// The rows that have each of an attribute's values.
+type Values {
+  count: Size = 0,
+  numbers: List<(Size, F64)> = [],
+  categories: Map<Text, List<Size>> = Map(),
+}
+
+// Leaves out each attribute and category that fewer than `min_rows` cases have. The result is in
+// order of name, so that ties in the search don't depend on the order of the cases.
+pub fn of_cases(cases: [Case], min_rows: Size) -> List<Column> {
+  var attributes = Map<Str, Values>()
+  for row, case in cases {
+    for name, value in case.attributes {
+      edit values = attributes.get_or_insert_by(name, () => Values {})
+      values.count += 1
+      match value {
+        :number(number) => values.numbers.push((row, number))
+        :category(category) => values.categories.get_or_insert(category, []).push(row)
+      }
+    }
+  }
+
+  var columns = List<Column>()
+  for name, values in attributes {
+    if values.count >= min_rows { columns.push(Column.new(name, values, cases.size, min_rows)) }
+  }
+
+  columns.sort_by(column => column.attribute[..])
+  columns
+}
+
+fn Column.new(attribute: Str, values: Values, row_count: Size, min_rows: Size) -> Column {
+  cut_offs = cuts.choose(values.numbers.map(((_, number)) => number))
+  common = values.categories
+    .filter_map((name, rows) => if rows.size >= min_rows { some(name) } else { none })
+    .sorted()
+  rare_code = cut_offs.size + 2
+  code_count = rare_code + 1 + common.size
+
+  var codes = List.filled(row_count, u32(0))
+  for (row, number) in values.numbers {
+    codes[row] = u32(1 + cut_offs.partition_point(cut => cut <= number))
+  }
+
+  for name, rows in values.categories {
+    code = if rows.size < min_rows {
+      rare_code
+    } else {
+      rare_code + 1 + common.partition_point(each => each < name)
+    }
+
+    for row in rows { codes[row] = u32(code) }
+  }
+
+  var below = List<Choice>(), at_least = List<Choice>(), other_than = List<Choice>()
+  for at, cut in cut_offs {
+    below.push(Choice { test: :below(cut), from: 1, to: at + 2 })
+    at_least.push(Choice { test: :at_least(cut), from: at + 2, to: rare_code })
+  }
+
+  var families: List<List<Choice>> = [
+    [Choice { test: :present, from: 1, to: code_count }],
+    [Choice { test: :missing, from: 0, to: 1 }],
+  ]
+
+  for at, name in common {
+    code = rare_code + 1 + at
+    families.push([Choice { test: :equals(name), from: code, to: code + 1 }])
+
+    // Of two categories, it's plainer to name the other one.
+    if common.size != 2 or values.categories.size > 2 or not values.numbers.is_empty() {
+      other_than.push(Choice { test: :other_than(name), from: 1, to: code_count, except: code })
+    }
+  }
+
+  families.append([below, at_least, other_than])
+  Column { attribute, codes, code_count, families }
+}
+
+// Holds, for each code, the tally of the rows whose codes are lower.
+pub type Histogram { running: List<Tally> }
+
+pub fn Column.histogram(self, rows: [Size], outcomes: [Outcome]) -> Histogram {
+  var bins = List.filled(@code_count, [0; 3])
+  for row in rows { bins[@codes[row]][Int(outcomes[row])] += 1 }
+
+  var total = Tally {}, running: List<Tally> = [total]
+  for bin in bins {
+    total.cases += bin.sum()
+    total.worse += bin[Int(Outcome.worse)]
+    total.better += bin[Int(Outcome.better)]
+    running.push(total)
+  }
+
+  Histogram { running }
+}
+
+pub fn Histogram.tally(self, choice: Choice) -> Tally {
+  in_range = @between(choice.from, choice.to)
+  if choice.except is some(code) { in_range.without(@between(code, code + 1)) } else { in_range }
+}
+
+fn Histogram.between(self, from: Size, to: Size) -> Tally { @running[to].without(@running[from]) }
