@@ -34,3 +34,16 @@ pub fn Tally.exceeds(self, other: Tally, gap: Gap) -> Bool {
     and other.cases > 0
     and difference * 10_000 >= i128(gap.units) * i128(@cases) * i128(other.cases)
 }
+
+// Returns how many standard deviations the harm is above that of a random draw from `whole`. It's
+// quick but rough, so it ranks conditions and doesn't confirm them.
+pub fn Tally.standard_score(self, whole: Tally) -> F64 {
+  if @cases == 0 or @cases == whole.cases { return 0.0 }
+
+  mean = F64(whole.harm()) / F64(whole.cases)
+  variance = F64(whole.worse + whole.better) / F64(whole.cases) - mean * mean
+  if variance <= 0.0 { return 0.0 }
+
+  share_outside = F64(whole.cases - @cases) / F64(whole.cases)
+  (F64(@harm()) - mean * F64(@cases)) / (variance * F64(@cases) * share_outside).sqrt()
+}

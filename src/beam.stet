@@ -1,0 +1,115 @@
+// Builds conditions a term at a time, and keeps only the most striking ones of each length.
+import ./columns { Histogram }
+import ./options { Options }
+import ./table { Clause, Table }
+import ./tally { Tally }
+
+pub data Beam { table: Table, options: Options, min_rows: Size }
+
+pub data Candidate {
+  clauses: List<Clause>,
+  tally: Tally,
+  // How far it stands out from the condition that it extends, or from its newest term alone,
+  // whichever is less. Ranking by how it compares with all the rows would fill the beam with one
+  // strong term joined to every irrelevant one.
+  lift: F64,
+  // Whether it's worse than the condition that it extends by the minimum gap.
+  has_gap: Bool,
+}
+
+// Returns conditions that may be weak spots among these rows, with the most striking first.
+pub fn Beam.explore(self, rows: [Size]) -> List<Candidate> {
+  overview = @overview(rows)
+  var parents: List<List<Clause>> = [[]], found = List<Candidate>()
+  for _ in 0..@options.max_terms {
+    var children = parents.flat_map(parent => @extensions(parent, rows, overview))
+    children.sort_by(child => -child.lift)
+
+    // A child without the gap is still extended, since a small weak spot barely shows in its parts.
+    parents = @leading(children).map(child => child.clauses)
+    found.append(@leading(children.filter(child => child.has_gap)))
+  }
+
+  everyone = @table.tally(rows)
+  found.sort_by(candidate => -candidate.tally.standard_score(everyone))
+  found
+}
+
+// Returns the first few different candidates.
+fn Beam.leading(self, candidates: [Candidate]) -> List<Candidate> {
+  var seen = Set<List<Clause>>(), kept = List<Candidate>()
+  for candidate in candidates {
+    if kept.size == @options.search_width { break }
+    if seen.add(candidate.clauses) { kept.push(candidate) }
+  }
+
+  kept
+}
+
+// Returns each column's histogram.
+fn Beam.overview(self, rows: [Size]) -> List<Histogram> {
+  List.filled_by(@table.columns.size, column => @table.histogram(column, rows))
+}
+
+// Returns the best ways to add a term to `parent`, from each family that it hasn't used.
+fn Beam.extensions(self, parent: [Clause], rows: [Size], overview: [Histogram]) -> List<Candidate> {
+  inside = @table.select(rows, parent)
+  whole = @table.tally(inside)
+  var children = List<Candidate>()
+  for column, histogram in @overview(inside) {
+    for family in 0..@table.columns[column].families.size {
+      if parent.any(clause => clause.column == column and clause.family == family) { continue }
+
+      for pick in @best_choices(column, family, histogram, whole, parent.is_empty()) {
+        alone = overview[column].tally(@table.choice(pick.clause))
+        children.push(Candidate {
+          clauses: joined(parent, pick.clause),
+          tally: pick.tally,
+          lift: if parent.is_empty() {
+            pick.score
+          } else {
+            min(pick.score, pick.tally.standard_score(alone))
+          },
+          has_gap: pick.has_gap,
+        })
+      }
+    }
+  }
+
+  children
+}
+
+data Pick { clause: Clause, tally: Tally, score: F64, has_gap: Bool }
+
+// Returns the family's choice that stands out most from `whole`. If that one lacks the gap, it's
+// followed by the best that has it, so that a broad, mild trend can't hide a severe extreme.
+fn Beam.best_choices(
+  self,
+  column: Size,
+  family: Size,
+  histogram: Histogram,
+  whole: Tally,
+  is_first_term: Bool,
+) -> List<Pick> {
+  gap = @options.min_gap
+  var picks = List<Pick>()
+  for at, choice in @table.columns[column].families[family] {
+    tally = histogram.tally(choice)
+    if tally.cases < @min_rows or tally.cases == whole.cases { continue }
+
+    baseline = if is_first_term { whole.without(tally) } else { whole }
+    picks.push(Pick {
+      clause: Clause { column, family, choice: at },
+      tally,
+      score: tally.standard_score(whole),
+      has_gap: tally.reaches(gap) and tally.exceeds(baseline, gap),
+    })
+  }
+
+  best = picks.max_by(pick => pick.score) else return []
+  if best.has_gap { return [best] }
+  with_gap = picks.filter(pick => pick.has_gap)
+  if with_gap.max_by(pick => pick.score) is some(second) { [best, second] } else { [best] }
+}
+
+fn joined(clauses: [Clause], clause: Clause) -> List<Clause> { (clauses + [clause]).sorted() }
