@@ -1,4 +1,5 @@
 // Builds cases and conditions from short descriptions.
+import random
 import ./cases { Case, Value }
 import ./conditions { Condition, Term }
 
@@ -43,4 +44,45 @@ pub fn cases_of(blocks: [Block]) -> List<Case> {
   }
 
   cases
+}
+
+// A made-up case. A test picks each one's chance of failing from these fields.
+pub data Sample { a: Int, b: Int, c: Int, x: Int, y: Int, unit: Int? }
+
+// The categories a, b and c have 4, 5 and 3 values, and the numbers x and y run from 0 to 99. A
+// quarter of the cases have a unit number. Results in the two versions are independent.
+pub fn simulated(
+  size: Size,
+  seed: Int,
+  failure_chance: fn(Sample) -> F64,
+  previous_chance: fn(Sample) -> F64,
+) -> List<Case> {
+  var rng = random.new(seed), cases = List<Case>()
+  for at in 0..size {
+    sample = Sample {
+      a: rng.below(4),
+      b: rng.below(5),
+      c: rng.below(3),
+      x: rng.below(100),
+      y: rng.below(100),
+      unit: if rng.chance(0.25) { some(rng.below(40)) } else { none },
+    }
+
+    var description = "a=a{sample.a} b=b{sample.b} c=c{sample.c} x={sample.x} y={sample.y}"
+    if sample.unit is some(unit) { description.add(" unit={unit}") }
+    cases.push(Case {
+      id: "{at}",
+      attributes: attributes(description),
+      passed: not rng.chance(failure_chance(sample)),
+      passed_before: not rng.chance(previous_chance(sample)),
+    })
+  }
+
+  cases
+}
+
+// The cases that `is_weak` picks fail 90% of the time, and the others 3%, as all of them did
+// before.
+pub fn with_weak_spot(size: Size, seed: Int, is_weak: fn(Sample) -> Bool) -> List<Case> {
+  simulated(size, seed, sample => if is_weak(sample) { 0.9 } else { 0.03 }, _ => 0.03)
 }

@@ -42,14 +42,7 @@ pub fn Table.meets(self, row: Size, clauses: [Clause]) -> Bool {
 
 // Returns those of the rows that meet all of the clauses.
 pub fn Table.select(self, rows: [Size], clauses: [Clause]) -> List<Size> {
-  var selected = copy rows
-  for clause in clauses {
-    choice = @choice(clause)
-    codes = @columns[clause.column].codes
-    selected.retain(row => choice.accepts(codes[row]))
-  }
-
-  selected
+  rows.filter(row => @meets(row, clauses))
 }
 
 pub fn Table.tally(self, rows: [Size]) -> Tally {

@@ -1,0 +1,14 @@
+// What a search returns.
+import ./cases { Goal }
+import ./counts { Counts }
+import ./spots { Spot }
+
+pub data Report {
+  goal: Goal,
+  // All of the cases, and those of them that were held back.
+  counts: Counts,
+  held_back: Counts,
+  // How many conditions were tried on the held-back cases.
+  proposal_count: Size,
+  spots: List<Spot>,
+}

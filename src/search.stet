@@ -1,0 +1,67 @@
+// Proposes conditions. It finds the strongest lead, sets that lead's cases aside and starts again,
+// so that one large weak spot can't crowd out the others.
+//
+// This is all guesswork. A slip here can lose a weak spot, but it can't report a false one.
+import ./beam { Beam }
+import ./cases { Case, Goal }
+import ./chance
+import ./conditions { Condition, proper_sublists }
+import ./options { Options }
+import ./table { Clause, Table }
+
+// The p-value at which a difference among the searched cases is worth following up. It's about one
+// over the number of ways to choose a term.
+const promising = 0.005
+
+// A candidate with less lift than this is far from promising, so it's spared the exact tests.
+const min_lift = 2.0
+
+// It's only given the cases that may be searched.
+pub fn propose(searched: [Case], goal: Goal, options: Options) -> List<Condition> {
+  min_rows = min_searched_size(options)
+  search = Beam { table: Table.new(searched, goal, min_rows), options, min_rows }
+  all_rows = search.table.all_rows()
+
+  // Some leads won't be confirmed, so it looks for twice as many as can be reported.
+  var rows = copy all_rows, proposals = Set<List<Clause>>()
+  for _ in 0..2 * options.max_spots {
+    lead = find_lead(search, rows, all_rows) else break
+    proposals.add(lead)
+
+    // The held-back cases may bear out only some of the lead's terms.
+    for part in proper_sublists(lead) {
+      if is_promising(search, part, all_rows) { proposals.add(part) }
+    }
+
+    rows.retain(row => not search.table.meets(row, lead))
+  }
+
+  proposals.map(clauses => search.table.condition(clauses))
+}
+
+// This is two thirds of the searched cases that a group of the minimum size has on average, so that
+// such a group is seldom pruned for an unlucky split.
+fn min_searched_size(options: Options) -> Size {
+  max(1, options.min_size * (100 - options.held_back_percent) / 150)
+}
+
+// Returns the strongest condition that's promising among the rows that are left. It has to be so
+// among all of them too, since confirming it will set no cases aside.
+fn find_lead(search: Beam, rows: [Size], all_rows: [Size]) -> List<Clause>? {
+  for candidate in search.explore(rows) {
+    if candidate.lift < min_lift { continue }
+    lead = candidate.clauses
+    if is_promising(search, lead, rows) and is_promising(search, lead, all_rows) { return lead }
+  }
+
+  none
+}
+
+// A longer condition was picked from among far more, so it has to stand out further. Proposing
+// noise would raise the bar that the real weak spots have to clear.
+fn is_promising(search: Beam, clauses: [Clause], rows: [Size]) -> Bool {
+  evidence = search.table.evidence(rows, clauses)
+  evidence.shows_gap(search.options.min_gap)
+    and evidence.p_value() <= promising
+    and chance.of_standing_out(evidence.group, evidence.everyone) <= promising.powi(clauses.size)
+}

@@ -1,0 +1,37 @@
+import random
+import ./src/helpers { simulated, with_weak_spot }
+
+fn conditions_in(found: Report) -> List<Text> { found.spots.map(spot => "{spot.condition}") }
+
+test "no cases make an empty report" {
+  found = find_failures([])
+  expect found.counts == Counts {} and found.spots.is_empty()
+}
+
+test "an invalid case is refused" {
+  case = Case { id: "a", attributes: Map(), passed: true }
+  expect find_failures([case, case]) fails :duplicate_id("a")
+  expect find_regressions([case]) fails :no_previous_result("a")
+}
+
+test "an old weakness is a failure, and only a new one is a regression" {
+  cases = simulated(
+    2000,
+    1,
+    s => if s.a == 0 or s.b == 0 { 0.5 } else { 0.02 },
+    s => if s.a == 0 { 0.5 } else { 0.02 },
+  )
+
+  expect conditions_in(find_failures(cases)).sorted() == [`a = "a0"`, `b = "b0"`]
+  regressions = find_regressions(cases).spots
+  expect not regressions.is_empty()
+  expect regressions.all(spot => "{spot.condition}".contains(`b = "b0"`))
+}
+
+test "the order of the cases doesn't change the weak spots" {
+  var cases = with_weak_spot(1500, 1, s => (s.a == 1 and s.x < 40) or s.y >= 90)
+  expected = conditions_in(find_failures(cases))
+  var rng = random.new(1)
+  rng.shuffle(edit cases)
+  expect not expected.is_empty() and conditions_in(find_failures(cases)) == expected
+}
