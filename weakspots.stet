@@ -6,6 +6,7 @@ pub module
 import ./src/cases as input
 import ./src/conditions
 import ./src/counts
+import ./src/distinct
 import ./src/options as settings
 import ./src/report
 import ./src/search
@@ -49,12 +50,13 @@ fn find(cases: [Case], goal: Goal, options: Options) -> Report fails InvalidCase
   input.validate(cases, goal)
 
   proposals = search.propose(cases.filter(case => not options.holds_back(case.id)), goal, options)
+  confirmed = spots.confirm(cases, proposals, goal, options)
   everyone = Group.measure(cases, Condition { terms: [] }, options)
   Report {
     goal,
     counts: everyone.counts,
     held_back: everyone.held_back,
     proposal_count: proposals.size,
-    spots: spots.confirm(cases, proposals, goal, options),
+    spots: distinct.choose(cases, confirmed, goal, options).map(at => confirmed[at]),
   }
 }

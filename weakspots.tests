@@ -35,3 +35,9 @@ test "the order of the cases doesn't change the weak spots" {
   rng.shuffle(edit cases)
   expect not expected.is_empty() and conditions_in(find_failures(cases)) == expected
 }
+
+test "each weak spot is reported once, and without its parts" {
+  cases = with_weak_spot(3000, each(1..=3), s => (s.a == 1 and s.b == 2) or (s.a == 2 and s.c == 0))
+  expect conditions_in(find_failures(cases)).sorted()
+    == [`a = "a1" and b = "b2"`, `a = "a2" and c = "c0"`]
+}

@@ -10,5 +10,6 @@ pub data Report {
   held_back: Counts,
   // How many conditions were tried on the held-back cases.
   proposal_count: Size,
+  // The highest failure rate comes first, or in a search for regressions, the steepest rise.
   spots: List<Spot>,
 }

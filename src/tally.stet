@@ -18,6 +18,9 @@ pub fn Tally.of(counts: Counts, goal: Goal) -> Tally {
 // The number of failures, or how far that number has risen.
 pub fn Tally.harm(self) -> Int { @worse - @better }
 
+// The harm per case.
+pub fn Tally.rate(self) -> F64 { F64(@harm()) / F64(@cases) }
+
 pub fn Tally.without(self, inner: Tally) -> Tally {
   Tally { cases: @cases - inner.cases, worse: @worse - inner.worse, better: @better - inner.better }
 }
