@@ -35,6 +35,13 @@ pub fn Beam.explore(self, rows: [Size]) -> List<Candidate> {
   found
 }
 
+// Returns the conditions with one more term that are worse than `parent` by the minimum gap, with
+// the most striking first.
+pub fn Beam.refinements(self, parent: [Clause], rows: [Size]) -> List<Candidate> {
+  children = @extensions(parent, rows, @overview(rows)).filter(child => child.has_gap)
+  @leading(children.sorted_by(child => -child.lift))
+}
+
 // Returns the first few different candidates.
 fn Beam.leading(self, candidates: [Candidate]) -> List<Candidate> {
   var seen = Set<List<Clause>>(), kept = List<Candidate>()

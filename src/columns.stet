@@ -104,7 +104,7 @@ fn Column.new(attribute: Str, values: Values, row_count: Size, min_rows: Size) -
     }
   }
 
-  families.append([below, at_least, other_than])
+  families.append([at_least, below, other_than])
   Column { attribute, codes, code_count, families }
 }
 

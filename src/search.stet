@@ -2,7 +2,7 @@
 // so that one large weak spot can't crowd out the others.
 //
 // This is all guesswork. A slip here can lose a weak spot, but it can't report a false one.
-import ./beam { Beam }
+import ./beam { Beam, Candidate }
 import ./cases { Case, Goal }
 import ./chance
 import ./conditions { Condition, proper_sublists }
@@ -15,6 +15,10 @@ const promising = 0.005
 
 // A candidate with less lift than this is far from promising, so it's spared the exact tests.
 const min_lift = 2.0
+
+// Some corner of any large lead looks worse by luck, so it takes more than luck gives to pursue
+// one.
+const min_inner_lift = 4.0
 
 // It's only given the cases that may be searched.
 pub fn propose(searched: [Case], goal: Goal, options: Options) -> List<Condition> {
@@ -45,16 +49,57 @@ fn min_searched_size(options: Options) -> Size {
   max(1, options.min_size * (100 - options.held_back_percent) / 150)
 }
 
-// Returns the strongest condition that's promising among the rows that are left. It has to be so
-// among all of them too, since confirming it will set no cases aside.
+// Returns the strongest promising condition, or the worst spot inside it if there's a clear one.
+// That spot would otherwise be set aside unseen. What's around it is left for a later lead.
 fn find_lead(search: Beam, rows: [Size], all_rows: [Size]) -> List<Clause>? {
-  for candidate in search.explore(rows) {
+  var lead = try first_promising(search, search.explore(rows), rows, all_rows)
+  for _ in lead.size..search.options.max_terms {
+    inner = search.refinements(lead, rows).filter(candidate => candidate.lift >= min_inner_lift)
+    lead = first_promising(search, inner, rows, all_rows) else break
+  }
+
+  lead
+}
+
+// It has to be promising among the rows that are left, and among all of them too, since confirming
+// it will set no cases aside.
+fn first_promising(
+  search: Beam,
+  candidates: [Candidate],
+  rows: [Size],
+  all_rows: [Size],
+) -> List<Clause>? {
+  for candidate in candidates {
     if candidate.lift < min_lift { continue }
-    lead = candidate.clauses
+    lead = simplified(search.table, candidate.clauses, rows)
     if is_promising(search, lead, rows) and is_promising(search, lead, all_rows) { return lead }
   }
 
   none
+}
+
+// Drops each term that may only fit noise, or loosens it to `is present`. By luck alone, some
+// cut-off such as `unit < 39` will usually look a little worse than having a unit at all.
+fn simplified(table: Table, clauses: [Clause], rows: [Size]) -> List<Clause> {
+  var kept = copy clauses
+  for clause in clauses {
+    others = kept.filter(other => other != clause)
+    loosened = (others + [clause.presence()]).sorted()
+    if not others.is_empty() and not stands_out(table, kept, others, rows) {
+      kept = others
+    } else if table.choice(clause).test is not :missing
+        and not stands_out(table, kept, loosened, rows) {
+      kept = loosened
+    }
+  }
+
+  kept
+}
+
+fn stands_out(table: Table, narrow: [Clause], wide: [Clause], rows: [Size]) -> Bool {
+  wide_rows = table.select(rows, wide)
+  group = table.tally(table.select(wide_rows, narrow))
+  chance.of_standing_out(group, table.tally(wide_rows)) <= promising
 }
 
 // A longer condition was picked from among far more, so it has to stand out further. Proposing

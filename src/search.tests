@@ -1,4 +1,4 @@
-import ./helpers { simulated, with_weak_spot }
+import ./helpers { Block, cases_of, simulated, with_weak_spot }
 
 fn proposed(cases: [Case], goal: Goal = :failures) -> List<Text> {
   propose(cases, goal, Options {}).map(condition => "{condition}")
@@ -18,4 +18,26 @@ test "nothing is proposed when every case has the same result" {
   failure_chance = each(0.0, 1.0)
   cases = simulated(300, 1, _ => failure_chance, _ => 0.0)
   expect proposed(cases, each(Goal.all)).is_empty()
+}
+
+test "a worse spot inside a large one is found, and so is the large one" {
+  cases =
+    simulated(3000, 1, s => if s.a != 0 { 0.03 } else if s.b == 0 { 0.95 } else { 0.5 }, _ => 0.0)
+  found = proposed(cases)
+  expect found.has(`a = "a0" and b = "b0"`) and found.has(`a = "a0"`)
+}
+
+test "a cut-off that only fits noise gives way to the attribute's presence" {
+  cases = cases_of([
+    Block { attributes: "unit=1", size: 50, failed: 46 },
+    Block { attributes: "unit=2", size: 1, failed: 0 },
+    Block { attributes: "", size: 200, failed: 4 },
+  ])
+
+  expect proposed(cases) == ["unit is present"]
+}
+
+test "a range of numbers is found as two terms" {
+  cases = with_weak_spot(2000, 1, s => 40 <= s.x < 60)
+  expect proposed(cases)[0] == "x >= 40 and x < 60"
 }

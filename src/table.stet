@@ -13,6 +13,9 @@ pub data Clause { column: Size, family: Size, choice: Size }
 
 pub Clause is Ordered
 
+// The clause that only asks for this one's attribute to be present.
+pub fn Clause.presence(self) -> Clause { Clause { column: @column, family: 0, choice: 0 } }
+
 pub fn Table.new(cases: [Case], goal: Goal, min_rows: Size) -> Table {
   Table {
     goal,
