@@ -6,6 +6,12 @@ fn conditions_in(found: Report) -> List<Text> { found.spots.map(spot => "{spot.c
 test "no cases make an empty report" {
   found = find_failures([])
   expect found.counts == Counts {} and found.spots.is_empty()
+  expect "{found}" == """
+    Of 0 cases, 0 failed.
+    0 conditions were tried on the 0 held back.
+
+    No weak spot was confirmed.
+    """
 }
 
 test "an invalid case is refused" {

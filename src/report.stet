@@ -1,4 +1,5 @@
-// What a search returns.
+// What a search returns, and how that's printed.
+import unicode
 import ./cases { Goal }
 import ./counts { Counts }
 import ./spots { Spot }
@@ -13,3 +14,55 @@ pub data Report {
   // The highest failure rate comes first, or in a search for regressions, the steepest rise.
   spots: List<Spot>,
 }
+
+Report is Shown {
+  fn text(self) -> Text {
+    var text = """
+      Of {@counts.cases.with_noun("case", "cases")}, {summary(@counts, @goal)}.
+      {@proposal_count.with_noun("condition was", "conditions were")} tried on the {@held_back.cases.with_commas()} held back.
+      """
+
+    if @spots.is_empty() { text.add("\n\nNo weak spot was confirmed.") }
+    for at, spot in @spots {
+      text.add("\n\n{at + 1}. {spot.condition}\n{details(spot, @goal)}")
+    }
+
+    text
+  }
+}
+
+fn summary(counts: Counts, goal: Goal) -> Text {
+  match goal {
+    :failures => "{counts.failed.with_commas()} failed"
+    :regressions => "{counts.broke.with_commas()} broke and {counts.fixed.with_commas()} got fixed"
+  }
+}
+
+fn details(spot: Spot, goal: Goal) -> Text {
+  var rows: List<List<Text>> = [
+    ["failing", "all cases", "held back"],
+    ["here", cell(spot.counts, goal), cell(spot.held_back, goal)],
+    ["in the rest", cell(spot.rest, goal), cell(spot.held_back_rest, goal)],
+  ]
+
+  for part in spot.parts {
+    rows.push(["where {part.condition}", cell(part.counts, goal), cell(part.held_back, goal)])
+  }
+
+  var lines = unicode.format_table(rows, [:left, :right, :right]).lines().map(line => "   {line}")
+  if not spot.examples.is_empty() {
+    lines.push("   examples: {spot.examples.map(case => case.id).join(", ")}")
+  }
+
+  lines.join("\n")
+}
+
+fn cell(counts: Counts, goal: Goal) -> Text {
+  now = percent(counts.failed, counts.cases)
+  match goal {
+    :failures => "{now} ({counts.failed}/{counts.cases})"
+    :regressions => "{percent(counts.failed_before, counts.cases)} -> {now} ({counts.failed_before} -> {counts.failed}/{counts.cases})"
+  }
+}
+
+fn percent(part: Size, whole: Size) -> Text { "{(100.0 * F64(part) / F64(whole)).to_fixed(1)}%" }
