@@ -9,6 +9,7 @@ import ./src/counts
 import ./src/distinct
 import ./src/options as settings
 import ./src/report
+import ./src/rules
 import ./src/search
 import ./src/spots
 
@@ -37,21 +38,52 @@ pub type Report = report.Report
 
 // Finds groups of cases that fail much more often than the rest.
 pub fn find_failures(cases: [Case], options: Options = Options {}) -> Report fails InvalidCase {
+  claim fails == not input.are_valid(cases, :failures)
+  claim if succeeds { rules.is_sound(result, cases, :failures, options) }
+
   find(cases, :failures, options)
 }
 
 // Finds groups of cases whose failure rate has risen, and by much more than that of the rest. Every
 // case needs its `passed_before`.
 pub fn find_regressions(cases: [Case], options: Options = Options {}) -> Report fails InvalidCase {
-  find(cases, :regressions, options)
+  claim fails == not input.are_valid(cases, :regressions)
+  claim if succeeds { rules.is_sound(result, cases, :regressions, options) }
+  claim if succeeds {
+    every spot in result.spots { spot.counts.failed > spot.counts.failed_before }
+  }
+
+  found = find(cases, :regressions, options)
+  prove every spot in found.spots { spot.counts.failed > spot.counts.failed_before } by {
+    rules.failures_rise_by_harm(cases.filter(case => spot.condition.matches(case)))
+  }
+
+  found
 }
 
 fn find(cases: [Case], goal: Goal, options: Options) -> Report fails InvalidCase {
+  claim fails == not input.are_valid(cases, goal)
+  claim if succeeds { rules.is_sound(result, cases, goal, options) }
+  claim if succeeds {
+    every spot in result.spots {
+      identical(spot.parts.map(part => part.condition), spot.condition.simpler_parts())
+    }
+  }
+
+  // The conditions are among those that the search proposes when the held-back cases don't exist.
+  claim if succeeds {
+    proposed = search.propose(cases.filter(case => not options.holds_back(case.id)), goal, options)
+    result.proposal_count == proposed.size and every spot in result.spots {
+      any condition in proposed { identical(condition, spot.condition) }
+    }
+  }
+
   input.validate(cases, goal)
 
   proposals = search.propose(cases.filter(case => not options.holds_back(case.id)), goal, options)
   confirmed = spots.confirm(cases, proposals, goal, options)
   everyone = Group.measure(cases, Condition { terms: [] }, options)
+  proof filter_all(cases, case => everyone.condition.matches(case))
   Report {
     goal,
     counts: everyone.counts,

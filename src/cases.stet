@@ -49,6 +49,8 @@ pub fn Case.is_harmed(self, goal: Goal) -> Bool {
 
 // Fails for the first case that can't be searched.
 pub fn validate(cases: [Case], goal: Goal) fails InvalidCase {
+  claim fails == not are_valid(cases, goal)
+
   var ids = Set<Str>()
   for case in cases {
     if not ids.add(case.id) { fail :duplicate_id(case.id) }
@@ -56,5 +58,13 @@ pub fn validate(cases: [Case], goal: Goal) fails InvalidCase {
     for name, value in case.attributes {
       if value is :number(number) and number.is_nan() { fail :not_a_number(case.id, name) }
     }
+  }
+}
+
+pub spec fn are_valid(cases: [Case], goal: Goal) -> Bool {
+  every at, case in cases {
+    (every earlier in cases[..at] { earlier.id != case.id })
+      and (goal == :failures or case.passed_before is not none)
+      and every _, value in case.attributes { not (value is :number(number) and number.is_nan()) }
   }
 }

@@ -12,6 +12,8 @@ data Kept { position: Size, excess: F64 }
 // Returns the positions of the spots to report, with the highest rate first. That puts a condition
 // before its simpler parts, which are then only kept if they're bad without it.
 pub fn choose(cases: [Case], spots: [Spot], goal: Goal, options: Options) -> List<Size> {
+  claim result.size <= options.max_spots
+
   positions = List.filled_by(spots.size, at => Size(at))
   var kept = keep_distinct(cases, spots, positions, goal, options)
   if kept.size > options.max_spots {
@@ -31,6 +33,8 @@ fn keep_distinct(
   goal: Goal,
   options: Options,
 ) -> List<Kept> {
+  claim result.size <= positions.size
+
   var kept = List<Kept>(), uncovered = List.filled_by(cases.size, row => Size(row))
   for position in positions.sorted_by(at => -Tally.of(spots[at].counts, goal).rate()) {
     spot = spots[position]

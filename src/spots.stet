@@ -4,6 +4,7 @@ import ./conditions { Condition }
 import ./counts { Counts, Group }
 import ./evidence { Evidence }
 import ./options { Gap, Options }
+import ./rules
 import ./tally { Tally }
 
 pub data Spot {
@@ -25,6 +26,15 @@ pub data Spot {
 
 // Returns the proposals that are weak spots both on all the cases and on the held-back ones alone.
 pub fn confirm(cases: [Case], proposals: [Condition], goal: Goal, options: Options) -> List<Spot> {
+  claim every spot in result { rules.all_hold(spot, cases, goal, options) }
+  claim every spot in result {
+    any proposal in proposals { identical(proposal, spot.condition) }
+  }
+
+  claim every spot in result {
+    identical(spot.parts.map(part => part.condition), spot.condition.simpler_parts())
+  }
+
   everyone = Group.measure(cases, Condition { terms: [] }, options)
   proposals.filter_map(
     condition => examine(cases, everyone, condition, proposals.size, goal, options)
@@ -39,6 +49,14 @@ fn examine(
   goal: Goal,
   options: Options,
 ) -> Spot? {
+  proved require everyone.condition.terms.is_empty() and everyone.is_exact(cases, options)
+
+  claim if result is some(spot) { rules.all_hold(spot, cases, goal, options) }
+  claim if result is some(spot) { identical(spot.condition, condition) }
+  claim if result is some(spot) {
+    identical(spot.parts.map(part => part.condition), condition.simpler_parts())
+  }
+
   group = Group.measure(cases, condition, options)
   if group.counts.cases < options.min_size { return none }
 
@@ -65,7 +83,7 @@ fn examine(
   p_value = held_back.p_value() * F64(proposal_count)
   if not (p_value <= options.significance) { return none }
 
-  Spot {
+  spot = Spot {
     condition,
     counts: group.counts,
     rest: everyone.counts.without(group.counts),
@@ -75,9 +93,18 @@ fn examine(
     p_value,
     examples: find_examples(cases, condition, goal, options.max_examples),
   }
+
+  proof rules.rest_is_exact(cases, everyone, group, options)
+  prove rules.has_exact_counts(spot, cases, options)
+  prove rules.beats_the_rest(spot, goal, options.min_gap)
+  prove rules.beats_its_parts(spot, goal, options.min_gap)
+  spot
 }
 
 fn find_examples(cases: [Case], condition: Condition, goal: Goal, limit: Size) -> List<Case> {
+  claim result.size <= limit
+  claim every case in result { condition.matches(case) and case.is_harmed(goal) }
+
   var examples = List<Case>()
   for case in cases {
     if examples.size == limit { break }

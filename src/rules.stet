@@ -1,0 +1,168 @@
+// What the claims say of a weak spot. These are written from the spec's words, apart from the code
+// that they judge, and are never compiled.
+import ./cases { Case, Goal }
+import ./counts { Counts, Group }
+import ./options { Gap, Options }
+import ./report { Report }
+import ./spots { Spot }
+
+pub spec fn is_sound(report: Report, cases: [Case], goal: Goal, options: Options) -> Bool {
+  report.goal == goal
+    and report.counts.describe(cases)
+    and report.held_back.describe(cases.filter(case => options.holds_back(case.id)))
+    and report.spots.size <= options.max_spots
+    and every spot in report.spots { all_hold(spot, cases, goal, options) }
+}
+
+pub spec fn all_hold(spot: Spot, cases: [Case], goal: Goal, options: Options) -> Bool {
+  has_exact_counts(spot, cases, options)
+    and has_true_examples(spot, goal, options)
+    and spot.counts.cases >= options.min_size
+    and beats_its_parts(spot, goal, options.min_gap)
+    and beats_the_rest(spot, goal, options.min_gap)
+    and spot.p_value <= options.significance
+}
+
+pub spec fn has_exact_counts(spot: Spot, cases: [Case], options: Options) -> Bool {
+  condition = spot.condition
+  spot.counts.describe(cases.filter(case => condition.matches(case)))
+    and spot.rest.describe(cases.filter(case => not condition.matches(case)))
+    and spot.held_back.describe(
+      cases.filter(case => condition.matches(case) and options.holds_back(case.id))
+    )
+    and spot.held_back_rest.describe(
+      cases.filter(case => not condition.matches(case) and options.holds_back(case.id))
+    )
+    and every part in spot.parts { part.is_exact(cases, options) }
+}
+
+pub spec fn has_true_examples(spot: Spot, goal: Goal, options: Options) -> Bool {
+  spot.examples.size <= options.max_examples and every case in spot.examples {
+    spot.condition.matches(case)
+      and not case.passed
+      and (goal == :failures or case.passed_before == true)
+  }
+}
+
+pub spec fn beats_its_parts(spot: Spot, goal: Goal, gap: Gap) -> Bool {
+  every part in spot.parts {
+    is_worse(spot.counts, part.counts, goal, gap)
+      and is_worse(spot.held_back, part.held_back, goal, gap)
+  }
+}
+
+// It also has to show some harm of its own, so a group that stood still is no regression.
+pub spec fn beats_the_rest(spot: Spot, goal: Goal, gap: Gap) -> Bool {
+  is_worse(spot.counts, spot.rest, goal, gap)
+    and is_worse(spot.held_back, spot.held_back_rest, goal, gap)
+    and harm(spot.counts, goal) > 0
+    and harm(spot.held_back, goal) > 0
+}
+
+// This is harm(a) / a.cases - harm(b) / b.cases >= gap, without the divisions.
+spec fn is_worse(a: Counts, b: Counts, goal: Goal, gap: Gap) -> Bool {
+  a.cases > 0
+    and b.cases > 0
+    and (harm(a, goal) * b.cases - harm(b, goal) * a.cases) * 10_000
+      >= gap.units * a.cases * b.cases
+}
+
+spec fn harm(counts: Counts, goal: Goal) -> Int {
+  if goal == :failures { counts.failed } else { counts.broke - counts.fixed }
+}
+
+// When every previous result is known, the failures have risen by what broke less what was fixed.
+pub proof fn failures_rise_by_harm(cases: [Case]) {
+  require every case in cases { case.passed_before is not none }
+
+  claim cases.count(case => not case.passed) - cases.count(case => case.passed_before == false)
+    == cases.count(case => case.passed_before == true and not case.passed)
+      - cases.count(case => case.passed_before == false and case.passed)
+
+  if cases.size > 0 { failures_rise_by_harm(cases[..cases.size - 1]) }
+}
+
+// Taking a group's counts from everyone's leaves the counts of the cases outside it.
+pub proof fn rest_is_exact(cases: [Case], everyone: Group, group: Group, options: Options) {
+  require everyone.condition.terms.is_empty()
+  require everyone.is_exact(cases, options) and group.is_exact(cases, options)
+
+  claim everyone.counts.without(group.counts)
+    .describe(cases.filter(case => not group.condition.matches(case)))
+  claim everyone.held_back.without(group.held_back).describe(
+    cases.filter(case => not group.condition.matches(case) and options.holds_back(case.id))
+  )
+
+  whole = everyone.condition
+  inner = group.condition
+  difference_is_exact(
+    cases,
+    everyone.counts,
+    group.counts,
+    case => whole.matches(case),
+    case => inner.matches(case),
+    case => not inner.matches(case),
+  )
+  difference_is_exact(
+    cases,
+    everyone.held_back,
+    group.held_back,
+    case => whole.matches(case) and options.holds_back(case.id),
+    case => inner.matches(case) and options.holds_back(case.id),
+    case => not inner.matches(case) and options.holds_back(case.id),
+  )
+}
+
+proof fn difference_is_exact(
+  cases: [Case],
+  whole: Counts,
+  inner: Counts,
+  in_whole: fn(Case) -> Bool,
+  in_inner: fn(Case) -> Bool,
+  in_rest: fn(Case) -> Bool,
+) {
+  require every case in cases {
+    Int(in_whole(case)) == Int(in_inner(case)) + Int(in_rest(case))
+  }
+
+  require whole.describe(cases.filter(in_whole)) and inner.describe(cases.filter(in_inner))
+
+  claim whole.without(inner).describe(cases.filter(in_rest))
+
+  counts_add_up(cases, in_whole, in_inner, in_rest, case => not case.passed)
+  counts_add_up(cases, in_whole, in_inner, in_rest, case => case.passed_before == false)
+  counts_add_up(
+    cases,
+    in_whole,
+    in_inner,
+    in_rest,
+    case => case.passed_before == true and not case.passed,
+  )
+  counts_add_up(
+    cases,
+    in_whole,
+    in_inner,
+    in_rest,
+    case => case.passed_before == false and case.passed,
+  )
+}
+
+proof fn counts_add_up(
+  cases: [Case],
+  in_whole: fn(Case) -> Bool,
+  in_inner: fn(Case) -> Bool,
+  in_rest: fn(Case) -> Bool,
+  is_counted: fn(Case) -> Bool,
+) {
+  require every case in cases {
+    Int(in_whole(case)) == Int(in_inner(case)) + Int(in_rest(case))
+  }
+
+  claim cases.filter(in_whole).size == cases.filter(in_inner).size + cases.filter(in_rest).size
+  claim cases.filter(in_whole).count(is_counted)
+    == cases.filter(in_inner).count(is_counted) + cases.filter(in_rest).count(is_counted)
+
+  if cases.size > 0 {
+    counts_add_up(cases[..cases.size - 1], in_whole, in_inner, in_rest, is_counted)
+  }
+}
