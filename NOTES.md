@@ -2,7 +2,7 @@
 
 ## Open questions about the spec
 - **How much is "much worse", or "clearly worse"?** We take it as 10 percentage points (`min_gap`), together with a significance test on the held-back cases. A rise from 0.1% to 5% is therefore only reported if the caller lowers `min_gap`.
-- **Which cases does the minimum size count?** We count all the cases that meet the condition, searched and held back together.
+- **Which cases does the minimum size count?** We count all the cases that meet the condition, searched and held back together, so a spot's held-back share may be smaller. The rest that a spot is compared with has to reach that size too.
 - **Is a group that only failed to improve a regression?** We say no. It has to be worse than its own previous version, and to have lost more ground than the rest.
 
 ## Rules that must always hold

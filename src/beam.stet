@@ -102,9 +102,9 @@ fn Beam.best_choices(
   var picks = List<Pick>()
   for at, choice in @table.columns[column].families[family] {
     tally = histogram.tally(choice)
-    if tally.cases < @min_rows or tally.cases == whole.cases { continue }
-
     baseline = if is_first_term { whole.without(tally) } else { whole }
+    if min(tally.cases, baseline.cases) < @min_rows or tally.cases == whole.cases { continue }
+
     picks.push(Pick {
       clause: Clause { column, family, choice: at },
       tally,

@@ -13,7 +13,8 @@ pub type Percent = Int where 1 <= it <= 99
 pub type Probability = F64 where 0.0 < it < 1.0
 
 pub data Options {
-  // The fewest cases that a weak spot can have, counting both the searched and the held-back ones.
+  // The fewest cases that a weak spot can have, and the fewest that it can leave for comparison. It
+  // counts both the searched and the held-back ones.
   min_size: Positive = 30,
   // How much worse a weak spot has to be than the rest, and than each of its simpler parts.
   min_gap: Gap = 0.1,

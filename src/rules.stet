@@ -18,6 +18,7 @@ pub spec fn all_hold(spot: Spot, cases: [Case], goal: Goal, options: Options) ->
   has_exact_counts(spot, cases, options)
     and has_true_examples(spot, goal, options)
     and spot.counts.cases >= options.min_size
+    and spot.rest.cases >= options.min_size
     and beats_its_parts(spot, goal, options.min_gap)
     and beats_the_rest(spot, goal, options.min_gap)
     and spot.p_value <= options.significance

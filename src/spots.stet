@@ -58,7 +58,8 @@ fn examine(
   }
 
   group = Group.measure(cases, condition, options)
-  if group.counts.cases < options.min_size { return none }
+  rest = everyone.counts.without(group.counts)
+  if group.counts.cases < options.min_size or rest.cases < options.min_size { return none }
 
   parts = condition.simpler_parts().map(part => Group.measure(cases, part, options))
   overall = Evidence {
@@ -86,7 +87,7 @@ fn examine(
   spot = Spot {
     condition,
     counts: group.counts,
-    rest: everyone.counts.without(group.counts),
+    rest,
     held_back: group.held_back,
     held_back_rest: everyone.held_back.without(group.held_back),
     parts,

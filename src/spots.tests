@@ -35,6 +35,16 @@ test "a group of the minimum size is confirmed, and a smaller one isn't" {
   expect not is_confirmed(addresses(), "area=rural kind=flat", options: Options { min_size: 41 })
 }
 
+test "a group isn't compared with a rest that's below the minimum size" {
+  rest_size = each(29, 30)
+  cases = cases_of([
+    Block { attributes: "area=rural", size: 200, failed: 190 },
+    Block { attributes: "area=urban", size: rest_size, failed: 0 },
+  ])
+
+  expect is_confirmed(cases, "area=rural") == (rest_size == 30)
+}
+
 test "a term that adds little isn't confirmed, however sure the difference is" {
   cases = cases_of([
     Block { attributes: "area=rural kind=flat", size: 600, failed: 600 },
