@@ -1,0 +1,167 @@
+// Checks whole reports against the rules, through the public interface and by plain filtering.
+import random
+import weakspots { Case, Condition, Counts, Goal, Options, Report, Value }
+import /src/helpers { simulated, with_weak_spot }
+
+type Level = Int where 0 <= it <= 2
+type Quarters = Int where 0 <= it <= 4
+type BlockSize = Int where 1 <= it <= 40
+type MinSize = Int where 1 <= it <= 40
+type Cell = absent | letter(Level) | number(Level)
+
+// Cases with the same attributes, and the same chances of failing now and before.
+data Block { cells: [Cell; 3], size: BlockSize, now: Quarters, before: Quarters }
+
+fn cases_of(blocks: [Block]) -> List<Case> {
+  var rng = random.new(1), cases = List<Case>()
+  for block in blocks {
+    var attributes = Map<Text, Value>()
+    for at, cell in block.cells {
+      match cell {
+        :absent => {}
+        :letter(level) => attributes["x{at}"] = :category("v{level}")
+        :number(level) => attributes["x{at}"] = :number(F64(level))
+      }
+    }
+
+    for _ in 0..10 + block.size {
+      passed = rng.below(4) >= block.now
+      cases.push(Case {
+        id: "{cases.size}",
+        attributes,
+        passed,
+        passed_before: rng.below(4) >= block.before,
+      })
+    }
+  }
+
+  cases
+}
+
+fn search(cases: [Case], goal: Goal, options: Options = Options {}) -> Report {
+  match goal {
+    :failures => weakspots.find_failures(cases, options)
+    :regressions => weakspots.find_regressions(cases, options)
+  }
+}
+
+fn counted(cases: [Case]) -> Counts {
+  Counts {
+    cases: cases.size,
+    failed: cases.count(case => not case.passed),
+    failed_before: cases.count(case => case.passed_before == false),
+    broke: cases.count(case => (case.passed_before, case.passed) == (some(true), false)),
+    fixed: cases.count(case => (case.passed_before, case.passed) == (some(false), true)),
+  }
+}
+
+fn rate(cases: [Case], goal: Goal) -> F64 {
+  counts = counted(cases)
+  allowed = if goal == :regressions { counts.failed_before } else { 0 }
+  F64(counts.failed - allowed) / F64(counts.cases)
+}
+
+fn is_clearly_worse(group: [Case], other: [Case], goal: Goal) -> Bool {
+  rate(group, goal) - rate(other, goal) >= 0.1 - 1e-12
+}
+
+fn keeps_the_rules(cases: [Case], goal: Goal, options: Options) -> Bool {
+  var uncovered = copy cases, previous_rate = 1.0
+  for spot in search(cases, goal, options).spots {
+    inside = cases.filter(case => spot.condition.matches(case))
+    outside = cases.filter(case => not spot.condition.matches(case))
+    if spot.counts != counted(inside) or spot.rest != counted(outside) { return false }
+    if inside.size < options.min_size or not is_clearly_worse(inside, outside, goal) {
+      return false
+    }
+
+    if rate(inside, goal) > previous_rate { return false }
+
+    terms = spot.condition.terms
+    if not (1 <= terms.size <= options.max_terms) { return false }
+    for mask in 1..(1 << terms.size) - 1 {
+      var part = Condition { terms: [] }
+      for at, term in terms {
+        if ((mask >> at) & 1) == 1 { part.terms.push(term) }
+      }
+
+      if not is_clearly_worse(inside, cases.filter(case => part.matches(case)), goal) {
+        return false
+      }
+    }
+
+    new_cases = uncovered.filter(case => spot.condition.matches(case))
+    uncovered.retain(case => not spot.condition.matches(case))
+    if 2 * new_cases.size < inside.size or not is_clearly_worse(new_cases, uncovered, goal) {
+      return false
+    }
+
+    previous_rate = rate(inside, goal)
+  }
+
+  true
+}
+
+test "every report keeps the rules" (
+  blocks: [Block; 8],
+  goal: Goal,
+  min_size: MinSize,
+  level: Level,
+) {
+  options = Options { min_size, max_spots: level + 1, max_terms: level + 2, search_width: 8 }
+  expect keeps_the_rules(cases_of(blocks), goal, options)
+}
+
+test "a report with long conditions keeps the rules" {
+  cases =
+    with_weak_spot(3000, 1, s => (s.a == 1 and s.c == 0 and s.x >= 50) or (s.b == 0 and s.y < 50))
+  goal = each(Goal.all)
+  expect search(cases, goal).spots.map(spot => spot.condition.terms.size).sorted() == [2, 3]
+  expect keeps_the_rules(cases, goal, Options {})
+}
+
+test "a weak spot among just the held-back cases is never proposed" {
+  options = Options {}
+  cases = with_weak_spot(2000, 1, s => s.a == 0)
+    .map(case => Case { ..case, passed: case.passed or not options.holds_back(case.id) })
+
+  expect search(cases, each(Goal.all)).proposal_count == 0
+}
+
+test "the values of held-back cases don't move a cut-off" {
+  options = Options {}
+  var cases = with_weak_spot(2000, 1, s => s.x >= 80)
+  for edit case in cases {
+    if options.holds_back(case.id) and case.attributes["x"] == :number(79.0) {
+      case.attributes["x"] = :number(79.5)
+      case.passed = false
+    }
+  }
+
+  expect search(cases, :failures).spots.map(spot => "{spot.condition}") == ["x >= 80"]
+}
+
+test "noise is seldom reported" {
+  set_time_limit(120s)
+  goal = each(Goal.all)
+  failure_chance = each(0.02, 0.3)
+  var alarms = 0
+  for seed in 0..60 {
+    cases = simulated(400, seed, _ => failure_chance, _ => failure_chance)
+    if not search(cases, goal).spots.is_empty() { alarms += 1 }
+  }
+
+  expect alarms <= 3
+}
+
+test "the ends of each option's range work" {
+  options = each(
+    Options { min_size: 1, min_gap: 0.0001, max_terms: 6, max_spots: 1 << 48, significance: 0.999 },
+    Options { min_size: 1 << 48, max_examples: 0, search_width: 1 << 48 },
+    Options { min_gap: 1, held_back_percent: 1, search_width: 1 },
+    Options { held_back_percent: 99, max_terms: 1, max_spots: 1 },
+  )
+
+  cases = with_weak_spot(300, 1, s => s.a == 0)
+  expect search(cases, each(Goal.all), options).counts == counted(cases)
+}
