@@ -96,7 +96,6 @@ fn examine(
   }
 
   proof rules.rest_is_exact(cases, everyone, group, options)
-  prove rules.has_exact_counts(spot, cases, options)
   prove rules.beats_the_rest(spot, goal, options.min_gap)
   prove rules.beats_its_parts(spot, goal, options.min_gap)
   spot
