@@ -13,3 +13,13 @@
 5. I'm not sent after noise: a weak spot is also clearly worse than the rest on the held-back cases.
 6. A group that I'm told has regressed really fails more often than it did before.
 7. I get a few different weak spots, and not one of them several times over.
+
+## Other rules
+- A case that lacks an attribute meets only `is missing` for it, and not `!=`.
+- An attribute may be a number in some cases and a category in others. A number then meets every `!=`, and a category meets no `<` or `>=`.
+- Infinite numbers are allowed. Categories are compared exactly, with no trimming or change of case.
+- A cut-off comes from the searched cases, and is printed in full. An attribute with more than 257 different numbers is cut near 256 quantiles, and more finely toward its ends.
+- A condition has at most one `>=`, one `<` and one `!=` for each attribute.
+- The order of the cases only affects which examples are shown.
+- A decline that's spread evenly over all the cases is no weak spot. It shows in the report's overall counts.
+- The rest includes the cases of other weak spots, so a large, severe spot can hide a mild one.

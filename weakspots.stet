@@ -13,28 +13,26 @@ import ./src/rules
 import ./src/search
 import ./src/spots
 
-pub type Percent = settings.Percent
-
-pub type Probability = settings.Probability
-
-pub type TermCount = settings.TermCount
-
-pub type Gap = settings.Gap
-
-pub type Positive = settings.Positive
-
+// What a search is given.
 pub type Case = input.Case
 pub type Value = input.Value
-pub type InvalidCase = input.InvalidCase
-pub type Goal = input.Goal
 pub type Options = settings.Options
+pub type Gap = settings.Gap
+pub type Percent = settings.Percent
+pub type Positive = settings.Positive
+pub type Probability = settings.Probability
+pub type TermCount = settings.TermCount
+
+// What it returns, or fails with.
+pub type Report = report.Report
+pub type Goal = input.Goal
+pub type Spot = spots.Spot
+pub type Group = counts.Group
+pub type Counts = counts.Counts
 pub type Condition = conditions.Condition
 pub type Term = conditions.Term
 pub type Test = conditions.Test
-pub type Counts = counts.Counts
-pub type Group = counts.Group
-pub type Spot = spots.Spot
-pub type Report = report.Report
+pub type InvalidCase = input.InvalidCase
 
 // Finds groups of cases that fail much more often than the rest.
 pub fn find_failures(cases: [Case], options: Options = Options {}) -> Report fails InvalidCase {
