@@ -11,6 +11,17 @@ pub data Term { attribute: Text, test: Test }
 pub data Condition { terms: List<Term> }
 
 pub fn Term.matches(self, case: Case) -> Bool {
+  spec found = case.attributes.get(@attribute)
+
+  claim result == match @test {
+    :equals(category) => found == Value.category(category)
+    :other_than(category) => found is not none and found != Value.category(category)
+    :below(cut) => found is some(:number(number)) and number < cut
+    :at_least(cut) => found is some(:number(number)) and cut <= number
+    :present => case.attributes.has(@attribute)
+    :missing => not case.attributes.has(@attribute)
+  }
+
   value = case.attributes.get(@attribute) else return @test is :missing
   match @test {
     :equals(wanted) => value is :category(category) and category == wanted
@@ -22,7 +33,28 @@ pub fn Term.matches(self, case: Case) -> Bool {
   }
 }
 
-pub fn Condition.matches(self, case: Case) -> Bool { @terms.all(term => term.matches(case)) }
+pub fn Condition.matches(self, case: Case) -> Bool {
+  claim result == every term in @terms { term.matches(case) }
+
+  @terms.all(term => term.matches(case))
+}
+
+// No case is counted on both sides of a split, or lost between them.
+pub proof fn opposites_split_cases(one: Term, other: Term, case: Case) {
+  require one.attribute == other.attribute
+
+  spec sides = Int(one.matches(case)) + Int(other.matches(case))
+  spec found = case.attributes.get(one.attribute)
+
+  claim if one.test is :present and other.test is :missing { sides == 1 }
+  claim if one.test is :equals(category) and other.test == :other_than(category) {
+    sides == Int(found is not none)
+  }
+
+  claim if one.test is :below(cut) and other.test == :at_least(cut) {
+    sides == Int(found is some(:number(number)) and not number.is_nan())
+  }
+}
 
 // Returns every condition that has some of these terms, but not all of them.
 pub fn Condition.simpler_parts(self) -> List<Condition> {
