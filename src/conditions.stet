@@ -58,16 +58,55 @@ pub proof fn opposites_split_cases(one: Term, other: Term, case: Case) {
 
 // Returns every condition that has some of these terms, but not all of them.
 pub fn Condition.simpler_parts(self) -> List<Condition> {
+  claim every part in result { part.is_part_of(self) }
+  claim every part: Condition {
+    if part.is_part_of(self) {
+      any listed in result { identical(listed, part) }
+    }
+  }
+
   proper_sublists(@terms).map(terms => Condition { terms })
 }
 
 // Returns each way to keep some of the items but not all, shortest first.
 pub fn proper_sublists<T: Copy + Owned>(items: [T]) -> List<List<T>> {
+  claim every kept in result { is_sublist(kept, items) and 0 < kept.size < items.size }
+  claim every kept: List<T> {
+    if is_sublist(kept, items) and 0 < kept.size < items.size {
+      any listed in result { identical(listed, kept) }
+    }
+  }
+
   var sublists: List<List<T>> = [[]]
-  for item in items { sublists.append(sublists.map(sublist => sublist + [item])) }
+  for at, item in items {
+    invariant every kept in sublists { is_sublist(kept, items[..at]) }
+    invariant every kept: List<T> {
+      if is_sublist(kept, items[..at]) {
+        any listed in sublists { identical(listed, kept) }
+      }
+    }
+
+    sublists.append(sublists.map(sublist => sublist + [item]))
+  }
+
   sublists.retain(sublist => 0 < sublist.size < items.size)
   sublists.sort_by(sublist => sublist.size)
   sublists
+}
+
+// Whether this is what's left of `whole` when some of its terms are dropped, but not all of them.
+pub spec fn Condition.is_part_of(self, whole: Condition) -> Bool {
+  is_sublist(@terms, whole.terms) and 0 < @terms.size < whole.terms.size
+}
+
+// Whether `kept` is what's left of the items when any number of them are dropped.
+pub spec fn is_sublist<T: Exact>(kept: [T], items: [T]) -> Bool {
+  if kept.size == 0 { return true }
+  if items.size == 0 { return false }
+  earlier = items[..items.size - 1]
+  is_sublist(kept, earlier)
+    or (identical(kept[kept.size - 1], items[items.size - 1])
+      and is_sublist(kept[..kept.size - 1], earlier))
 }
 
 Term is Shown {
