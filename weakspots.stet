@@ -39,6 +39,12 @@ pub fn find_failures(cases: [Case], options: Options = Options {}) -> Report fai
   claim fails == not input.are_valid(cases, :failures)
   claim if succeeds { rules.is_sound(result, cases, :failures, options) }
 
+  // The conditions are among those that the search proposes when the held-back cases don't exist.
+  claim if succeeds {
+    searched = cases.filter(case => not options.holds_back(case.id))
+    rules.comes_from(result, search.propose(searched, :failures, options))
+  }
+
   find(cases, :failures, options)
 }
 
@@ -49,6 +55,12 @@ pub fn find_regressions(cases: [Case], options: Options = Options {}) -> Report 
   claim if succeeds { rules.is_sound(result, cases, :regressions, options) }
   claim if succeeds {
     every spot in result.spots { spot.counts.failed > spot.counts.failed_before }
+  }
+
+  // The conditions are among those that the search proposes when the held-back cases don't exist.
+  claim if succeeds {
+    searched = cases.filter(case => not options.holds_back(case.id))
+    rules.comes_from(result, search.propose(searched, :regressions, options))
   }
 
   found = find(cases, :regressions, options)
@@ -63,17 +75,8 @@ fn find(cases: [Case], goal: Goal, options: Options) -> Report fails InvalidCase
   claim fails == not input.are_valid(cases, goal)
   claim if succeeds { rules.is_sound(result, cases, goal, options) }
   claim if succeeds {
-    every spot in result.spots {
-      identical(spot.parts.map(part => part.condition), spot.condition.simpler_parts())
-    }
-  }
-
-  // The conditions are among those that the search proposes when the held-back cases don't exist.
-  claim if succeeds {
-    proposed = search.propose(cases.filter(case => not options.holds_back(case.id)), goal, options)
-    result.proposal_count == proposed.size and every spot in result.spots {
-      any condition in proposed { identical(condition, spot.condition) }
-    }
+    searched = cases.filter(case => not options.holds_back(case.id))
+    rules.comes_from(result, search.propose(searched, goal, options))
   }
 
   input.validate(cases, goal)

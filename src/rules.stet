@@ -1,6 +1,7 @@
 // What the claims say of a weak spot. These are written from the spec's words, apart from the code
 // that they judge, and are never compiled.
 import ./cases { Case, Goal }
+import ./conditions { Condition }
 import ./counts { Counts, Group }
 import ./options { Gap, Options }
 import ./report { Report }
@@ -14,11 +15,19 @@ pub spec fn is_sound(report: Report, cases: [Case], goal: Goal, options: Options
     and every spot in report.spots { all_hold(spot, cases, goal, options) }
 }
 
+// Whether the report counts each of the proposals as tried, and has no other condition.
+pub spec fn comes_from(report: Report, proposals: [Condition]) -> Bool {
+  report.proposal_count == proposals.size and every spot in report.spots {
+    any proposal in proposals { identical(proposal, spot.condition) }
+  }
+}
+
 pub spec fn all_hold(spot: Spot, cases: [Case], goal: Goal, options: Options) -> Bool {
   has_exact_counts(spot, cases, options)
     and has_true_examples(spot, goal, options)
     and spot.counts.cases >= options.min_size
     and spot.rest.cases >= options.min_size
+    and lists_its_parts(spot)
     and beats_its_parts(spot, goal, options.min_gap)
     and beats_the_rest(spot, goal, options.min_gap)
     and spot.p_value <= options.significance
@@ -43,6 +52,15 @@ pub spec fn has_true_examples(spot: Spot, goal: Goal, options: Options) -> Bool 
       and not case.passed
       and (goal == :failures or case.passed_before == true)
   }
+}
+
+pub spec fn lists_its_parts(spot: Spot) -> Bool {
+  (every part in spot.parts { part.condition.is_part_of(spot.condition) })
+    and every simpler: Condition {
+      if simpler.is_part_of(spot.condition) {
+        any part in spot.parts { identical(part.condition, simpler) }
+      }
+    }
 }
 
 pub spec fn beats_its_parts(spot: Spot, goal: Goal, gap: Gap) -> Bool {

@@ -31,10 +31,6 @@ pub fn confirm(cases: [Case], proposals: [Condition], goal: Goal, options: Optio
     any proposal in proposals { identical(proposal, spot.condition) }
   }
 
-  claim every spot in result {
-    identical(spot.parts.map(part => part.condition), spot.condition.simpler_parts())
-  }
-
   everyone = Group.measure(cases, Condition { terms: [] }, options)
   proposals.filter_map(
     condition => examine(cases, everyone, condition, proposals.size, goal, options)
@@ -53,9 +49,6 @@ fn examine(
 
   claim if result is some(spot) { rules.all_hold(spot, cases, goal, options) }
   claim if result is some(spot) { identical(spot.condition, condition) }
-  claim if result is some(spot) {
-    identical(spot.parts.map(part => part.condition), condition.simpler_parts())
-  }
 
   group = Group.measure(cases, condition, options)
   rest = everyone.counts.without(group.counts)
@@ -96,6 +89,7 @@ fn examine(
   }
 
   proof rules.rest_is_exact(cases, everyone, group, options)
+  prove rules.lists_its_parts(spot)
   prove rules.beats_the_rest(spot, goal, options.min_gap)
   prove rules.beats_its_parts(spot, goal, options.min_gap)
   spot

@@ -128,6 +128,18 @@ test "a weak spot among just the held-back cases is never proposed" {
   expect search(cases, each(Goal.all)).proposal_count == 0
 }
 
+test "as many conditions are tried when the held-back cases are left out" (
+  blocks: [Block; 8],
+  goal: Goal,
+  seed: u64,
+) {
+  options = Options { min_size: 10, seed, search_width: 8 }
+  cases = cases_of(blocks)
+  without = search(cases.filter(case => not options.holds_back(case.id)), goal, options)
+  expect without.proposal_count == search(cases, goal, options).proposal_count
+  expect without.spots.is_empty()
+}
+
 test "the values of held-back cases don't move a cut-off" {
   options = Options {}
   var cases = with_weak_spot(2000, 1, s => s.x >= 80)
