@@ -24,7 +24,7 @@ pub spec fn comes_from(report: Report, proposals: [Condition]) -> Bool {
 
 pub spec fn all_hold(spot: Spot, cases: [Case], goal: Goal, options: Options) -> Bool {
   has_exact_counts(spot, cases, options)
-    and has_true_examples(spot, goal, options)
+    and has_true_examples(spot, cases, goal, options)
     and spot.counts.cases >= options.min_size
     and spot.rest.cases >= options.min_size
     and lists_its_parts(spot)
@@ -46,11 +46,23 @@ pub spec fn has_exact_counts(spot: Spot, cases: [Case], options: Options) -> Boo
     and every part in spot.parts { part.is_exact(cases, options) }
 }
 
-pub spec fn has_true_examples(spot: Spot, goal: Goal, options: Options) -> Bool {
-  spot.examples.size <= options.max_examples and every case in spot.examples {
-    spot.condition.matches(case)
-      and not case.passed
-      and (goal == :failures or case.passed_before == true)
+// They're the first of the caller's own cases that show the harm, and as many as were asked for.
+pub spec fn has_true_examples(spot: Spot, cases: [Case], goal: Goal, options: Options) -> Bool {
+  harmed = cases.filter(case => is_example(case, spot.condition, goal))
+  identical(spot.examples, harmed[..min(harmed.size, options.max_examples)])
+    and (every example in spot.examples {
+      any case in cases { identical(case, example) }
+    })
+    and have_different_ids(spot.examples)
+}
+
+pub spec fn is_example(case: Case, condition: Condition, goal: Goal) -> Bool {
+  condition.matches(case) and not case.passed and (goal == :failures or case.passed_before == true)
+}
+
+pub spec fn have_different_ids(cases: [Case]) -> Bool {
+  every later in 0..cases.size {
+    every earlier in 0..later { cases[earlier].id != cases[later].id }
   }
 }
 

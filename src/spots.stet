@@ -26,6 +26,8 @@ pub data Spot {
 
 // Returns the proposals that are weak spots both on all the cases and on the held-back ones alone.
 pub fn confirm(cases: [Case], proposals: [Condition], goal: Goal, options: Options) -> List<Spot> {
+  proved require rules.have_different_ids(cases)
+
   claim every spot in result { rules.all_hold(spot, cases, goal, options) }
   claim every spot in result {
     any proposal in proposals { identical(proposal, spot.condition) }
@@ -45,6 +47,7 @@ fn examine(
   goal: Goal,
   options: Options,
 ) -> Spot? {
+  proved require rules.have_different_ids(cases)
   proved require everyone.condition.terms.is_empty() and everyone.is_exact(cases, options)
 
   claim if result is some(spot) { rules.all_hold(spot, cases, goal, options) }
@@ -96,11 +99,29 @@ fn examine(
 }
 
 fn find_examples(cases: [Case], condition: Condition, goal: Goal, limit: Size) -> List<Case> {
-  claim result.size <= limit
-  claim every case in result { condition.matches(case) and case.is_harmed(goal) }
+  proved require rules.have_different_ids(cases)
+
+  spec harmed = cases.filter(case => rules.is_example(case, condition, goal))
+
+  claim identical(result, harmed[..min(harmed.size, limit)])
+  claim every example in result {
+    any case in cases { identical(case, example) }
+  }
+
+  claim rules.have_different_ids(result)
 
   var examples = List<Case>()
-  for case in cases {
+  for at, case in cases {
+    invariant identical(
+      examples,
+      cases[..at].filter(each => rules.is_example(each, condition, goal)),
+    )
+    invariant every example in examples {
+      any each in cases[..at] { identical(each, example) }
+    }
+
+    invariant rules.have_different_ids(examples)
+
     if examples.size == limit { break }
     if case.is_harmed(goal) and condition.matches(case) { examples.push(case) }
   }

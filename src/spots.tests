@@ -30,6 +30,20 @@ test "a spot comes with its counts, its examples and what it was compared with" 
   expect spot.examples.map(case => case.id) == ["0", "1", "2"]
 }
 
+test "the examples stop at the limit, or when the spot has no more failures" {
+  limit = each(0, 1, 38, 39)
+  options = Options { max_examples: limit }
+  spots = confirm(addresses(), [condition("area=rural kind=flat")], :failures, options)
+  expect spots[0].examples == addresses()[..min(limit, 38)]
+}
+
+test "a case that failed before is no example of a regression" {
+  var cases = addresses()
+  cases[0].passed_before = false
+  spots = confirm(cases, [condition("area=rural kind=flat")], :regressions, Options {})
+  expect spots[0].examples.map(case => case.id) == ["1", "2", "3"]
+}
+
 test "a group of the minimum size is confirmed, and a smaller one isn't" {
   expect is_confirmed(addresses(), "area=rural kind=flat", options: Options { min_size: 40 })
   expect not is_confirmed(addresses(), "area=rural kind=flat", options: Options { min_size: 41 })
