@@ -90,6 +90,6 @@ fn find(cases: [Case], goal: Goal, options: Options) -> Report fails InvalidCase
     counts: everyone.counts,
     held_back: everyone.held_back,
     proposal_count: proposals.size,
-    spots: distinct.choose(cases, confirmed, goal, options).map(at => confirmed[at]),
+    spots: distinct.choose(cases, confirmed, goal, options),
   }
 }

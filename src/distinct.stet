@@ -3,59 +3,118 @@ import ./cases { Case, Goal }
 import ./counts { Counts }
 import ./evidence { Evidence }
 import ./options { Options }
+import ./rules
 import ./spots { Spot }
 import ./tally { Tally }
 
 // `excess` is how much more harm a spot's new cases show than they would at the rate of the rest.
-data Kept { position: Size, excess: F64 }
+data Kept { spot: Spot, excess: F64 }
 
-// Returns the positions of the spots to report, with the highest rate first. That puts a condition
-// before its simpler parts, which are then only kept if they're bad without it.
-pub fn choose(cases: [Case], spots: [Spot], goal: Goal, options: Options) -> List<Size> {
+// Returns the spots to report, with the highest rate first. That puts a condition before its
+// simpler parts, which are then only kept if they're bad without it.
+pub fn choose(cases: [Case], spots: [Spot], goal: Goal, options: Options) -> List<Spot> {
   claim result.size <= options.max_spots
+  claim every chosen in result {
+    any spot in spots { identical(spot, chosen) }
+  }
 
-  positions = List.filled_by(spots.size, at => Size(at))
-  var kept = keep_distinct(cases, spots, positions, goal, options)
+  claim rules.are_distinct(result, cases, goal, options.min_gap)
+  claim rules.never_repeat(result, cases) by {
+    rules.distinct_spots_never_repeat(result, cases, goal, options.min_gap)
+  }
+
+  claim rules.are_worst_first(result, goal)
+
+  var kept = keep_distinct(cases, spots, goal, options)
   if kept.size > options.max_spots {
     // The ones that matter most are judged again, as the cases of the others now count as the rest.
     kept.sort_by(each => -each.excess)
-    largest = kept[..options.max_spots].map(each => each.position)
-    kept = keep_distinct(cases, spots, largest, goal, options)
+    largest = kept[..options.max_spots].map(each => each.spot)
+    kept = keep_distinct(cases, largest, goal, options)
   }
 
-  kept.map(each => each.position)
+  kept.map(each => each.spot)
 }
 
-fn keep_distinct(
-  cases: [Case],
-  spots: [Spot],
-  positions: [Size],
-  goal: Goal,
-  options: Options,
-) -> List<Kept> {
-  claim result.size <= positions.size
+fn keep_distinct(cases: [Case], spots: [Spot], goal: Goal, options: Options) -> List<Kept> {
+  claim result.size <= spots.size
+  claim every each in result {
+    any spot in spots { identical(spot, each.spot) }
+  }
 
-  var kept = List<Kept>(), uncovered = List.filled_by(cases.size, row => Size(row))
-  for position in positions.sorted_by(at => -Tally.of(spots[at].counts, goal).rate()) {
-    spot = spots[position]
-    var inside = Counts {}, everyone = Counts {}, outside_rows = List<Size>()
-    for row in uncovered {
-      everyone.add(cases[row])
-      if spot.condition.matches(cases[row]) {
-        inside.add(cases[row])
-      } else {
-        outside_rows.push(row)
-      }
+  claim rules.are_distinct(result.map(each => each.spot), cases, goal, options.min_gap)
+  claim rules.are_worst_first(result.map(each => each.spot), goal)
+
+  var kept = List<Kept>(), is_covered = List.filled(cases.size, false)
+  ranked = worst_first(spots, goal)
+  for at, spot in ranked {
+    spec above = kept.map(each => each.spot)
+
+    invariant every each in kept {
+      any earlier in ranked[..at] { identical(earlier, each.spot) }
     }
 
+    invariant rules.are_worst_first(above, goal)
+    invariant marks_cases_of(above, is_covered, cases)
+    invariant rules.are_distinct(above, cases, goal, options.min_gap)
+
+    (inside, everyone, covered_next) = cover(cases, is_covered, spot, proof_only(above))
     new_cases = Evidence { goal, group: Tally.of(inside, goal), everyone: Tally.of(everyone, goal) }
     if is_distinct(spot, new_cases, options) {
-      kept.push(Kept { position, excess: excess_harm(new_cases) })
-      uncovered = outside_rows
+      proof rules.one_more_is_distinct(above, spot, inside, everyone, cases, goal, options.min_gap)
+      kept.push(Kept { spot, excess: excess_harm(new_cases) })
+      is_covered = covered_next
+      prove identical(kept.map(each => each.spot), above + [spot])
     }
   }
 
   kept
+}
+
+fn worst_first(spots: [Spot], goal: Goal) -> List<Spot> {
+  claim is_permutation(result, spots) and rules.are_worst_first(result, goal)
+
+  spots.sorted_by(spot => -Tally.of(spot.counts, goal).rate())
+}
+
+// Of the cases that are in no spot above this one, counts those that are in it, and then all of
+// them. It also returns the marks that would cover this spot too.
+fn cover(
+  cases: [Case],
+  is_covered: [Bool],
+  spot: Spot,
+  above: ProofOnly<List<Spot>>,
+) -> (Counts, Counts, List<Bool>) {
+  proved require marks_cases_of(above, is_covered, cases)
+
+  claim result.0.describe(
+    cases.filter(case => not rules.is_in_any(case, above) and spot.condition.matches(case))
+  )
+  claim result.1.describe(cases.filter(case => not rules.is_in_any(case, above)))
+  claim marks_cases_of(above + [spot], result.2, cases)
+
+  var inside = Counts {}, everyone = Counts {}, covered_next = copy is_covered
+  for row, case in cases {
+    invariant everyone.describe(cases[..row].filter(each => not rules.is_in_any(each, above)))
+    invariant inside.describe(
+      cases[..row].filter(each => not rules.is_in_any(each, above) and spot.condition.matches(each))
+    )
+
+    if is_covered[row] { continue }
+    everyone.add(case)
+    if spot.condition.matches(case) {
+      inside.add(case)
+      covered_next[row] = true
+    }
+  }
+
+  (inside, everyone, covered_next)
+}
+
+spec fn marks_cases_of(spots: [Spot], marks: [Bool], cases: [Case]) -> Bool {
+  marks.size == cases.size and every row, case in cases {
+    marks[row] == spots.any(spot => spot.condition.matches(case))
+  }
 }
 
 // `new_cases` leaves out every case that's in an earlier spot.

@@ -6,7 +6,10 @@ fn chosen(blocks: [Block], descriptions: [Str], options: Options = Options {}) -
   cases = cases_of(blocks)
   spots = confirm(cases, descriptions.map(condition), :failures, options)
   if spots.size != descriptions.size { panic("a condition wasn't confirmed") }
-  choose(cases, spots, :failures, options).map(at => copy descriptions[at])
+  choose(cases, spots, :failures, options).map(spot => {
+    at = spots.find(spot) else panic("a spot was made up")
+    copy descriptions[at]
+  })
 }
 
 test "a part is only reported if it's bad without the longer condition" {
@@ -30,6 +33,38 @@ test "of two conditions that mostly pick the same cases, the worse is reported" 
   ]
 
   expect chosen(blocks, ["script=greek", "country=gr"]) == ["country=gr"]
+}
+
+test "a spot that's confirmed several times over is reported once" {
+  blocks = [
+    Block { attributes: "area=rural zone=far", size: 100, failed: 90 },
+    Block { attributes: "area=urban zone=near", size: 400, failed: 8 },
+  ]
+
+  expect chosen(blocks, ["area=rural", "zone=far", "area=rural"]) == ["area=rural"]
+}
+
+test "a spot is reported if half of its cases are new, but not if fewer are" {
+  new_size = each(99, 100)
+  blocks = [
+    Block { attributes: "script=greek country=gr", size: 100, failed: 90 },
+    Block { attributes: "script=greek country=cy", size: new_size, failed: 60 },
+    Block { attributes: "script=latin country=fr", size: 400, failed: 8 },
+  ]
+
+  expect chosen(blocks, ["script=greek", "country=gr"]).has("script=greek") == (new_size == 100)
+}
+
+test "a spot isn't reported if its new cases may be worse by luck" {
+  new_failed = each(5, 9)
+  blocks = [
+    Block { attributes: "script=greek country=gr", size: 20, failed: 20 },
+    Block { attributes: "script=greek country=cy", size: 20, failed: new_failed },
+    Block { attributes: "script=latin country=fr", size: 400, failed: 52 },
+  ]
+
+  found = chosen(blocks, ["script=greek", "country=gr"], Options { min_size: 20 })
+  expect found.has("script=greek") == (new_failed == 9)
 }
 
 test "when there are too many, those with the most extra failures are kept" {

@@ -12,6 +12,9 @@ pub spec fn is_sound(report: Report, cases: [Case], goal: Goal, options: Options
     and report.counts.describe(cases)
     and report.held_back.describe(cases.filter(case => options.holds_back(case.id)))
     and report.spots.size <= options.max_spots
+    and are_distinct(report.spots, cases, goal, options.min_gap)
+    and never_repeat(report.spots, cases)
+    and are_worst_first(report.spots, goal)
     and every spot in report.spots { all_hold(spot, cases, goal, options) }
 }
 
@@ -90,8 +93,49 @@ pub spec fn beats_the_rest(spot: Spot, goal: Goal, gap: Gap) -> Bool {
     and harm(spot.held_back, goal) > 0
 }
 
+// At least half of each spot's cases are in no spot above it, and those cases are worse than the
+// ones that are then left.
+pub spec fn are_distinct(spots: [Spot], cases: [Case], goal: Goal, gap: Gap) -> Bool {
+  every at, spot in spots { adds_to(spot, spots[..at], cases, goal, gap) }
+}
+
+// No spot is an earlier one over again, even in other words.
+pub spec fn never_repeat(spots: [Spot], cases: [Case]) -> Bool {
+  every at, spot in spots {
+    every earlier in spots[..at] {
+      any case in cases {
+        spot.condition.matches(case) and not earlier.condition.matches(case)
+      }
+    }
+  }
+}
+
+pub spec fn are_worst_first(spots: [Spot], goal: Goal) -> Bool {
+  every at, spot in spots {
+    every earlier in spots[..at] { not (rate(spot.counts, goal) > rate(earlier.counts, goal)) }
+  }
+}
+
+pub spec fn rate(counts: Counts, goal: Goal) -> F64 { F64(harm(counts, goal)) / F64(counts.cases) }
+
+pub spec fn is_in_any(case: Case, spots: [Spot]) -> Bool {
+  spots.any(spot => spot.condition.matches(case))
+}
+
+spec fn adds_to(spot: Spot, above: [Spot], cases: [Case], goal: Goal, gap: Gap) -> Bool {
+  condition = spot.condition
+  any added: Counts, left: Counts {
+    added.describe(cases.filter(case => not is_in_any(case, above) and condition.matches(case)))
+      and left.describe(
+        cases.filter(case => not is_in_any(case, above) and not condition.matches(case))
+      )
+      and 2 * added.cases >= spot.counts.cases
+      and is_worse(added, left, goal, gap)
+  }
+}
+
 // This is harm(a) / a.cases - harm(b) / b.cases >= gap, without the divisions.
-spec fn is_worse(a: Counts, b: Counts, goal: Goal, gap: Gap) -> Bool {
+pub spec fn is_worse(a: Counts, b: Counts, goal: Goal, gap: Gap) -> Bool {
   a.cases > 0
     and b.cases > 0
     and (harm(a, goal) * b.cases - harm(b, goal) * a.cases) * 10_000
@@ -195,5 +239,51 @@ proof fn counts_add_up(
 
   if cases.size > 0 {
     counts_add_up(cases[..cases.size - 1], in_whole, in_inner, in_rest, is_counted)
+  }
+}
+
+pub proof fn one_more_is_distinct(
+  above: [Spot],
+  spot: Spot,
+  added: Counts,
+  uncovered: Counts,
+  cases: [Case],
+  goal: Goal,
+  gap: Gap,
+) {
+  require are_distinct(above, cases, goal, gap)
+  require uncovered.describe(cases.filter(case => not is_in_any(case, above)))
+  require added.describe(
+    cases.filter(case => not is_in_any(case, above) and spot.condition.matches(case))
+  )
+  require 2 * added.cases >= spot.counts.cases
+    and is_worse(added, uncovered.without(added), goal, gap)
+
+  claim are_distinct(above + [spot], cases, goal, gap)
+
+  difference_is_exact(
+    cases,
+    uncovered,
+    added,
+    case => not is_in_any(case, above),
+    case => not is_in_any(case, above) and spot.condition.matches(case),
+    case => not is_in_any(case, above) and not spot.condition.matches(case),
+  )
+  prove adds_to(spot, above, cases, goal, gap)
+  prove every at in 0..=above.size { identical((above + [spot])[..at], above[..at]) }
+}
+
+pub proof fn distinct_spots_never_repeat(spots: [Spot], cases: [Case], goal: Goal, gap: Gap) {
+  require are_distinct(spots, cases, goal, gap)
+
+  claim never_repeat(spots, cases)
+
+  prove every at, spot in spots {
+    any case in cases {
+      not is_in_any(case, spots[..at]) and spot.condition.matches(case)
+    }
+  } by {
+    prove adds_to(spot, spots[..at], cases, goal, gap)
+    count_range(cases, case => not is_in_any(case, spots[..at]) and spot.condition.matches(case))
   }
 }
