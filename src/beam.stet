@@ -1,4 +1,7 @@
 // Builds conditions a term at a time, and keeps only the most striking ones of each length.
+
+must only panic explicitly
+
 import ./columns { Histogram }
 import ./options { Options }
 import ./table { Clause, Table }
@@ -17,13 +20,31 @@ pub data Candidate {
   has_gap: Bool,
 }
 
+pub spec fn Beam.knows(self, candidates: [Candidate]) -> Bool {
+  every candidate in candidates { @table.has_clauses(candidate.clauses) }
+}
+
+spec fn Beam.is_overview(self, histograms: [Histogram]) -> Bool {
+  histograms.size == @table.columns.size
+    and every at, column in @table.columns { histograms[at].code_count() == column.code_count }
+}
+
 // Returns conditions that may be weak spots among these rows, with the most striking first.
 pub fn Beam.explore(self, rows: [Size]) -> List<Candidate> {
+  proved require @table.has_rows(rows)
+
+  claim @knows(result)
+
   overview = @overview(rows)
   var parents: List<List<Clause>> = [[]], found = List<Candidate>()
   for _ in 0..@options.max_terms {
+    invariant @knows(found) and every parent in parents { @table.has_clauses(parent) }
+
     var children = parents.flat_map(parent => @extensions(parent, rows, overview))
+    prove @knows(children)
     children.sort_by(child => -child.lift)
+    prove @knows(children)
+    prove @knows(children.filter(child => child.has_gap))
 
     // A child without the gap is still extended, since a small weak spot barely shows in its parts.
     parents = @leading(children).map(child => child.clauses)
@@ -38,12 +59,18 @@ pub fn Beam.explore(self, rows: [Size]) -> List<Candidate> {
 // Returns the conditions with one more term that are worse than `parent` by the minimum gap, with
 // the most striking first.
 pub fn Beam.refinements(self, parent: [Clause], rows: [Size]) -> List<Candidate> {
+  proved require @table.has_rows(rows) and @table.has_clauses(parent)
+
+  claim @knows(result)
+
   children = @extensions(parent, rows, @overview(rows)).filter(child => child.has_gap)
   @leading(children.sorted_by(child => -child.lift))
 }
 
 // Returns the first few different candidates.
 fn Beam.leading(self, candidates: [Candidate]) -> List<Candidate> {
+  claim if @knows(candidates) { @knows(result) }
+
   var seen = Set<List<Clause>>(), kept = List<Candidate>()
   for candidate in candidates {
     if kept.size == @options.search_width { break }
@@ -55,19 +82,26 @@ fn Beam.leading(self, candidates: [Candidate]) -> List<Candidate> {
 
 // Returns each column's histogram.
 fn Beam.overview(self, rows: [Size]) -> List<Histogram> {
+  proved require @table.has_rows(rows)
+
+  claim @is_overview(result)
+
   List.filled_by(@table.columns.size, column => @table.histogram(column, rows))
 }
 
 // Returns the best ways to add a term to `parent`, from each family that it hasn't used.
 fn Beam.extensions(self, parent: [Clause], rows: [Size], overview: [Histogram]) -> List<Candidate> {
+  proved require @table.has_rows(rows) and @table.has_clauses(parent) and @is_overview(overview)
+
+  claim @knows(result)
+
   inside = @table.select(rows, parent)
-  whole = @table.tally(inside)
   var children = List<Candidate>()
   for column, histogram in @overview(inside) {
     for family in 0..@table.columns[column].families.size {
       if parent.any(clause => clause.column == column and clause.family == family) { continue }
 
-      for pick in @best_choices(column, family, histogram, whole, parent.is_empty()) {
+      for pick in @best_choices(column, family, histogram, parent.is_empty()) {
         alone = overview[column].tally(@table.choice(pick.clause))
         children.push(Candidate {
           clauses: joined(parent, pick.clause),
@@ -95,12 +129,23 @@ fn Beam.best_choices(
   column: Size,
   family: Size,
   histogram: Histogram,
-  whole: Tally,
   is_first_term: Bool,
 ) -> List<Pick> {
+  proved require column < @table.columns.size and family < @table.columns[column].families.size
+  proved require histogram.code_count() == @table.columns[column].code_count
+
+  claim every pick in result {
+    @table.has_clause(pick.clause) and pick.clause.column == column
+  }
+
   gap = @options.min_gap
+  whole = histogram.total()
   var picks = List<Pick>()
   for at, choice in @table.columns[column].families[family] {
+    invariant every pick in picks {
+      pick.clause.column == column and pick.clause.family == family and pick.clause.choice < at
+    }
+
     tally = histogram.tally(choice)
     baseline = if is_first_term { whole.without(tally) } else { whole }
     if min(tally.cases, baseline.cases) < @min_rows or tally.cases == whole.cases { continue }

@@ -3,6 +3,9 @@
 // Each case, or row, gets a code. Code 0 means that it lacks the attribute. Then come a code for
 // each stretch between cut-offs, one for all the rare categories, and one for each common category.
 // So each test accepts a range of codes, less at most one.
+
+must only panic explicitly
+
 import ./cases { Case, Goal, Value }
 import ./conditions { Test }
 import ./cuts
@@ -20,14 +23,23 @@ pub data Choice { test: Test, from: Size, to: Size, except: Size? = none }
 
 pub fn Choice.accepts(self, code: Size) -> Bool { @from <= code < @to and @except != code }
 
+pub spec fn Choice.fits(self, code_count: Int) -> Bool {
+  @from <= @to <= code_count and if @except is some(code) { @from <= code < @to }
+}
+
 pub type Column {
   pub readonly attribute: Text,
   pub readonly codes: List<u32>,
-  code_count: Size,
+  pub readonly code_count: Size,
   // The choices in a family are variations on one idea, such as `x < 3` and `x < 4`, so the search
   // only pursues the best of them. The first family is always just `present`.
   pub readonly families: List<List<Choice>>,
 }
+  claim every code in @codes { code < @code_count }
+  claim @families.size > 0 and @families[0].size == 1 and @families[0][0].test is :present
+  claim every family in @families {
+    every choice in family { choice.fits(@code_count) }
+  }
 
 // The rows that have each of an attribute's values.
 type Values {
@@ -36,12 +48,27 @@ type Values {
   categories: Map<Text, List<Size>> = Map(),
 }
 
+spec fn Values.are_within(self, row_count: Int) -> Bool {
+  (every entry in @numbers { entry.0 < row_count }) and every _, rows in @categories {
+    every row in rows { row < row_count }
+  }
+}
+
 // Leaves out each attribute and category that fewer than `min_rows` cases have. The result is in
 // order of name, so that ties in the search don't depend on the order of the cases.
 pub fn of_cases(cases: [Case], min_rows: Size) -> List<Column> {
+  claim every column in result { column.codes.size == cases.size }
+
   var attributes = Map<Str, Values>()
   for row, case in cases {
+    invariant every _, seen in attributes { seen.are_within(cases.size) and seen.count <= row }
+
     for name, value in case.attributes {
+      invariant every _, seen in attributes { seen.are_within(cases.size) }
+      invariant every key, seen in attributes {
+        seen.count <= if _rest.has(key) { row } else { row + 1 }
+      }
+
       edit values = attributes.get_or_insert_by(name, () => Values {})
       values.count += 1
       match value {
@@ -61,12 +88,17 @@ pub fn of_cases(cases: [Case], min_rows: Size) -> List<Column> {
 }
 
 fn Column.new(attribute: Str, values: Values, row_count: Size, min_rows: Size) -> Column {
+  proved require values.are_within(row_count)
+
+  claim result.codes.size == row_count
+
   cut_offs = cuts.choose(values.numbers.map(((_, number)) => number))
   common = values.categories
     .filter_map((name, rows) => if rows.size >= min_rows { some(name) } else { none })
     .sorted()
   rare_code = cut_offs.size + 2
   code_count = rare_code + 1 + common.size
+  if code_count > 1 << 32 { run_out_of_codes() }
 
   var codes = List.filled(row_count, u32(0))
   for (row, number) in values.numbers {
@@ -108,15 +140,42 @@ fn Column.new(attribute: Str, values: Values, row_count: Size, min_rows: Size) -
   Column { attribute, codes, code_count, families }
 }
 
+// It would take billions of cases to get here. Wider codes would double the size of every column.
+pub fn run_out_of_codes() -> never { panic("an attribute has too many values for a 32-bit code") }
+
 // Holds, for each code, the tally of the rows whose codes are lower.
 pub type Histogram { running: List<Tally> }
+  claim @running.size > 0
+  claim every to in 0..@running.size {
+    every from in 0..=to { @running[to].includes(@running[from]) }
+  }
+
+pub spec fn Histogram.code_count(self) -> Int { @running.size - 1 }
 
 pub fn Column.histogram(self, rows: [Size], outcomes: [Outcome]) -> Histogram {
+  proved require outcomes.size == @codes.size and every row in rows { row < @codes.size }
+
+  claim result.code_count() == @code_count
+
   var bins = List.filled(@code_count, [0; 3])
-  for row in rows { bins[@codes[row]][Int(outcomes[row])] += 1 }
+  for at, row in rows {
+    invariant every bin in bins {
+      0 <= bin[0] <= at and 0 <= bin[1] <= at and 0 <= bin[2] <= at
+    }
+
+    invariant bins.sum(bin => bin[0] + bin[1] + bin[2]) == at
+
+    bins[@codes[row]][Int(outcomes[row])] += 1
+  }
 
   var total = Tally {}, running: List<Tally> = [total]
-  for bin in bins {
+  for code, bin in bins {
+    invariant total.cases == bins[..code].sum(each => each[0] + each[1] + each[2])
+    invariant running.size == code + 1 and running[code] == total
+    invariant every to in 0..running.size {
+      every from in 0..=to { running[to].includes(running[from]) }
+    }
+
     total.cases += bin.sum()
     total.worse += bin[Int(Outcome.worse)]
     total.better += bin[Int(Outcome.better)]
@@ -126,9 +185,19 @@ pub fn Column.histogram(self, rows: [Size], outcomes: [Outcome]) -> Histogram {
   Histogram { running }
 }
 
+pub fn Histogram.total(self) -> Tally { @running[@running.size - 1] }
+
 pub fn Histogram.tally(self, choice: Choice) -> Tally {
+  proved require choice.fits(@code_count())
+
+  claim @total().includes(result)
+
   in_range = @between(choice.from, choice.to)
   if choice.except is some(code) { in_range.without(@between(code, code + 1)) } else { in_range }
 }
 
-fn Histogram.between(self, from: Size, to: Size) -> Tally { @running[to].without(@running[from]) }
+fn Histogram.between(self, from: Size, to: Size) -> Tally {
+  proved require from <= to < @running.size
+
+  @running[to].without(@running[from])
+}

@@ -101,6 +101,12 @@ pub spec fn Condition.is_part_of(self, whole: Condition) -> Bool {
 
 // Whether `kept` is what's left of the items when any number of them are dropped.
 pub spec fn is_sublist<T: Exact>(kept: [T], items: [T]) -> Bool {
+  claim if result {
+    every each in kept {
+      any item in items { identical(item, each) }
+    }
+  }
+
   if kept.size == 0 { return true }
   if items.size == 0 { return false }
   earlier = items[..items.size - 1]

@@ -1,5 +1,7 @@
 // Chooses the cut-offs that the search tries for a numeric attribute.
 
+must only panic explicitly
+
 // This sets how finely a cut-off can be placed, against the time that the search takes.
 const quantiles = 256
 
@@ -10,6 +12,8 @@ pub fn choose(numbers: [F64]) -> List<F64> {
   // The positions where a larger number begins.
   var steps = List<Int>()
   for at in 1..ordered.size {
+    invariant every step in steps { 0 < step < ordered.size }
+
     if ordered[at - 1] < ordered[at] { steps.push(at) }
   }
 
@@ -20,6 +24,10 @@ pub fn choose(numbers: [F64]) -> List<F64> {
 // Keeps the steps on each side of each quantile. It keeps more toward both ends, since a few
 // extreme values would otherwise be lost among ordinary ones.
 fn thin_out(steps: [Int], size: Size) -> List<Int> {
+  proved require size <= 1 << 48  // No list is longer.
+
+  claim every step in result { steps.has(step) }
+
   var targets = List.filled_by(quantiles, i => size * i / quantiles)
   var distance = size / quantiles
   while distance > 0 {

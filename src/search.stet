@@ -2,6 +2,9 @@
 // so that one large weak spot can't crowd out the others.
 //
 // This is all guesswork. A slip here can lose a weak spot, but it can't report a false one.
+
+must only panic explicitly
+
 import ./beam { Beam, Candidate }
 import ./cases { Case, Goal }
 import ./chance
@@ -29,6 +32,9 @@ pub fn propose(searched: [Case], goal: Goal, options: Options) -> List<Condition
   // Some leads won't be confirmed, so it looks for twice as many as can be reported.
   var rows = copy all_rows, proposals = Set<List<Clause>>()
   for _ in 0..2 * options.max_spots {
+    invariant search.table.has_rows(rows)
+    invariant every clauses in proposals { search.table.has_clauses(clauses) }
+
     lead = find_lead(search, rows, all_rows) else break
     proposals.add(lead)
 
@@ -52,8 +58,14 @@ fn min_searched_size(options: Options) -> Size {
 // Returns the strongest promising condition, or the worst spot inside it if there's a clear one.
 // That spot would otherwise be set aside unseen. What's around it is left for a later lead.
 fn find_lead(search: Beam, rows: [Size], all_rows: [Size]) -> List<Clause>? {
+  proved require search.table.has_rows(rows) and search.table.has_rows(all_rows)
+
+  claim if result is some(lead) { search.table.has_clauses(lead) }
+
   var lead = try first_promising(search, search.explore(rows), rows, all_rows)
   for _ in lead.size..search.options.max_terms {
+    invariant search.table.has_clauses(lead)
+
     inner = search.refinements(lead, rows).filter(candidate => candidate.lift >= min_inner_lift)
     lead = first_promising(search, inner, rows, all_rows) else break
   }
@@ -69,6 +81,11 @@ fn first_promising(
   rows: [Size],
   all_rows: [Size],
 ) -> List<Clause>? {
+  proved require search.knows(candidates)
+  proved require search.table.has_rows(rows) and search.table.has_rows(all_rows)
+
+  claim if result is some(lead) { search.table.has_clauses(lead) }
+
   for candidate in candidates {
     if candidate.lift < min_lift { continue }
     lead = simplified(search.table, candidate.clauses, rows)
@@ -81,8 +98,14 @@ fn first_promising(
 // Drops each term that may only fit noise, or loosens it to `is present`. By luck alone, some
 // cut-off such as `unit < 39` will usually look a little worse than having a unit at all.
 fn simplified(table: Table, clauses: [Clause], rows: [Size]) -> List<Clause> {
+  proved require table.has_rows(rows) and table.has_clauses(clauses)
+
+  claim table.has_clauses(result)
+
   var kept = copy clauses
   for clause in clauses {
+    invariant table.has_clauses(kept)
+
     others = kept.filter(other => other != clause)
     loosened = (others + [clause.presence()]).sorted()
     if not others.is_empty() and not stands_out(table, kept, others, rows) {
@@ -97,6 +120,8 @@ fn simplified(table: Table, clauses: [Clause], rows: [Size]) -> List<Clause> {
 }
 
 fn stands_out(table: Table, narrow: [Clause], wide: [Clause], rows: [Size]) -> Bool {
+  proved require table.has_rows(rows) and table.has_clauses(narrow) and table.has_clauses(wide)
+
   wide_rows = table.select(rows, wide)
   group = table.tally(table.select(wide_rows, narrow))
   chance.of_standing_out(group, table.tally(wide_rows)) <= promising
@@ -105,6 +130,8 @@ fn stands_out(table: Table, narrow: [Clause], wide: [Clause], rows: [Size]) -> B
 // A longer condition was picked from among far more, so it has to stand out further. Proposing
 // noise would raise the bar that the real weak spots have to clear.
 fn is_promising(search: Beam, clauses: [Clause], rows: [Size]) -> Bool {
+  proved require search.table.has_rows(rows) and search.table.has_clauses(clauses)
+
   evidence = search.table.evidence(rows, clauses)
   evidence.shows_gap(search.options.min_gap)
     and evidence.p_value() <= promising

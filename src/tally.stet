@@ -21,6 +21,13 @@ pub fn Tally.harm(self) -> Int { @worse - @better }
 // The harm per case.
 pub fn Tally.rate(self) -> F64 { F64(@harm()) / F64(@cases) }
 
+// Whether `inner` could be the tally of some of these cases.
+pub spec fn Tally.includes(self, inner: Tally) -> Bool {
+  inner.worse <= @worse
+    and inner.better <= @better
+    and 0 <= inner.cases - inner.worse - inner.better <= @cases - @worse - @better
+}
+
 pub fn Tally.without(self, inner: Tally) -> Tally {
   Tally { cases: @cases - inner.cases, worse: @worse - inner.worse, better: @better - inner.better }
 }
