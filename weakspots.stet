@@ -3,6 +3,8 @@
 
 pub module
 
+must only panic explicitly
+
 import ./src/cases as input
 import ./src/conditions
 import ./src/counts

@@ -1,7 +1,4 @@
 // Builds conditions a term at a time, and keeps only the most striking ones of each length.
-
-must only panic explicitly
-
 import ./columns { Histogram }
 import ./options { Options }
 import ./table { Clause, Table }

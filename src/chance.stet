@@ -5,6 +5,8 @@ import ./tally { Tally }
 // Returns the chance that as many cases as `group` has, drawn at random from `whole`, would show
 // at least as much harm. When no case got better, this is Fisher's exact test.
 pub fn of_standing_out(group: Tally, whole: Tally) -> F64 {
+  proved require whole.includes(group)
+
   if group.cases == 0 { return 1.0 }
 
   // This sums over the number of better cases that the draw might have.
@@ -41,20 +43,31 @@ pub fn of_worsening(group: Tally) -> F64 {
 // Takes `size` items without replacement from among `from`, of which `marked` are marked. Its
 // methods are about how many of the items that are taken are marked.
 type Draw { from: Size, marked: Size, size: Size }
+  claim @marked <= @from and @size <= @from
 
 fn Draw.fewest(self) -> Int { max(0, @size + @marked - @from) }
 
 fn Draw.most(self) -> Int { min(@size, @marked) }
 
-fn Draw.mean(self) -> Int { Int(i128(@size) * i128(@marked) / i128(@from)) }
+fn Draw.mean(self) -> Int {
+  proved require @from > 0
+
+  claim 0 <= result <= @size
+
+  Int(i128(@size) * i128(@marked) / i128(@from))
+}
 
 // By Hoeffding's inequality, anything outside this range has a chance that an F64 rounds to 0.
 fn Draw.plausible_range(self) -> (Int, Int) {
+  proved require @from > 0
+
   reach = 20 * (@most().isqrt() + 1)
   (max(@fewest(), @mean() - reach), min(@most(), @mean() + reach))
 }
 
 fn Draw.chance_of(self, count: Int) -> F64 {
+  proved require @fewest() <= count <= @most()
+
   ln_ways = ln_choose(@marked, count) + ln_choose(@from - @marked, @size - count)
   (ln_ways - ln_choose(@from, @size)).exp()
 }
@@ -70,6 +83,8 @@ fn Draw.chance_of_at_least(self, count: Int) -> F64 {
 
 // `start` has to be above the mean, so that the terms shrink and the sum can stop early.
 fn Draw.upper_tail(self, start: Int) -> F64 {
+  proved require @fewest() <= start <= @most()
+
   var term = @chance_of(start), chance = 0.0
   for count in start..=@most() {
     chance += term
@@ -82,5 +97,7 @@ fn Draw.upper_tail(self, start: Int) -> F64 {
 }
 
 fn ln_choose(n: Int, k: Int) -> F64 {
+  proved require 0 <= k <= n < Int.max_value()
+
   F64(n + 1).ln_gamma() - F64(k + 1).ln_gamma() - F64(n - k + 1).ln_gamma()
 }

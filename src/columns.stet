@@ -3,9 +3,6 @@
 // Each case, or row, gets a code. Code 0 means that it lacks the attribute. Then come a code for
 // each stretch between cut-offs, one for all the rare categories, and one for each common category.
 // So each test accepts a range of codes, less at most one.
-
-must only panic explicitly
-
 import ./cases { Case, Goal, Value }
 import ./conditions { Test }
 import ./cuts

@@ -36,7 +36,8 @@ pub fn Group.measure(cases: [Case], condition: Condition, options: Options) -> G
   Group { condition, counts, held_back }
 }
 
-pub fn Counts.add(edit self, case: Case) {
+// This is inline so that each caller can show that its counts fit, by the length of its list.
+pub inline fn Counts.add(edit self, case: Case) {
   @cases += 1
   if not case.passed { @failed += 1 }
   if case.passed_before == false { @failed_before += 1 }
@@ -46,6 +47,8 @@ pub fn Counts.add(edit self, case: Case) {
 
 // Returns the counts for what's left when some of these cases are taken away.
 pub fn Counts.without(self, some_cases: Counts) -> Counts {
+  proved require @includes(some_cases)
+
   Counts {
     cases: @cases - some_cases.cases,
     failed: @failed - some_cases.failed,
@@ -53,6 +56,16 @@ pub fn Counts.without(self, some_cases: Counts) -> Counts {
     broke: @broke - some_cases.broke,
     fixed: @fixed - some_cases.fixed,
   }
+}
+
+// Whether `inner` could be the counts of some of these cases.
+pub spec fn Counts.includes(self, inner: Counts) -> Bool {
+  inner.failed <= @failed
+    and inner.failed_before <= @failed_before
+    and inner.broke <= @broke
+    and inner.fixed <= @fixed
+    and 0 <= inner.cases - inner.failed <= @cases - @failed
+    and 0 <= inner.cases - inner.broke - inner.fixed <= @cases - @broke - @fixed
 }
 
 // Whether these are the counts of the cases in the list.

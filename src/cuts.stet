@@ -1,7 +1,5 @@
 // Chooses the cut-offs that the search tries for a numeric attribute.
 
-must only panic explicitly
-
 // This sets how finely a cut-off can be placed, against the time that the search takes.
 const quantiles = 256
 

@@ -91,6 +91,16 @@ fn cover(
     cases.filter(case => not rules.is_in_any(case, above) and spot.condition.matches(case))
   )
   claim result.1.describe(cases.filter(case => not rules.is_in_any(case, above)))
+  claim result.1.includes(result.0) by {
+    rules.wider_includes(
+      cases,
+      result.1,
+      result.0,
+      case => not rules.is_in_any(case, above),
+      case => not rules.is_in_any(case, above) and spot.condition.matches(case),
+    )
+  }
+
   claim marks_cases_of(above + [spot], result.2, cases)
 
   var inside = Counts {}, everyone = Counts {}, covered_next = copy is_covered
@@ -119,12 +129,16 @@ spec fn marks_cases_of(spots: [Spot], marks: [Bool], cases: [Case]) -> Bool {
 
 // `new_cases` leaves out every case that's in an earlier spot.
 fn is_distinct(spot: Spot, new_cases: Evidence, options: Options) -> Bool {
+  proved require new_cases.is_nested()
+
   2 * new_cases.group.cases >= spot.counts.cases
     and new_cases.shows_gap(options.min_gap)
     and new_cases.p_value() <= options.significance
 }
 
 fn excess_harm(evidence: Evidence) -> F64 {
+  proved require evidence.is_nested()
+
   rest = evidence.everyone.without(evidence.group)
   (evidence.group.rate() - rest.rate()) * F64(evidence.group.cases)
 }

@@ -4,12 +4,18 @@ import ./chance
 import ./options { Gap }
 import ./tally { Tally }
 
-// `everyone` and each of the simpler `parts` include the cases in `group`.
 pub data Evidence { goal: Goal, group: Tally, everyone: Tally, parts: List<Tally> = [] }
+
+// Whether `everyone` and each of the simpler `parts` include the cases in `group`, as they have to.
+pub spec fn Evidence.is_nested(self) -> Bool {
+  @everyone.includes(@group) and every part in @parts { part.includes(@group) }
+}
 
 // Whether the group is worse by `gap` than the rest, than each part, and than no harm at all. The
 // last keeps out a group that stood still while the rest improved.
 pub fn Evidence.shows_gap(self, gap: Gap) -> Bool {
+  proved require @is_nested()
+
   @group.reaches(gap)
     and @group.exceeds(@everyone.without(@group), gap)
     and @parts.all(part => @group.exceeds(part, gap))
@@ -17,6 +23,8 @@ pub fn Evidence.shows_gap(self, gap: Gap) -> Bool {
 
 // Returns the p-value of the least convincing comparison, since all of them have to hold.
 pub fn Evidence.p_value(self) -> F64 {
+  proved require @is_nested()
+
   var weakest = chance.of_standing_out(@group, @everyone)
   for part in @parts { weakest = max(weakest, chance.of_standing_out(@group, part)) }
   match @goal {

@@ -6,6 +6,7 @@ import ./counts { Counts, Group }
 import ./options { Gap, Options }
 import ./report { Report }
 import ./spots { Spot }
+import ./tally
 
 pub spec fn is_sound(report: Report, cases: [Case], goal: Goal, options: Options) -> Bool {
   report.goal == goal
@@ -161,6 +162,7 @@ pub proof fn failures_rise_by_harm(cases: [Case]) {
 pub proof fn rest_is_exact(cases: [Case], everyone: Group, group: Group, options: Options) {
   require everyone.condition.terms.is_empty()
   require everyone.is_exact(cases, options) and group.is_exact(cases, options)
+  require everyone.counts.includes(group.counts) and everyone.held_back.includes(group.held_back)
 
   claim everyone.counts.without(group.counts)
     .describe(cases.filter(case => not group.condition.matches(case)))
@@ -201,6 +203,7 @@ proof fn difference_is_exact(
   }
 
   require whole.describe(cases.filter(in_whole)) and inner.describe(cases.filter(in_inner))
+  require whole.includes(inner)
 
   claim whole.without(inner).describe(cases.filter(in_rest))
 
@@ -256,6 +259,7 @@ pub proof fn one_more_is_distinct(
   require added.describe(
     cases.filter(case => not is_in_any(case, above) and spot.condition.matches(case))
   )
+  require uncovered.includes(added)
   require 2 * added.cases >= spot.counts.cases
     and is_worse(added, uncovered.without(added), goal, gap)
 
@@ -286,4 +290,50 @@ pub proof fn distinct_spots_never_repeat(spots: [Spot], cases: [Case], goal: Goa
     prove adds_to(spot, spots[..at], cases, goal, gap)
     count_range(cases, case => not is_in_any(case, spots[..at]) and spot.condition.matches(case))
   }
+}
+
+pub proof fn wider_includes(
+  cases: [Case],
+  whole: Counts,
+  inner: Counts,
+  in_whole: fn(Case) -> Bool,
+  in_inner: fn(Case) -> Bool,
+) {
+  require every case in cases { in_whole(case) or not in_inner(case) }
+  require whole.describe(cases.filter(in_whole)) and inner.describe(cases.filter(in_inner))
+
+  claim whole.includes(inner)
+
+  tally.filters_nest(cases, in_whole, in_inner, case => not case.passed, _ => false)
+  tally.filters_nest(cases, in_whole, in_inner, case => case.passed_before == false, _ => false)
+  tally.filters_nest(
+    cases,
+    in_whole,
+    in_inner,
+    case => case.passed_before == true and not case.passed,
+    case => case.passed_before == false and case.passed,
+  )
+}
+
+// Dropping terms from a condition loses none of its cases.
+pub proof fn simpler_includes(cases: [Case], simpler: Group, group: Group, options: Options) {
+  require conditions.is_sublist(simpler.condition.terms, group.condition.terms)
+  require simpler.is_exact(cases, options) and group.is_exact(cases, options)
+
+  claim simpler.counts.includes(group.counts) and simpler.held_back.includes(group.held_back)
+
+  wider_includes(
+    cases,
+    simpler.counts,
+    group.counts,
+    case => simpler.condition.matches(case),
+    case => group.condition.matches(case),
+  )
+  wider_includes(
+    cases,
+    simpler.held_back,
+    group.held_back,
+    case => simpler.condition.matches(case) and options.holds_back(case.id),
+    case => group.condition.matches(case) and options.holds_back(case.id),
+  )
 }

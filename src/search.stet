@@ -2,15 +2,12 @@
 // so that one large weak spot can't crowd out the others.
 //
 // This is all guesswork. A slip here can lose a weak spot, but it can't report a false one.
-
-must only panic explicitly
-
 import ./beam { Beam, Candidate }
 import ./cases { Case, Goal }
 import ./chance
 import ./conditions { Condition, proper_sublists }
 import ./options { Options }
-import ./table { Clause, Table }
+import ./table { Clause, Table, fewer_clauses_include }
 
 // The p-value at which a difference among the searched cases is worth following up. It's about one
 // over the number of ways to choose a term.
@@ -123,8 +120,10 @@ fn stands_out(table: Table, narrow: [Clause], wide: [Clause], rows: [Size]) -> B
   proved require table.has_rows(rows) and table.has_clauses(narrow) and table.has_clauses(wide)
 
   wide_rows = table.select(rows, wide)
-  group = table.tally(table.select(wide_rows, narrow))
-  chance.of_standing_out(group, table.tally(wide_rows)) <= promising
+  group = table.tally_where(wide_rows, narrow)
+  whole = table.tally_where(wide_rows, [])
+  proof fewer_clauses_include(table, wide_rows, [], whole, narrow, group)
+  chance.of_standing_out(group, whole) <= promising
 }
 
 // A longer condition was picked from among far more, so it has to stand out further. Proposing

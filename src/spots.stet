@@ -54,10 +54,17 @@ fn examine(
   claim if result is some(spot) { identical(spot.condition, condition) }
 
   group = Group.measure(cases, condition, options)
+  proof rules.simpler_includes(cases, everyone, group, options)
   rest = everyone.counts.without(group.counts)
   if group.counts.cases < options.min_size or rest.cases < options.min_size { return none }
 
   parts = condition.simpler_parts().map(part => Group.measure(cases, part, options))
+  prove every part in parts {
+    part.counts.includes(group.counts) and part.held_back.includes(group.held_back)
+  } by {
+    rules.simpler_includes(cases, part, group, options)
+  }
+
   overall = Evidence {
     goal,
     group: Tally.of(group.counts, goal),

@@ -1,7 +1,4 @@
 // The searched cases, in the form that the search works on.
-
-must only panic explicitly
-
 import ./cases { Case, Goal }
 import ./columns { Choice, Column, Histogram, Outcome }
 import ./conditions { Condition, Term, proper_sublists }
@@ -75,7 +72,7 @@ pub fn Table.meets(self, row: Size, clauses: [Clause]) -> Bool {
 pub fn Table.select(self, rows: [Size], clauses: [Clause]) -> List<Size> {
   proved require @has_rows(rows) and @has_clauses(clauses)
 
-  claim @has_rows(result)
+  claim @has_rows(result) and result == rows.filter(row => @admits(row, clauses))
 
   rows.filter(row => @meets(row, clauses))
 }
@@ -83,11 +80,21 @@ pub fn Table.select(self, rows: [Size], clauses: [Clause]) -> List<Size> {
 pub fn Table.tally(self, rows: [Size]) -> Tally {
   proved require @has_rows(rows)
 
+  claim @is_tally_of(result, rows)
+
   Tally {
     cases: rows.size,
     worse: rows.count(row => @outcomes[row] == :worse),
     better: rows.count(row => @outcomes[row] == :better),
   }
+}
+
+pub fn Table.tally_where(self, rows: [Size], clauses: [Clause]) -> Tally {
+  proved require @has_rows(rows) and @has_clauses(clauses)
+
+  claim @is_tally_of(result, rows.filter(row => @admits(row, clauses)))
+
+  @tally(@select(rows, clauses))
 }
 
 pub fn Table.histogram(self, column: Size, rows: [Size]) -> Histogram {
@@ -99,10 +106,56 @@ pub fn Table.histogram(self, column: Size, rows: [Size]) -> Histogram {
 pub fn Table.evidence(self, rows: [Size], clauses: [Clause]) -> Evidence {
   proved require @has_rows(rows) and @has_clauses(clauses)
 
-  Evidence {
-    goal: @goal,
-    group: @tally(@select(rows, clauses)),
-    everyone: @tally(rows),
-    parts: proper_sublists(clauses).map(part => @tally(@select(rows, part))),
+  claim result.is_nested()
+
+  group = @tally_where(rows, clauses)
+  everyone = @tally_where(rows, [])
+  sublists = proper_sublists(clauses)
+  parts = sublists.map(part => @tally_where(rows, part))
+
+  proof fewer_clauses_include(self, rows, [], everyone, clauses, group)
+  prove every at, part in parts { part.includes(group) } by {
+    fewer_clauses_include(self, rows, sublists[at], part, clauses, group)
   }
+
+  Evidence { goal: @goal, group, everyone, parts }
+}
+
+// This is `meets` for proofs, which need an answer for any row and clauses.
+pub spec fn Table.admits(self, row: Size, clauses: [Clause]) -> Bool {
+  every clause in clauses {
+    row < @outcomes.size
+      and @has_clause(clause)
+      and @choice(clause).accepts(@columns[clause.column].codes[row])
+  }
+}
+
+pub spec fn Table.is_tally_of(self, counted: Tally, rows: [Size]) -> Bool {
+  counted.cases == rows.size
+    and counted.worse == rows.count(row => @outcomes.get(row) == :worse)
+    and counted.better == rows.count(row => @outcomes.get(row) == :better)
+}
+
+// Dropping clauses loses none of the rows that met them.
+pub proof fn fewer_clauses_include(
+  table: Table,
+  rows: [Size],
+  fewer: [Clause],
+  whole: Tally,
+  clauses: [Clause],
+  inner: Tally,
+) {
+  require conditions.is_sublist(fewer, clauses)
+  require table.is_tally_of(whole, rows.filter(row => table.admits(row, fewer)))
+  require table.is_tally_of(inner, rows.filter(row => table.admits(row, clauses)))
+
+  claim whole.includes(inner)
+
+  tally.filters_nest(
+    rows,
+    row => table.admits(row, fewer),
+    row => table.admits(row, clauses),
+    row => table.outcomes.get(row) == :worse,
+    row => table.outcomes.get(row) == :better,
+  )
 }

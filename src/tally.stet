@@ -29,6 +29,8 @@ pub spec fn Tally.includes(self, inner: Tally) -> Bool {
 }
 
 pub fn Tally.without(self, inner: Tally) -> Tally {
+  proved require @includes(inner)
+
   Tally { cases: @cases - inner.cases, worse: @worse - inner.worse, better: @better - inner.better }
 }
 
@@ -56,4 +58,29 @@ pub fn Tally.standard_score(self, whole: Tally) -> F64 {
 
   share_outside = F64(whole.cases - @cases) / F64(whole.cases)
   (F64(@harm()) - mean * F64(@cases)) / (variance * F64(@cases) * share_outside).sqrt()
+}
+
+// What a wide filter keeps includes what a narrow one does, in the sense of `Tally.includes`.
+pub proof fn filters_nest<T: Exact>(
+  items: [T],
+  wide: fn(T) -> Bool,
+  narrow: fn(T) -> Bool,
+  is_worse: fn(T) -> Bool,
+  is_better: fn(T) -> Bool,
+) {
+  require every item in items { wide(item) or not narrow(item) }
+  require every item in items { not (is_worse(item) and is_better(item)) }
+
+  spec whole = items.filter(wide)
+  spec inner = items.filter(narrow)
+
+  claim inner.count(is_worse) <= whole.count(is_worse)
+  claim inner.count(is_better) <= whole.count(is_better)
+  claim 0
+    <= inner.size - inner.count(is_worse) - inner.count(is_better)
+    <= whole.size - whole.count(is_worse) - whole.count(is_better)
+
+  if items.size > 0 {
+    filters_nest(items[..items.size - 1], wide, narrow, is_worse, is_better)
+  }
 }
