@@ -6,6 +6,7 @@ pub module
 must only panic explicitly
 
 import ./src/cases as input
+import ./src/columns
 import ./src/conditions
 import ./src/counts
 import ./src/distinct
@@ -38,6 +39,8 @@ pub type InvalidCase = input.InvalidCase
 
 // Finds groups of cases that fail much more often than the rest.
 pub fn find_failures(cases: [Case], options: Options = Options {}) -> Report fails InvalidCase {
+  claim terminates
+  claim never panics except [columns.run_out_of_codes]
   claim fails == not input.are_valid(cases, :failures)
   claim if succeeds { rules.is_sound(result, cases, :failures, options) }
 
@@ -53,6 +56,8 @@ pub fn find_failures(cases: [Case], options: Options = Options {}) -> Report fai
 // Finds groups of cases whose failure rate has risen, and by much more than that of the rest. Every
 // case needs its `passed_before`.
 pub fn find_regressions(cases: [Case], options: Options = Options {}) -> Report fails InvalidCase {
+  claim terminates
+  claim never panics except [columns.run_out_of_codes]
   claim fails == not input.are_valid(cases, :regressions)
   claim if succeeds { rules.is_sound(result, cases, :regressions, options) }
   claim if succeeds {
