@@ -3,6 +3,8 @@
 
 pub module
 
+// This lets a count such as `n += 1` go unproved, so the modules that keep counts also say
+// `must not panic`. Whoever adds the package would be warned of them otherwise.
 must only panic explicitly
 
 import ./src/cases as input

@@ -3,10 +3,11 @@
 // Each case, or row, gets a code. Code 0 means that it lacks the attribute. Then come a code for
 // each stretch between cut-offs, one for all the rare categories, and one for each common category.
 // So each test accepts a range of codes, less at most one.
-import ./cases { Case, Goal, Value }
+import ./cases { Case, Goal }
 import ./conditions { Test }
 import ./cuts
 import ./tally { Tally }
+import ./values { Values, by_attribute }
 
 pub type Outcome = even | worse | better
 
@@ -38,45 +39,13 @@ pub type Column {
     every choice in family { choice.fits(@code_count) }
   }
 
-// The rows that have each of an attribute's values.
-type Values {
-  count: Size = 0,
-  numbers: List<(Size, F64)> = [],
-  categories: Map<Text, List<Size>> = Map(),
-}
-
-spec fn Values.are_within(self, row_count: Int) -> Bool {
-  (every entry in @numbers { entry.0 < row_count }) and every _, rows in @categories {
-    every row in rows { row < row_count }
-  }
-}
-
 // Leaves out each attribute and category that fewer than `min_rows` cases have. The result is in
 // order of name, so that ties in the search don't depend on the order of the cases.
 pub fn of_cases(cases: [Case], min_rows: Size) -> List<Column> {
   claim every column in result { column.codes.size == cases.size }
 
-  var attributes = Map<Str, Values>()
-  for row, case in cases {
-    invariant every _, seen in attributes { seen.are_within(cases.size) and seen.count <= row }
-
-    for name, value in case.attributes {
-      invariant every _, seen in attributes { seen.are_within(cases.size) }
-      invariant every key, seen in attributes {
-        seen.count <= if _rest.has(key) { row } else { row + 1 }
-      }
-
-      edit values = attributes.get_or_insert_by(name, () => Values {})
-      values.count += 1
-      match value {
-        :number(number) => values.numbers.push((row, number))
-        :category(category) => values.categories.get_or_insert(category, []).push(row)
-      }
-    }
-  }
-
   var columns = List<Column>()
-  for name, values in attributes {
+  for name, values in by_attribute(cases) {
     if values.count >= min_rows { columns.push(Column.new(name, values, cases.size, min_rows)) }
   }
 

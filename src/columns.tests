@@ -1,3 +1,4 @@
+import ./cases { Value }
 import ./conditions { Term }
 import ./counts { Counts }
 import ./helpers { Block, cases_of }

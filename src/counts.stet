@@ -1,5 +1,8 @@
 // Counts cases by filtering them. Every count in a report comes from here, and none from the
 // search's own tables.
+
+must not panic
+
 import ./cases { Case }
 import ./conditions { Condition }
 import ./options { Options }
@@ -36,8 +39,13 @@ pub fn Group.measure(cases: [Case], condition: Condition, options: Options) -> G
   Group { condition, counts, held_back }
 }
 
-// This is inline so that each caller can show that its counts fit, by the length of its list.
-pub inline fn Counts.add(edit self, case: Case) {
+pub fn Counts.add(edit self, case: Case) {
+  proved require @cases < 1 << 48  // No list is longer.
+  proved require @failed <= @cases
+    and @failed_before <= @cases
+    and @broke <= @cases
+    and @fixed <= @cases
+
   @cases += 1
   if not case.passed { @failed += 1 }
   if case.passed_before == false { @failed_before += 1 }
