@@ -17,8 +17,12 @@ pub data Candidate {
   has_gap: Bool,
 }
 
-pub spec fn Beam.knows(self, candidates: [Candidate]) -> Bool {
-  every candidate in candidates { @table.has_clauses(candidate.clauses) }
+pub spec fn Beam.are_well_formed(self, candidates: [Candidate], max_size: Int) -> Bool {
+  every candidate in candidates { @is_well_formed(candidate.clauses, max_size) }
+}
+
+pub spec fn Beam.is_well_formed(self, clauses: [Clause], max_size: Int) -> Bool {
+  @table.has_clauses(clauses) and clauses.size <= max_size
 }
 
 spec fn Beam.is_overview(self, histograms: [Histogram]) -> Bool {
@@ -30,18 +34,19 @@ spec fn Beam.is_overview(self, histograms: [Histogram]) -> Bool {
 pub fn Beam.explore(self, rows: [Size]) -> List<Candidate> {
   proved require @table.has_rows(rows)
 
-  claim @knows(result)
+  claim @are_well_formed(result, @options.max_terms)
 
   overview = @overview(rows)
   var parents: List<List<Clause>> = [[]], found = List<Candidate>()
-  for _ in 0..@options.max_terms {
-    invariant @knows(found) and every parent in parents { @table.has_clauses(parent) }
+  for length in 0..@options.max_terms {
+    invariant @are_well_formed(found, length)
+    invariant every parent in parents { @is_well_formed(parent, length) }
 
     var children = parents.flat_map(parent => @extensions(parent, rows, overview))
-    prove @knows(children)
+    prove @are_well_formed(children, length + 1)
     children.sort_by(child => -child.lift)
-    prove @knows(children)
-    prove @knows(children.filter(child => child.has_gap))
+    prove @are_well_formed(children, length + 1)
+    prove @are_well_formed(children.filter(child => child.has_gap), length + 1)
 
     // A child without the gap is still extended, since a small weak spot barely shows in its parts.
     parents = @leading(children).map(child => child.clauses)
@@ -58,7 +63,7 @@ pub fn Beam.explore(self, rows: [Size]) -> List<Candidate> {
 pub fn Beam.refinements(self, parent: [Clause], rows: [Size]) -> List<Candidate> {
   proved require @table.has_rows(rows) and @table.has_clauses(parent)
 
-  claim @knows(result)
+  claim @are_well_formed(result, parent.size + 1)
 
   children = @extensions(parent, rows, @overview(rows)).filter(child => child.has_gap)
   @leading(children.sorted_by(child => -child.lift))
@@ -66,7 +71,9 @@ pub fn Beam.refinements(self, parent: [Clause], rows: [Size]) -> List<Candidate>
 
 // Returns the first few different candidates.
 fn Beam.leading(self, candidates: [Candidate]) -> List<Candidate> {
-  claim if @knows(candidates) { @knows(result) }
+  claim every leader in result {
+    any candidate in candidates { identical(candidate, leader) }
+  }
 
   var seen = Set<List<Clause>>(), kept = List<Candidate>()
   for candidate in candidates {
@@ -90,7 +97,7 @@ fn Beam.overview(self, rows: [Size]) -> List<Histogram> {
 fn Beam.extensions(self, parent: [Clause], rows: [Size], overview: [Histogram]) -> List<Candidate> {
   proved require @table.has_rows(rows) and @table.has_clauses(parent) and @is_overview(overview)
 
-  claim @knows(result)
+  claim @are_well_formed(result, parent.size + 1)
 
   inside = @table.select(rows, parent)
   var children = List<Candidate>()

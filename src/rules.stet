@@ -16,7 +16,9 @@ pub spec fn is_sound(report: Report, cases: [Case], goal: Goal, options: Options
     and are_distinct(report.spots, cases, goal, options.min_gap)
     and never_repeat(report.spots, cases)
     and are_worst_first(report.spots, goal)
-    and every spot in report.spots { all_hold(spot, cases, goal, options) }
+    and every spot in report.spots {
+      spot.condition.terms.size <= options.max_terms and all_hold(spot, cases, goal, options)
+    }
 }
 
 // Whether the report counts each of the proposals as tried, and has no other condition.

@@ -22,6 +22,8 @@ const min_inner_lift = 4.0
 
 // It's only given the cases that may be searched.
 pub fn propose(searched: [Case], goal: Goal, options: Options) -> List<Condition> {
+  claim every condition in result { condition.terms.size <= options.max_terms }
+
   min_rows = min_searched_size(options)
   search = Beam { table: Table.new(searched, goal, min_rows), options, min_rows }
   all_rows = search.table.all_rows()
@@ -30,7 +32,7 @@ pub fn propose(searched: [Case], goal: Goal, options: Options) -> List<Condition
   var rows = copy all_rows, proposals = Set<List<Clause>>()
   for _ in 0..2 * options.max_spots {
     invariant search.table.has_rows(rows)
-    invariant every clauses in proposals { search.table.has_clauses(clauses) }
+    invariant every clauses in proposals { search.is_well_formed(clauses, options.max_terms) }
 
     lead = find_lead(search, rows, all_rows) else break
     proposals.add(lead)
@@ -57,11 +59,11 @@ fn min_searched_size(options: Options) -> Size {
 fn find_lead(search: Beam, rows: [Size], all_rows: [Size]) -> List<Clause>? {
   proved require search.table.has_rows(rows) and search.table.has_rows(all_rows)
 
-  claim if result is some(lead) { search.table.has_clauses(lead) }
+  claim if result is some(lead) { search.is_well_formed(lead, search.options.max_terms) }
 
   var lead = try first_promising(search, search.explore(rows), rows, all_rows)
-  for _ in lead.size..search.options.max_terms {
-    invariant search.table.has_clauses(lead)
+  for length in lead.size..search.options.max_terms {
+    invariant search.is_well_formed(lead, length)
 
     inner = search.refinements(lead, rows).filter(candidate => candidate.lift >= min_inner_lift)
     lead = first_promising(search, inner, rows, all_rows) else break
@@ -78,10 +80,12 @@ fn first_promising(
   rows: [Size],
   all_rows: [Size],
 ) -> List<Clause>? {
-  proved require search.knows(candidates)
+  proved require every candidate in candidates { search.table.has_clauses(candidate.clauses) }
   proved require search.table.has_rows(rows) and search.table.has_rows(all_rows)
 
-  claim if result is some(lead) { search.table.has_clauses(lead) }
+  claim if result is some(lead) {
+    any candidate in candidates { search.is_well_formed(lead, candidate.clauses.size) }
+  }
 
   for candidate in candidates {
     if candidate.lift < min_lift { continue }
@@ -97,14 +101,14 @@ fn first_promising(
 fn simplified(table: Table, clauses: [Clause], rows: [Size]) -> List<Clause> {
   proved require table.has_rows(rows) and table.has_clauses(clauses)
 
-  claim table.has_clauses(result)
+  claim table.has_clauses(result) and result.size <= clauses.size
 
   var kept = copy clauses
   for clause in clauses {
-    invariant table.has_clauses(kept)
+    invariant table.has_clauses(kept) and kept.size <= clauses.size
 
     others = kept.filter(other => other != clause)
-    loosened = (others + [clause.presence()]).sorted()
+    loosened = kept.map(each => if each == clause { clause.presence() } else { each }).sorted()
     if not others.is_empty() and not stands_out(table, kept, others, rows) {
       kept = others
     } else if table.choice(clause).test is not :missing
