@@ -42,10 +42,13 @@ pub fn propose(searched: [Case], goal: Goal, options: Options) -> List<Condition
       if is_promising(search, part, all_rows) { proposals.add(part) }
     }
 
-    rows.retain(row => not search.table.meets(row, lead))
+    rows = search.table.reject(rows, lead)
   }
 
-  proposals.map(clauses => search.table.condition(clauses))
+  // With a `map` here, the proof fails in a project that imports us. See test/importer.sh.
+  var proposed = List<Condition>()
+  for clauses in proposals { proposed.push(search.table.condition(clauses)) }
+  proposed
 }
 
 // This is two thirds of the searched cases that a group of the minimum size has on average, so that

@@ -62,7 +62,7 @@ pub fn Table.condition(self, clauses: [Clause]) -> Condition {
   Condition { terms }
 }
 
-pub fn Table.meets(self, row: Size, clauses: [Clause]) -> Bool {
+fn Table.meets(self, row: Size, clauses: [Clause]) -> Bool {
   proved require row < @outcomes.size and @has_clauses(clauses)
 
   clauses.all(clause => @choice(clause).accepts(@columns[clause.column].codes[row]))
@@ -75,6 +75,15 @@ pub fn Table.select(self, rows: [Size], clauses: [Clause]) -> List<Size> {
   claim @has_rows(result) and result == rows.filter(row => @admits(row, clauses))
 
   rows.filter(row => @meets(row, clauses))
+}
+
+// Returns the rows that `select` leaves out.
+pub fn Table.reject(self, rows: [Size], clauses: [Clause]) -> List<Size> {
+  proved require @has_rows(rows) and @has_clauses(clauses)
+
+  claim @has_rows(result)
+
+  rows.filter(row => not @meets(row, clauses))
 }
 
 pub fn Table.tally(self, rows: [Size]) -> Tally {
