@@ -2,6 +2,7 @@
 import ./cases { Goal }
 import ./chance
 import ./options { Gap }
+import ./rules
 import ./tally { Tally }
 
 pub data Evidence { goal: Goal, group: Tally, everyone: Tally, parts: List<Tally> = [] }
@@ -25,8 +26,16 @@ pub fn Evidence.shows_gap(self, gap: Gap) -> Bool {
 pub fn Evidence.p_value(self) -> F64 {
   proved require @is_nested()
 
+  claim result.is_nan() or rules.is_largest_chance(result, @group, [@everyone] + @parts, @goal)
+
   var weakest = chance.of_standing_out(@group, @everyone)
-  for part in @parts { weakest = max(weakest, chance.of_standing_out(@group, part)) }
+  for at, part in @parts {
+    invariant weakest.is_nan()
+      or rules.is_largest_chance(weakest, @group, [@everyone] + @parts[..at], :failures)
+
+    weakest = max(weakest, chance.of_standing_out(@group, part))
+  }
+
   match @goal {
     :failures => weakest
     :regressions => max(weakest, chance.of_worsening(@group))

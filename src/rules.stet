@@ -1,12 +1,13 @@
 // What the claims say of a weak spot. These are written from the spec's words, apart from the code
 // that they judge, and are never compiled.
 import ./cases { Case, Goal }
+import ./chance
 import ./conditions { Condition }
 import ./counts { Counts, Group }
 import ./options { Gap, Options }
 import ./report { Report }
 import ./spots { Spot }
-import ./tally
+import ./tally { Tally }
 
 pub spec fn is_sound(report: Report, cases: [Case], goal: Goal, options: Options) -> Bool {
   report.goal == goal
@@ -17,7 +18,9 @@ pub spec fn is_sound(report: Report, cases: [Case], goal: Goal, options: Options
     and never_repeat(report.spots, cases)
     and are_worst_first(report.spots, goal)
     and every spot in report.spots {
-      spot.condition.terms.size <= options.max_terms and all_hold(spot, cases, goal, options)
+      spot.condition.terms.size <= options.max_terms
+        and all_hold(spot, cases, goal, options)
+        and has_true_p_value(spot, report.held_back, report.proposal_count, goal)
     }
 }
 
@@ -134,6 +137,41 @@ spec fn adds_to(spot: Spot, above: [Spot], cases: [Case], goal: Goal, gap: Gap) 
       )
       and 2 * added.cases >= spot.counts.cases
       and is_worse(added, left, goal, gap)
+  }
+}
+
+// It's the chance for the least convincing comparison on the held-back cases, times the number of
+// proposals. `held_back` counts all of those cases.
+pub spec fn has_true_p_value(
+  spot: Spot,
+  held_back: Counts,
+  proposal_count: Size,
+  goal: Goal,
+) -> Bool {
+  group = tally_of(spot.held_back, goal)
+  wholes = [tally_of(held_back, goal)] + spot.parts.map(part => tally_of(part.held_back, goal))
+  any largest: F64 {
+    is_largest_chance(largest, group, wholes, goal)
+      and identical(spot.p_value, largest * F64(proposal_count))
+  }
+}
+
+// The chances are those of standing out from each whole and, for a regression, of worsening.
+pub spec fn is_largest_chance(largest: F64, group: Tally, wholes: [Tally], goal: Goal) -> Bool {
+  (every whole in wholes {
+    whole.includes(group) and chance.of_standing_out(group, whole) <= largest
+  })
+    and (goal == :failures or chance.of_worsening(group) <= largest)
+    and ((any whole in wholes {
+      whole.includes(group) and chance.of_standing_out(group, whole) == largest
+    }) or (goal == :regressions and chance.of_worsening(group) == largest))
+}
+
+spec fn tally_of(counts: Counts, goal: Goal) -> Tally {
+  Tally {
+    cases: counts.cases,
+    worse: if goal == :failures { counts.failed } else { counts.broke },
+    better: if goal == :failures { 0 } else { counts.fixed },
   }
 }
 

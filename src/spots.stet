@@ -33,6 +33,13 @@ pub fn confirm(cases: [Case], proposals: [Condition], goal: Goal, options: Optio
     any proposal in proposals { identical(proposal, spot.condition) }
   }
 
+  claim every spot in result {
+    any held_back: Counts {
+      held_back.describe(cases.filter(case => options.holds_back(case.id)))
+        and rules.has_true_p_value(spot, held_back, proposals.size, goal)
+    }
+  }
+
   everyone = Group.measure(cases, Condition { terms: [] }, options)
   proposals.filter_map(
     condition => examine(cases, everyone, condition, proposals.size, goal, options)
@@ -52,6 +59,9 @@ fn examine(
 
   claim if result is some(spot) { rules.all_hold(spot, cases, goal, options) }
   claim if result is some(spot) { identical(spot.condition, condition) }
+  claim if result is some(spot) {
+    rules.has_true_p_value(spot, everyone.held_back, proposal_count, goal)
+  }
 
   group = Group.measure(cases, condition, options)
   proof rules.simpler_includes(cases, everyone, group, options)

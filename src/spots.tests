@@ -96,6 +96,35 @@ test "more proposals call for stronger evidence" {
   expect confirm(cases, proposals, :failures, Options {}).is_empty()
 }
 
+// Gives the cases ids that put them all on one side of the split.
+fn on_one_side(is_held_back: Bool, blocks: [Block]) -> List<Case> {
+  ids = List.filled_by(1000, n => "{n}").filter(id => Options {}.holds_back(id) == is_held_back)
+  var cases = cases_of(blocks)
+  for at, edit case in cases { case.id = ids[at] }
+  cases
+}
+
+test "the p-value is the weakest held-back comparison's, times the number of proposals" {
+  held_back = on_one_side(true, [
+    Block { attributes: "area=rural kind=flat", size: 8, failed: 8 },
+    Block { attributes: "area=rural kind=house", size: 8, failed: 0 },
+    Block { attributes: "area=urban kind=flat", size: 4, failed: 0 },
+  ])
+
+  searched = on_one_side(false, [
+    Block { attributes: "area=rural kind=flat", size: 40, failed: each(20, 40) },
+    Block { attributes: "area=rural kind=house", size: 40, failed: 0 },
+    Block { attributes: "area=urban kind=flat", size: 40, failed: 0 },
+  ])
+
+  // There are 495 ways to pick 8 of the 12 flats, and 256 ways for 8 results to change.
+  goal = each(Goal.all)
+  weakest = if goal == :failures { 1.0 / 495.0 } else { 1.0 / 256.0 }
+  proposals = [condition("area=rural kind=flat")] + List.filled(each(0, 2), condition("area=urban"))
+  [spot] = confirm(held_back + searched, proposals, goal, Options {}) else panic("there's one spot")
+  expect spot.p_value.is_near(weakest * F64(proposals.size), 1e-12)
+}
+
 test "only a group that lost ground has regressed" {
   cases = cases_of([
     Block { attributes: "kind=broken", size: 200, failed: 80, fixed: 5 },
