@@ -17,6 +17,7 @@ import ./src/report
 import ./src/rules
 import ./src/search
 import ./src/spots
+import ./src/rule_lemmas
 
 // What a search is given.
 pub type Case = input.Case
@@ -74,7 +75,7 @@ pub fn find_regressions(cases: [Case], options: Options = Options {}) -> Report 
 
   found = find(cases, :regressions, options)
   prove every spot in found.spots { spot.counts.failed > spot.counts.failed_before } by {
-    rules.failures_rise_by_harm(cases.filter(case => spot.condition.matches(case)))
+    rule_lemmas.failures_rise_by_harm(cases.filter(case => spot.condition.matches(case)))
   }
 
   found

@@ -6,6 +6,7 @@ import ./options { Options }
 import ./rules
 import ./spots { Spot }
 import ./tally { Tally }
+import ./rule_lemmas
 
 // `excess` is how much more harm a spot's new cases show than they would at the rate of the rest.
 data Kept { spot: Spot, excess: F64 }
@@ -20,7 +21,7 @@ pub fn choose(cases: [Case], spots: [Spot], goal: Goal, options: Options) -> Lis
 
   claim rules.are_distinct(result, cases, goal, options.min_gap)
   claim rules.never_repeat(result, cases) by {
-    rules.distinct_spots_never_repeat(result, cases, goal, options.min_gap)
+    rule_lemmas.distinct_spots_never_repeat(result, cases, goal, options.min_gap)
   }
 
   claim rules.are_worst_first(result, goal)
@@ -61,7 +62,9 @@ fn keep_distinct(cases: [Case], spots: [Spot], goal: Goal, options: Options) -> 
     (inside, everyone, covered_next) = cover(cases, is_covered, spot, proof_only(above))
     new_cases = Evidence { goal, group: Tally.of(inside, goal), everyone: Tally.of(everyone, goal) }
     if is_distinct(spot, new_cases, options) {
-      proof rules.one_more_is_distinct(above, spot, inside, everyone, cases, goal, options.min_gap)
+      proof rule_lemmas.one_more_is_distinct(
+        above, spot, inside, everyone, cases, goal, options.min_gap,
+      )
       kept.push(Kept { spot, excess: excess_harm(new_cases) })
       is_covered = covered_next
       prove identical(kept.map(each => each.spot), above + [spot])
@@ -92,7 +95,7 @@ fn cover(
   )
   claim result.1.describe(cases.filter(case => not rules.is_in_any(case, above)))
   claim result.1.includes(result.0) by {
-    rules.wider_includes(
+    rule_lemmas.wider_includes(
       cases,
       result.1,
       result.0,

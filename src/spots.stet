@@ -6,6 +6,7 @@ import ./evidence { Evidence }
 import ./options { Gap, Options }
 import ./rules
 import ./tally { Tally }
+import ./rule_lemmas
 
 pub data Spot {
   condition: Condition,
@@ -64,7 +65,7 @@ fn examine(
   }
 
   group = Group.measure(cases, condition, options)
-  proof rules.simpler_includes(cases, everyone, group, options)
+  proof rule_lemmas.simpler_includes(cases, everyone, group, options)
   rest = everyone.counts.without(group.counts)
   if group.counts.cases < options.min_size or rest.cases < options.min_size { return none }
 
@@ -72,7 +73,7 @@ fn examine(
   prove every part in parts {
     part.counts.includes(group.counts) and part.held_back.includes(group.held_back)
   } by {
-    rules.simpler_includes(cases, part, group, options)
+    rule_lemmas.simpler_includes(cases, part, group, options)
   }
 
   overall = Evidence {
@@ -108,7 +109,7 @@ fn examine(
     examples: find_examples(cases, condition, goal, options.max_examples),
   }
 
-  proof rules.rest_is_exact(cases, everyone, group, options)
+  proof rule_lemmas.rest_is_exact(cases, everyone, group, options)
   prove rules.lists_its_parts(spot)
   prove rules.beats_the_rest(spot, goal, options.min_gap)
   prove rules.beats_its_parts(spot, goal, options.min_gap)

@@ -1,0 +1,220 @@
+// The lemmas that prove the rules. A reader only needs rules.stet to see what is claimed.
+import ./cases
+import ./conditions
+import ./counts
+import ./options
+import ./rules
+import ./spots
+import ./tally
+
+// When every previous result is known, the failures have risen by what broke less what was fixed.
+pub proof fn failures_rise_by_harm(cases: [cases.Case]) {
+  require every case in cases { case.passed_before is not none }
+
+  claim cases.count(case => not case.passed) - cases.count(case => case.passed_before == false)
+    == cases.count(case => case.passed_before == true and not case.passed)
+      - cases.count(case => case.passed_before == false and case.passed)
+
+  if cases.size > 0 { failures_rise_by_harm(cases[..cases.size - 1]) }
+}
+
+// Taking a group's counts from everyone's leaves the counts of the cases outside it.
+pub proof fn rest_is_exact(
+  cases: [cases.Case],
+  everyone: counts.Group,
+  group: counts.Group,
+  options: options.Options,
+) {
+  require everyone.condition.terms.is_empty()
+  require everyone.is_exact(cases, options) and group.is_exact(cases, options)
+  require everyone.counts.includes(group.counts) and everyone.held_back.includes(group.held_back)
+
+  claim everyone.counts.without(group.counts)
+    .describe(cases.filter(case => not group.condition.matches(case)))
+  claim everyone.held_back.without(group.held_back).describe(
+    cases.filter(case => not group.condition.matches(case) and options.holds_back(case.id))
+  )
+
+  whole = everyone.condition
+  inner = group.condition
+  difference_is_exact(
+    cases,
+    everyone.counts,
+    group.counts,
+    case => whole.matches(case),
+    case => inner.matches(case),
+    case => not inner.matches(case),
+  )
+  difference_is_exact(
+    cases,
+    everyone.held_back,
+    group.held_back,
+    case => whole.matches(case) and options.holds_back(case.id),
+    case => inner.matches(case) and options.holds_back(case.id),
+    case => not inner.matches(case) and options.holds_back(case.id),
+  )
+}
+
+proof fn difference_is_exact(
+  cases: [cases.Case],
+  whole: counts.Counts,
+  inner: counts.Counts,
+  in_whole: fn(cases.Case) -> Bool,
+  in_inner: fn(cases.Case) -> Bool,
+  in_rest: fn(cases.Case) -> Bool,
+) {
+  require every case in cases {
+    Int(in_whole(case)) == Int(in_inner(case)) + Int(in_rest(case))
+  }
+
+  require whole.describe(cases.filter(in_whole)) and inner.describe(cases.filter(in_inner))
+  require whole.includes(inner)
+
+  claim whole.without(inner).describe(cases.filter(in_rest))
+
+  counts_add_up(cases, in_whole, in_inner, in_rest, case => not case.passed)
+  counts_add_up(cases, in_whole, in_inner, in_rest, case => case.passed_before == false)
+  counts_add_up(
+    cases,
+    in_whole,
+    in_inner,
+    in_rest,
+    case => case.passed_before == true and not case.passed,
+  )
+  counts_add_up(
+    cases,
+    in_whole,
+    in_inner,
+    in_rest,
+    case => case.passed_before == false and case.passed,
+  )
+}
+
+proof fn counts_add_up(
+  cases: [cases.Case],
+  in_whole: fn(cases.Case) -> Bool,
+  in_inner: fn(cases.Case) -> Bool,
+  in_rest: fn(cases.Case) -> Bool,
+  is_counted: fn(cases.Case) -> Bool,
+) {
+  require every case in cases {
+    Int(in_whole(case)) == Int(in_inner(case)) + Int(in_rest(case))
+  }
+
+  claim cases.filter(in_whole).size == cases.filter(in_inner).size + cases.filter(in_rest).size
+  claim cases.filter(in_whole).count(is_counted)
+    == cases.filter(in_inner).count(is_counted) + cases.filter(in_rest).count(is_counted)
+
+  if cases.size > 0 {
+    counts_add_up(cases[..cases.size - 1], in_whole, in_inner, in_rest, is_counted)
+  }
+}
+
+// `uncovered` counts the cases that are in no spot above, and `added` those of them in this spot.
+pub proof fn one_more_is_distinct(
+  above: [spots.Spot],
+  spot: spots.Spot,
+  added: counts.Counts,
+  uncovered: counts.Counts,
+  cases: [cases.Case],
+  goal: cases.Goal,
+  gap: options.Gap,
+) {
+  require rules.are_distinct(above, cases, goal, gap)
+  require uncovered.describe(cases.filter(case => not rules.is_in_any(case, above)))
+  require added.describe(
+    cases.filter(case => not rules.is_in_any(case, above) and spot.condition.matches(case))
+  )
+  require uncovered.includes(added)
+  require 2 * added.cases >= spot.counts.cases
+    and rules.is_worse(added, uncovered.without(added), goal, gap)
+
+  claim rules.are_distinct(above + [spot], cases, goal, gap)
+
+  difference_is_exact(
+    cases,
+    uncovered,
+    added,
+    case => not rules.is_in_any(case, above),
+    case => not rules.is_in_any(case, above) and spot.condition.matches(case),
+    case => not rules.is_in_any(case, above) and not spot.condition.matches(case),
+  )
+  prove rules.adds_to(spot, above, cases, goal, gap)
+  prove every at in 0..=above.size { identical((above + [spot])[..at], above[..at]) }
+}
+
+pub proof fn distinct_spots_never_repeat(
+  spots: [spots.Spot],
+  cases: [cases.Case],
+  goal: cases.Goal,
+  gap: options.Gap,
+) {
+  require rules.are_distinct(spots, cases, goal, gap)
+
+  claim rules.never_repeat(spots, cases)
+
+  prove every at, spot in spots {
+    any case in cases {
+      not rules.is_in_any(case, spots[..at]) and spot.condition.matches(case)
+    }
+  } by {
+    prove rules.adds_to(spot, spots[..at], cases, goal, gap)
+    count_range(
+      cases,
+      case => not rules.is_in_any(case, spots[..at]) and spot.condition.matches(case),
+    )
+  }
+}
+
+// The counts of the cases that pass a wider test include those of the ones that pass a narrower
+// one.
+pub proof fn wider_includes(
+  cases: [cases.Case],
+  whole: counts.Counts,
+  inner: counts.Counts,
+  in_whole: fn(cases.Case) -> Bool,
+  in_inner: fn(cases.Case) -> Bool,
+) {
+  require every case in cases { in_whole(case) or not in_inner(case) }
+  require whole.describe(cases.filter(in_whole)) and inner.describe(cases.filter(in_inner))
+
+  claim whole.includes(inner)
+
+  tally.filters_nest(cases, in_whole, in_inner, case => not case.passed, _ => false)
+  tally.filters_nest(cases, in_whole, in_inner, case => case.passed_before == false, _ => false)
+  tally.filters_nest(
+    cases,
+    in_whole,
+    in_inner,
+    case => case.passed_before == true and not case.passed,
+    case => case.passed_before == false and case.passed,
+  )
+}
+
+// Dropping terms from a condition loses none of its cases.
+pub proof fn simpler_includes(
+  cases: [cases.Case],
+  simpler: counts.Group,
+  group: counts.Group,
+  options: options.Options,
+) {
+  require conditions.is_sublist(simpler.condition.terms, group.condition.terms)
+  require simpler.is_exact(cases, options) and group.is_exact(cases, options)
+
+  claim simpler.counts.includes(group.counts) and simpler.held_back.includes(group.held_back)
+
+  wider_includes(
+    cases,
+    simpler.counts,
+    group.counts,
+    case => simpler.condition.matches(case),
+    case => group.condition.matches(case),
+  )
+  wider_includes(
+    cases,
+    simpler.held_back,
+    group.held_back,
+    case => simpler.condition.matches(case) and options.holds_back(case.id),
+    case => group.condition.matches(case) and options.holds_back(case.id),
+  )
+}
