@@ -59,6 +59,17 @@ test "the chance of standing out is right for large groups" {
       Tally { cases: 4000, worse: 400, better: 450 },
       8.7139118096e-09,
     ),
+    // These have so many better cases that the sum leaves out the implausible draws.
+    (
+      Tally { cases: 2000, worse: 550, better: 400 },
+      Tally { cases: 6000, worse: 1500, better: 1500 },
+      3.4051735854e-09,
+    ),
+    (
+      Tally { cases: 2000, worse: 470, better: 500 },
+      Tally { cases: 6000, worse: 1500, better: 1500 },
+      8.8123359952e-01,
+    ),
   ]
 
   for (group, whole, exact) in examples { expect is_close(of_standing_out(group, whole), exact) }

@@ -41,3 +41,9 @@ test "a range of numbers is found as two terms" {
   cases = with_weak_spot(2000, 1, s => 40 <= s.x < 60)
   expect proposed(cases)[0] == "x >= 40 and x < 60"
 }
+
+test "a condition rules out at most one of an attribute's categories" {
+  rare = List.filled_by(40, n => Block { attributes: "kind=rare{n}", size: 2, failed: 2 })
+  common = ["a", "b"].map(kind => Block { attributes: "kind={kind}", size: 100, failed: 0 })
+  expect proposed(cases_of(rare + common)) == [`kind != "a"`]
+}

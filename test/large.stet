@@ -1,0 +1,30 @@
+// Searches 100,000 cases that each have a number and a category of their own, as an export with
+// timestamps and file names would.
+import random
+import weakspots { Case, Value }
+
+fn main() -> u8 {
+  var rng = random.new(1), cases = List<Case>()
+  for n in 0..100_000 {
+    var attributes = Map<Text, Value>()
+    attributes["file"] = :category("{n}.txt")
+    attributes["time"] = :number(rng.float())
+    attributes["shard"] = :category("s{n % 500}")
+    cases.push(Case {
+      id: "{n}",
+      attributes,
+      passed: n % 500 != 7 and not rng.chance(0.03),
+      passed_before: not rng.chance(0.03),
+    })
+  }
+
+  for report in [weakspots.find_failures(cases), weakspots.find_regressions(cases)] {
+    found = report.spots.map(spot => "{spot.condition}: {spot.counts.failed}/{spot.counts.cases}")
+    if found != [`shard = "s7": 200/200`] {
+      Console.print("Only shard s7 should have been reported.\n{report}")
+      return 1
+    }
+  }
+
+  0
+}
