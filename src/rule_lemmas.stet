@@ -1,14 +1,14 @@
 // The lemmas that prove the rules. A reader only needs rules.stet to see what is claimed.
-import ./cases
+import ./cases { Case, Goal }
 import ./conditions
-import ./counts
-import ./options
+import ./counts { Counts, Group }
+import ./options { Gap, Options }
 import ./rules
-import ./spots
+import ./spots { Spot }
 import ./tally
 
 // When every previous result is known, the failures have risen by what broke less what was fixed.
-pub proof fn failures_rise_by_harm(cases: [cases.Case]) {
+pub proof fn failures_rise_by_harm(cases: [Case]) {
   require every case in cases { case.passed_before is not none }
 
   claim cases.count(case => not case.passed) - cases.count(case => case.passed_before == false)
@@ -19,12 +19,7 @@ pub proof fn failures_rise_by_harm(cases: [cases.Case]) {
 }
 
 // Taking a group's counts from everyone's leaves the counts of the cases outside it.
-pub proof fn rest_is_exact(
-  cases: [cases.Case],
-  everyone: counts.Group,
-  group: counts.Group,
-  options: options.Options,
-) {
+pub proof fn rest_is_exact(cases: [Case], everyone: Group, group: Group, options: Options) {
   require everyone.condition.terms.is_empty()
   require everyone.is_exact(cases, options) and group.is_exact(cases, options)
   require everyone.counts.includes(group.counts) and everyone.held_back.includes(group.held_back)
@@ -56,12 +51,12 @@ pub proof fn rest_is_exact(
 }
 
 proof fn difference_is_exact(
-  cases: [cases.Case],
-  whole: counts.Counts,
-  inner: counts.Counts,
-  in_whole: fn(cases.Case) -> Bool,
-  in_inner: fn(cases.Case) -> Bool,
-  in_rest: fn(cases.Case) -> Bool,
+  cases: [Case],
+  whole: Counts,
+  inner: Counts,
+  in_whole: fn(Case) -> Bool,
+  in_inner: fn(Case) -> Bool,
+  in_rest: fn(Case) -> Bool,
 ) {
   require every case in cases {
     Int(in_whole(case)) == Int(in_inner(case)) + Int(in_rest(case))
@@ -91,11 +86,11 @@ proof fn difference_is_exact(
 }
 
 proof fn counts_add_up(
-  cases: [cases.Case],
-  in_whole: fn(cases.Case) -> Bool,
-  in_inner: fn(cases.Case) -> Bool,
-  in_rest: fn(cases.Case) -> Bool,
-  is_counted: fn(cases.Case) -> Bool,
+  cases: [Case],
+  in_whole: fn(Case) -> Bool,
+  in_inner: fn(Case) -> Bool,
+  in_rest: fn(Case) -> Bool,
+  is_counted: fn(Case) -> Bool,
 ) {
   require every case in cases {
     Int(in_whole(case)) == Int(in_inner(case)) + Int(in_rest(case))
@@ -112,13 +107,13 @@ proof fn counts_add_up(
 
 // `uncovered` counts the cases that are in no spot above, and `added` those of them in this spot.
 pub proof fn one_more_is_distinct(
-  above: [spots.Spot],
-  spot: spots.Spot,
-  added: counts.Counts,
-  uncovered: counts.Counts,
-  cases: [cases.Case],
-  goal: cases.Goal,
-  gap: options.Gap,
+  above: [Spot],
+  spot: Spot,
+  added: Counts,
+  uncovered: Counts,
+  cases: [Case],
+  goal: Goal,
+  gap: Gap,
 ) {
   require rules.are_distinct(above, cases, goal, gap)
   require uncovered.describe(cases.filter(case => not rules.is_in_any(case, above)))
@@ -143,12 +138,7 @@ pub proof fn one_more_is_distinct(
   prove every at in 0..=above.size { identical((above + [spot])[..at], above[..at]) }
 }
 
-pub proof fn distinct_spots_never_repeat(
-  spots: [spots.Spot],
-  cases: [cases.Case],
-  goal: cases.Goal,
-  gap: options.Gap,
-) {
+pub proof fn distinct_spots_never_repeat(spots: [Spot], cases: [Case], goal: Goal, gap: Gap) {
   require rules.are_distinct(spots, cases, goal, gap)
 
   claim rules.never_repeat(spots, cases)
@@ -169,11 +159,11 @@ pub proof fn distinct_spots_never_repeat(
 // The counts of the cases that pass a wider test include those of the ones that pass a narrower
 // one.
 pub proof fn wider_includes(
-  cases: [cases.Case],
-  whole: counts.Counts,
-  inner: counts.Counts,
-  in_whole: fn(cases.Case) -> Bool,
-  in_inner: fn(cases.Case) -> Bool,
+  cases: [Case],
+  whole: Counts,
+  inner: Counts,
+  in_whole: fn(Case) -> Bool,
+  in_inner: fn(Case) -> Bool,
 ) {
   require every case in cases { in_whole(case) or not in_inner(case) }
   require whole.describe(cases.filter(in_whole)) and inner.describe(cases.filter(in_inner))
@@ -192,12 +182,7 @@ pub proof fn wider_includes(
 }
 
 // Dropping terms from a condition loses none of its cases.
-pub proof fn simpler_includes(
-  cases: [cases.Case],
-  simpler: counts.Group,
-  group: counts.Group,
-  options: options.Options,
-) {
+pub proof fn simpler_includes(cases: [Case], simpler: Group, group: Group, options: Options) {
   require conditions.is_sublist(simpler.condition.terms, group.condition.terms)
   require simpler.is_exact(cases, options) and group.is_exact(cases, options)
 
