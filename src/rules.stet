@@ -35,8 +35,7 @@ pub spec fn comes_from(report: Report, proposals: [Condition]) -> Bool {
 pub spec fn all_hold(spot: Spot, cases: [Case], goal: Goal, options: Options) -> Bool {
   has_exact_counts(spot, cases, options)
     and has_true_examples(spot, cases, goal, options)
-    and spot.counts.cases >= options.min_size
-    and spot.rest.cases >= options.min_size
+    and has_no_small_group(spot, options.min_size)
     and lists_its_parts(spot)
     and beats_its_parts(spot, goal, options.min_gap)
     and beats_the_rest(spot, goal, options.min_gap)
@@ -74,6 +73,12 @@ pub spec fn have_different_ids(cases: [Case]) -> Bool {
   every later in 0..cases.size {
     every earlier in 0..later { cases[earlier].id != cases[later].id }
   }
+}
+
+spec fn has_no_small_group(spot: Spot, min_size: Int) -> Bool {
+  spot.counts.cases >= min_size
+    and spot.rest.cases >= min_size
+    and every part in spot.parts { part.counts.cases >= min_size }
 }
 
 pub spec fn lists_its_parts(spot: Spot) -> Bool {
