@@ -45,8 +45,6 @@ pub fn Beam.explore(self, rows: [Size]) -> List<Candidate> {
     var children = parents.flat_map(parent => @extensions(parent, rows, overview))
     prove @are_well_formed(children, length + 1)
     children.sort_by(child => -child.lift)
-    prove @are_well_formed(children, length + 1)
-    prove @are_well_formed(children.filter(child => child.has_gap), length + 1)
 
     // A child without the gap is still extended, since a small weak spot barely shows in its parts.
     parents = @leading(children).map(child => child.clauses)

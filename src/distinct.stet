@@ -56,8 +56,10 @@ fn keep_distinct(cases: [Case], spots: [Spot], goal: Goal, options: Options) -> 
     }
 
     invariant rules.are_worst_first(above, goal)
-    invariant marks_cases_of(above, is_covered, cases)
     invariant rules.are_distinct(above, cases, goal, options.min_gap)
+
+    // Only a spot that was kept covers its cases.
+    invariant marks_cases_of(above, is_covered, cases)
 
     (inside, everyone, covered_next) = cover(cases, is_covered, spot, proof_only(above))
     new_cases = Evidence { goal, group: Tally.of(inside, goal), everyone: Tally.of(everyone, goal) }

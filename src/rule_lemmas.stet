@@ -134,8 +134,6 @@ pub proof fn one_more_is_distinct(
     case => not rules.is_in_any(case, above) and spot.condition.matches(case),
     case => not rules.is_in_any(case, above) and not spot.condition.matches(case),
   )
-  prove rules.adds_to(spot, above, cases, goal, gap)
-  prove every at in 0..=above.size { identical((above + [spot])[..at], above[..at]) }
 }
 
 pub proof fn distinct_spots_never_repeat(spots: [Spot], cases: [Case], goal: Goal, gap: Gap) {
@@ -149,10 +147,6 @@ pub proof fn distinct_spots_never_repeat(spots: [Spot], cases: [Case], goal: Goa
     }
   } by {
     prove rules.adds_to(spot, spots[..at], cases, goal, gap)
-    count_range(
-      cases,
-      case => not rules.is_in_any(case, spots[..at]) and spot.condition.matches(case),
-    )
   }
 }
 

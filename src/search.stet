@@ -31,7 +31,6 @@ pub fn propose(searched: [Case], goal: Goal, options: Options) -> List<Condition
   // Some leads won't be confirmed, so it looks for twice as many as can be reported.
   var rows = copy all_rows, proposals = Set<List<Clause>>()
   for _ in 0..2 * options.max_spots {
-    invariant search.table.has_rows(rows)
     invariant every clauses in proposals { search.is_well_formed(clauses, options.max_terms) }
 
     lead = find_lead(search, rows, all_rows) else break

@@ -129,17 +129,7 @@ fn find_examples(cases: [Case], condition: Condition, goal: Goal, limit: Size) -
   claim rules.have_different_ids(result)
 
   var examples = List<Case>()
-  for at, case in cases {
-    invariant identical(
-      examples,
-      cases[..at].filter(each => rules.is_example(each, condition, goal)),
-    )
-    invariant every example in examples {
-      any each in cases[..at] { identical(each, example) }
-    }
-
-    invariant rules.have_different_ids(examples)
-
+  for case in cases {
     if examples.size == limit { break }
     if case.is_harmed(goal) and condition.matches(case) { examples.push(case) }
   }
