@@ -44,7 +44,7 @@ pub fn propose(searched: [Case], goal: Goal, options: Options) -> List<Condition
     rows = search.table.reject(rows, lead)
   }
 
-  // With a `map` here, the proof fails in a project that imports us. See test/importer.sh.
+  // With a `map` here, the proof fails in a project that imports us. See slow/importer.sh.
   var proposed = List<Condition>()
   for clauses in proposals { proposed.push(search.table.condition(clauses)) }
   proposed

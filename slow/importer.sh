@@ -3,7 +3,7 @@
 # with fewer facts than we have, so our own proofs passing doesn't show that it will.
 set -eu
 
-package=$PWD
+package=$(cd "$(dirname "$0")/.." && pwd)
 scratch=$(mktemp -d)
 trap 'rm -rf "$scratch"' EXIT
 
