@@ -2,7 +2,7 @@
 
 A Stet package that searches labeled test results for short combinations of attributes under which a function does much worse, or got worse than its previous version.
 
-Add it to your project with `stet add PATH/TO/THIS/FOLDER local/weakspots`. Then give it your results:
+Add it to your project with `stet add PATH/TO/THIS/FOLDER local/weakspots`. That checks some of its proofs, which can take a minute the first time. Then give it your results:
 
 ```stet
 import local/weakspots { Case, Value }
@@ -66,20 +66,25 @@ The search doesn't try every condition, and a small group may have too few held-
 Time and memory grow with the number of cases times the number of attribute names. With 20 attributes, bench/main.stet takes about 1.5 s for 100,000 cases, and 14 s and 4.4 GB (with its input) for a million.
 
 ## What's proved
-For every report that's returned:
-- Each count equals what filtering the cases with `condition.matches` gives. That covers a spot, its rest and its parts, on all the cases and on the held-back ones.
-- A spot is worse by `min_gap` than the rest and than each part that it lists, on both sets of cases.
-- Each spot's condition is one that the search proposes when it's given no held-back cases at all.
-- No spot, and no rest, has fewer than `min_size` cases, and there are at most `max_spots` spots.
-- A regression has more failures than it had before.
-- Each example meets its spot's condition and failed. For a regression, it also passed before.
+These hold for every report from `find_failures` or `find_regressions`. Their claims are in weakspots.stet and src/rules.stet.
+- **Counts.** Each equals what filtering the cases with `condition.matches` gives, for a spot, its rest and its parts, on all the cases and on the held-back ones. What each kind of term matches is proved too.
+- **Simpler parts.** A spot lists every condition that has only some of its terms, and no other. It's worse by `min_gap` than each of those and than the rest, on both sets of cases.
+- **Held-back cases.** Each spot's condition is one that the search proposes when it's given no held-back cases at all, and `proposal_count` is the number of those proposals. That the hash holds back about the right share is only tested.
+- **Sizes.** No spot, rest or part has fewer than `min_size` cases, though its held-back share may. There are at most `max_spots` spots, of at most `max_terms` terms.
+- **The p-value.** It's the largest that the exact tests give for the spot's comparisons on the held-back counts, times `proposal_count`, and it's at most `significance`. The arithmetic inside those tests is only tested, against counting every draw and against exact fractions.
+- **Regressions.** A spot that regressed has more failures than it had before.
+- **Distinct spots.** At least half of a spot's cases are in no spot above it, and those are worse by `min_gap` than the cases that are left. So no two spots have the same cases. They're listed worst first, by their rates as floats. That the new cases also pass an exact test is only tested.
+- **Examples.** They're the first `max_examples` of your own cases that meet the condition and failed, and for a regression also passed before. No two of a spot's examples have the same id.
 
-It's also proved that a search refuses just the invalid cases that are named above.
+It's also proved that a search ends, that it refuses just the invalid cases that are named above, and that no index, sum or conversion in it can panic. That doesn't cover running out of memory.
 
 ## What's only tested
 - That real weak spots are found, and that noise seldom is. The proofs would allow an empty report.
-- The p-values, against counting every draw and against exact fractions.
-- That the listed parts are all of a condition's parts, for each length up to 6.
-- That spots are distinct and in order, that examples are the first ones from your cases, what each kind of term matches, and the printed text.
+- Which spots are kept when there are too many.
+- That no part is listed twice, and that the order of the cases only changes the examples.
+- The printed text, and which case and reason an `InvalidCase` names.
+- That a new project can add the package, pass `stet prove` and run the example above. slow/importer.sh tries that. The gate doesn't run it, so run it after you change the code or its proofs.
 
-Some indexes and sums, and the ranges of the options, are checked at run time.
+## What's checked at run time
+- The ranges of the options, where your code sets them.
+- That an attribute's common categories and cut-offs fit in 32-bit codes. This is the one call of `panic` that `stet add` mentions, and it would take billions of cases to reach it.
