@@ -42,6 +42,16 @@ pub fn confirm(cases: [Case], proposals: [Condition], goal: Goal, options: Optio
   }
 
   everyone = Group.measure(cases, Condition { terms: [] }, options)
+
+  // This names the counts that the last claim needs, which spares the prover a long search.
+  prove everyone.held_back.describe(cases.filter(case => options.holds_back(case.id))) by {
+    filter_same(
+      cases,
+      case => everyone.condition.matches(case) and options.holds_back(case.id),
+      case => options.holds_back(case.id),
+    )
+  }
+
   proposals.filter_map(
     condition => examine(cases, everyone, condition, proposals.size, goal, options)
   )
