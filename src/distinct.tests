@@ -79,3 +79,13 @@ test "when there are too many, those with the most extra failures are kept" {
   expect chosen(blocks, kinds) == ["kind=tiny", "kind=medium", "kind=large"]
   expect chosen(blocks, kinds, Options { max_spots: 2 }) == ["kind=medium", "kind=large"]
 }
+
+test "the worst spot isn't dropped for a milder one with fewer extra failures" {
+  blocks = [
+    Block { attributes: "kind=severe", size: 300, failed: 300 },
+    Block { attributes: "kind=milder", size: 440, failed: 290 },
+    Block { attributes: "kind=fine", size: 450, failed: 0 },
+  ]
+
+  expect chosen(blocks, ["kind=severe", "kind=milder"], Options { max_spots: 1 }) == ["kind=severe"]
+}
