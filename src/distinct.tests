@@ -89,3 +89,38 @@ test "the worst spot isn't dropped for a milder one with fewer extra failures" {
 
   expect chosen(blocks, ["kind=severe", "kind=milder"], Options { max_spots: 1 }) == ["kind=severe"]
 }
+
+type Twenties = Int where 3 <= it <= 12
+type Tenths = Int where 5 <= it <= 10
+type Limit = Int where 1 <= it <= 2
+
+// How many more of the spot's cases failed than would have, were they like the ordinary ones.
+fn extra_failures(spot: Spot, ordinary: [Case]) -> F64 {
+  usual_rate = F64(ordinary.count(case => not case.passed)) / F64(ordinary.size)
+  F64(spot.counts.failed) - usual_rate * F64(spot.counts.cases)
+}
+
+test "no spot is left out for one with fewer extra failures" (
+  kinds: [(Twenties, Tenths); 3],
+  max_spots: Limit,
+) {
+  var blocks: List<Block> = [Block { attributes: "kind=fine", size: 600, failed: 30 }]
+  for at, (twenties, tenths) in kinds {
+    blocks.push(Block {
+      attributes: "kind=k{at}",
+      size: 20 * twenties,
+      failed: 2 * twenties * tenths,
+    })
+  }
+
+  cases = cases_of(blocks)
+  spots = confirm(cases, List.filled_by(3, at => condition("kind=k{at}")), :failures, Options {})
+  ordinary = cases.filter(case => not spots.any(spot => spot.condition.matches(case)))
+  shown = choose(cases, spots, :failures, Options { max_spots })
+  expect shown.size == min(spots.size, max_spots)
+  for left_out in spots.filter(spot => not shown.has(spot)) {
+    for spot in shown {
+      expect extra_failures(spot, ordinary) >= extra_failures(left_out, ordinary) - 1e-9
+    }
+  }
+}
