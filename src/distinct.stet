@@ -8,8 +8,8 @@ import ./spots { Spot }
 import ./tally { Tally }
 import ./rule_lemmas
 
-// `excess` is how much more harm a spot's new cases show than they would at the rate of the rest.
-data Kept { spot: Spot, excess: F64 }
+// Of the cases that are in no spot above this one, `added` are in it, and `left` aren't.
+data Kept { spot: Spot, added: Tally, left: Tally }
 
 // Returns the spots to report, with the highest rate first. That puts a condition before its
 // simpler parts, which are then only kept if they're bad without it.
@@ -29,7 +29,8 @@ pub fn choose(cases: [Case], spots: [Spot], goal: Goal, options: Options) -> Lis
   var kept = keep_distinct(cases, spots, goal, options)
   if kept.size > options.max_spots {
     // The ones that matter most are judged again, as the cases of the others now count as the rest.
-    kept.sort_by(each => -each.excess)
+    usual_rate = kept[kept.size - 1].left.rate()
+    kept.sort_by(each => -extra_harm(each.added, usual_rate))
     largest = kept[..options.max_spots].map(each => each.spot)
     kept = keep_distinct(cases, largest, goal, options)
   }
@@ -67,7 +68,8 @@ fn keep_distinct(cases: [Case], spots: [Spot], goal: Goal, options: Options) -> 
       proof rule_lemmas.one_more_is_distinct(
         above, spot, inside, everyone, cases, goal, options.min_gap,
       )
-      kept.push(Kept { spot, excess: excess_harm(new_cases) })
+      added = new_cases.group
+      kept.push(Kept { spot, added, left: new_cases.everyone.without(added) })
       is_covered = covered_next
       prove identical(kept.map(each => each.spot), above + [spot])
     }
@@ -141,9 +143,7 @@ fn is_distinct(spot: Spot, new_cases: Evidence, options: Options) -> Bool {
     and new_cases.p_value() <= options.significance
 }
 
-fn excess_harm(evidence: Evidence) -> F64 {
-  proved require evidence.is_nested()
-
-  rest = evidence.everyone.without(evidence.group)
-  (evidence.group.rate() - rest.rate()) * F64(evidence.group.cases)
+// `usual_rate` is that of the cases that are in no spot, so that all spots are measured alike.
+fn extra_harm(group: Tally, usual_rate: F64) -> F64 {
+  F64(group.harm()) - usual_rate * F64(group.cases)
 }
