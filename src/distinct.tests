@@ -124,3 +124,19 @@ test "no spot is left out for one with fewer extra failures" (
     }
   }
 }
+
+test "a spot that's only distinct beside one that's left out doesn't leave its place empty" {
+  blocks = [
+    Block { attributes: "area=rural kind=flat", size: 400, failed: 400 },
+    Block { attributes: "area=rural kind=house", size: 2000, failed: 320 },
+    Block { attributes: "area=port kind=house", size: 280, failed: 280 },
+    Block { attributes: "area=urban kind=flat", size: 1000, failed: 0 },
+    Block { attributes: "area=urban kind=house", size: 2000, failed: 0 },
+  ]
+
+  // The rural houses only stand out once the ports are set aside.
+  descriptions = ["area=rural kind=flat", "area=port", "area=rural"]
+  expect chosen(blocks, descriptions).size == 3
+  expect chosen(blocks, descriptions, Options { max_spots: 2 })
+    == ["area=rural kind=flat", "area=port"]
+}
