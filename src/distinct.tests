@@ -140,3 +140,30 @@ test "a spot that's only distinct beside one that's left out doesn't leave its p
   expect chosen(blocks, descriptions, Options { max_spots: 2 })
     == ["area=rural kind=flat", "area=port"]
 }
+
+type Hundreds = Int where 1 <= it <= 3
+type MildPercent = Int where 11 <= it <= 25
+
+// The rural spot is mild and overlaps a severe one, so it may depend on what else is shown.
+test "a place is only left empty if no other spot is distinct from those that are shown" (
+  flats: Hundreds,
+  ports: Hundreds,
+  hills: Hundreds,
+  mild: MildPercent,
+) {
+  cases = cases_of([
+    Block { attributes: "area=rural kind=flat", size: 100 * flats, failed: 100 * flats },
+    Block { attributes: "area=rural kind=house", size: 1000, failed: 10 * mild },
+    Block { attributes: "area=port kind=house", size: 50 * ports, failed: 50 * ports },
+    Block { attributes: "area=hill kind=house", size: 40 * hills, failed: 30 * hills },
+    Block { attributes: "area=urban kind=flat", size: 1000, failed: 0 },
+  ])
+
+  proposals = ["area=rural kind=flat", "area=rural", "area=port", "area=hill"].map(condition)
+  all = choose(cases, confirm(cases, proposals, :failures, Options {}), :failures, Options {})
+  for max_spots in 1..=3 {
+    shown = choose(cases, all, :failures, Options { max_spots })
+    expect shown.size == max_spots
+      or all.all(spot => choose(cases, shown + [spot], :failures, Options {}).size <= shown.size)
+  }
+}
