@@ -27,15 +27,64 @@ pub fn choose(cases: [Case], spots: [Spot], goal: Goal, options: Options) -> Lis
   claim rules.are_worst_first(result, goal)
 
   var kept = keep_distinct(cases, spots, goal, options)
-  if kept.size > options.max_spots {
-    // The ones that matter most are judged again, as the cases of the others now count as the rest.
-    usual_rate = kept[kept.size - 1].left.rate()
-    kept.sort_by(each => -extra_harm(each.added, usual_rate))
-    largest = kept[..options.max_spots].map(each => each.spot)
-    kept = keep_distinct(cases, largest, goal, options)
+  if kept.size <= options.max_spots { return kept.map(each => each.spot) }
+
+  usual_rate = kept[kept.size - 1].left.rate()
+  kept.sort_by(each => -extra_harm(each.added, usual_rate))
+  keep_first(cases, kept.map(each => each.spot), goal, options)
+}
+
+// Keeps up to `max_spots` of the spots, and favors the earlier ones. They have to be judged again,
+// as the cases of the others now count as the rest.
+fn keep_first(cases: [Case], spots: [Spot], goal: Goal, options: Options) -> List<Spot> {
+  claim result.size <= options.max_spots
+  claim every chosen in result {
+    any spot in spots { identical(spot, chosen) }
   }
 
-  kept.map(each => each.spot)
+  claim rules.are_distinct(result, cases, goal, options.min_gap)
+  claim rules.are_worst_first(result, goal)
+
+  // Usually the first ones still stand, which spares the slower way below.
+  first = keep_distinct(cases, spots.first_items(options.max_spots), goal, options)
+  if first.size == options.max_spots { return first.map(each => each.spot) }
+
+  var shown = List<Spot>()
+  for _ in 0..options.max_spots {
+    shown = with_one_more(cases, shown, spots, goal, options) else break
+  }
+
+  shown
+}
+
+// Adds the first of the spots that leaves all of them distinct, if there's one.
+fn with_one_more(
+  cases: [Case],
+  shown: [Spot],
+  spots: [Spot],
+  goal: Goal,
+  options: Options,
+) -> List<Spot>? {
+  claim if result is some(more) {
+    more.size == shown.size + 1
+      and rules.are_distinct(more, cases, goal, options.min_gap)
+      and rules.are_worst_first(more, goal)
+  }
+
+  claim if result is some(more) {
+    every chosen in more {
+      (any spot in shown { identical(spot, chosen) })
+        or any spot in spots { identical(spot, chosen) }
+    }
+  }
+
+  for spot in spots {
+    if shown.any(each => each.condition == spot.condition) { continue }
+    kept = keep_distinct(cases, shown + [spot], goal, options)
+    if kept.size > shown.size { return kept.map(each => each.spot) }
+  }
+
+  none
 }
 
 fn keep_distinct(cases: [Case], spots: [Spot], goal: Goal, options: Options) -> List<Kept> {
