@@ -136,3 +136,15 @@ test "only a group that lost ground has regressed" {
   kind = each("broken", "flaky", "unchanged", "improved")
   expect is_confirmed(cases, "kind={kind}", :regressions) == (kind == "broken")
 }
+
+test "a flaky group isn't blamed for a decline that every group shares" {
+  // A fifth of the stable cases broke. Flaky ones that lost as much would break three times in
+  // five, and luck takes that to 21 in 30 about one time in six.
+  blocks = [
+    Block { attributes: "suite=flaky", size: 30, failed: 21, fixed: 9 },
+    Block { attributes: "suite=stable", size: 400, failed: 80 },
+  ]
+
+  cases = on_one_side(true, blocks) + on_one_side(false, blocks)
+  expect not is_confirmed(cases, "suite=flaky", :regressions)
+}
