@@ -44,7 +44,7 @@ Each of `report.spots` has its `condition`, the `counts` in it and in the `rest`
 ## How it works
 1. About half of the cases are **held back**, by a hash of their ids.
 2. A search of the others **proposes** conditions. Their terms are `=` or `!=` a category, `<` or `>=` a number, `is present` and `is missing`. A range takes two terms.
-3. A condition is **confirmed** if it's worse by `min_gap` than the rest and than each of its simpler parts, both on all the cases and on the held-back ones alone. On those it also has to pass an exact test for each comparison, corrected for the number of proposals. For regressions, what's compared is the rise in the failure rate, and the group itself has to have got worse.
+3. A condition is **confirmed** if it's worse by `min_gap` than the rest and than each of its simpler parts, both on all the cases and on the held-back ones alone. On those it also has to pass an exact test for each comparison, corrected for the number of proposals. For regressions, what's compared is the rise in the failure rate, and the group itself has to have got worse. Each comparison then also has to pass an approximate test that allows for some groups being flakier than others.
 4. Spots are listed worst first. Each is **distinct**: at least half of its cases are in no spot above it, and those cases are clearly worse than the ones that are left. If there are too many, those whose new cases have the most extra failures are kept, measured against the cases that are in no spot. One that's only distinct beside a spot that was left out gives its place to the next.
 
 Both functions take options, as in `find_failures(cases, weakspots.Options { min_size: 100 })`.
@@ -71,15 +71,15 @@ These hold for every report from `find_failures` or `find_regressions`. Their cl
 - **Simpler parts.** A spot lists every condition that has only some of its terms, and no other. It's worse by `min_gap` than each of those and than the rest, on both sets of cases.
 - **Held-back cases.** Each spot's condition is one that the search proposes when it's given no held-back cases at all, and `proposal_count` is the number of those proposals. That the hash holds back about the right share is only tested.
 - **Sizes.** No spot, rest or part has fewer than `min_size` cases, though its held-back share may. There are at most `max_spots` spots, of at most `max_terms` terms.
-- **The p-value.** It's the largest that the exact tests give for the spot's comparisons on the held-back counts, times `proposal_count`, and it's at most `significance`. The arithmetic inside those tests is only tested, against counting every draw and against exact fractions.
+- **The p-value.** It's the largest that the significance tests give for the spot's comparisons on the held-back counts, times `proposal_count`, and it's at most `significance`. The arithmetic inside those tests is only tested, against counting every draw and against values that were worked out separately.
 - **Regressions.** A spot that regressed has more failures than it had before.
-- **Distinct spots.** At least half of a spot's cases are in no spot above it, and those are worse by `min_gap` than the cases that are left. So no two spots have the same cases. They're listed worst first, by their rates as floats. That the new cases also pass an exact test is only tested.
+- **Distinct spots.** At least half of a spot's cases are in no spot above it, and those are worse by `min_gap` than the cases that are left. So no two spots have the same cases. They're listed worst first, by their rates as floats. That the new cases also pass a significance test is only tested.
 - **Examples.** They're the first `max_examples` of your own cases that meet the condition and failed, and for a regression also passed before. No two of a spot's examples have the same id.
 
 It's also proved that a search ends, that it refuses just the invalid cases that are named above, and that no index, sum or conversion in it can panic. That doesn't cover running out of memory.
 
 ## What's only tested
-- That real weak spots are found, and that noise seldom is. The proofs would allow an empty report.
+- That real weak spots are found, and that noise and flaky groups seldom are. The proofs would allow an empty report.
 - Which spots are kept when there are too many.
 - That no part is listed twice, and that the order of the cases only changes the examples.
 - The printed text, and which case and reason an `InvalidCase` names.

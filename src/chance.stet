@@ -1,5 +1,6 @@
-// Exact one-sided significance tests. The usual approximations overstate the evidence when a group
-// is small and failures are rare, which is just where weak spots are looked for.
+// One-sided significance tests. Each comparison gets an exact one, since the usual approximations
+// overstate the evidence when a group is small and failures are rare, which is just where weak
+// spots are looked for.
 import ./tally { Tally }
 
 // Returns the chance that as many cases as `group` has, drawn at random from `whole`, would show
@@ -38,6 +39,38 @@ pub fn of_worsening(group: Tally) -> F64 {
   }
 
   min(chance, 1.0)
+}
+
+// Returns the chance of at least this much harm if the group's results may be more changeable than
+// the others in `whole`, but are no worse on average. `of_standing_out` takes them all to be alike,
+// so a flaky group passes it too easily. This is a score test with a variance for each side. It's
+// approximate, so it's only used to raise the p-value that the exact tests give.
+pub fn of_outpacing(group: Tally, whole: Tally) -> F64 {
+  proved require whole.includes(group)
+
+  if group.cases == 0 or group.cases == whole.cases { return 1.0 }
+
+  mean = whole.rate()
+  share = F64(group.cases) / F64(whole.cases)
+  variance = (1.0 - share).powi(2) * variance_of_harm(group, mean)
+    + share.powi(2) * variance_of_harm(whole.without(group), mean)
+  if variance <= 0.0 { return 1.0 }
+
+  // A result that flips the other way moves the harm by 2, and half of that step is allowed for.
+  surplus = F64(group.harm()) - mean * F64(group.cases) - 1.0
+  (surplus / (2.0 * variance).sqrt()).erfc() / 2.0
+}
+
+// Returns the likeliest variance of the tally's harm, if its true rate is `mean`. This is Tango's
+// estimate, in which the chance that a result changes is the larger root of a quadratic.
+fn variance_of_harm(tally: Tally, mean: F64) -> F64 {
+  cases = F64(tally.cases)
+  changed = F64(tally.worse + tally.better)
+  drift = F64(tally.harm()) * mean
+  linear = changed + drift
+  constant = drift - (cases - changed) * mean * mean
+  changes = (linear + max(0.0, linear * linear - 4.0 * cases * constant).sqrt()) / 2.0
+  changes - cases * mean * mean
 }
 
 // Takes `size` items without replacement from among `from`, of which `marked` are marked. Its

@@ -89,3 +89,38 @@ test "the chance of worsening is that of tossing as many heads" {
     expect is_close(of_worsening(Tally { cases: 5000, worse, better }), exact)
   }
 }
+
+// The variances for these were found by a numerical search for the likeliest one.
+test "the chance of outpacing is that of the score test" {
+  examples = [
+    (
+      Tally { cases: 30, worse: 21, better: 9 },
+      Tally { cases: 430, worse: 101, better: 9 },
+      1.8023526214e-01,
+    ),
+    (
+      Tally { cases: 300, worse: 60, better: 20 },
+      Tally { cases: 4000, worse: 400, better: 450 },
+      3.3443616424e-07,
+    ),
+    (
+      Tally { cases: 40, worse: 38, better: 0 },
+      Tally { cases: 440, worse: 46, better: 0 },
+      2.0856731094e-09,
+    ),
+    (
+      Tally { cases: 200, worse: 0, better: 0 },
+      Tally { cases: 1000, worse: 0, better: 400 },
+      1.5875770445e-37,
+    ),
+    (
+      Tally { cases: 50, worse: 5, better: 20 },
+      Tally { cases: 500, worse: 100, better: 60 },
+      9.9998814183e-01,
+    ),
+    (Tally { cases: 10 }, Tally { cases: 20 }, 1.0),
+    (Tally { cases: 10, worse: 10 }, Tally { cases: 20, worse: 20 }, 1.0),
+  ]
+
+  for (group, whole, expected) in examples { expect is_close(of_outpacing(group, whole), expected) }
+}

@@ -28,16 +28,25 @@ pub fn Evidence.p_value(self) -> F64 {
 
   claim result.is_nan() or rules.is_largest_chance(result, @group, [@everyone] + @parts, @goal)
 
-  var weakest = chance.of_standing_out(@group, @everyone)
+  var weakest = @chance_against(@everyone)
   for at, part in @parts {
     invariant weakest.is_nan()
-      or rules.is_largest_chance(weakest, @group, [@everyone] + @parts[..at], :failures)
+      or rules.is_largest_chance(weakest, @group, [@everyone] + @parts[..at], @goal)
 
-    weakest = max(weakest, chance.of_standing_out(@group, part))
+    weakest = max(weakest, @chance_against(part))
   }
 
+  weakest
+}
+
+fn Evidence.chance_against(self, whole: Tally) -> F64 {
+  proved require whole.includes(@group)
+
+  claim result.is_nan() or rules.is_largest_chance(result, @group, [whole], @goal)
+
+  exact = chance.of_standing_out(@group, whole)
   match @goal {
-    :failures => weakest
-    :regressions => max(weakest, chance.of_worsening(@group))
+    :failures => exact
+    :regressions => max(max(exact, chance.of_outpacing(@group, whole)), chance.of_worsening(@group))
   }
 }

@@ -162,15 +162,24 @@ pub spec fn has_true_p_value(
   }
 }
 
-// The chances are those of standing out from each whole and, for a regression, of worsening.
 pub spec fn is_largest_chance(largest: F64, group: Tally, wholes: [Tally], goal: Goal) -> Bool {
-  (every whole in wholes {
-    whole.includes(group) and chance.of_standing_out(group, whole) <= largest
-  })
-    and (goal == :failures or chance.of_worsening(group) <= largest)
-    and ((any whole in wholes {
-      whole.includes(group) and chance.of_standing_out(group, whole) == largest
-    }) or (goal == :regressions and chance.of_worsening(group) == largest))
+  (every whole in wholes { is_above_chances(largest, group, whole, goal) })
+    and any whole in wholes { is_one_of_chances(largest, group, whole, goal) }
+}
+
+// The chances are those of standing out and, for a regression, of outpacing and of worsening.
+spec fn is_above_chances(bound: F64, group: Tally, whole: Tally, goal: Goal) -> Bool {
+  whole.includes(group)
+    and chance.of_standing_out(group, whole) <= bound
+    and (goal == :failures
+      or (chance.of_outpacing(group, whole) <= bound and chance.of_worsening(group) <= bound))
+}
+
+spec fn is_one_of_chances(value: F64, group: Tally, whole: Tally, goal: Goal) -> Bool {
+  whole.includes(group)
+    and (chance.of_standing_out(group, whole) == value
+      or (goal == :regressions
+        and (chance.of_outpacing(group, whole) == value or chance.of_worsening(group) == value)))
 }
 
 spec fn tally_of(counts: Counts, goal: Goal) -> Tally {

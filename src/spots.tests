@@ -117,11 +117,13 @@ test "the p-value is the weakest held-back comparison's, times the number of pro
     Block { attributes: "area=urban kind=flat", size: 40, failed: 0 },
   ])
 
-  // There are 495 ways to pick 8 of the 12 flats, and 256 ways for 8 results to change.
+  // There are 495 ways to pick 8 of the 12 flats. As a regression, they outpace the flats by 5/3,
+  // with a variance of 8/9.
   goal = each(Goal.all)
-  weakest = if goal == :failures { 1.0 / 495.0 } else { 1.0 / 256.0 }
+  weakest = if goal == :failures { 1.0 / 495.0 } else { F64(1.25).erfc() / 2.0 }
   proposals = [condition("area=rural kind=flat")] + List.filled(each(0, 2), condition("area=urban"))
-  [spot] = confirm(held_back + searched, proposals, goal, Options {}) else panic("there's one spot")
+  options = Options { significance: 0.2 }
+  [spot] = confirm(held_back + searched, proposals, goal, options) else panic("there's one spot")
   expect spot.p_value.is_near(weakest * F64(proposals.size), 1e-12)
 }
 
