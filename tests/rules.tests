@@ -177,3 +177,31 @@ test "the ends of each option's range work" {
   cases = with_weak_spot(300, 1, s => s.a == 0)
   expect search(cases, each(Goal.all), options).counts == counted(cases)
 }
+
+type LargeMinSize = Int where 30 <= it <= 60
+type Shortfall = Int where 1 <= it <= 12
+type GroupCount = Int where 0 <= it <= 8
+
+// The small groups always fail. They're either kinds of their own, or the top of the weak range.
+test "a plain weak spot is found, whatever groups are just too small to report" (
+  min_size: LargeMinSize,
+  shortfall: Shortfall,
+  small_kinds: GroupCount,
+  has_small_top: Bool,
+  goal: Goal,
+) {
+  var small = List.filled_by(small_kinds, n => "x=1 kind=small{n}")
+  if has_small_top { small.push("x=3 kind=a") }
+  size = min_size - shortfall
+  cases = helpers.cases_of(
+    small.map(attributes => helpers.Block { attributes, size, failed: size }) + [
+      helpers.Block { attributes: "x=2 kind=a", size: 3 * min_size, failed: min_size + 20 },
+      helpers.Block { attributes: "x=1 kind=a", size: 2000, failed: 0 },
+      helpers.Block { attributes: "x=1 kind=b", size: 2000, failed: 0 },
+      helpers.Block { attributes: "x=1 kind=c", size: 2000, failed: 0 },
+    ]
+  )
+
+  spots = search(cases, goal, Options { min_size, max_spots: 2, max_terms: 1 }).spots
+  expect spots.any(spot => "{spot.condition}" == "x >= 2")
+}
