@@ -43,7 +43,7 @@ Each of `report.spots` has its `condition`, the `counts` in it and in the `rest`
 
 ## How it works
 1. About half of the cases are **held back**, by a hash of their ids.
-2. A search of the others **proposes** conditions. Their terms are `=` or `!=` a category, `<` or `>=` a number, `is present` and `is missing`. A range takes two terms.
+2. A search of the others **proposes** conditions. Their terms are `=` or `!=` a category, `<` or `>=` a number, `is present` and `is missing`. A range takes two terms. If a proposal may turn out to be below `min_size`, the larger groups are searched again by themselves.
 3. A condition is **confirmed** if it's worse by `min_gap` than the rest and than each of its simpler parts, both on all the cases and on the held-back ones alone. On those it also has to pass an exact test for each comparison, corrected for the number of proposals. For regressions, what's compared is the rise in the failure rate, and the group itself has to have got worse. Each comparison then also has to pass an approximate test that allows for some groups being flakier than others.
 4. Spots are listed worst first. Each is **distinct**: at least half of its cases are in no spot above it, and those cases are clearly worse than the ones that are left. If there are too many, those whose new cases have the most extra failures are kept, measured against the cases that are in no spot. One that's only distinct beside a spot that was left out gives its place to the next.
 

@@ -25,13 +25,35 @@ pub fn propose(searched: [Case], goal: Goal, options: Options) -> List<Condition
   claim every condition in result { condition.terms.size <= options.max_terms }
 
   min_rows = min_searched_size(options)
-  search = Beam { table: Table.new(searched, goal, min_rows), options, min_rows }
+  var search = Beam { table: Table.new(searched, goal, min_rows), options, min_rows }
+  var proposals = follow_leads(search)
+
+  // A group that's too small to report may have used up a lead, or taken the place of a wider
+  // cut-off. So if any might be, the larger groups get a search of their own.
+  safe_rows = min(2 * min_rows, options.min_size)
+  if has_small_side(search.table, proposals, safe_rows) {
+    search.min_rows = safe_rows
+    proposals.add_all(follow_leads(search))
+  }
+
+  // With a `map` here, the proof fails in a project that imports us. See slow/importer.sh.
+  var proposed = List<Condition>()
+  for clauses in proposals { proposed.push(search.table.condition(clauses)) }
+  proposed
+}
+
+// Returns the leads, and those of their parts that are promising.
+fn follow_leads(search: Beam) -> Set<List<Clause>> {
+  claim every clauses in result { search.is_well_formed(clauses, search.options.max_terms) }
+
   all_rows = search.table.all_rows()
 
   // Some leads won't be confirmed, so it looks for twice as many as can be reported.
   var rows = copy all_rows, proposals = Set<List<Clause>>()
-  for _ in 0..2 * options.max_spots {
-    invariant every clauses in proposals { search.is_well_formed(clauses, options.max_terms) }
+  for _ in 0..2 * search.options.max_spots {
+    invariant every clauses in proposals {
+      search.is_well_formed(clauses, search.options.max_terms)
+    }
 
     lead = find_lead(search, rows, all_rows) else break
     proposals.add(lead)
@@ -44,10 +66,20 @@ pub fn propose(searched: [Case], goal: Goal, options: Options) -> List<Condition
     rows = search.table.reject(rows, lead)
   }
 
-  // With a `map` here, the proof fails in a project that imports us. See slow/importer.sh.
-  var proposed = List<Condition>()
-  for clauses in proposals { proposed.push(search.table.condition(clauses)) }
-  proposed
+  proposals
+}
+
+// Whether any of the proposals has fewer than `min_rows` rows in it, or outside it.
+fn has_small_side(table: Table, proposals: Set<List<Clause>>, min_rows: Size) -> Bool {
+  proved require every clauses in proposals { table.has_clauses(clauses) }
+
+  rows = table.all_rows()
+  for clauses in proposals {
+    inside = table.select(rows, clauses).size
+    if min(inside, rows.size - inside) < min_rows { return true }
+  }
+
+  false
 }
 
 // This is two thirds of the searched cases that a group of the minimum size has on average, so that
