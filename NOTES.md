@@ -19,6 +19,7 @@
 - An attribute may be a number in some cases and a category in others. A number then meets every `!=`, and a category meets no `<` or `>=`.
 - Infinite numbers are allowed. Categories are compared exactly, with no trimming or change of case.
 - A cut-off comes from the searched cases, and is printed in full. An attribute with more than 257 different numbers is cut near 256 quantiles, and more finely toward its ends.
+- A category is printed as a JSON string. So is an attribute's name or an id that's empty, or has a space, a comma, a quote or a character that's unsafe to print. Those characters are escaped.
 - A condition has at most one `>=`, one `<` and one `!=` for each attribute.
 - The order of the cases only affects which examples are shown.
 - A decline that's spread evenly over all the cases is no weak spot. It shows in the report's overall counts.

@@ -1,5 +1,5 @@
 // The test results that a caller supplies.
-import json
+import ./quoting { quote }
 
 pub type Value = category(Text) | number(F64)
 
@@ -28,9 +28,9 @@ pub type InvalidCase =
 InvalidCase is Shown {
   fn text(self) -> Text {
     match self {
-      :duplicate_id(id) => "more than one case has the id {json.quote(id)}"
-      :not_a_number(id, name) => "attribute {json.quote(name)} of case {json.quote(id)} is NaN"
-      :no_previous_result(id) => "case {json.quote(id)} has no result for the previous version"
+      :duplicate_id(id) => "more than one case has the id {quote(id)}"
+      :not_a_number(id, name) => "attribute {quote(name)} of case {quote(id)} is NaN"
+      :no_previous_result(id) => "case {quote(id)} has no result for the previous version"
     }
   }
 }

@@ -1,6 +1,6 @@
 // Conditions over a case's attributes.
-import json
 import ./cases { Case, Value }
+import ./quoting { quote, quote_if_needed }
 
 // A case that lacks the attribute only meets `missing`.
 pub type Test = equals(Text) | other_than(Text) | below(F64) | at_least(F64) | present | missing
@@ -117,14 +117,16 @@ pub spec fn is_sublist<T: Exact>(kept: [T], items: [T]) -> Bool {
 
 Term is Shown {
   fn text(self) -> Text {
+    name = quote_if_needed(@attribute)
+
     // A cut-off is never rounded here, since the text would then describe other cases.
     match @test {
-      :equals(category) => "{@attribute} = {json.quote(category)}"
-      :other_than(category) => "{@attribute} != {json.quote(category)}"
-      :below(cut) => "{@attribute} < {cut}"
-      :at_least(cut) => "{@attribute} >= {cut}"
-      :present => "{@attribute} is present"
-      :missing => "{@attribute} is missing"
+      :equals(category) => "{name} = {quote(category)}"
+      :other_than(category) => "{name} != {quote(category)}"
+      :below(cut) => "{name} < {cut}"
+      :at_least(cut) => "{name} >= {cut}"
+      :present => "{name} is present"
+      :missing => "{name} is missing"
     }
   }
 }

@@ -2,6 +2,7 @@
 import unicode
 import ./cases { Goal }
 import ./counts { Counts }
+import ./quoting { quote_if_needed }
 import ./spots { Spot }
 
 pub data Report {
@@ -51,7 +52,7 @@ fn details(spot: Spot, goal: Goal) -> Text {
 
   var lines = unicode.format_table(rows, [:left, :right, :right]).lines().map(line => "   {line}")
   if not spot.examples.is_empty() {
-    lines.push("   examples: {spot.examples.map(case => case.id).join(", ")}")
+    lines.push("   examples: {spot.examples.map(case => quote_if_needed(case.id)).join(", ")}")
   }
 
   lines.join("\n")
