@@ -5,7 +5,7 @@ import weakspots { Case, Value }
 // Prints a report whose one spot is where `name` has this category. Its examples have these ids.
 fn printed(name: Str, category: Str, ids: [Text]) -> Text {
   cases = List.filled_by(120, n => Case {
-    id: ids.get(n) else "case-{n}",
+    id: ids.get(n) else "{ids.join("")}-{n}",  // This is longer than any of the given ones.
     attributes: Map.of_pairs([
       (Text(name), Value.category(if n < 60 { category } else { "not {category}" })),
     ]),
