@@ -7,7 +7,7 @@
 - **When is a spot distinct?** We ask that half of its cases be in no spot above it. So if 600 rural flats fail 98% of the time, 500 rural houses 50% and the others 1%, only the flats are reported. The alternative is to ask for `min_size` new cases, which would report "rural" too, and give longer lists with more overlap.
 - **Does "the rest" include other weak spots?** We say yes, so a large, severe spot can hide a milder one. If 30% of the cases always fail, a separate group that fails 40% of the time isn't reported, though the others fail 1%. The alternative is to compare each spot with the cases that are in no spot above it.
 - **Can cases be near copies of each other?** We take them to be independent. With ten copies of each case under different ids, pure noise gave a weak spot in 96% of runs. The alternative is to let a case name its family, and to hold back and test whole families.
-- **Are there thousands of attribute names, as with tags or words?** We assume not, and keep a full column for each. 100,000 cases with 5 of 10,000 tags each take about 40 s and 2 GB. The alternative is a sparse table, which means rewriting the search's tables and their proofs.
+- **Are there thousands of attribute names, as with tags or words?** We assume not, and keep a full column for each. 100,000 cases with 5 of 10,000 tags each take about 70 s and 2 GB. The alternative is a sparse table, which means rewriting the search's tables and their proofs.
 
 ## Rules that must always hold
 1. Every count in a report is what I get by filtering my cases with that condition.
