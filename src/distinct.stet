@@ -106,6 +106,8 @@ fn keep_distinct(cases: [Case], spots: [Spot], goal: Goal, options: Options) -> 
     }
 
     invariant rules.are_worst_first(above, goal)
+
+    // Each spot is judged against just those above it, so a later one can't undo that.
     invariant rules.are_distinct(above, cases, goal, options.min_gap)
 
     // Only a spot that was kept covers its cases.

@@ -45,6 +45,7 @@ pub fn confirm(cases: [Case], proposals: [Condition], goal: Goal, options: Optio
 
   // This names the counts that the last claim needs, which spares the prover a long search.
   prove everyone.held_back.describe(cases.filter(case => options.holds_back(case.id))) by {
+    // Every case meets a condition that has no terms.
     filter_same(
       cases,
       case => everyone.condition.matches(case) and options.holds_back(case.id),
