@@ -29,13 +29,13 @@ pub fn condition(description: Str) -> Condition {
 // the opposite, and the others pass in both versions.
 pub data Block { attributes: Text, size: Int, failed: Int, fixed: Int = 0 }
 
-pub fn cases_of(blocks: [Block]) -> List<Case> {
+pub fn cases_of(blocks: [Block], id_prefix: Str = "") -> List<Case> {
   var cases = List<Case>()
   for block in blocks {
     shared_attributes = attributes(block.attributes)
     for at in 0..block.size {
       cases.push(Case {
-        id: "{cases.size}",
+        id: "{id_prefix}{cases.size}",
         attributes: shared_attributes,
         passed: at >= block.failed,
         passed_before: not (block.failed <= at < block.failed + block.fixed),
