@@ -1,5 +1,5 @@
 // Checks what's reported below a severe weak spot.
-import weakspots { Case, Goal, Options, Report }
+import weakspots { Goal, Options, Report }
 import /src/helpers { Block, cases_of }
 
 fn search(blocks: [Block], goal: Goal = :failures, options: Options = Options {}) -> Report {
@@ -29,4 +29,28 @@ test "a mild regression is named, though its rest broke more often" {
   report = search(four_sources(250), :regressions)
   expect conditions_in(report) == [`source = "ocr"`, `source = "api"`]
   expect report.spots[1].rest.broke == 940 and report.spots[1].rest.cases == 3000
+}
+
+type Hundreds = Int where 3 <= it <= 12
+type SeverePercent = Int where 70 <= it <= 100
+type MildPercent = Int where 25 <= it <= 50
+type SourceCount = Int where 1 <= it <= 3
+
+fn source(name: Str, hundreds: Int, percent: Int) -> Block {
+  Block { attributes: "source={name}", size: 100 * hundreds, failed: percent * hundreds }
+}
+
+// The first spot may take in both weak sources. If it doesn't, the mild one has to get its own.
+test "a mild source is reported whatever severe one is above it, and no healthy one in its place" (
+  severe: (Hundreds, SeverePercent),
+  mild: (Hundreds, MildPercent),
+  healthy: [Hundreds; 3],
+  healthy_count: SourceCount,
+  goal: Goal,
+) {
+  weak: List<Block> = [source("severe", severe.0, severe.1), source("mild", mild.0, mild.1)]
+  others = List.filled_by(healthy_count, at => source("healthy{at}", healthy[at], 2))
+  report = search(weak + others, goal)
+  expect cases_of(weak).all(case => report.spots[0].condition.matches(case))
+    or conditions_in(report) == [`source = "severe"`, `source = "mild"`]
 }
