@@ -5,20 +5,22 @@
 - **Which cases does the minimum size count?** We count all the cases that meet the condition, searched and held back together, so a spot's held-back share may be smaller. The rest that a spot is compared with has to reach that size too.
 - **Is a group that only failed to improve a regression?** We say no. It has to be worse than its own previous version, and to have lost more ground than the rest.
 - **When is a spot distinct?** We ask that half of its cases be in no spot above it. So if 600 rural flats fail 98% of the time, 500 rural houses 50% and the others 1%, only the flats are reported. The alternative is to ask for `min_size` new cases, which would report "rural" too, and give longer lists with more overlap.
-- **Does "the rest" include other weak spots?** We say yes, so a large, severe spot can hide a milder one. If 30% of the cases always fail, a separate group that fails 40% of the time isn't reported, though the others fail 1%. The alternative is to compare each spot with the cases that are in no spot above it.
 - **Can cases be near copies of each other?** We take them to be independent. With ten copies of each case under different ids, pure noise gave a weak spot in 96% of runs. The alternative is to let a case name its family, and to hold back and test whole families.
 - **Are there thousands of attribute names, as with tags or words?** We assume not, and keep a full column for each. 100,000 cases with 5 of 10,000 tags each take about 70 s and 2 GB. The alternative is a sparse table, which means rewriting the search's tables and their proofs.
 
 ## Rules that must always hold
-1. Every count in a report is what I get by filtering my cases with that condition.
+Of the cases that are in no spot shown above a spot, its **new** cases meet its condition, and the others are **left**.
+1. Every count in a report, the new ones too, is what I get by filtering my cases.
 2. I'm shown a longer condition only if it's clearly worse than each of its simpler parts.
 3. The cases that are held back have no say in which conditions are proposed.
-4. I never see a group that's smaller than my minimum size.
-5. I'm not sent after noise: a weak spot is also clearly worse than the rest on the held-back cases.
-6. A group that I'm told has regressed really fails more often than it did before.
+4. I never see a group that's smaller than my minimum size. That includes a spot's new cases and those left.
+5. Each weak spot tells me of failures that the spots above it don't, and the held-back cases bear that out: its new cases are clearly worse than those left. A spot that's dropped for `max_spots` sets no cases aside.
+6. A group that I'm told has regressed really fails more often than it did before, and so do its new cases.
 7. I get a few different weak spots, and not one of them several times over.
 
 ## Other rules
+- Besides passing on the held-back cases, a spot's new cases have to pass the test against those left on all the cases, with no correction. That test isn't part of the p-value.
+- A regression's p-value also takes in the tests that the whole spot got worse, and that its new cases did.
 - A case that lacks an attribute meets only `is missing` for it, and not `!=`.
 - An attribute may be a number in some cases and a category in others. A number then meets every `!=`, and a category meets no `<` or `>=`.
 - Infinite numbers are allowed. Categories are compared exactly, with no trimming or change of case.

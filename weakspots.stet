@@ -92,7 +92,6 @@ fn find(cases: [Case], goal: Goal, options: Options) -> Report fails InvalidCase
   input.validate(cases, goal)
 
   proposals = search.propose(cases.filter(case => not options.holds_back(case.id)), goal, options)
-  confirmed = spots.confirm(cases, proposals, goal, options)
   everyone = Group.measure(cases, Condition { terms: [] }, options)
   proof filter_all(cases, case => everyone.condition.matches(case))
   Report {
@@ -100,6 +99,6 @@ fn find(cases: [Case], goal: Goal, options: Options) -> Report fails InvalidCase
     counts: everyone.counts,
     held_back: everyone.held_back,
     proposal_count: proposals.size,
-    spots: distinct.choose(cases, confirmed, goal, options),
+    spots: distinct.choose(cases, proposals, goal, options),
   }
 }

@@ -21,6 +21,10 @@ pub data Counts {
 // The cases that meet a condition. `counts` covers all of them, including those in `held_back`.
 pub data Group { condition: Condition, counts: Counts, held_back: Counts }
 
+pub fn Group.empty(condition: Condition) -> Group {
+  Group { condition, counts: Counts {}, held_back: Counts {} }
+}
+
 pub fn Group.measure(cases: [Case], condition: Condition, options: Options) -> Group {
   claim identical(result.condition, condition) and result.is_exact(cases, options)
 

@@ -1,182 +1,149 @@
-// Narrows the confirmed weak spots down to a few that each say something new.
+// Narrows the proposals down to a few weak spots that each say something new.
 import ./cases { Case, Goal }
-import ./counts { Counts }
-import ./evidence { Evidence }
+import ./conditions { Condition }
+import ./counts { Counts, Group }
 import ./options { Options }
 import ./rules
-import ./spots { Spot }
+import ./spots { Prospect, Remainder, Spot, Trial, confirm }
 import ./tally { Tally }
 import ./rule_lemmas
 
-// Of the cases that are in no spot above this one, `added` are in it, and `left` aren't.
-data Kept { spot: Spot, added: Tally, left: Tally }
-
 // Returns the spots to report, with the highest rate first. That puts a condition before its
 // simpler parts, which are then only kept if they're bad without it.
-pub fn choose(cases: [Case], spots: [Spot], goal: Goal, options: Options) -> List<Spot> {
+pub fn choose(cases: [Case], proposals: [Condition], goal: Goal, options: Options) -> List<Spot> {
+  proved require rules.have_different_ids(cases)
+
   claim result.size <= options.max_spots
-  claim every chosen in result {
-    any spot in spots { identical(spot, chosen) }
+  claim every spot in result {
+    any proposal in proposals { identical(proposal, spot.condition) }
   }
 
-  claim rules.are_distinct(result, cases, goal, options.min_gap)
+  claim rules.are_sound(result, cases, proposals.size, goal, options)
   claim rules.never_repeat(result, cases) by {
-    rule_lemmas.distinct_spots_never_repeat(result, cases, goal, options.min_gap)
+    rule_lemmas.distinct_spots_never_repeat(result, cases, options)
   }
 
-  claim rules.are_worst_first(result, goal)
+  everyone = Group.measure(cases, Condition { terms: [] }, options)
+  trial = Trial { goal, options, everyone, proposal_count: proposals.size }
+  prospects = proposals.filter_map(condition => Prospect.measure(cases, condition, trial))
+  var kept = keep_distinct(cases, prospects, trial)
+  if kept.size <= options.max_spots { return kept }
 
-  var kept = keep_distinct(cases, spots, goal, options)
-  if kept.size <= options.max_spots { return kept.map(each => each.spot) }
-
-  usual_rate = kept[kept.size - 1].left.rate()
-  kept.sort_by(each => -extra_harm(each.added, usual_rate))
-  keep_first(cases, kept.map(each => each.spot), goal, options)
+  usual_rate = Tally.of(kept[kept.size - 1].left, goal).rate()
+  kept.sort_by(spot => -extra_harm(Tally.of(spot.new, goal), usual_rate))
+  keep_first(cases, kept.map(spot => Prospect.of(spot)), trial)
 }
 
-// Keeps up to `max_spots` of the spots, and favors the earlier ones. They have to be judged again,
-// as the cases of the others now count as the rest.
-fn keep_first(cases: [Case], spots: [Spot], goal: Goal, options: Options) -> List<Spot> {
-  claim result.size <= options.max_spots
-  claim every chosen in result {
-    any spot in spots { identical(spot, chosen) }
-  }
+// Keeps up to `max_spots` of the prospects, and favors the earlier ones. They have to be judged
+// again, as the others no longer set any cases aside.
+fn keep_first(cases: [Case], prospects: [Prospect], trial: Trial) -> List<Spot> {
+  proved require trial.is_for(cases) and are_valid(prospects, cases, trial)
 
-  claim rules.are_distinct(result, cases, goal, options.min_gap)
-  claim rules.are_worst_first(result, goal)
+  claim result.size <= trial.options.max_spots and are_among(result, prospects)
+  claim rules.are_sound(result, cases, trial.proposal_count, trial.goal, trial.options)
 
   // Usually the first ones still stand, which spares the slower way below.
-  first = keep_distinct(cases, spots.first_items(options.max_spots), goal, options)
-  if first.size == options.max_spots { return first.map(each => each.spot) }
+  max_spots = trial.options.max_spots
+  first = keep_distinct(cases, prospects.first_items(max_spots), trial)
+  if first.size == max_spots { return first }
 
   var shown = List<Spot>()
-  for _ in 0..options.max_spots {
-    shown = with_one_more(cases, shown, spots, goal, options) else break
+  for _ in 0..max_spots {
+    shown = with_one_more(cases, shown, prospects, trial) else break
   }
 
   shown
 }
 
-// Adds the first of the spots that leaves all of them distinct, if there's one.
-fn with_one_more(
-  cases: [Case],
-  shown: [Spot],
-  spots: [Spot],
-  goal: Goal,
-  options: Options,
-) -> List<Spot>? {
+// Adds the first of the prospects that leaves all of them distinct, if there's one.
+fn with_one_more(cases: [Case], shown: [Spot], prospects: [Prospect], trial: Trial) -> List<Spot>? {
+  proved require trial.is_for(cases) and are_valid(prospects, cases, trial)
+  proved require are_among(shown, prospects)
+
+  claim if result is some(more) { more.size == shown.size + 1 and are_among(more, prospects) }
   claim if result is some(more) {
-    more.size == shown.size + 1
-      and rules.are_distinct(more, cases, goal, options.min_gap)
-      and rules.are_worst_first(more, goal)
+    rules.are_sound(more, cases, trial.proposal_count, trial.goal, trial.options)
   }
 
-  claim if result is some(more) {
-    every chosen in more {
-      (any spot in shown { identical(spot, chosen) })
-        or any spot in spots { identical(spot, chosen) }
-    }
-  }
-
-  for spot in spots {
-    if shown.any(each => each.condition == spot.condition) { continue }
-    kept = keep_distinct(cases, shown + [spot], goal, options)
-    if kept.size > shown.size { return kept.map(each => each.spot) }
+  for prospect in prospects {
+    if shown.any(spot => spot.condition == prospect.group.condition) { continue }
+    kept = keep_distinct(cases, shown.map(spot => Prospect.of(spot)) + [prospect], trial)
+    if kept.size > shown.size { return kept }
   }
 
   none
 }
 
-fn keep_distinct(cases: [Case], spots: [Spot], goal: Goal, options: Options) -> List<Kept> {
-  claim result.size <= spots.size
-  claim every each in result {
-    any spot in spots { identical(spot, each.spot) }
-  }
+fn keep_distinct(cases: [Case], prospects: [Prospect], trial: Trial) -> List<Spot> {
+  proved require trial.is_for(cases) and are_valid(prospects, cases, trial)
 
-  claim rules.are_distinct(result.map(each => each.spot), cases, goal, options.min_gap)
-  claim rules.are_worst_first(result.map(each => each.spot), goal)
+  claim result.size <= prospects.size and are_among(result, prospects)
+  claim rules.are_sound(result, cases, trial.proposal_count, trial.goal, trial.options)
 
-  var kept = List<Kept>(), is_covered = List.filled(cases.size, false)
-  ranked = worst_first(spots, goal)
-  for at, spot in ranked {
-    spec above = kept.map(each => each.spot)
-
-    invariant every each in kept {
-      any earlier in ranked[..at] { identical(earlier, each.spot) }
-    }
-
-    invariant rules.are_worst_first(above, goal)
+  var kept = List<Spot>(), is_covered = List.filled(cases.size, false)
+  ranked = worst_first(prospects, trial.goal)
+  for at, prospect in ranked {
+    invariant are_among(kept, ranked[..at])
 
     // Each spot is judged against just those above it, so a later one can't undo that.
-    invariant rules.are_distinct(above, cases, goal, options.min_gap)
+    invariant rules.are_sound(kept, cases, trial.proposal_count, trial.goal, trial.options)
 
     // Only a spot that was kept covers its cases.
-    invariant marks_cases_of(above, is_covered, cases)
+    invariant marks_cases_of(kept, is_covered, cases)
 
-    (inside, everyone, covered_next) = cover(cases, is_covered, spot, proof_only(above))
-    new_cases = Evidence { goal, group: Tally.of(inside, goal), everyone: Tally.of(everyone, goal) }
-    if is_distinct(spot, new_cases, options) {
-      proof rule_lemmas.one_more_is_distinct(
-        above, spot, inside, everyone, cases, goal, options.min_gap,
-      )
-      added = new_cases.group
-      kept.push(Kept { spot, added, left: new_cases.everyone.without(added) })
-      is_covered = covered_next
-      prove identical(kept.map(each => each.spot), above + [spot])
-    }
+    (remainder, covered_next) =
+      cover(cases, is_covered, prospect.group.condition, trial.options, proof_only(kept))
+    spot = confirm(cases, prospect, remainder, trial, proof_only(kept)) else continue
+    if 2 * spot.new.cases < spot.counts.cases { continue }
+    kept.push(spot)
+    is_covered = covered_next
   }
 
   kept
 }
 
-fn worst_first(spots: [Spot], goal: Goal) -> List<Spot> {
-  claim is_permutation(result, spots) and rules.are_worst_first(result, goal)
+fn worst_first(prospects: [Prospect], goal: Goal) -> List<Prospect> {
+  claim is_permutation(result, prospects)
 
-  spots.sorted_by(spot => -Tally.of(spot.counts, goal).rate())
+  prospects.sorted_by(prospect => -Tally.of(prospect.group.counts, goal).rate())
 }
 
-// Of the cases that are in no spot above this one, counts those that are in it, and then all of
-// them. It also returns the marks that would cover this spot too.
+// Counts the cases that are in no spot above, and those of them that meet the condition. It also
+// returns the marks that would cover those too.
 fn cover(
   cases: [Case],
   is_covered: [Bool],
-  spot: Spot,
+  condition: Condition,
+  options: Options,
   above: ProofOnly<List<Spot>>,
-) -> (Counts, Counts, List<Bool>) {
+) -> (Remainder, List<Bool>) {
   proved require marks_cases_of(above, is_covered, cases)
 
-  claim result.0.describe(
-    cases.filter(case => not rules.is_in_any(case, above) and spot.condition.matches(case))
-  )
-  claim result.1.describe(cases.filter(case => not rules.is_in_any(case, above)))
-  claim result.1.includes(result.0) by {
-    rule_lemmas.wider_includes(
-      cases,
-      result.1,
-      result.0,
-      case => not rules.is_in_any(case, above),
-      case => not rules.is_in_any(case, above) and spot.condition.matches(case),
-    )
+  claim identical(result.0.new.condition, condition)
+  claim result.0.is_exact(cases.filter(case => not rules.is_in_any(case, above)), options)
+  claim result.1.size == cases.size and every row, case in cases {
+    result.1[row] == (is_covered[row] or condition.matches(case))
   }
 
-  claim marks_cases_of(above + [spot], result.2, cases)
-
-  var inside = Counts {}, everyone = Counts {}, covered_next = copy is_covered
+  var uncovered = Group.empty(Condition { terms: [] }), new = Group.empty(condition)
+  var covered_next = copy is_covered
   for row, case in cases {
-    invariant everyone.describe(cases[..row].filter(each => not rules.is_in_any(each, above)))
-    invariant inside.describe(
-      cases[..row].filter(each => not rules.is_in_any(each, above) and spot.condition.matches(each))
-    )
+    spec remaining = cases[..row].filter(each => not rules.is_in_any(each, above))
+
+    invariant uncovered.is_exact(remaining, options) and new.is_exact(remaining, options)
 
     if is_covered[row] { continue }
-    everyone.add(case)
-    if spot.condition.matches(case) {
-      inside.add(case)
+    is_held_back = options.holds_back(case.id)
+    uncovered.counts.add(case)
+    if is_held_back { uncovered.held_back.add(case) }
+    if condition.matches(case) {
+      new.counts.add(case)
+      if is_held_back { new.held_back.add(case) }
       covered_next[row] = true
     }
   }
 
-  (inside, everyone, covered_next)
+  (Remainder { uncovered, new }, covered_next)
 }
 
 spec fn marks_cases_of(spots: [Spot], marks: [Bool], cases: [Case]) -> Bool {
@@ -185,13 +152,14 @@ spec fn marks_cases_of(spots: [Spot], marks: [Bool], cases: [Case]) -> Bool {
   }
 }
 
-// `new_cases` leaves out every case that's in an earlier spot.
-fn is_distinct(spot: Spot, new_cases: Evidence, options: Options) -> Bool {
-  proved require new_cases.is_nested()
+spec fn are_valid(prospects: [Prospect], cases: [Case], trial: Trial) -> Bool {
+  every prospect in prospects { prospect.is_valid(cases, trial) }
+}
 
-  2 * new_cases.group.cases >= spot.counts.cases
-    and new_cases.shows_gap(options.min_gap)
-    and new_cases.p_value() <= options.significance
+spec fn are_among(spots: [Spot], prospects: [Prospect]) -> Bool {
+  every spot in spots {
+    any prospect in prospects { identical(prospect, Prospect.of(spot)) }
+  }
 }
 
 // `usual_rate` is that of the cases that are in no spot, so that all spots are measured alike.

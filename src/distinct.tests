@@ -1,13 +1,19 @@
 import ./helpers { Block, cases_of, condition }
-import ./spots { confirm }
+
+fn is_spot_alone(cases: [Case], proposal: Condition, options: Options = Options {}) -> Bool {
+  not choose(cases, [proposal], :failures, options).is_empty()
+}
 
 // Every one of the conditions has to be a weak spot in its own right.
 fn chosen(blocks: [Block], descriptions: [Str], options: Options = Options {}) -> List<Text> {
   cases = cases_of(blocks)
-  spots = confirm(cases, descriptions.map(condition), :failures, options)
-  if spots.size != descriptions.size { panic("a condition wasn't confirmed") }
-  choose(cases, spots, :failures, options).map(spot => {
-    at = spots.find(spot) else panic("a spot was made up")
+  proposals = descriptions.map(condition)
+  if not proposals.all(proposal => is_spot_alone(cases, proposal, options)) {
+    panic("a condition wasn't confirmed")
+  }
+
+  choose(cases, proposals, :failures, options).map(spot => {
+    at = proposals.find(spot.condition) else panic("a spot was made up")
     copy descriptions[at]
   })
 }
@@ -56,15 +62,16 @@ test "a spot is reported if half of its cases are new, but not if fewer are" {
 }
 
 test "a spot isn't reported if its new cases may be worse by luck" {
-  new_failed = each(5, 9)
+  new_failed = each(5, 9, 14)
   blocks = [
     Block { attributes: "script=greek country=gr", size: 20, failed: 20 },
     Block { attributes: "script=greek country=cy", size: 20, failed: new_failed },
     Block { attributes: "script=latin country=fr", size: 400, failed: 52 },
   ]
 
+  // Nine would do on all of the cases, but not on the held-back ones alone.
   found = chosen(blocks, ["script=greek", "country=gr"], Options { min_size: 20 })
-  expect found.has("script=greek") == (new_failed == 9)
+  expect found.has("script=greek") == (new_failed == 14)
 }
 
 test "when there are too many, those with the most extra failures are kept" {
@@ -90,6 +97,8 @@ test "the worst spot isn't dropped for a milder one with fewer extra failures" {
   expect chosen(blocks, ["kind=severe", "kind=milder"], Options { max_spots: 1 }) == ["kind=severe"]
 }
 
+fn conditions_of(spots: [Spot]) -> List<Condition> { spots.map(spot => spot.condition) }
+
 type Twenties = Int where 3 <= it <= 12
 type Tenths = Int where 5 <= it <= 10
 type Limit = Int where 1 <= it <= 2
@@ -114,11 +123,12 @@ test "no spot is left out for one with fewer extra failures" (
   }
 
   cases = cases_of(blocks)
-  spots = confirm(cases, List.filled_by(3, at => condition("kind=k{at}")), :failures, Options {})
+  proposals = List.filled_by(3, at => condition("kind=k{at}"))
+  spots = choose(cases, proposals, :failures, Options {})
   ordinary = cases.filter(case => not spots.any(spot => spot.condition.matches(case)))
-  shown = choose(cases, spots, :failures, Options { max_spots })
+  shown = choose(cases, proposals, :failures, Options { max_spots })
   expect shown.size == min(spots.size, max_spots)
-  for left_out in spots.filter(spot => not shown.has(spot)) {
+  for left_out in spots.filter(spot => not conditions_of(shown).has(spot.condition)) {
     for spot in shown {
       expect extra_failures(spot, ordinary) >= extra_failures(left_out, ordinary) - 1e-9
     }
@@ -160,10 +170,10 @@ test "a place is only left empty if no other spot is distinct from those that ar
   ])
 
   proposals = ["area=rural kind=flat", "area=rural", "area=port", "area=hill"].map(condition)
-  all = choose(cases, confirm(cases, proposals, :failures, Options {}), :failures, Options {})
+  all = conditions_of(choose(cases, proposals, :failures, Options {}))
   for max_spots in 1..=3 {
-    shown = choose(cases, all, :failures, Options { max_spots })
+    shown = conditions_of(choose(cases, all, :failures, Options { max_spots }))
     expect shown.size == max_spots
-      or all.all(spot => choose(cases, shown + [spot], :failures, Options {}).size <= shown.size)
+      or all.all(other => choose(cases, shown + [other], :failures, Options {}).size <= shown.size)
   }
 }

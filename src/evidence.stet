@@ -5,48 +5,67 @@ import ./options { Gap }
 import ./rules
 import ./tally { Tally }
 
-pub data Evidence { goal: Goal, group: Tally, everyone: Tally, parts: List<Tally> = [] }
-
-// Whether `everyone` and each of the simpler `parts` include the cases in `group`, as they have to.
-pub spec fn Evidence.is_nested(self) -> Bool {
-  @everyone.includes(@group) and every part in @parts { part.includes(@group) }
+pub data Evidence {
+  goal: Goal,
+  // These take in the cases of other spots.
+  group: Tally,
+  parts: List<Tally> = [],
+  // The cases that no earlier spot has set aside, and those of them that are in the group.
+  uncovered: Tally,
+  new: Tally,
 }
 
-// Whether the group is worse by `gap` than the rest, than each part, and than no harm at all. The
-// last keeps out a group that stood still while the rest improved.
+// Whether each tally includes the cases of the one that's compared with it, as it has to.
+pub spec fn Evidence.is_nested(self) -> Bool {
+  @uncovered.includes(@new) and every part in @parts { part.includes(@group) }
+}
+
+// Whether the new cases are worse by `gap` than those left, and the group than each part. A
+// regression also has to have lost that much, which keeps out a group that stood still while the
+// others improved.
 pub fn Evidence.shows_gap(self, gap: Gap) -> Bool {
   proved require @is_nested()
 
-  @group.reaches(gap)
-    and @group.exceeds(@everyone.without(@group), gap)
+  @new.exceeds(@uncovered.without(@new), gap)
     and @parts.all(part => @group.exceeds(part, gap))
+    and (@goal == :failures or (@group.reaches(gap) and @new.reaches(gap)))
 }
 
 // Returns the p-value of the least convincing comparison, since all of them have to hold.
 pub fn Evidence.p_value(self) -> F64 {
   proved require @is_nested()
 
-  claim result.is_nan() or rules.is_largest_chance(result, @group, [@everyone] + @parts, @goal)
+  claim result.is_nan() or rules.is_largest_chance(result, @group, @parts, @new, @uncovered, @goal)
 
-  var weakest = @chance_against(@everyone)
+  var weakest = @chance_of_new()
+  if @goal == :regressions { weakest = max(weakest, chance.of_worsening(@group)) }
   for at, part in @parts {
     invariant weakest.is_nan()
-      or rules.is_largest_chance(weakest, @group, [@everyone] + @parts[..at], @goal)
+      or rules.is_largest_chance(weakest, @group, @parts[..at], @new, @uncovered, @goal)
 
-    weakest = max(weakest, @chance_against(part))
+    weakest = max(weakest, chance_against(@group, part, @goal))
   }
 
   weakest
 }
 
-fn Evidence.chance_against(self, whole: Tally) -> F64 {
-  proved require whole.includes(@group)
+// Returns the p-value of just the comparison between the new cases and those left.
+pub fn Evidence.chance_of_new(self) -> F64 {
+  proved require @is_nested()
 
-  claim result.is_nan() or rules.is_largest_chance(result, @group, [whole], @goal)
+  chance_against(@new, @uncovered, @goal)
+}
 
-  exact = chance.of_standing_out(@group, whole)
-  match @goal {
+fn chance_against(group: Tally, whole: Tally, goal: Goal) -> F64 {
+  proved require whole.includes(group)
+
+  claim result.is_nan()
+    or (rules.is_above_chances(result, group, whole, goal)
+      and rules.is_one_of_chances(result, group, whole, goal))
+
+  exact = chance.of_standing_out(group, whole)
+  match goal {
     :failures => exact
-    :regressions => max(max(exact, chance.of_outpacing(@group, whole)), chance.of_worsening(@group))
+    :regressions => max(max(exact, chance.of_outpacing(group, whole)), chance.of_worsening(group))
   }
 }

@@ -41,9 +41,9 @@ test "a group that declined just as the others did seldom gets a small p-value, 
       // The others are either all of the rest, or what's left of a simpler part.
       evidence = if is_in_part {
         everyone = Tally { ..whole, cases: 100 * whole.cases }
-        Evidence { goal: :regressions, group, everyone, parts: [whole] }
+        Evidence { goal: :regressions, group, parts: [whole], uncovered: everyone, new: group }
       } else {
-        Evidence { goal: :regressions, group, everyone: whole }
+        Evidence { goal: :regressions, group, uncovered: whole, new: group }
       }
 
       outcomes.push((evidence.p_value(), chances.of_getting(group)))

@@ -1,8 +1,8 @@
 // The lemmas that prove the rules. A reader only needs rules.stet to see what is claimed.
-import ./cases { Case, Goal }
+import ./cases { Case }
 import ./conditions
 import ./counts { Counts, Group }
-import ./options { Gap, Options }
+import ./options { Options }
 import ./rules
 import ./spots { Spot }
 import ./tally
@@ -105,39 +105,9 @@ proof fn counts_add_up(
   }
 }
 
-// `uncovered` counts the cases that are in no spot above, and `added` those of them in this spot.
-pub proof fn one_more_is_distinct(
-  above: [Spot],
-  spot: Spot,
-  added: Counts,
-  uncovered: Counts,
-  cases: [Case],
-  goal: Goal,
-  gap: Gap,
-) {
-  require rules.are_distinct(above, cases, goal, gap)
-  require uncovered.describe(cases.filter(case => not rules.is_in_any(case, above)))
-  require added.describe(
-    cases.filter(case => not rules.is_in_any(case, above) and spot.condition.matches(case))
-  )
-  require uncovered.includes(added)
-  require 2 * added.cases >= spot.counts.cases
-    and rules.is_worse(added, uncovered.without(added), goal, gap)
-
-  claim rules.are_distinct(above + [spot], cases, goal, gap)
-
-  difference_is_exact(
-    cases,
-    uncovered,
-    added,
-    case => not rules.is_in_any(case, above),
-    case => not rules.is_in_any(case, above) and spot.condition.matches(case),
-    case => not rules.is_in_any(case, above) and not spot.condition.matches(case),
-  )
-}
-
-pub proof fn distinct_spots_never_repeat(spots: [Spot], cases: [Case], goal: Goal, gap: Gap) {
-  require rules.are_distinct(spots, cases, goal, gap)
+pub proof fn distinct_spots_never_repeat(spots: [Spot], cases: [Case], options: Options) {
+  require rules.are_distinct(spots, cases, options)
+  require every spot in spots { spot.new.cases > 0 }
 
   claim rules.never_repeat(spots, cases)
 
@@ -146,7 +116,7 @@ pub proof fn distinct_spots_never_repeat(spots: [Spot], cases: [Case], goal: Goa
       not rules.is_in_any(case, spots[..at]) and spot.condition.matches(case)
     }
   } by {
-    prove rules.adds_to(spot, spots[..at], cases, goal, gap)
+    prove rules.adds_to(spot, spots[..at], cases, options)
   }
 }
 

@@ -15,14 +15,21 @@ pub spec fn is_sound(report: Report, cases: [Case], goal: Goal, options: Options
     and report.counts.describe(cases)
     and report.held_back.describe(cases.filter(case => options.holds_back(case.id)))
     and report.spots.size <= options.max_spots
-    and are_distinct(report.spots, cases, goal, options.min_gap)
+    and are_sound(report.spots, cases, report.proposal_count, goal, options)
     and never_repeat(report.spots, cases)
-    and are_worst_first(report.spots, goal)
-    and every spot in report.spots {
-      spot.condition.terms.size <= options.max_terms
-        and all_hold(spot, cases, goal, options)
-        and has_true_p_value(spot, report.held_back, report.proposal_count, goal)
-    }
+    and every spot in report.spots { spot.condition.terms.size <= options.max_terms }
+}
+
+pub spec fn are_sound(
+  spots: [Spot],
+  cases: [Case],
+  proposal_count: Size,
+  goal: Goal,
+  options: Options,
+) -> Bool {
+  are_distinct(spots, cases, options) and are_worst_first(spots, goal) and every spot in spots {
+    all_hold(spot, cases, goal, options) and has_true_p_value(spot, proposal_count, goal)
+  }
 }
 
 // Whether the report counts each of the proposals as tried, and has no other condition.
@@ -36,9 +43,10 @@ pub spec fn all_hold(spot: Spot, cases: [Case], goal: Goal, options: Options) ->
   has_exact_counts(spot, cases, options)
     and has_true_examples(spot, cases, goal, options)
     and has_no_small_group(spot, options.min_size)
-    and lists_its_parts(spot)
+    and are_parts_of(spot.parts, spot.condition)
     and beats_its_parts(spot, goal, options.min_gap)
-    and beats_the_rest(spot, goal, options.min_gap)
+    and beats_those_left(spot, goal, options.min_gap)
+    and (goal == :failures or has_lost_ground(spot, options.min_gap))
     and spot.p_value <= options.significance
 }
 
@@ -53,6 +61,19 @@ pub spec fn has_exact_counts(spot: Spot, cases: [Case], options: Options) -> Boo
       cases.filter(case => not condition.matches(case) and options.holds_back(case.id))
     )
     and every part in spot.parts { part.is_exact(cases, options) }
+}
+
+// `remaining` has the cases that are in no spot above this one.
+pub spec fn has_exact_new_counts(spot: Spot, remaining: [Case], options: Options) -> Bool {
+  condition = spot.condition
+  spot.new.describe(remaining.filter(case => condition.matches(case)))
+    and spot.left.describe(remaining.filter(case => not condition.matches(case)))
+    and spot.held_back_new.describe(
+      remaining.filter(case => condition.matches(case) and options.holds_back(case.id))
+    )
+    and spot.held_back_left.describe(
+      remaining.filter(case => not condition.matches(case) and options.holds_back(case.id))
+    )
 }
 
 // They're the first of the caller's own cases that show the harm, and as many as were asked for.
@@ -78,16 +99,18 @@ pub spec fn have_different_ids(cases: [Case]) -> Bool {
 spec fn has_no_small_group(spot: Spot, min_size: Int) -> Bool {
   spot.counts.cases >= min_size
     and spot.rest.cases >= min_size
+    and spot.new.cases >= min_size
+    and spot.left.cases >= min_size
     and every part in spot.parts { part.counts.cases >= min_size }
 }
 
-pub spec fn lists_its_parts(spot: Spot) -> Bool {
-  (every part in spot.parts { part.condition.is_part_of(spot.condition) })
-    and every simpler: Condition {
-      if simpler.is_part_of(spot.condition) {
-        any part in spot.parts { identical(part.condition, simpler) }
-      }
+// Whether the groups are all of the condition's simpler parts, and nothing else.
+pub spec fn are_parts_of(parts: [Group], condition: Condition) -> Bool {
+  (every part in parts { part.condition.is_part_of(condition) }) and every simpler: Condition {
+    if simpler.is_part_of(condition) {
+      any part in parts { identical(part.condition, simpler) }
     }
+  }
 }
 
 pub spec fn beats_its_parts(spot: Spot, goal: Goal, gap: Gap) -> Bool {
@@ -97,18 +120,26 @@ pub spec fn beats_its_parts(spot: Spot, goal: Goal, gap: Gap) -> Bool {
   }
 }
 
-// It also has to show some harm of its own, so a group that stood still is no regression.
-pub spec fn beats_the_rest(spot: Spot, goal: Goal, gap: Gap) -> Bool {
-  is_worse(spot.counts, spot.rest, goal, gap)
-    and is_worse(spot.held_back, spot.held_back_rest, goal, gap)
-    and harm(spot.counts, goal) > 0
-    and harm(spot.held_back, goal) > 0
+pub spec fn beats_those_left(spot: Spot, goal: Goal, gap: Gap) -> Bool {
+  is_worse(spot.new, spot.left, goal, gap)
+    and is_worse(spot.held_back_new, spot.held_back_left, goal, gap)
 }
 
-// At least half of each spot's cases are in no spot above it, and those cases are worse than the
-// ones that are then left.
-pub spec fn are_distinct(spots: [Spot], cases: [Case], goal: Goal, gap: Gap) -> Bool {
-  every at, spot in spots { adds_to(spot, spots[..at], cases, goal, gap) }
+// A group that stood still is no regression, and nor is one whose new cases did.
+spec fn has_lost_ground(spot: Spot, gap: Gap) -> Bool {
+  got_worse(spot.counts, gap)
+    and got_worse(spot.held_back, gap)
+    and got_worse(spot.new, gap)
+    and got_worse(spot.held_back_new, gap)
+}
+
+spec fn got_worse(counts: Counts, gap: Gap) -> Bool {
+  counts.cases > 0 and harm(counts, :regressions) * 10_000 >= gap.units * counts.cases
+}
+
+// Each spot's new cases are those in no spot above it, and they're at least half of its cases.
+pub spec fn are_distinct(spots: [Spot], cases: [Case], options: Options) -> Bool {
+  every at, spot in spots { adds_to(spot, spots[..at], cases, options) }
 }
 
 // No spot is an earlier one over again, even in other words.
@@ -134,48 +165,52 @@ pub spec fn is_in_any(case: Case, spots: [Spot]) -> Bool {
   spots.any(spot => spot.condition.matches(case))
 }
 
-pub spec fn adds_to(spot: Spot, above: [Spot], cases: [Case], goal: Goal, gap: Gap) -> Bool {
-  condition = spot.condition
-  any added: Counts, left: Counts {
-    added.describe(cases.filter(case => not is_in_any(case, above) and condition.matches(case)))
-      and left.describe(
-        cases.filter(case => not is_in_any(case, above) and not condition.matches(case))
-      )
-      and 2 * added.cases >= spot.counts.cases
-      and is_worse(added, left, goal, gap)
-  }
+pub spec fn adds_to(spot: Spot, above: [Spot], cases: [Case], options: Options) -> Bool {
+  has_exact_new_counts(spot, cases.filter(case => not is_in_any(case, above)), options)
+    and 2 * spot.new.cases >= spot.counts.cases
 }
 
 // It's the chance for the least convincing comparison on the held-back cases, times the number of
-// proposals. `held_back` counts all of those cases.
-pub spec fn has_true_p_value(
-  spot: Spot,
-  held_back: Counts,
-  proposal_count: Size,
-  goal: Goal,
-) -> Bool {
+// proposals.
+pub spec fn has_true_p_value(spot: Spot, proposal_count: Size, goal: Goal) -> Bool {
   group = tally_of(spot.held_back, goal)
-  wholes = [tally_of(held_back, goal)] + spot.parts.map(part => tally_of(part.held_back, goal))
-  any largest: F64 {
-    is_largest_chance(largest, group, wholes, goal)
+  parts = spot.parts.map(part => tally_of(part.held_back, goal))
+  new = tally_of(spot.held_back_new, goal)
+  any largest: F64, uncovered: Tally {
+    uncovered.includes(new)
+      and uncovered.without(new) == tally_of(spot.held_back_left, goal)
+      and is_largest_chance(largest, group, parts, new, uncovered, goal)
       and identical(spot.p_value, largest * F64(proposal_count))
   }
 }
 
-pub spec fn is_largest_chance(largest: F64, group: Tally, wholes: [Tally], goal: Goal) -> Bool {
-  (every whole in wholes { is_above_chances(largest, group, whole, goal) })
-    and any whole in wholes { is_one_of_chances(largest, group, whole, goal) }
+// The new cases are compared with those left, and the group with each part and, for a regression,
+// with its own past. `uncovered` has both the new cases and those left.
+pub spec fn is_largest_chance(
+  largest: F64,
+  group: Tally,
+  parts: [Tally],
+  new: Tally,
+  uncovered: Tally,
+  goal: Goal,
+) -> Bool {
+  is_above_chances(largest, new, uncovered, goal)
+    and (every part in parts { is_above_chances(largest, group, part, goal) })
+    and (goal == :failures or chance.of_worsening(group) <= largest)
+    and (is_one_of_chances(largest, new, uncovered, goal)
+      or (any part in parts { is_one_of_chances(largest, group, part, goal) })
+      or (goal == :regressions and chance.of_worsening(group) == largest))
 }
 
 // The chances are those of standing out and, for a regression, of outpacing and of worsening.
-spec fn is_above_chances(bound: F64, group: Tally, whole: Tally, goal: Goal) -> Bool {
+pub spec fn is_above_chances(bound: F64, group: Tally, whole: Tally, goal: Goal) -> Bool {
   whole.includes(group)
     and chance.of_standing_out(group, whole) <= bound
     and (goal == :failures
       or (chance.of_outpacing(group, whole) <= bound and chance.of_worsening(group) <= bound))
 }
 
-spec fn is_one_of_chances(value: F64, group: Tally, whole: Tally, goal: Goal) -> Bool {
+pub spec fn is_one_of_chances(value: F64, group: Tally, whole: Tally, goal: Goal) -> Bool {
   whole.includes(group)
     and (chance.of_standing_out(group, whole) == value
       or (goal == :regressions

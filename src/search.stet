@@ -6,6 +6,7 @@ import ./beam { Beam, Candidate }
 import ./cases { Case, Goal }
 import ./chance
 import ./conditions { Condition, proper_sublists }
+import ./evidence { Evidence }
 import ./options { Options }
 import ./table { Clause, Table, fewer_clauses_include }
 
@@ -60,7 +61,7 @@ fn follow_leads(search: Beam) -> Set<List<Clause>> {
 
     // The held-back cases may bear out only some of the lead's terms.
     for part in proper_sublists(lead) {
-      if is_promising(search, part, all_rows) { proposals.add(part) }
+      if is_promising(search, part, rows, all_rows) { proposals.add(part) }
     }
 
     rows = search.table.reject(rows, lead)
@@ -106,8 +107,6 @@ fn find_lead(search: Beam, rows: [Size], all_rows: [Size]) -> List<Clause>? {
   lead
 }
 
-// It has to be promising among the rows that are left, and among all of them too, since confirming
-// it will set no cases aside.
 fn first_promising(
   search: Beam,
   candidates: [Candidate],
@@ -124,7 +123,7 @@ fn first_promising(
   for candidate in candidates {
     if candidate.lift < min_lift { continue }
     lead = simplified(search.table, candidate.clauses, rows)
-    if is_promising(search, lead, rows) and is_promising(search, lead, all_rows) { return lead }
+    if is_promising(search, lead, rows, all_rows) { return lead }
   }
 
   none
@@ -164,13 +163,26 @@ fn stands_out(table: Table, narrow: [Clause], wide: [Clause], rows: [Size]) -> B
   chance.of_standing_out(group, whole) <= promising
 }
 
-// A longer condition was picked from among far more, so it has to stand out further. Proposing
-// noise would raise the bar that the real weak spots have to clear.
-fn is_promising(search: Beam, clauses: [Clause], rows: [Size]) -> Bool {
-  proved require search.table.has_rows(rows) and search.table.has_clauses(clauses)
+// `rows` are those that no earlier lead has set aside. It has to beat its simpler parts among all
+// the rows too, since that's how it will be confirmed.
+fn is_promising(search: Beam, clauses: [Clause], rows: [Size], all_rows: [Size]) -> Bool {
+  proved require search.table.has_rows(rows) and search.table.has_rows(all_rows)
+  proved require search.table.has_clauses(clauses)
 
-  evidence = search.table.evidence(rows, clauses)
-  evidence.shows_gap(search.options.min_gap)
-    and evidence.p_value() <= promising
-    and chance.of_standing_out(evidence.group, evidence.everyone) <= promising.powi(clauses.size)
+  // A longer condition was picked from among far more, so it has to stand out further. Proposing
+  // noise would raise the bar that the real weak spots have to clear.
+  here = search.table.evidence(rows, clauses)
+  if not (shows_promise(here, search.options)
+      and chance.of_standing_out(here.new, here.uncovered) <= promising.powi(clauses.size)) {
+    return false
+  }
+
+  overall = search.table.evidence(all_rows, clauses)
+  shows_promise(Evidence { ..overall, uncovered: here.uncovered, new: here.new }, search.options)
+}
+
+fn shows_promise(evidence: Evidence, options: Options) -> Bool {
+  proved require evidence.is_nested()
+
+  evidence.shows_gap(options.min_gap) and evidence.p_value() <= promising
 }

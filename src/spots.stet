@@ -17,6 +17,12 @@ pub data Spot {
   // cases, so these give the fairer estimate of how bad the spot is.
   held_back: Counts,
   held_back_rest: Counts,
+  // Of the cases that are in no spot above this one, those that meet the condition and those that
+  // don't. For the first spot, these are the same as `counts` and `rest`.
+  new: Counts,
+  left: Counts,
+  held_back_new: Counts,
+  held_back_left: Counts,
   // Each condition that has only some of this one's terms.
   parts: List<Group>,
   // From the held-back cases, and multiplied by the number of conditions that were tried on them.
@@ -25,80 +31,108 @@ pub data Spot {
   examples: List<Case>,
 }
 
-// Returns the proposals that are weak spots both on all the cases and on the held-back ones alone.
-pub fn confirm(cases: [Case], proposals: [Condition], goal: Goal, options: Options) -> List<Spot> {
-  proved require rules.have_different_ids(cases)
+// What every proposal in a search is judged by.
+pub data Trial { goal: Goal, options: Options, everyone: Group, proposal_count: Size }
 
-  claim every spot in result { rules.all_hold(spot, cases, goal, options) }
-  claim every spot in result {
-    any proposal in proposals { identical(proposal, spot.condition) }
-  }
-
-  claim every spot in result {
-    any held_back: Counts {
-      held_back.describe(cases.filter(case => options.holds_back(case.id)))
-        and rules.has_true_p_value(spot, held_back, proposals.size, goal)
-    }
-  }
-
-  everyone = Group.measure(cases, Condition { terms: [] }, options)
-
-  // This names the counts that the last claim needs, which spares the prover a long search.
-  prove everyone.held_back.describe(cases.filter(case => options.holds_back(case.id))) by {
-    // Every case meets a condition that has no terms.
-    filter_same(
-      cases,
-      case => everyone.condition.matches(case) and options.holds_back(case.id),
-      case => options.holds_back(case.id),
-    )
-  }
-
-  proposals.filter_map(
-    condition => examine(cases, everyone, condition, proposals.size, goal, options)
-  )
+pub spec fn Trial.is_for(self, cases: [Case]) -> Bool {
+  rules.have_different_ids(cases)
+    and @everyone.condition.terms.is_empty()
+    and @everyone.is_exact(cases, @options)
 }
 
-fn examine(
-  cases: [Case],
-  everyone: Group,
-  condition: Condition,
-  proposal_count: Size,
-  goal: Goal,
-  options: Options,
-) -> Spot? {
-  proved require rules.have_different_ids(cases)
-  proved require everyone.condition.terms.is_empty() and everyone.is_exact(cases, options)
+// A proposal and its simpler parts, counted on all the cases. Whether it's a weak spot depends on
+// the spots that are shown above it.
+pub data Prospect { group: Group, parts: List<Group> }
 
-  claim if result is some(spot) { rules.all_hold(spot, cases, goal, options) }
-  claim if result is some(spot) { identical(spot.condition, condition) }
-  claim if result is some(spot) {
-    rules.has_true_p_value(spot, everyone.held_back, proposal_count, goal)
+// Returns none if the group or its rest is too small to report.
+pub fn Prospect.measure(cases: [Case], condition: Condition, trial: Trial) -> Prospect? {
+  claim if result is some(prospect) {
+    identical(prospect.group.condition, condition) and prospect.is_valid(cases, trial)
   }
 
+  options = trial.options
   group = Group.measure(cases, condition, options)
-  proof rule_lemmas.simpler_includes(cases, everyone, group, options)
-  rest = everyone.counts.without(group.counts)
-  if group.counts.cases < options.min_size or rest.cases < options.min_size { return none }
+  rest_size = trial.everyone.counts.cases - group.counts.cases
+  if group.counts.cases < options.min_size or rest_size < options.min_size { return none }
 
   parts = condition.simpler_parts().map(part => Group.measure(cases, part, options))
+  Prospect { group, parts }
+}
+
+pub fn Prospect.of(spot: Spot) -> Prospect {
+  Prospect {
+    group: Group { condition: spot.condition, counts: spot.counts, held_back: spot.held_back },
+    parts: spot.parts,
+  }
+}
+
+pub spec fn Prospect.is_valid(self, cases: [Case], trial: Trial) -> Bool {
+  min_size = trial.options.min_size
+  min_size <= @group.counts.cases <= trial.everyone.counts.cases - min_size
+    and @group.is_exact(cases, trial.options)
+    and (every part in @parts { part.is_exact(cases, trial.options) })
+    and rules.are_parts_of(@parts, @group.condition)
+}
+
+// The cases that are in no spot above a prospect, and those of them that meet its condition.
+pub data Remainder { uncovered: Group, new: Group }
+
+pub spec fn Remainder.is_exact(self, remaining: [Case], options: Options) -> Bool {
+  @uncovered.condition.terms.is_empty()
+    and @uncovered.is_exact(remaining, options)
+    and @new.is_exact(remaining, options)
+}
+
+// Returns the prospect as a weak spot, if it's one both on all the cases and on the held-back ones
+// alone.
+pub fn confirm(
+  cases: [Case],
+  prospect: Prospect,
+  remainder: Remainder,
+  trial: Trial,
+  above: ProofOnly<List<Spot>>,
+) -> Spot? {
+  spec remaining = cases.filter(case => not rules.is_in_any(case, above))
+
+  proved require trial.is_for(cases) and prospect.is_valid(cases, trial)
+  proved require remainder.is_exact(remaining, trial.options)
+  proved require identical(remainder.new.condition, prospect.group.condition)
+
+  claim if result is some(spot) { identical(Prospect.of(spot), prospect) }
+  claim if result is some(spot) { rules.all_hold(spot, cases, trial.goal, trial.options) }
+  claim if result is some(spot) { rules.has_exact_new_counts(spot, remaining, trial.options) }
+  claim if result is some(spot) {
+    rules.has_true_p_value(spot, trial.proposal_count, trial.goal)
+  }
+
+  Trial { goal, options, everyone, proposal_count } = trial
+  Prospect { group, parts } = prospect
+  Remainder { uncovered, new } = remainder
+  proof rule_lemmas.simpler_includes(cases, everyone, group, options)
+  proof rule_lemmas.simpler_includes(remaining, uncovered, new, options)
   prove every part in parts {
     part.counts.includes(group.counts) and part.held_back.includes(group.held_back)
   } by {
     rule_lemmas.simpler_includes(cases, part, group, options)
   }
 
+  left = uncovered.counts.without(new.counts)
+  if new.counts.cases < options.min_size or left.cases < options.min_size { return none }
+
   overall = Evidence {
     goal,
     group: Tally.of(group.counts, goal),
-    everyone: Tally.of(everyone.counts, goal),
     parts: parts.map(part => Tally.of(part.counts, goal)),
+    uncovered: Tally.of(uncovered.counts, goal),
+    new: Tally.of(new.counts, goal),
   }
 
   held_back = Evidence {
     goal,
     group: Tally.of(group.held_back, goal),
-    everyone: Tally.of(everyone.held_back, goal),
     parts: parts.map(part => Tally.of(part.held_back, goal)),
+    uncovered: Tally.of(uncovered.held_back, goal),
+    new: Tally.of(new.held_back, goal),
   }
 
   if not (overall.shows_gap(options.min_gap) and held_back.shows_gap(options.min_gap)) {
@@ -107,22 +141,28 @@ fn examine(
 
   // Each proposal is another chance for noise to pass, which Bonferroni's correction allows for.
   p_value = held_back.p_value() * F64(proposal_count)
-  if not (p_value <= options.significance) { return none }
+  if not (p_value <= options.significance and overall.chance_of_new() <= options.significance) {
+    return none
+  }
 
   spot = Spot {
-    condition,
+    condition: group.condition,
     counts: group.counts,
-    rest,
+    rest: everyone.counts.without(group.counts),
     held_back: group.held_back,
     held_back_rest: everyone.held_back.without(group.held_back),
+    new: new.counts,
+    left,
+    held_back_new: new.held_back,
+    held_back_left: uncovered.held_back.without(new.held_back),
     parts,
     p_value,
-    examples: find_examples(cases, condition, goal, options.max_examples),
+    examples: find_examples(cases, group.condition, goal, options.max_examples),
   }
 
   proof rule_lemmas.rest_is_exact(cases, everyone, group, options)
-  prove rules.lists_its_parts(spot)
-  prove rules.beats_the_rest(spot, goal, options.min_gap)
+  proof rule_lemmas.rest_is_exact(remaining, uncovered, new, options)
+  prove rules.beats_those_left(spot, goal, options.min_gap)
   prove rules.beats_its_parts(spot, goal, options.min_gap)
   spot
 }

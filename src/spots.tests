@@ -1,3 +1,4 @@
+import ./distinct { choose }
 import ./helpers { Block, cases_of, condition }
 
 // Only rural flats are bad.
@@ -15,13 +16,13 @@ fn is_confirmed(
   goal: Goal = :failures,
   options: Options = Options {},
 ) -> Bool {
-  not confirm(cases, [condition(description)], goal, options).is_empty()
+  not choose(cases, [condition(description)], goal, options).is_empty()
 }
 
 test "a spot comes with its counts, its examples and what it was compared with" {
   cases = addresses()
   proposals = [condition("area=urban"), condition("area=rural kind=flat")]
-  [spot] = confirm(cases, proposals, :failures, Options {}) else panic("there's one spot")
+  [spot] = choose(cases, proposals, :failures, Options {}) else panic("there's one spot")
   expect spot.counts == Counts { cases: 40, failed: 38, broke: 38 }
   expect spot.rest == Counts { cases: 400, failed: 8, broke: 8 }
   expect spot.held_back.cases == cases[..40].count(case => Options {}.holds_back(case.id))
@@ -33,14 +34,14 @@ test "a spot comes with its counts, its examples and what it was compared with" 
 test "the examples stop at the limit, or when the spot has no more failures" {
   limit = each(0, 1, 38, 39)
   options = Options { max_examples: limit }
-  spots = confirm(addresses(), [condition("area=rural kind=flat")], :failures, options)
+  spots = choose(addresses(), [condition("area=rural kind=flat")], :failures, options)
   expect spots[0].examples == addresses()[..min(limit, 38)]
 }
 
 test "a case that failed before is no example of a regression" {
   var cases = addresses()
   cases[0].passed_before = false
-  spots = confirm(cases, [condition("area=rural kind=flat")], :regressions, Options {})
+  spots = choose(cases, [condition("area=rural kind=flat")], :regressions, Options {})
   expect spots[0].examples.map(case => case.id) == ["1", "2", "3"]
 }
 
@@ -93,7 +94,7 @@ test "more proposals call for stronger evidence" {
 
   proposals = [condition("area=rural")] + List.filled_by(500, i => condition("area=other{i}"))
   expect is_confirmed(cases, "area=rural")
-  expect confirm(cases, proposals, :failures, Options {}).is_empty()
+  expect choose(cases, proposals, :failures, Options {}).is_empty()
 }
 
 // Gives the cases ids that put them all on one side of the split.
@@ -123,8 +124,79 @@ test "the p-value is the weakest held-back comparison's, times the number of pro
   weakest = if goal == :failures { 1.0 / 495.0 } else { F64(1.25).erfc() / 2.0 }
   proposals = [condition("area=rural kind=flat")] + List.filled(each(0, 2), condition("area=urban"))
   options = Options { significance: 0.2 }
-  [spot] = confirm(held_back + searched, proposals, goal, options) else panic("there's one spot")
+  [spot] = choose(held_back + searched, proposals, goal, options) else panic("there's one spot")
   expect spot.p_value.is_near(weakest * F64(proposals.size), 1e-12)
+}
+
+test "a later spot's p-value compares its new held-back cases with those left" {
+  held_back = on_one_side(true, [
+    Block { attributes: "source=ocr", size: 40, failed: 40 },
+    Block { attributes: "source=api", size: 8, failed: 4 },
+    Block { attributes: "source=web", size: 32, failed: 0 },
+  ])
+
+  searched = on_one_side(false, [
+    Block { attributes: "source=api", size: 30, failed: 15 },
+    Block { attributes: "source=web", size: 30, failed: 0 },
+  ])
+
+  // Of the 91,390 ways to place 4 failures among the 40 cases that aren't ocr, 70 are all in api.
+  proposals = [condition("source=api"), condition("source=ocr")]
+  spots = choose(held_back + searched, proposals, :failures, Options {})
+  expect spots[1].p_value.is_near(2.0 * 70.0 / 91_390.0, 1e-12)
+}
+
+test "a later spot needs the gap on the held-back cases and on all of them" {
+  (held_back_failed, searched_failed) = each((30, 30), (29, 60), (30, 29))
+  blocks = [
+    Block { attributes: "source=ocr", size: 50, failed: 50 },
+    Block { attributes: "source=web", size: 100, failed: 0 },
+  ]
+
+  cases = on_one_side(
+    true,
+    blocks + [Block { attributes: "source=api", size: 300, failed: held_back_failed }],
+  )
+    + on_one_side(
+      false,
+      blocks + [Block { attributes: "source=api", size: 300, failed: searched_failed }],
+    )
+  spots = choose(cases, [condition("source=ocr"), condition("source=api")], :failures, Options {})
+  expect spots.size == if min(held_back_failed, searched_failed) == 30 { 2 } else { 1 }
+}
+
+test "a group that passes on the held-back cases isn't confirmed if it may be luck on all of them" {
+  held_back = on_one_side(true, [
+    Block { attributes: "area=rural", size: 15, failed: 6 },
+    Block { attributes: "area=urban", size: 15, failed: 0 },
+  ])
+
+  urban_failed = each(0, 3)
+  searched = on_one_side(false, [
+    Block { attributes: "area=rural", size: 15, failed: 0 },
+    Block { attributes: "area=urban", size: 15, failed: urban_failed },
+  ])
+
+  expect is_confirmed(held_back + searched, "area=rural") == (urban_failed == 0)
+}
+
+test "a later regression has to have lost ground, and so do its new cases" {
+  // The rural flats are in both groups, and the cases that are left improved.
+  (flats_broke, houses_failed) = each((true, 60), (true, 0), (false, 60))
+  cases = cases_of([
+    Block { attributes: "area=urban kind=flat", size: 600, failed: 600 },
+    Block {
+      attributes: "area=rural kind=flat",
+      size: 100,
+      failed: if flats_broke { 100 } else { 0 },
+      fixed: if flats_broke { 0 } else { 100 },
+    },
+    Block { attributes: "area=rural kind=house", size: 200, failed: houses_failed },
+    Block { attributes: "area=urban kind=house", size: 600, failed: 0, fixed: 300 },
+  ])
+
+  spots = choose(cases, [condition("kind=flat"), condition("area=rural")], :regressions, Options {})
+  expect spots.size == if flats_broke and houses_failed == 60 { 2 } else { 1 }
 }
 
 test "only a group that lost ground has regressed" {

@@ -112,6 +112,7 @@ pub fn Table.histogram(self, column: Size, rows: [Size]) -> Histogram {
   @columns[column].histogram(rows, @outcomes)
 }
 
+// Returns the evidence for a condition, as if no rows but these existed.
 pub fn Table.evidence(self, rows: [Size], clauses: [Clause]) -> Evidence {
   proved require @has_rows(rows) and @has_clauses(clauses)
 
@@ -127,7 +128,7 @@ pub fn Table.evidence(self, rows: [Size], clauses: [Clause]) -> Evidence {
     fewer_clauses_include(self, rows, sublists[at], part, clauses, group)
   }
 
-  Evidence { goal: @goal, group, everyone, parts }
+  Evidence { goal: @goal, group, parts, uncovered: everyone, new: group }
 }
 
 // This is `meets` for proofs, which need an answer for any row and clauses.

@@ -1,5 +1,5 @@
 // Checks what's reported below a severe weak spot.
-import weakspots { Goal, Options, Report }
+import weakspots { Counts, Goal, Options, Report }
 import /src/helpers { Block, cases_of }
 
 fn search(blocks: [Block], goal: Goal = :failures, options: Options = Options {}) -> Report {
@@ -12,6 +12,8 @@ fn search(blocks: [Block], goal: Goal = :failures, options: Options = Options {}
 
 fn conditions_in(report: Report) -> List<Text> { report.spots.map(spot => "{spot.condition}") }
 
+fn share(counts: Counts) -> Text { "{counts.failed}/{counts.cases}" }
+
 fn four_sources(api_failed: Int) -> List<Block> {
   [
     Block { attributes: "source=ocr", size: 1000, failed: 900 },
@@ -22,7 +24,36 @@ fn four_sources(api_failed: Int) -> List<Block> {
 }
 
 test "a mild source is named beside a severe one" {
-  expect conditions_in(search(four_sources(380))) == [`source = "ocr"`, `source = "api"`]
+  report = search(four_sources(380))
+  expect conditions_in(report) == [`source = "ocr"`, `source = "api"`]
+  api = report.spots[1]
+  expect [api.counts, api.rest, api.new, api.left].map(share)
+    == ["380/1000", "940/3000", "380/1000", "40/2000"]
+  expect [api.held_back_new, api.held_back_left].map(share) == ["177/478", "16/1034"]
+}
+
+test "a spot that's dropped for max_spots sets no cases aside" {
+  // The api has the most extra failures, but it only stands out once ocr is set aside.
+  blocks = [
+    Block { attributes: "source=ocr", size: 400, failed: 400 },
+    Block { attributes: "source=api", size: 2000, failed: 600 },
+    Block { attributes: "source=web", size: 1200, failed: 0 },
+  ]
+
+  expect conditions_in(search(blocks)) == [`source = "ocr"`, `source = "api"`]
+  expect conditions_in(search(blocks, options: Options { max_spots: 1 })) == [`source = "ocr"`]
+}
+
+test "a spot has to leave min_size cases" {
+  web_size = each(29, 30)
+  report = search([
+    Block { attributes: "source=ocr", size: 1000, failed: 900 },
+    Block { attributes: "source=api", size: 1000, failed: 380 },
+    Block { attributes: "source=web", size: web_size, failed: 0 },
+  ])
+
+  expect conditions_in(report).join(", ")
+    == if web_size == 29 { `source = "ocr"` } else { `source = "ocr", source = "api"` }
 }
 
 test "a mild regression is named, though its rest broke more often" {

@@ -65,14 +65,37 @@ fn is_clearly_worse(group: [Case], other: [Case], goal: Goal) -> Bool {
   rate(group, goal) - rate(other, goal) >= 0.1 - 1e-12
 }
 
+fn held_back(cases: [Case], options: Options) -> List<Case> {
+  cases.filter(case => options.holds_back(case.id))
+}
+
 fn keeps_the_rules(cases: [Case], goal: Goal, options: Options) -> Bool {
   var uncovered = copy cases, previous_rate = 1.0
   for spot in search(cases, goal, options).spots {
     inside = cases.filter(case => spot.condition.matches(case))
     outside = cases.filter(case => not spot.condition.matches(case))
-    if spot.counts != counted(inside) or spot.rest != counted(outside) { return false }
-    if inside.size < options.min_size or not is_clearly_worse(inside, outside, goal) {
+    new = uncovered.filter(case => spot.condition.matches(case))
+    left = uncovered.filter(case => not spot.condition.matches(case))
+    for (group, counts, held_back_counts) in [
+      (inside, spot.counts, spot.held_back),
+      (outside, spot.rest, spot.held_back_rest),
+      (new, spot.new, spot.held_back_new),
+      (left, spot.left, spot.held_back_left),
+    ] {
+      if counts != counted(group) or held_back_counts != counted(held_back(group, options)) {
+        return false
+      }
+
+      if group.size < options.min_size { return false }
+    }
+
+    if not (is_clearly_worse(new, left, goal)
+        and is_clearly_worse(held_back(new, options), held_back(left, options), goal)) {
       return false
+    }
+
+    for group in [inside, held_back(inside, options), new, held_back(new, options)] {
+      if goal == :regressions and rate(group, goal) < 0.1 - 1e-12 { return false }
     }
 
     if rate(inside, goal) > previous_rate { return false }
@@ -90,12 +113,8 @@ fn keeps_the_rules(cases: [Case], goal: Goal, options: Options) -> Bool {
       }
     }
 
-    new_cases = uncovered.filter(case => spot.condition.matches(case))
-    uncovered.retain(case => not spot.condition.matches(case))
-    if 2 * new_cases.size < inside.size or not is_clearly_worse(new_cases, uncovered, goal) {
-      return false
-    }
-
+    if 2 * new.size < inside.size { return false }
+    uncovered = left
     previous_rate = rate(inside, goal)
   }
 
