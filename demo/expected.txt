@@ -12,6 +12,8 @@ Of 4,000 cases, 565 failed.
    failing                            all cases         held back
    here                        100.0% (198/198)  100.0% (100/100)
    in the rest                  9.7% (367/3802)  10.1% (187/1852)
+   new here                    100.0% (161/161)    100.0% (83/83)
+   left after this               2.1% (75/3510)    1.9% (33/1698)
    where apartment is present   38.0% (230/605)   39.4% (115/292)
    where area = "rural"        24.1% (327/1359)   23.7% (159/671)
    examples: address-3, address-15, address-16

@@ -25,7 +25,7 @@ Report is Shown {
 
     if @spots.is_empty() { text.add("\n\nNo weak spot was confirmed.") }
     for at, spot in @spots {
-      text.add("\n\n{at + 1}. {spot.condition}\n{details(spot, @goal)}")
+      text.add("\n\n{at + 1}. {spot.condition}\n{details(spot, @goal, at == 0)}")
     }
 
     text
@@ -39,12 +39,18 @@ fn summary(counts: Counts, goal: Goal) -> Text {
   }
 }
 
-fn details(spot: Spot, goal: Goal) -> Text {
+fn details(spot: Spot, goal: Goal, is_first: Bool) -> Text {
   var rows: List<List<Text>> = [
     ["failing", "all cases", "held back"],
     ["here", cell(spot.counts, goal), cell(spot.held_back, goal)],
     ["in the rest", cell(spot.rest, goal), cell(spot.held_back_rest, goal)],
   ]
+
+  // For the first spot, these would repeat the two rows above.
+  if not is_first {
+    rows.push(["new here", cell(spot.new, goal), cell(spot.held_back_new, goal)])
+    rows.push(["left after this", cell(spot.left, goal), cell(spot.held_back_left, goal)])
+  }
 
   for part in spot.parts {
     rows.push(["where {part.condition}", cell(part.counts, goal), cell(part.held_back, goal)])

@@ -32,6 +32,25 @@ test "a mild source is named beside a severe one" {
   expect [api.held_back_new, api.held_back_left].map(share) == ["177/478", "16/1034"]
 }
 
+test "only a spot below another prints its new cases and those left" {
+  (first, second) = "{search(four_sources(380))}".cut_text("\n\n2. ")
+  expect second == """
+    source = "api"
+       failing                 all cases         held back
+       here             38.0% (380/1000)   37.0% (177/478)
+       in the rest      31.3% (940/3000)  30.3% (463/1528)
+       new here         38.0% (380/1000)   37.0% (177/478)
+       left after this    2.0% (40/2000)    1.5% (16/1034)
+       examples: c1000, c1001, c1002
+    """
+
+  alone = search(four_sources(380), options: Options { max_spots: 1 })
+  expect conditions_in(alone) == [`source = "ocr"`]
+  for text in [Text(first), "{alone}"] {
+    expect not text.contains("new here") and not text.contains("left after this")
+  }
+}
+
 test "a spot that's dropped for max_spots sets no cases aside" {
   // The api has the most extra failures, but it only stands out once ocr is set aside.
   blocks = [
