@@ -104,3 +104,22 @@ test "a mild source is reported whatever severe one is above it, and no healthy 
   expect cases_of(weak).all(case => report.spots[0].condition.matches(case))
     or conditions_in(report) == [`source = "severe"`, `source = "mild"`]
 }
+
+test "rural houses are reported beside more rural flats, if they fail too" {
+  houses_failed = each(250, 5)
+  report = search([
+    Block { attributes: "area=rural kind=flat", size: 600, failed: 588 },
+    Block { attributes: "area=rural kind=house", size: 500, failed: houses_failed },
+    Block { attributes: "area=urban kind=flat", size: 1000, failed: 10 },
+    Block { attributes: "area=urban kind=house", size: 1000, failed: 10 },
+  ])
+
+  if houses_failed == 5 {
+    expect conditions_in(report) == [`area = "rural" and kind = "flat"`]
+    return
+  }
+
+  expect conditions_in(report) == [`area = "rural" and kind = "flat"`, `area = "rural"`]
+  rural = report.spots[1]
+  expect [rural.counts, rural.new, rural.left].map(share) == ["838/1100", "250/500", "20/2000"]
+}
