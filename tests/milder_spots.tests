@@ -86,8 +86,8 @@ type SeverePercent = Int where 70 <= it <= 100
 type MildPercent = Int where 25 <= it <= 50
 type SourceCount = Int where 1 <= it <= 3
 
-fn source(name: Str, hundreds: Int, percent: Int) -> Block {
-  Block { attributes: "source={name}", size: 100 * hundreds, failed: percent * hundreds }
+fn block(attributes: Str, hundreds: Int, percent: Int) -> Block {
+  Block { attributes, size: 100 * hundreds, failed: percent * hundreds }
 }
 
 // The first spot may take in both weak sources. If it doesn't, the mild one has to get its own.
@@ -98,8 +98,11 @@ test "a mild source is reported whatever severe one is above it, and no healthy 
   healthy_count: SourceCount,
   goal: Goal,
 ) {
-  weak: List<Block> = [source("severe", severe.0, severe.1), source("mild", mild.0, mild.1)]
-  others = List.filled_by(healthy_count, at => source("healthy{at}", healthy[at], 2))
+  weak: List<Block> = [
+    block("source=severe", severe.0, severe.1),
+    block("source=mild", mild.0, mild.1),
+  ]
+  others = List.filled_by(healthy_count, at => block("source=healthy{at}", healthy[at], 2))
   report = search(weak + others, goal)
   expect cases_of(weak).all(case => report.spots[0].condition.matches(case))
     or conditions_in(report) == [`source = "severe"`, `source = "mild"`]
@@ -122,4 +125,30 @@ test "rural houses are reported beside more rural flats, if they fail too" {
   expect conditions_in(report) == [`area = "rural" and kind = "flat"`, `area = "rural"`]
   rural = report.spots[1]
   expect [rural.counts, rural.new, rural.left].map(share) == ["838/1100", "250/500", "20/2000"]
+}
+
+type ManyHundreds = Int where 3 <= it <= 30
+type HighPercent = Int where 90 <= it <= 100
+
+// The severe spot is either the flats among the rural cases, or all the flats.
+test "a mild group's failures are explained, however much of its spot a severe one takes up" (
+  flats: (ManyHundreds, HighPercent),
+  houses: (Hundreds, MildPercent),
+  are_urban_flats_weak: Bool,
+  goal: Goal,
+) {
+  weak: List<Block> = [
+    block("area=rural kind=flat", flats.0, flats.1),
+    block("area=rural kind=house", houses.0, houses.1),
+  ]
+
+  report = search(
+    weak + [
+      block("area=urban kind=flat", 10, if are_urban_flats_weak { flats.1 } else { 1 }),
+      block("area=urban kind=house", 10, 1),
+    ],
+    goal,
+  )
+
+  expect cases_of(weak).all(case => report.spots.any(spot => spot.condition.matches(case)))
 }
