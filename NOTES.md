@@ -4,7 +4,7 @@
 - **How much is "much worse", or "clearly worse"?** We take it as 10 percentage points (`min_gap`), together with a significance test on the held-back cases. A rise from 0.1% to 5% is therefore only reported if the caller lowers `min_gap`.
 - **Which cases does the minimum size count?** We count all the cases that meet the condition, searched and held back together, so a spot's held-back share may be smaller. The rest that a spot is compared with has to reach that size too.
 - **Is a group that only failed to improve a regression?** We say no. It has to be worse than its own previous version, and to have lost more ground than the rest.
-- **When is a spot distinct?** We ask that half of its cases be in no spot above it. So if 600 rural flats fail 98% of the time, 500 rural houses 50% and the others 1%, only the flats are reported. The alternative is to ask for `min_size` new cases, which would report "rural" too, and give longer lists with more overlap.
+- **When do two spots differ "only in their cut-offs"?** We say when they have the same terms, apart from the numbers after `<` and `>=`. So below `x >= 40 and x < 60`, the spot `x >= 40` needs just `min_size` new cases. The alternative is to ask for half wherever the two cut the same attributes.
 - **Can cases be near copies of each other?** We take them to be independent. With ten copies of each case under different ids, pure noise gave a weak spot in 96% of runs. The alternative is to let a case name its family, and to hold back and test whole families.
 - **Are there thousands of attribute names, as with tags or words?** We assume not, and keep a full column for each. 100,000 cases with 5 of 10,000 tags each take about 70 s and 2 GB. The alternative is a sparse table, which means rewriting the search's tables and their proofs.
 
@@ -16,7 +16,7 @@ Of the cases that are in no spot shown above a spot, its **new** cases meet its 
 4. I never see a group that's smaller than my minimum size. That includes a spot's new cases and those left.
 5. Each weak spot tells me of failures that the spots above it don't, and the held-back cases bear that out: its new cases are clearly worse than those left. A spot that's dropped for `max_spots` sets no cases aside.
 6. A group that I'm told has regressed really fails more often than it did before, and so do its new cases.
-7. I get a few different weak spots, and not one of them several times over.
+7. I get a few different weak spots, and not one of them several times over. Half of a spot's cases are new if it differs from one above it only in its cut-offs.
 
 ## Other rules
 - Besides passing on the held-back cases, a spot's new cases have to pass the test against those left on all the cases, with no correction. That test isn't part of the p-value.

@@ -39,6 +39,20 @@ pub fn Condition.matches(self, case: Case) -> Bool {
   @terms.all(term => term.matches(case))
 }
 
+// Whether the two have the same terms, apart from the numbers after `<` and `>=`.
+pub fn Condition.differs_only_in_cut_offs(self, other: Condition) -> Bool {
+  @terms.all(term => other.terms.any(each => term.is_like(each)))
+    and other.terms.all(term => @terms.any(each => term.is_like(each)))
+}
+
+fn Term.is_like(self, other: Term) -> Bool {
+  @attribute == other.attribute and match @test {
+    :below(_) => other.test is :below(_)
+    :at_least(_) => other.test is :at_least(_)
+    :equals(_) | :other_than(_) | :present | :missing => @test == other.test
+  }
+}
+
 // No case is counted on both sides of a split, or lost between them.
 pub proof fn opposites_split_cases(one: Term, other: Term, case: Case) {
   require one.attribute == other.attribute

@@ -46,3 +46,25 @@ test "no sublist is left out or repeated" {
   expect sublists.all(items => 0 < items.size < size and items.is_sorted())
   expect sublists.all(items => Set.of(items).size == items.size)
 }
+
+fn on_x(tests: [Test]) -> Condition {
+  Condition { terms: tests.map(test => Term { attribute: "x", test }) }
+}
+
+test "conditions differ only in their cut-offs if all else about their terms is the same" {
+  range = on_x([:at_least(1.0), :below(5.0)])
+  expect range.differs_only_in_cut_offs(on_x([:below(9.0), :at_least(2.0)]))
+
+  different = [
+    range,
+    on_x([:at_least(1.0)]),
+    on_x([:below(1.0)]),
+    on_x([:present]),
+    on_x([:at_least(1.0), :other_than("a")]),
+    on_x([:at_least(1.0), :other_than("b")]),
+    Condition { terms: [Term { attribute: "y", test: :at_least(1.0) }] },
+  ]
+
+  (one, other) = (each(0..7), each(0..7))
+  expect different[one].differs_only_in_cut_offs(different[other]) == (one == other)
+}

@@ -94,12 +94,18 @@ fn keep_distinct(cases: [Case], prospects: [Prospect], trial: Trial) -> List<Spo
     (remainder, covered_next) =
       cover(cases, is_covered, prospect.group.condition, trial.options, proof_only(kept))
     spot = confirm(cases, prospect, remainder, trial, proof_only(kept)) else continue
-    if 2 * spot.new.cases < spot.counts.cases { continue }
+    if repeats_a_slope(spot, kept) { continue }
     kept.push(spot)
     is_covered = covered_next
   }
 
   kept
+}
+
+// Failures that grow with a number would otherwise fill the report, with a spot for each step.
+fn repeats_a_slope(spot: Spot, above: [Spot]) -> Bool {
+  2 * spot.new.cases < spot.counts.cases
+    and above.any(earlier => spot.condition.differs_only_in_cut_offs(earlier.condition))
 }
 
 fn worst_first(prospects: [Prospect], goal: Goal) -> List<Prospect> {

@@ -2,7 +2,7 @@
 // that they judge, and are never compiled.
 import ./cases { Case, Goal }
 import ./chance
-import ./conditions { Condition }
+import ./conditions { Condition, Term }
 import ./counts { Counts, Group }
 import ./options { Gap, Options }
 import ./report { Report }
@@ -137,7 +137,8 @@ spec fn got_worse(counts: Counts, gap: Gap) -> Bool {
   counts.cases > 0 and harm(counts, :regressions) * 10_000 >= gap.units * counts.cases
 }
 
-// Each spot's new cases are those in no spot above it, and they're at least half of its cases.
+// Each spot's new cases are those in no spot above it. They're at least half of its cases if it
+// differs from one of those only in its cut-offs.
 pub spec fn are_distinct(spots: [Spot], cases: [Case], options: Options) -> Bool {
   every at, spot in spots { adds_to(spot, spots[..at], cases, options) }
 }
@@ -167,7 +168,25 @@ pub spec fn is_in_any(case: Case, spots: [Spot]) -> Bool {
 
 pub spec fn adds_to(spot: Spot, above: [Spot], cases: [Case], options: Options) -> Bool {
   has_exact_new_counts(spot, cases.filter(case => not is_in_any(case, above)), options)
-    and 2 * spot.new.cases >= spot.counts.cases
+    and every earlier in above {
+      if have_same_shape(spot.condition, earlier.condition) {
+        2 * spot.new.cases >= spot.counts.cases
+      }
+    }
+}
+
+spec fn have_same_shape(a: Condition, b: Condition) -> Bool {
+  (every term in a.terms { has_term_like(b, term) })
+    and every term in b.terms { has_term_like(a, term) }
+}
+
+spec fn has_term_like(condition: Condition, term: Term) -> Bool {
+  any other in condition.terms {
+    other.attribute == term.attribute
+      and (other.test == term.test
+        or (other.test is :below(_) and term.test is :below(_))
+        or (other.test is :at_least(_) and term.test is :at_least(_)))
+  }
 }
 
 // It's the chance for the least convincing comparison on the held-back cases, times the number of

@@ -1,5 +1,6 @@
 // Checks what's reported below a severe weak spot.
-import weakspots { Counts, Goal, Options, Report }
+import random
+import weakspots { Case, Counts, Goal, Options, Report }
 import /src/helpers { Block, cases_of }
 
 fn search(blocks: [Block], goal: Goal = :failures, options: Options = Options {}) -> Report {
@@ -151,4 +152,45 @@ test "a mild group's failures are explained, however much of its spot a severe o
   )
 
   expect cases_of(weak).all(case => report.spots.any(spot => spot.condition.matches(case)))
+}
+
+test "a second name for nearly the same cases isn't reported" {
+  found = conditions_in(search([
+    Block { attributes: "source=ocr scanned=yes", size: 600, failed: 600 },
+    Block { attributes: "source=web scanned=yes", size: 29, failed: 15 },
+    Block { attributes: "source=web scanned=no", size: 3000, failed: 30 },
+  ]))
+
+  expect found == [`source = "ocr"`] or found == [`scanned = "yes"`]
+}
+
+test "one slope doesn't fill the report" {
+  blocks = List.filled_by(100, length => {
+    block("length={length}", 1, if length < 60 { 1 } else if length < 70 { 30 } else { 90 })
+  })
+
+  expect conditions_in(search(blocks)) == ["length >= 70"]
+}
+
+test "noise beside a severe spot is seldom reported" {
+  set_time_limit(120s)
+  var rng = random.new(1), alarms = 0
+  for _ in 0..200 {
+    cases = List.filled_by(4000, n => {
+      source = ["ocr", "api", "web", "csv"][rng.below(4)]
+      noise =
+        "a=a{rng.below(2)} b=b{rng.below(3)} c=c{rng.below(5)} x={rng.below(100)} y={rng.below(10)}"
+      Case {
+        id: "c{n}",
+        attributes: helpers.attributes("source={source} {noise}"),
+        passed: not rng.chance(if source == "ocr" { 0.9 } else { 0.1 }),
+      }
+    })
+
+    found = conditions_in(weakspots.find_failures(cases))
+    expect found.has(`source = "ocr"`)
+    if found.size > 1 { alarms += 1 }
+  }
+
+  expect alarms <= 10
 }

@@ -69,8 +69,19 @@ fn held_back(cases: [Case], options: Options) -> List<Case> {
   cases.filter(case => options.holds_back(case.id))
 }
 
+// The condition's terms, without their cut-offs.
+fn shape(condition: Condition) -> List<Text> {
+  condition.terms
+    .map(term => match term.test {
+      :below(_) => "{term.attribute} <"
+      :at_least(_) => "{term.attribute} >="
+      else => "{term}"
+    })
+    .sorted()
+}
+
 fn keeps_the_rules(cases: [Case], goal: Goal, options: Options) -> Bool {
-  var uncovered = copy cases, previous_rate = 1.0
+  var uncovered = copy cases, previous_rate = 1.0, shapes = List<List<Text>>()
   for spot in search(cases, goal, options).spots {
     inside = cases.filter(case => spot.condition.matches(case))
     outside = cases.filter(case => not spot.condition.matches(case))
@@ -113,7 +124,8 @@ fn keeps_the_rules(cases: [Case], goal: Goal, options: Options) -> Bool {
       }
     }
 
-    if 2 * new.size < inside.size { return false }
+    if shapes.has(shape(spot.condition)) and 2 * new.size < inside.size { return false }
+    shapes.push(shape(spot.condition))
     uncovered = left
     previous_rate = rate(inside, goal)
   }
