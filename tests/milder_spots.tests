@@ -194,3 +194,15 @@ test "noise beside a severe spot is seldom reported" {
 
   expect alarms <= 10
 }
+
+test "flats that are all rural are called rural" {
+  report = search([
+    Block { attributes: "area=rural kind=flat", size: 300, failed: 285 },
+    Block { attributes: "area=rural kind=house", size: 600, failed: 6 },
+    Block { attributes: "area=urban kind=flat", size: 2000, failed: 20 },
+    Block { attributes: "area=urban kind=house", size: 900, failed: 9 },
+    Block { attributes: "area=suburban kind=house", size: 100, failed: 1 },
+  ])
+
+  expect conditions_in(report) == [`area = "rural" and kind = "flat"`]
+}
