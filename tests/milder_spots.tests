@@ -206,3 +206,27 @@ test "flats that are all rural are called rural" {
 
   expect conditions_in(report) == [`area = "rural" and kind = "flat"`]
 }
+
+// Only the houses have a third area, and only the urban cases a third kind.
+test "a spot in one category is named with =, whatever other categories it could rule out" (
+  sizes: [Hundreds; 4],
+  suburban_houses: Hundreds,
+  urban_shops: Hundreds,
+  has_shops: Bool,
+  is_below_another: Bool,
+  goal: Goal,
+) {
+  var blocks: List<Block> = [
+    block("area=rural kind=flat", sizes[0], 80),
+    block("area=rural kind=house", sizes[1], 1),
+    block("area=urban kind=flat", sizes[2], 1),
+    block("area=urban kind=house", sizes[3], 1),
+    block("area=suburban kind=house", suburban_houses, 1),
+  ]
+
+  if has_shops { blocks.push(block("area=urban kind=shop", urban_shops, 1)) }
+  if is_below_another { blocks.push(block("source=ocr", 20, 100)) }
+  found = conditions_in(search(blocks, goal))
+  expect found.size == 1 + Int(is_below_another)
+  expect found.last() == `area = "rural" and kind = "flat"`
+}
