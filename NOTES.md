@@ -27,5 +27,6 @@ Of the cases that are in no spot shown above a spot, its **new** cases meet its 
 - A cut-off comes from the searched cases, and is printed in full. An attribute with more than 257 different numbers is cut near 256 quantiles, and more finely toward its ends.
 - A category is printed as a JSON string. So is an attribute's name or an id that's empty, or has a space, a comma, a quote or a character that's unsafe to print. Those characters are escaped.
 - A condition has at most one `>=`, one `<` and one `!=` for each attribute.
+- A `!=` term is proposed as an `=` on the same attribute, if that picks the same searched cases and is as fit to propose.
 - The order of the cases only affects which examples are shown.
 - A decline that's spread evenly over all the cases is no weak spot. It shows in the report's overall counts.

@@ -8,7 +8,7 @@ import ./chance
 import ./conditions { Condition, proper_sublists }
 import ./evidence { Evidence }
 import ./options { Options }
-import ./table { Clause, Table, fewer_clauses_include }
+import ./table { Clause, Table, fewer_clauses_include, replaced }
 
 // The p-value at which a difference among the searched cases is worth following up. It's about one
 // over the number of ways to choose a term.
@@ -56,12 +56,15 @@ fn follow_leads(search: Beam) -> Set<List<Clause>> {
       search.is_well_formed(clauses, search.options.max_terms)
     }
 
-    lead = find_lead(search, rows, all_rows) else break
+    found = find_lead(search, rows, all_rows) else break
+    lead = plainest(search, found, rows, all_rows)
     proposals.add(lead)
 
     // The held-back cases may bear out only some of the lead's terms.
     for part in proper_sublists(lead) {
-      if is_promising(search, part, rows, all_rows) { proposals.add(part) }
+      if is_promising(search, part, rows, all_rows) {
+        proposals.add(plainest(search, part, rows, all_rows))
+      }
     }
 
     rows = search.table.reject(rows, lead)
@@ -141,7 +144,7 @@ fn simplified(table: Table, clauses: [Clause], rows: [Size]) -> List<Clause> {
     invariant table.has_clauses(kept) and kept.size <= clauses.size
 
     others = kept.filter(other => other != clause)
-    loosened = kept.map(each => if each == clause { clause.presence() } else { each }).sorted()
+    loosened = replaced(kept, clause, clause.presence())
     if not others.is_empty() and not stands_out(table, kept, others, rows) {
       kept = others
     } else if table.choice(clause).test is not :missing
@@ -151,6 +154,24 @@ fn simplified(table: Table, clauses: [Clause], rows: [Size]) -> List<Clause> {
   }
 
   kept
+}
+
+// Changes each `!=` to an `=` that picks the same rows, so long as the result is still promising.
+fn plainest(search: Beam, clauses: [Clause], rows: [Size], all_rows: [Size]) -> List<Clause> {
+  proved require search.table.has_rows(rows) and search.table.has_rows(all_rows)
+  proved require search.table.has_clauses(clauses)
+
+  claim search.is_well_formed(result, clauses.size)
+
+  var plain = copy clauses
+  for _ in clauses {
+    invariant search.is_well_formed(plain, clauses.size)
+
+    rewordings = search.table.rewordings(plain)
+    plain = rewordings.first_where(each => is_promising(search, each, rows, all_rows)) else break
+  }
+
+  plain
 }
 
 fn stands_out(table: Table, narrow: [Clause], wide: [Clause], rows: [Size]) -> Bool {

@@ -47,3 +47,44 @@ test "a condition rules out at most one of an attribute's categories" {
   common = ["a", "b"].map(kind => Block { attributes: "kind={kind}", size: 100, failed: 0 })
   expect proposed(cases_of(rare + common)) == [`kind != "a"`]
 }
+
+test "a != stays if the = would be no worse than its own simpler part" {
+  rural_houses = each(10, 600)
+  cases = cases_of([
+    Block { attributes: "area=rural kind=flat", size: 300, failed: 285 },
+    Block { attributes: "area=rural kind=house", size: rural_houses, failed: 0 },
+    Block { attributes: "area=urban kind=flat", size: 2000, failed: 20 },
+    Block { attributes: "area=suburban kind=house", size: 900, failed: 9 },
+  ])
+
+  area = if rural_houses == 10 { `area != "urban"` } else { `area = "rural"` }
+  expect proposed(cases)[0] == "{area} and kind = \"flat\""
+}
+
+test "a != stays if the = would lose even one case" {
+  cases = cases_of([
+    Block { attributes: "area=rural kind=flat", size: 300, failed: 285 },
+    Block { attributes: "area=suburban kind=flat", size: 1, failed: 1 },
+    Block { attributes: "area=rural kind=house", size: 600, failed: 6 },
+    Block { attributes: "area=urban kind=flat", size: 2000, failed: 20 },
+    Block { attributes: "area=suburban kind=house", size: 900, failed: 9 },
+  ])
+
+  expect proposed(cases)[0] == `area != "urban" and kind = "flat"`
+}
+
+test "a part is proposed with =, even if its lead can't be" {
+  cases = cases_of([
+    Block { attributes: "area=rural kind=flat lift=no", size: 300, failed: 285 },
+    Block { attributes: "area=rural kind=flat lift=yes", size: 600, failed: 6 },
+    Block { attributes: "area=rural kind=house lift=no", size: 10, failed: 0 },
+    Block { attributes: "area=rural kind=house lift=yes", size: 2000, failed: 20 },
+    Block { attributes: "area=urban kind=flat lift=no", size: 2000, failed: 20 },
+    Block { attributes: "area=suburban kind=house lift=no", size: 900, failed: 9 },
+  ])
+
+  found = proposed(cases)
+  expect found[0] == `area != "urban" and kind = "flat" and lift = "no"`
+  expect found.has(`area = "rural" and kind = "flat"`)
+  expect not found.has(`area != "urban" and kind = "flat"`)
+}

@@ -17,6 +17,10 @@ pub Clause is Ordered
 // The clause that only asks for this one's attribute to be present.
 pub fn Clause.presence(self) -> Clause { Clause { column: @column, family: 0, choice: 0 } }
 
+pub fn replaced(clauses: [Clause], unwanted: Clause, wanted: Clause) -> List<Clause> {
+  clauses.map(clause => if clause == unwanted { wanted } else { clause }).sorted()
+}
+
 pub spec fn Table.has_rows(self, rows: [Size]) -> Bool {
   every row in rows { row < @outcomes.size }
 }
@@ -84,6 +88,28 @@ pub fn Table.reject(self, rows: [Size], clauses: [Clause]) -> List<Size> {
   claim @has_rows(result)
 
   rows.filter(row => not @meets(row, clauses))
+}
+
+// Returns each way to change one `!=` to an `=` on its attribute, and still pick the same rows.
+pub fn Table.rewordings(self, clauses: [Clause]) -> List<List<Clause>> {
+  proved require @has_clauses(clauses)
+
+  claim every reworded in result { @has_clauses(reworded) and reworded.size == clauses.size }
+
+  var found = List<List<Clause>>()
+  for clause in clauses {
+    if @choice(clause).test is not :other_than(_) { continue }
+
+    // A category that all of these rows have isn't the one that's ruled out, so it adds no rows.
+    inside = @select(@all_rows(), clauses)
+    for family, choices in @columns[clause.column].families {
+      [Choice { test: :equals(_), .. }] = choices else continue
+      equals = Clause { column: clause.column, family, choice: 0 }
+      if inside.all(row => @meets(row, [equals])) { found.push(replaced(clauses, clause, equals)) }
+    }
+  }
+
+  found
 }
 
 pub fn Table.tally(self, rows: [Size]) -> Tally {
