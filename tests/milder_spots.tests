@@ -230,3 +230,35 @@ test "a spot in one category is named with =, whatever other categories it could
   expect found.size == 1 + Int(is_below_another)
   expect found.last() == `area = "rural" and kind = "flat"`
 }
+
+test "groups with too few new cases don't crowd out a milder spot" {
+  // Each batch is large, but all except 29 of its cases are in the severe spot.
+  var blocks: List<Block> = [
+    block("source=ocr batch=other", 10, 100),
+    Block { attributes: "source=web batch=weak", size: 100, failed: 45 },
+    block("source=web batch=fine", 80, 1),
+    block("source=web batch=good", 80, 1),
+  ]
+
+  for n in 0..20 {
+    blocks.push(block("source=ocr batch=b{n}", 1, 100))
+    blocks.push(Block { attributes: "source=web batch=b{n}", size: 29, failed: 29 })
+  }
+
+  expect conditions_in(search(blocks)) == [`source = "ocr"`, `batch = "weak"`]
+}
+
+test "a cut-off is widened if it would add too few cases to the spots above" {
+  report = search(
+    [
+      block("source=ocr length=1", 10, 100),
+      block("source=ocr length=3", 10, 100),
+      Block { attributes: "source=web length=3", size: 250, failed: 250 },
+      block("source=web length=2", 2, 2),
+      block("source=web length=1", 40, 2),
+    ],
+    options: Options { min_size: 300 },
+  )
+
+  expect conditions_in(report) == [`source = "ocr"`, "length >= 2"]
+}
