@@ -214,18 +214,27 @@ type Shortfall = Int where 1 <= it <= 12
 type GroupCount = Int where 0 <= it <= 8
 
 // The small groups always fail. They're either kinds of their own, or the top of the weak range.
+// Each may also have many cases in a severe spot, so that just its new cases are too few.
 test "a plain weak spot is found, whatever groups are just too small to report" (
   min_size: LargeMinSize,
   shortfall: Shortfall,
   small_kinds: GroupCount,
   has_small_top: Bool,
+  has_severe_spot: Bool,
   goal: Goal,
 ) {
   var small = List.filled_by(small_kinds, n => "x=1 kind=small{n}")
   if has_small_top { small.push("x=3 kind=a") }
   size = min_size - shortfall
+  var blocks = small.map(attributes => helpers.Block { attributes, size, failed: size })
+  if has_severe_spot {
+    for group in small + ["x=1 kind=a", "x=1 kind=b", "x=1 kind=c"] {
+      blocks.push(helpers.Block { attributes: "{group} source=ocr", size: 100, failed: 100 })
+    }
+  }
+
   cases = helpers.cases_of(
-    small.map(attributes => helpers.Block { attributes, size, failed: size }) + [
+    blocks + [
       helpers.Block { attributes: "x=2 kind=a", size: 3 * min_size, failed: min_size + 20 },
       helpers.Block { attributes: "x=1 kind=a", size: 2000, failed: 0 },
       helpers.Block { attributes: "x=1 kind=b", size: 2000, failed: 0 },
