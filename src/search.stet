@@ -27,63 +27,76 @@ pub fn propose(searched: [Case], goal: Goal, options: Options) -> List<Condition
 
   min_rows = min_searched_size(options)
   var search = Beam { table: Table.new(searched, goal, min_rows), options, min_rows }
-  var proposals = follow_leads(search)
+  safe_rows = min(2 * min_rows, options.min_size)
+  var leads = follow_leads(search, search.table.all_rows(), safe_rows)
 
   // A group that's too small to report may have used up a lead, or taken the place of a wider
-  // cut-off. So if any might be, the larger groups get a search of their own.
-  safe_rows = min(2 * min_rows, options.min_size)
-  if has_small_side(search.table, proposals, safe_rows) {
+  // cut-off. So from the first that might be, the larger groups get a search of their own.
+  if leads.rows_at_first_small is some(rows) {
     search.min_rows = safe_rows
-    proposals.add_all(follow_leads(search))
+    leads.proposals.add_all(follow_leads(search, rows, safe_rows).proposals)
   }
 
   // With a `map` here, the proof fails in a project that imports us. See slow/importer.sh.
   var proposed = List<Condition>()
-  for clauses in proposals { proposed.push(search.table.condition(clauses)) }
+  for clauses in leads.proposals { proposed.push(search.table.condition(clauses)) }
   proposed
 }
 
-// Returns the leads, and those of their parts that are promising.
-fn follow_leads(search: Beam) -> Set<List<Clause>> {
-  claim every clauses in result { search.is_well_formed(clauses, search.options.max_terms) }
+data Leads {
+  proposals: Set<List<Clause>> = Set(),
+  // The rows that were left when a lead first came up that may be too small to report.
+  rows_at_first_small: List<Size>? = none,
+}
+
+// Returns the leads among these rows, and those of their parts that are promising.
+fn follow_leads(search: Beam, start: [Size], safe_rows: Size) -> Leads {
+  proved require search.table.has_rows(start)
+
+  claim every clauses in result.proposals {
+    search.is_well_formed(clauses, search.options.max_terms)
+  }
+
+  claim if result.rows_at_first_small is some(rows) { search.table.has_rows(rows) }
 
   all_rows = search.table.all_rows()
 
   // Some leads won't be confirmed, so it looks for twice as many as can be reported.
-  var rows = copy all_rows, proposals = Set<List<Clause>>()
+  var rows = copy start, leads = Leads {}
   for _ in 0..2 * search.options.max_spots {
-    invariant every clauses in proposals {
+    invariant every clauses in leads.proposals {
       search.is_well_formed(clauses, search.options.max_terms)
     }
 
-    found = find_lead(search, rows, all_rows) else break
-    lead = plainest(search, found, rows, all_rows)
-    proposals.add(lead)
+    strongest = find_lead(search, rows, all_rows) else break
+    lead = plainest(search, strongest, rows, all_rows)
 
     // The held-back cases may bear out only some of the lead's terms.
+    var found: List<List<Clause>> = [lead]
     for part in proper_sublists(lead) {
       if is_promising(search, part, rows, all_rows) {
-        proposals.add(plainest(search, part, rows, all_rows))
+        found.push(plainest(search, part, rows, all_rows))
       }
     }
 
+    // Too few new rows in a lead do no harm if one of its parts has enough.
+    may_be_too_small = found.any(each => has_small_side(search.table, each, all_rows, safe_rows))
+      or found.all(each => has_small_side(search.table, each, rows, safe_rows))
+    if may_be_too_small and leads.rows_at_first_small is none { leads.rows_at_first_small = rows }
+
+    leads.proposals.extend(found)
     rows = search.table.reject(rows, lead)
   }
 
-  proposals
+  leads
 }
 
-// Whether any of the proposals has fewer than `min_rows` rows in it, or outside it.
-fn has_small_side(table: Table, proposals: Set<List<Clause>>, min_rows: Size) -> Bool {
-  proved require every clauses in proposals { table.has_clauses(clauses) }
+// Whether fewer than `min_rows` of the rows meet the clauses, or fewer than that don't.
+fn has_small_side(table: Table, clauses: [Clause], rows: [Size], min_rows: Size) -> Bool {
+  proved require table.has_rows(rows) and table.has_clauses(clauses)
 
-  rows = table.all_rows()
-  for clauses in proposals {
-    inside = table.select(rows, clauses).size
-    if min(inside, rows.size - inside) < min_rows { return true }
-  }
-
-  false
+  inside = table.select(rows, clauses).size
+  min(inside, rows.size - inside) < min_rows
 }
 
 // This is two thirds of the searched cases that a group of the minimum size has on average, so that

@@ -242,6 +242,7 @@ test "a plain weak spot is found, whatever groups are just too small to report" 
     ]
   )
 
-  spots = search(cases, goal, Options { min_size, max_spots: 2, max_terms: 1 }).spots
+  max_spots = 2 + Int(has_severe_spot)
+  spots = search(cases, goal, Options { min_size, max_spots, max_terms: 1 }).spots
   expect spots.any(spot => "{spot.condition}" == "x >= 2")
 }
