@@ -1,6 +1,7 @@
 // Conditions over a case's attributes.
 import ./cases { Case, Value }
 import ./quoting { quote, quote_if_needed }
+import ./rules
 
 // A case that lacks the attribute only meets `missing`.
 pub type Test = equals(Text) | other_than(Text) | below(F64) | at_least(F64) | present | missing
@@ -41,6 +42,8 @@ pub fn Condition.matches(self, case: Case) -> Bool {
 
 // Whether the two have the same terms, apart from the numbers after `<` and `>=`.
 pub fn Condition.differs_only_in_cut_offs(self, other: Condition) -> Bool {
+  claim result == rules.have_same_shape(self, other)
+
   @terms.all(term => other.terms.any(each => term.is_like(each)))
     and other.terms.all(term => @terms.any(each => term.is_like(each)))
 }

@@ -28,19 +28,28 @@ pub fn Group.empty(condition: Condition) -> Group {
 pub fn Group.measure(cases: [Case], condition: Condition, options: Options) -> Group {
   claim identical(result.condition, condition) and result.is_exact(cases, options)
 
-  var counts = Counts {}, held_back = Counts {}
+  var group = Group.empty(condition)
   for at, case in cases {
-    invariant counts.describe(cases[..at].filter(each => condition.matches(each)))
-    invariant held_back.describe(
-      cases[..at].filter(each => condition.matches(each) and options.holds_back(each.id))
-    )
+    invariant identical(group.condition, condition) and group.is_exact(cases[..at], options)
 
-    if not condition.matches(case) { continue }
-    counts.add(case)
-    if options.holds_back(case.id) { held_back.add(case) }
+    _ = group.offer(case, options, proof_only(cases[..at]))
   }
 
-  Group { condition, counts, held_back }
+  group
+}
+
+// Counts the case if it meets the condition, and says whether it does. `seen` has the cases that
+// were offered before.
+pub fn Group.offer(edit self, case: Case, options: Options, seen: ProofOnly<List<Case>>) -> Bool {
+  proved require seen.size < 1 << 48 and @is_exact(seen, options)
+
+  claim identical(@condition, old @condition) and result == @condition.matches(case)
+  claim @is_exact(seen + [case], options)
+
+  if not @condition.matches(case) { return false }
+  @counts.add(case)
+  if options.holds_back(case.id) { @held_back.add(case) }
+  true
 }
 
 pub fn Counts.add(edit self, case: Case) {

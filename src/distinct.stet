@@ -95,6 +95,13 @@ fn keep_distinct(cases: [Case], prospects: [Prospect], trial: Trial) -> List<Spo
       cover(cases, is_covered, prospect.group.condition, trial.options, proof_only(kept))
     spot = confirm(cases, prospect, remainder, trial, proof_only(kept)) else continue
     if repeats_a_slope(spot, kept) { continue }
+    prove every earlier in kept {
+      not (rules.rate(spot.counts, trial.goal) > rules.rate(earlier.counts, trial.goal))
+    }
+
+    proof rule_lemmas.one_more_is_sound(
+      kept, spot, cases, trial.proposal_count, trial.goal, trial.options,
+    )
     kept.push(spot)
     is_covered = covered_next
   }
@@ -110,6 +117,11 @@ fn repeats_a_slope(spot: Spot, above: [Spot]) -> Bool {
 
 fn worst_first(prospects: [Prospect], goal: Goal) -> List<Prospect> {
   claim is_permutation(result, prospects)
+  claim every at, prospect in result {
+    every earlier in result[..at] {
+      not (rules.rate(prospect.group.counts, goal) > rules.rate(earlier.group.counts, goal))
+    }
+  }
 
   prospects.sorted_by(prospect => -Tally.of(prospect.group.counts, goal).rate())
 }
@@ -136,17 +148,17 @@ fn cover(
   for row, case in cases {
     spec remaining = cases[..row].filter(each => not rules.is_in_any(each, above))
 
-    invariant uncovered.is_exact(remaining, options) and new.is_exact(remaining, options)
+    invariant uncovered.condition.terms.is_empty() and identical(new.condition, condition)
+    invariant uncovered.is_exact(remaining, options)
+    invariant new.is_exact(remaining, options)
 
+    prove identical(
+      cases[..row + 1].filter(each => not rules.is_in_any(each, above)),
+      if is_covered[row] { remaining } else { remaining + [case] },
+    )
     if is_covered[row] { continue }
-    is_held_back = options.holds_back(case.id)
-    uncovered.counts.add(case)
-    if is_held_back { uncovered.held_back.add(case) }
-    if condition.matches(case) {
-      new.counts.add(case)
-      if is_held_back { new.held_back.add(case) }
-      covered_next[row] = true
-    }
+    _ = uncovered.offer(case, options, proof_only(remaining))
+    covered_next[row] = new.offer(case, options, proof_only(remaining))
   }
 
   (Remainder { uncovered, new }, covered_next)

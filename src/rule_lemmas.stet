@@ -1,5 +1,5 @@
 // The lemmas that prove the rules. A reader only needs rules.stet to see what is claimed.
-import ./cases { Case }
+import ./cases { Case, Goal }
 import ./conditions
 import ./counts { Counts, Group }
 import ./options { Options }
@@ -103,6 +103,25 @@ proof fn counts_add_up(
   if cases.size > 0 {
     counts_add_up(cases[..cases.size - 1], in_whole, in_inner, in_rest, is_counted)
   }
+}
+
+pub proof fn one_more_is_sound(
+  above: [Spot],
+  spot: Spot,
+  cases: [Case],
+  proposal_count: Size,
+  goal: Goal,
+  options: Options,
+) {
+  require rules.are_sound(above, cases, proposal_count, goal, options)
+  require rules.all_hold(spot, cases, goal, options)
+  require rules.has_true_p_value(spot, proposal_count, goal)
+  require rules.adds_to(spot, above, cases, options)
+  require every earlier in above {
+    not (rules.rate(spot.counts, goal) > rules.rate(earlier.counts, goal))
+  }
+
+  claim rules.are_sound(above + [spot], cases, proposal_count, goal, options)
 }
 
 pub proof fn distinct_spots_never_repeat(spots: [Spot], cases: [Case], options: Options) {

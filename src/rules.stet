@@ -160,7 +160,7 @@ pub spec fn are_worst_first(spots: [Spot], goal: Goal) -> Bool {
   }
 }
 
-spec fn rate(counts: Counts, goal: Goal) -> F64 { F64(harm(counts, goal)) / F64(counts.cases) }
+pub spec fn rate(counts: Counts, goal: Goal) -> F64 { F64(harm(counts, goal)) / F64(counts.cases) }
 
 pub spec fn is_in_any(case: Case, spots: [Spot]) -> Bool {
   spots.any(spot => spot.condition.matches(case))
@@ -175,7 +175,7 @@ pub spec fn adds_to(spot: Spot, above: [Spot], cases: [Case], options: Options) 
     }
 }
 
-spec fn have_same_shape(a: Condition, b: Condition) -> Bool {
+pub spec fn have_same_shape(a: Condition, b: Condition) -> Bool {
   (every term in a.terms { has_term_like(b, term) })
     and every term in b.terms { has_term_like(a, term) }
 }
@@ -236,7 +236,7 @@ pub spec fn is_one_of_chances(value: F64, group: Tally, whole: Tally, goal: Goal
         and (chance.of_outpacing(group, whole) == value or chance.of_worsening(group) == value)))
 }
 
-spec fn tally_of(counts: Counts, goal: Goal) -> Tally {
+pub spec fn tally_of(counts: Counts, goal: Goal) -> Tally {
   Tally {
     cases: counts.cases,
     worse: if goal == :failures { counts.failed } else { counts.broke },

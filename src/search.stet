@@ -39,7 +39,12 @@ pub fn propose(searched: [Case], goal: Goal, options: Options) -> List<Condition
 
   // With a `map` here, the proof fails in a project that imports us. See slow/importer.sh.
   var proposed = List<Condition>()
-  for clauses in leads.proposals { proposed.push(search.table.condition(clauses)) }
+  for clauses in leads.proposals {
+    invariant every condition in proposed { condition.terms.size <= options.max_terms }
+
+    proposed.push(search.table.condition(clauses))
+  }
+
   proposed
 }
 
@@ -74,6 +79,8 @@ fn follow_leads(search: Beam, start: [Size], safe_rows: Size) -> Leads {
     // The held-back cases may bear out only some of the lead's terms.
     var found: List<List<Clause>> = [lead]
     for part in proper_sublists(lead) {
+      invariant every each in found { search.is_well_formed(each, search.options.max_terms) }
+
       if is_promising(search, part, rows, all_rows) {
         found.push(plainest(search, part, rows, all_rows))
       }

@@ -164,6 +164,12 @@ pub fn confirm(
   proof rule_lemmas.rest_is_exact(remaining, uncovered, new, options)
   prove rules.beats_those_left(spot, goal, options.min_gap)
   prove rules.beats_its_parts(spot, goal, options.min_gap)
+  prove held_back.uncovered.includes(rules.tally_of(spot.held_back_new, goal))
+  prove held_back.uncovered.without(rules.tally_of(spot.held_back_new, goal))
+    == rules.tally_of(spot.held_back_left, goal)
+  prove held_back.parts == spot.parts.map(part => rules.tally_of(part.held_back, goal))
+  prove held_back.new == rules.tally_of(spot.held_back_new, goal)
+    and held_back.group == rules.tally_of(spot.held_back, goal)
   spot
 }
 
