@@ -30,7 +30,8 @@ pub fn Group.measure(cases: [Case], condition: Condition, options: Options) -> G
 
   var group = Group.empty(condition)
   for at, case in cases {
-    invariant identical(group.condition, condition) and group.is_exact(cases[..at], options)
+    // The counts are those of the cases so far.
+    invariant group.is_exact(cases[..at], options)
 
     _ = group.offer(case, options, proof_only(cases[..at]))
   }

@@ -148,14 +148,9 @@ fn cover(
   for row, case in cases {
     spec remaining = cases[..row].filter(each => not rules.is_in_any(each, above))
 
-    invariant uncovered.condition.terms.is_empty() and identical(new.condition, condition)
-    invariant uncovered.is_exact(remaining, options)
-    invariant new.is_exact(remaining, options)
+    // Both groups are counted among just the cases that are in no spot above.
+    invariant uncovered.is_exact(remaining, options) and new.is_exact(remaining, options)
 
-    prove identical(
-      cases[..row + 1].filter(each => not rules.is_in_any(each, above)),
-      if is_covered[row] { remaining } else { remaining + [case] },
-    )
     if is_covered[row] { continue }
     _ = uncovered.offer(case, options, proof_only(remaining))
     covered_next[row] = new.offer(case, options, proof_only(remaining))

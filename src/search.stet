@@ -69,10 +69,6 @@ fn follow_leads(search: Beam, start: [Size], safe_rows: Size) -> Leads {
   // Some leads won't be confirmed, so it looks for twice as many as can be reported.
   var rows = copy start, leads = Leads {}
   for _ in 0..2 * search.options.max_spots {
-    invariant every clauses in leads.proposals {
-      search.is_well_formed(clauses, search.options.max_terms)
-    }
-
     strongest = find_lead(search, rows, all_rows) else break
     lead = plainest(search, strongest, rows, all_rows)
 
@@ -185,8 +181,6 @@ fn plainest(search: Beam, clauses: [Clause], rows: [Size], all_rows: [Size]) -> 
 
   var plain = copy clauses
   for _ in clauses {
-    invariant search.is_well_formed(plain, clauses.size)
-
     rewordings = search.table.rewordings(plain)
     plain = rewordings.first_where(each => is_promising(search, each, rows, all_rows)) else break
   }

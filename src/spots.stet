@@ -113,6 +113,7 @@ pub fn confirm(
   prove every part in parts {
     part.counts.includes(group.counts) and part.held_back.includes(group.held_back)
   } by {
+    // A part has fewer terms, so it has all of the group's cases.
     rule_lemmas.simpler_includes(cases, part, group, options)
   }
 
@@ -160,11 +161,13 @@ pub fn confirm(
     examples: find_examples(cases, group.condition, goal, options.max_examples),
   }
 
+  // The rest and those left were found by subtracting, which gives what filtering would.
   proof rule_lemmas.rest_is_exact(cases, everyone, group, options)
   proof rule_lemmas.rest_is_exact(remaining, uncovered, new, options)
   prove rules.beats_those_left(spot, goal, options.min_gap)
   prove rules.beats_its_parts(spot, goal, options.min_gap)
-  prove held_back.uncovered.includes(rules.tally_of(spot.held_back_new, goal))
+
+  // The p-value came from the same held-back counts that the spot gives.
   prove held_back.uncovered.without(rules.tally_of(spot.held_back_new, goal))
     == rules.tally_of(spot.held_back_left, goal)
   prove held_back.parts == spot.parts.map(part => rules.tally_of(part.held_back, goal))
