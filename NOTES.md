@@ -1,12 +1,8 @@
 # Notes
 
 ## Open questions about the spec
-- **How much is "much worse", or "clearly worse"?** We take it as 10 percentage points (`min_gap`), together with a significance test on the held-back cases. A rise from 0.1% to 5% is therefore only reported if the caller lowers `min_gap`.
-- **Which cases does the minimum size count?** We count all the cases that meet the condition, searched and held back together, so a spot's held-back share may be smaller. The rest that a spot is compared with has to reach that size too.
-- **Is a group that only failed to improve a regression?** We say no. It has to be worse than its own previous version, and to have lost more ground than the rest.
+- **Should a first spot such as `source != "web"` be split?** We leave it whole, since it meets every rule and no one `=` picks the same cases. With ocr failing 900/1000, api 600/1000, web 60/3000 and csv 4/200, it's the only spot, though it takes in the healthy CSV cases. The alternative is to try each category inside it first, which would turn one spot into many when most categories are weak.
 - **When do two spots differ "only in their cut-offs"?** We say when they have the same terms, apart from the numbers after `<` and `>=`. So below `x >= 40 and x < 60`, the spot `x >= 40` needs just `min_size` new cases. The alternative is to ask for half wherever the two cut the same attributes.
-- **Can cases be near copies of each other?** We take them to be independent. With ten copies of each case under different ids, pure noise gave a weak spot in 96% of runs. The alternative is to let a case name its family, and to hold back and test whole families.
-- **Are there thousands of attribute names, as with tags or words?** We assume not, and keep a full column for each. 100,000 cases with 5 of 10,000 tags each take about 70 s and 2 GB. The alternative is a sparse table, which means rewriting the search's tables and their proofs.
 
 ## Rules that must always hold
 Of the cases that are in no spot shown above a spot, its **new** cases meet its condition, and the others are **left**.
@@ -19,6 +15,12 @@ Of the cases that are in no spot shown above a spot, its **new** cases meet its 
 7. I get a few different weak spots, and not one of them several times over. Half of a spot's cases are new if it differs from one above it only in its cut-offs.
 
 ## Other rules
+The owner has settled the first five.
+- "Clearly worse" means worse by `min_gap`, together with a significance test on the held-back cases.
+- The minimum size counts all the cases, searched and held back together, and holds for the rest too.
+- Standing still while others improve is no regression.
+- Cases are taken as independent.
+- Thousands of attribute names may be slow.
 - Besides passing on the held-back cases, a spot's new cases have to pass the test against those left on all the cases, with no correction. That test isn't part of the p-value.
 - A regression's p-value also takes in the tests that the whole spot got worse, and that its new cases did.
 - A case that lacks an attribute meets only `is missing` for it, and not `!=`.

@@ -262,3 +262,20 @@ test "a cut-off is widened if it would add too few cases to the spots above" {
 
   expect conditions_in(report) == [`source = "ocr"`, "length >= 2"]
 }
+
+test "a spot still has to beat a simpler part that takes in a severe spot" {
+  ocr_area = each("rural", "urban")
+  report = search([
+    block("source=ocr area={ocr_area} kind=house", 10, 100),
+    block("source=web area=rural kind=flat", 3, 30),
+    block("source=web area=rural kind=house", 25, 1),
+    block("source=web area=urban kind=flat", 25, 1),
+  ])
+
+  expect conditions_in(report).join(", ")
+    == if ocr_area == "rural" {
+      `source = "ocr"`
+    } else {
+      `source = "ocr", area = "rural" and kind = "flat"`
+    }
+}
