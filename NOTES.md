@@ -1,30 +1,37 @@
 # Notes
 
 ## Open questions about the spec
-- **Should a first spot such as `source != "web"` be split?** We leave it whole, since it meets every rule and no one `=` picks the same cases. With ocr failing 900/1000, api 600/1000, web 60/3000 and csv 4/200, it's the only spot, though it takes in the healthy CSV cases. The alternative is to try each category inside it first, which would turn one spot into many when most categories are weak.
-- **When do two spots differ "only in their cut-offs"?** We say when they have the same terms, apart from the numbers after `<` and `>=`. So below `x >= 40 and x < 60`, the spot `x >= 40` needs just `min_size` new cases. The alternative is to ask for half wherever the two cut the same attributes.
+- **Does a `!=` give way when its weak categories are too many for one set?** We say that it gives way to several sets, if it takes in plainly healthier cases and `max_spots` sets could hold all the weak categories. Otherwise it stays, since sets would leave some of them unreported. The alternative is to keep it whenever one set isn't enough, which takes fewer places but blames healthy categories.
+- **Does a `!=` give way when a set would only lose weak cases that it can't name?** We keep it. Beside weak api and ocr, a source that fails 4/4 leaves the spot as `source != "web"`, which blames nothing healthy. The alternative is the set, without those failures.
 
 ## Rules that must always hold
 Of the cases that are in no spot shown above a spot, its **new** cases meet its condition, and the others are **left**.
 1. Every count in a report, the new ones too, is what I get by filtering my cases.
 2. I'm shown a longer condition only if it's clearly worse than each of its simpler parts.
-3. The cases that are held back have no say in which conditions are proposed.
+3. The cases that are held back have no say in which conditions are proposed, or in which categories are put together. They confirm or reject a set whole, and each set that's tried counts as a proposal.
 4. I never see a group that's smaller than my minimum size. That includes a spot's new cases and those left.
 5. Each weak spot tells me of failures that the spots above it don't, and the held-back cases bear that out: its new cases are clearly worse than those left. A spot that's dropped for `max_spots` sets no cases aside.
 6. A group that I'm told has regressed really fails more often than it did before, and so do its new cases.
 7. I get a few different weak spots, and not one of them several times over. Half of a spot's cases are new if it differs from one above it only in its cut-offs.
+8. Every category that a set names earned its place, on the searched cases alone, against just the spots shown above. At least five of the spot's searched cases have it. The new ones among those are worse by `min_gap` than the searched cases that are left, and for a regression they also got worse by `min_gap`.
+9. A spot's set has from two to `max_categories` different categories, in byte order. It's one term, and its condition has no other on that attribute.
 
 ## Other rules
-The owner has settled the first five.
+The owner has settled the first ten.
 - "Clearly worse" means worse by `min_gap`, together with a significance test on the held-back cases.
 - The minimum size counts all the cases, searched and held back together, and holds for the rest too.
 - Standing still while others improve is no regression.
 - Cases are taken as independent.
 - Thousands of attribute names may be slow.
+- Two spots differ only in their cut-offs if they have the same terms, apart from the numbers after `<` and `>=`. A range and a one-sided cut differ in more than that, and so do different sets.
+- A spot's examples are the first of its new cases that failed, or for a regression broke.
+- Categories that fail about equally often share a spot. Where some plainly fail more than twice as often as the others, and both groups can be spots, they stay apart. For regressions, the rises are compared.
+- A `!=` gives way to a set that leaves out its healthy categories, and stays where the two pick the same searched cases.
+- A category that's only weak through a spot above stays out of a set, and the others are still reported.
 - Besides passing on the held-back cases, a spot's new cases have to pass the test against those left on all the cases, with no correction. That test isn't part of the p-value.
 - A regression's p-value also takes in the tests that the whole spot got worse, and that its new cases did.
 - A case that lacks an attribute meets only `is missing` for it, and not `!=`.
-- An attribute may be a number in some cases and a category in others. A number then meets every `!=`, and a category meets no `<` or `>=`.
+- An attribute may be a number in some cases and a category in others. A number then meets every `!=` and no set, and a category meets no `<` or `>=`.
 - Infinite numbers are allowed. Categories are compared exactly, with no trimming or change of case.
 - A cut-off comes from the searched cases, and is printed in full. An attribute with more than 257 different numbers is cut near 256 quantiles, and more finely toward its ends.
 - A category is printed as a JSON string. So is an attribute's name or an id that's empty, or has a space, a comma, a quote or a character that's unsafe to print. Those characters are escaped.
