@@ -16,7 +16,7 @@ Of 4,000 cases, 565 failed.
    left after this               2.1% (75/3510)    1.9% (33/1698)
    where apartment is present   38.0% (230/605)   39.4% (115/292)
    where area = "rural"        24.1% (327/1359)   23.7% (159/671)
-   examples: address-3, address-15, address-16
+   examples: address-15, address-16, address-38
 
 Where did it get worse?
 Of 4,000 cases, 285 broke and 0 got fixed.

@@ -93,7 +93,7 @@ fn keep_distinct(cases: [Case], prospects: [Prospect], trial: Trial) -> List<Spo
 
     (remainder, covered_next) =
       cover(cases, is_covered, prospect.group.condition, trial.options, proof_only(kept))
-    spot = confirm(cases, prospect, remainder, trial, proof_only(kept)) else continue
+    spot = confirm(cases, prospect, remainder, trial, kept) else continue
     if repeats_a_slope(spot, kept) { continue }
     prove every earlier in kept {
       not (rules.rate(spot.counts, trial.goal) > rules.rate(earlier.counts, trial.goal))

@@ -27,8 +27,10 @@ pub spec fn are_sound(
   goal: Goal,
   options: Options,
 ) -> Bool {
-  are_distinct(spots, cases, options) and are_worst_first(spots, goal) and every spot in spots {
-    all_hold(spot, cases, goal, options) and has_true_p_value(spot, proposal_count, goal)
+  are_distinct(spots, cases, options) and are_worst_first(spots, goal) and every at, spot in spots {
+    all_hold(spot, cases, goal, options)
+      and has_true_p_value(spot, proposal_count, goal)
+      and has_true_examples(spot, spots[..at], cases, goal, options)
   }
 }
 
@@ -41,7 +43,6 @@ pub spec fn comes_from(report: Report, proposals: [Condition]) -> Bool {
 
 pub spec fn all_hold(spot: Spot, cases: [Case], goal: Goal, options: Options) -> Bool {
   has_exact_counts(spot, cases, options)
-    and has_true_examples(spot, cases, goal, options)
     and has_no_small_group(spot, options.min_size)
     and are_parts_of(spot.parts, spot.condition)
     and beats_its_parts(spot, goal, options.min_gap)
@@ -76,9 +77,16 @@ pub spec fn has_exact_new_counts(spot: Spot, remaining: [Case], options: Options
     )
 }
 
-// They're the first of the caller's own cases that show the harm, and as many as were asked for.
-pub spec fn has_true_examples(spot: Spot, cases: [Case], goal: Goal, options: Options) -> Bool {
-  harmed = cases.filter(case => is_example(case, spot.condition, goal))
+// They're the first of the caller's own cases that are new and show the harm, and as many as were
+// asked for.
+pub spec fn has_true_examples(
+  spot: Spot,
+  above: [Spot],
+  cases: [Case],
+  goal: Goal,
+  options: Options,
+) -> Bool {
+  harmed = cases.filter(case => is_example(case, spot.condition, above, goal))
   identical(spot.examples, harmed[..min(harmed.size, options.max_examples)])
     and (every example in spot.examples {
       any case in cases { identical(case, example) }
@@ -86,8 +94,11 @@ pub spec fn has_true_examples(spot: Spot, cases: [Case], goal: Goal, options: Op
     and have_different_ids(spot.examples)
 }
 
-pub spec fn is_example(case: Case, condition: Condition, goal: Goal) -> Bool {
-  condition.matches(case) and not case.passed and (goal == :failures or case.passed_before == true)
+pub spec fn is_example(case: Case, condition: Condition, above: [Spot], goal: Goal) -> Bool {
+  condition.matches(case)
+    and not is_in_any(case, above)
+    and not case.passed
+    and (goal == :failures or case.passed_before == true)
 }
 
 pub spec fn have_different_ids(cases: [Case]) -> Bool {

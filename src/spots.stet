@@ -27,7 +27,7 @@ pub data Spot {
   parts: List<Group>,
   // From the held-back cases, and multiplied by the number of conditions that were tried on them.
   p_value: F64,
-  // The first few cases in the spot that failed or, in a search for regressions, that broke.
+  // The first few of its new cases that failed or, in a search for regressions, that broke.
   examples: List<Case>,
 }
 
@@ -90,7 +90,7 @@ pub fn confirm(
   prospect: Prospect,
   remainder: Remainder,
   trial: Trial,
-  above: ProofOnly<List<Spot>>,
+  above: [Spot],
 ) -> Spot? {
   spec remaining = cases.filter(case => not rules.is_in_any(case, above))
 
@@ -101,6 +101,10 @@ pub fn confirm(
   claim if result is some(spot) { identical(Prospect.of(spot), prospect) }
   claim if result is some(spot) { rules.all_hold(spot, cases, trial.goal, trial.options) }
   claim if result is some(spot) { rules.has_exact_new_counts(spot, remaining, trial.options) }
+  claim if result is some(spot) {
+    rules.has_true_examples(spot, above, cases, trial.goal, trial.options)
+  }
+
   claim if result is some(spot) {
     rules.has_true_p_value(spot, trial.proposal_count, trial.goal)
   }
@@ -158,7 +162,7 @@ pub fn confirm(
     held_back_left: uncovered.held_back.without(new.held_back),
     parts,
     p_value,
-    examples: find_examples(cases, group.condition, goal, options.max_examples),
+    examples: find_examples(cases, group.condition, above, goal, options.max_examples),
   }
 
   // The rest and those left were found by subtracting, which gives what filtering would.
@@ -176,10 +180,16 @@ pub fn confirm(
   spot
 }
 
-fn find_examples(cases: [Case], condition: Condition, goal: Goal, limit: Size) -> List<Case> {
+fn find_examples(
+  cases: [Case],
+  condition: Condition,
+  above: [Spot],
+  goal: Goal,
+  limit: Size,
+) -> List<Case> {
   proved require rules.have_different_ids(cases)
 
-  spec harmed = cases.filter(case => rules.is_example(case, condition, goal))
+  spec harmed = cases.filter(case => rules.is_example(case, condition, above, goal))
 
   claim identical(result, harmed[..min(harmed.size, limit)])
   claim every example in result {
@@ -191,8 +201,12 @@ fn find_examples(cases: [Case], condition: Condition, goal: Goal, limit: Size) -
   var examples = List<Case>()
   for case in cases {
     if examples.size == limit { break }
-    if case.is_harmed(goal) and condition.matches(case) { examples.push(case) }
+    if case.is_harmed(goal) and condition.matches(case) and not is_covered(case, above) {
+      examples.push(case)
+    }
   }
 
   examples
 }
+
+fn is_covered(case: Case, above: [Spot]) -> Bool { above.any(spot => spot.condition.matches(case)) }

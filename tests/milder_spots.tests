@@ -126,6 +126,7 @@ test "rural houses are reported beside more rural flats, if they fail too" {
   expect conditions_in(report) == [`area = "rural" and kind = "flat"`, `area = "rural"`]
   rural = report.spots[1]
   expect [rural.counts, rural.new, rural.left].map(share) == ["838/1100", "250/500", "20/2000"]
+  expect rural.examples.map(case => case.id) == ["c600", "c601", "c602"]
 }
 
 type ManyHundreds = Int where 3 <= it <= 30

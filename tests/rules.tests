@@ -111,6 +111,10 @@ fn keeps_the_rules(cases: [Case], goal: Goal, options: Options) -> Bool {
 
     if rate(inside, goal) > previous_rate { return false }
 
+    harmed =
+      new.filter(case => not case.passed and (goal == :failures or case.passed_before == true))
+    if spot.examples != harmed.first_items(options.max_examples) { return false }
+
     terms = spot.condition.terms
     if not (1 <= terms.size <= options.max_terms) { return false }
     for mask in 1..(1 << terms.size) - 1 {
