@@ -4,7 +4,15 @@ import ./quoting { quote, quote_if_needed }
 import ./rules
 
 // A case that lacks the attribute only meets `missing`.
-pub type Test = equals(Text) | other_than(Text) | below(F64) | at_least(F64) | present | missing
+pub type Test =
+  | equals(Text)
+  | other_than(Text)
+  // A set of categories.
+  | one_of(List<Text>)
+  | below(F64)
+  | at_least(F64)
+  | present
+  | missing
 
 pub data Term { attribute: Text, test: Test }
 
@@ -17,6 +25,7 @@ pub fn Term.matches(self, case: Case) -> Bool {
   claim result == match @test {
     :equals(category) => found == Value.category(category)
     :other_than(category) => found is not none and found != Value.category(category)
+    :one_of(categories) => found is some(:category(category)) and categories.has(category)
     :below(cut) => found is some(:number(number)) and number < cut
     :at_least(cut) => found is some(:number(number)) and cut <= number
     :present => case.attributes.has(@attribute)
@@ -27,6 +36,7 @@ pub fn Term.matches(self, case: Case) -> Bool {
   match @test {
     :equals(wanted) => value is :category(category) and category == wanted
     :other_than(unwanted) => not (value is :category(category) and category == unwanted)
+    :one_of(wanted) => value is :category(category) and wanted.has(category)
     :below(cut) => value is :number(number) and number < cut
     :at_least(cut) => value is :number(number) and number >= cut
     :present => true
@@ -52,7 +62,7 @@ fn Term.is_like(self, other: Term) -> Bool {
   @attribute == other.attribute and match @test {
     :below(_) => other.test is :below(_)
     :at_least(_) => other.test is :at_least(_)
-    :equals(_) | :other_than(_) | :present | :missing => @test == other.test
+    :equals(_) | :other_than(_) | :one_of(_) | :present | :missing => @test == other.test
   }
 }
 
@@ -140,6 +150,7 @@ Term is Shown {
     match @test {
       :equals(category) => "{name} = {quote(category)}"
       :other_than(category) => "{name} != {quote(category)}"
+      :one_of(categories) => "{name} in ({categories.sorted().map(each => quote(each)).join(", ")})"
       :below(cut) => "{name} < {cut}"
       :at_least(cut) => "{name} >= {cut}"
       :present => "{name} is present"

@@ -14,6 +14,9 @@ fn accepted(test: Test) -> Text {
 
 expect accepted(:equals("a")) == "y-----"
 expect accepted(:other_than("a")) == "-yyyy-"
+expect accepted(:one_of(["a", "b"])) == "yy----"
+expect accepted(:one_of(["c", "b", "1", ""])) == "-y----"
+expect accepted(:one_of([])) == "------"
 expect accepted(:below(2.0)) == "--y---"
 expect accepted(:at_least(2.0)) == "---yy-"
 expect accepted(:present) == "yyyyy-"
@@ -62,9 +65,15 @@ test "conditions differ only in their cut-offs if all else about their terms is 
     on_x([:present]),
     on_x([:at_least(1.0), :other_than("a")]),
     on_x([:at_least(1.0), :other_than("b")]),
+    on_x([:one_of(["a", "b"])]),
+    on_x([:one_of(["a", "b", "c"])]),
     Condition { terms: [Term { attribute: "y", test: :at_least(1.0) }] },
   ]
 
-  (one, other) = (each(0..7), each(0..7))
+  (one, other) = (each(0..9), each(0..9))
   expect different[one].differs_only_in_cut_offs(different[other]) == (one == other)
 }
+
+expect "{on_x([:one_of(["é", "a", "Z", "b\", \"c"])])}" == `x in ("Z", "a", "b\", \"c", "é")`
+
+expect on_x([:one_of(["a", "b", "c"])]).simpler_parts().is_empty()
