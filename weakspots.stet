@@ -23,6 +23,7 @@ import ./src/rule_lemmas
 pub type Case = input.Case
 pub type Value = input.Value
 pub type Options = settings.Options
+pub type CategoryCount = settings.CategoryCount
 pub type Gap = settings.Gap
 pub type Percent = settings.Percent
 pub type Positive = settings.Positive

@@ -2,6 +2,7 @@
 import random
 import ./cases { Case, Value }
 import ./conditions { Condition, Term }
+import ./options { Options }
 
 // Reads attributes such as "area=rural length=12".
 pub fn attributes(description: Str) -> Map<Text, Value> {
@@ -85,4 +86,12 @@ pub fn simulated(
 // before.
 pub fn with_weak_spot(size: Size, seed: Int, is_weak: fn(Sample) -> Bool) -> List<Case> {
   simulated(size, seed, sample => if is_weak(sample) { 0.9 } else { 0.03 }, _ => 0.03)
+}
+
+// Gives the cases ids that put them all on one side of the split.
+pub fn on_one_side(is_held_back: Bool, blocks: [Block]) -> List<Case> {
+  ids = List.filled_by(1000, n => "{n}").filter(id => Options {}.holds_back(id) == is_held_back)
+  var cases = cases_of(blocks)
+  for at, edit case in cases { case.id = ids[at] }
+  cases
 }

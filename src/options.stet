@@ -8,6 +8,7 @@ pub type Gap = Decimal(4) where 0 < it <= 1
 // Each term doubles the number of simpler parts that have to be counted.
 pub type TermCount = Int where 1 <= it <= 6
 
+pub type CategoryCount = Int where 1 <= it <= 64
 pub type Positive = Int where 1 <= it <= 1 << 48
 pub type Percent = Int where 1 <= it <= 99
 pub type Probability = F64 where 0.0 < it < 1.0
@@ -28,6 +29,8 @@ pub data Options {
   seed: u64 = 0,
   // How many conditions of each length the search tries to extend. More is slower and misses less.
   search_width: Positive = 32,
+  // The most categories in a set. With 1, no sets are proposed.
+  max_categories: CategoryCount = 8,
 }
 
 // Says whether the case with this id is held back from the search. Nothing else about the case

@@ -116,7 +116,7 @@ pub proof fn one_more_is_sound(
   require rules.are_sound(above, cases, proposal_count, goal, options)
   require rules.all_hold(spot, cases, goal, options)
   require rules.has_true_p_value(spot, proposal_count, goal)
-  require rules.has_true_examples(spot, above, cases, goal, options)
+  require rules.all_hold_below(spot, above, cases, goal, options)
   require rules.adds_to(spot, above, cases, options)
   require every earlier in above {
     not (rules.rate(spot.counts, goal) > rules.rate(earlier.counts, goal))

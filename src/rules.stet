@@ -1,6 +1,6 @@
 // What the claims say of a weak spot. These are written from the spec's words, apart from the code
 // that they judge, and are never compiled.
-import ./cases { Case, Goal }
+import ./cases { Case, Goal, Value }
 import ./chance
 import ./conditions { Condition, Term }
 import ./counts { Counts, Group }
@@ -30,7 +30,7 @@ pub spec fn are_sound(
   are_distinct(spots, cases, options) and are_worst_first(spots, goal) and every at, spot in spots {
     all_hold(spot, cases, goal, options)
       and has_true_p_value(spot, proposal_count, goal)
-      and has_true_examples(spot, spots[..at], cases, goal, options)
+      and all_hold_below(spot, spots[..at], cases, goal, options)
   }
 }
 
@@ -44,11 +44,23 @@ pub spec fn comes_from(report: Report, proposals: [Condition]) -> Bool {
 pub spec fn all_hold(spot: Spot, cases: [Case], goal: Goal, options: Options) -> Bool {
   has_exact_counts(spot, cases, options)
     and has_no_small_group(spot, options.min_size)
+    and has_well_formed_sets(spot.condition, options)
     and are_parts_of(spot.parts, spot.condition)
     and beats_its_parts(spot, goal, options.min_gap)
     and beats_those_left(spot, goal, options.min_gap)
     and (goal == :failures or has_lost_ground(spot, options.min_gap))
     and spot.p_value <= options.significance
+}
+
+pub spec fn all_hold_below(
+  spot: Spot,
+  above: [Spot],
+  cases: [Case],
+  goal: Goal,
+  options: Options,
+) -> Bool {
+  has_true_examples(spot, above, cases, goal, options)
+    and has_earned_sets(spot.condition, above, cases, goal, options)
 }
 
 pub spec fn has_exact_counts(spot: Spot, cases: [Case], options: Options) -> Bool {
@@ -113,6 +125,65 @@ spec fn has_no_small_group(spot: Spot, min_size: Int) -> Bool {
     and spot.new.cases >= min_size
     and spot.left.cases >= min_size
     and every part in spot.parts { part.counts.cases >= min_size }
+}
+
+pub spec fn has_well_formed_sets(condition: Condition, options: Options) -> Bool {
+  every term in condition.terms {
+    if term.test is :one_of(categories) {
+      2 <= categories.size <= options.max_categories
+        and (every at in 1..categories.size { categories[at - 1] < categories[at] })
+        and condition.terms.count(other => other.attribute == term.attribute) == 1
+    }
+  }
+}
+
+pub spec fn has_earned_sets(
+  condition: Condition,
+  above: [Spot],
+  cases: [Case],
+  goal: Goal,
+  options: Options,
+) -> Bool {
+  inside = cases.filter(case => condition.matches(case) and not options.holds_back(case.id))
+  left = cases.filter(case => {
+    not options.holds_back(case.id) and not condition.matches(case) and not is_in_any(case, above)
+  })
+
+  every term in condition.terms {
+    if term.test is :one_of(categories) {
+      every category in categories {
+        having =
+          inside.filter(case => case.attributes.get(term.attribute) == Value.category(category))
+        earns_its_place(having, left, above, goal, options.min_gap)
+      }
+    }
+  }
+}
+
+// Of the searched cases, `having` are the spot's that have the category, and the spot leaves
+// `left`.
+pub spec fn earns_its_place(
+  having: [Case],
+  left: [Case],
+  above: [Spot],
+  goal: Goal,
+  gap: Gap,
+) -> Bool {
+  new = having.filter(case => not is_in_any(case, above))
+  having.size >= 5
+    and new.size > 0
+    and left.size > 0
+    and (harm_in(new, goal) * left.size - harm_in(left, goal) * new.size) * 10_000
+      >= gap.units * new.size * left.size
+    and (goal == :failures or harm_in(new, goal) * 10_000 >= gap.units * new.size)
+}
+
+pub spec fn harm_in(cases: [Case], goal: Goal) -> Int {
+  match goal {
+    :failures => cases.count(case => not case.passed)
+    :regressions => cases.count(case => case.passed_before == true and not case.passed)
+      - cases.count(case => case.passed_before == false and case.passed)
+  }
 }
 
 // Whether the groups are all of the condition's simpler parts, and nothing else.

@@ -5,6 +5,7 @@ import ./counts { Counts, Group }
 import ./evidence { Evidence }
 import ./options { Gap, Options }
 import ./rules
+import ./sets
 import ./tally { Tally }
 import ./rule_lemmas
 
@@ -102,7 +103,7 @@ pub fn confirm(
   claim if result is some(spot) { rules.all_hold(spot, cases, trial.goal, trial.options) }
   claim if result is some(spot) { rules.has_exact_new_counts(spot, remaining, trial.options) }
   claim if result is some(spot) {
-    rules.has_true_examples(spot, above, cases, trial.goal, trial.options)
+    rules.all_hold_below(spot, above, cases, trial.goal, trial.options)
   }
 
   claim if result is some(spot) {
@@ -147,6 +148,11 @@ pub fn confirm(
   // Each proposal is another chance for noise to pass, which Bonferroni's correction allows for.
   p_value = held_back.p_value() * F64(proposal_count)
   if not (p_value <= options.significance and overall.chance_of_new() <= options.significance) {
+    return none
+  }
+
+  if not (sets.are_well_formed(group.condition, options)
+      and sets.are_earned(group.condition, above, cases, goal, options)) {
     return none
   }
 
@@ -209,4 +215,6 @@ fn find_examples(
   examples
 }
 
-fn is_covered(case: Case, above: [Spot]) -> Bool { above.any(spot => spot.condition.matches(case)) }
+pub fn is_covered(case: Case, above: [Spot]) -> Bool {
+  above.any(spot => spot.condition.matches(case))
+}

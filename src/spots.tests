@@ -1,5 +1,5 @@
 import ./distinct { choose }
-import ./helpers { Block, cases_of, condition }
+import ./helpers { Block, cases_of, condition, on_one_side }
 
 // Only rural flats are bad.
 fn addresses() -> List<Case> {
@@ -95,14 +95,6 @@ test "more proposals call for stronger evidence" {
   proposals = [condition("area=rural")] + List.filled_by(500, i => condition("area=other{i}"))
   expect is_confirmed(cases, "area=rural")
   expect choose(cases, proposals, :failures, Options {}).is_empty()
-}
-
-// Gives the cases ids that put them all on one side of the split.
-fn on_one_side(is_held_back: Bool, blocks: [Block]) -> List<Case> {
-  ids = List.filled_by(1000, n => "{n}").filter(id => Options {}.holds_back(id) == is_held_back)
-  var cases = cases_of(blocks)
-  for at, edit case in cases { case.id = ids[at] }
-  cases
 }
 
 test "the p-value is the weakest held-back comparison's, times the number of proposals" {
