@@ -1,7 +1,7 @@
 // Builds conditions a term at a time, and keeps only the most striking ones of each length.
 import ./columns { Histogram }
 import ./options { Options }
-import ./table { Clause, Table }
+import ./table { Clause, Table, in_order }
 import ./tally { Tally }
 
 pub data Beam { table: Table, options: Options, min_rows: Size }
@@ -101,12 +101,16 @@ fn Beam.extensions(self, parent: [Clause], rows: [Size], overview: [Histogram]) 
   var children = List<Candidate>()
   for column, histogram in @overview(inside) {
     for family in 0..@table.columns[column].families.size {
-      if parent.any(clause => clause.column == column and clause.family == family) { continue }
+      if parent.any(
+        clause => clause.column == column and clause.selector is :choice(used, _) and used == family
+      ) {
+        continue
+      }
 
       for pick in @best_choices(column, family, histogram, parent.is_empty()) {
-        alone = overview[column].tally(@table.choice(pick.clause))
+        alone = overview[column].tally(@table.columns[column].families[family][pick.at])
         children.push(Candidate {
-          clauses: joined(parent, pick.clause),
+          clauses: joined(parent, Clause { column, selector: :choice(family, pick.at) }),
           tally: pick.tally,
           lift: if parent.is_empty() {
             pick.score
@@ -122,7 +126,7 @@ fn Beam.extensions(self, parent: [Clause], rows: [Size], overview: [Histogram]) 
   children
 }
 
-data Pick { clause: Clause, tally: Tally, score: F64, has_gap: Bool }
+data Pick { at: Size, tally: Tally, score: F64, has_gap: Bool }
 
 // Returns the family's choice that stands out most from `whole`. If that one lacks the gap, it's
 // followed by the best that has it, so that a broad, mild trend can't hide a severe extreme.
@@ -136,24 +140,20 @@ fn Beam.best_choices(
   proved require column < @table.columns.size and family < @table.columns[column].families.size
   proved require histogram.code_count() == @table.columns[column].code_count
 
-  claim every pick in result {
-    @table.has_clause(pick.clause) and pick.clause.column == column
-  }
+  claim every pick in result { pick.at < @table.columns[column].families[family].size }
 
   gap = @options.min_gap
   whole = histogram.total()
   var picks = List<Pick>()
   for at, choice in @table.columns[column].families[family] {
-    invariant every pick in picks {
-      pick.clause.column == column and pick.clause.family == family and pick.clause.choice < at
-    }
+    invariant every pick in picks { pick.at < at }
 
     tally = histogram.tally(choice)
     baseline = if is_first_term { whole.without(tally) } else { whole }
     if min(tally.cases, baseline.cases) < @min_rows or tally.cases == whole.cases { continue }
 
     picks.push(Pick {
-      clause: Clause { column, family, choice: at },
+      at,
       tally,
       score: tally.standard_score(whole),
       has_gap: tally.reaches(gap) and tally.exceeds(baseline, gap),
@@ -166,4 +166,4 @@ fn Beam.best_choices(
   if with_gap.max_by(pick => pick.score) is some(second) { [best, second] } else { [best] }
 }
 
-fn joined(clauses: [Clause], clause: Clause) -> List<Clause> { (clauses + [clause]).sorted() }
+fn joined(clauses: [Clause], clause: Clause) -> List<Clause> { in_order(clauses + [clause]) }

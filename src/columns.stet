@@ -1,11 +1,12 @@
 // Lays out one attribute of the searched cases so that a single pass can tally all of its tests.
 //
 // Each case, or row, gets a code. Code 0 means that it lacks the attribute. Then come a code for
-// each stretch between cut-offs, one for all the rare categories, and one for each common category.
-// So each test accepts a range of codes, less at most one.
+// each stretch between cut-offs, one for all the rare categories, and one for each other category.
+// So each test but a set accepts a range of codes, less at most one.
 import ./cases { Case, Goal }
 import ./conditions { Test }
 import ./cuts
+import ./sets { min_category_size }
 import ./tally { Tally }
 import ./values { Values, by_attribute }
 
@@ -25,22 +26,30 @@ pub spec fn Choice.fits(self, code_count: Int) -> Bool {
   @from <= @to <= code_count and if @except is some(code) { @from <= code < @to }
 }
 
+// A test on a column. It's a Choice, given by its family and its place there, or else the codes of
+// a set's categories, in rising order.
+pub type Selector = choice(Size, Size) | set(List<Size>)
+
 pub type Column {
   pub readonly attribute: Text,
   pub readonly codes: List<u32>,
   pub readonly code_count: Size,
+  // The categories that have codes of their own, in order. Those are the last codes.
+  pub readonly names: List<Text>,
   // The choices in a family are variations on one idea, such as `x < 3` and `x < 4`, so the search
   // only pursues the best of them. The first family is always just `present`.
   pub readonly families: List<List<Choice>>,
 }
   claim every code in @codes { code < @code_count }
+  claim @names.size <= @code_count
   claim @families.size > 0 and @families[0].size == 1 and @families[0][0].test is :present
   claim every family in @families {
     every choice in family { choice.fits(@code_count) }
   }
 
-// Leaves out each attribute and category that fewer than `min_rows` cases have. The result is in
-// order of name, so that ties in the search don't depend on the order of the cases.
+// Leaves out each attribute that fewer than `min_rows` cases have, and such a category gets no
+// Choice. The result is in order of name, so that ties in the search don't depend on the order of
+// the cases.
 pub fn of_cases(cases: [Case], min_rows: Size) -> List<Column> {
   claim every column in result { column.codes.size == cases.size }
 
@@ -59,11 +68,12 @@ fn Column.new(attribute: Str, values: Values, row_count: Size, min_rows: Size) -
   claim result.codes.size == row_count
 
   cut_offs = cuts.choose(values.numbers.map(((_, number)) => number))
-  common = values.categories
-    .filter_map((name, rows) => if rows.size >= min_rows { some(name) } else { none })
+  min_named_rows = min(min_rows, min_category_size)
+  names = values.categories
+    .filter_map((name, rows) => if rows.size >= min_named_rows { some(name) } else { none })
     .sorted()
   rare_code = cut_offs.size + 2
-  code_count = rare_code + 1 + common.size
+  code_count = rare_code + 1 + names.size
   if code_count > 1 << 32 { run_out_of_codes() }
 
   var codes = List.filled(row_count, u32(0))
@@ -72,10 +82,10 @@ fn Column.new(attribute: Str, values: Values, row_count: Size, min_rows: Size) -
   }
 
   for name, rows in values.categories {
-    code = if rows.size < min_rows {
+    code = if rows.size < min_named_rows {
       rare_code
     } else {
-      rare_code + 1 + common.partition_point(each => each < name)
+      rare_code + 1 + names.partition_point(each => each < name)
     }
 
     for row in rows { codes[row] = u32(code) }
@@ -92,18 +102,49 @@ fn Column.new(attribute: Str, values: Values, row_count: Size, min_rows: Size) -
     [Choice { test: :missing, from: 0, to: 1 }],
   ]
 
-  for at, name in common {
+  // Of two categories, it's plainer to name the other one.
+  is_pair = values.numbers.is_empty()
+    and values.categories.size == 2
+    and values.categories.all((_, rows) => rows.size >= min_rows)
+  for at, name in names {
+    if values.categories.get(name) is some(rows) and rows.size < min_rows { continue }
+
     code = rare_code + 1 + at
     families.push([Choice { test: :equals(name), from: code, to: code + 1 }])
-
-    // Of two categories, it's plainer to name the other one.
-    if common.size != 2 or values.categories.size > 2 or not values.numbers.is_empty() {
+    if not is_pair {
       other_than.push(Choice { test: :other_than(name), from: 1, to: code_count, except: code })
     }
   }
 
   families.append([at_least, below, other_than])
-  Column { attribute, codes, code_count, families }
+  Column { attribute, codes, code_count, names, families }
+}
+
+pub fn Column.first_named_code(self) -> Size { @code_count - @names.size }
+
+pub spec fn Column.has_selector(self, selector: Selector) -> Bool {
+  match selector {
+    :choice(family, at) => family < @families.size and at < @families[family].size
+    :set(codes) => every code in codes { @first_named_code() <= code < @code_count }
+  }
+}
+
+pub fn Column.accepts(self, selector: Selector, code: Size) -> Bool {
+  proved require @has_selector(selector)
+
+  match selector {
+    :choice(family, at) => @families[family][at].accepts(code)
+    :set(codes) => codes.has(code)
+  }
+}
+
+pub fn Column.test(self, selector: Selector) -> Test {
+  proved require @has_selector(selector)
+
+  match selector {
+    :choice(family, at) => @families[family][at].test
+    :set(codes) => :one_of(codes.map(code => @names[code - @first_named_code()]))
+  }
 }
 
 // It would take billions of cases to get here. Wider codes would double the size of every column.

@@ -52,3 +52,25 @@ test "each choice accepts and tallies the cases that meet its test" (rows: List<
     }
   }
 }
+
+test "a set can name a category of five cases, though it's too small for a test of its own" {
+  cases = cases_of([
+    Block { attributes: "x=d", size: 10, failed: 0 },
+    Block { attributes: "x=c", size: 4, failed: 0 },
+    Block { attributes: "x=b", size: 6, failed: 0 },
+    Block { attributes: "x=a", size: 5, failed: 0 },
+    Block { attributes: "x=1", size: 5, failed: 0 },
+    Block { attributes: "", size: 5, failed: 0 },
+  ])
+
+  [column] = of_cases(cases, 10) else panic("there's one attribute")
+  expect tests_of(column) == ["x is present", "x is missing", `x = "d"`, `x != "d"`]
+  expect column.names == ["a", "b", "d"]
+
+  set = Selector.set([column.first_named_code(), column.first_named_code() + 2])
+  term = Term { attribute: "x", test: column.test(set) }
+  expect "{term}" == `x in ("a", "d")`
+  for row, case in cases {
+    expect column.accepts(set, column.codes[row]) == term.matches(case)
+  }
+}

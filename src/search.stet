@@ -163,8 +163,7 @@ fn simplified(table: Table, clauses: [Clause], rows: [Size]) -> List<Clause> {
     loosened = replaced(kept, clause, clause.presence())
     if not others.is_empty() and not stands_out(table, kept, others, rows) {
       kept = others
-    } else if table.choice(clause).test is not :missing
-        and not stands_out(table, kept, loosened, rows) {
+    } else if table.test(clause) is not :missing and not stands_out(table, kept, loosened, rows) {
       kept = loosened
     }
   }

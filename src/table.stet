@@ -1,24 +1,29 @@
 // The searched cases, in the form that the search works on.
 import ./cases { Case, Goal }
-import ./columns { Choice, Column, Histogram, Outcome }
-import ./conditions { Condition, Term, proper_sublists }
+import ./columns { Choice, Column, Histogram, Outcome, Selector }
+import ./conditions { Condition, Term, Test, proper_sublists }
 import ./evidence { Evidence }
 import ./tally { Tally }
 
 pub type Table { goal: Goal, pub readonly columns: List<Column>, outcomes: List<Outcome> }
   claim every column in @columns { column.codes.size == @outcomes.size }
 
-// A term, given by where its Choice is in the table. A list of these stands for a condition, and
-// is kept sorted so that equal conditions are equal lists.
-pub data Clause { column: Size, family: Size, choice: Size }
+// A term on one of the table's columns. A list of these stands for a condition, and is kept sorted
+// so that equal conditions are equal lists.
+pub data Clause { column: Size, selector: Selector }
 
-pub Clause is Ordered
+pub fn in_order(clauses: [Clause]) -> List<Clause> {
+  clauses.sorted_by(clause => match clause.selector {
+    :choice(family, at) => (clause.column, family, at)
+    :set(_) => (clause.column, Size(0), Size(0))  // A set has its column to itself.
+  })
+}
 
 // The clause that only asks for this one's attribute to be present.
-pub fn Clause.presence(self) -> Clause { Clause { column: @column, family: 0, choice: 0 } }
+pub fn Clause.presence(self) -> Clause { Clause { column: @column, selector: :choice(0, 0) } }
 
 pub fn replaced(clauses: [Clause], unwanted: Clause, wanted: Clause) -> List<Clause> {
-  clauses.map(clause => if clause == unwanted { wanted } else { clause }).sorted()
+  in_order(clauses.map(clause => if clause == unwanted { wanted } else { clause }))
 }
 
 pub spec fn Table.has_rows(self, rows: [Size]) -> Bool {
@@ -26,9 +31,7 @@ pub spec fn Table.has_rows(self, rows: [Size]) -> Bool {
 }
 
 pub spec fn Table.has_clause(self, clause: Clause) -> Bool {
-  clause.column < @columns.size
-    and clause.family < @columns[clause.column].families.size
-    and clause.choice < @columns[clause.column].families[clause.family].size
+  clause.column < @columns.size and @columns[clause.column].has_selector(clause.selector)
 }
 
 pub spec fn Table.has_clauses(self, clauses: [Clause]) -> Bool {
@@ -49,10 +52,10 @@ pub fn Table.all_rows(self) -> List<Size> {
   List.filled_by(@outcomes.size, row => Size(row))
 }
 
-pub fn Table.choice(self, clause: Clause) -> read Choice {
+pub fn Table.test(self, clause: Clause) -> Test {
   proved require @has_clause(clause)
 
-  @columns[clause.column].families[clause.family][clause.choice]
+  @columns[clause.column].test(clause.selector)
 }
 
 pub fn Table.condition(self, clauses: [Clause]) -> Condition {
@@ -60,7 +63,7 @@ pub fn Table.condition(self, clauses: [Clause]) -> Condition {
 
   terms = clauses.map(clause => Term {
     attribute: @columns[clause.column].attribute,
-    test: @choice(clause).test,
+    test: @test(clause),
   })
 
   Condition { terms }
@@ -69,7 +72,10 @@ pub fn Table.condition(self, clauses: [Clause]) -> Condition {
 fn Table.meets(self, row: Size, clauses: [Clause]) -> Bool {
   proved require row < @outcomes.size and @has_clauses(clauses)
 
-  clauses.all(clause => @choice(clause).accepts(@columns[clause.column].codes[row]))
+  clauses.all(clause => {
+    column = @columns[clause.column]
+    column.accepts(clause.selector, column.codes[row])
+  })
 }
 
 // Returns those of the rows that meet all of the clauses.
@@ -98,13 +104,13 @@ pub fn Table.rewordings(self, clauses: [Clause]) -> List<List<Clause>> {
 
   var found = List<List<Clause>>()
   for clause in clauses {
-    if @choice(clause).test is not :other_than(_) { continue }
+    if @test(clause) is not :other_than(_) { continue }
 
     // A category that all of these rows have isn't the one that's ruled out, so it adds no rows.
     inside = @select(@all_rows(), clauses)
     for family, choices in @columns[clause.column].families {
       [Choice { test: :equals(_), .. }] = choices else continue
-      equals = Clause { column: clause.column, family, choice: 0 }
+      equals = Clause { column: clause.column, selector: :choice(family, 0) }
       if inside.all(row => @meets(row, [equals])) { found.push(replaced(clauses, clause, equals)) }
     }
   }
@@ -162,7 +168,7 @@ pub spec fn Table.admits(self, row: Size, clauses: [Clause]) -> Bool {
   every clause in clauses {
     row < @outcomes.size
       and @has_clause(clause)
-      and @choice(clause).accepts(@columns[clause.column].codes[row])
+      and @columns[clause.column].accepts(clause.selector, @columns[clause.column].codes[row])
   }
 }
 
