@@ -129,7 +129,8 @@ fn Draw.upper_tail(self, start: Int) -> F64 {
   chance
 }
 
-fn ln_choose(n: Int, k: Int) -> F64 {
+// Returns the logarithm of the number of ways to choose k things from n.
+pub fn ln_choose(n: Int, k: Int) -> F64 {
   proved require 0 <= k <= n < Int.max_value()
 
   F64(n + 1).ln_gamma() - F64(k + 1).ln_gamma() - F64(n - k + 1).ln_gamma()

@@ -18,6 +18,8 @@ pub fn Tally.of(counts: Counts, goal: Goal) -> Tally {
 // The number of failures, or how far that number has risen.
 pub fn Tally.harm(self) -> Int { @worse - @better }
 
+pub fn Tally.unchanged(self) -> Int { @cases - @worse - @better }
+
 // The harm per case.
 pub fn Tally.rate(self) -> F64 { F64(@harm()) / F64(@cases) }
 

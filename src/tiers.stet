@@ -1,0 +1,191 @@
+// Picks out an attribute's weak categories, and sorts them into tiers that are about equally weak.
+//
+// Among many categories, the worst few always look striking together. So a way to divide them is
+// scored by how much likelier it makes the results, less the number of ways that it was picked
+// from. Both are natural logarithms.
+import ./cases { Goal }
+import ./chance
+import ./options { Gap }
+import ./sets { is_weak }
+import ./tally { Tally }
+
+// A division has to make the results about 20 times likelier, after allowing for luck.
+const min_score = 3.0
+
+pub data Category { code: Size, tally: Tally }
+
+// Some rows, and the categories that enough of them have for a set.
+pub data Breakdown { whole: Tally, categories: List<Category> }
+
+// What it takes for some categories to be a spot.
+pub data Standard { goal: Goal, gap: Gap, min_rows: Size }
+
+// Whether the categories could be different parts of the whole.
+pub spec fn fit_in(categories: [Category], whole: Tally) -> Bool {
+  (every category in categories { category.tally.unchanged() >= 0 })
+    and categories.sum(category => category.tally.worse) <= whole.worse
+    and categories.sum(category => category.tally.better) <= whole.better
+    and categories.sum(category => category.tally.unchanged()) <= whole.unchanged()
+}
+
+pub spec fn Breakdown.is_valid(self) -> Bool { fit_in(@categories, @whole) }
+
+// Returns the tally of the categories that have these codes.
+pub fn Breakdown.tally(self, codes: [Size]) -> Tally {
+  proved require @is_valid()
+
+  claim @whole.includes(result)
+
+  total(@categories.filter(category => codes.has(category.code)), proof_only(@whole))
+}
+
+// Returns the codes in each tier. The worst tier comes first, as do its most striking categories.
+pub fn Breakdown.tiers(self, standard: Standard) -> List<List<Size>> {
+  proved require @is_valid()
+
+  var weak = @weak_enough(standard).sorted_by(category => -category.tally.rate())
+  var found = List<List<Size>>()
+  while not weak.is_empty() {
+    decreases weak.size
+    invariant fit_in(weak, @whole)
+
+    milder = weak.split_off(first_tier_size(weak, standard.min_rows, proof_only(@whole)))
+    found.push(most_striking_first(weak, @whole).map(category => category.code))
+    weak = milder
+  }
+
+  found
+}
+
+// Returns weak categories with `min_rows` between them, if there are any. Those that are too small
+// are joined by milder ones, which they would otherwise hide.
+fn Breakdown.weak_enough(self, standard: Standard) -> List<Category> {
+  proved require @is_valid()
+
+  claim fit_in(result, @whole)
+
+  var found = weakest(@categories, @whole, standard)
+  for _ in @categories {
+    invariant fit_in(found, @whole)
+
+    tally = total(found, proof_only(@whole))
+    if found.is_empty() or tally.cases >= standard.min_rows { return found }
+
+    codes = Set.of(found.map(category => category.code))
+    others = @categories.filter(category => not codes.has(category.code))
+    milder = weakest(others, @whole.without(tally), standard)
+    if milder.is_empty() { break }
+    found.append(milder)
+  }
+
+  []
+}
+
+// Returns the categories that stand out most from all the other rows, each by the gap.
+fn weakest(categories: [Category], whole: Tally, standard: Standard) -> List<Category> {
+  proved require fit_in(categories, whole)
+
+  claim fit_in(result, whole)
+
+  Standard { goal, gap, .. } = standard
+  var suspects = most_striking_first(
+    categories.filter(category => category.tally.reaches(gap) and not may_be_flaky(category.tally)),
+    whole,
+  )
+
+  loop {
+    decreases suspects.size
+    invariant fit_in(suspects, whole)
+
+    size = best_cut(suspects, whole, categories.size, (group, rest) => group.rate() > rest.rate())
+      else return []
+    left = whole.without(total(suspects[..size], proof_only(whole)))
+    if suspects[..size].all(category => is_weak(category.tally, left, goal, gap)) {
+      return suspects[..size]
+    }
+
+    suspects.retain(category => is_weak(category.tally, left, goal, gap))
+  }
+}
+
+// Whether results that merely flip could explain the harm, to within two standard deviations. About
+// as many would flip for the worse as did for the better.
+fn may_be_flaky(tally: Tally) -> Bool { F64(tally.harm()) < 2.0 * (2.0 * F64(tally.better)).sqrt() }
+
+// `weak` has the highest rates first.
+fn first_tier_size(weak: [Category], min_rows: Size, whole: ProofOnly<Tally>) -> Size {
+  proved require weak.size > 0 and fit_in(weak, whole)
+
+  claim 0 < result <= weak.size
+
+  var size = weak.size
+  loop {
+    decreases size
+    invariant 0 < size <= weak.size
+
+    cut = best_cut(weak[..size - 1], total(weak[..size], whole), size, (worse, milder) => {
+      min(worse.cases, milder.cases) >= min_rows and worse.rate() > 2.0 * milder.rate()
+    })
+
+    size = cut else return size
+  }
+}
+
+// Returns how many of the first categories are best told apart from the rest of the whole, unless
+// that may be luck. They were picked from `count` categories.
+fn best_cut(
+  categories: [Category],
+  whole: Tally,
+  count: Size,
+  is_allowed: pure fn(Tally, Tally) -> Bool,
+) -> Size? {
+  proved require fit_in(categories, whole) and categories.size <= count
+
+  claim if result is some(size) { 0 < size <= categories.size }
+
+  undivided = ln_likelihood(whole)
+  var rest = whole, best: Size? = none, best_score = min_score
+  for at, category in categories {
+    invariant fit_in(categories[at..], rest) and whole.includes(rest)
+    invariant if best is some(size) { 0 < size <= at }
+
+    rest = rest.without(category.tally)
+    group = whole.without(rest)
+    if not is_allowed(group, rest) { continue }
+
+    score = ln_likelihood(group) + ln_likelihood(rest) - undivided - chance.ln_choose(count, at + 1)
+    if score > best_score {
+      best = at + 1
+      best_score = score
+    }
+  }
+
+  best
+}
+
+// Returns the logarithm of the chance of just these outcomes, at the tally's own rates.
+fn ln_likelihood(tally: Tally) -> F64 {
+  var sum = 0.0
+  for count in [Int(tally.worse), tally.better, tally.unchanged()] {
+    if count > 0 { sum += F64(count) * (F64(count) / F64(tally.cases)).ln() }
+  }
+
+  sum
+}
+
+fn most_striking_first(categories: [Category], whole: Tally) -> List<Category> {
+  claim is_permutation(result, categories)
+
+  categories.sorted_by(category => -category.tally.standard_score(whole))
+}
+
+fn total(categories: [Category], whole: ProofOnly<Tally>) -> Tally {
+  proved require fit_in(categories, whole)
+
+  claim whole.includes(result)
+
+  worse = categories.sum(category => category.tally.worse)
+  better = categories.sum(category => category.tally.better)
+  unchanged = categories.sum(category => category.tally.unchanged())
+  Tally { cases: worse + better + unchanged, worse, better }
+}
