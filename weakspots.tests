@@ -88,7 +88,7 @@ test "groups that are too small to report don't crowd out a weak spot" {
     ]
   )
 
-  expect conditions_in(find_failures(cases)) == [`kind = "weak"`]
+  expect conditions_in(find_failures(cases, Options { max_categories: 1 })) == [`kind = "weak"`]
 }
 
 test "a cut-off is widened if the worst cases alone are too few to report" {

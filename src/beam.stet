@@ -3,6 +3,7 @@ import ./columns { Histogram }
 import ./options { Options }
 import ./table { Clause, Table, in_order }
 import ./tally { Tally }
+import ./tiers { Standard }
 
 pub data Beam { table: Table, options: Options, min_rows: Size }
 
@@ -15,6 +16,12 @@ pub data Candidate {
   lift: F64,
   // Whether it's worse than the condition that it extends by the minimum gap.
   has_gap: Bool,
+  // See `Table.luck`.
+  luck: F64,
+}
+
+pub fn Beam.standard(self) -> Standard {
+  Standard { goal: @table.goal, gap: @options.min_gap, min_rows: @min_rows }
 }
 
 pub spec fn Beam.are_well_formed(self, candidates: [Candidate], max_size: Int) -> Bool {
@@ -52,7 +59,7 @@ pub fn Beam.explore(self, rows: [Size]) -> List<Candidate> {
   }
 
   everyone = @table.tally(rows)
-  found.sort_by(candidate => -candidate.tally.standard_score(everyone))
+  found.sort_by(candidate => -less_luck(candidate.tally.standard_score(everyone), candidate.luck))
   found
 }
 
@@ -91,15 +98,19 @@ fn Beam.overview(self, rows: [Size]) -> List<Histogram> {
   List.filled_by(@table.columns.size, column => @table.histogram(column, rows))
 }
 
-// Returns the best ways to add a term to `parent`, from each family that it hasn't used.
+// Returns the best ways to add a term to `parent`, from the sets and each family that it hasn't
+// used.
 fn Beam.extensions(self, parent: [Clause], rows: [Size], overview: [Histogram]) -> List<Candidate> {
   proved require @table.has_rows(rows) and @table.has_clauses(parent) and @is_overview(overview)
 
   claim @are_well_formed(result, parent.size + 1)
 
   inside = @table.select(rows, parent)
+  luck = @table.luck(parent)
   var children = List<Candidate>()
   for column, histogram in @overview(inside) {
+    if parent.any(clause => clause.column == column and clause.selector is :set(_)) { continue }
+
     for family in 0..@table.columns[column].families.size {
       if parent.any(
         clause => clause.column == column and clause.selector is :choice(used, _) and used == family
@@ -107,26 +118,89 @@ fn Beam.extensions(self, parent: [Clause], rows: [Size], overview: [Histogram]) 
         continue
       }
 
-      for pick in @best_choices(column, family, histogram, parent.is_empty()) {
-        alone = overview[column].tally(@table.columns[column].families[family][pick.at])
+      for (at, pick) in @best_choices(column, family, histogram, parent.is_empty()) {
+        alone = overview[column].tally(@table.columns[column].families[family][at])
         children.push(Candidate {
-          clauses: joined(parent, Clause { column, selector: :choice(family, pick.at) }),
+          clauses: joined(parent, Clause { column, selector: :choice(family, at) }),
           tally: pick.tally,
-          lift: if parent.is_empty() {
-            pick.score
-          } else {
-            min(pick.score, pick.tally.standard_score(alone))
-          },
+          lift: pick.lift(alone, parent.is_empty()),
           has_gap: pick.has_gap,
+          luck,
         })
       }
+    }
+
+    if @options.max_categories > 1 and not parent.any(clause => clause.column == column) {
+      children.append(@with_sets(parent, column, histogram, overview[column]))
     }
   }
 
   children
 }
 
-data Pick { at: Size, tally: Tally, score: F64, has_gap: Bool }
+// Returns `parent` with a set for each of the column's tiers. `inside` is the histogram of the
+// parent's rows, and `overall` is that of all the rows.
+fn Beam.with_sets(
+  self,
+  parent: [Clause],
+  column: Size,
+  inside: Histogram,
+  overall: Histogram,
+) -> List<Candidate> {
+  proved require @table.has_clauses(parent) and column < @table.columns.size
+  proved require inside.code_count() == @table.columns[column].code_count
+  proved require overall.code_count() == @table.columns[column].code_count
+
+  claim @are_well_formed(result, parent.size + 1)
+
+  breakdown = @table.columns[column].breakdown(inside)
+  var children = List<Candidate>()
+  for tier in breakdown.tiers(@standard()) {
+    if tier.size == 1 { continue }
+
+    codes = tier.first_items(@options.max_categories)
+    pick = @pick(breakdown.tally(codes), breakdown.whole, parent.is_empty()) else continue
+    selector = @table.columns[column].selector_for(codes) else continue
+    clause = Clause { column, selector }
+    alone = @table.columns[column].breakdown(overall).tally(codes)
+    luck = @table.luck([clause])
+    children.push(Candidate {
+      clauses: joined(parent, clause),
+      tally: pick.tally,
+      lift: less_luck(pick.lift(alone, parent.is_empty()), luck),
+      has_gap: pick.has_gap,
+      luck: @table.luck(parent) + luck,
+    })
+  }
+
+  children
+}
+
+// Takes from a standard score about what luck may have added, so that a set only comes before a
+// plainer term if it's really better.
+fn less_luck(score: F64, luck: F64) -> F64 { score - luck / max(score, 1.0) }
+
+data Pick { tally: Tally, score: F64, has_gap: Bool }
+
+// Judges the rows that a term picks from its parent's. Returns none if they're too few or too many.
+fn Beam.pick(self, tally: Tally, whole: Tally, is_first_term: Bool) -> Pick? {
+  proved require whole.includes(tally)
+
+  baseline = if is_first_term { whole.without(tally) } else { whole }
+  if min(tally.cases, baseline.cases) < @min_rows or tally.cases == whole.cases { return none }
+
+  gap = @options.min_gap
+  Pick {
+    tally,
+    score: tally.standard_score(whole),
+    has_gap: tally.reaches(gap) and tally.exceeds(baseline, gap),
+  }
+}
+
+// `alone` is what the term picks from all the rows.
+fn Pick.lift(self, alone: Tally, is_first_term: Bool) -> F64 {
+  if is_first_term { @score } else { min(@score, @tally.standard_score(alone)) }
+}
 
 // Returns the family's choice that stands out most from `whole`. If that one lacks the gap, it's
 // followed by the best that has it, so that a broad, mild trend can't hide a severe extreme.
@@ -136,34 +210,24 @@ fn Beam.best_choices(
   family: Size,
   histogram: Histogram,
   is_first_term: Bool,
-) -> List<Pick> {
+) -> List<(Size, Pick)> {
   proved require column < @table.columns.size and family < @table.columns[column].families.size
   proved require histogram.code_count() == @table.columns[column].code_count
 
-  claim every pick in result { pick.at < @table.columns[column].families[family].size }
+  claim every pick in result { pick.0 < @table.columns[column].families[family].size }
 
-  gap = @options.min_gap
-  whole = histogram.total()
-  var picks = List<Pick>()
+  var picks = List<(Size, Pick)>()
   for at, choice in @table.columns[column].families[family] {
-    invariant every pick in picks { pick.at < at }
+    invariant every earlier in picks { earlier.0 < at }
 
-    tally = histogram.tally(choice)
-    baseline = if is_first_term { whole.without(tally) } else { whole }
-    if min(tally.cases, baseline.cases) < @min_rows or tally.cases == whole.cases { continue }
-
-    picks.push(Pick {
-      at,
-      tally,
-      score: tally.standard_score(whole),
-      has_gap: tally.reaches(gap) and tally.exceeds(baseline, gap),
-    })
+    pick = @pick(histogram.tally(choice), histogram.total(), is_first_term) else continue
+    picks.push((at, pick))
   }
 
-  best = picks.max_by(pick => pick.score) else return []
-  if best.has_gap { return [best] }
-  with_gap = picks.filter(pick => pick.has_gap)
-  if with_gap.max_by(pick => pick.score) is some(second) { [best, second] } else { [best] }
+  best = picks.max_by(((_, pick)) => pick.score) else return []
+  if best.1.has_gap { return [best] }
+  with_gap = picks.filter(((_, pick)) => pick.has_gap)
+  if with_gap.max_by(((_, pick)) => pick.score) is some(second) { [best, second] } else { [best] }
 }
 
 fn joined(clauses: [Clause], clause: Clause) -> List<Clause> { in_order(clauses + [clause]) }

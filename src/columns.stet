@@ -8,6 +8,7 @@ import ./conditions { Test }
 import ./cuts
 import ./sets { min_category_size }
 import ./tally { Tally }
+import ./tiers { Breakdown, Category }
 import ./values { Values, by_attribute }
 
 pub type Outcome = even | worse | better
@@ -125,7 +126,8 @@ pub fn Column.first_named_code(self) -> Size { @code_count - @names.size }
 pub spec fn Column.has_selector(self, selector: Selector) -> Bool {
   match selector {
     :choice(family, at) => family < @families.size and at < @families[family].size
-    :set(codes) => every code in codes { @first_named_code() <= code < @code_count }
+    :set(codes) => 1 <= codes.size <= @names.size
+      and every code in codes { @first_named_code() <= code < @code_count }
   }
 }
 
@@ -145,6 +147,26 @@ pub fn Column.test(self, selector: Selector) -> Test {
     :choice(family, at) => @families[family][at].test
     :set(codes) => :one_of(codes.map(code => @names[code - @first_named_code()]))
   }
+}
+
+// Returns the test for just the named categories that have these codes. There's none for one that's
+// too small by itself.
+pub fn Column.selector_for(self, codes: [Size]) -> Selector? {
+  claim if result is some(selector) { @has_selector(selector) }
+
+  named = List
+    .filled_by(@names.size, at => Size(@first_named_code() + at))
+    .filter(code => codes.has(code))
+  if named.size >= 2 { return :set(named) }
+
+  code = try named.first()
+  for family, choices in @families {
+    if choices is [Choice { test: :equals(_), from, .. }] and from == code {
+      return :choice(family, 0)
+    }
+  }
+
+  none
 }
 
 // It would take billions of cases to get here. Wider codes would double the size of every column.
@@ -201,6 +223,22 @@ pub fn Histogram.tally(self, choice: Choice) -> Tally {
 
   in_range = @between(choice.from, choice.to)
   if choice.except is some(code) { in_range.without(@between(code, code + 1)) } else { in_range }
+}
+
+pub fn Column.breakdown(self, histogram: Histogram) -> Breakdown {
+  proved require histogram.code_count() == @code_count
+
+  claim result.is_valid()
+
+  var categories = List<Category>()
+  for code in @first_named_code()..@code_count {
+    invariant tiers.fit_in(categories, histogram.running[code])
+
+    tally = histogram.between(code, code + 1)
+    if tally.cases >= min_category_size { categories.push(Category { code, tally }) }
+  }
+
+  Breakdown { whole: histogram.total(), categories }
 }
 
 fn Histogram.between(self, from: Size, to: Size) -> Tally {

@@ -203,11 +203,12 @@ fn is_promising(search: Beam, clauses: [Clause], rows: [Size], all_rows: [Size])
   proved require search.table.has_rows(rows) and search.table.has_rows(all_rows)
   proved require search.table.has_clauses(clauses)
 
-  // A longer condition was picked from among far more, so it has to stand out further. Proposing
-  // noise would raise the bar that the real weak spots have to clear.
+  // A longer condition or a set was picked from among far more, so it has to stand out further.
+  // Proposing noise would raise the bar that the real weak spots have to clear.
   here = search.table.evidence(rows, clauses)
+  max_chance = promising.powi(clauses.size) / search.table.luck(clauses).exp()
   if not (shows_promise(here, search.options)
-      and chance.of_standing_out(here.new, here.uncovered) <= promising.powi(clauses.size)) {
+      and chance.of_standing_out(here.new, here.uncovered) <= max_chance) {
     return false
   }
 

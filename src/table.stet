@@ -1,11 +1,16 @@
 // The searched cases, in the form that the search works on.
 import ./cases { Case, Goal }
+import ./chance
 import ./columns { Choice, Column, Histogram, Outcome, Selector }
 import ./conditions { Condition, Term, Test, proper_sublists }
 import ./evidence { Evidence }
 import ./tally { Tally }
 
-pub type Table { goal: Goal, pub readonly columns: List<Column>, outcomes: List<Outcome> }
+pub type Table {
+  pub readonly goal: Goal,
+  pub readonly columns: List<Column>,
+  outcomes: List<Outcome>,
+}
   claim every column in @columns { column.codes.size == @outcomes.size }
 
 // A term on one of the table's columns. A list of these stands for a condition, and is kept sorted
@@ -69,6 +74,20 @@ pub fn Table.condition(self, clauses: [Clause]) -> Condition {
   Condition { terms }
 }
 
+// Returns the logarithm of the number of ways to fill up the sets, given one category of each. The
+// more ways there are, the further the best of them stands out by luck. It's 0 without a set.
+pub fn Table.luck(self, clauses: [Clause]) -> F64 {
+  proved require @has_clauses(clauses)
+
+  var luck = 0.0
+  for clause in clauses {
+    :set(codes) = clause.selector else continue
+    luck += chance.ln_choose(@columns[clause.column].names.size - 1, codes.size - 1)
+  }
+
+  luck
+}
+
 fn Table.meets(self, row: Size, clauses: [Clause]) -> Bool {
   proved require row < @outcomes.size and @has_clauses(clauses)
 
@@ -111,7 +130,7 @@ pub fn Table.rewordings(self, clauses: [Clause]) -> List<List<Clause>> {
     for family, choices in @columns[clause.column].families {
       [Choice { test: :equals(_), .. }] = choices else continue
       equals = Clause { column: clause.column, selector: :choice(family, 0) }
-      if inside.all(row => @meets(row, [equals])) { found.push(replaced(clauses, clause, equals)) }
+      if @reject(inside, [equals]).is_empty() { found.push(replaced(clauses, clause, equals)) }
     }
   }
 

@@ -246,7 +246,8 @@ test "groups with too few new cases don't crowd out a milder spot" {
     blocks.push(Block { attributes: "source=web batch=b{n}", size: 29, failed: 29 })
   }
 
-  expect conditions_in(search(blocks)) == [`source = "ocr"`, `batch = "weak"`]
+  expect conditions_in(search(blocks, options: Options { max_categories: 1 }))
+    == [`source = "ocr"`, `batch = "weak"`]
 }
 
 test "a cut-off is widened if it would add too few cases to the spots above" {

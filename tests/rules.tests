@@ -247,6 +247,7 @@ test "a plain weak spot is found, whatever groups are just too small to report" 
   )
 
   max_spots = 2 + Int(has_severe_spot)
-  spots = search(cases, goal, Options { min_size, max_spots, max_terms: 1 }).spots
+  options = Options { min_size, max_spots, max_terms: 1, max_categories: each(1, 8) }
+  spots = search(cases, goal, options).spots
   expect spots.any(spot => "{spot.condition}" == "x >= 2")
 }

@@ -1,0 +1,138 @@
+// Checks when several weak categories are named as one spot.
+import random
+import weakspots { Case, Condition, Counts, Goal, Options, Report, Term }
+import /src/helpers { Block, cases_of }
+
+fn search(blocks: [Block], goal: Goal = :failures, options: Options = Options {}) -> Report {
+  cases = cases_of(blocks, "c")
+  match goal {
+    :failures => weakspots.find_failures(cases, options)
+    :regressions => weakspots.find_regressions(cases, options)
+  }
+}
+
+fn conditions_in(report: Report) -> List<Text> { report.spots.map(spot => "{spot.condition}") }
+
+fn share(counts: Counts) -> Text { "{counts.failed}/{counts.cases}" }
+
+// Returns a block for each word in `endings`, which completes its attributes.
+fn groups(start: Str, endings: Str, failed: Int, size: Int) -> List<Block> {
+  endings.words().map(ending => Block { attributes: "{start}{ending}", size, failed })
+}
+
+// Returns words such as "l00 l01 l02".
+fn locales(from: Int, to: Int) -> Text {
+  List.filled_by(to - from, at => "l{(from + at).zero_pad(2)}").join(" ")
+}
+
+fn set_of(attribute: Str, words: Str) -> Condition {
+  Condition { terms: [Term { attribute, test: :one_of(words.words().map(word => Text(word))) }] }
+}
+
+fn seven_countries() -> List<Block> {
+  groups("country=", "JP KR CN", 100, 200) + groups("country=", "US GB DE FR", 24, 800)
+}
+
+test "equally weak countries share a spot, whose set counts as one term" {
+  report = search(seven_countries(), options: Options { max_terms: each(1, 3) })
+  expect conditions_in(report) == [`country in ("CN", "JP", "KR")`]
+  spot = report.spots[0]
+  expect spot.condition == set_of("country", "CN JP KR") and spot.parts.is_empty()
+  expect [spot.counts, spot.rest, spot.held_back].map(share) == ["300/600", "96/3200", "150/291"]
+}
+
+test "with max_categories 1, each country has its own spot" {
+  expect conditions_in(search(seven_countries(), options: Options { max_categories: 1 }))
+    == [`country = "JP"`, `country = "CN"`, `country = "KR"`]
+}
+
+test "categories below min_size make a spot together, without one that too few cases have" {
+  report = search(
+    groups("locale=", locales(0, 6), 18, 24)
+      + groups("locale=", locales(6, 60), 0, 24)
+      + groups("locale=", "zz", 4, 4),
+    each(Goal.all),
+  )
+
+  expect conditions_in(report) == [`locale in ("l00", "l01", "l02", "l03", "l04", "l05")`]
+  expect [report.spots[0].counts, report.spots[0].rest].map(share) == ["108/144", "4/1300"]
+}
+
+test "a set is one term of a longer condition" {
+  report = search(
+    groups("kind=flat country=", "JP KR CN", 23, 25)
+      + groups("kind=house country=", "JP KR CN", 4, 200)
+      + groups("kind=flat country=", "US GB DE FR", 3, 150)
+      + groups("kind=house country=", "US GB DE FR", 12, 600),
+    each(Goal.all),
+  )
+
+  expect conditions_in(report) == [`country in ("CN", "JP", "KR") and kind = "flat"`]
+  spot = report.spots[0]
+  expect [spot.counts, spot.rest].map(share) == ["69/75", "72/3600"]
+  expect spot.parts.map(part => "{part.condition}: {share(part.counts)}")
+    == [`country in ("CN", "JP", "KR"): 81/675`, `kind = "flat": 81/675`]
+}
+
+test "a set leaves out a healthy source, and without that source the != stays" {
+  blocks = groups("source=", "ocr", 900, 1000)
+    + groups("source=", "api", 600, 1000)
+    + groups("source=", "web", 60, 3000)
+  report = search(blocks + groups("source=", "csv", 4, 200))
+  expect conditions_in(report) == [`source in ("api", "ocr")`]
+  expect [report.spots[0].counts, report.spots[0].rest].map(share) == ["1500/2000", "64/3200"]
+  expect conditions_in(search(blocks)) == [`source != "web"`]
+}
+
+test "severe countries and mild ones get a set each" {
+  report = search(
+    groups("country=", "JP KR", 270, 300)
+      + groups("country=", "DE FR", 180, 600)
+      + groups("country=", "US GB", 60, 3000)
+  )
+
+  expect conditions_in(report) == [`country in ("JP", "KR")`, `country in ("DE", "FR")`]
+  expect [report.spots[1].new, report.spots[1].left].map(share) == ["360/1200", "120/6000"]
+}
+
+test "a country that was already weak stays out of a regression" {
+  var cases = cases_of(seven_countries(), "c")
+  for at, edit case in cases { case.passed_before = at < 400 or case.passed }
+  report = weakspots.find_regressions(cases)
+  expect conditions_in(report) == [`country in ("JP", "KR")`]
+  expect report.spots[0].counts.broke == 200 and report.spots[0].counts.cases == 400
+}
+
+// Of 40 locales, the first `weak_count` fail 60% of the time, and the others 5%.
+fn drawn_suite(weak_count: Int, edit rng: random.Rng) -> List<Case> {
+  List.filled_by(4000, n => {
+    locale = rng.below(40)
+    noise = "x={rng.float()} a=a{rng.below(3)} b=b{rng.below(200)}"
+    Case {
+      id: "c{n}",
+      attributes: helpers.attributes("locale=l{locale.zero_pad(2)} {noise}"),
+      passed: not rng.chance(if locale < weak_count { 0.6 } else { 0.05 }),
+    }
+  })
+}
+
+test "seven weak locales of forty are usually named exactly" {
+  set_time_limit(120s)
+  var rng = random.new(1), exact = 0
+  for _ in 0..100 {
+    spots = weakspots.find_failures(drawn_suite(7, edit rng)).spots
+    if spots.any(spot => spot.condition == set_of("locale", locales(0, 7))) { exact += 1 }
+  }
+
+  expect exact >= 90
+}
+
+test "noise among many categories is seldom reported" {
+  set_time_limit(120s)
+  var rng = random.new(2), alarms = 0
+  for _ in 0..200 {
+    if not weakspots.find_failures(drawn_suite(0, edit rng)).spots.is_empty() { alarms += 1 }
+  }
+
+  expect alarms <= 10
+}
