@@ -8,11 +8,12 @@ import ./chance
 import ./conditions { Condition, proper_sublists }
 import ./evidence { Evidence }
 import ./options { Options }
+import ./regrouping
 import ./table { Clause, Table, fewer_clauses_include, replaced }
 
 // The p-value at which a difference among the searched cases is worth following up. It's about one
 // over the number of ways to choose a term.
-const promising = 0.005
+pub const promising = 0.005
 
 // A candidate with less lift than this is far from promising, so it's spared the exact tests.
 const min_lift = 2.0
@@ -171,7 +172,8 @@ fn simplified(table: Table, clauses: [Clause], rows: [Size]) -> List<Clause> {
   kept
 }
 
-// Changes each `!=` to an `=` that picks the same rows, so long as the result is still promising.
+// Regroups the categories, and then changes each `!=` to an `=` that picks the same rows, so long
+// as the result is still promising.
 fn plainest(search: Beam, clauses: [Clause], rows: [Size], all_rows: [Size]) -> List<Clause> {
   proved require search.table.has_rows(rows) and search.table.has_rows(all_rows)
   proved require search.table.has_clauses(clauses)
@@ -179,12 +181,48 @@ fn plainest(search: Beam, clauses: [Clause], rows: [Size], all_rows: [Size]) -> 
   claim search.is_well_formed(result, clauses.size)
 
   var plain = copy clauses
+  for clause in clauses {
+    invariant search.is_well_formed(plain, clauses.size)
+
+    if plain.has(clause) { plain = regrouped(search, plain, clause, rows, all_rows) }
+  }
+
   for _ in clauses {
     rewordings = search.table.rewordings(plain)
     plain = rewordings.first_where(each => is_promising(search, each, rows, all_rows)) else break
   }
 
   plain
+}
+
+// Gives one of the clauses the categories that belong together, if the result is promising.
+fn regrouped(
+  search: Beam,
+  clauses: [Clause],
+  clause: Clause,
+  rows: [Size],
+  all_rows: [Size],
+) -> List<Clause> {
+  proved require search.table.has_rows(rows) and search.table.has_rows(all_rows)
+  proved require search.table.has_clauses(clauses) and search.table.has_clause(clause)
+
+  claim search.is_well_formed(result, clauses.size)
+
+  others = clauses.filter(other => other != clause)
+  for better in regrouping.replacements(search, clause, others, rows) {
+    if better == clause { break }
+    reworded = replaced(clauses, clause, better)
+    if is_promising(search, reworded, rows, all_rows) { return reworded }
+
+    // Some of the other clauses may only have served to keep healthy categories out of a `!=`.
+    if search.table.test(clause) is :other_than(_) and better.selector is :set(_) {
+      for part in reverse proper_sublists(reworded) {
+        if part.has(better) and is_promising(search, part, rows, all_rows) { return part }
+      }
+    }
+  }
+
+  clauses
 }
 
 fn stands_out(table: Table, narrow: [Clause], wide: [Clause], rows: [Size]) -> Bool {

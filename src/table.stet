@@ -5,6 +5,7 @@ import ./columns { Choice, Column, Histogram, Outcome, Selector }
 import ./conditions { Condition, Term, Test, proper_sublists }
 import ./evidence { Evidence }
 import ./tally { Tally }
+import ./tiers { Breakdown }
 
 pub type Table {
   pub readonly goal: Goal,
@@ -137,6 +138,28 @@ pub fn Table.rewordings(self, clauses: [Clause]) -> List<List<Clause>> {
   found
 }
 
+// Returns each `!=` that, beside the other clauses, picks the same rows as these of the column's
+// codes do.
+pub fn Table.exclusions_for(self, column: Size, codes: [Size], others: [Clause]) -> List<Clause> {
+  proved require column < @columns.size and @has_clauses(others)
+
+  claim @has_clauses(result)
+
+  histogram = @histogram(column, @select(@all_rows(), others))
+  wanted = @columns[column].breakdown(histogram).tally(codes)
+  var found = List<Clause>()
+  for family, choices in @columns[column].families {
+    for at, choice in choices {
+      code = choice.except else continue
+      if histogram.tally(choice) == wanted and not codes.has(code) {
+        found.push(Clause { column, selector: :choice(family, at) })
+      }
+    }
+  }
+
+  found
+}
+
 pub fn Table.tally(self, rows: [Size]) -> Tally {
   proved require @has_rows(rows)
 
@@ -161,6 +184,14 @@ pub fn Table.histogram(self, column: Size, rows: [Size]) -> Histogram {
   proved require column < @columns.size and @has_rows(rows)
 
   @columns[column].histogram(rows, @outcomes)
+}
+
+pub fn Table.breakdown(self, column: Size, rows: [Size]) -> Breakdown {
+  proved require column < @columns.size and @has_rows(rows)
+
+  claim result.is_valid()
+
+  @columns[column].breakdown(@histogram(column, rows))
 }
 
 // Returns the evidence for a condition, as if no rows but these existed.

@@ -103,6 +103,98 @@ test "a country that was already weak stays out of a regression" {
   expect report.spots[0].counts.broke == 200 and report.spots[0].counts.cases == 400
 }
 
+test "a != gives way however few cases its healthy category has" {
+  report = search(
+    groups("source=", "ocr api", 700, 1000)
+      + groups("source=", "web", 60, 3000)
+      + groups("source=", "csv", 0, each(4, 12, 40)),
+    each(Goal.all),
+  )
+
+  expect conditions_in(report) == [`source in ("api", "ocr")`]
+}
+
+test "a != stays if a set would only lose weak cases" {
+  report = search(
+    groups("source=", "ocr api", 700, 1000)
+      + groups("source=", "web", 60, 3000)
+      + groups("source=", "fax", 4, 4)
+  )
+
+  expect conditions_in(report) == [`source != "web"`]
+}
+
+test "a != gives way to several sets, if it has a healthy category and they have room" {
+  (csv_size, max_spots) = (each(0, 200), each(1, 2))
+  report = search(
+    groups("source=", locales(0, 12), 100, 200)
+      + groups("source=", "web", 60, 3000)
+      + groups("source=", "csv", 0, csv_size),
+    options: Options { max_spots },
+  )
+
+  if csv_size == 200 and max_spots == 2 {
+    expect report.spots.map(spot => share(spot.counts)).sorted() == ["400/800", "800/1600"]
+  } else {
+    expect conditions_in(report) == [`source != "web"`]
+  }
+}
+
+test "a term that only kept a healthy category out of a != goes with it" {
+  report = search(
+    groups("kind=flat source=", "ocr api", 700, 1000)
+      + groups("kind=house source=", "ocr api", 0, 60)
+      + groups("kind=flat source=", "web", 60, 3000)
+      + groups("kind=flat source=", "csv", 0, 40)
+      + groups("kind=house source=", "csv", 40, 2000)
+  )
+
+  expect conditions_in(report) == [`source in ("api", "ocr")`]
+}
+
+type Hundreds = Int where 2 <= it <= 20
+
+fn country(name: Str, hundreds: Int, percent: Int) -> Block {
+  Block { attributes: "country={name}", size: 100 * hundreds, failed: percent * hundreds }
+}
+
+test "severe categories stay apart from mild ones, whatever their sizes" (
+  sizes: [Hundreds; 4],
+  has_one_healthy: Bool,
+  goal: Goal,
+) {
+  weak: List<Block> = [
+    country("JP", sizes[0], 90),
+    country("KR", sizes[1], 90),
+    country("DE", sizes[2], 30),
+    country("FR", sizes[3], 30),
+  ]
+
+  healthy = groups("country=", if has_one_healthy { "US" } else { "US GB" }, 40, 2000)
+  expect conditions_in(search(weak + healthy, goal))
+    == [`country in ("JP", "KR")`, `country in ("DE", "FR")`]
+}
+
+test "a small category joins a large one that fails as often" {
+  report = search(
+    groups("locale=", "ja", 1000, 2000)
+      + groups("locale=", "ko", 12, 24)
+      + groups("locale=", locales(0, 60), 1, 50)
+  )
+
+  expect conditions_in(report) == [`locale in ("ja", "ko")`]
+}
+
+test "a set doesn't take the place of one category that picks the same cases" {
+  report = search(
+    groups("region=asia country=", "JP KR CN", 100, 200)
+      + groups("region=europe country=", "GB DE FR", 24, 800)
+      + groups("region=america country=", "US CA", 24, 800)
+  )
+
+  expect conditions_in(report) == [`region = "asia"`]
+}
+
 // Of 40 locales, the first `weak_count` fail 60% of the time, and the others 5%.
 fn drawn_suite(weak_count: Int, edit rng: random.Rng) -> List<Case> {
   List.filled_by(4000, n => {

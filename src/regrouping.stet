@@ -1,0 +1,69 @@
+// Thinks again about the categories that a clause takes in, once the other clauses are known. The
+// beam may have picked them before those were added, or along with some that were dropped since.
+import ./beam { Beam }
+import ./chance
+import ./search { promising }
+import ./sets { is_weak }
+import ./table { Clause, Table, fewer_clauses_include }
+
+// Returns the clauses that should take this one's place beside the others, with the best first.
+pub fn replacements(search: Beam, clause: Clause, others: [Clause], rows: [Size]) -> List<Clause> {
+  proved require search.table.has_rows(rows)
+  proved require search.table.has_clause(clause) and search.table.has_clauses(others)
+
+  claim search.table.has_clauses(result)
+
+  Beam { table, options, .. } = search
+  test = table.test(clause)
+  if options.max_categories == 1
+      or test is not (:equals(_) | :other_than(_) | :one_of(_))
+      or others.any(other => other.column == clause.column) {
+    return []
+  }
+
+  column = table.columns[clause.column]
+  tiers = table.breakdown(clause.column, table.select(rows, others)).tiers(search.standard())
+  tier = tiers.first_where(codes => codes.any(code => column.accepts(clause.selector, code)))
+    else return []
+
+  var found = List<Clause>()
+  if tier.size > 1 {
+    found.append(table.exclusions_for(clause.column, tier, others))
+  }
+
+  if (test is not :other_than(_) or gives_way(search, clause, tier, others, rows))
+      and column.selector_for(tier.first_items(options.max_categories)) is some(selector) {
+    found.push(Clause { column: clause.column, selector })
+  }
+
+  found
+}
+
+// Whether a `!=` takes in cases that don't belong with the tier's, so that sets would say it
+// better.
+fn gives_way(search: Beam, clause: Clause, tier: [Size], others: [Clause], rows: [Size]) -> Bool {
+  proved require search.table.has_rows(rows)
+  proved require search.table.has_clause(clause) and search.table.has_clauses(others)
+
+  Beam { table, options, .. } = search
+  selector = table.columns[clause.column].selector_for(tier) else return false
+  named = [Clause { column: clause.column, selector }]
+  clauses = others + [clause]
+  inside = table.select(rows, clauses)
+
+  // It takes plain evidence to turn one spot into several, and room for them in the report.
+  if tier.size > options.max_categories {
+    group = table.tally_where(inside, named)
+    whole = table.tally_where(inside, [])
+    proof fewer_clauses_include(table, inside, [], whole, named, group)
+    return tier.size <= options.max_categories * options.max_spots
+      and chance.of_standing_out(group, whole) <= promising / table.luck(named).exp()
+  }
+
+  categories = table.breakdown(clause.column, table.select(table.all_rows(), clauses)).categories
+  if categories.any(category => not tier.has(category.code)) { return true }
+
+  // No set can name the other cases, so they'd go unreported if they're weak.
+  unnamed = table.tally(table.reject(inside, named))
+  not is_weak(unnamed, table.tally(table.reject(rows, clauses)), table.goal, options.min_gap)
+}
