@@ -116,7 +116,19 @@ fn find_lead(search: Beam, rows: [Size], all_rows: [Size]) -> List<Clause>? {
 
   claim if result is some(lead) { search.is_well_formed(lead, search.options.max_terms) }
 
-  var lead = try first_promising(search, search.explore(rows), rows, all_rows)
+  var candidates = search.explore(rows)
+  var lead = try first_promising(search, candidates, rows, all_rows)
+  for _ in 0..candidates.size {
+    invariant search.are_well_formed(candidates, search.options.max_terms)
+    invariant search.is_well_formed(lead, search.options.max_terms)
+
+    candidates =
+      worse_across(search.table, plainest(search, lead, rows, all_rows), candidates, rows)
+    worse = first_promising(search, candidates, rows, all_rows) else break
+    if worse == lead { break }
+    lead = worse
+  }
+
   for length in lead.size..search.options.max_terms {
     invariant search.is_well_formed(lead, length)
 
@@ -125,6 +137,50 @@ fn find_lead(search: Beam, rows: [Size], all_rows: [Size]) -> List<Clause>? {
   }
 
   lead
+}
+
+// If the lead has a set, returns the worse candidates that stand out within its categories. Those
+// may be all that makes a category weak, so they should be set aside first.
+fn worse_across(
+  table: Table,
+  lead: [Clause],
+  candidates: [Candidate],
+  rows: [Size],
+) -> List<Candidate> {
+  proved require every candidate in candidates { table.has_clauses(candidate.clauses) }
+  proved require table.has_rows(rows) and table.has_clauses(lead)
+
+  claim every worse in result {
+    any candidate in candidates { identical(candidate, worse) }
+  }
+
+  sets = lead.filter(clause => clause.selector is :set(_))
+  if sets.is_empty() { return [] }
+
+  inside = table.select(rows, lead)
+  rate = table.tally(inside).rate()
+  candidates.filter(
+    candidate => candidate.tally.rate() > rate and sets.all(set => {
+      score_within_categories(table, set.column, candidate.clauses, inside) >= min_inner_lift
+    })
+  )
+}
+
+// Returns one standard score for how the rows that meet the clauses compare with the others in the
+// same category.
+fn score_within_categories(table: Table, column: Size, clauses: [Clause], rows: [Size]) -> F64 {
+  proved require column < table.columns.size and table.has_rows(rows) and table.has_clauses(clauses)
+
+  everyone = table.breakdown(column, rows)
+  var sum = 0.0, count = 0.0
+  for category in table.breakdown(column, table.select(rows, clauses)).categories {
+    whole = everyone.tally([category.code])
+    if category.tally.cases == whole.cases { continue }
+    sum += category.tally.standard_score(whole)
+    count += 1.0
+  }
+
+  if count == 0.0 { 0.0 } else { sum / count.sqrt() }
 }
 
 fn first_promising(

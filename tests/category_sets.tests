@@ -195,6 +195,49 @@ test "a set doesn't take the place of one category that picks the same cases" {
   expect conditions_in(report) == [`region = "asia"`]
 }
 
+test "a set doesn't hide the different spots that make its categories weak" {
+  report = search(
+    groups("country=JP kind=", "flat", 180, 200)
+      + groups("country=JP kind=", "house shop", 2, 100)
+      + groups("country=KR kind=", "house", 178, 200)
+      + groups("country=KR kind=", "flat shop", 2, 100)
+      + groups("country=CN kind=", "shop", 176, 200)
+      + groups("country=CN kind=", "flat house", 2, 100)
+      + groups("country=US kind=", "flat house shop", 40, 2000)
+      + groups("country=GB kind=", "flat house shop", 40, 2000)
+  )
+
+  expect conditions_in(report) == [
+    `country = "JP" and kind = "flat"`,
+    `country = "KR" and kind = "house"`,
+    `country = "CN" and kind = "shop"`,
+  ]
+}
+
+test "a country that's only weak through a spot above stays out, and the others are reported" {
+  report = search(
+    groups("source=ocr country=", each("BR US", "BR"), 147, 150)
+      + groups("source=web country=", "JP KR CN", 200, 400)
+      + groups("source=web country=", "BR", 3, 150)
+      + groups("source=web country=", "US GB", 40, 2000),
+    each(Goal.all),
+    Options { max_terms: each(1, 3) },
+  )
+
+  expect conditions_in(report) == [`source = "ocr"`, `country in ("CN", "JP", "KR")`]
+  expect [report.spots[1].new, report.spots[1].left].map(share) == ["600/1200", "83/4150"]
+}
+
+test "a set isn't broken up by an attribute that merely goes with its worst category" {
+  report = search(
+    groups("source=ocr scanned=", "yes no", 450, 500)
+      + groups("scanned=no source=", "api", 600, 1000)
+      + groups("scanned=no source=", "web csv", 40, 2000)
+  )
+
+  expect conditions_in(report) == [`source in ("api", "ocr")`]
+}
+
 // Of 40 locales, the first `weak_count` fail 60% of the time, and the others 5%.
 fn drawn_suite(weak_count: Int, edit rng: random.Rng) -> List<Case> {
   List.filled_by(4000, n => {
