@@ -10,13 +10,14 @@ import ./evidence { Evidence }
 import ./options { Options }
 import ./regrouping
 import ./table { Clause, Table, fewer_clauses_include, replaced }
+import ./trimming
 
 // The p-value at which a difference among the searched cases is worth following up. It's about one
 // over the number of ways to choose a term.
 pub const promising = 0.005
 
 // A candidate with less lift than this is far from promising, so it's spared the exact tests.
-const min_lift = 2.0
+pub const min_lift = 2.0
 
 // Some corner of any large lead looks worse by luck, so it takes more than luck gives to pursue
 // one.
@@ -36,11 +37,12 @@ pub fn propose(searched: [Case], goal: Goal, options: Options) -> List<Condition
   if leads.rows_at_first_small is some(rows) {
     search.min_rows = safe_rows
     leads.proposals.add_all(follow_leads(search, rows, safe_rows).proposals)
+    search.min_rows = min_rows
   }
 
   // With a `map` here, the proof fails in a project that imports us. See slow/importer.sh.
   var proposed = List<Condition>()
-  for clauses in leads.proposals {
+  for clauses in trimming.with_trimmed(search, leads.proposals.keys()) {
     invariant every condition in proposed { condition.terms.size <= options.max_terms }
 
     proposed.push(search.table.condition(clauses))
@@ -293,7 +295,7 @@ fn stands_out(table: Table, narrow: [Clause], wide: [Clause], rows: [Size]) -> B
 
 // `rows` are those that no earlier lead has set aside. It has to beat its simpler parts among all
 // the rows too, since that's how it will be confirmed.
-fn is_promising(search: Beam, clauses: [Clause], rows: [Size], all_rows: [Size]) -> Bool {
+pub fn is_promising(search: Beam, clauses: [Clause], rows: [Size], all_rows: [Size]) -> Bool {
   proved require search.table.has_rows(rows) and search.table.has_rows(all_rows)
   proved require search.table.has_clauses(clauses)
 

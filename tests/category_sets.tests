@@ -238,6 +238,46 @@ test "a set isn't broken up by an attribute that merely goes with its worst cate
   expect conditions_in(report) == [`source in ("api", "ocr")`]
 }
 
+test "a category that a spot above takes in whole stays out, and the others are reported" {
+  others = each("JP", "JP KR CN")
+  report = search(
+    groups("source=ocr country=", "BR US", 80, 100)
+      + groups("source=web country=", others, 400, 800)
+      + groups("source=web country=", "US GB", 40, 2000),
+    each(Goal.all),
+  )
+
+  second = if others == "JP" { `country = "JP"` } else { `country in ("CN", "JP", "KR")` }
+  expect conditions_in(report) == [`source = "ocr"`, second]
+}
+
+test "a category that's only weak beside a spot below doesn't take the others down with it" {
+  report = search(
+    groups("source=web country=", "JP KR", 168, 400)
+      + groups("source=web country=", "CN", 100, 400)
+      + groups("source=api country=", "US GB", 900, 3000)
+      + groups("source=web country=", "US GB", 40, 2000)
+  )
+
+  expect conditions_in(report) == [`country in ("JP", "KR")`, `source = "api"`, `country = "CN"`]
+}
+
+test "the same sets are tried, whether or not the held-back cases confirm the spot above" {
+  cases = cases_of(
+    groups("source=ocr country=", "BR US", 80, 100)
+      + groups("source=web country=", "JP KR", 400, 800)
+      + groups("source=web country=", "US GB", 40, 2000)
+  )
+
+  var mended = copy cases
+  for edit case in mended[..200] { case.passed = case.passed or Options {}.holds_back(case.id) }
+
+  (with_ocr, without_ocr) = (weakspots.find_failures(cases), weakspots.find_failures(mended))
+  expect conditions_in(with_ocr) == [`source = "ocr"`, `country in ("JP", "KR")`]
+  expect conditions_in(without_ocr) == [`country in ("JP", "KR")`]
+  expect with_ocr.proposal_count == 3 and without_ocr.proposal_count == 3
+}
+
 // Of 40 locales, the first `weak_count` fail 60% of the time, and the others 5%.
 fn drawn_suite(weak_count: Int, edit rng: random.Rng) -> List<Case> {
   List.filled_by(4000, n => {

@@ -69,6 +69,10 @@ fn held_back(cases: [Case], options: Options) -> List<Case> {
   cases.filter(case => options.holds_back(case.id))
 }
 
+fn searched(cases: [Case], options: Options) -> List<Case> {
+  cases.filter(case => not options.holds_back(case.id))
+}
+
 // The condition's terms, without their cut-offs.
 fn shape(condition: Condition) -> List<Text> {
   condition.terms
@@ -78,6 +82,30 @@ fn shape(condition: Condition) -> List<Text> {
       else => "{term}"
     })
     .sorted()
+}
+
+// `inside`, `new` and `left` are the condition's searched cases.
+fn has_fair_sets(
+  condition: Condition,
+  inside: [Case],
+  new: [Case],
+  left: [Case],
+  goal: Goal,
+  options: Options,
+) -> Bool {
+  condition.terms.all(term => {
+    :one_of(categories) = term.test else return true
+    2 <= categories.size <= options.max_categories
+      and Set.of(categories).keys().sorted() == categories
+      and condition.terms.count(other => other.attribute == term.attribute) == 1
+      and categories.all(category => {
+        value = Value.category(category)
+        own = new.filter(case => case.attributes.get(term.attribute) == value)
+        inside.count(case => case.attributes.get(term.attribute) == value) >= 5
+          and is_clearly_worse(own, left, goal)
+          and (goal == :failures or rate(own, goal) >= 0.1 - 1e-12)
+      })
+  })
 }
 
 fn keeps_the_rules(cases: [Case], goal: Goal, options: Options) -> Bool {
@@ -115,6 +143,17 @@ fn keeps_the_rules(cases: [Case], goal: Goal, options: Options) -> Bool {
       new.filter(case => not case.passed and (goal == :failures or case.passed_before == true))
     if spot.examples != harmed.first_items(options.max_examples) { return false }
 
+    if not has_fair_sets(
+      spot.condition,
+      searched(inside, options),
+      searched(new, options),
+      searched(left, options),
+      goal,
+      options,
+    ) {
+      return false
+    }
+
     terms = spot.condition.terms
     if not (1 <= terms.size <= options.max_terms) { return false }
     for mask in 1..(1 << terms.size) - 1 {
@@ -145,6 +184,31 @@ test "every report keeps the rules" (
 ) {
   options = Options { min_size, max_spots: level + 1, max_terms: level + 2, search_width: 8 }
   expect keeps_the_rules(cases_of(blocks), goal, options)
+}
+
+type MaxCategories = Int where 1 <= it <= 4
+
+// Each value of a and of b has its own chance of failing, and a case takes the higher one.
+test "every report with sets keeps the rules" (
+  a: [Level; 4],
+  b: [Level; 5],
+  goal: Goal,
+  min_size: MinSize,
+  max_categories: MaxCategories,
+  level: Level,
+) {
+  cases =
+    simulated(600, 1, s => max([0.03, 0.03, 0.9][a[s.a]], [0.03, 0.4, 0.6][b[s.b]]), _ => 0.03)
+  options = Options { min_size, max_categories, max_spots: level + 1, search_width: 8 }
+  expect keeps_the_rules(cases, goal, options)
+}
+
+test "a condition can have two sets" {
+  cases = with_weak_spot(3000, 1, s => s.a < 2 and s.b >= 3)
+  goal = each(Goal.all)
+  expect search(cases, goal).spots.map(spot => "{spot.condition}")
+    == [`a in ("a0", "a1") and b in ("b3", "b4")`]
+  expect keeps_the_rules(cases, goal, Options {})
 }
 
 test "a report with long conditions keeps the rules" {
@@ -205,6 +269,7 @@ test "the ends of each option's range work" {
   options = each(
     Options { min_size: 1, min_gap: 0.0001, max_terms: 6, max_spots: 1 << 48, significance: 0.999 },
     Options { min_size: 1 << 48, max_examples: 0, search_width: 1 << 48 },
+    Options { min_size: 1, min_gap: 0.0001, max_spots: 1 << 48, max_categories: 64 },
     Options { min_gap: 1, held_back_percent: 1, search_width: 1 },
     Options { held_back_percent: 99, max_terms: 1, max_spots: 1 },
   )
