@@ -97,8 +97,7 @@ fn weakest(categories: [Category], whole: Tally, standard: Standard) -> List<Cat
     decreases suspects.size
     invariant fit_in(suspects, whole)
 
-    size = best_cut(suspects, whole, categories.size, (group, rest) => group.rate() > rest.rate())
-      else return []
+    size = leader_count(suspects, whole, categories.size) else return []
     left = whole.without(total(suspects[..size], proof_only(whole)))
     if suspects[..size].all(category => is_weak(category.tally, left, goal, gap)) {
       return suspects[..size]
@@ -107,6 +106,20 @@ fn weakest(categories: [Category], whole: Tally, standard: Standard) -> List<Cat
     suspects.retain(category => is_weak(category.tally, left, goal, gap))
   }
 }
+
+// Returns how many of the first suspects stand out together. A striking first one would vouch for
+// any lucky ones behind it, so those have to stand out without it too.
+fn leader_count(suspects: [Category], whole: Tally, count: Size) -> Size? {
+  proved require fit_in(suspects, whole) and suspects.size <= count
+
+  claim if result is some(size) { 0 < size <= suspects.size }
+
+  size = try best_cut(suspects, whole, count, is_worse)
+  others = whole.without(suspects[0].tally)
+  if best_cut(suspects[1..size], others, count - 1, is_worse) is none { 1 } else { size }
+}
+
+fn is_worse(group: Tally, rest: Tally) -> Bool { group.rate() > rest.rate() }
 
 // Whether results that merely flip could explain the harm, to within two standard deviations. About
 // as many would flip for the worse as did for the better.

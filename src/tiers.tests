@@ -54,16 +54,27 @@ test "a flaky category stays out of a regression" {
     == [[0, 2]]
 }
 
+fn healthy_category(size: Size, edit rng: random.Rng) -> Tally {
+  failing(List.filled_by(size, _ => Int(rng.chance(0.05))).sum(), size)
+}
+
 test "luck seldom makes a tier, however many categories there are" {
   (count, size) = each((10, 100), (200, 10), (1000, 5))
   var rng = random.new(1), alarms = 0
   for _ in 0..100 {
-    tallies = List.filled_by(count, _ => {
-      failing(List.filled_by(size, _ => Int(rng.chance(0.05))).sum(), size)
-    })
-
+    tallies = List.filled_by(count, _ => healthy_category(size, edit rng))
     if not tiers_of(tallies).is_empty() { alarms += 1 }
   }
 
   expect alarms <= 5
+}
+
+test "a lone weak category is seldom joined by a lucky one" {
+  var rng = random.new(1), joined = 0
+  for _ in 0..100 {
+    healthy = List.filled_by(30, _ => healthy_category(20, edit rng))
+    if tiers_of([failing(60, 250)] + healthy) != [[0]] { joined += 1 }
+  }
+
+  expect joined <= 5
 }
