@@ -124,8 +124,7 @@ fn find_lead(search: Beam, rows: [Size], all_rows: [Size]) -> List<Clause>? {
     invariant search.are_well_formed(candidates, search.options.max_terms)
     invariant search.is_well_formed(lead, search.options.max_terms)
 
-    candidates =
-      worse_across(search.table, plainest(search, lead, rows, all_rows), candidates, rows)
+    candidates = worse_across(search, plainest(search, lead, rows, all_rows), candidates, rows)
     worse = first_promising(search, candidates, rows, all_rows) else break
     if worse == lead { break }
     lead = worse
@@ -141,29 +140,30 @@ fn find_lead(search: Beam, rows: [Size], all_rows: [Size]) -> List<Clause>? {
   lead
 }
 
-// If the lead has a set, returns the worse candidates that stand out within its categories. Those
-// may be all that makes a category weak, so they should be set aside first.
+// If the lead puts categories together, returns the worse candidates that stand out within them.
+// Those may be all that makes a category weak, so they should be set aside first.
 fn worse_across(
-  table: Table,
+  search: Beam,
   lead: [Clause],
   candidates: [Candidate],
   rows: [Size],
 ) -> List<Candidate> {
-  proved require every candidate in candidates { table.has_clauses(candidate.clauses) }
-  proved require table.has_rows(rows) and table.has_clauses(lead)
+  proved require every candidate in candidates { search.table.has_clauses(candidate.clauses) }
+  proved require search.table.has_rows(rows) and search.table.has_clauses(lead)
 
   claim every worse in result {
     any candidate in candidates { identical(candidate, worse) }
   }
 
-  sets = lead.filter(clause => clause.selector is :set(_))
-  if sets.is_empty() { return [] }
+  table = search.table
+  broad = lead.filter(clause => table.test(clause) is :one_of(_) | :other_than(_))
+  if broad.is_empty() or search.options.max_categories == 1 { return [] }
 
   inside = table.select(rows, lead)
   rate = table.tally(inside).rate()
   candidates.filter(
-    candidate => candidate.tally.rate() > rate and sets.all(set => {
-      score_within_categories(table, set.column, candidate.clauses, inside) >= min_inner_lift
+    candidate => candidate.tally.rate() > rate and broad.all(clause => {
+      score_within_categories(table, clause.column, candidate.clauses, inside) >= min_inner_lift
     })
   )
 }

@@ -228,6 +228,17 @@ test "a country that's only weak through a spot above stays out, and the others 
   expect [report.spots[1].new, report.spots[1].left].map(share) == ["600/1200", "83/4150"]
 }
 
+test "a != gives way if one of its categories is only weak through a spot above" {
+  report = search(
+    groups("source=ocr country=", "BR US", 147, 150)
+      + groups("source=web country=", "JP KR CN", 200, 400)
+      + groups("source=web country=", "BR", 3, 150)
+      + groups("source=web country=", "US", 80, 4000)
+  )
+
+  expect conditions_in(report) == [`source = "ocr"`, `country in ("CN", "JP", "KR")`]
+}
+
 test "a set isn't broken up by an attribute that merely goes with its worst category" {
   report = search(
     groups("source=ocr scanned=", "yes no", 450, 500)
