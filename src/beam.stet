@@ -106,40 +106,62 @@ fn Beam.extensions(self, parent: [Clause], rows: [Size], overview: [Histogram]) 
   claim @are_well_formed(result, parent.size + 1)
 
   inside = @table.select(rows, parent)
-  luck = @table.luck(parent)
   var children = List<Candidate>()
   for column, histogram in @overview(inside) {
+    invariant @are_well_formed(children, parent.size + 1)
+
+    // A set has its column to itself.
     if parent.any(clause => clause.column == column and clause.selector is :set(_)) { continue }
 
-    for family in 0..@table.columns[column].families.size {
-      if parent.any(
-        clause => clause.column == column and clause.selector is :choice(used, _) and used == family
-      ) {
-        continue
-      }
-
-      for (at, pick) in @best_choices(column, family, histogram, parent.is_empty()) {
-        alone = overview[column].tally(@table.columns[column].families[family][at])
-        children.push(Candidate {
-          clauses: joined(parent, Clause { column, selector: :choice(family, at) }),
-          tally: pick.tally,
-          lift: pick.lift(alone, parent.is_empty()),
-          has_gap: pick.has_gap,
-          luck,
-        })
-      }
-    }
-
+    overall = overview[column]
+    children.append(@with_choices(parent, column, histogram, overall))
     if @options.max_categories > 1 and not parent.any(clause => clause.column == column) {
-      children.append(@with_sets(parent, column, histogram, overview[column]))
+      children.append(@with_sets(parent, column, histogram, overall))
     }
   }
 
   children
 }
 
-// Returns `parent` with a set for each of the column's tiers. `inside` is the histogram of the
-// parent's rows, and `overall` is that of all the rows.
+// `inside` is the histogram of the parent's rows, and `overall` is that of all the rows.
+fn Beam.with_choices(
+  self,
+  parent: [Clause],
+  column: Size,
+  inside: Histogram,
+  overall: Histogram,
+) -> List<Candidate> {
+  proved require @table.has_clauses(parent)
+  proved require column < @table.columns.size
+  proved require inside.code_count() == @table.columns[column].code_count
+  proved require overall.code_count() == @table.columns[column].code_count
+
+  claim @are_well_formed(result, parent.size + 1)
+
+  luck = @table.luck(parent)
+  var children = List<Candidate>()
+  for family, choices in @table.columns[column].families {
+    if parent.any(
+      clause => clause.column == column and clause.selector is :choice(used, _) and used == family
+    ) {
+      continue
+    }
+
+    for (at, pick) in @best_choices(column, family, inside, parent.is_empty()) {
+      children.push(Candidate {
+        clauses: joined(parent, Clause { column, selector: :choice(family, at) }),
+        tally: pick.tally,
+        lift: pick.lift(overall.tally(choices[at]), parent.is_empty()),
+        has_gap: pick.has_gap,
+        luck,
+      })
+    }
+  }
+
+  children
+}
+
+// Returns `parent` with a set for each of the column's tiers.
 fn Beam.with_sets(
   self,
   parent: [Clause],
@@ -147,7 +169,8 @@ fn Beam.with_sets(
   inside: Histogram,
   overall: Histogram,
 ) -> List<Candidate> {
-  proved require @table.has_clauses(parent) and column < @table.columns.size
+  proved require @table.has_clauses(parent)
+  proved require column < @table.columns.size
   proved require inside.code_count() == @table.columns[column].code_count
   proved require overall.code_count() == @table.columns[column].code_count
 

@@ -1,7 +1,7 @@
 // Decides whether the sets in a condition may be reported. It never changes one, since the spots
 // above depend on the held-back cases, which have no say in which categories are put together.
-import ./cases { Case, Goal }
-import ./conditions { Condition, Term }
+import ./cases { Case, Goal, Value }
+import ./conditions { Condition }
 import ./options { Gap, Options }
 import ./rules
 import ./spots { Spot, is_covered }
@@ -48,24 +48,62 @@ pub fn are_earned(
 
   inside = cases.filter(case => condition.matches(case) and not options.holds_back(case.id))
   left = tally_where(cases, goal, case => {
-    not (options.holds_back(case.id) or condition.matches(case) or is_covered(case, above))
+    not options.holds_back(case.id) and not condition.matches(case) and not is_covered(case, above)
   })
 
-  condition.terms.all(term => {
-    :one_of(categories) = term.test else return true
-    categories.all(category => {
-      equals = Term { attribute: term.attribute, test: :equals(category) }
-      new = tally_where(inside, goal, case => equals.matches(case) and not is_covered(case, above))
-      inside.count(case => equals.matches(case)) >= min_category_size
-        and is_weak(new, left, goal, options.min_gap)
-    })
+  spec left_cases = cases.filter(case => {
+    not options.holds_back(case.id)
+      and not condition.matches(case)
+      and not rules.is_in_any(case, above)
   })
+
+  for term in condition.terms {
+    :one_of(categories) = term.test else continue
+    for category in categories {
+      having =
+        inside.filter(case => case.attributes.get(term.attribute) == Value.category(category))
+      if not earns_its_place(having, left, above, goal, options.min_gap, proof_only(left_cases)) {
+        return false
+      }
+    }
+  }
+
+  true
+}
+
+// Of the searched cases, `having` are the spot's that have the category, and it leaves
+// `left_cases`.
+fn earns_its_place(
+  having: [Case],
+  left: Tally,
+  above: [Spot],
+  goal: Goal,
+  gap: Gap,
+  left_cases: ProofOnly<List<Case>>,
+) -> Bool {
+  proved require left.cases == left_cases.size and left.harm() == rules.harm_in(left_cases, goal)
+
+  claim result == rules.earns_its_place(having, left_cases, above, goal, gap)
+
+  new = tally_where(having, goal, case => not is_covered(case, above))
+  having.size >= min_category_size and is_weak(new, left, goal, gap)
 }
 
 fn tally_where(cases: [Case], goal: Goal, is_counted: pure fn(Case) -> Bool) -> Tally {
-  Tally {
-    cases: cases.count(case => is_counted(case)),
-    worse: cases.count(case => case.is_harmed(goal) and is_counted(case)),
-    better: cases.count(case => goal == :regressions and case.is_fixed() and is_counted(case)),
+  claim result.cases == cases.filter(is_counted).size
+  claim result.harm() == rules.harm_in(cases.filter(is_counted), goal)
+
+  var tally = Tally {}
+  for at, case in cases {
+    invariant tally.worse <= at and tally.better <= at
+    invariant tally.cases == cases[..at].filter(is_counted).size
+    invariant tally.harm() == rules.harm_in(cases[..at].filter(is_counted), goal)
+
+    if not is_counted(case) { continue }
+    tally.cases += 1
+    if case.is_harmed(goal) { tally.worse += 1 }
+    if goal == :regressions and case.is_fixed() { tally.better += 1 }
   }
+
+  tally
 }

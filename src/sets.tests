@@ -1,3 +1,4 @@
+import ./conditions { Term }
 import ./distinct { choose }
 import ./helpers { Block, cases_of, condition, on_one_side }
 

@@ -64,18 +64,17 @@ fn Breakdown.weak_enough(self, standard: Standard) -> List<Category> {
 
   claim fit_in(result, @whole)
 
-  var found = weakest(@categories, @whole, standard)
-  for _ in @categories {
-    invariant fit_in(found, @whole)
-
-    tally = total(found, proof_only(@whole))
-    if found.is_empty() or tally.cases >= standard.min_rows { return found }
-
-    codes = Set.of(found.map(category => category.code))
+  var codes = Set<Size>()
+  for _ in 0..=@categories.size {
+    found = @categories.filter(category => codes.has(category.code))
     others = @categories.filter(category => not codes.has(category.code))
-    milder = weakest(others, @whole.without(tally), standard)
-    if milder.is_empty() { break }
-    found.append(milder)
+    proof filter_splits_sums(@categories, @whole, category => codes.has(category.code))
+    tally = total(found, proof_only(@whole))
+    if tally.cases >= standard.min_rows { return found }
+
+    more = weakest(others, @whole.without(tally), standard)
+    if more.is_empty() { break }
+    codes.extend(more.map(category => category.code))
   }
 
   []
@@ -103,7 +102,8 @@ fn weakest(categories: [Category], whole: Tally, standard: Standard) -> List<Cat
       return suspects[..size]
     }
 
-    suspects.retain(category => is_weak(category.tally, left, goal, gap))
+    proof filter_splits_sums(suspects, whole, category => is_weak(category.tally, left, goal, gap))
+    suspects = suspects.filter(category => is_weak(category.tally, left, goal, gap))
   }
 }
 
@@ -195,10 +195,43 @@ fn most_striking_first(categories: [Category], whole: Tally) -> List<Category> {
 fn total(categories: [Category], whole: ProofOnly<Tally>) -> Tally {
   proved require fit_in(categories, whole)
 
-  claim whole.includes(result)
+  claim whole.includes(result) and is_total(result, categories)
 
-  worse = categories.sum(category => category.tally.worse)
-  better = categories.sum(category => category.tally.better)
-  unchanged = categories.sum(category => category.tally.unchanged())
-  Tally { cases: worse + better + unchanged, worse, better }
+  var sum = Tally {}
+  for at, category in categories {
+    invariant is_total(sum, categories[..at])
+
+    prove fit_in(categories[..at + 1], whole)
+    sum.cases += category.tally.cases
+    sum.worse += category.tally.worse
+    sum.better += category.tally.better
+  }
+
+  sum
+}
+
+spec fn is_total(sum: Tally, categories: [Category]) -> Bool {
+  sum.worse == categories.sum(category => category.tally.worse)
+    and sum.better == categories.sum(category => category.tally.better)
+    and sum.unchanged() == categories.sum(category => category.tally.unchanged())
+}
+
+// What a filter keeps and what it leaves out add up to all of the categories.
+proof fn filter_splits_sums(categories: [Category], whole: Tally, is_kept: fn(Category) -> Bool) {
+  require fit_in(categories, whole)
+
+  spec kept = categories.filter(is_kept)
+  spec others = categories.filter(category => not is_kept(category))
+
+  claim fit_in(kept, whole)
+  claim kept.sum(each => each.tally.worse) + others.sum(each => each.tally.worse)
+    == categories.sum(each => each.tally.worse)
+  claim kept.sum(each => each.tally.better) + others.sum(each => each.tally.better)
+    == categories.sum(each => each.tally.better)
+  claim kept.sum(each => each.tally.unchanged()) + others.sum(each => each.tally.unchanged())
+    == categories.sum(each => each.tally.unchanged())
+
+  filter_sum(categories, is_kept, each => each.tally.worse)
+  filter_sum(categories, is_kept, each => each.tally.better)
+  filter_sum(categories, is_kept, each => each.tally.unchanged())
 }

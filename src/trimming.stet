@@ -55,7 +55,8 @@ fn likely_spots(search: Beam, proposals: [List<Clause>]) -> List<Rival> {
   Beam { table, options, min_rows } = search
   all_rows = table.all_rows()
   var rows = copy all_rows, rivals = List<Rival>()
-  for clauses in proposals.sorted_by(each => -table.tally_where(all_rows, each).rate()) {
+  tallied = proposals.map(clauses => (clauses, table.tally_where(all_rows, clauses)))
+  for (clauses, tally) in tallied.sorted_by(((_, each)) => -each.rate()) {
     here = table.evidence(rows, clauses)
     if here.new.cases < min_rows
         or here.new.standard_score(here.uncovered) < min_lift
@@ -66,7 +67,7 @@ fn likely_spots(search: Beam, proposals: [List<Clause>]) -> List<Rival> {
     is_sure = here.new.cases >= options.min_size
       and here.shows_gap(options.min_gap)
       and here.p_value() <= convincing
-    rivals.push(Rival { clauses, tally: table.tally_where(all_rows, clauses), is_sure })
+    rivals.push(Rival { clauses, tally, is_sure })
     if is_sure { rows = table.reject(rows, clauses) }
   }
 
