@@ -46,18 +46,19 @@ fn gives_way(search: Beam, clause: Clause, tier: [Size], others: [Clause], rows:
   proved require search.table.has_clause(clause) and search.table.has_clauses(others)
 
   Beam { table, options, .. } = search
+  if tier.size > options.max_categories * options.max_spots { return false }
+
   selector = table.columns[clause.column].selector_for(tier) else return false
   named = [Clause { column: clause.column, selector }]
   clauses = others + [clause]
   inside = table.select(rows, clauses)
 
-  // It takes plain evidence to turn one spot into several, and room for them in the report.
+  // It takes plain evidence to turn one spot into several.
   if tier.size > options.max_categories {
     group = table.tally_where(inside, named)
     whole = table.tally_where(inside, [])
     proof fewer_clauses_include(table, inside, [], whole, named, group)
-    return tier.size <= options.max_categories * options.max_spots
-      and chance.of_standing_out(group, whole) <= promising / table.luck(named).exp()
+    return chance.of_standing_out(group, whole) <= promising / table.luck(named).exp()
   }
 
   categories = table.breakdown(clause.column, table.select(table.all_rows(), clauses)).categories

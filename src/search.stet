@@ -173,13 +173,13 @@ fn worse_across(
 fn score_within_categories(table: Table, column: Size, clauses: [Clause], rows: [Size]) -> F64 {
   proved require column < table.columns.size and table.has_rows(rows) and table.has_clauses(clauses)
 
-  everyone = table.breakdown(column, rows)
+  everyone = Map.of(table.breakdown(column, rows).categories, each => (each.code, each.tally))
   var sum = 0.0, count = 0.0
   for category in table.breakdown(column, table.select(rows, clauses)).categories {
-    whole = everyone.tally([category.code])
-    if category.tally.cases == whole.cases { continue }
-    sum += category.tally.standard_score(whole)
-    count += 1.0
+    if everyone.get(category.code) is some(whole) and category.tally.cases < whole.cases {
+      sum += category.tally.standard_score(whole)
+      count += 1.0
+    }
   }
 
   if count == 0.0 { 0.0 } else { sum / count.sqrt() }

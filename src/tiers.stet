@@ -36,7 +36,9 @@ pub fn Breakdown.tally(self, codes: [Size]) -> Tally {
 
   claim @whole.includes(result)
 
-  total(@categories.filter(category => codes.has(category.code)), proof_only(@whole))
+  wanted = Set.of(codes)
+  proof filter_splits_sums(@categories, @whole, category => wanted.has(category.code))
+  total(@categories.filter(category => wanted.has(category.code)), proof_only(@whole))
 }
 
 // Returns the codes in each tier. The worst tier comes first, as do its most striking categories.
