@@ -1,7 +1,7 @@
 # Notes
 
 ## Open questions about the spec
-- **Does a `!=` give way when its weak categories are too many for one set?** We say that it gives way to several sets, if it takes in plainly healthier cases and `max_spots` sets could hold all the weak categories. Otherwise it stays, since sets would leave some of them unreported. The alternative is to keep it whenever one set isn't enough, which takes fewer places but blames healthy categories.
+- **Does a `!=` give way when its weak categories are too many for one set?** We say that it gives way to several sets, if it takes in plainly healthier cases, `max_spots` sets could hold all the weak categories, and those are worse by twice `min_gap` than the cases that the first set leaves. Otherwise it stays, even with a healthy category, since sets could leave weak ones unreported. The alternative is to keep it whenever one set isn't enough, which takes fewer places but blames healthy categories.
 - **Does a `!=` give way when a set would only lose weak cases that it can't name?** We keep it. Beside weak api and ocr, a source that fails 4/4 leaves the spot as `source != "web"`, which blames nothing healthy. The alternative is the set, without those failures.
 
 ## Rules that must always hold

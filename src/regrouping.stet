@@ -48,7 +48,8 @@ fn gives_way(search: Beam, clause: Clause, tier: [Size], others: [Clause], rows:
   Beam { table, options, .. } = search
   if tier.size > options.max_categories * options.max_spots { return false }
 
-  selector = table.columns[clause.column].selector_for(tier) else return false
+  column = table.columns[clause.column]
+  selector = column.selector_for(tier) else return false
   named = [Clause { column: clause.column, selector }]
   clauses = others + [clause]
   inside = table.select(rows, clauses)
@@ -58,7 +59,12 @@ fn gives_way(search: Beam, clause: Clause, tier: [Size], others: [Clause], rows:
     group = table.tally_where(inside, named)
     whole = table.tally_where(inside, [])
     proof fewer_clauses_include(table, inside, [], whole, named, group)
-    return chance.of_standing_out(group, whole) <= promising / table.luck(named).exp()
+    if chance.of_standing_out(group, whole) > promising / table.luck(named).exp() { return false }
+
+    // The first set leaves the others' cases, and none may be shown unless it easily beats those.
+    first = column.selector_for(tier[..options.max_categories]) else return false
+    left = table.reject(rows, others + [Clause { column: clause.column, selector: first }])
+    return group.rate() - table.tally(left).rate() >= 2.0 * F64(options.min_gap.units) / 10_000.0
   }
 
   categories = table.breakdown(clause.column, table.select(table.all_rows(), clauses)).categories

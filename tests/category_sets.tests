@@ -140,6 +140,15 @@ test "a != gives way to several sets, if it has a healthy category and they have
   }
 }
 
+test "a != stays if its first set would barely stand out from its other weak categories" {
+  report = search(
+    groups("source=", locales(0, 12), 68, 200)
+      + groups("source=", "web", 6, 210)
+      + groups("source=", "csv", 6, 150)
+  )
+  expect conditions_in(report) == [`source != "web"`]
+}
+
 test "a term that only kept a healthy category out of a != goes with it" {
   report = search(
     groups("kind=flat source=", "ocr api", 700, 1000)
