@@ -201,7 +201,7 @@ fn Beam.with_sets(
 
 // Takes from a standard score about what luck may have added, so that a set only comes before a
 // plainer term if it's really better.
-fn less_luck(score: F64, luck: F64) -> F64 { score - luck / max(score, 1.0) }
+pub fn less_luck(score: F64, luck: F64) -> F64 { score - luck / max(score, 1.0) }
 
 data Pick { tally: Tally, score: F64, has_gap: Bool }
 

@@ -2,7 +2,7 @@
 // so that one large weak spot can't crowd out the others.
 //
 // This is all guesswork. A slip here can lose a weak spot, but it can't report a false one.
-import ./beam { Beam, Candidate }
+import ./beam { Beam, Candidate, less_luck }
 import ./cases { Case, Goal }
 import ./chance
 import ./conditions { Condition, proper_sublists }
@@ -90,6 +90,7 @@ fn follow_leads(search: Beam, start: [Size], safe_rows: Size) -> Leads {
       or found.all(each => has_small_side(search.table, each, rows, safe_rows))
     if may_be_too_small and leads.rows_at_first_small is none { leads.rows_at_first_small = rows }
 
+    leads.proposals.retain(earlier => not regrouping.supersedes(lead, earlier))
     leads.proposals.extend(found)
     rows = search.table.reject(rows, lead)
   }
@@ -182,7 +183,12 @@ fn score_within_categories(table: Table, column: Size, clauses: [Clause], rows: 
     }
   }
 
-  if count == 0.0 { 0.0 } else { sum / count.sqrt() }
+  // By luck, something stands out within one or two of many categories.
+  if count == 0.0 {
+    0.0
+  } else {
+    less_luck(sum / count.sqrt(), (F64(everyone.size) / count).ln())
+  }
 }
 
 fn first_promising(

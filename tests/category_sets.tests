@@ -248,6 +248,18 @@ test "a != gives way if one of its categories is only weak through a spot above"
   expect conditions_in(report) == [`source = "ocr"`, `country in ("CN", "JP", "KR")`]
 }
 
+test "more weak categories than a set holds take no more places than they need" {
+  blocks = groups("kind=flat locale=", "l00", 200, 200)
+    + groups("kind=house locale=", "l00", 100, 200)
+    + groups("kind=flat locale=", locales(1, 20), 45, 100)
+    + groups("kind=house locale=", locales(1, 20), 45, 100)
+    + groups("kind=flat locale=", locales(20, 60), 4, 200)
+    + groups("kind=house locale=", locales(20, 60), 4, 200)
+  spots = search(blocks, options: Options { seed: each(0, 1, 2) }).spots
+  expect "{spots[0].condition}" == `kind = "flat" and locale = "l00"`
+  expect spots.size == 4 and spots.sum(spot => spot.new.cases) == 4200
+}
+
 test "a set isn't broken up by an attribute that merely goes with its worst category" {
   report = search(
     groups("source=ocr scanned=", "yes no", 450, 500)
