@@ -1,5 +1,5 @@
 // Searches 100,000 cases that each have a number and a category of their own, as an export with
-// timestamps and file names would.
+// timestamps and file names would. Then it searches them for the largest set.
 import random
 import weakspots { Case, Value }
 
@@ -22,6 +22,18 @@ fn main() -> u8 {
     found = report.spots.map(spot => "{spot.condition}: {spot.counts.failed}/{spot.counts.cases}")
     if found != [`shard = "s7": 200/200`] {
       Console.print("Only shard s7 should have been reported.\n{report}")
+      return 1
+    }
+  }
+
+  for n, edit case in cases { case.passed = case.passed and n % 500 >= 64 }
+  options = weakspots.Options { max_categories: 64 }
+  for report in [
+    weakspots.find_failures(cases, options),
+    weakspots.find_regressions(cases, options),
+  ] {
+    if report.spots.map(spot => "{spot.counts.failed}/{spot.counts.cases}") != ["12800/12800"] {
+      Console.print("Only the set of shards s0 to s63 should have been reported.\n{report}")
       return 1
     }
   }
