@@ -37,5 +37,8 @@ The owner has settled the first ten.
 - A category is printed as a JSON string. So is an attribute's name or an id that's empty, or has a space, a comma, a quote or a character that's unsafe to print. Those characters are escaped.
 - A condition has at most one `>=`, one `<` and one `!=` for each attribute.
 - A `!=` term is proposed as an `=` on the same attribute, if that picks the same searched cases and is as fit to propose.
+- With more weak categories than `max_categories`, those that stand out most make the first set, and the others make more sets.
+- A set that's trimmed to one category is proposed as an `=`.
+- A set that I build is printed in byte order, whatever order I gave. An empty one matches nothing.
 - The order of the cases only affects which examples are shown.
 - A decline that's spread evenly over all the cases is no weak spot. It shows in the report's overall counts.

@@ -11,12 +11,15 @@ fn main() {
   var cases = List<Case>()
   for n in 0..3000 {
     area = ["rural", "suburban", "urban"][n % 3]
+    country = ["CN", "JP", "KR", "AU", "BR", "CA", "DE", "FR", "GB", "IE", "US"][n % 11]
     var attributes = Map<Text, Value>()
     attributes["area"] = :category(area)
+    attributes["country"] = :category(country)
     if n % 7 == 0 { attributes["apartment"] = :number(F64(n % 40)) }
 
     // Run the function that you're testing here.
-    passed = n % 50 != 0 and not (area == "rural" and attributes.has("apartment"))
+    is_unreadable = country is "CN" | "JP" | "KR" and n % 2 == 0
+    passed = n % 50 != 0 and not is_unreadable and not (area == "rural" and attributes.has("apartment"))
     cases.push(Case { id: "address-{n}", attributes, passed })
   }
 
@@ -25,31 +28,49 @@ fn main() {
 }
 ```
 ```text
-Of 3,000 cases, 200 failed.
-3 conditions were tried on the 1,470 held back.
+Of 3,000 cases, 573 failed.
+4 conditions were tried on the 1,470 held back.
 
 1. apartment is present and area = "rural"
-   failing                            all cases       held back
-   here                        100.0% (143/143)  100.0% (76/76)
-   in the rest                   2.0% (57/2857)  2.4% (33/1394)
-   where apartment is present   34.7% (149/429)  34.8% (79/227)
-   where area = "rural"        16.0% (160/1000)  18.1% (88/485)
+   failing                            all cases         held back
+   here                        100.0% (143/143)    100.0% (76/76)
+   in the rest                 15.1% (430/2857)  16.8% (234/1394)
+   where apartment is present   43.6% (187/429)    42.7% (97/227)
+   where area = "rural"        27.3% (273/1000)   30.9% (150/485)
    examples: address-0, address-21, address-42
+
+2. country in ("CN", "JP", "KR")
+   failing                all cases        held back
+   here             52.4% (429/819)  54.1% (232/429)
+   in the rest      6.6% (144/2181)   7.5% (78/1041)
+   new here         50.0% (390/780)  51.5% (209/406)
+   left after this   1.9% (40/2077)    2.5% (25/988)
+   examples: address-2, address-12, address-22
 ```
 
 To compare two versions, set `passed_before` on every case and call `find_regressions`. demo/main.stet does both for a toy address parser, and demo/expected.txt has what it prints.
 
 Of the cases that are in no spot shown above a spot, its **new** cases are those that meet its condition, and the others are **left**. Every spot but the first prints them as two more rows, `new here` and `left after this`.
 
-Each of `report.spots` has its `condition`, the `counts` in it and in the `rest`, the counts of its `new` cases and of those `left`, the same four for the held-back cases alone (`held_back`, `held_back_rest`, `held_back_new` and `held_back_left`), the counts for its simpler `parts`, a `p_value` and some `examples`. `spot.condition.matches(case)` filters your own cases. A search fails with `InvalidCase` if an id is repeated, a number is NaN, or it's for regressions and a case has no previous result.
+Each of `report.spots` has its `condition`, the `counts` in it and in the `rest`, the counts of its `new` cases and of those `left`, the same four for the held-back cases alone (`held_back`, `held_back_rest`, `held_back_new` and `held_back_left`), the counts for its simpler `parts`, a `p_value` and some `examples` from its new cases. `spot.condition.matches(case)` filters your own cases. A set is a term whose `test` is `:one_of(categories)`, and you can build one, as in `weakspots.Term { attribute: "country", test: :one_of(["JP", "KR"]) }`. A search fails with `InvalidCase` if an id is repeated, a number is NaN, or it's for regressions and a case has no previous result.
 
 ## How it works
 1. About half of the cases are **held back**, by a hash of their ids.
-2. A search of the others **proposes** conditions. Their terms are `=` or `!=` a category, `<` or `>=` a number, `is present` and `is missing`. A range takes two terms. A `!=` gives way to an `=` that picks the same searched cases, if that's as fit to propose. If a proposal may turn out to be below `min_size`, the larger groups are searched again by themselves.
+2. A search of the others **proposes** conditions. Their terms are `=` or `!=` a category, `in` a set of categories, `<` or `>=` a number, `is present` and `is missing`. A range takes two terms. A `!=` gives way to an `=` that picks the same searched cases, if that's as fit to propose. If a proposal may turn out to be below `min_size`, the larger groups are searched again by themselves.
 3. The proposals are judged worst first, each against the spots above it. One is **confirmed** if its new cases are worse by `min_gap` than those left, and it's worse by `min_gap` than each of its simpler parts, both on all the cases and on the held-back ones alone. On those it also has to pass an exact test for each comparison, corrected for the number of proposals. For regressions, what's compared is the rise in the failure rate, and the spot and its new cases each have to have got worse by `min_gap`. Each comparison then also has to pass an approximate test that allows for some groups being flakier than others.
 4. Each spot is **distinct**: it has `min_size` new cases, and leaves as many. If it differs from a spot above only in its cut-offs, half of its cases have to be new, so that one slope doesn't fill the report.
 5. If there are too many, those whose new cases have the most extra failures are kept, measured against the cases that are in no spot. A spot that's dropped sets no cases aside, so one that only stood out beside it gives its place to the next.
 
+### Sets
+Weak categories of one attribute share a spot as a **set**, such as `country in ("CN", "JP", "KR")`. It counts as one term and is judged whole, so categories below `min_size` can make a spot together. A number or a missing attribute doesn't meet it.
+- Each category **earns its place** on the searched cases alone. At least five of the spot's searched cases have it, and the new ones among those are worse by `min_gap` than the searched cases that are left. For a regression, they also got worse by `min_gap`.
+- Categories that fail about equally often go together. Where some plainly fail more than twice as often as the others, and both groups can be spots, they stay apart. For regressions, the rises are compared. More than `max_categories` make several sets.
+- A `!=` gives way to a set that leaves out its healthy categories. It stays where the two pick the same searched cases. It can also stay where sets would leave weak cases unreported, as NOTES.md describes.
+- The held-back cases confirm or reject a set, and never change it. So where a category's place may depend on which spots are shown above, the set is proposed both with it and without it, and each counts as a proposal.
+
+A small healthy category can get into a set by luck, and a small weak one can be missed. The p-value is about the set as a whole, and not about each of its categories.
+
+### Options
 Both functions take options, as in `find_failures(cases, weakspots.Options { min_size: 100 })`.
 
 | Option | Default | What it sets |
@@ -63,7 +84,9 @@ Both functions take options, as in `find_failures(cases, weakspots.Options { min
 | `held_back_percent` | 50 | The share of cases that's held back |
 | `seed` | 0 | Which cases those are |
 | `search_width` | 32 | How many conditions of each length are extended |
+| `max_categories` | 8 | The most categories in a set, up to 64. With 1, there are no sets |
 
+### Limits
 The search doesn't try every condition, and a small group may have too few held-back cases to confirm it, so an empty report doesn't show that there are no weak spots. The p-values assume that cases are independent. Near copies of one case make a spot look surer than it is, and so does trying seeds until one appears.
 
 A spot's simpler parts take in the cases of other spots, which can hide a mild spot of several terms. If rural flats fail 30% of the time, but a severe spot takes `area = "rural"` as a whole to 30% too, the flats aren't reported as a spot.
@@ -74,19 +97,21 @@ Time and memory grow with the number of cases times the number of attribute name
 These hold for every report from `find_failures` or `find_regressions`. Their claims are in weakspots.stet and src/rules.stet.
 - **Counts.** Each equals what filtering the cases with `condition.matches` gives, for a spot, its rest, its parts, its new cases and those left, on all the cases and on the held-back ones. What each kind of term matches is proved too.
 - **Simpler parts.** A spot lists every condition that has only some of its terms, and no other. It's worse by `min_gap` than each of those, on both sets of cases.
-- **Held-back cases.** Each spot's condition is one that the search proposes when it's given no held-back cases at all, and `proposal_count` is the number of those proposals. That the hash holds back about the right share is only tested.
+- **Held-back cases.** Each spot's condition is one that the search proposes when it's given no held-back cases at all, with just the same sets, and `proposal_count` is the number of those proposals. That the hash holds back about the right share is only tested.
 - **Sizes.** No spot, rest or part has fewer than `min_size` cases, and no fewer are new or left, though a held-back share may be smaller. There are at most `max_spots` spots, of at most `max_terms` terms.
 - **The p-value.** It's the largest that the significance tests give on the held-back counts, for the new cases against those left, the spot against each part and, for a regression, each of the two against its own past. That's multiplied by `proposal_count`, and it's at most `significance`. The arithmetic inside those tests is only tested, against counting every draw and against values that were worked out separately.
 - **Regressions.** A spot that regressed has more failures than it had before. It and its new cases each got worse by `min_gap`, on both sets of cases.
 - **Distinct spots.** A spot's new cases are worse by `min_gap` than those left, on both sets of cases, and only the spots shown above it set cases aside. So no two spots have the same cases. Half of its cases are new if it differs from one above only in its cut-offs. Spots are listed worst first, by their rates as floats.
-- **Examples.** They're the first `max_examples` of your own cases that meet the condition and failed, and for a regression also passed before. No two of a spot's examples have the same id.
+- **Sets.** A spot's set has from two to `max_categories` different categories, in byte order, and its condition has no other term on that attribute. Each category earned its place, against just the spots shown above. These are checked for every spot before it's reported, and a proposal that fails is dropped.
+- **Examples.** They're the first `max_examples` of your own cases that are new in the spot and failed, and for a regression also passed before. No two of a spot's examples have the same id.
 
 It's also proved that a search ends, that it refuses just the invalid cases that are named above, and that no index, sum or conversion in it can panic. That doesn't cover running out of memory.
 
 ## What's only tested
 - That real weak spots are found, mild ones beside severe ones too, and that noise and flaky groups seldom are. The proofs would allow an empty report.
 - Which spots are kept when there are too many.
-- That a `!=` gives way to an `=`.
+- Which categories are put together, and that the others are still reported when one doesn't earn its place.
+- That a `!=` gives way to an `=` or a set.
 - That a spot's new cases also pass a significance test on all the cases.
 - That no part is listed twice, and that the order of the cases only changes the examples.
 - The printed text, and which case and reason an `InvalidCase` names.
