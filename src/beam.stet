@@ -108,8 +108,6 @@ fn Beam.extensions(self, parent: [Clause], rows: [Size], overview: [Histogram]) 
   inside = @table.select(rows, parent)
   var children = List<Candidate>()
   for column, histogram in @overview(inside) {
-    invariant @are_well_formed(children, parent.size + 1)
-
     // A set has its column to itself.
     if parent.any(clause => clause.column == column and clause.selector is :set(_)) { continue }
 

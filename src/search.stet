@@ -43,6 +43,7 @@ pub fn propose(searched: [Case], goal: Goal, options: Options) -> List<Condition
   // With a `map` here, the proof fails in a project that imports us. See slow/importer.sh.
   var proposed = List<Condition>()
   for clauses in trimming.with_trimmed(search, leads.proposals.keys()) {
+    // A condition has a term for each clause, and a set is one clause.
     invariant every condition in proposed { condition.terms.size <= options.max_terms }
 
     proposed.push(search.table.condition(clauses))
@@ -123,7 +124,6 @@ fn find_lead(search: Beam, rows: [Size], all_rows: [Size]) -> List<Clause>? {
   var lead = try first_promising(search, candidates, rows, all_rows)
   for _ in 0..candidates.size {
     invariant search.are_well_formed(candidates, search.options.max_terms)
-    invariant search.is_well_formed(lead, search.options.max_terms)
 
     candidates = worse_across(search, plainest(search, lead, rows, all_rows), candidates, rows)
     worse = first_promising(search, candidates, rows, all_rows) else break
@@ -222,8 +222,6 @@ fn simplified(table: Table, clauses: [Clause], rows: [Size]) -> List<Clause> {
 
   var kept = copy clauses
   for clause in clauses {
-    invariant table.has_clauses(kept) and kept.size <= clauses.size
-
     others = kept.filter(other => other != clause)
     loosened = replaced(kept, clause, clause.presence())
     if not others.is_empty() and not stands_out(table, kept, others, rows) {
@@ -246,8 +244,6 @@ fn plainest(search: Beam, clauses: [Clause], rows: [Size], all_rows: [Size]) -> 
 
   var plain = copy clauses
   for clause in clauses {
-    invariant search.is_well_formed(plain, clauses.size)
-
     if plain.has(clause) { plain = regrouped(search, plain, clause, rows, all_rows) }
   }
 

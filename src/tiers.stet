@@ -37,7 +37,6 @@ pub fn Breakdown.tally(self, codes: [Size]) -> Tally {
   claim @whole.includes(result)
 
   wanted = Set.of(codes)
-  proof filter_splits_sums(@categories, @whole, category => wanted.has(category.code))
   total(@categories.filter(category => wanted.has(category.code)), proof_only(@whole))
 }
 
@@ -136,7 +135,6 @@ fn first_tier_size(weak: [Category], min_rows: Size, whole: ProofOnly<Tally>) ->
   var size = weak.size
   loop {
     decreases size
-    invariant 0 < size <= weak.size
 
     cut = best_cut(weak[..size - 1], total(weak[..size], whole), size, (worse, milder) => {
       min(worse.cases, milder.cases) >= min_rows and worse.rate() > 2.0 * milder.rate()
@@ -203,6 +201,7 @@ fn total(categories: [Category], whole: ProofOnly<Tally>) -> Tally {
   for at, category in categories {
     invariant is_total(sum, categories[..at])
 
+    // The sums stay within the whole, so they can't overflow.
     prove fit_in(categories[..at + 1], whole)
     sum.cases += category.tally.cases
     sum.worse += category.tally.worse

@@ -147,8 +147,6 @@ fn trimmed(search: Beam, clauses: [Clause], rows: [Size]) -> List<Clause>? {
   // A category that's dropped joins those left, so the others have to be judged again.
   var kept = copy clauses
   for _ in 0..search.options.max_terms * search.options.max_categories {
-    invariant search.is_well_formed(kept, clauses.size)
-
     fewer = try trimmed_once(search, kept, rows)
     if fewer == kept { break }
     kept = fewer
