@@ -37,6 +37,9 @@ pub fn Breakdown.tally(self, codes: [Size]) -> Tally {
   claim @whole.includes(result)
 
   wanted = Set.of(codes)
+
+  // Some of the categories add up to no more than all of them do.
+  proof filter_fits(@categories, @whole, category => wanted.has(category.code))
   total(@categories.filter(category => wanted.has(category.code)), proof_only(@whole))
 }
 
@@ -67,18 +70,38 @@ fn Breakdown.weak_enough(self, standard: Standard) -> List<Category> {
 
   var codes = Set<Size>()
   for _ in 0..=@categories.size {
-    found = @categories.filter(category => codes.has(category.code))
-    others = @categories.filter(category => not codes.has(category.code))
-    proof filter_splits_sums(@categories, @whole, category => codes.has(category.code))
-    tally = total(found, proof_only(@whole))
-    if tally.cases >= standard.min_rows { return found }
+    others = @without(codes)
+    if @whole.cases - others.whole.cases >= standard.min_rows {
+      proof filter_fits(@categories, @whole, category => codes.has(category.code))
+      return @categories.filter(category => codes.has(category.code))
+    }
 
-    more = weakest(others, @whole.without(tally), standard)
+    more = weakest(others.categories, others.whole, standard)
     if more.is_empty() { break }
     codes.extend(more.map(category => category.code))
   }
 
   []
+}
+
+// Takes away the categories that have these codes, along with their rows.
+fn Breakdown.without(self, codes: Set<Size>) -> Breakdown {
+  proved require @is_valid()
+
+  claim result.is_valid()
+
+  var whole = @whole, categories = List<Category>()
+  for at, category in @categories {
+    invariant fit_in(categories + @categories[at..], whole)
+
+    if codes.has(category.code) {
+      whole = whole.without(category.tally)
+    } else {
+      categories.push(category)
+    }
+  }
+
+  Breakdown { whole, categories }
 }
 
 // Returns the categories that stand out most from all the other rows, each by the gap.
@@ -103,7 +126,7 @@ fn weakest(categories: [Category], whole: Tally, standard: Standard) -> List<Cat
       return suspects[..size]
     }
 
-    proof filter_splits_sums(suspects, whole, category => is_weak(category.tally, left, goal, gap))
+    proof filter_fits(suspects, whole, category => is_weak(category.tally, left, goal, gap))
     suspects = suspects.filter(category => is_weak(category.tally, left, goal, gap))
   }
 }
@@ -217,20 +240,10 @@ spec fn is_total(sum: Tally, categories: [Category]) -> Bool {
     and sum.unchanged() == categories.sum(category => category.tally.unchanged())
 }
 
-// What a filter keeps and what it leaves out add up to all of the categories.
-proof fn filter_splits_sums(categories: [Category], whole: Tally, is_kept: fn(Category) -> Bool) {
+proof fn filter_fits(categories: [Category], whole: Tally, is_kept: fn(Category) -> Bool) {
   require fit_in(categories, whole)
 
-  spec kept = categories.filter(is_kept)
-  spec others = categories.filter(category => not is_kept(category))
-
-  claim fit_in(kept, whole)
-  claim kept.sum(each => each.tally.worse) + others.sum(each => each.tally.worse)
-    == categories.sum(each => each.tally.worse)
-  claim kept.sum(each => each.tally.better) + others.sum(each => each.tally.better)
-    == categories.sum(each => each.tally.better)
-  claim kept.sum(each => each.tally.unchanged()) + others.sum(each => each.tally.unchanged())
-    == categories.sum(each => each.tally.unchanged())
+  claim fit_in(categories.filter(is_kept), whole)
 
   filter_sum(categories, is_kept, each => each.tally.worse)
   filter_sum(categories, is_kept, each => each.tally.better)
