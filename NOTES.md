@@ -1,23 +1,23 @@
 # Notes
 
 ## Open questions about the spec
-- **Does a `!=` give way when its weak categories are too many for one set?** We say that it gives way to several sets, if it takes in plainly healthier cases, `max_spots` sets could hold all the weak categories, and those are worse by twice `min_gap` than the cases that the first set leaves. Otherwise it stays, even with a healthy category, since sets could leave weak ones unreported. The alternative is to keep it whenever one set isn't enough, which takes fewer places but blames healthy categories.
-- **Does a `!=` give way when a set would only lose weak cases that it can't name?** We keep it. Beside weak api and ocr, a source that fails 4/4 leaves the spot as `source != "web"`, which blames nothing healthy. The alternative is the set, without those failures.
+- **Should a breakdown have an entry for a category that's below `min_size`?** A set can name such categories, and the spec says that groups below the minimum size never appear (rule 4). We keep that rule: the condition still names the category, but it has no entry and no row. So a set of just small categories has an empty breakdown, and a small category that got in by luck doesn't show in one. The alternative is to except entries from rule 4, and list every category, with as few as five cases.
 
 ## Rules that must always hold
 Of the cases that are in no spot shown above a spot, its **new** cases meet its condition, and the others are **left**.
-1. Every count in a report, the new ones too, is what I get by filtering my cases.
+1. Every count in a report, the new ones and a breakdown's too, is what I get by filtering my cases.
 2. I'm shown a longer condition only if it's clearly worse than each of its simpler parts.
 3. The cases that are held back have no say in which conditions are proposed, or in which categories are put together. They confirm or reject a set whole, and each set that's tried counts as a proposal.
-4. I never see a group that's smaller than my minimum size. That includes a spot's new cases and those left.
+4. I never see a group that's smaller than my minimum size. That includes a spot's new cases, those left and each entry of its breakdown.
 5. Each weak spot tells me of failures that the spots above it don't, and the held-back cases bear that out: its new cases are clearly worse than those left. A spot that's dropped for `max_spots` sets no cases aside.
 6. A group that I'm told has regressed really fails more often than it did before, and so do its new cases.
 7. I get a few different weak spots, and not one of them several times over. Half of a spot's cases are new if it differs from one above it only in its cut-offs.
 8. Every category that a set names earned its place, on the searched cases alone, against just the spots shown above. At least five of the spot's searched cases have it. The new ones among those are worse by `min_gap` than the searched cases that are left, and for a regression they also got worse by `min_gap`.
 9. A spot's set has from two to `max_categories` different categories, in byte order. It's one term, and its condition has no other on that attribute.
+10. A breakdown changes nothing else. I get the same spots in the same order, with the same counts, p-values and examples.
 
 ## Other rules
-The owner has settled the first ten.
+The owner has settled the first fifteen.
 - "Clearly worse" means worse by `min_gap`, together with a significance test on the held-back cases.
 - The minimum size counts all the cases, searched and held back together, and holds for the rest too.
 - Standing still while others improve is no regression.
@@ -28,6 +28,11 @@ The owner has settled the first ten.
 - Categories that fail about equally often share a spot. Where some plainly fail more than twice as often as the others, and both groups can be spots, they stay apart. For regressions, the rises are compared.
 - A `!=` gives way to a set that leaves out its healthy categories, and stays where the two pick the same searched cases.
 - A category that's only weak through a spot above stays out of a set, and the others are still reported.
+- A `!=` whose weak categories are too many for one set gives way to several sets, if it takes in plainly healthier cases, `max_spots` sets could hold all the weak categories, and those are worse by twice `min_gap` than the cases that the first set leaves. Otherwise it stays, even with a healthy category.
+- A `!=` stays if a set would only lose weak cases that it can't name. Beside weak api and ocr, a source that fails 4/4 leaves the spot as `source != "web"`.
+- An entry of a breakdown counts the cases that meet the spot's whole condition and have its category, even those that are also in a spot above. A spot with no set has no entries.
+- Each set's entries stay together, in the order of the terms. The worst comes first, by its failure rate on all its cases, or for regressions by the rise. Equal rates go in the byte order of their categories.
+- Entries are the last rows of a spot's table, labeled like `with country = "JP"`. A cell with no cases is `-`.
 - Besides passing on the held-back cases, a spot's new cases have to pass the test against those left on all the cases, with no correction. That test isn't part of the p-value.
 - A regression's p-value also takes in the tests that the whole spot got worse, and that its new cases did.
 - A case that lacks an attribute meets only `is missing` for it, and not `!=`.
