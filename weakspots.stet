@@ -7,6 +7,7 @@ pub module
 // `must not panic`. Whoever adds the package would be warned of them otherwise.
 must only panic explicitly
 
+import ./src/breakdown
 import ./src/cases as input
 import ./src/columns
 import ./src/conditions
@@ -35,6 +36,7 @@ pub type Report = report.Report
 pub type Goal = input.Goal
 pub type Spot = spots.Spot
 pub type Group = counts.Group
+pub type BreakdownEntry = breakdown.BreakdownEntry
 pub type Counts = counts.Counts
 pub type Condition = conditions.Condition
 pub type Term = conditions.Term

@@ -1,4 +1,5 @@
 // Decides whether a proposed condition is a weak spot. Nothing here trusts the search.
+import ./breakdown { BreakdownEntry }
 import ./cases { Case, Goal }
 import ./conditions { Condition }
 import ./counts { Counts, Group }
@@ -26,6 +27,8 @@ pub data Spot {
   held_back_left: Counts,
   // Each condition that has only some of this one's terms.
   parts: List<Group>,
+  // How each category of its sets does, apart from any that has fewer than `min_size` cases here.
+  breakdown: List<BreakdownEntry>,
   // From the held-back cases, and multiplied by the number of conditions that were tried on them.
   p_value: F64,
   // The first few of its new cases that failed or, in a search for regressions, that broke.
@@ -167,6 +170,7 @@ pub fn confirm(
     held_back_new: new.held_back,
     held_back_left: uncovered.held_back.without(new.held_back),
     parts,
+    breakdown: breakdown.measure(cases, group.condition, goal, options),
     p_value,
     examples: find_examples(cases, group.condition, above, goal, options.max_examples),
   }

@@ -1,6 +1,6 @@
 // Checks whole reports against the rules, through the public interface and by plain filtering.
 import random
-import weakspots { Case, Condition, Counts, Goal, Options, Report, Value }
+import weakspots { BreakdownEntry, Case, Condition, Counts, Goal, Options, Report, Value }
 import /src/helpers { simulated, with_weak_spot }
 
 type Level = Int where 0 <= it <= 2
@@ -108,6 +108,35 @@ fn has_fair_sets(
   })
 }
 
+// `inside` has the condition's cases.
+fn breakdown_of(
+  condition: Condition,
+  inside: [Case],
+  goal: Goal,
+  options: Options,
+) -> List<BreakdownEntry> {
+  var entries = List<BreakdownEntry>()
+  for term in condition.terms {
+    :one_of(categories) = term.test else continue
+    var groups = categories.sorted().map(category => {
+      (category, inside.filter(case => case.attributes[term.attribute] == :category(category)))
+    })
+
+    groups.retain(group => group.1.size >= options.min_size)
+    groups.sort_with((a, b) => rate(a.1, goal) > rate(b.1, goal))
+    for (category, group) in groups {
+      entries.push(BreakdownEntry {
+        attribute: term.attribute,
+        category,
+        counts: counted(group),
+        held_back: counted(held_back(group, options)),
+      })
+    }
+  }
+
+  entries
+}
+
 fn keeps_the_rules(cases: [Case], goal: Goal, options: Options) -> Bool {
   var uncovered = copy cases, previous_rate = 1.0, shapes = List<List<Text>>()
   for spot in search(cases, goal, options).spots {
@@ -153,6 +182,8 @@ fn keeps_the_rules(cases: [Case], goal: Goal, options: Options) -> Bool {
     ) {
       return false
     }
+
+    if spot.breakdown != breakdown_of(spot.condition, inside, goal, options) { return false }
 
     terms = spot.condition.terms
     if not (1 <= terms.size <= options.max_terms) { return false }

@@ -1,0 +1,170 @@
+// Checks what a spot says of each category in its sets.
+import weakspots { BreakdownEntry, Case, Counts, Goal, Options, Report, Spot }
+import /src/helpers { Block, cases_of }
+
+fn search(cases: [Case], goal: Goal = :failures, options: Options = Options {}) -> Report {
+  match goal {
+    :failures => weakspots.find_failures(cases, options)
+    :regressions => weakspots.find_regressions(cases, options)
+  }
+}
+
+fn only_spot(report: Report) -> Spot {
+  [spot] = report.spots else panic("there's one spot")
+  spot
+}
+
+fn share(counts: Counts) -> Text { "{counts.failed}/{counts.cases}" }
+
+fn entries_of(spot: Spot) -> List<Text> {
+  spot.breakdown.map(entry => "{entry.category} {share(entry.counts)} ({share(entry.held_back)})")
+}
+
+// Returns a block for each word in `endings`, which completes its attributes.
+fn groups(start: Str, endings: Str, failed: Int, size: Int) -> List<Block> {
+  endings.words().map(ending => Block { attributes: "{start}{ending}", size, failed })
+}
+
+// JP, KR and CN each have these failures and cases, and four healthy countries follow.
+fn countries(jp: (Int, Int), kr: (Int, Int), cn: (Int, Int)) -> List<Case> {
+  cases_of(
+    groups("country=", "JP", jp.0, jp.1)
+      + groups("country=", "KR", kr.0, kr.1)
+      + groups("country=", "CN", cn.0, cn.1)
+      + groups("country=", "US GB DE FR", 24, 800),
+    "c",
+  )
+}
+
+fn unequal_countries() -> List<Case> { countries((120, 200), (80, 200), (100, 200)) }
+
+test "the category that fails most often comes first" {
+  spot = only_spot(search(unequal_countries()))
+  expect entries_of(spot) == ["JP 120/200 (56/95)", "CN 100/200 (47/91)", "KR 80/200 (44/105)"]
+}
+
+test "equal rates go in byte order" {
+  spot = only_spot(search(countries((150, 300), (100, 200), (50, 100)), each(Goal.all)))
+  expect entries_of(spot) == ["CN 50/100 (23/44)", "JP 150/300 (71/151)", "KR 100/200 (49/96)"]
+}
+
+fn flats_and_houses() -> List<Case> {
+  cases_of(
+    groups("kind=flat country=", "JP", 80, 100)
+      + groups("kind=flat country=", "KR", 95, 100)
+      + groups("kind=house country=", "JP KR", 8, 400)
+      + groups("kind=flat country=", "US GB DE FR", 3, 150)
+      + groups("kind=house country=", "US GB DE FR", 12, 600),
+    "c",
+  )
+}
+
+test "an entry counts just the cases that meet the whole condition" {
+  spot = only_spot(search(flats_and_houses()))
+  expect "{spot.condition}" == `country in ("JP", "KR") and kind = "flat"`
+  expect entries_of(spot) == ["KR 95/100 (45/48)", "JP 80/100 (38/47)"]
+}
+
+fn countries_below_ocr() -> List<Case> {
+  cases_of(
+    groups("source=ocr country=", "KR US", 147, 150)
+      + groups("source=web country=", "JP", 220, 400)
+      + groups("source=web country=", "KR", 200, 400)
+      + groups("source=web country=", "US GB", 40, 2000),
+    "c",
+  )
+}
+
+test "an entry counts the cases that are also in a spot above" {
+  spots = search(countries_below_ocr()).spots
+  expect spots.map(spot => "{spot.condition}") == [`source = "ocr"`, `country in ("JP", "KR")`]
+  expect spots[0].breakdown.is_empty()
+  expect entries_of(spots[1]) == ["KR 347/550 (169/263)", "JP 220/400 (106/197)"]
+}
+
+// Of the weak countries, just the first 60 JP cases and the first 30 CN cases failed before.
+fn regressed_countries() -> List<Case> {
+  var cases = unequal_countries()
+  for at, edit case in cases {
+    case.passed_before = if at < 600 { not (at < 60 or 400 <= at < 430) } else { case.passed }
+  }
+
+  cases
+}
+
+test "for regressions, the steepest rise comes first" {
+  spot = only_spot(search(regressed_countries(), :regressions))
+  expect spot.breakdown.map(entry => {
+    BreakdownEntry { category, counts, held_back, .. } = entry
+    "{category} {counts.broke}/{counts.cases} ({held_back.broke}/{held_back.cases})"
+  }) == ["KR 80/200 (44/105)", "CN 70/200 (33/91)", "JP 60/200 (30/95)"]
+}
+
+test "cases that got fixed count against a category's rise" {
+  cases = cases_of(
+    [Block { attributes: "country=JP", size: 200, failed: 120, fixed: 40 }]
+      + groups("country=", "KR", 100, 200)
+      + groups("country=", "US GB", 24, 800)
+  )
+
+  spot = only_spot(search(cases, :regressions))
+  expect spot.breakdown.map(entry => "{entry.category} {entry.counts.fixed}") == ["KR 0", "JP 40"]
+}
+
+test "each set's entries stay together, in the order of the terms" {
+  cases = cases_of(
+    groups("country=JP source=", "api", 160, 200)
+      + groups("country=JP source=", "ocr", 180, 200)
+      + groups("country=JP source=", "web csv", 4, 200)
+      + groups("country=KR source=", "api", 140, 200)
+      + groups("country=KR source=", "ocr", 170, 200)
+      + groups("country=KR source=", "web csv", 4, 200)
+      + groups("country=US source=", "api ocr web csv", 4, 200)
+      + groups("country=GB source=", "api ocr web csv", 4, 200),
+    "c",
+  )
+
+  spot = only_spot(search(cases))
+  expect "{spot.condition}" == `country in ("JP", "KR") and source in ("api", "ocr")`
+  expect spot.breakdown.map(entry => entry.attribute) == ["country", "country", "source", "source"]
+  expect entries_of(spot) == [
+    "JP 340/400 (171/200)",
+    "KR 310/400 (147/190)",
+    "ocr 350/400 (175/199)",
+    "api 300/400 (143/191)",
+  ]
+}
+
+fn with_no_kr_held_back() -> List<Case> {
+  unequal_countries().filter(case => {
+    case.attributes["country"] != :category("KR") or not Options {}.holds_back(case.id)
+  })
+}
+
+test "a category with no held-back cases still has its entry" {
+  spot = only_spot(search(with_no_kr_held_back()))
+  expect "{spot.condition}" == `country in ("CN", "JP", "KR")`
+  expect entries_of(spot) == ["JP 120/200 (56/95)", "CN 100/200 (47/91)", "KR 36/95 (0/0)"]
+}
+
+fn all_but_web() -> List<Case> {
+  cases_of(
+    groups("source=", "ocr", 900, 1000)
+      + groups("source=", "api", 600, 1000)
+      + groups("source=", "web", 60, 3000),
+    "c",
+  )
+}
+
+test "a != has no entries" {
+  spot = only_spot(search(all_but_web()))
+  expect "{spot.condition}" == `source != "web"` and spot.breakdown.is_empty()
+}
+
+test "a category below the minimum size stays in its set, and has no entry" {
+  (min_size, shown) = each((24, "CN JP KR"), (25, "CN JP"), (41, "JP"), (61, ""))
+  cases = countries((45, 60), (18, 24), (30, 40))
+  spot = only_spot(search(cases, each(Goal.all), Options { min_size }))
+  expect "{spot.condition}" == `country in ("CN", "JP", "KR")` and share(spot.counts) == "93/124"
+  expect spot.breakdown.map(entry => entry.category).join(" ") == shown
+}
