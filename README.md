@@ -40,11 +40,14 @@ Of 3,000 cases, 573 failed.
    examples: address-0, address-21, address-42
 
 2. country in ("CN", "JP", "KR")
-   failing                all cases        held back
-   here             52.4% (429/819)  54.1% (232/429)
-   in the rest      6.6% (144/2181)   7.5% (78/1041)
-   new here         50.0% (390/780)  51.5% (209/406)
-   left after this   1.9% (40/2077)    2.5% (25/988)
+   failing                    all cases        held back
+   here                 52.4% (429/819)  54.1% (232/429)
+   in the rest          6.6% (144/2181)   7.5% (78/1041)
+   new here             50.0% (390/780)  51.5% (209/406)
+   left after this       1.9% (40/2077)    2.5% (25/988)
+   with country = "KR"  52.7% (144/273)   55.2% (79/143)
+   with country = "CN"  52.4% (143/273)   52.9% (73/138)
+   with country = "JP"  52.0% (142/273)   54.1% (80/148)
    examples: address-2, address-12, address-22
 ```
 
@@ -52,7 +55,7 @@ To compare two versions, set `passed_before` on every case and call `find_regres
 
 Of the cases that are in no spot shown above a spot, its **new** cases are those that meet its condition, and the others are **left**. Every spot but the first prints them as two more rows, `new here` and `left after this`.
 
-Each of `report.spots` has its `condition`, the `counts` in it and in the `rest`, the counts of its `new` cases and of those `left`, the same four for the held-back cases alone (`held_back`, `held_back_rest`, `held_back_new` and `held_back_left`), the counts for its simpler `parts`, a `p_value` and some `examples` from its new cases. `spot.condition.matches(case)` filters your own cases. A set is a term whose `test` is `:one_of(categories)`, and you can build one, as in `weakspots.Term { attribute: "country", test: :one_of(["JP", "KR"]) }`. A search fails with `InvalidCase` if an id is repeated, a number is NaN, or it's for regressions and a case has no previous result.
+Each of `report.spots` has its `condition`, the `counts` in it and in the `rest`, the counts of its `new` cases and of those `left`, the same four for the held-back cases alone (`held_back`, `held_back_rest`, `held_back_new` and `held_back_left`), the counts for its simpler `parts`, a `breakdown` of its sets, a `p_value` and some `examples` from its new cases. `spot.condition.matches(case)` filters your own cases. A set is a term whose `test` is `:one_of(categories)`, and you can build one, as in `weakspots.Term { attribute: "country", test: :one_of(["JP", "KR"]) }`. A search fails with `InvalidCase` if an id is repeated, a number is NaN, or it's for regressions and a case has no previous result.
 
 ## How it works
 1. About half of the cases are **held back**, by a hash of their ids.
@@ -70,12 +73,18 @@ Weak categories of one attribute share a spot as a **set**, such as `country in 
 
 A small healthy category can get into a set by luck, and a small weak one can be missed. The p-value is about the set as a whole, and not about each of its categories.
 
+### The breakdown
+A spot's `breakdown` shows how each category of its sets does. A `BreakdownEntry` has the `attribute`, the `category`, the `counts` of the cases that meet the spot's whole condition and have that category, and the same for the `held_back` ones alone. That includes cases that are also in a spot above. The entries are the `with` rows at the end of a spot's table, where a cell with no cases is `-`.
+- The worst entry comes first, by its failure rate on all its cases, or for regressions by the rise in that rate. Equal rates go in the byte order of their categories. Each set's entries stay together, in the order of the terms.
+- **The entries have no significance test of their own,** so a difference between two of them may be luck. The search picked the categories on the other cases, so the held-back counts give the fairer estimate.
+- A category with fewer than `min_size` of the spot's cases has no entry, since no group that small is shown. So the entries may not add up to the spot. A spot with no set has none.
+
 ### Options
 Both functions take options, as in `find_failures(cases, weakspots.Options { min_size: 100 })`.
 
 | Option | Default | What it sets |
 |-|-|-|
-| `min_size` | 30 | The fewest cases in a spot and in the rest, and the fewest that are new and left |
+| `min_size` | 30 | The fewest cases in a spot and in the rest, the fewest that are new and left, and the fewest in an entry of a breakdown |
 | `min_gap` | 0.1 | How much worse a spot has to be. 0.1 is ten percentage points, so lower it for a function that seldom fails |
 | `max_terms` | 3 | The longest condition, up to 6 |
 | `max_spots` | 5 | The most spots in a report |

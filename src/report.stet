@@ -1,6 +1,7 @@
 // What a search returns, and how that's printed.
 import unicode
 import ./cases { Goal }
+import ./conditions { Term }
 import ./counts { Counts }
 import ./quoting { quote_if_needed }
 import ./spots { Spot }
@@ -56,6 +57,11 @@ fn details(spot: Spot, goal: Goal, is_first: Bool) -> Text {
     rows.push(["where {part.condition}", cell(part.counts, goal), cell(part.held_back, goal)])
   }
 
+  for entry in spot.breakdown {
+    term = Term { attribute: entry.attribute, test: :equals(entry.category) }
+    rows.push(["with {term}", cell(entry.counts, goal), cell(entry.held_back, goal)])
+  }
+
   var lines = unicode.format_table(rows, [:left, :right, :right]).lines().map(line => "   {line}")
   if not spot.examples.is_empty() {
     lines.push("   examples: {spot.examples.map(case => quote_if_needed(case.id)).join(", ")}")
@@ -65,6 +71,8 @@ fn details(spot: Spot, goal: Goal, is_first: Bool) -> Text {
 }
 
 fn cell(counts: Counts, goal: Goal) -> Text {
+  if counts.cases == 0 { return "-" }
+
   now = percent(counts.failed, counts.cases)
   match goal {
     :failures => "{now} ({counts.failed}/{counts.cases})"

@@ -168,3 +168,75 @@ test "a category below the minimum size stays in its set, and has no entry" {
   expect "{spot.condition}" == `country in ("CN", "JP", "KR")` and share(spot.counts) == "93/124"
   expect spot.breakdown.map(entry => entry.category).join(" ") == shown
 }
+
+// Returns the lines of a printed report, from its last spot's condition on.
+fn last_spot_printed(report: Report) -> Text {
+  "{report}".split_text("\n\n").list().last() else panic("a report isn't empty")
+}
+
+// Returns the cells of each row in the last spot's table, with " | " between them.
+fn rows_of(report: Report) -> List<Text> {
+  lines = last_spot_printed(report).lines().map(line => Text(line))
+  lines[2..lines.size - 1].map(line => {
+    line.split_text("  ").map(cell => Text(cell.trim())).filter(cell => cell != "").join(" | ")
+  })
+}
+
+fn labels_of(report: Report) -> List<Text> {
+  rows_of(report).map(row => Text(row.cut('|').0.trim()))
+}
+
+test "each entry is printed as a row" {
+  expect last_spot_printed(search(unequal_countries())) == """
+    1. country in ("CN", "JP", "KR")
+       failing                    all cases        held back
+       here                 50.0% (300/600)  50.5% (147/291)
+       in the rest           3.0% (96/3200)   2.8% (46/1615)
+       with country = "JP"  60.0% (120/200)    58.9% (56/95)
+       with country = "CN"  50.0% (100/200)    51.6% (47/91)
+       with country = "KR"   40.0% (80/200)   41.9% (44/105)
+       examples: c0, c1, c2
+    """
+}
+
+test "the entries' rows come last" {
+  expect labels_of(search(flats_and_houses())) == [
+    "here",
+    "in the rest",
+    `where country in ("JP", "KR")`,
+    `where kind = "flat"`,
+    `with country = "KR"`,
+    `with country = "JP"`,
+  ]
+
+  expect labels_of(search(countries_below_ocr())) == [
+    "here",
+    "in the rest",
+    "new here",
+    "left after this",
+    `with country = "KR"`,
+    `with country = "JP"`,
+  ]
+}
+
+test "a regression's entry shows both versions" {
+  expect rows_of(search(regressed_countries(), :regressions)).last()
+    == `with country = "JP" | 30.0% -> 60.0% (60 -> 120/200) | 27.4% -> 58.9% (26 -> 56/95)`
+}
+
+test "a cell with no cases is a dash" {
+  (goal, cell) =
+    each((Goal.failures, "37.9% (36/95)"), (Goal.regressions, "0.0% -> 37.9% (0 -> 36/95)"))
+  expect rows_of(search(with_no_kr_held_back(), goal)).last()
+    == "with country = \"KR\" | {cell} | -"
+}
+
+test "a spot with no set gets no more rows" {
+  expect last_spot_printed(search(all_but_web())) == """
+    1. source != "web"
+       failing              all cases        held back
+       here         75.0% (1500/2000)  75.4% (733/972)
+       in the rest     2.0% (60/3000)   1.6% (25/1531)
+       examples: c0, c1, c2
+    """
+}

@@ -29,6 +29,20 @@ test "a category can't send commands to a terminal" {
   expect printed("area", "\u{9b}2J\u{202e}", []).lines().has(`1. area = "\u009b2J\u202e"`)
 }
 
+test "an entry's name and category are quoted as in a condition" {
+  categories: List<Text> = ["a \"b\"", "c\n\u{202e}\u{200e}", "d", "e"]
+  cases = List.filled_by(400, n => Case {
+    id: "{n}",
+    attributes: Map<Text, Value>.of_pairs([("street name", :category(categories[n / 100]))]),
+    passed: n >= 200,
+  })
+
+  lines = "{weakspots.find_failures(cases)}".lines().map(line => Text(line))
+  expect lines[3] == `1. "street name" in ("a \"b\"", "c\n\u202e\u200e")`
+  expect lines[7].starts_with(`   with "street name" = "a \"b\""  `)
+  expect lines[8].starts_with(`   with "street name" = "c\n\u202e\u200e"  `)
+}
+
 // Reads a word or a JSON string from the start of the text, and returns it with what follows.
 fn read_name(text: Str) -> (Text, Text) {
   if not text.starts_with("\"") {
