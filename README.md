@@ -107,11 +107,12 @@ These hold for every report from `find_failures` or `find_regressions`. Their cl
 - **Counts.** Each equals what filtering the cases with `condition.matches` gives, for a spot, its rest, its parts, its new cases and those left, on all the cases and on the held-back ones. What each kind of term matches is proved too.
 - **Simpler parts.** A spot lists every condition that has only some of its terms, and no other. It's worse by `min_gap` than each of those, on both sets of cases.
 - **Held-back cases.** Each spot's condition is one that the search proposes when it's given no held-back cases at all, with just the same sets, and `proposal_count` is the number of those proposals. That the hash holds back about the right share is only tested.
-- **Sizes.** No spot, rest or part has fewer than `min_size` cases, and no fewer are new or left, though a held-back share may be smaller. There are at most `max_spots` spots, of at most `max_terms` terms.
+- **Sizes.** No spot, rest, part or entry of a breakdown has fewer than `min_size` cases, and no fewer are new or left, though a held-back share may be smaller. There are at most `max_spots` spots, of at most `max_terms` terms.
 - **The p-value.** It's the largest that the significance tests give on the held-back counts, for the new cases against those left, the spot against each part and, for a regression, each of the two against its own past. That's multiplied by `proposal_count`, and it's at most `significance`. The arithmetic inside those tests is only tested, against counting every draw and against values that were worked out separately.
 - **Regressions.** A spot that regressed has more failures than it had before. It and its new cases each got worse by `min_gap`, on both sets of cases.
 - **Distinct spots.** A spot's new cases are worse by `min_gap` than those left, on both sets of cases, and only the spots shown above it set cases aside. So no two spots have the same cases. Half of its cases are new if it differs from one above only in its cut-offs. Spots are listed worst first, by their rates as floats.
 - **Sets.** A spot's set has from two to `max_categories` different categories, in byte order, and its condition has no other term on that attribute. Each category earned its place, against just the spots shown above. These are checked for every spot before it's reported, and a proposal that fails is dropped.
+- **Breakdowns.** Each category of a spot's sets has one entry if `min_size` of the spot's cases have it, and there are no other entries. An entry's counts equal what filtering by the condition and the category gives, on all the cases and on the held-back ones. The entries are in the order described above, by their rates as floats.
 - **Examples.** They're the first `max_examples` of your own cases that are new in the spot and failed, and for a regression also passed before. No two of a spot's examples have the same id.
 
 It's also proved that a search ends, that it refuses just the invalid cases that are named above, and that no index, sum or conversion in it can panic. That doesn't cover running out of memory.
@@ -123,7 +124,7 @@ It's also proved that a search ends, that it refuses just the invalid cases that
 - That a `!=` gives way to an `=` or a set.
 - That a spot's new cases also pass a significance test on all the cases.
 - That no part is listed twice, and that the order of the cases only changes the examples.
-- The printed text, and which case and reason an `InvalidCase` names.
+- The printed text, a breakdown's rows too, and which case and reason an `InvalidCase` names.
 - That a new project can add the package, pass `stet prove` and run the example above. slow/importer.sh tries that. The gate doesn't run it, so run it after you change the code or its proofs.
 
 ## What's checked at run time

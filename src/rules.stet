@@ -1,5 +1,6 @@
 // What the claims say of a weak spot. These are written from the spec's words, apart from the code
 // that they judge, and are never compiled.
+import ./breakdown { BreakdownEntry }
 import ./cases { Case, Goal, Value }
 import ./chance
 import ./conditions { Condition, Term }
@@ -45,6 +46,7 @@ pub spec fn all_hold(spot: Spot, cases: [Case], goal: Goal, options: Options) ->
   has_exact_counts(spot, cases, options)
     and has_no_small_group(spot, options.min_size)
     and has_well_formed_sets(spot.condition, options)
+    and is_breakdown_of(spot.breakdown, spot.condition, cases, goal, options)
     and are_parts_of(spot.parts, spot.condition)
     and beats_its_parts(spot, goal, options.min_gap)
     and beats_those_left(spot, goal, options.min_gap)
@@ -124,7 +126,8 @@ spec fn has_no_small_group(spot: Spot, min_size: Int) -> Bool {
     and spot.rest.cases >= min_size
     and spot.new.cases >= min_size
     and spot.left.cases >= min_size
-    and every part in spot.parts { part.counts.cases >= min_size }
+    and (every part in spot.parts { part.counts.cases >= min_size })
+    and every entry in spot.breakdown { entry.counts.cases >= min_size }
 }
 
 pub spec fn has_well_formed_sets(condition: Condition, options: Options) -> Bool {
@@ -184,6 +187,85 @@ pub spec fn harm_in(cases: [Case], goal: Goal) -> Int {
     :regressions => cases.count(case => case.passed_before == true and not case.passed)
       - cases.count(case => case.passed_before == false and case.passed)
   }
+}
+
+// Whether the entries are those of the categories in the condition's sets, in the right order. Only
+// a category that's too small may be left out.
+pub spec fn is_breakdown_of(
+  entries: [BreakdownEntry],
+  condition: Condition,
+  cases: [Case],
+  goal: Goal,
+  options: Options,
+) -> Bool {
+  (every entry in entries { is_exact_entry(entry, condition, cases, options) })
+    and (every entry in entries {
+      any term in condition.terms { names(term, entry) }
+    })
+    and (every term in condition.terms { is_broken_down(term, entries, condition, cases, options) })
+    and are_in_order(entries, condition.terms, goal)
+}
+
+pub spec fn is_exact_entry(
+  entry: BreakdownEntry,
+  condition: Condition,
+  cases: [Case],
+  options: Options,
+) -> Bool {
+  entry.counts.describe(
+    cases.filter(case => is_in_entry(case, condition, entry.attribute, entry.category))
+  )
+    and entry.held_back.describe(cases.filter(case => {
+      is_in_entry(case, condition, entry.attribute, entry.category) and options.holds_back(case.id)
+    }))
+}
+
+pub spec fn is_in_entry(case: Case, condition: Condition, attribute: Text, category: Text) -> Bool {
+  condition.matches(case) and case.attributes.get(attribute) == Value.category(category)
+}
+
+pub spec fn names(term: Term, entry: BreakdownEntry) -> Bool {
+  term.attribute == entry.attribute
+    and term.test is :one_of(categories)
+    and categories.has(entry.category)
+}
+
+// If the term is a set, each of its categories that's large enough has an entry.
+pub spec fn is_broken_down(
+  term: Term,
+  entries: [BreakdownEntry],
+  condition: Condition,
+  cases: [Case],
+  options: Options,
+) -> Bool {
+  :one_of(categories) = term.test else return true
+  every category in categories {
+    having = cases.filter(case => is_in_entry(case, condition, term.attribute, category))
+    having.size < options.min_size or any entry in entries {
+      entry.attribute == term.attribute and entry.category == category
+    }
+  }
+}
+
+// The sets go in the order of the terms, and each one's entries go worst first.
+pub spec fn are_in_order(entries: [BreakdownEntry], terms: [Term], goal: Goal) -> Bool {
+  every later in 0..entries.size {
+    every earlier in 0..later {
+      if entries[earlier].attribute == entries[later].attribute {
+        goes_before(entries[earlier], entries[later], goal)
+      } else {
+        any at in 0..terms.size {
+          names(terms[at], entries[later])
+            and any term in terms[..at] { names(term, entries[earlier]) }
+        }
+      }
+    }
+  }
+}
+
+pub spec fn goes_before(a: BreakdownEntry, b: BreakdownEntry, goal: Goal) -> Bool {
+  rate(a.counts, goal) > rate(b.counts, goal)
+    or (rate(a.counts, goal) == rate(b.counts, goal) and a.category < b.category)
 }
 
 // Whether the groups are all of the condition's simpler parts, and nothing else.
