@@ -122,6 +122,7 @@ It's also proved that a search ends, that it refuses just the invalid cases that
 - Which spots are kept when there are too many.
 - Which categories are put together, and that the others are still reported when one doesn't earn its place.
 - That a `!=` gives way to an `=` or a set.
+- That a breakdown changes nothing else in a report. No code that proposes, judges or orders spots reads one.
 - That a spot's new cases also pass a significance test on all the cases.
 - That no part is listed twice, and that the order of the cases only changes the examples.
 - The printed text, a breakdown's rows too, and which case and reason an `InvalidCase` names.

@@ -36,6 +36,12 @@ fn main() -> u8 {
       Console.print("Only the set of shards s0 to s63 should have been reported.\n{report}")
       return 1
     }
+
+    entries = report.spots[0].breakdown.map(entry => "{entry.counts.failed}/{entry.counts.cases}")
+    if entries != List.filled(64, "200/200") {
+      Console.print("Each of the 64 shards should have had an entry of 200/200.\n{report}")
+      return 1
+    }
   }
 
   0
