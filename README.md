@@ -103,22 +103,23 @@ A spot's simpler parts take in the cases of other spots, which can hide a mild s
 Time and memory grow with the number of cases times the number of attribute names. With 20 attributes, bench/main.stet takes about 1.5 s for 100,000 cases, and 13 s and 4.5 GB (with its input) for a million. Thousands of attribute names, as with tags or words, are slow: one search of 100,000 cases with 5 of 10,000 tags each takes about 60 s and 2 GB.
 
 ## What's proved
-These hold for every report from `find_failures` or `find_regressions`. Their claims are in weakspots.stet and src/rules.stet.
-- **Counts.** Each equals what filtering the cases with `condition.matches` gives, for a spot, its rest, its parts, its new cases and those left, on all the cases and on the held-back ones. What each kind of term matches is proved too.
-- **Simpler parts.** A spot lists every condition that has only some of its terms, and no other. It's worse by `min_gap` than each of those, on both sets of cases.
-- **Held-back cases.** Each spot's condition is one that the search proposes when it's given no held-back cases at all, with just the same sets, and `proposal_count` is the number of those proposals. That the hash holds back about the right share is only tested.
-- **Sizes.** No spot, rest, part or entry of a breakdown has fewer than `min_size` cases, and no fewer are new or left, though a held-back share may be smaller. There are at most `max_spots` spots, of at most `max_terms` terms.
-- **The p-value.** It's the largest that the significance tests give on the held-back counts, for the new cases against those left, the spot against each part and, for a regression, each of the two against its own past. That's multiplied by `proposal_count`, and it's at most `significance`. The arithmetic inside those tests is only tested, against counting every draw and against values that were worked out separately.
-- **Regressions.** A spot that regressed has more failures than it had before. It and its new cases each got worse by `min_gap`, on both sets of cases.
-- **Distinct spots.** A spot's new cases are worse by `min_gap` than those left, on both sets of cases, and only the spots shown above it set cases aside. So no two spots have the same cases. Half of its cases are new if it differs from one above only in its cut-offs. Spots are listed worst first, by their rates as floats.
-- **Sets.** A spot's set has from two to `max_categories` different categories, in byte order, and its condition has no other term on that attribute. Each category earned its place, against just the spots shown above. These are checked for every spot before it's reported, and a proposal that fails is dropped.
-- **Breakdowns.** Each category of a spot's sets has one entry if `min_size` of the spot's cases have it, and there are no other entries. An entry's counts equal what filtering by the condition and the category gives, on all the cases and on the held-back ones. The entries are in the order described above, by their rates as floats.
+These hold for every report from `find_failures` or `find_regressions`. They're about the spots that a report shows. **Nothing proves that a weak spot is found,** and an empty report would meet them all. Their claims are in weakspots.stet and src/rules.stet.
+- **Counts.** Every count is what you get by filtering your cases. That covers a spot, its rest, its parts, its new cases, those left and its breakdown, on all the cases and on the held-back ones. What each kind of term matches is proved too.
+- **Simpler parts.** A spot lists every condition that has only some of its terms, and no other. It's worse by `min_gap` than each of those, both on all the cases and on the held-back ones alone.
+- **Held-back cases.** Each spot's condition, with any sets in it, is one that the search proposes when it's given no held-back cases at all. `proposal_count` is the number of those proposals. That the hash holds back about the right share is only tested.
+- **Sizes.** A spot, its rest, its new cases, those left, each part and each entry of its breakdown all have at least `min_size` cases. Their held-back counts may be smaller. There are at most `max_spots` spots, of at most `max_terms` terms.
+- **The p-value.** It's at most `significance`. It's the largest result of the tests on the held-back cases, multiplied by `proposal_count`. Those tests compare the new cases with those left, and the spot with each part. For a regression, they also compare the spot and its new cases with their own past. The arithmetic inside the tests is only tested, against counting every draw and against values that were worked out separately.
+- **Regressions.** A spot that regressed has more failures than it had before. It and its new cases each got worse by `min_gap`, both on all the cases and on the held-back ones alone.
+- **Distinct spots.** A spot's new cases are worse by `min_gap` than those left, both on all the cases and on the held-back ones alone. No two spots have just the same cases, though they may overlap. If a spot differs from one above it only in its cut-offs, at least half of its cases are new.
+- **Order.** Spots are listed worst first, by their failure rate on all their cases, or for regressions by the rise in it.
+- **Sets.** A spot's set has from two to `max_categories` different categories, in byte order, and its condition has no other term on that attribute. Each category earned its place, as described under [Sets](#sets), though it may have done so by luck. These are checked for every spot before it's reported, and a proposal that fails is dropped.
+- **Breakdowns.** Each category of a spot's sets has one entry if at least `min_size` of the spot's cases have it, and there are no other entries. They're in the order described under [The breakdown](#the-breakdown).
 - **Examples.** They're the first `max_examples` of your own cases that are new in the spot and failed, and for a regression also passed before. No two of a spot's examples have the same id.
 
-It's also proved that a search ends, that it refuses just the invalid cases that are named above, and that no index, sum or conversion in it can panic. That doesn't cover running out of memory.
+It's also proved that a search ends, and that no index, sum or conversion in it can panic. That doesn't cover how long it takes, or running out of memory. It fails with `InvalidCase` exactly when an id is repeated, a number is NaN, or it's for regressions and a case has no previous result.
 
 ## What's only tested
-- That real weak spots are found, mild ones beside severe ones too, and that noise and flaky groups seldom are. The proofs would allow an empty report.
+- That real weak spots are found, mild ones beside severe ones too, and that noise and flaky groups seldom are. REVIEWS.md has two inputs where a plain weak spot is missed.
 - Which spots are kept when there are too many.
 - Which categories are put together, and that the others are still reported when one doesn't earn its place.
 - That a `!=` gives way to an `=` or a set.
