@@ -66,5 +66,11 @@ fn main() -> u8 {
   var is_quick = fills_in_time("grid", grid(100), 10, unit * 10)
   is_quick &= fills_in_time("ordinary", cases, 5, unit * 10)
   is_quick &= fills_in_time("ordinary", cases, 20, unit * 40)
+  for _ in 0..3 {
+    category_counts = List.filled_by(2 + rng.below(3), _ => 20 + rng.below(100))
+    drawn = ordinary(50_000, category_counts, edit rng)
+    is_quick &= fills_in_time("{category_counts} categories", drawn, 10, unit * 10)
+  }
+
   if is_quick { 0 } else { 1 }
 }
