@@ -5,6 +5,7 @@ must not panic
 import ./cases { Case, Goal }
 import ./conditions { Condition }
 import ./counts { Counts }
+import ./marks
 import ./options { Options }
 import ./rules
 import ./tally { Tally }
@@ -17,9 +18,11 @@ pub data BreakdownEntry { attribute: Text, category: Text, counts: Counts, held_
 pub fn measure(
   cases: [Case],
   condition: Condition,
+  is_inside: [Bool],
   goal: Goal,
   options: Options,
 ) -> List<BreakdownEntry> {
+  proved require marks.agree(is_inside, cases, case => condition.matches(case))
   proved require rules.has_well_formed_sets(condition, options)
 
   claim rules.is_breakdown_of(result, condition, cases, goal, options)
@@ -45,7 +48,7 @@ pub fn measure(
     invariant rules.are_in_order(breakdown, condition.terms, goal)
 
     :one_of(categories) = term.test else continue
-    var entries = count_each(cases, condition, term.attribute, categories, options)
+    var entries = count_each(cases, condition, is_inside, term.attribute, categories, options)
 
     // A set can name categories that are too small to be shown as groups of their own.
     entries.retain(entry => entry.counts.cases >= options.min_size)
@@ -73,10 +76,13 @@ fn worst_first(entries: [BreakdownEntry], goal: Goal) -> List<BreakdownEntry> {
 fn count_each(
   cases: [Case],
   condition: Condition,
+  is_inside: [Bool],
   attribute: Str,
   categories: [Text],
   options: Options,
 ) -> List<BreakdownEntry> {
+  proved require marks.agree(is_inside, cases, case => condition.matches(case))
+
   claim result.size == categories.size and every at, entry in result {
     entry.attribute == attribute
       and entry.category == categories[at]
@@ -94,7 +100,7 @@ fn count_each(
         and rules.is_exact_entry(entry, condition, cases[..row], options)
     }
 
-    if not condition.matches(case) { continue }
+    if not is_inside[row] { continue }
     some(:category(category)) = case.attributes.get(attribute) else continue
     for at in 0..entries.size {
       // The entries before this one have been offered the case.

@@ -5,7 +5,10 @@ must not panic
 
 import ./cases { Case }
 import ./conditions { Condition }
+import ./marks
 import ./options { Options }
+import ./rules
+import ./spots { Spot }
 
 pub data Counts {
   cases: Size = 0,
@@ -21,36 +24,82 @@ pub data Counts {
 // The cases that meet a condition. `counts` covers all of them, including those in `held_back`.
 pub data Group { condition: Condition, counts: Counts, held_back: Counts }
 
-pub fn Group.empty(condition: Condition) -> Group {
-  Group { condition, counts: Counts {}, held_back: Counts {} }
-}
-
 pub fn Group.measure(cases: [Case], condition: Condition, options: Options) -> Group {
   claim identical(result.condition, condition) and result.is_exact(cases, options)
 
-  var group = Group.empty(condition)
-  for at, case in cases {
-    // The counts are those of the cases so far.
-    invariant group.is_exact(cases[..at], options)
-
-    _ = group.offer(case, options, proof_only(cases[..at]))
-  }
-
-  group
+  is_inside = cases.map(case => condition.matches(case))
+  is_held_back = cases.map(case => options.holds_back(case.id))
+  Group.of_all(cases, condition, is_inside, is_held_back, options)
 }
 
-// Counts the case if it meets the condition, and says whether it does. `seen` has the cases that
-// were offered before.
-pub fn Group.offer(edit self, case: Case, options: Options, seen: ProofOnly<List<Case>>) -> Bool {
-  proved require seen.size < 1 << 48 and @is_exact(seen, options)
+pub fn Group.of_all(
+  cases: [Case],
+  condition: Condition,
+  is_inside: [Bool],
+  is_held_back: [Bool],
+  options: Options,
+) -> Group {
+  proved require marks.agree(is_inside, cases, case => condition.matches(case))
+  proved require marks.agree(is_held_back, cases, case => options.holds_back(case.id))
 
-  claim identical(@condition, old @condition) and result == @condition.matches(case)
-  claim @is_exact(seen + [case], options)
+  claim identical(result.condition, condition) and result.is_exact(cases, options)
 
-  if not @condition.matches(case) { return false }
-  @counts.add(case)
-  if options.holds_back(case.id) { @held_back.add(case) }
-  true
+  spec no_spots = List<Spot>()
+  proof filter_all(cases, case => not rules.is_in_any(case, no_spots))
+  Group.of_new(cases, condition, is_inside, is_held_back, proof_only(options), proof_only(no_spots))
+}
+
+// Counts the cases that meet the condition and are in no spot above, which are the marked ones.
+pub fn Group.of_new(
+  cases: [Case],
+  condition: Condition,
+  is_new: [Bool],
+  is_held_back: [Bool],
+  options: ProofOnly<Options>,
+  above: ProofOnly<List<Spot>>,
+) -> Group {
+  proved require marks.agree(is_held_back, cases, case => options.holds_back(case.id))
+  proved require marks.agree(is_new, cases, case => {
+    condition.matches(case) and not rules.is_in_any(case, above)
+  })
+
+  claim identical(result.condition, condition)
+  claim result.is_exact(cases.filter(case => not rules.is_in_any(case, above)), options)
+
+  is_both = marks.both(is_new, is_held_back)
+  proof marks.marked_is_two_filters(
+    cases,
+    is_new,
+    case => not rules.is_in_any(case, above),
+    case => condition.matches(case),
+  )
+  proof marks.marked_is_two_filters(
+    cases,
+    is_both,
+    case => not rules.is_in_any(case, above),
+    case => condition.matches(case) and options.holds_back(case.id),
+  )
+  Group {
+    condition,
+    counts: Counts.of_marked(cases, is_new),
+    held_back: Counts.of_marked(cases, is_both),
+  }
+}
+
+pub fn Counts.of_marked(cases: [Case], is_counted: [Bool]) -> Counts {
+  proved require is_counted.size == cases.size
+
+  claim result.describe(marks.marked(cases, is_counted))
+
+  var counts = Counts {}
+  for row, case in cases {
+    // The counts are those of the cases so far.
+    invariant counts.cases <= row and counts.describe(marks.marked(cases[..row], is_counted))
+
+    if is_counted[row] { counts.add(case) }
+  }
+
+  counts
 }
 
 pub fn Counts.add(edit self, case: Case) {

@@ -2,6 +2,7 @@
 import ./cases { Case, Goal }
 import ./conditions { Condition }
 import ./counts { Counts, Group }
+import ./marks { Marker }
 import ./options { Options }
 import ./rules
 import ./spots { Prospect, Remainder, Spot, Trial, confirm }
@@ -24,14 +25,27 @@ pub fn choose(cases: [Case], proposals: [Condition], goal: Goal, options: Option
   }
 
   everyone = Group.measure(cases, Condition { terms: [] }, options)
-  trial = Trial { goal, options, everyone, proposal_count: proposals.size }
-  prospects = proposals.filter_map(condition => Prospect.measure(cases, condition, trial))
+  is_held_back = cases.map(case => options.holds_back(case.id))
+  trial = Trial { goal, options, everyone, is_held_back, proposal_count: proposals.size }
+  marker = Marker.new(cases, proposals)
+  prospects = proposals.filter_map(condition => Prospect.measure(cases, condition, trial, marker))
   var kept = keep_distinct(cases, prospects, trial)
   if kept.size <= options.max_spots { return kept }
 
   usual_rate = Tally.of(kept[kept.size - 1].left, goal).rate()
   kept.sort_by(spot => -extra_harm(Tally.of(spot.new, goal), usual_rate))
-  keep_first(cases, kept.map(spot => Prospect.of(spot)), trial)
+  keep_first(cases, prospects_of(kept, prospects), trial)
+}
+
+// Returns the prospects that the spots came from.
+fn prospects_of(spots: [Spot], prospects: [Prospect]) -> List<Prospect> {
+  claim result.size <= spots.size and every found in result {
+    any prospect in prospects { identical(prospect, found) }
+  }
+
+  spots.filter_map(
+    spot => copy prospects.first_where(each => each.group.condition == spot.condition)
+  )
 }
 
 // Keeps up to `max_spots` of the prospects, and favors the earlier ones. They have to be judged
@@ -67,7 +81,7 @@ fn with_one_more(cases: [Case], shown: [Spot], prospects: [Prospect], trial: Tri
 
   for prospect in prospects {
     if shown.any(spot => spot.condition == prospect.group.condition) { continue }
-    kept = keep_distinct(cases, shown.map(spot => Prospect.of(spot)) + [prospect], trial)
+    kept = keep_distinct(cases, prospects_of(shown, prospects) + [prospect], trial)
     if kept.size > shown.size { return kept }
   }
 
@@ -80,7 +94,8 @@ fn keep_distinct(cases: [Case], prospects: [Prospect], trial: Trial) -> List<Spo
   claim result.size <= prospects.size and are_among(result, prospects)
   claim rules.are_sound(result, cases, trial.proposal_count, trial.goal, trial.options)
 
-  var kept = List<Spot>(), is_covered = List.filled(cases.size, false)
+  var kept = List<Spot>()
+  var remainder = Remainder.of(cases, List.filled(cases.size, true), trial, proof_only(kept))
   ranked = worst_first(prospects, trial.goal)
   for at, prospect in ranked {
     invariant are_among(kept, ranked[..at])
@@ -89,11 +104,9 @@ fn keep_distinct(cases: [Case], prospects: [Prospect], trial: Trial) -> List<Spo
     invariant rules.are_sound(kept, cases, trial.proposal_count, trial.goal, trial.options)
 
     // Only a spot that was kept covers its cases.
-    invariant marks_cases_of(kept, is_covered, cases)
+    invariant remainder.is_below(kept, cases, trial.options)
 
-    (remainder, covered_next) =
-      cover(cases, is_covered, prospect.group.condition, trial.options, proof_only(kept))
-    spot = confirm(cases, prospect, remainder, trial, kept) else continue
+    spot = confirm(cases, prospect, remainder, trial, proof_only(kept)) else continue
     if repeats_a_slope(spot, kept) { continue }
     prove every earlier in kept {
       not (rules.rate(spot.counts, trial.goal) > rules.rate(earlier.counts, trial.goal))
@@ -103,7 +116,8 @@ fn keep_distinct(cases: [Case], prospects: [Prospect], trial: Trial) -> List<Spo
       kept, spot, cases, trial.proposal_count, trial.goal, trial.options,
     )
     kept.push(spot)
-    is_covered = covered_next
+    is_uncovered = marks.without(remainder.is_uncovered, prospect.is_inside)
+    remainder = Remainder.of(cases, is_uncovered, trial, proof_only(kept))
   }
 
   kept
@@ -126,52 +140,13 @@ fn worst_first(prospects: [Prospect], goal: Goal) -> List<Prospect> {
   prospects.sorted_by(prospect => -Tally.of(prospect.group.counts, goal).rate())
 }
 
-// Counts the cases that are in no spot above, and those of them that meet the condition. It also
-// returns the marks that would cover those too.
-fn cover(
-  cases: [Case],
-  is_covered: [Bool],
-  condition: Condition,
-  options: Options,
-  above: ProofOnly<List<Spot>>,
-) -> (Remainder, List<Bool>) {
-  proved require marks_cases_of(above, is_covered, cases)
-
-  claim identical(result.0.new.condition, condition)
-  claim result.0.is_exact(cases.filter(case => not rules.is_in_any(case, above)), options)
-  claim result.1.size == cases.size and every row, case in cases {
-    result.1[row] == (is_covered[row] or condition.matches(case))
-  }
-
-  var uncovered = Group.empty(Condition { terms: [] }), new = Group.empty(condition)
-  var covered_next = copy is_covered
-  for row, case in cases {
-    spec remaining = cases[..row].filter(each => not rules.is_in_any(each, above))
-
-    // Both groups are counted among just the cases that are in no spot above.
-    invariant uncovered.is_exact(remaining, options) and new.is_exact(remaining, options)
-
-    if is_covered[row] { continue }
-    _ = uncovered.offer(case, options, proof_only(remaining))
-    covered_next[row] = new.offer(case, options, proof_only(remaining))
-  }
-
-  (Remainder { uncovered, new }, covered_next)
-}
-
-spec fn marks_cases_of(spots: [Spot], marks: [Bool], cases: [Case]) -> Bool {
-  marks.size == cases.size and every row, case in cases {
-    marks[row] == spots.any(spot => spot.condition.matches(case))
-  }
-}
-
 spec fn are_valid(prospects: [Prospect], cases: [Case], trial: Trial) -> Bool {
   every prospect in prospects { prospect.is_valid(cases, trial) }
 }
 
 spec fn are_among(spots: [Spot], prospects: [Prospect]) -> Bool {
   every spot in spots {
-    any prospect in prospects { identical(prospect, Prospect.of(spot)) }
+    any prospect in prospects { identical(prospect.group.condition, spot.condition) }
   }
 }
 

@@ -2,9 +2,11 @@
 // above depend on the held-back cases, which have no say in which categories are put together.
 import ./cases { Case, Goal, Value }
 import ./conditions { Condition }
+import ./counts { Counts }
+import ./marks
 import ./options { Gap, Options }
 import ./rules
-import ./spots { Spot, is_covered }
+import ./spots { Spot, Trial }
 import ./tally { Tally }
 
 // The fewest of a spot's searched cases that each category in its set can have.
@@ -37,32 +39,54 @@ fn is_rising(categories: [Text]) -> Bool {
 // Whether each category in the condition's sets earns its place below these spots.
 pub fn are_earned(
   condition: Condition,
-  above: [Spot],
+  is_inside: [Bool],
+  is_uncovered: [Bool],
   cases: [Case],
-  goal: Goal,
-  options: Options,
+  trial: Trial,
+  above: ProofOnly<List<Spot>>,
 ) -> Bool {
-  claim result == rules.has_earned_sets(condition, above, cases, goal, options)
+  proved require trial.is_for(cases)
+  proved require marks.agree(is_inside, cases, case => condition.matches(case))
+  proved require marks.agree(is_uncovered, cases, case => not rules.is_in_any(case, above))
+
+  claim result == rules.has_earned_sets(condition, above, cases, trial.goal, trial.options)
 
   if not condition.terms.any(term => term.test is :one_of(_)) { return true }
 
-  inside = cases.filter(case => condition.matches(case) and not options.holds_back(case.id))
-  left = tally_where(cases, goal, case => {
-    not options.holds_back(case.id) and not condition.matches(case) and not is_covered(case, above)
-  })
-
-  spec left_cases = cases.filter(case => {
+  Trial { goal, options, is_held_back, .. } = trial
+  is_searched_inside = marks.without(is_inside, is_held_back)
+  is_left = marks.without(marks.without(is_uncovered, is_inside), is_held_back)
+  left = Tally.of(Counts.of_marked(cases, is_left), goal)
+  proof marks.marked_is_filter(cases, is_left, case => {
     not options.holds_back(case.id)
       and not condition.matches(case)
       and not rules.is_in_any(case, above)
   })
 
+  spec left_cases = marks.marked(cases, is_left)
   for term in condition.terms {
     :one_of(categories) = term.test else continue
     for category in categories {
-      having =
-        inside.filter(case => case.attributes.get(term.attribute) == Value.category(category))
-      if not earns_its_place(having, left, above, goal, options.min_gap, proof_only(left_cases)) {
+      value = Value.category(category)
+      has_it = List.filled_by(cases.size, row => {
+        is_searched_inside[row] and cases[row].attributes.get(term.attribute) == value
+      })
+
+      proof marks.marked_is_two_filters(
+        cases,
+        has_it,
+        case => condition.matches(case) and not options.holds_back(case.id),
+        case => case.attributes.get(term.attribute) == Value.category(category),
+      )
+      if not earns_its_place(
+        cases,
+        has_it,
+        is_uncovered,
+        left,
+        trial,
+        above,
+        proof_only(left_cases),
+      ) {
         return false
       }
     }
@@ -71,39 +95,30 @@ pub fn are_earned(
   true
 }
 
-// Of the searched cases, `having` are the spot's that have the category, and it leaves
+// Of the searched cases, `has_it` marks the spot's that have the category, and the spot leaves
 // `left_cases`.
 fn earns_its_place(
-  having: [Case],
+  cases: [Case],
+  has_it: [Bool],
+  is_uncovered: [Bool],
   left: Tally,
-  above: [Spot],
-  goal: Goal,
-  gap: Gap,
+  trial: Trial,
+  above: ProofOnly<List<Spot>>,
   left_cases: ProofOnly<List<Case>>,
 ) -> Bool {
-  proved require left.cases == left_cases.size and left.harm() == rules.harm_in(left_cases, goal)
+  spec having = marks.marked(cases, has_it)
 
-  claim result == rules.earns_its_place(having, left_cases, above, goal, gap)
+  proved require has_it.size == cases.size
+  proved require marks.agree(is_uncovered, cases, case => not rules.is_in_any(case, above))
+  proved require left.cases == left_cases.size
+  proved require left.harm() == rules.harm_in(left_cases, trial.goal)
 
-  new = tally_where(having, goal, case => not is_covered(case, above))
-  having.size >= min_category_size and is_weak(new, left, goal, gap)
-}
+  claim result
+    == rules.earns_its_place(having, left_cases, above, trial.goal, trial.options.min_gap)
 
-fn tally_where(cases: [Case], goal: Goal, is_counted: pure fn(Case) -> Bool) -> Tally {
-  claim result.cases == cases.filter(is_counted).size
-  claim result.harm() == rules.harm_in(cases.filter(is_counted), goal)
-
-  var tally = Tally {}
-  for at, case in cases {
-    invariant tally.worse <= at and tally.better <= at
-    invariant tally.cases == cases[..at].filter(is_counted).size
-    invariant tally.harm() == rules.harm_in(cases[..at].filter(is_counted), goal)
-
-    if not is_counted(case) { continue }
-    tally.cases += 1
-    if case.is_harmed(goal) { tally.worse += 1 }
-    if goal == :regressions and case.is_fixed() { tally.better += 1 }
-  }
-
-  tally
+  is_new = marks.both(has_it, is_uncovered)
+  proof marks.fewer_marks_filter(cases, has_it, is_new, case => not rules.is_in_any(case, above))
+  new = Tally.of(Counts.of_marked(cases, is_new), trial.goal)
+  Counts.of_marked(cases, has_it).cases >= min_category_size
+    and is_weak(new, left, trial.goal, trial.options.min_gap)
 }

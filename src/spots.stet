@@ -4,6 +4,7 @@ import ./cases { Case, Goal }
 import ./conditions { Condition }
 import ./counts { Counts, Group }
 import ./evidence { Evidence }
+import ./marks { Marker }
 import ./options { Gap, Options }
 import ./rules
 import ./sets
@@ -36,38 +37,57 @@ pub data Spot {
 }
 
 // What every proposal in a search is judged by.
-pub data Trial { goal: Goal, options: Options, everyone: Group, proposal_count: Size }
+pub data Trial {
+  goal: Goal,
+  options: Options,
+  everyone: Group,
+  is_held_back: List<Bool>,
+  proposal_count: Size,
+}
 
 pub spec fn Trial.is_for(self, cases: [Case]) -> Bool {
   rules.have_different_ids(cases)
     and @everyone.condition.terms.is_empty()
     and @everyone.is_exact(cases, @options)
+    and marks.agree(@is_held_back, cases, case => @options.holds_back(case.id))
 }
 
 // A proposal and its simpler parts, counted on all the cases. Whether it's a weak spot depends on
 // the spots that are shown above it.
-pub data Prospect { group: Group, parts: List<Group> }
+pub data Prospect {
+  group: Group,
+  parts: List<Group>,
+  breakdown: List<BreakdownEntry>,
+  is_inside: Frozen<List<Bool>>,
+}
 
-// Returns none if the group or its rest is too small to report.
-pub fn Prospect.measure(cases: [Case], condition: Condition, trial: Trial) -> Prospect? {
+// Returns none if it can't be reported, whichever spots are above it.
+pub fn Prospect.measure(
+  cases: [Case],
+  condition: Condition,
+  trial: Trial,
+  marker: Marker,
+) -> Prospect? {
+  proved require trial.is_for(cases) and marker.is_for(cases)
+
   claim if result is some(prospect) {
     identical(prospect.group.condition, condition) and prospect.is_valid(cases, trial)
   }
 
-  options = trial.options
-  group = Group.measure(cases, condition, options)
-  rest_size = trial.everyone.counts.cases - group.counts.cases
+  Trial { goal, options, everyone, is_held_back, .. } = trial
+  if not sets.are_well_formed(condition, options) { return none }
+
+  is_inside = marker.mark(cases, condition)
+  group = Group.of_all(cases, condition, is_inside, is_held_back, options)
+  rest_size = everyone.counts.cases - group.counts.cases
   if group.counts.cases < options.min_size or rest_size < options.min_size { return none }
 
-  parts = condition.simpler_parts().map(part => Group.measure(cases, part, options))
-  Prospect { group, parts }
-}
+  parts = condition.simpler_parts().map(part => {
+    Group.of_all(cases, part, marker.mark(cases, part), is_held_back, options)
+  })
 
-pub fn Prospect.of(spot: Spot) -> Prospect {
-  Prospect {
-    group: Group { condition: spot.condition, counts: spot.counts, held_back: spot.held_back },
-    parts: spot.parts,
-  }
+  entries = breakdown.measure(cases, condition, is_inside, goal, options)
+  Prospect { group, parts, breakdown: entries, is_inside: Frozen.of(is_inside) }
 }
 
 pub spec fn Prospect.is_valid(self, cases: [Case], trial: Trial) -> Bool {
@@ -76,15 +96,36 @@ pub spec fn Prospect.is_valid(self, cases: [Case], trial: Trial) -> Bool {
     and @group.is_exact(cases, trial.options)
     and (every part in @parts { part.is_exact(cases, trial.options) })
     and rules.are_parts_of(@parts, @group.condition)
+    and rules.has_well_formed_sets(@group.condition, trial.options)
+    and rules.is_breakdown_of(@breakdown, @group.condition, cases, trial.goal, trial.options)
+    and (every entry in @breakdown { entry.counts.cases >= min_size })
+    and marks.agree(@is_inside, cases, case => @group.condition.matches(case))
 }
 
-// The cases that are in no spot above a prospect, and those of them that meet its condition.
-pub data Remainder { uncovered: Group, new: Group }
+// The cases that are in no spot above a prospect.
+pub data Remainder { uncovered: Group, is_uncovered: List<Bool> }
 
-pub spec fn Remainder.is_exact(self, remaining: [Case], options: Options) -> Bool {
+pub spec fn Remainder.is_below(self, above: [Spot], cases: [Case], options: Options) -> Bool {
   @uncovered.condition.terms.is_empty()
-    and @uncovered.is_exact(remaining, options)
-    and @new.is_exact(remaining, options)
+    and @uncovered.is_exact(cases.filter(case => not rules.is_in_any(case, above)), options)
+    and marks.agree(@is_uncovered, cases, case => not rules.is_in_any(case, above))
+}
+
+pub fn Remainder.of(
+  cases: [Case],
+  take is_uncovered: List<Bool>,
+  trial: Trial,
+  above: ProofOnly<List<Spot>>,
+) -> Remainder {
+  proved require trial.is_for(cases)
+  proved require marks.agree(is_uncovered, cases, case => not rules.is_in_any(case, above))
+
+  claim result.is_below(above, cases, trial.options)
+
+  Trial { options, everyone, is_held_back, .. } = trial
+  uncovered =
+    Group.of_new(cases, everyone.condition, is_uncovered, is_held_back, proof_only(options), above)
+  Remainder { uncovered, is_uncovered }
 }
 
 // Returns the prospect as a weak spot, if it's one both on all the cases and on the held-back ones
@@ -94,15 +135,14 @@ pub fn confirm(
   prospect: Prospect,
   remainder: Remainder,
   trial: Trial,
-  above: [Spot],
+  above: ProofOnly<List<Spot>>,
 ) -> Spot? {
   spec remaining = cases.filter(case => not rules.is_in_any(case, above))
 
   proved require trial.is_for(cases) and prospect.is_valid(cases, trial)
-  proved require remainder.is_exact(remaining, trial.options)
-  proved require identical(remainder.new.condition, prospect.group.condition)
+  proved require remainder.is_below(above, cases, trial.options)
 
-  claim if result is some(spot) { identical(Prospect.of(spot), prospect) }
+  claim if result is some(spot) { identical(spot.condition, prospect.group.condition) }
   claim if result is some(spot) { rules.all_hold(spot, cases, trial.goal, trial.options) }
   claim if result is some(spot) { rules.has_exact_new_counts(spot, remaining, trial.options) }
   claim if result is some(spot) {
@@ -113,9 +153,11 @@ pub fn confirm(
     rules.has_true_p_value(spot, trial.proposal_count, trial.goal)
   }
 
-  Trial { goal, options, everyone, proposal_count } = trial
-  Prospect { group, parts } = prospect
-  Remainder { uncovered, new } = remainder
+  Trial { goal, options, everyone, is_held_back, proposal_count } = trial
+  Prospect { group, parts, is_inside, .. } = prospect
+  Remainder { uncovered, is_uncovered } = remainder
+  is_new = marks.both(is_inside, is_uncovered)
+  new = Group.of_new(cases, group.condition, is_new, is_held_back, proof_only(options), above)
   proof rule_lemmas.simpler_includes(cases, everyone, group, options)
   proof rule_lemmas.simpler_includes(remaining, uncovered, new, options)
   prove every part in parts {
@@ -154,8 +196,7 @@ pub fn confirm(
     return none
   }
 
-  if not (sets.are_well_formed(group.condition, options)
-      and sets.are_earned(group.condition, above, cases, goal, options)) {
+  if not sets.are_earned(group.condition, is_inside, is_uncovered, cases, trial, above) {
     return none
   }
 
@@ -170,9 +211,16 @@ pub fn confirm(
     held_back_new: new.held_back,
     held_back_left: uncovered.held_back.without(new.held_back),
     parts,
-    breakdown: breakdown.measure(cases, group.condition, goal, options),
+    breakdown: prospect.breakdown,
     p_value,
-    examples: find_examples(cases, group.condition, above, goal, options.max_examples),
+    examples: find_examples(
+      cases,
+      is_new,
+      goal,
+      options.max_examples,
+      proof_only(group.condition),
+      above,
+    ),
   }
 
   // The rest and those left were found by subtracting, which gives what filtering would.
@@ -192,12 +240,16 @@ pub fn confirm(
 
 fn find_examples(
   cases: [Case],
-  condition: Condition,
-  above: [Spot],
+  is_new: [Bool],
   goal: Goal,
   limit: Size,
+  condition: ProofOnly<Condition>,
+  above: ProofOnly<List<Spot>>,
 ) -> List<Case> {
   proved require rules.have_different_ids(cases)
+  proved require marks.agree(is_new, cases, case => {
+    condition.matches(case) and not rules.is_in_any(case, above)
+  })
 
   spec harmed = cases.filter(case => rules.is_example(case, condition, above, goal))
 
@@ -209,16 +261,10 @@ fn find_examples(
   claim rules.have_different_ids(result)
 
   var examples = List<Case>()
-  for case in cases {
+  for row, case in cases {
     if examples.size == limit { break }
-    if case.is_harmed(goal) and condition.matches(case) and not is_covered(case, above) {
-      examples.push(case)
-    }
+    if is_new[row] and case.is_harmed(goal) { examples.push(case) }
   }
 
   examples
-}
-
-pub fn is_covered(case: Case, above: [Spot]) -> Bool {
-  above.any(spot => spot.condition.matches(case))
 }

@@ -4,6 +4,7 @@ import ./chance
 import ./columns { Choice, Column, Histogram, Outcome, Selector }
 import ./conditions { Condition, Term, Test, proper_sublists }
 import ./evidence { Evidence }
+import ./marks
 import ./tally { Tally }
 import ./tiers { Breakdown }
 
@@ -35,6 +36,8 @@ pub fn replaced(clauses: [Clause], unwanted: Clause, wanted: Clause) -> List<Cla
 pub spec fn Table.has_rows(self, rows: [Size]) -> Bool {
   every row in rows { row < @outcomes.size }
 }
+
+pub spec fn Table.has_marks(self, is_marked: [Bool]) -> Bool { is_marked.size == @outcomes.size }
 
 pub spec fn Table.has_clause(self, clause: Clause) -> Bool {
   clause.column < @columns.size and @columns[clause.column].has_selector(clause.selector)
@@ -89,22 +92,47 @@ pub fn Table.luck(self, clauses: [Clause]) -> F64 {
   luck
 }
 
-fn Table.meets(self, row: Size, clauses: [Clause]) -> Bool {
-  proved require row < @outcomes.size and @has_clauses(clauses)
-
-  clauses.all(clause => {
-    column = @columns[clause.column]
-    column.accepts(clause.selector, column.codes[row])
-  })
-}
-
 // Returns those of the rows that meet all of the clauses.
 pub fn Table.select(self, rows: [Size], clauses: [Clause]) -> List<Size> {
   proved require @has_rows(rows) and @has_clauses(clauses)
 
   claim @has_rows(result) and result == rows.filter(row => @admits(row, clauses))
 
-  rows.filter(row => @meets(row, clauses))
+  if clauses.is_empty() {
+    proof filter_all(rows, row => @admits(row, clauses))
+    return rows
+  }
+
+  var kept = @narrow(rows, clauses[0])
+  prove identical(clauses[..1], [clauses[0]])
+  for at in 1..clauses.size {
+    invariant kept == rows.filter(row => @admits(row, clauses[..at]))
+
+    spec before = clauses[..at]
+    spec clause = clauses[at]
+    spec after = clauses[..at + 1]
+    proof filters_combine(
+      rows,
+      row => @admits(row, before),
+      row => @admits(row, [clause]),
+      row => @admits(row, after),
+    )
+    kept = @narrow(kept, clauses[at])
+  }
+
+  kept
+}
+
+fn Table.narrow(self, rows: [Size], clause: Clause) -> List<Size> {
+  proved require @has_rows(rows) and @has_clause(clause)
+
+  claim result == rows.filter(row => @admits(row, [clause]))
+
+  column = @columns[clause.column]
+  is_accepted = List.filled_by(column.code_count, code => column.accepts(clause.selector, code))
+  is_kept = rows.map(row => is_accepted[column.codes[row]])
+  proof marks.marked_is_filter(rows, is_kept, row => @admits(row, [clause]))
+  marks.keep(rows, is_kept)
 }
 
 // Returns the rows that `select` leaves out.
@@ -113,7 +141,28 @@ pub fn Table.reject(self, rows: [Size], clauses: [Clause]) -> List<Size> {
 
   claim @has_rows(result)
 
-  rows.filter(row => not @meets(row, clauses))
+  @keep_marked(rows, @mark_outside(rows, clauses))
+}
+
+// Marks each of the table's rows, apart from those that `select` returns.
+pub fn Table.mark_outside(self, rows: [Size], clauses: [Clause]) -> List<Bool> {
+  proved require @has_rows(rows) and @has_clauses(clauses)
+
+  claim @has_marks(result)
+
+  var is_outside = List.filled(@outcomes.size, true)
+  for row in @select(rows, clauses) { is_outside[row] = false }
+  is_outside
+}
+
+pub fn Table.keep_marked(self, rows: [Size], is_marked: [Bool]) -> List<Size> {
+  proved require @has_rows(rows) and @has_marks(is_marked)
+
+  claim @has_rows(result)
+
+  is_kept = rows.map(row => is_marked[row])
+  proof marks.marked_is_filter(rows, is_kept, row => is_marked.get(row) == true)
+  marks.keep(rows, is_kept)
 }
 
 // Returns each way to change one `!=` to an `=` on its attribute, and still pick the same rows.
@@ -213,7 +262,7 @@ pub fn Table.evidence(self, rows: [Size], clauses: [Clause]) -> Evidence {
   Evidence { goal: @goal, group, parts, uncovered: everyone, new: group }
 }
 
-// This is `meets` for proofs, which need an answer for any row and clauses.
+// Whether the row meets all of the clauses.
 pub spec fn Table.admits(self, row: Size, clauses: [Clause]) -> Bool {
   every clause in clauses {
     row < @outcomes.size
@@ -250,4 +299,41 @@ pub proof fn fewer_clauses_include(
     row => table.outcomes.get(row) == :worse,
     row => table.outcomes.get(row) == :better,
   )
+}
+
+// Whether `inner` has no more rows of any outcome than `rows` has.
+pub spec fn Table.is_within(self, inner: [Size], rows: [Size]) -> Bool {
+  worse = inner.count(row => @outcomes.get(row) == :worse)
+  better = inner.count(row => @outcomes.get(row) == :better)
+  all_worse = rows.count(row => @outcomes.get(row) == :worse)
+  all_better = rows.count(row => @outcomes.get(row) == :better)
+  worse <= all_worse
+    and better <= all_better
+    and 0 <= inner.size - worse - better <= rows.size - all_worse - all_better
+}
+
+pub proof fn selection_is_within(table: Table, rows: [Size], clauses: [Clause]) {
+  claim table.is_within(rows.filter(row => table.admits(row, clauses)), rows)
+
+  filter_all(rows, _ => true)
+  tally.filters_nest(
+    rows,
+    _ => true,
+    row => table.admits(row, clauses),
+    row => table.outcomes.get(row) == :worse,
+    row => table.outcomes.get(row) == :better,
+  )
+}
+
+proof fn filters_combine(
+  rows: [Size],
+  first: fn(Size) -> Bool,
+  second: fn(Size) -> Bool,
+  both: fn(Size) -> Bool,
+) {
+  require every row in rows { both(row) == (first(row) and second(row)) }
+
+  claim rows.filter(first).filter(second) == rows.filter(both)
+
+  if rows.size > 0 { filters_combine(rows[..rows.size - 1], first, second, both) }
 }

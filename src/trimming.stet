@@ -4,7 +4,7 @@
 import ./beam { Beam }
 import ./search { is_promising, min_lift }
 import ./sets { is_weak }
-import ./table { Clause, Table, replaced }
+import ./table { Clause, Table, replaced, selection_is_within }
 import ./tally { Tally }
 
 // The p-value on the searched cases at which the held-back ones will almost surely agree.
@@ -29,9 +29,13 @@ pub fn with_trimmed(search: Beam, proposals: [List<Clause>]) -> List<List<Clause
     count = found.size
     rivals = likely_spots(search, found)
     for clauses in found.filter(each => has_set(each)) {
+      unexplained = outside_other_spots(search.table, clauses, rivals)
       for version in trimmed_versions(search, clauses, rivals) {
         _ = found.push_unique(version)
-        if leftover(search, clauses, version, rivals) is some(rest) { _ = found.push_unique(rest) }
+
+        // The categories that it dropped may be a spot further down.
+        below = search.table.reject(unexplained, version)
+        if new_version(search, clauses, below, found) is some(rest) { found.push(rest) }
       }
     }
 
@@ -43,14 +47,15 @@ pub fn with_trimmed(search: Beam, proposals: [List<Clause>]) -> List<List<Clause
 
 fn has_set(clauses: [Clause]) -> Bool { clauses.any(clause => clause.selector is :set(_)) }
 
-// A proposal that may be shown, and its tally on all the rows.
-data Rival { clauses: List<Clause>, tally: Tally, is_sure: Bool }
+// A proposal that may be shown, with its tally on all the rows and a mark for each that it leaves
+// out.
+data Rival { clauses: List<Clause>, tally: Tally, is_outside: List<Bool>, is_sure: Bool }
 
 // Guesses the report from the searched cases alone.
 fn likely_spots(search: Beam, proposals: [List<Clause>]) -> List<Rival> {
   proved require every clauses in proposals { search.table.has_clauses(clauses) }
 
-  claim every rival in result { search.table.has_clauses(rival.clauses) }
+  claim every rival in result { search.table.has_marks(rival.is_outside) }
 
   Beam { table, options, min_rows } = search
   all_rows = table.all_rows()
@@ -67,7 +72,13 @@ fn likely_spots(search: Beam, proposals: [List<Clause>]) -> List<Rival> {
     is_sure = here.new.cases >= options.min_size
       and here.shows_gap(options.min_gap)
       and here.p_value() <= convincing
-    rivals.push(Rival { clauses, tally, is_sure })
+    rivals.push(Rival {
+      clauses,
+      tally,
+      is_outside: table.mark_outside(all_rows, clauses),
+      is_sure,
+    })
+
     if is_sure { rows = table.reject(rows, clauses) }
   }
 
@@ -78,59 +89,66 @@ fn likely_spots(search: Beam, proposals: [List<Clause>]) -> List<Rival> {
 // to those, both by itself and with the doubtful ones before it.
 fn trimmed_versions(search: Beam, clauses: [Clause], rivals: [Rival]) -> List<List<Clause>> {
   proved require search.table.has_clauses(clauses)
-  proved require every rival in rivals { search.table.has_clauses(rival.clauses) }
+  proved require every rival in rivals { search.table.has_marks(rival.is_outside) }
 
   claim every version in result { search.is_well_formed(version, clauses.size) }
 
   table = search.table
-  var rows = table.all_rows(), doubtful = List<List<Clause>>()
+  var rows = table.all_rows(), doubtful = List<List<Bool>>()
   tally = table.tally_where(rows, clauses)
   for rival in rivals {
     // The held-back cases move the difference in rates by less than this, 99 times in 100.
     margin = (1.0 / F64(rival.tally.cases) + 1.0 / F64(tally.cases)).sqrt()
     if rival.is_sure and rival.tally.rate() > tally.rate() + margin {
-      rows = table.reject(rows, rival.clauses)
+      rows = table.keep_marked(rows, rival.is_outside)
     } else if rival.clauses != clauses and rival.tally.rate() > tally.rate() - margin {
-      doubtful.push(rival.clauses)
+      doubtful.push(rival.is_outside)
     }
   }
 
-  var versions: List<List<Clause>?> = [promising_version(search, clauses, rows)]
-  var fewest_rows = copy rows
-  for rival in doubtful {
-    fewest_rows = table.reject(fewest_rows, rival)
-    versions.push(promising_version(search, clauses, table.reject(rows, rival)))
-    versions.push(promising_version(search, clauses, fewest_rows))
+  var versions = List<List<Clause>>(), fewest_rows = copy rows
+  if new_version(search, clauses, rows, []) is some(version) { versions.push(version) }
+  for is_outside in doubtful {
+    fewer_rows = table.keep_marked(rows, is_outside)
+    fewest_rows = table.keep_marked(fewest_rows, is_outside)
+    if new_version(search, clauses, fewer_rows, versions) is some(each) { versions.push(each) }
+    if new_version(search, clauses, fewest_rows, versions) is some(each) { versions.push(each) }
   }
 
-  versions.filter_map(version => version)
+  versions
 }
 
-// Returns the proposal for the categories that `version` dropped, if they may be a spot further
-// down.
-fn leftover(search: Beam, clauses: [Clause], version: [Clause], rivals: [Rival]) -> List<Clause>? {
-  proved require search.table.has_clauses(clauses) and search.table.has_clauses(version)
-  proved require every rival in rivals { search.table.has_clauses(rival.clauses) }
+// Returns the rows that are in no sure spot, apart from the proposal's own.
+fn outside_other_spots(table: Table, clauses: [Clause], rivals: [Rival]) -> List<Size> {
+  proved require every rival in rivals { table.has_marks(rival.is_outside) }
 
-  claim if result is some(rest) { search.is_well_formed(rest, clauses.size) }
+  claim table.has_rows(result)
 
-  var rows = search.table.reject(search.table.all_rows(), version)
+  var rows = table.all_rows()
   for rival in rivals {
     if rival.is_sure and rival.clauses != clauses {
-      rows = search.table.reject(rows, rival.clauses)
+      rows = table.keep_marked(rows, rival.is_outside)
     }
   }
 
-  promising_version(search, clauses, rows)
+  rows
 }
 
-fn promising_version(search: Beam, clauses: [Clause], rows: [Size]) -> List<Clause>? {
+// Returns the proposal as trimmed among these rows, if that's promising and isn't known already.
+fn new_version(
+  search: Beam,
+  clauses: [Clause],
+  rows: [Size],
+  known: [List<Clause>],
+) -> List<Clause>? {
   proved require search.table.has_rows(rows) and search.table.has_clauses(clauses)
 
   claim if result is some(version) { search.is_well_formed(version, clauses.size) }
 
   version = try trimmed(search, clauses, rows)
-  if version == clauses or not is_promising(search, version, rows, search.table.all_rows()) {
+  if version == clauses
+      or known.has(version)
+      or not is_promising(search, version, rows, search.table.all_rows()) {
     return none
   }
 
@@ -144,28 +162,35 @@ fn trimmed(search: Beam, clauses: [Clause], rows: [Size]) -> List<Clause>? {
 
   claim if result is some(kept) { search.is_well_formed(kept, clauses.size) }
 
+  table = search.table
+  whole = table.tally(rows)
+  var kept = copy clauses, inside = table.select(rows, clauses)
+  proof selection_is_within(table, rows, clauses)
+
   // A category that's dropped joins those left, so the others have to be judged again.
-  var kept = copy clauses
   for _ in 0..search.options.max_terms * search.options.max_categories {
-    fewer = try trimmed_once(search, kept, rows)
+    invariant table.has_rows(inside) and table.is_within(inside, rows)
+
+    fewer = try trimmed_once(search, kept, inside, whole.without(table.tally(inside)))
     if fewer == kept { break }
     kept = fewer
+    proof selection_is_within(table, inside, kept)
+    inside = table.select(inside, kept)
   }
 
   kept
 }
 
-// Trims the first set that needs it.
-fn trimmed_once(search: Beam, clauses: [Clause], rows: [Size]) -> List<Clause>? {
-  proved require search.table.has_rows(rows) and search.table.has_clauses(clauses)
+// Trims the first set that needs it. `inside` has the rows that meet the clauses.
+fn trimmed_once(search: Beam, clauses: [Clause], inside: [Size], left: Tally) -> List<Clause>? {
+  proved require search.table.has_rows(inside) and search.table.has_clauses(clauses)
 
   claim if result is some(kept) { search.is_well_formed(kept, clauses.size) }
 
   table = search.table
-  left = table.tally(table.reject(rows, clauses))
   for clause in clauses {
     :set(codes) = clause.selector else continue
-    weak = table.breakdown(clause.column, table.select(rows, clauses)).categories
+    weak = table.breakdown(clause.column, inside).categories
       .filter(category => is_weak(category.tally, left, table.goal, search.options.min_gap))
     if weak.size < codes.size {
       selector = try table.columns[clause.column].selector_for(weak.map(category => category.code))

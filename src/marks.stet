@@ -1,0 +1,143 @@
+// Marks say something of each case, such as whether it meets a condition. Looking up a case's
+// attributes is slow, and a proposal is counted many times, so that's only done once for each term.
+
+must not panic
+
+import ./cases { Case }
+import ./conditions { Condition, Term }
+
+// Whether just the cases that pass the test are marked.
+pub spec fn agree(marks: [Bool], cases: [Case], test: fn(Case) -> Bool) -> Bool {
+  marks.size == cases.size and every row, case in cases { marks[row] == test(case) }
+}
+
+pub fn both(a: [Bool], b: [Bool]) -> List<Bool> {
+  proved require a.size == b.size
+
+  List.filled_by(a.size, row => a[row] & b[row])
+}
+
+pub fn without(a: [Bool], b: [Bool]) -> List<Bool> {
+  proved require a.size == b.size
+
+  List.filled_by(a.size, row => a[row] & (not b[row]))
+}
+
+// The marks for each term of some conditions.
+pub data Marker { terms: List<Term>, marks: List<List<Bool>> }
+
+pub spec fn Marker.is_for(self, cases: [Case]) -> Bool {
+  @marks.size == @terms.size
+    and every at, term in @terms { agree(@marks[at], cases, case => term.matches(case)) }
+}
+
+pub fn Marker.new(cases: [Case], conditions: [Condition]) -> Marker {
+  claim result.is_for(cases)
+
+  var terms = List<Term>()
+  for condition in conditions {
+    for term in condition.terms { _ = terms.push_unique(term) }
+  }
+
+  // With the loops this way round, each case is only fetched from memory once.
+  var marks = List.filled(terms.size, List<Bool>())
+  for row, case in cases {
+    invariant marks.size == terms.size
+      and every at, term in terms { agree(marks[at], cases[..row], each => term.matches(each)) }
+
+    for at, term in terms {
+      // The terms before this one have a mark for the case.
+      invariant marks.size == terms.size and every other in 0..terms.size {
+        agree(marks[other], cases[..row + Int(other < at)], each => terms[other].matches(each))
+      }
+
+      marks[at].push(term.matches(case))
+    }
+  }
+
+  Marker { terms, marks }
+}
+
+// Marks the cases that meet the condition. That's only quick if the marker has its terms.
+pub fn Marker.mark(self, cases: [Case], condition: Condition) -> List<Bool> {
+  proved require @is_for(cases)
+
+  claim agree(result, cases, case => condition.matches(case))
+
+  var marks = List.filled(cases.size, true)
+  for at, term in condition.terms {
+    invariant agree(marks, cases, case => condition.terms[..at].all(each => each.matches(case)))
+
+    known = @terms.find(term) else return cases.map(case => condition.matches(case))
+    marks = both(marks, @marks[known])
+  }
+
+  marks
+}
+
+// Returns the marked rows. The search spends much of its time here, so unlike a `filter` it doesn't
+// branch on each row.
+pub fn keep(rows: [Size], marks: [Bool]) -> List<Size> {
+  proved require marks.size == rows.size
+
+  claim result == marked(rows, marks)
+
+  var kept = List.filled(rows.size, Size(0)), count = 0
+  for at, row in rows {
+    invariant 0 <= count <= at and kept.size == rows.size
+    invariant kept[..count] == marked(rows[..at], marks)
+
+    kept[count] = row
+    count += Int(marks[at])
+  }
+
+  kept.truncate(count)
+  kept
+}
+
+pub spec fn marked<T: Exact>(items: [T], marks: [Bool]) -> [T] {
+  if items.size == 0 { return [] }
+  last = items.size - 1
+  earlier = marked(items[..last], marks)
+  if marks.get(last) == true { earlier + [items[last]] } else { earlier }
+}
+
+pub proof fn marked_is_filter<T: Exact>(items: [T], marks: [Bool], test: fn(T) -> Bool) {
+  require marks.size >= items.size and every at, item in items { marks[at] == test(item) }
+
+  claim identical(marked(items, marks), items.filter(test))
+
+  if items.size > 0 { marked_is_filter(items[..items.size - 1], marks, test) }
+}
+
+pub proof fn marked_is_two_filters(
+  cases: [Case],
+  marks: [Bool],
+  first: fn(Case) -> Bool,
+  second: fn(Case) -> Bool,
+) {
+  require marks.size >= cases.size
+  require every row, case in cases { marks[row] == (first(case) and second(case)) }
+
+  claim identical(marked(cases, marks), cases.filter(first).filter(second))
+
+  if cases.size > 0 {
+    marked_is_two_filters(cases[..cases.size - 1], marks, first, second)
+  }
+}
+
+pub proof fn fewer_marks_filter(
+  cases: [Case],
+  marks: [Bool],
+  fewer: [Bool],
+  test: fn(Case) -> Bool,
+) {
+  require marks.size >= cases.size and fewer.size >= cases.size
+  require every row, case in cases { fewer[row] == (marks[row] and test(case)) }
+
+  claim identical(marked(cases, fewer), marked(cases, marks).filter(test))
+
+  if cases.size > 0 {
+    fewer_marks_filter(cases[..cases.size - 1], marks, fewer, test)
+  }
+}
