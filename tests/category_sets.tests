@@ -343,3 +343,30 @@ test "noise among many categories is seldom reported" {
 
   expect alarms <= 10
 }
+
+// Five cases for each pair of categories, of which four fail if both are among the first `weak`.
+fn grid(side: Int, weak: Int) -> List<Block> {
+  List.filled_by(side * side, n => {
+    (a, b) = (n / side, n % side)
+    Block { attributes: "a=a{a} b=b{b}", size: 5, failed: if max(a, b) < weak { 4 } else { 0 } }
+  })
+}
+
+// Whether two spots are each one term on the same attribute, and would fit in one set.
+fn has_scraps(report: Report, max_categories: Int) -> Bool {
+  var sizes = List<(Text, Int)>()
+  for spot in report.spots {
+    [Term { attribute, test }] = spot.condition.terms else continue
+    size = if test is :one_of(categories) { categories.size } else { 1 }
+    if sizes.any(other => other.0 == attribute and other.1 + size <= max_categories) { return true }
+    sizes.push((attribute, size))
+  }
+
+  false
+}
+
+test "fifty equally weak categories aren't split into scraps" {
+  set_time_limit(120s)
+  report = search(grid(100, 50), each(Goal.all), Options { max_spots: 10 })
+  expect report.spots.size == 10 and not has_scraps(report, 8)
+}
