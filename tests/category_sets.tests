@@ -370,3 +370,12 @@ test "fifty equally weak categories aren't split into scraps" {
   report = search(grid(100, 50), each(Goal.all), Options { max_spots: 10 })
   expect report.spots.size == 10 and not has_scraps(report, 8)
 }
+
+test "equally weak categories share their spots, whatever the sizes of the sets and the input" {
+  set_time_limit(120s)
+  var rng = random.new(each(0..8))
+  (side, max_categories) = (40 + rng.below(20), 4 + rng.below(2))
+  options = Options { max_spots: 8 + rng.below(5), max_categories, seed: u64(rng.below(20)) }
+  report = search(grid(side, side / 2), Goal.all[rng.below(2)], options)
+  expect report.spots.size >= 5 and not has_scraps(report, max_categories)
+}
