@@ -43,6 +43,8 @@ The owner has settled the first fifteen.
 - A condition has at most one `>=`, one `<` and one `!=` for each attribute.
 - A `!=` term is proposed as an `=` on the same attribute, if that picks the same searched cases and is as fit to propose.
 - With more weak categories than `max_categories`, those that stand out most make the first set, and the others make more sets.
+- Proposed sets that differ only in their categories are packed into as few as will hold them, unless some are worse than the others by `min_gap`. That's not done in a condition with two sets.
+- A proposed set is shown in place of any spots that have only some of its categories, if their rates are within `min_gap` of its other categories' and every other spot still stands.
 - A set that's trimmed to one category is proposed as an `=`.
 - A set that I build is printed in byte order, whatever order I gave. An empty one matches nothing.
 - The order of the cases only affects which examples are shown.

@@ -1,7 +1,7 @@
 // Builds conditions a term at a time, and keeps only the most striking ones of each length.
 import ./columns { Histogram }
 import ./options { Options }
-import ./table { Clause, Table, in_order }
+import ./table { Clause, Table, joined }
 import ./tally { Tally }
 import ./tiers { Standard }
 
@@ -250,5 +250,3 @@ fn Beam.best_choices(
   with_gap = picks.filter(((_, pick)) => pick.has_gap)
   if with_gap.max_by(((_, pick)) => pick.score) is some(second) { [best, second] } else { [best] }
 }
-
-fn joined(clauses: [Clause], clause: Clause) -> List<Clause> { in_order(clauses + [clause]) }

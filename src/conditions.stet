@@ -66,6 +66,18 @@ fn Term.is_like(self, other: Term) -> Bool {
   }
 }
 
+// Whether the two have the same terms, except that this one names only some of a set's categories.
+pub fn Condition.is_piece_of(self, whole: Condition) -> Bool {
+  [own] = @terms.filter(term => not whole.terms.has(term)) else return false
+  [Term { attribute, test: :one_of(all) }] =
+    whole.terms.filter(term => not @terms.has(term)) else return false
+  own.attribute == attribute and match own.test {
+    :equals(category) => all.has(category)
+    :one_of(categories) => categories.all(category => all.has(category))
+    :other_than(_) | :below(_) | :at_least(_) | :present | :missing => false
+  }
+}
+
 // No case is counted on both sides of a split, or lost between them.
 pub proof fn opposites_split_cases(one: Term, other: Term, case: Case) {
   require one.attribute == other.attribute

@@ -29,12 +29,56 @@ pub fn choose(cases: [Case], proposals: [Condition], goal: Goal, options: Option
   trial = Trial { goal, options, everyone, is_held_back, proposal_count: proposals.size }
   marker = Marker.new(cases, proposals)
   prospects = proposals.filter_map(condition => Prospect.measure(cases, condition, trial, marker))
-  var kept = keep_distinct(cases, prospects, trial)
+  var kept = with_whole_sets(cases, keep_distinct(cases, prospects, trial), prospects, trial)
   if kept.size <= options.max_spots { return kept }
 
   usual_rate = Tally.of(kept[kept.size - 1].left, goal).rate()
   kept.sort_by(spot => -extra_harm(Tally.of(spot.new, goal), usual_rate))
-  keep_first(cases, prospects_of(kept, prospects), trial)
+  ranked = prospects_of(kept, prospects)
+  first = keep_first(cases, ranked, trial)
+  shown = with_whole_sets(cases, first, prospects, trial)
+  if shown.size == first.size { return shown }
+
+  // Joining some pieces has freed a place.
+  keep_first(cases, prospects_of(shown, prospects) + ranked, trial)
+}
+
+// Puts each set in place of its pieces, where it can. A trimmed version may have gone first just
+// for its slightly higher rate, or have been needed below a spot that was dropped since.
+fn with_whole_sets(
+  cases: [Case],
+  spots: [Spot],
+  prospects: [Prospect],
+  trial: Trial,
+) -> List<Spot> {
+  proved require trial.is_for(cases) and are_valid(prospects, cases, trial)
+  proved require are_among(spots, prospects)
+  proved require rules.are_sound(spots, cases, trial.proposal_count, trial.goal, trial.options)
+
+  claim result.size <= spots.size and are_among(result, prospects)
+  claim rules.are_sound(result, cases, trial.proposal_count, trial.goal, trial.options)
+
+  var shown = copy spots
+  for whole in prospects {
+    invariant shown.size <= spots.size and are_among(shown, prospects)
+    invariant rules.are_sound(shown, cases, trial.proposal_count, trial.goal, trial.options)
+
+    at = shown.find_where(spot => is_scrap_of(spot, whole, trial)) else continue
+    below = shown[at + 1..].filter(spot => not is_scrap_of(spot, whole, trial))
+    wanted = prospects_of(shown[..at], prospects) + [whole] + prospects_of(below, prospects)
+    joined = keep_distinct(cases, wanted, trial)
+    if joined.size == wanted.size { shown = joined }
+  }
+
+  shown
+}
+
+// Whether the spot has only some of the prospect's categories, and the others are about as weak.
+fn is_scrap_of(spot: Spot, whole: Prospect, trial: Trial) -> Bool {
+  piece = Tally.of(spot.counts, trial.goal)
+  others_rate = Tally.of(whole.group.counts, trial.goal).rate_without(piece)
+  spot.condition.is_piece_of(whole.group.condition)
+    and (piece.rate() - others_rate).abs() < F64(trial.options.min_gap.units) / 10_000.0
 }
 
 // Returns the prospects that the spots came from.

@@ -196,3 +196,23 @@ test "a place is only left empty if no other spot is distinct from those that ar
       or all.all(other => choose(cases, shown + [other], :failures, Options {}).size <= shown.size)
   }
 }
+
+fn kinds(names: Str) -> Condition {
+  categories = names.words().map(name => Text(name))
+  Condition { terms: [Term { attribute: "kind", test: :one_of(categories) }] }
+}
+
+test "a set takes the place of its pieces, unless one of them is clearly worse" {
+  c_failed = each(170, 140)
+  cases = cases_of([
+    Block { attributes: "kind=a", size: 200, failed: 180 },
+    Block { attributes: "kind=b", size: 200, failed: 180 },
+    Block { attributes: "kind=c", size: 200, failed: c_failed },
+    Block { attributes: "kind=fine", size: 1000, failed: 10 },
+  ])
+
+  pieces: List<Condition> = [kinds("a b"), condition("kind=c")]
+  whole: List<Condition> = [kinds("a b c")]
+  expect conditions_of(choose(cases, pieces + whole, :failures, Options {}))
+    == if c_failed == 170 { whole } else { pieces }
+}

@@ -8,6 +8,7 @@ import ./chance
 import ./conditions { Condition, proper_sublists }
 import ./evidence { Evidence }
 import ./options { Options }
+import ./packing
 import ./regrouping
 import ./table { Clause, Table, fewer_clauses_include, replaced }
 import ./trimming
@@ -36,13 +37,17 @@ pub fn propose(searched: [Case], goal: Goal, options: Options) -> List<Condition
   // cut-off. So from the first that might be, the larger groups get a search of their own.
   if leads.rows_at_first_small is some(rows) {
     search.min_rows = safe_rows
-    leads.proposals.add_all(follow_leads(search, rows, safe_rows).proposals)
+    larger = follow_leads(search, rows, safe_rows)
+    leads.proposals.add_all(larger.proposals)
+    leads.followed.add_all(larger.followed)
     search.min_rows = min_rows
   }
 
+  packed = packing.repacked(search, leads.proposals.keys(), leads.followed)
+
   // With a `map` here, the proof fails in a project that imports us. See slow/importer.sh.
   var proposed = List<Condition>()
-  for clauses in trimming.with_trimmed(search, leads.proposals.keys()) {
+  for clauses in trimming.with_trimmed(search, packed) {
     // A condition has a term for each clause, and a set is one clause.
     invariant every condition in proposed { condition.terms.size <= options.max_terms }
 
@@ -54,6 +59,8 @@ pub fn propose(searched: [Case], goal: Goal, options: Options) -> List<Condition
 
 data Leads {
   proposals: Set<List<Clause>> = Set(),
+  // The proposals whose rows were set aside.
+  followed: Set<List<Clause>> = Set(),
   // The rows that were left when a lead first came up that may be too small to report.
   rows_at_first_small: List<Size>? = none,
 }
@@ -93,6 +100,7 @@ fn follow_leads(search: Beam, start: [Size], safe_rows: Size) -> Leads {
 
     leads.proposals.retain(earlier => not regrouping.supersedes(lead, earlier))
     leads.proposals.extend(found)
+    _ = leads.followed.add(lead)
     rows = search.table.reject(rows, lead)
   }
 

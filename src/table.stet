@@ -29,6 +29,8 @@ pub fn in_order(clauses: [Clause]) -> List<Clause> {
 // The clause that only asks for this one's attribute to be present.
 pub fn Clause.presence(self) -> Clause { Clause { column: @column, selector: :choice(0, 0) } }
 
+pub fn joined(clauses: [Clause], clause: Clause) -> List<Clause> { in_order(clauses + [clause]) }
+
 pub fn replaced(clauses: [Clause], unwanted: Clause, wanted: Clause) -> List<Clause> {
   in_order(clauses.map(clause => if clause == unwanted { wanted } else { clause }))
 }

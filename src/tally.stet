@@ -23,6 +23,11 @@ pub fn Tally.unchanged(self) -> Int { @cases - @worse - @better }
 // The harm per case.
 pub fn Tally.rate(self) -> F64 { F64(@harm()) / F64(@cases) }
 
+// The harm per case, once some of these cases are taken away.
+pub fn Tally.rate_without(self, inner: Tally) -> F64 {
+  F64(@harm() - inner.harm()) / F64(@cases - inner.cases)
+}
+
 // Whether `inner` could be the tally of some of these cases.
 pub spec fn Tally.includes(self, inner: Tally) -> Bool {
   inner.worse <= @worse

@@ -1,0 +1,120 @@
+// Packs equally weak categories into as few proposals as will hold them. Each lead picks its
+// categories from its own rows, so the sets in different leads' parts overlap at random. Below one
+// of those, the others could only be shown as scraps.
+import ./beam { Beam }
+import ./search { min_lift }
+import ./table { Clause, Table, joined }
+import ./tiers { Breakdown }
+
+// Proposals of one family differ only in which of a column's categories they name.
+data Family { column: Size, others: List<Clause> }
+
+// A proposal, and the codes of those categories.
+data Member { clauses: List<Clause>, codes: List<Size> }
+
+// Returns the proposals, with full sets in place of any that overlap or would fit in fewer. Some of
+// them are `leads`, and the others are parts of those.
+pub fn repacked(
+  search: Beam,
+  proposals: [List<Clause>],
+  leads: Set<List<Clause>>,
+) -> List<List<Clause>> {
+  proved require every each in proposals { search.is_well_formed(each, search.options.max_terms) }
+
+  claim every each in result { search.is_well_formed(each, search.options.max_terms) }
+
+  var found = copy proposals, families = Set<Family>()
+  for clauses in proposals {
+    for at, clause in clauses {
+      // Beside another set, a set's categories were picked to suit just that one's.
+      family = Family { column: clause.column, others: clauses[..at] + clauses[at + 1..] }
+      if family.others.any(other => other.selector is :set(_)) or not families.add(family) {
+        continue
+      }
+
+      found = with_family_packed(search, found, family, leads)
+    }
+  }
+
+  found
+}
+
+fn with_family_packed(
+  search: Beam,
+  proposals: [List<Clause>],
+  family: Family,
+  leads: Set<List<Clause>>,
+) -> List<List<Clause>> {
+  proved require every each in proposals { search.is_well_formed(each, search.options.max_terms) }
+  proved require family.column < search.table.columns.size
+  proved require search.is_well_formed(family.others, search.options.max_terms - 1)
+
+  claim every each in result { search.is_well_formed(each, search.options.max_terms) }
+
+  Beam { table, options, .. } = search
+  Family { column, others } = family
+  members = proposals.filter_map(clauses => as_member(table, clauses, family, leads.has(clauses)))
+  if members.size < 2 { return proposals }
+
+  breakdown = table.breakdown(column, table.select(table.all_rows(), others))
+  var found = copy proposals
+  for pool in equally_weak(search, members, breakdown) {
+    // A lead's categories are weak even below the leads before it, so they're the best kept
+    // together.
+    named = pool
+      .sorted_by(member => (not leads.has(member.clauses), -member.codes.size))
+      .flat_map(member => member.codes)
+    codes = Set.of(named).keys()
+    if codes.size == named.size and pool.size == codes.size.ceil_div(options.max_categories) {
+      continue
+    }
+
+    found.retain(clauses => not pool.any(member => member.clauses == clauses))
+    for chunk in codes.chunks(options.max_categories) {
+      selector = table.columns[column].selector_for(chunk) else continue
+      _ = found.push_unique(joined(others, Clause { column, selector }))
+    }
+  }
+
+  found
+}
+
+// An `=` only counts in a lead. In a part, its category may be weak through that part's lead alone.
+fn as_member(table: Table, clauses: [Clause], family: Family, is_lead: Bool) -> Member? {
+  proved require table.has_clauses(clauses)
+
+  [clause] = clauses.filter(each => each.column == family.column) else return none
+  if clauses.filter(each => each != clause) != family.others { return none }
+  match clause.selector {
+    :set(codes) => Member { clauses, codes }
+    :choice(kind, at) => {
+      choice = table.columns[clause.column].families[kind][at]
+      if is_lead and choice.test is :equals(_) {
+        Member { clauses, codes: [choice.from] }
+      } else {
+        none
+      }
+    }
+  }
+}
+
+// Sorts the members into pools, worst first. One starts a new pool if the categories that it would
+// add are clearly milder.
+fn equally_weak(search: Beam, members: [Member], breakdown: Breakdown) -> List<List<Member>> {
+  proved require breakdown.is_valid()
+
+  var pools = List<List<Member>>(), pool = List<Member>()
+  for member in members.sorted_by(each => -breakdown.tally(each.codes).rate()) {
+    codes = pool.flat_map(each => each.codes)
+    pooled = breakdown.tally(codes)
+    added = breakdown.tally(member.codes.filter(code => not codes.has(code)))
+    if pooled.exceeds(added, search.options.min_gap)
+        and pooled.standard_score(breakdown.tally(codes + member.codes)) >= min_lift {
+      pools.push(replace(edit pool, []))
+    }
+
+    pool.push(member)
+  }
+
+  pools + [pool]
+}
