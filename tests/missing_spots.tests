@@ -1,0 +1,38 @@
+// Checks that plain weak spots are shown, whatever is around them.
+import weakspots { Counts, Goal, Options, Spot }
+import /src/helpers { Block, cases_of }
+
+fn search(blocks: [Block], goal: Goal, seed: Int, options: Options = Options {}) -> List<Spot> {
+  (cases, seeded) = (cases_of(blocks, "c"), Options { ..options, seed: u64(seed) })
+  match goal {
+    :failures => weakspots.find_failures(cases, seeded).spots
+    :regressions => weakspots.find_regressions(cases, seeded).spots
+  }
+}
+
+fn group(attributes: Str, failed: Int, size: Int) -> Block { Block { attributes, size, failed } }
+
+fn conditions_in(spots: [Spot]) -> List<Text> { spots.map(spot => "{spot.condition}") }
+
+fn share(counts: Counts) -> Text { "{counts.failed}/{counts.cases}" }
+
+fn japan_beside_ocr(failed: Int) -> List<Block> {
+  [
+    group("source=ocr country=US", 2400, 8000),
+    group("source=web country=JP", failed, 1000),
+    group("source=web country=US", 10, 1000),
+  ]
+}
+
+test "a spot that can't come first is shown below a milder one" {
+  failed = each(290, 301, 310)
+  spots = search(japan_beside_ocr(failed), each(Goal.all), each(0..20))
+  expect conditions_in(spots) == [`source = "ocr"`, `country = "JP"`]
+  expect [spots[1].new, spots[1].left].map(share) == ["{failed}/1000", "10/1000"]
+}
+
+test "the worse spot comes first if it can" {
+  spots = search(japan_beside_ocr(450), each(Goal.all), each(0..20))
+  expect conditions_in(spots) == [`country = "JP"`, `source = "ocr"`]
+  expect [spots[1].new, spots[1].left].map(share) == ["2400/8000", "10/1000"]
+}
