@@ -138,6 +138,10 @@ fn keep_distinct(cases: [Case], prospects: [Prospect], trial: Trial) -> List<Spo
   claim result.size <= prospects.size and are_among(result, prospects)
   claim rules.are_sound(result, cases, trial.proposal_count, trial.goal, trial.options)
 
+  // None is left out that could be shown below the others.
+  claim result.size == prospects.size
+    or every prospect in prospects { not trial.allows(prospect.group.condition, result, cases) }
+
   var kept = List<Spot>()
   var remainder = Remainder.of(cases, List.filled(cases.size, true), trial, proof_only(kept))
   ranked = worst_first(prospects, trial.goal)

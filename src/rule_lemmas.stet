@@ -114,13 +114,10 @@ pub proof fn one_more_is_sound(
   options: Options,
 ) {
   require rules.are_sound(above, cases, proposal_count, goal, options)
-  require rules.all_hold(spot, cases, goal, options)
-  require rules.has_true_p_value(spot, proposal_count, goal)
-  require rules.all_hold_below(spot, above, cases, goal, options)
-  require rules.adds_to(spot, above, cases, options)
-  require every earlier in above {
-    not (rules.rate(spot.counts, goal) > rules.rate(earlier.counts, goal))
-  }
+  require rules.stands_below(spot, above, cases, proposal_count, goal, options)
+  require rules.is_in_its_place(
+    spot.condition, spot.counts, above, cases, proposal_count, goal, options,
+  )
 
   claim rules.are_sound(above + [spot], cases, proposal_count, goal, options)
 }

@@ -28,10 +28,63 @@ pub spec fn are_sound(
   goal: Goal,
   options: Options,
 ) -> Bool {
-  are_distinct(spots, cases, options) and are_worst_first(spots, goal) and every at, spot in spots {
-    all_hold(spot, cases, goal, options)
-      and has_true_p_value(spot, proposal_count, goal)
-      and all_hold_below(spot, spots[..at], cases, goal, options)
+  every at, spot in spots {
+    stands_below(spot, spots[..at], cases, proposal_count, goal, options)
+      and is_in_its_place(
+        spot.condition,
+        spot.counts,
+        spots[..at],
+        cases,
+        proposal_count,
+        goal,
+        options,
+      )
+  }
+}
+
+// Every rule about a spot that's shown below these, apart from the one on order.
+pub spec fn stands_below(
+  spot: Spot,
+  above: [Spot],
+  cases: [Case],
+  proposal_count: Size,
+  goal: Goal,
+  options: Options,
+) -> Bool {
+  all_hold(spot, cases, goal, options)
+    and has_true_p_value(spot, proposal_count, goal)
+    and all_hold_below(spot, above, cases, goal, options)
+    and adds_to(spot, above, cases, options)
+}
+
+pub spec fn could_be_shown(
+  condition: Condition,
+  above: [Spot],
+  cases: [Case],
+  proposal_count: Size,
+  goal: Goal,
+  options: Options,
+) -> Bool {
+  any spot: Spot {
+    identical(spot.condition, condition)
+      and stands_below(spot, above, cases, proposal_count, goal, options)
+  }
+}
+
+// A spot is only below a milder one if it couldn't be shown in that one's place.
+pub spec fn is_in_its_place(
+  condition: Condition,
+  counts: Counts,
+  above: [Spot],
+  cases: [Case],
+  proposal_count: Size,
+  goal: Goal,
+  options: Options,
+) -> Bool {
+  every place, earlier in above {
+    if rate(counts, goal) > rate(earlier.counts, goal) {
+      not could_be_shown(condition, above[..place], cases, proposal_count, goal, options)
+    }
   }
 }
 
@@ -52,6 +105,7 @@ pub spec fn all_hold(spot: Spot, cases: [Case], goal: Goal, options: Options) ->
     and beats_those_left(spot, goal, options.min_gap)
     and (goal == :failures or has_lost_ground(spot, options.min_gap))
     and spot.p_value <= options.significance
+    and is_significant_overall(spot.new, spot.left, goal, options)
 }
 
 pub spec fn all_hold_below(
@@ -318,12 +372,6 @@ pub spec fn never_repeat(spots: [Spot], cases: [Case]) -> Bool {
   }
 }
 
-pub spec fn are_worst_first(spots: [Spot], goal: Goal) -> Bool {
-  every at, spot in spots {
-    every earlier in spots[..at] { not (rate(spot.counts, goal) > rate(earlier.counts, goal)) }
-  }
-}
-
 pub spec fn rate(counts: Counts, goal: Goal) -> F64 { F64(harm(counts, goal)) / F64(counts.cases) }
 
 pub spec fn is_in_any(case: Case, spots: [Spot]) -> Bool {
@@ -364,6 +412,19 @@ pub spec fn has_true_p_value(spot: Spot, proposal_count: Size, goal: Goal) -> Bo
       and uncovered.without(new) == tally_of(spot.held_back_left, goal)
       and is_largest_chance(largest, group, parts, new, uncovered, goal)
       and identical(spot.p_value, largest * F64(proposal_count))
+  }
+}
+
+// The new cases pass the tests against those left on all the cases too, with no correction.
+pub spec fn is_significant_overall(
+  new: Counts,
+  left: Counts,
+  goal: Goal,
+  options: Options,
+) -> Bool {
+  any uncovered: Tally {
+    is_above_chances(options.significance, tally_of(new, goal), uncovered, goal)
+      and uncovered.without(tally_of(new, goal)) == tally_of(left, goal)
   }
 }
 

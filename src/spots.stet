@@ -52,6 +52,10 @@ pub spec fn Trial.is_for(self, cases: [Case]) -> Bool {
     and marks.agree(@is_held_back, cases, case => @options.holds_back(case.id))
 }
 
+pub spec fn Trial.allows(self, condition: Condition, above: [Spot], cases: [Case]) -> Bool {
+  rules.could_be_shown(condition, above, cases, @proposal_count, @goal, @options)
+}
+
 // A proposal and its simpler parts, counted on all the cases. Whether it's a weak spot depends on
 // the spots that are shown above it.
 pub data Prospect {

@@ -36,3 +36,24 @@ test "the worse spot comes first if it can" {
   expect conditions_in(spots) == [`country = "JP"`, `source = "ocr"`]
   expect [spots[1].new, spots[1].left].map(share) == ["2400/8000", "10/1000"]
 }
+
+type Seed = Int where 0 <= it < 20
+type WeakPercent = Int where 25 <= it <= 100
+
+// The large spot stands out whatever the other two do.
+test "beside a large spot, weak groups are shown however often they fail" (
+  japan: WeakPercent,
+  flats: WeakPercent,
+  goal: Goal,
+  seed: Seed,
+) {
+  blocks = [
+    group("source=ocr country=US kind=house", 4000, 8000),
+    group("source=web country=JP kind=house", 2 * japan, 200),
+    group("source=web country=US kind=flat", 2 * flats, 200),
+    group("source=web country=US kind=house", 12, 1200),
+  ]
+
+  expect conditions_in(search(blocks, goal, seed)).sorted()
+    == [`country = "JP"`, `kind = "flat"`, `source = "ocr"`]
+}
