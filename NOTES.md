@@ -15,6 +15,8 @@ Of the cases that are in no spot shown above a spot, its **new** cases meet its 
 8. Every category that a set names earned its place, on the searched cases alone, against just the spots shown above. At least five of the spot's searched cases have it. The new ones among those are worse by `min_gap` than the searched cases that are left, and for a regression they also got worse by `min_gap`.
 9. A spot's set has from two to `max_categories` different categories, in byte order. It's one term, and its condition has no other on that attribute.
 10. A breakdown changes nothing else. I get the same spots in the same order, with the same counts, p-values and examples.
+11. Spots are listed worst first. One is below a milder one only if it couldn't be shown in that one's place. Wherever it comes, it's judged against just the spots above it.
+12. When no group is really worse, my chance of being shown anything is at most `significance`.
 
 ## Other rules
 The owner has settled the first fifteen.

@@ -10,7 +10,8 @@ import ./tally { Tally }
 import ./rule_lemmas
 
 // Returns the spots to report, with the highest rate first. That puts a condition before its
-// simpler parts, which are then only kept if they're bad without it.
+// simpler parts, which are then only kept if they're bad without it. One that can't be shown in its
+// place may still come further down.
 pub fn choose(cases: [Case], proposals: [Condition], goal: Goal, options: Options) -> List<Spot> {
   proved require rules.have_different_ids(cases)
 
@@ -132,6 +133,7 @@ fn with_one_more(cases: [Case], shown: [Spot], prospects: [Prospect], trial: Tri
   none
 }
 
+// Gives each place in turn to the worst prospect that can be shown there.
 fn keep_distinct(cases: [Case], prospects: [Prospect], trial: Trial) -> List<Spot> {
   proved require trial.is_for(cases) and are_valid(prospects, cases, trial)
 
@@ -145,36 +147,64 @@ fn keep_distinct(cases: [Case], prospects: [Prospect], trial: Trial) -> List<Spo
   var kept = List<Spot>()
   var remainder = Remainder.of(cases, List.filled(cases.size, true), trial, proof_only(kept))
   ranked = worst_first(prospects, trial.goal)
-  for at, prospect in ranked {
-    invariant are_among(kept, ranked[..at])
+  for count in 0..ranked.size {
+    invariant kept.size == count and are_among(kept, ranked)
 
     // Each spot is judged against just those above it, so a later one can't undo that.
     invariant rules.are_sound(kept, cases, trial.proposal_count, trial.goal, trial.options)
 
+    // Each place so far went to the worst prospect that could have it.
+    invariant every prospect in ranked { may_follow(prospect, kept, cases, trial) }
+
     // Only a spot that was kept covers its cases.
     invariant remainder.is_below(kept, cases, trial.options)
 
-    spot = confirm(cases, prospect, remainder, trial, proof_only(kept)) else continue
-    if repeats_a_slope(spot, kept) { continue }
-    prove every earlier in kept {
-      not (rules.rate(spot.counts, trial.goal) > rules.rate(earlier.counts, trial.goal))
-    }
-
+    (at, spot) = first_confirmed(cases, ranked, remainder, trial, kept) else break
     proof rule_lemmas.one_more_is_sound(
       kept, spot, cases, trial.proposal_count, trial.goal, trial.options,
     )
     kept.push(spot)
-    is_uncovered = marks.without(remainder.is_uncovered, prospect.is_inside)
+    is_uncovered = marks.without(remainder.is_uncovered, ranked[at].is_inside)
     remainder = Remainder.of(cases, is_uncovered, trial, proof_only(kept))
   }
 
   kept
 }
 
-// Failures that grow with a number would otherwise fill the report, with a spot for each step.
-fn repeats_a_slope(spot: Spot, above: [Spot]) -> Bool {
-  2 * spot.new.cases < spot.counts.cases
-    and above.any(earlier => spot.condition.differs_only_in_cut_offs(earlier.condition))
+// Returns the first of the prospects that can be shown below these spots, along with its position.
+fn first_confirmed(
+  cases: [Case],
+  prospects: [Prospect],
+  remainder: Remainder,
+  trial: Trial,
+  above: [Spot],
+) -> (Size, Spot)? {
+  proved require trial.is_for(cases) and are_valid(prospects, cases, trial)
+  proved require remainder.is_below(above, cases, trial.options)
+
+  claim if result is some((at, spot)) {
+    at < prospects.size
+      and identical(spot.condition, prospects[at].group.condition)
+      and spot.counts == prospects[at].group.counts
+      and rules.stands_below(spot, above, cases, trial.proposal_count, trial.goal, trial.options)
+  }
+
+  claim every passed_over in 0..(result?.0 else prospects.size) {
+    not trial.allows(prospects[passed_over].group.condition, above, cases)
+  }
+
+  for at, prospect in prospects {
+    if confirm(cases, prospect, remainder, trial, above) is some(spot) { return (at, spot) }
+  }
+
+  none
+}
+
+spec fn may_follow(prospect: Prospect, above: [Spot], cases: [Case], trial: Trial) -> Bool {
+  Group { condition, counts, .. } = prospect.group
+  rules.is_in_its_place(
+    condition, counts, above, cases, trial.proposal_count, trial.goal, trial.options,
+  )
 }
 
 fn worst_first(prospects: [Prospect], goal: Goal) -> List<Prospect> {

@@ -35,18 +35,33 @@ pub fn Evidence.shows_gap(self, gap: Gap) -> Bool {
 pub fn Evidence.p_value(self) -> F64 {
   proved require @is_nested()
 
-  claim result.is_nan() or rules.is_largest_chance(result, @group, @parts, @new, @uncovered, @goal)
+  claim @has_p_value(result)
 
   var weakest = @chance_of_new()
   if @goal == :regressions { weakest = max(weakest, chance.of_worsening(@group)) }
   for at, part in @parts {
     invariant weakest.is_nan()
       or rules.is_largest_chance(weakest, @group, @parts[..at], @new, @uncovered, @goal)
+    invariant every largest: F64 {
+      if rules.is_largest_chance(largest, @group, @parts, @new, @uncovered, @goal) {
+        weakest <= largest
+      }
+    }
 
     weakest = max(weakest, chance_against(@group, part, @goal))
   }
 
   weakest
+}
+
+// It's the largest of the chances. It can only be NaN if there's no largest.
+pub spec fn Evidence.has_p_value(self, p_value: F64) -> Bool {
+  (p_value.is_nan() or rules.is_largest_chance(p_value, @group, @parts, @new, @uncovered, @goal))
+    and every largest: F64 {
+      if rules.is_largest_chance(largest, @group, @parts, @new, @uncovered, @goal) {
+        p_value == largest
+      }
+    }
 }
 
 // Returns the p-value of just the comparison between the new cases and those left.
@@ -62,6 +77,9 @@ fn chance_against(group: Tally, whole: Tally, goal: Goal) -> F64 {
   claim result.is_nan()
     or (rules.is_above_chances(result, group, whole, goal)
       and rules.is_one_of_chances(result, group, whole, goal))
+  claim every bound: F64 {
+    if rules.is_above_chances(bound, group, whole, goal) { result <= bound }
+  }
 
   exact = chance.of_standing_out(group, whole)
   match goal {

@@ -1,7 +1,8 @@
 // The lemmas that prove the rules. A reader only needs rules.stet to see what is claimed.
 import ./cases { Case, Goal }
-import ./conditions
+import ./conditions { Condition }
 import ./counts { Counts, Group }
+import ./evidence { Evidence }
 import ./options { Options }
 import ./rules
 import ./spots { Spot }
@@ -183,4 +184,78 @@ pub proof fn simpler_includes(cases: [Case], simpler: Group, group: Group, optio
     case => simpler.condition.matches(case) and options.holds_back(case.id),
     case => group.condition.matches(case) and options.holds_back(case.id),
   )
+}
+
+// Whether each of the groups has the same counts as one of the others.
+pub spec fn are_counted_in(groups: [Group], others: [Group]) -> Bool {
+  every group in groups {
+    any other in others {
+      other.counts == group.counts and other.held_back == group.held_back
+    }
+  }
+}
+
+// Any two true lists of a condition's parts have the same counts.
+pub proof fn parts_agree(
+  parts: [Group],
+  others: [Group],
+  condition: Condition,
+  cases: [Case],
+  options: Options,
+) {
+  require rules.are_parts_of(parts, condition) and rules.are_parts_of(others, condition)
+  require every part in parts { part.is_exact(cases, options) }
+  require every other in others { other.is_exact(cases, options) }
+
+  claim are_counted_in(parts, others)
+}
+
+// If `p_value` is significant then it's the spot's true one, and otherwise the true one isn't
+// either.
+pub spec fn is_settled_by(
+  spot: Spot,
+  p_value: F64,
+  proposal_count: Size,
+  goal: Goal,
+  options: Options,
+) -> Bool {
+  is_true = rules.has_true_p_value(spot, proposal_count, goal)
+  if p_value <= options.significance {
+    is_true or not identical(spot.p_value, p_value)
+  } else {
+    not (is_true and spot.p_value <= options.significance)
+  }
+}
+
+pub proof fn evidence_settles_p_value(
+  spot: Spot,
+  held_back: Evidence,
+  chance: F64,
+  proposal_count: Size,
+  options: Options,
+) {
+  spec goal = held_back.goal
+  spec parts = spot.parts.map(part => rules.tally_of(part.held_back, goal))
+
+  require held_back.uncovered.includes(held_back.new) and held_back.has_p_value(chance)
+  require held_back.group == rules.tally_of(spot.held_back, goal)
+  require held_back.new == rules.tally_of(spot.held_back_new, goal)
+  require held_back.uncovered.without(held_back.new) == rules.tally_of(spot.held_back_left, goal)
+  require every part in parts { held_back.parts.has(part) }
+  require every part in held_back.parts { parts.has(part) }
+
+  claim is_settled_by(spot, chance * F64(proposal_count), proposal_count, goal, options)
+
+  Evidence { group, new, uncovered, .. } = held_back
+  prove every largest: F64 {
+    rules.is_largest_chance(largest, group, parts, new, uncovered, goal)
+      == rules.is_largest_chance(largest, group, held_back.parts, new, uncovered, goal)
+  }
+
+  prove chance.is_nan() or rules.is_largest_chance(chance, group, parts, new, uncovered, goal)
+  prove every largest: F64 {
+    if largest == chance and largest * F64(proposal_count) <= options.significance {
+      chance * F64(proposal_count) <= options.significance
+    }
+  }
 }

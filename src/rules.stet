@@ -344,7 +344,7 @@ pub spec fn beats_those_left(spot: Spot, goal: Goal, gap: Gap) -> Bool {
 }
 
 // A group that stood still is no regression, and nor is one whose new cases did.
-spec fn has_lost_ground(spot: Spot, gap: Gap) -> Bool {
+pub spec fn has_lost_ground(spot: Spot, gap: Gap) -> Bool {
   got_worse(spot.counts, gap)
     and got_worse(spot.held_back, gap)
     and got_worse(spot.new, gap)

@@ -132,23 +132,25 @@ pub fn Remainder.of(
   Remainder { uncovered, is_uncovered }
 }
 
-// Returns the prospect as a weak spot, if it's one both on all the cases and on the held-back ones
-// alone.
+// Returns the prospect as a weak spot, if it can be shown below these.
 pub fn confirm(
   cases: [Case],
   prospect: Prospect,
   remainder: Remainder,
   trial: Trial,
-  above: ProofOnly<List<Spot>>,
+  above: [Spot],
 ) -> Spot? {
   spec remaining = cases.filter(case => not rules.is_in_any(case, above))
 
   proved require trial.is_for(cases) and prospect.is_valid(cases, trial)
   proved require remainder.is_below(above, cases, trial.options)
 
-  claim if result is some(spot) { identical(spot.condition, prospect.group.condition) }
+  claim if result is some(spot) {
+    identical(spot.condition, prospect.group.condition) and spot.counts == prospect.group.counts
+  }
+
   claim if result is some(spot) { rules.all_hold(spot, cases, trial.goal, trial.options) }
-  claim if result is some(spot) { rules.has_exact_new_counts(spot, remaining, trial.options) }
+  claim if result is some(spot) { rules.adds_to(spot, above, cases, trial.options) }
   claim if result is some(spot) {
     rules.all_hold_below(spot, above, cases, trial.goal, trial.options)
   }
@@ -157,11 +159,21 @@ pub fn confirm(
     rules.has_true_p_value(spot, trial.proposal_count, trial.goal)
   }
 
-  Trial { goal, options, everyone, is_held_back, proposal_count } = trial
+  // It's only refused if the rules forbid it.
+  claim if result is none { not trial.allows(prospect.group.condition, above, cases) }
+
+  Trial { goal, options, everyone, is_held_back, .. } = trial
   Prospect { group, parts, is_inside, .. } = prospect
   Remainder { uncovered, is_uncovered } = remainder
   is_new = marks.both(is_inside, is_uncovered)
-  new = Group.of_new(cases, group.condition, is_new, is_held_back, proof_only(options), above)
+  new = Group.of_new(
+    cases,
+    group.condition,
+    is_new,
+    is_held_back,
+    proof_only(options),
+    proof_only(above),
+  )
   proof rule_lemmas.simpler_includes(cases, everyone, group, options)
   proof rule_lemmas.simpler_includes(remaining, uncovered, new, options)
   prove every part in parts {
@@ -171,6 +183,89 @@ pub fn confirm(
     rule_lemmas.simpler_includes(cases, part, group, options)
   }
 
+  // The rest and those left are found by subtracting, which gives what filtering would.
+  proof rule_lemmas.rest_is_exact(cases, everyone, group, options)
+  proof rule_lemmas.rest_is_exact(remaining, uncovered, new, options)
+
+  // Any spot with this condition that kept the rules would have just these counts.
+  prove every other: Spot {
+    if identical(other.condition, group.condition)
+        and rules.stands_below(other, above, cases, trial.proposal_count, goal, options) {
+      other.has_counts(group, parts, uncovered, new) and other.passes(trial)
+    }
+  } by {
+    rule_lemmas.parts_agree(other.parts, parts, group.condition, cases, options)
+    rule_lemmas.parts_agree(parts, other.parts, group.condition, cases, options)
+  }
+
+  if repeats_a_slope(group, new.counts, above) { return none }
+  p_value = try judge(group, parts, uncovered, new, trial)
+  if not sets.are_earned(
+    group.condition,
+    is_inside,
+    is_uncovered,
+    cases,
+    trial,
+    proof_only(above),
+  ) {
+    return none
+  }
+
+  spot = Spot {
+    condition: group.condition,
+    counts: group.counts,
+    rest: everyone.counts.without(group.counts),
+    held_back: group.held_back,
+    held_back_rest: everyone.held_back.without(group.held_back),
+    new: new.counts,
+    left: uncovered.counts.without(new.counts),
+    held_back_new: new.held_back,
+    held_back_left: uncovered.held_back.without(new.held_back),
+    parts,
+    breakdown: prospect.breakdown,
+    p_value,
+    examples: find_examples(
+      cases,
+      is_new,
+      goal,
+      options.max_examples,
+      proof_only(group.condition),
+      proof_only(above),
+    ),
+  }
+
+  prove spot.has_counts(group, parts, uncovered, new)
+  spot
+}
+
+// Failures that grow with a number would otherwise fill the report, with a spot for each step.
+fn repeats_a_slope(group: Group, new: Counts, above: [Spot]) -> Bool {
+  2 * new.cases < group.counts.cases
+    and above.any(earlier => group.condition.differs_only_in_cut_offs(earlier.condition))
+}
+
+// Returns the p-value, if the counts show a weak spot both on all the cases and on the held-back
+// ones alone.
+fn judge(group: Group, parts: [Group], uncovered: Group, new: Group, trial: Trial) -> F64? {
+  proved require uncovered.counts.includes(new.counts)
+    and uncovered.held_back.includes(new.held_back)
+  proved require every part in parts {
+    part.counts.includes(group.counts) and part.held_back.includes(group.held_back)
+  }
+
+  claim every spot: Spot {
+    if spot.has_counts(group, parts, uncovered, new)
+        and result is some(p_value)
+        and identical(spot.p_value, p_value) {
+      spot.passes(trial)
+    }
+  }
+
+  claim every spot: Spot {
+    if spot.has_counts(group, parts, uncovered, new) and spot.passes(trial) { result is not none }
+  }
+
+  Trial { goal, options, proposal_count, .. } = trial
   left = uncovered.counts.without(new.counts)
   if new.counts.cases < options.min_size or left.cases < options.min_size { return none }
 
@@ -190,56 +285,62 @@ pub fn confirm(
     new: Tally.of(new.held_back, goal),
   }
 
-  if not (overall.shows_gap(options.min_gap) and held_back.shows_gap(options.min_gap)) {
-    return none
+  has_gaps = overall.shows_gap(options.min_gap) and held_back.shows_gap(options.min_gap)
+  prove every spot: Spot {
+    if spot.has_counts(group, parts, uncovered, new) {
+      spot.has_gaps(goal, options.min_gap) == has_gaps
+    }
   }
+
+  if not has_gaps { return none }
+
+  is_significant = overall.chance_of_new() <= options.significance
+  prove overall.new == rules.tally_of(new.counts, goal)
+    and overall.uncovered.without(overall.new) == rules.tally_of(left, goal)
+  prove is_significant == rules.is_significant_overall(new.counts, left, goal, options)
+  if not is_significant { return none }
 
   // Each proposal is another chance for noise to pass, which Bonferroni's correction allows for.
-  p_value = held_back.p_value() * F64(proposal_count)
-  if not (p_value <= options.significance and overall.chance_of_new() <= options.significance) {
-    return none
+  chance = held_back.p_value()
+  p_value = chance * F64(proposal_count)
+  prove every spot: Spot {
+    if spot.has_counts(group, parts, uncovered, new) {
+      rule_lemmas.is_settled_by(spot, p_value, proposal_count, goal, options)
+    }
+  } by {
+    rule_lemmas.evidence_settles_p_value(spot, held_back, chance, proposal_count, options)
   }
 
-  if not sets.are_earned(group.condition, is_inside, is_uncovered, cases, trial, above) {
-    return none
-  }
+  if p_value <= options.significance { p_value } else { none }
+}
 
-  spot = Spot {
-    condition: group.condition,
-    counts: group.counts,
-    rest: everyone.counts.without(group.counts),
-    held_back: group.held_back,
-    held_back_rest: everyone.held_back.without(group.held_back),
-    new: new.counts,
-    left,
-    held_back_new: new.held_back,
-    held_back_left: uncovered.held_back.without(new.held_back),
-    parts,
-    breakdown: prospect.breakdown,
-    p_value,
-    examples: find_examples(
-      cases,
-      is_new,
-      goal,
-      options.max_examples,
-      proof_only(group.condition),
-      above,
-    ),
-  }
+spec fn Spot.has_counts(self, group: Group, parts: [Group], uncovered: Group, new: Group) -> Bool {
+  @counts == group.counts
+    and @held_back == group.held_back
+    and @new == new.counts
+    and @held_back_new == new.held_back
+    and uncovered.counts.includes(new.counts)
+    and uncovered.held_back.includes(new.held_back)
+    and @left == uncovered.counts.without(new.counts)
+    and @held_back_left == uncovered.held_back.without(new.held_back)
+    and rule_lemmas.are_counted_in(@parts, parts)
+    and rule_lemmas.are_counted_in(parts, @parts)
+}
 
-  // The rest and those left were found by subtracting, which gives what filtering would.
-  proof rule_lemmas.rest_is_exact(cases, everyone, group, options)
-  proof rule_lemmas.rest_is_exact(remaining, uncovered, new, options)
-  prove rules.beats_those_left(spot, goal, options.min_gap)
-  prove rules.beats_its_parts(spot, goal, options.min_gap)
+// The rules that its counts and its p-value settle by themselves.
+spec fn Spot.passes(self, trial: Trial) -> Bool {
+  Trial { goal, options, proposal_count, .. } = trial
+  min(@new.cases, @left.cases) >= options.min_size
+    and @has_gaps(goal, options.min_gap)
+    and rules.has_true_p_value(self, proposal_count, goal)
+    and @p_value <= options.significance
+    and rules.is_significant_overall(@new, @left, goal, options)
+}
 
-  // The p-value came from the same held-back counts that the spot gives.
-  prove held_back.uncovered.without(rules.tally_of(spot.held_back_new, goal))
-    == rules.tally_of(spot.held_back_left, goal)
-  prove held_back.parts == spot.parts.map(part => rules.tally_of(part.held_back, goal))
-  prove held_back.new == rules.tally_of(spot.held_back_new, goal)
-    and held_back.group == rules.tally_of(spot.held_back, goal)
-  spot
+spec fn Spot.has_gaps(self, goal: Goal, gap: Gap) -> Bool {
+  rules.beats_its_parts(self, goal, gap)
+    and rules.beats_those_left(self, goal, gap)
+    and (goal == :failures or rules.has_lost_ground(self, gap))
 }
 
 fn find_examples(

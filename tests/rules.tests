@@ -1,7 +1,9 @@
 // Checks whole reports against the rules, through the public interface and by plain filtering.
 import random
 import weakspots { BreakdownEntry, Case, Condition, Counts, Goal, Options, Report, Value }
+import /src/evidence { Evidence }
 import /src/helpers { simulated, with_weak_spot }
+import /src/tally { Tally }
 
 type Level = Int where 0 <= it <= 2
 type Quarters = Int where 0 <= it <= 4
@@ -137,9 +139,52 @@ fn breakdown_of(
   entries
 }
 
+fn chance_of_new(new: [Case], remaining: [Case], goal: Goal) -> F64 {
+  group = Tally.of(counted(new), goal)
+  Evidence {
+    goal,
+    group,
+    uncovered: Tally.of(counted(remaining), goal),
+    new: group,
+  }.chance_of_new()
+}
+
+// Checks the rules that depend on a spot's place. `remaining` has the cases in no spot above that
+// place, and `shapes` are those of the spots above it.
+fn could_take_place(
+  condition: Condition,
+  inside: [Case],
+  remaining: [Case],
+  shapes: [List<Text>],
+  report: Report,
+  options: Options,
+) -> Bool {
+  goal = report.goal
+  new = remaining.filter(case => condition.matches(case))
+  left = remaining.filter(case => not condition.matches(case))
+  held_back_new = held_back(new, options)
+  held_back_chance = chance_of_new(held_back_new, held_back(remaining, options), goal)
+  min(new.size, left.size) >= options.min_size
+    and is_clearly_worse(new, left, goal)
+    and is_clearly_worse(held_back_new, held_back(left, options), goal)
+    and (goal == :failures or min(rate(new, goal), rate(held_back_new, goal)) >= 0.1 - 1e-12)
+    and held_back_chance * F64(report.proposal_count) <= options.significance
+    and chance_of_new(new, remaining, goal) <= options.significance
+    and (not shapes.has(shape(condition)) or 2 * new.size >= inside.size)
+    and has_fair_sets(
+      condition,
+      searched(inside, options),
+      searched(new, options),
+      searched(left, options),
+      goal,
+      options,
+    )
+}
+
 fn keeps_the_rules(cases: [Case], goal: Goal, options: Options) -> Bool {
-  var uncovered = copy cases, previous_rate = 1.0, shapes = List<List<Text>>()
-  for spot in search(cases, goal, options).spots {
+  var uncovered = copy cases, places = List<(F64, List<Case>)>(), shapes = List<List<Text>>()
+  report = search(cases, goal, options)
+  for spot in report.spots {
     inside = cases.filter(case => spot.condition.matches(case))
     outside = cases.filter(case => not spot.condition.matches(case))
     new = uncovered.filter(case => spot.condition.matches(case))
@@ -166,7 +211,12 @@ fn keeps_the_rules(cases: [Case], goal: Goal, options: Options) -> Bool {
       if goal == :regressions and rate(group, goal) < 0.1 - 1e-12 { return false }
     }
 
-    if rate(inside, goal) > previous_rate { return false }
+    for at, (earlier_rate, remaining) in places {
+      if rate(inside, goal) > earlier_rate
+          and could_take_place(spot.condition, inside, remaining, shapes[..at], report, options) {
+        return false
+      }
+    }
 
     harmed =
       new.filter(case => not case.passed and (goal == :failures or case.passed_before == true))
@@ -200,8 +250,8 @@ fn keeps_the_rules(cases: [Case], goal: Goal, options: Options) -> Bool {
 
     if shapes.has(shape(spot.condition)) and 2 * new.size < inside.size { return false }
     shapes.push(shape(spot.condition))
+    places.push((rate(inside, goal), uncovered))
     uncovered = left
-    previous_rate = rate(inside, goal)
   }
 
   true
@@ -232,6 +282,16 @@ test "every report with sets keeps the rules" (
     simulated(600, 1, s => max([0.03, 0.03, 0.9][a[s.a]], [0.03, 0.4, 0.6][b[s.b]]), _ => 0.03)
   options = Options { min_size, max_categories, max_spots: level + 1, search_width: 8 }
   expect keeps_the_rules(cases, goal, options)
+}
+
+test "a report keeps the rules wherever a small spot comes beside a large one" {
+  cases = helpers.cases_of([
+    helpers.Block { attributes: "source=ocr country=US", size: 2000, failed: 1000 },
+    helpers.Block { attributes: "source=web country=JP", size: 100, failed: each(45..70) },
+    helpers.Block { attributes: "source=web country=US", size: 300, failed: 3 },
+  ])
+
+  expect keeps_the_rules(cases, each(Goal.all), Options {})
 }
 
 test "a condition can have two sets" {
