@@ -57,3 +57,15 @@ test "beside a large spot, weak groups are shown however often they fail" (
   expect conditions_in(search(blocks, goal, seed)).sorted()
     == [`country = "JP"`, `kind = "flat"`, `source = "ocr"`]
 }
+
+// 100 cases for each length below `count`, of which `failed` gives the number that fail.
+fn lengths(count: Size, failed: fn(Int) -> Int) -> List<Block> {
+  List.filled_by(count, length => group("length={length}", failed(length), 100))
+}
+
+test "one length that always fails is found without its neighbors" {
+  blocks = lengths(200, length => if length == 100 { 100 } else { 10 })
+  spots = search(blocks, each(Goal.all), each(0..20))
+  expect conditions_in(spots) == ["length >= 100 and length < 101"]
+  expect [spots[0].counts, spots[0].rest].map(share) == ["100/100", "1990/19900"]
+}
