@@ -69,3 +69,34 @@ test "one length that always fails is found without its neighbors" {
   expect conditions_in(spots) == ["length >= 100 and length < 101"]
   expect [spots[0].counts, spots[0].rest].map(share) == ["100/100", "1990/19900"]
 }
+
+type LengthCount = Int where 20 <= it <= 600
+type Width = Int where 1 <= it <= 4
+type Percent = Int where 0 <= it <= 100
+type UsualPercent = Int where 0 <= it <= 20
+
+// With more than 257 lengths, not all of them are cut-offs.
+test "a narrow range that always fails is named exactly, wherever it lies" (
+  count: LengthCount,
+  width: Width,
+  position: Percent,
+  usual: UsualPercent,
+  goal: Goal,
+  seed: Seed,
+) {
+  from = 1 + (count - width - 2) * position / 100
+  blocks = lengths(count, length => if from <= length < from + width { 100 } else { usual })
+  expect conditions_in(search(blocks, goal, seed))
+    == ["length >= {from} and length < {from + width}"]
+}
+
+test "a narrow range is found if it only fails for one small kind" {
+  bad = each(3, 20, 36)
+  blocks = List.filled_by(40, length => length).flat_map(length => [
+    group("kind=flat length={length}", if length == bad { 50 } else { 5 }, 50),
+    group("kind=house length={length}", if length == bad { 5 } else { 50 }, 500),
+  ])
+
+  expect conditions_in(search(blocks, each(Goal.all), 0))
+    == ["kind = \"flat\" and length >= {bad} and length < {bad + 1}"]
+}
