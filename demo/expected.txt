@@ -20,7 +20,7 @@ Of 4,000 cases, 565 failed.
 
 Where did it get worse?
 Of 4,000 cases, 285 broke and 0 got fixed.
-3 conditions were tried on the 1,952 held back.
+2 conditions were tried on the 1,952 held back.
 
 1. length >= 49
    failing                            all cases                        held back

@@ -44,12 +44,16 @@ pub fn Beam.explore(self, rows: [Size]) -> List<Candidate> {
   claim @are_well_formed(result, @options.max_terms)
 
   overview = @overview(rows)
-  var parents: List<List<Clause>> = [[]], found = List<Candidate>()
+  var parents: List<List<Clause>> = [[]], found = List<Candidate>(), longer = List<Candidate>()
   for length in 0..@options.max_terms {
-    invariant @are_well_formed(found, length)
+    invariant @are_well_formed(found, length) and @are_well_formed(longer, length + 1)
     invariant every parent in parents { @is_well_formed(parent, length) }
 
-    var children = parents.flat_map(parent => @extensions(parent, rows, overview))
+    // A range adds two terms at once, so it waits for the others of its length.
+    extended = parents.flat_map(parent => @extensions(parent, rows, overview))
+    prove @are_well_formed(extended, length + 2)
+    var children = extended.filter(child => child.clauses.size <= length + 1) + longer
+    longer = extended.filter(child => child.clauses.size > length + 1)
     prove @are_well_formed(children, length + 1)
     children.sort_by(child => -child.lift)
 
@@ -63,12 +67,12 @@ pub fn Beam.explore(self, rows: [Size]) -> List<Candidate> {
   found
 }
 
-// Returns the conditions with one more term that are worse than `parent` by the minimum gap, with
-// the most striking first.
+// Returns the conditions with one more term or range that are worse than `parent` by the minimum
+// gap, with the most striking first.
 pub fn Beam.refinements(self, parent: [Clause], rows: [Size]) -> List<Candidate> {
   proved require @table.has_rows(rows) and @table.has_clauses(parent)
 
-  claim @are_well_formed(result, parent.size + 1)
+  claim @are_well_formed(result, max(parent.size + 1, @options.max_terms))
 
   children = @extensions(parent, rows, @overview(rows)).filter(child => child.has_gap)
   @leading(children.sorted_by(child => -child.lift))
@@ -98,12 +102,13 @@ fn Beam.overview(self, rows: [Size]) -> List<Histogram> {
   List.filled_by(@table.columns.size, column => @table.histogram(column, rows))
 }
 
-// Returns the best ways to add a term to `parent`, from the sets and each family that it hasn't
-// used.
+// Returns the best ways to add to `parent`, from the sets, the ranges and each family that it
+// hasn't used.
 fn Beam.extensions(self, parent: [Clause], rows: [Size], overview: [Histogram]) -> List<Candidate> {
   proved require @table.has_rows(rows) and @table.has_clauses(parent) and @is_overview(overview)
 
-  claim @are_well_formed(result, parent.size + 1)
+  claim @are_well_formed(result, parent.size + 2)
+  claim @are_well_formed(result, max(parent.size + 1, @options.max_terms))
 
   inside = @table.select(rows, parent)
   var children = List<Candidate>()
@@ -113,8 +118,14 @@ fn Beam.extensions(self, parent: [Clause], rows: [Size], overview: [Histogram]) 
 
     overall = overview[column]
     children.append(@with_choices(parent, column, histogram, overall))
-    if @options.max_categories > 1 and not parent.any(clause => clause.column == column) {
+    if parent.any(clause => clause.column == column) { continue }
+
+    if @options.max_categories > 1 {
       children.append(@with_sets(parent, column, histogram, overall))
+    }
+
+    if parent.size + 2 <= @options.max_terms {
+      children.append(@with_ranges(parent, column, histogram, overall))
     }
   }
 
@@ -191,6 +202,40 @@ fn Beam.with_sets(
       lift: less_luck(pick.lift(alone, parent.is_empty()), luck),
       has_gap: pick.has_gap,
       luck: @table.luck(parent) + luck,
+    })
+  }
+
+  children
+}
+
+// Returns `parent` with both ends of each run of numbers that stands out.
+fn Beam.with_ranges(
+  self,
+  parent: [Clause],
+  column: Size,
+  inside: Histogram,
+  overall: Histogram,
+) -> List<Candidate> {
+  proved require @table.has_clauses(parent)
+  proved require column < @table.columns.size
+  proved require inside.code_count() == @table.columns[column].code_count
+  proved require overall.code_count() == @table.columns[column].code_count
+
+  claim @are_well_formed(result, parent.size + 2)
+
+  var children = List<Candidate>()
+  for run in @table.columns[column].striking_runs(inside, @min_rows) {
+    (low, high) = @table.columns[column].ends_of(run) else continue
+    pick = @pick(inside.between(run.from, run.to), inside.total(), parent.is_empty()) else continue
+    children.push(Candidate {
+      clauses: joined(joined(parent, Clause { column, selector: low }), Clause {
+        column,
+        selector: high,
+      }),
+      tally: pick.tally,
+      lift: pick.lift(overall.between(run.from, run.to), parent.is_empty()),
+      has_gap: pick.has_gap,
+      luck: @table.luck(parent),
     })
   }
 

@@ -6,6 +6,7 @@
 import ./cases { Case, Goal }
 import ./conditions { Test }
 import ./cuts
+import ./runs { Run }
 import ./sets { min_category_size }
 import ./tally { Tally }
 import ./tiers { Breakdown, Category }
@@ -42,7 +43,7 @@ pub type Column {
   pub readonly families: List<List<Choice>>,
 }
   claim every code in @codes { code < @code_count }
-  claim @names.size <= @code_count
+  claim @names.size + 2 <= @code_count
   claim @families.size > 0 and @families[0].size == 1 and @families[0][0].test is :present
   claim every family in @families {
     every choice in family { choice.fits(@code_count) }
@@ -51,24 +52,26 @@ pub type Column {
 // Leaves out each attribute that fewer than `min_rows` cases have, and such a category gets no
 // Choice. The result is in order of name, so that ties in the search don't depend on the order of
 // the cases.
-pub fn of_cases(cases: [Case], min_rows: Size) -> List<Column> {
+pub fn of_cases(cases: [Case], outcomes: [Outcome], min_rows: Size) -> List<Column> {
+  proved require outcomes.size == cases.size
+
   claim every column in result { column.codes.size == cases.size }
 
   var columns = List<Column>()
   for name, values in by_attribute(cases) {
-    if values.count >= min_rows { columns.push(Column.new(name, values, cases.size, min_rows)) }
+    if values.count >= min_rows { columns.push(Column.new(name, values, outcomes, min_rows)) }
   }
 
   columns.sort_by(column => column.attribute[..])
   columns
 }
 
-fn Column.new(attribute: Str, values: Values, row_count: Size, min_rows: Size) -> Column {
-  proved require values.are_within(row_count)
+fn Column.new(attribute: Str, values: Values, outcomes: [Outcome], min_rows: Size) -> Column {
+  proved require values.are_within(outcomes.size)
 
-  claim result.codes.size == row_count
+  claim result.codes.size == outcomes.size
 
-  cut_offs = cuts.choose(values.numbers.map(((_, number)) => number))
+  cut_offs = cuts.choose(values.numbers.map(((row, number)) => (number, outcomes[row])), min_rows)
   min_named_rows = min(min_rows, min_category_size)
   names = values.categories
     .filter_map((name, rows) => if rows.size >= min_named_rows { some(name) } else { none })
@@ -77,7 +80,7 @@ fn Column.new(attribute: Str, values: Values, row_count: Size, min_rows: Size) -
   code_count = rare_code + 1 + names.size
   if code_count > 1 << 32 { run_out_of_codes() }
 
-  var codes = List.filled(row_count, u32(0))
+  var codes = List.filled(outcomes.size, u32(0))
   for (row, number) in values.numbers {
     codes[row] = u32(1 + cut_offs.partition_point(cut => cut <= number))
   }
@@ -160,10 +163,32 @@ pub fn Column.selector_for(self, codes: [Size]) -> Selector? {
   if named.size >= 2 { return :set(named) }
 
   code = try named.first()
+  @find_choice(choice => choice.test is :equals(_) and choice.from == code)
+}
+
+// Returns the runs of numbers that stand out among the histogram's rows.
+pub fn Column.striking_runs(self, histogram: Histogram, min_rows: Size) -> List<Run> {
+  proved require histogram.code_count() == @code_count
+
+  claim every run in result { run.from <= run.to <= @code_count }
+
+  runs.striking(histogram, Run { from: 1, to: @first_named_code() - 1 }, min_rows)
+}
+
+// Returns the `>=` and the `<` that pick out a run, unless it reaches one end of the numbers.
+pub fn Column.ends_of(self, run: Run) -> (Selector, Selector)? {
+  claim if result is some((low, high)) { @has_selector(low) and @has_selector(high) }
+
+  low = try @find_choice(choice => choice.test is :at_least(_) and choice.from == run.from)
+  high = try @find_choice(choice => choice.test is :below(_) and choice.to == run.to)
+  (low, high)
+}
+
+fn Column.find_choice(self, is_wanted: pure fn(Choice) -> Bool) -> Selector? {
+  claim if result is some(selector) { @has_selector(selector) }
+
   for family, choices in @families {
-    if choices is [Choice { test: :equals(_), from, .. }] and from == code {
-      return :choice(family, 0)
-    }
+    if choices.find_where(is_wanted) is some(at) { return :choice(family, at) }
   }
 
   none
@@ -214,6 +239,36 @@ pub fn Column.histogram(self, rows: [Size], outcomes: [Outcome]) -> Histogram {
   Histogram { running }
 }
 
+// Gives each stretch of the outcomes a code. A new one begins at each of the rising `starts`.
+pub fn Histogram.of_stretches(outcomes: [Outcome], starts: [Int]) -> Histogram {
+  proved require starts.size < outcomes.size and every start in starts { start <= outcomes.size }
+
+  claim result.code_count() == starts.size + 1
+
+  var total = Tally {}, running: List<Tally> = [total]
+  for code in 0..starts.size + 1 {
+    invariant total.cases <= outcomes.size
+    invariant running.size == code + 1 and running[code] == total
+    invariant every to in 0..running.size {
+      every from in 0..=to { running[to].includes(running[from]) }
+    }
+
+    end = starts.get(code) else outcomes.size
+    while total.cases < end {
+      decreases end - total.cases
+      invariant total.cases <= outcomes.size and total.includes(running[code])
+
+      total.worse += Int(outcomes[total.cases] == :worse)
+      total.better += Int(outcomes[total.cases] == :better)
+      total.cases += 1
+    }
+
+    running.push(total)
+  }
+
+  Histogram { running }
+}
+
 pub fn Histogram.total(self) -> Tally { @running[@running.size - 1] }
 
 pub fn Histogram.tally(self, choice: Choice) -> Tally {
@@ -241,7 +296,7 @@ pub fn Column.breakdown(self, histogram: Histogram) -> Breakdown {
   Breakdown { whole: histogram.total(), categories }
 }
 
-fn Histogram.between(self, from: Size, to: Size) -> Tally {
+pub fn Histogram.between(self, from: Size, to: Size) -> Tally {
   proved require from <= to < @running.size
 
   @running[to].without(@running[from])

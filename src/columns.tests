@@ -3,6 +3,10 @@ import ./conditions { Term }
 import ./counts { Counts }
 import ./helpers { Block, cases_of }
 
+fn columns_of(cases: [Case], min_rows: Size) -> List<Column> {
+  of_cases(cases, cases.map(case => Outcome.of(case, :failures)), min_rows)
+}
+
 fn tests_of(column: Column) -> List<Text> {
   column.families.flat_map(
     family => family.map(choice => "{Term { attribute: column.attribute, test: choice.test }}")
@@ -16,7 +20,7 @@ test "a rare category or attribute gets no test of its own" {
     Block { attributes: "x=c y=1", size: 2, failed: 0 },
   ])
 
-  expect of_cases(cases, 3).flat_map(tests_of)
+  expect columns_of(cases, 3).flat_map(tests_of)
     == ["x is present", "x is missing", `x = "a"`, `x = "b"`, `x != "a"`, `x != "b"`]
 }
 
@@ -38,7 +42,7 @@ fn Row.case(self) -> Case {
 test "each choice accepts and tallies the cases that meet its test" (rows: List<Row>, goal: Goal) {
   cases = rows.map(row => row.case())
   outcomes = cases.map(case => Outcome.of(case, goal))
-  for column in of_cases(cases, 2) {
+  for column in columns_of(cases, 2) {
     histogram = column.histogram(List.filled_by(cases.size, row => Size(row)), outcomes)
     for choice in column.families.flat_map(family => family) {
       term = Term { attribute: "x", test: choice.test }
@@ -63,7 +67,7 @@ test "a set can name a category of five cases, though it's too small for a test 
     Block { attributes: "", size: 5, failed: 0 },
   ])
 
-  [column] = of_cases(cases, 10) else panic("there's one attribute")
+  [column] = columns_of(cases, 10) else panic("there's one attribute")
   expect tests_of(column) == ["x is present", "x is missing", `x = "d"`, `x != "d"`]
   expect column.names == ["a", "b", "d"]
 

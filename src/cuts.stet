@@ -1,21 +1,34 @@
 // Chooses the cut-offs that the search tries for a numeric attribute.
+import ./columns { Histogram, Outcome }
+import ./runs { Run }
 
 // This sets how finely a cut-off can be placed, against the time that the search takes.
 const quantiles = 256
 
+// A run of numbers is narrow if it spans no more quantiles than this.
+const narrow_quantiles = 16
+
 // Returns cut-offs in rising order, each of which has some of the numbers on either side.
-pub fn choose(numbers: [F64]) -> List<F64> {
-  ordered = numbers.sorted_by(number => number)
+pub fn choose(rows: [(F64, Outcome)], min_rows: Size) -> List<F64> {
+  sorted_rows = rows.sorted_by(((number, _)) => number)
+  ordered = sorted_rows.map(((number, _)) => number)
 
   // The positions where a larger number begins.
   var steps = List<Int>()
   for at in 1..ordered.size {
+    invariant steps.size < at
     invariant every step in steps { 0 < step < ordered.size }
 
     if ordered[at - 1] < ordered[at] { steps.push(at) }
   }
 
-  if steps.size > quantiles { steps = thin_out(steps, ordered.size) }
+  if steps.size > quantiles {
+    ends = ends_of_narrow_runs(steps, sorted_rows.map(((_, outcome)) => outcome), min_rows)
+    steps = thin_out(steps, ordered.size) + ends
+    steps.sort()
+    steps.dedup()
+  }
+
   steps.map(at => tidy_cut(ordered[at - 1], ordered[at]))
 }
 
@@ -42,9 +55,28 @@ fn thin_out(steps: [Int], size: Size) -> List<Int> {
     if next > 0 and steps.get(next) != target { kept.push(steps[next - 1]) }
   }
 
-  kept.sort()
-  kept.dedup()
   kept
+}
+
+// Returns the steps where a narrow weak run begins or ends. The nearest quantiles would give it a
+// large share of healthy neighbors.
+fn ends_of_narrow_runs(steps: [Int], outcomes: [Outcome], min_rows: Size) -> List<Int> {
+  proved require steps.size < outcomes.size and every step in steps { step <= outcomes.size }
+
+  claim every step in result { steps.has(step) }
+
+  histogram = Histogram.of_stretches(outcomes, steps)
+  var ends = List<Int>()
+  for run in runs.striking(histogram, Run { from: 0, to: steps.size + 1 }, min_rows) {
+    if histogram.between(run.from, run.to).cases * quantiles > outcomes.size * narrow_quantiles {
+      continue
+    }
+
+    if run.from > 0 { ends.push(steps[run.from - 1]) }
+    if run.to <= steps.size { ends.push(steps[run.to - 1]) }
+  }
+
+  ends
 }
 
 // Returns a number with few decimal places that's above `low`, but not above `high`.

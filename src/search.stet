@@ -10,6 +10,7 @@ import ./evidence { Evidence }
 import ./options { Options }
 import ./packing
 import ./regrouping
+import ./slices { without_slices }
 import ./table { Clause, Table, fewer_clauses_include, replaced }
 import ./trimming
 
@@ -43,7 +44,8 @@ pub fn propose(searched: [Case], goal: Goal, options: Options) -> List<Condition
     search.min_rows = min_rows
   }
 
-  packed = packing.repacked(search, leads.proposals.keys(), leads.followed)
+  whole = without_slices(search, leads.proposals.keys(), leads.followed)
+  packed = packing.repacked(search, whole, leads.followed)
 
   // With a `map` here, the proof fails in a project that imports us. See slow/importer.sh.
   var proposed = List<Condition>()
@@ -139,9 +141,10 @@ fn find_lead(search: Beam, rows: [Size], all_rows: [Size]) -> List<Clause>? {
     lead = worse
   }
 
-  for length in lead.size..search.options.max_terms {
-    invariant search.is_well_formed(lead, length)
+  for _ in 1..search.options.max_terms {
+    invariant search.is_well_formed(lead, search.options.max_terms)
 
+    if lead.size == search.options.max_terms { break }
     inner = search.refinements(lead, rows).filter(candidate => candidate.lift >= min_inner_lift)
     lead = first_promising(search, inner, rows, all_rows) else break
   }
@@ -293,7 +296,7 @@ fn regrouped(
   clauses
 }
 
-fn stands_out(table: Table, narrow: [Clause], wide: [Clause], rows: [Size]) -> Bool {
+pub fn stands_out(table: Table, narrow: [Clause], wide: [Clause], rows: [Size]) -> Bool {
   proved require table.has_rows(rows) and table.has_clauses(narrow) and table.has_clauses(wide)
 
   wide_rows = table.select(rows, wide)

@@ -50,11 +50,8 @@ pub spec fn Table.has_clauses(self, clauses: [Clause]) -> Bool {
 }
 
 pub fn Table.new(cases: [Case], goal: Goal, min_rows: Size) -> Table {
-  Table {
-    goal,
-    columns: columns.of_cases(cases, min_rows),
-    outcomes: cases.map(case => Outcome.of(case, goal)),
-  }
+  outcomes = cases.map(case => Outcome.of(case, goal))
+  Table { goal, columns: columns.of_cases(cases, outcomes, min_rows), outcomes }
 }
 
 pub fn Table.all_rows(self) -> List<Size> {
