@@ -11,7 +11,7 @@ const levels = [0.5, 0.25, 0.125]
 // The codes in `from..to`.
 pub data Run { from: Size, to: Size }
 
-pub spec fn Run.has(self, inner: Run) -> Bool { @from <= inner.from < inner.to <= @to }
+pub fn Run.has(self, inner: Run) -> Bool { @from <= inner.from < inner.to <= @to }
 
 // Returns the runs that stand out within `all` by more than the luckiest of them would.
 pub fn striking(histogram: Histogram, all: Run, min_rows: Size) -> List<Run> {
@@ -25,15 +25,33 @@ pub fn striking(histogram: Histogram, all: Run, min_rows: Size) -> List<Run> {
   for share in levels {
     for run in worse_than(histogram, all, whole.rate() + share * (1.0 - whole.rate())) {
       tally = histogram.between(run.from, run.to)
-      if tally.cases >= min_rows
-          and tally.standard_score(whole) >= min_lift
-          and chance.of_standing_out(tally, whole) <= max_chance {
-        _ = found.push_unique(run)
+      score = tally.standard_score(whole)
+      if tally.cases < min_rows or score < min_lift { continue }
+
+      // A lower level may only give the same run again, or add some unlucky neighbors to it.
+      is_diluted = found.any(inner => {
+        run.has(inner) and histogram.between(inner.from, inner.to).standard_score(whole) >= score
+      })
+
+      if not is_diluted
+          and chance.of_standing_out(tally, whole) <= max_chance
+          and beats_its_neighbors(histogram, all, run) {
+        found.push(run)
       }
     }
   }
 
   found
+}
+
+// Any lucky piece of a wide, mild run stands out from the usual rate too, but not from what's
+// beside it.
+fn beats_its_neighbors(histogram: Histogram, all: Run, run: Run) -> Bool {
+  proved require all.has(run) and all.to <= histogram.code_count()
+
+  reach = 2 * (run.to - run.from)
+  nearby = histogram.between(max(all.from, run.from - reach), min(all.to, run.to + reach))
+  chance.of_standing_out(histogram.between(run.from, run.to), nearby) <= promising
 }
 
 // This is Kadane's scan. A run goes on while it has more harm than `level` would give it, and then
