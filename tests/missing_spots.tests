@@ -100,3 +100,26 @@ test "a narrow range is found if it only fails for one small kind" {
   expect conditions_in(search(blocks, each(Goal.all), 0))
     == ["kind = \"flat\" and length >= {bad} and length < {bad + 1}"]
 }
+
+test "a city that always fails is shown above its milder country" {
+  blocks = [
+    group("country=JP city=Kyoto", 200, 200),
+    group("country=JP city=Tokyo", 600, 2000),
+    group("country=JP city=Osaka", 600, 2000),
+    group("country=US city=Boston", 40, 2000),
+    group("country=US city=Denver", 40, 2000),
+  ]
+
+  spots = search(blocks, each(Goal.all), each(0..20))
+  expect conditions_in(spots) == [`city = "Kyoto"`, `country = "JP"`]
+  expect [spots[0].counts, spots[1].new, spots[1].left].map(share)
+    == ["200/200", "1200/4000", "80/4000"]
+}
+
+test "the top of a range is shown above the rest of it" {
+  blocks = lengths(100, length => if length < 50 { 2 } else if length < 98 { 30 } else { 100 })
+  spots = search(blocks, each(Goal.all), each(0..20))
+  expect conditions_in(spots) == ["length >= 98", "length >= 50"]
+  expect [spots[0].counts, spots[1].counts, spots[1].new, spots[1].left].map(share)
+    == ["200/200", "1640/5000", "1440/4800", "100/5000"]
+}
