@@ -123,3 +123,81 @@ test "the top of a range is shown above the rest of it" {
   expect [spots[0].counts, spots[1].counts, spots[1].new, spots[1].left].map(share)
     == ["200/200", "1640/5000", "1440/4800", "100/5000"]
 }
+
+// The ways to name a mild spot, and a severe group inside it.
+type Around = country | countries | flats_in_country | long | middling
+type Inside = city | flag | length | shops_by_ocr
+
+type MildPercent = Int where 28 <= it <= 40
+type Length = Int where 10 <= it < 20
+
+fn is_around(around: Around, country: Int, kind: Int, length: Int) -> Bool {
+  match around {
+    :country => country == 0
+    :countries => country < 2
+    :flats_in_country => country == 0 and kind == 0
+    :long => length >= 10
+    :middling => 10 <= length < 20
+  }
+}
+
+test "a severe group inside any spot is shown, and then what's around it" (
+  around: Around,
+  inside: Inside,
+  mild: MildPercent,
+  worst_length: Length,
+  goal: Goal,
+  seed: Seed,
+) {
+  var blocks = List<Block>()
+  for n in 0..240 {
+    (country, kind, length) = (n % 4, n / 4 % 2, n / 8)
+    failed = if is_around(around, country, kind, length) { mild / 4 } else { 0 }
+    common = "country=c{country} city=c{country} kind=k{kind} length={2 * length}"
+    blocks.push(group("{common} shop=yes source=web", failed, 25))
+    blocks.push(group("{common} shop=no source=ocr", failed, 25))
+  }
+
+  // The last value that an attribute is given is the one that counts.
+  difference = match inside {
+    :city => "city=Kyoto"
+    :flag => "flag=yes"
+    :length => "length={2 * worst_length + 1}"
+    :shops_by_ocr => "source=ocr"
+  }
+
+  for length in 10..20 {
+    blocks.push(
+      group(
+        "country=c0 city=c0 kind=k0 length={2 * length} shop=yes source=web {difference}",
+        10,
+        10,
+      )
+    )
+  }
+
+  spots = search(blocks, goal, seed)
+  expect spots.size == 2 and share(spots[0].counts) == "100/100" and spots[1].left.failed == 0
+}
+
+test "a city that fails less than twice as often stays in its country's spot" {
+  blocks = [
+    group("country=JP city=Kyoto", 100, 200),
+    group("country=JP city=Tokyo", 1200, 4000),
+    group("country=US city=Boston", 80, 4000),
+  ]
+
+  expect search(blocks, each(Goal.all), each(0..5)).map(spot => share(spot.counts)) == ["1300/4200"]
+}
+
+test "a city is only a regression of its own if its rise is the steep one" {
+  was_failing = each(0, 140)
+  var cases = cases_of([
+    group("country=JP city=Kyoto", 200, 200),
+    group("country=JP city=Tokyo", 1200, 4000),
+    group("country=US city=Boston", 80, 4000),
+  ])
+
+  for edit case in cases[..was_failing] { case.passed_before = false }
+  expect weakspots.find_regressions(cases).spots.size == if was_failing == 0 { 2 } else { 1 }
+}
