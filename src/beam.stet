@@ -7,6 +7,12 @@ import ./tiers { Standard }
 
 pub data Beam { table: Table, options: Options, min_rows: Size }
 
+// What a candidate needs besides the minimum gap.
+pub data Aim {
+  // The rows of a lead, if it has to be far worse than the rest of those.
+  within: Tally? = none,
+}
+
 pub data Candidate {
   clauses: List<Clause>,
   tally: Tally,
@@ -14,7 +20,8 @@ pub data Candidate {
   // whichever is less. Ranking by how it compares with all the rows would fill the beam with one
   // strong term joined to every irrelevant one.
   lift: F64,
-  // Whether it's worse than the condition that it extends by the minimum gap.
+  // Whether it's worse than the condition that it extends by the minimum gap, and is as severe as
+  // the aim asks.
   has_gap: Bool,
   // See `Table.luck`.
   luck: F64,
@@ -38,7 +45,7 @@ spec fn Beam.is_overview(self, histograms: [Histogram]) -> Bool {
 }
 
 // Returns conditions that may be weak spots among these rows, with the most striking first.
-pub fn Beam.explore(self, rows: [Size]) -> List<Candidate> {
+pub fn Beam.explore(self, rows: [Size], aim: Aim = Aim {}) -> List<Candidate> {
   proved require @table.has_rows(rows)
 
   claim @are_well_formed(result, @options.max_terms)
@@ -50,7 +57,7 @@ pub fn Beam.explore(self, rows: [Size]) -> List<Candidate> {
     invariant every parent in parents { @is_well_formed(parent, length) }
 
     // A range adds two terms at once, so it waits for the others of its length.
-    extended = parents.flat_map(parent => @extensions(parent, rows, overview))
+    extended = parents.flat_map(parent => @extensions(parent, rows, overview, aim))
     prove @are_well_formed(extended, length + 2)
     var children = extended.filter(child => child.clauses.size <= length + 1) + longer
     longer = extended.filter(child => child.clauses.size > length + 1)
@@ -74,7 +81,7 @@ pub fn Beam.refinements(self, parent: [Clause], rows: [Size]) -> List<Candidate>
 
   claim @are_well_formed(result, max(parent.size + 1, @options.max_terms))
 
-  children = @extensions(parent, rows, @overview(rows)).filter(child => child.has_gap)
+  children = @extensions(parent, rows, @overview(rows), Aim {}).filter(child => child.has_gap)
   @leading(children.sorted_by(child => -child.lift))
 }
 
@@ -104,7 +111,13 @@ fn Beam.overview(self, rows: [Size]) -> List<Histogram> {
 
 // Returns the best ways to add to `parent`, from the sets, the ranges and each family that it
 // hasn't used.
-fn Beam.extensions(self, parent: [Clause], rows: [Size], overview: [Histogram]) -> List<Candidate> {
+fn Beam.extensions(
+  self,
+  parent: [Clause],
+  rows: [Size],
+  overview: [Histogram],
+  aim: Aim,
+) -> List<Candidate> {
   proved require @table.has_rows(rows) and @table.has_clauses(parent) and @is_overview(overview)
 
   claim @are_well_formed(result, parent.size + 2)
@@ -117,15 +130,15 @@ fn Beam.extensions(self, parent: [Clause], rows: [Size], overview: [Histogram]) 
     if parent.any(clause => clause.column == column and clause.selector is :set(_)) { continue }
 
     overall = overview[column]
-    children.append(@with_choices(parent, column, histogram, overall))
+    children.append(@with_choices(parent, column, histogram, overall, aim))
     if parent.any(clause => clause.column == column) { continue }
 
     if @options.max_categories > 1 {
-      children.append(@with_sets(parent, column, histogram, overall))
+      children.append(@with_sets(parent, column, histogram, overall, aim))
     }
 
     if parent.size + 2 <= @options.max_terms {
-      children.append(@with_ranges(parent, column, histogram, overall))
+      children.append(@with_ranges(parent, column, histogram, overall, aim))
     }
   }
 
@@ -139,6 +152,7 @@ fn Beam.with_choices(
   column: Size,
   inside: Histogram,
   overall: Histogram,
+  aim: Aim,
 ) -> List<Candidate> {
   proved require @table.has_clauses(parent)
   proved require column < @table.columns.size
@@ -156,7 +170,7 @@ fn Beam.with_choices(
       continue
     }
 
-    for (at, pick) in @best_choices(column, family, inside, parent.is_empty()) {
+    for (at, pick) in @best_choices(column, family, inside, parent.is_empty(), aim) {
       children.push(Candidate {
         clauses: joined(parent, Clause { column, selector: :choice(family, at) }),
         tally: pick.tally,
@@ -177,6 +191,7 @@ fn Beam.with_sets(
   column: Size,
   inside: Histogram,
   overall: Histogram,
+  aim: Aim,
 ) -> List<Candidate> {
   proved require @table.has_clauses(parent)
   proved require column < @table.columns.size
@@ -191,7 +206,7 @@ fn Beam.with_sets(
     if tier.size == 1 { continue }
 
     codes = tier.first_items(@options.max_categories)
-    pick = @pick(breakdown.tally(codes), breakdown.whole, parent.is_empty()) else continue
+    pick = @pick(breakdown.tally(codes), breakdown.whole, parent.is_empty(), aim) else continue
     selector = @table.columns[column].selector_for(codes) else continue
     clause = Clause { column, selector }
     alone = @table.columns[column].breakdown(overall).tally(codes)
@@ -215,6 +230,7 @@ fn Beam.with_ranges(
   column: Size,
   inside: Histogram,
   overall: Histogram,
+  aim: Aim,
 ) -> List<Candidate> {
   proved require @table.has_clauses(parent)
   proved require column < @table.columns.size
@@ -225,8 +241,11 @@ fn Beam.with_ranges(
 
   var children = List<Candidate>()
   for run in @table.columns[column].striking_runs(inside, @min_rows) {
+    invariant @are_well_formed(children, parent.size + 2)
+
     (low, high) = @table.columns[column].ends_of(run) else continue
-    pick = @pick(inside.between(run.from, run.to), inside.total(), parent.is_empty()) else continue
+    pick =
+      @pick(inside.between(run.from, run.to), inside.total(), parent.is_empty(), aim) else continue
     children.push(Candidate {
       clauses: joined(joined(parent, Clause { column, selector: low }), Clause {
         column,
@@ -249,17 +268,18 @@ pub fn less_luck(score: F64, luck: F64) -> F64 { score - luck / max(score, 1.0) 
 data Pick { tally: Tally, score: F64, has_gap: Bool }
 
 // Judges the rows that a term picks from its parent's. Returns none if they're too few or too many.
-fn Beam.pick(self, tally: Tally, whole: Tally, is_first_term: Bool) -> Pick? {
+fn Beam.pick(self, tally: Tally, whole: Tally, is_first_term: Bool, aim: Aim) -> Pick? {
   proved require whole.includes(tally)
 
   baseline = if is_first_term { whole.without(tally) } else { whole }
   if min(tally.cases, baseline.cases) < @min_rows or tally.cases == whole.cases { return none }
 
   gap = @options.min_gap
+  is_severe = aim.within.map(lead => tally.is_severe_within(lead)) else true
   Pick {
     tally,
     score: tally.standard_score(whole),
-    has_gap: tally.reaches(gap) and tally.exceeds(baseline, gap),
+    has_gap: is_severe and tally.reaches(gap) and tally.exceeds(baseline, gap),
   }
 }
 
@@ -276,6 +296,7 @@ fn Beam.best_choices(
   family: Size,
   histogram: Histogram,
   is_first_term: Bool,
+  aim: Aim,
 ) -> List<(Size, Pick)> {
   proved require column < @table.columns.size and family < @table.columns[column].families.size
   proved require histogram.code_count() == @table.columns[column].code_count
@@ -286,7 +307,7 @@ fn Beam.best_choices(
   for at, choice in @table.columns[column].families[family] {
     invariant every earlier in picks { earlier.0 < at }
 
-    pick = @pick(histogram.tally(choice), histogram.total(), is_first_term) else continue
+    pick = @pick(histogram.tally(choice), histogram.total(), is_first_term, aim) else continue
     picks.push((at, pick))
   }
 

@@ -6,6 +6,7 @@ import ./beam { Beam, Candidate, less_luck }
 import ./cases { Case, Goal }
 import ./chance
 import ./conditions { Condition, proper_sublists }
+import ./cores
 import ./evidence { Evidence }
 import ./options { Options }
 import ./packing
@@ -83,17 +84,12 @@ fn follow_leads(search: Beam, start: [Size], safe_rows: Size) -> Leads {
   var rows = copy start, leads = Leads {}
   for _ in 0..2 * search.options.max_spots {
     strongest = find_lead(search, rows, all_rows) else break
-    lead = plainest(search, strongest, rows, all_rows)
+    outer = plainest(search, strongest, rows, all_rows)
 
-    // The held-back cases may bear out only some of the lead's terms.
-    var found: List<List<Clause>> = [lead]
-    for part in proper_sublists(lead) {
-      invariant every each in found { search.is_well_formed(each, search.options.max_terms) }
-
-      if is_promising(search, part, rows, all_rows) {
-        found.push(plainest(search, part, rows, all_rows))
-      }
-    }
+    // Only a core's rows are set aside, so that a later lead can find any other core beside it.
+    lead = cores.innermost(search, outer, rows)
+    var found = with_parts(search, lead, rows, all_rows)
+    if outer != lead { found.append(with_parts(search, outer, rows, all_rows)) }
 
     // Too few new rows in a lead do no harm if one of its parts has enough.
     may_be_too_small = found.any(each => has_small_side(search.table, each, all_rows, safe_rows))
@@ -107,6 +103,26 @@ fn follow_leads(search: Beam, start: [Size], safe_rows: Size) -> Leads {
   }
 
   leads
+}
+
+// Returns the lead and its promising parts, since the held-back cases may bear out only some of its
+// terms.
+fn with_parts(search: Beam, lead: [Clause], rows: [Size], all_rows: [Size]) -> List<List<Clause>> {
+  proved require search.table.has_rows(rows) and search.table.has_rows(all_rows)
+  proved require search.table.has_clauses(lead)
+
+  claim every each in result { search.is_well_formed(each, lead.size) }
+
+  var found: List<List<Clause>> = [lead]
+  for part in proper_sublists(lead) {
+    invariant every each in found { search.is_well_formed(each, lead.size) }
+
+    if is_promising(search, part, rows, all_rows) {
+      found.push(plainest(search, part, rows, all_rows))
+    }
+  }
+
+  found
 }
 
 // Whether fewer than `min_rows` of the rows meet the clauses, or fewer than that don't.
@@ -226,7 +242,7 @@ fn first_promising(
 
 // Drops each term that may only fit noise, or loosens it to `is present`. By luck alone, some
 // cut-off such as `unit < 39` will usually look a little worse than having a unit at all.
-fn simplified(table: Table, clauses: [Clause], rows: [Size]) -> List<Clause> {
+pub fn simplified(table: Table, clauses: [Clause], rows: [Size]) -> List<Clause> {
   proved require table.has_rows(rows) and table.has_clauses(clauses)
 
   claim table.has_clauses(result) and result.size <= clauses.size
@@ -247,7 +263,7 @@ fn simplified(table: Table, clauses: [Clause], rows: [Size]) -> List<Clause> {
 
 // Regroups the categories, and then changes each `!=` to an `=` that picks the same rows, so long
 // as the result is still promising.
-fn plainest(search: Beam, clauses: [Clause], rows: [Size], all_rows: [Size]) -> List<Clause> {
+pub fn plainest(search: Beam, clauses: [Clause], rows: [Size], all_rows: [Size]) -> List<Clause> {
   proved require search.table.has_rows(rows) and search.table.has_rows(all_rows)
   proved require search.table.has_clauses(clauses)
 

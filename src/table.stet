@@ -29,7 +29,20 @@ pub fn in_order(clauses: [Clause]) -> List<Clause> {
 // The clause that only asks for this one's attribute to be present.
 pub fn Clause.presence(self) -> Clause { Clause { column: @column, selector: :choice(0, 0) } }
 
-pub fn joined(clauses: [Clause], clause: Clause) -> List<Clause> { in_order(clauses + [clause]) }
+// Whether a condition can't have both. A set has its column to itself, and a family is used once.
+pub fn Clause.overrides(self, other: Clause) -> Bool {
+  @column == other.column
+    and not (@selector is :choice(family, _)
+      and other.selector is :choice(used, _)
+      and used != family)
+}
+
+pub fn joined(clauses: [Clause], clause: Clause) -> List<Clause> {
+  claim result.size == clauses.size + 1
+  claim every each in result { each == clause or clauses.has(each) }
+
+  in_order(clauses + [clause])
+}
 
 pub fn replaced(clauses: [Clause], unwanted: Clause, wanted: Clause) -> List<Clause> {
   in_order(clauses.map(clause => if clause == unwanted { wanted } else { clause }))

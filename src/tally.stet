@@ -28,6 +28,11 @@ pub fn Tally.rate_without(self, inner: Tally) -> F64 {
   F64(@harm() - inner.harm()) / F64(@cases - inner.cases)
 }
 
+// Whether the harm per case is more than twice that of the others in `whole`.
+pub fn Tally.is_severe_within(self, whole: Tally) -> Bool {
+  @rate() > 2.0 * whole.rate_without(self)
+}
+
 // Whether `inner` could be the tally of some of these cases.
 pub spec fn Tally.includes(self, inner: Tally) -> Bool {
   inner.worse <= @worse

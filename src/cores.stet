@@ -1,0 +1,89 @@
+// Looks inside a lead for a core: a group that plainly fails more than twice as often as the rest
+// of it. A small one stands out less than the lead does, and would be set aside with it unseen.
+import ./beam { Aim, Beam }
+import ./chance
+import ./conditions { proper_sublists }
+import ./search { is_promising, min_lift, plainest, promising, simplified }
+import ./table { Clause, Table, fewer_clauses_include, in_order }
+
+// Returns the lead's core, or the core of that and so on. It's the lead itself if there's none.
+pub fn innermost(search: Beam, lead: [Clause], rows: [Size]) -> List<Clause> {
+  proved require search.table.has_rows(rows)
+  proved require search.is_well_formed(lead, search.options.max_terms)
+
+  claim search.is_well_formed(result, search.options.max_terms)
+
+  var core = copy lead
+  for _ in rows { core = find_core(search, core, rows) else break }
+  core
+}
+
+fn find_core(search: Beam, lead: [Clause], rows: [Size]) -> List<Clause>? {
+  proved require search.table.has_rows(rows) and search.table.has_clauses(lead)
+
+  claim if result is some(core) { search.is_well_formed(core, search.options.max_terms) }
+
+  table = search.table
+  inside = table.select(rows, lead)
+  whole = table.tally_where(inside, [])
+  if whole.harm() == whole.cases { return none }
+
+  for candidate in search.explore(inside, Aim { within: whole }) {
+    if candidate.lift < min_lift { continue }
+
+    clauses = simplified(table, candidate.clauses, inside)
+    group = table.tally_where(inside, clauses)
+    proof fewer_clauses_include(table, inside, [], whole, clauses, group)
+
+    // Any corner of a weak spot beats the healthy cases, so the held-back ones wouldn't refuse a
+    // lucky one. It has to stand out further than a lead does.
+    max_chance = promising.powi(clauses.size + 1) / table.luck(clauses).exp()
+    if chance.of_standing_out(group, whole) > max_chance { continue }
+    if spelled_out(search, clauses, lead, inside, rows) is some(core) { return core }
+  }
+
+  none
+}
+
+// The clauses pick a group from the lead's rows, which are those `inside`. This adds as many of the
+// lead's own as it takes to pick that group from all the `rows`. A city needs none of its
+// country's.
+fn spelled_out(
+  search: Beam,
+  clauses: [Clause],
+  lead: [Clause],
+  inside: [Size],
+  rows: [Size],
+) -> List<Clause>? {
+  proved require search.table.has_rows(inside) and search.table.has_rows(rows)
+  proved require search.table.has_clauses(clauses) and search.table.has_clauses(lead)
+
+  claim if result is some(core) { search.is_well_formed(core, search.options.max_terms) }
+
+  all_rows = search.table.all_rows()
+  around = lead.filter(outer => not clauses.any(inner => inner.overrides(outer)))
+  var contexts: List<List<Clause>> = [[]]
+  contexts.append(proper_sublists(around))
+  _ = contexts.push_unique(around)
+  for context in reverse contexts {
+    core = in_order(context + clauses)
+    if core.size <= search.options.max_terms
+        and is_core(search.table, core, inside, rows)
+        and is_promising(search, core, rows, all_rows) {
+      plain = plainest(search, core, rows, all_rows)
+      return if is_core(search.table, plain, inside, rows) { plain } else { core }
+    }
+  }
+
+  none
+}
+
+// Whether most of the group's rows are `inside`, and it's far worse than the others there.
+fn is_core(table: Table, clauses: [Clause], inside: [Size], rows: [Size]) -> Bool {
+  proved require table.has_rows(inside) and table.has_rows(rows) and table.has_clauses(clauses)
+
+  (group, lead) = (table.tally_where(rows, clauses), table.tally(inside))
+  overlap = table.tally_where(inside, clauses)
+  2 * overlap.cases > group.cases
+    and group.rate() > max(lead.rate(), 2.0 * lead.rate_without(overlap))
+}
