@@ -201,3 +201,28 @@ test "a city is only a regression of its own if its rise is the steep one" {
   for edit case in cases[..was_failing] { case.passed_before = false }
   expect weakspots.find_regressions(cases).spots.size == if was_failing == 0 { 2 } else { 1 }
 }
+
+// Groups that each have an attribute of their own.
+fn flagged(count: Size, failed: Int, size: Int) -> List<Block> {
+  List.filled_by(count, n => group("source=web t{n}=yes", failed, size))
+}
+
+test "small spots don't push out the one with the most failures" {
+  set_time_limit(120s)
+  (blocks, new, left) = each(
+    (
+      flagged(10, 200, 200) + [group("source=ocr", 1100, 5000), group("source=web", 300, 15_000)],
+      "1100/5000",
+      "1500/16200",
+    ),
+    (
+      flagged(25, 100, 100) + [group("source=ocr", 500, 2000), group("source=web", 600, 30_000)],
+      "500/2000",
+      "2700/32100",
+    ),
+  )
+
+  spots = search(blocks, each(Goal.all), each(0..20))
+  expect spots.size == 5 and "{spots[4].condition}" == `source = "ocr"`
+  expect share(spots[4].new) == new and share(spots[4].left) == left
+}
