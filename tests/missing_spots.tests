@@ -226,3 +226,34 @@ test "small spots don't push out the one with the most failures" {
   expect spots.size == 5 and "{spots[4].condition}" == `source = "ocr"`
   expect share(spots[4].new) == new and share(spots[4].left) == left
 }
+
+type SmallCount = Int where 0 <= it <= 60
+type Places = Int where 1 <= it <= 4
+type Large = category | pair | range
+
+// There may be more small spots than the search is wide.
+test "the spot with the most extra failures is kept, however many small ones there are" (
+  count: SmallCount,
+  large: Large,
+  max_spots: Places,
+  goal: Goal,
+  seed: Seed,
+) {
+  usual = "source=web kind=house length=1"
+  difference = match large {
+    :category => "source=fax"
+    :pair => "source=ocr kind=flat"
+    :range => "length=2"
+  }
+
+  blocks = List.filled_by(count, n => group("{usual} t{n}=yes length={1 + n % 2 * 2}", 40, 40)) + [
+    group("{usual} {difference}", 160, 400),
+    group(usual, 50, 5000),
+    group("{usual} length=3", 50, 5000),
+    group("{usual} source=ocr", 100, 1000),
+    group("{usual} kind=flat", 100, 1000),
+  ]
+
+  spots = search(blocks, goal, seed, Options { max_spots, search_width: 8 })
+  expect spots.any(spot => share(spot.counts) == "160/400")
+}
