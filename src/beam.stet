@@ -11,6 +11,19 @@ pub data Beam { table: Table, options: Options, min_rows: Size }
 pub data Aim {
   // The rows of a lead, if it has to be far worse than the rest of those.
   within: Tally? = none,
+  bar: Bar? = none,
+}
+
+// A group clears this if it has more extra harm, at the rate of the others in `everyone`.
+pub data Bar { extra_harm: F64, everyone: Tally }
+
+fn Aim.clears_bar(self, group: Tally) -> Bool {
+  bar = @bar else return true
+  group.extra_harm(bar.everyone.rate_without(group)) > bar.extra_harm
+}
+
+fn Aim.is_met_by(self, group: Tally) -> Bool {
+  @clears_bar(group) and (@within.map(lead => group.is_severe_within(lead)) else true)
 }
 
 pub data Candidate {
@@ -20,8 +33,7 @@ pub data Candidate {
   // whichever is less. Ranking by how it compares with all the rows would fill the beam with one
   // strong term joined to every irrelevant one.
   lift: F64,
-  // Whether it's worse than the condition that it extends by the minimum gap, and is as severe as
-  // the aim asks.
+  // Whether it's worse than the condition that it extends by the minimum gap, and meets the aim.
   has_gap: Bool,
   // See `Table.luck`.
   luck: F64,
@@ -76,12 +88,12 @@ pub fn Beam.explore(self, rows: [Size], aim: Aim = Aim {}) -> List<Candidate> {
 
 // Returns the conditions with one more term or range that are worse than `parent` by the minimum
 // gap, with the most striking first.
-pub fn Beam.refinements(self, parent: [Clause], rows: [Size]) -> List<Candidate> {
+pub fn Beam.refinements(self, parent: [Clause], rows: [Size], aim: Aim) -> List<Candidate> {
   proved require @table.has_rows(rows) and @table.has_clauses(parent)
 
   claim @are_well_formed(result, max(parent.size + 1, @options.max_terms))
 
-  children = @extensions(parent, rows, @overview(rows), Aim {}).filter(child => child.has_gap)
+  children = @extensions(parent, rows, @overview(rows), aim).filter(child => child.has_gap)
   @leading(children.sorted_by(child => -child.lift))
 }
 
@@ -274,12 +286,14 @@ fn Beam.pick(self, tally: Tally, whole: Tally, is_first_term: Bool, aim: Aim) ->
   baseline = if is_first_term { whole.without(tally) } else { whole }
   if min(tally.cases, baseline.cases) < @min_rows or tally.cases == whole.cases { return none }
 
+  // At best, more terms would leave just the rows that got worse.
+  if not aim.clears_bar(Tally { cases: tally.worse, worse: tally.worse }) { return none }
+
   gap = @options.min_gap
-  is_severe = aim.within.map(lead => tally.is_severe_within(lead)) else true
   Pick {
     tally,
     score: tally.standard_score(whole),
-    has_gap: is_severe and tally.reaches(gap) and tally.exceeds(baseline, gap),
+    has_gap: tally.reaches(gap) and tally.exceeds(baseline, gap) and aim.is_met_by(tally),
   }
 }
 

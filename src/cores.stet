@@ -1,24 +1,24 @@
 // Looks inside a lead for a core: a group that plainly fails more than twice as often as the rest
 // of it. A small one stands out less than the lead does, and would be set aside with it unseen.
-import ./beam { Aim, Beam }
+import ./beam { Aim, Bar, Beam }
 import ./chance
 import ./conditions { proper_sublists }
 import ./search { is_promising, min_lift, plainest, promising, simplified }
 import ./table { Clause, Table, fewer_clauses_include, in_order }
 
 // Returns the lead's core, or the core of that and so on. It's the lead itself if there's none.
-pub fn innermost(search: Beam, lead: [Clause], rows: [Size]) -> List<Clause> {
+pub fn innermost(search: Beam, lead: [Clause], rows: [Size], bar: Bar?) -> List<Clause> {
   proved require search.table.has_rows(rows)
   proved require search.is_well_formed(lead, search.options.max_terms)
 
   claim search.is_well_formed(result, search.options.max_terms)
 
   var core = copy lead
-  for _ in rows { core = find_core(search, core, rows) else break }
+  for _ in rows { core = find_core(search, core, rows, bar) else break }
   core
 }
 
-fn find_core(search: Beam, lead: [Clause], rows: [Size]) -> List<Clause>? {
+fn find_core(search: Beam, lead: [Clause], rows: [Size], bar: Bar?) -> List<Clause>? {
   proved require search.table.has_rows(rows) and search.table.has_clauses(lead)
 
   claim if result is some(core) { search.is_well_formed(core, search.options.max_terms) }
@@ -28,7 +28,7 @@ fn find_core(search: Beam, lead: [Clause], rows: [Size]) -> List<Clause>? {
   whole = table.tally_where(inside, [])
   if whole.harm() == whole.cases { return none }
 
-  for candidate in search.explore(inside, Aim { within: whole }) {
+  for candidate in search.explore(inside, Aim { within: whole, bar }) {
     if candidate.lift < min_lift { continue }
 
     clauses = simplified(table, candidate.clauses, inside)

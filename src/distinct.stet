@@ -33,8 +33,9 @@ pub fn choose(cases: [Case], proposals: [Condition], goal: Goal, options: Option
   var kept = with_whole_sets(cases, keep_distinct(cases, prospects, trial), prospects, trial)
   if kept.size <= options.max_spots { return kept }
 
+  // All the spots are measured alike, against the cases that are in none of them.
   usual_rate = Tally.of(kept[kept.size - 1].left, goal).rate()
-  kept.sort_by(spot => -extra_harm(Tally.of(spot.new, goal), usual_rate))
+  kept.sort_by(spot => -Tally.of(spot.new, goal).extra_harm(usual_rate))
   ranked = prospects_of(kept, prospects)
   first = keep_first(cases, ranked, trial)
   shown = with_whole_sets(cases, first, prospects, trial)
@@ -226,9 +227,4 @@ spec fn are_among(spots: [Spot], prospects: [Prospect]) -> Bool {
   every spot in spots {
     any prospect in prospects { identical(prospect.group.condition, spot.condition) }
   }
-}
-
-// `usual_rate` is that of the cases that are in no spot, so that all spots are measured alike.
-fn extra_harm(group: Tally, usual_rate: F64) -> F64 {
-  F64(group.harm()) - usual_rate * F64(group.cases)
 }

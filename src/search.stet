@@ -2,7 +2,7 @@
 // so that one large weak spot can't crowd out the others.
 //
 // This is all guesswork. A slip here can lose a weak spot, but it can't report a false one.
-import ./beam { Beam, Candidate, less_luck }
+import ./beam { Aim, Bar, Beam, Candidate, less_luck }
 import ./cases { Case, Goal }
 import ./chance
 import ./conditions { Condition, proper_sublists }
@@ -13,6 +13,7 @@ import ./packing
 import ./regrouping
 import ./slices { without_slices }
 import ./table { Clause, Table, fewer_clauses_include, replaced }
+import ./tally { Tally }
 import ./trimming
 
 // The p-value at which a difference among the searched cases is worth following up. It's about one
@@ -80,14 +81,14 @@ fn follow_leads(search: Beam, start: [Size], safe_rows: Size) -> Leads {
 
   all_rows = search.table.all_rows()
 
-  // Some leads won't be confirmed, so it looks for twice as many as can be reported.
-  var rows = copy start, leads = Leads {}
-  for _ in 0..2 * search.options.max_spots {
-    strongest = find_lead(search, rows, all_rows) else break
+  var rows = copy start, leads = Leads {}, set_aside = List<Tally>()
+  for _ in start {
+    bar = bar_after(set_aside, search.table.tally(rows), search.options)
+    strongest = find_lead(search, rows, all_rows, Aim { bar }) else break
     outer = plainest(search, strongest, rows, all_rows)
 
     // Only a core's rows are set aside, so that a later lead can find any other core beside it.
-    lead = cores.innermost(search, outer, rows)
+    lead = cores.innermost(search, outer, rows, bar)
     var found = with_parts(search, lead, rows, all_rows)
     if outer != lead { found.append(with_parts(search, outer, rows, all_rows)) }
 
@@ -99,10 +100,19 @@ fn follow_leads(search: Beam, start: [Size], safe_rows: Size) -> Leads {
     leads.proposals.retain(earlier => not regrouping.supersedes(lead, earlier))
     leads.proposals.extend(found)
     _ = leads.followed.add(lead)
+    set_aside.push(search.table.tally_where(rows, lead))
     rows = search.table.reject(rows, lead)
   }
 
   leads
+}
+
+// Some leads won't be confirmed, so the search wants twice as many as can be reported. The
+// strongest needn't be the largest, so after that it goes on with any that would be among those
+// with the most extra harm. `left` has the rows that are in none of the leads so far.
+fn bar_after(leads: [Tally], left: Tally, options: Options) -> Bar? {
+  extra_harms = leads.map(lead => lead.extra_harm(left.rate())).sorted_by(extra => -extra)
+  Bar { extra_harm: try extra_harms.get(2 * options.max_spots - 1), everyone: left }
 }
 
 // Returns the lead and its promising parts, since the held-back cases may bear out only some of its
@@ -141,12 +151,12 @@ fn min_searched_size(options: Options) -> Size {
 
 // Returns the strongest promising condition, or the worst spot inside it if there's a clear one.
 // That spot would otherwise be set aside unseen. What's around it is left for a later lead.
-fn find_lead(search: Beam, rows: [Size], all_rows: [Size]) -> List<Clause>? {
+fn find_lead(search: Beam, rows: [Size], all_rows: [Size], aim: Aim) -> List<Clause>? {
   proved require search.table.has_rows(rows) and search.table.has_rows(all_rows)
 
   claim if result is some(lead) { search.is_well_formed(lead, search.options.max_terms) }
 
-  var candidates = search.explore(rows)
+  var candidates = search.explore(rows, aim)
   var lead = try first_promising(search, candidates, rows, all_rows)
   for _ in 0..candidates.size {
     invariant search.are_well_formed(candidates, search.options.max_terms)
@@ -161,7 +171,8 @@ fn find_lead(search: Beam, rows: [Size], all_rows: [Size]) -> List<Clause>? {
     invariant search.is_well_formed(lead, search.options.max_terms)
 
     if lead.size == search.options.max_terms { break }
-    inner = search.refinements(lead, rows).filter(candidate => candidate.lift >= min_inner_lift)
+    inner =
+      search.refinements(lead, rows, aim).filter(candidate => candidate.lift >= min_inner_lift)
     lead = first_promising(search, inner, rows, all_rows) else break
   }
 

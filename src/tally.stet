@@ -28,6 +28,9 @@ pub fn Tally.rate_without(self, inner: Tally) -> F64 {
   F64(@harm() - inner.harm()) / F64(@cases - inner.cases)
 }
 
+// How much more harm there is than there would be at the usual rate.
+pub fn Tally.extra_harm(self, usual_rate: F64) -> F64 { F64(@harm()) - usual_rate * F64(@cases) }
+
 // Whether the harm per case is more than twice that of the others in `whole`.
 pub fn Tally.is_severe_within(self, whole: Tally) -> Bool {
   @rate() > 2.0 * whole.rate_without(self)
