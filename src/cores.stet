@@ -25,24 +25,28 @@ fn find_core(search: Beam, lead: [Clause], rows: [Size], bar: Bar?) -> List<Clau
 
   table = search.table
   inside = table.select(rows, lead)
-  whole = table.tally_where(inside, [])
+  whole = table.tally(inside)
   if whole.harm() == whole.cases { return none }
 
   for candidate in search.explore(inside, Aim { within: whole, bar }) {
-    if candidate.lift < min_lift { continue }
+    if candidate.lift < min_lift or not is_plain(table, candidate.clauses, inside) { continue }
 
     clauses = simplified(table, candidate.clauses, inside)
-    group = table.tally_where(inside, clauses)
-    proof fewer_clauses_include(table, inside, [], whole, clauses, group)
-
-    // Any corner of a weak spot beats the healthy cases, so the held-back ones wouldn't refuse a
-    // lucky one. It has to stand out further than a lead does.
-    max_chance = promising.powi(clauses.size + 1) / table.luck(clauses).exp()
-    if chance.of_standing_out(group, whole) > max_chance { continue }
     if spelled_out(search, clauses, lead, inside, rows) is some(core) { return core }
   }
 
   none
+}
+
+// Any corner of a weak spot beats the healthy cases, so the held-back ones wouldn't refuse a lucky
+// one. It has to stand out further than a lead does.
+fn is_plain(table: Table, clauses: [Clause], inside: [Size]) -> Bool {
+  proved require table.has_rows(inside) and table.has_clauses(clauses)
+
+  (group, whole) = (table.tally_where(inside, clauses), table.tally_where(inside, []))
+  proof fewer_clauses_include(table, inside, [], whole, clauses, group)
+  chance.of_standing_out(group, whole)
+    <= promising.powi(clauses.size + 1) / table.luck(clauses).exp()
 }
 
 // The clauses pick a group from the lead's rows, which are those `inside`. This adds as many of the

@@ -24,41 +24,70 @@ pub data Counts {
 // The cases that meet a condition. `counts` covers all of them, including those in `held_back`.
 pub data Group { condition: Condition, counts: Counts, held_back: Counts }
 
+// Marks for all that counting needs to know of the cases. They're far quicker to read than the
+// cases.
+pub data Sheet {
+  is_held_back: List<Bool>,
+  has_failed: List<Bool>,
+  had_failed: List<Bool>,
+  had_passed: List<Bool>,
+}
+
+pub spec fn Sheet.has_results_of(self, cases: [Case]) -> Bool {
+  marks.agree(@has_failed, cases, case => not case.passed)
+    and marks.agree(@had_failed, cases, case => case.passed_before == false)
+    and marks.agree(@had_passed, cases, case => case.passed_before == true)
+}
+
+pub spec fn Sheet.is_for(self, cases: [Case], options: Options) -> Bool {
+  @has_results_of(cases) and marks.agree(@is_held_back, cases, case => options.holds_back(case.id))
+}
+
+pub fn Sheet.new(cases: [Case], options: Options) -> Sheet {
+  claim result.is_for(cases, options)
+
+  Sheet {
+    is_held_back: cases.map(case => options.holds_back(case.id)),
+    has_failed: cases.map(case => not case.passed),
+    had_failed: cases.map(case => case.passed_before == false),
+    had_passed: cases.map(case => case.passed_before == true),
+  }
+}
+
 pub fn Group.measure(cases: [Case], condition: Condition, options: Options) -> Group {
   claim identical(result.condition, condition) and result.is_exact(cases, options)
 
   is_inside = cases.map(case => condition.matches(case))
-  is_held_back = cases.map(case => options.holds_back(case.id))
-  Group.of_all(cases, condition, is_inside, is_held_back, options)
+  Sheet.new(cases, options).group(cases, condition, is_inside, options)
 }
 
-pub fn Group.of_all(
+pub fn Sheet.group(
+  self,
   cases: [Case],
   condition: Condition,
   is_inside: [Bool],
-  is_held_back: [Bool],
   options: Options,
 ) -> Group {
   proved require marks.agree(is_inside, cases, case => condition.matches(case))
-  proved require marks.agree(is_held_back, cases, case => options.holds_back(case.id))
+  proved require @is_for(cases, options)
 
   claim identical(result.condition, condition) and result.is_exact(cases, options)
 
   spec no_spots = List<Spot>()
   proof filter_all(cases, case => not rules.is_in_any(case, no_spots))
-  Group.of_new(cases, condition, is_inside, is_held_back, proof_only(options), proof_only(no_spots))
+  @group_below(cases, condition, is_inside, proof_only(options), proof_only(no_spots))
 }
 
 // Counts the cases that meet the condition and are in no spot above, which are the marked ones.
-pub fn Group.of_new(
+pub fn Sheet.group_below(
+  self,
   cases: [Case],
   condition: Condition,
   is_new: [Bool],
-  is_held_back: [Bool],
   options: ProofOnly<Options>,
   above: ProofOnly<List<Spot>>,
 ) -> Group {
-  proved require marks.agree(is_held_back, cases, case => options.holds_back(case.id))
+  proved require @is_for(cases, options)
   proved require marks.agree(is_new, cases, case => {
     condition.matches(case) and not rules.is_in_any(case, above)
   })
@@ -66,7 +95,7 @@ pub fn Group.of_new(
   claim identical(result.condition, condition)
   claim result.is_exact(cases.filter(case => not rules.is_in_any(case, above)), options)
 
-  is_both = marks.both(is_new, is_held_back)
+  is_both = marks.both(is_new, @is_held_back)
   proof marks.marked_is_two_filters(
     cases,
     is_new,
@@ -81,22 +110,26 @@ pub fn Group.of_new(
   )
   Group {
     condition,
-    counts: Counts.of_marked(cases, is_new),
-    held_back: Counts.of_marked(cases, is_both),
+    counts: @count(is_new, proof_only(cases)),
+    held_back: @count(is_both, proof_only(cases)),
   }
 }
 
-pub fn Counts.of_marked(cases: [Case], is_counted: [Bool]) -> Counts {
-  proved require is_counted.size == cases.size
+pub fn Sheet.count(self, is_counted: [Bool], cases: ProofOnly<List<Case>>) -> Counts {
+  proved require @has_results_of(cases) and is_counted.size == cases.size
 
   claim result.describe(marks.marked(cases, is_counted))
 
   var counts = Counts {}
-  for row, case in cases {
+  for row, is_in in is_counted {
     // The counts are those of the cases so far.
     invariant counts.cases <= row and counts.describe(marks.marked(cases[..row], is_counted))
 
-    if is_counted[row] { counts.add(case) }
+    counts.cases += Int(is_in)
+    counts.failed += Int(is_in & @has_failed[row])
+    counts.failed_before += Int(is_in & @had_failed[row])
+    counts.broke += Int(is_in & @had_passed[row] & @has_failed[row])
+    counts.fixed += Int(is_in & @had_failed[row] & (not @has_failed[row]))
   }
 
   counts

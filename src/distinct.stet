@@ -1,7 +1,7 @@
 // Narrows the proposals down to a few weak spots that each say something new.
 import ./cases { Case, Goal }
 import ./conditions { Condition }
-import ./counts { Counts, Group }
+import ./counts { Counts, Group, Sheet }
 import ./marks { Marker }
 import ./options { Options }
 import ./rules
@@ -25,11 +25,10 @@ pub fn choose(cases: [Case], proposals: [Condition], goal: Goal, options: Option
     rule_lemmas.distinct_spots_never_repeat(result, cases, options)
   }
 
-  everyone = Group.measure(cases, Condition { terms: [] }, options)
-  is_held_back = cases.map(case => options.holds_back(case.id))
-  trial = Trial { goal, options, everyone, is_held_back, proposal_count: proposals.size }
-  marker = Marker.new(cases, proposals)
-  prospects = proposals.filter_map(condition => Prospect.measure(cases, condition, trial, marker))
+  (sheet, marker) = (Sheet.new(cases, options), Marker.new(cases, proposals))
+  everyone = sheet.group(cases, Condition { terms: [] }, List.filled(cases.size, true), options)
+  trial = Trial { goal, options, everyone, sheet, marker, proposal_count: proposals.size }
+  prospects = proposals.filter_map(condition => Prospect.measure(cases, condition, trial))
   var kept = with_whole_sets(cases, keep_distinct(cases, prospects, trial), prospects, trial)
   if kept.size <= options.max_spots { return kept }
 

@@ -23,7 +23,7 @@ pub fn without(a: [Bool], b: [Bool]) -> List<Bool> {
   List.filled_by(a.size, row => a[row] & (not b[row]))
 }
 
-// The marks for each term of some conditions.
+// The marks for each term of some conditions, and for an `=` on each category in their sets.
 pub data Marker { terms: List<Term>, marks: List<List<Bool>> }
 
 pub spec fn Marker.is_for(self, cases: [Case]) -> Bool {
@@ -36,7 +36,13 @@ pub fn Marker.new(cases: [Case], conditions: [Condition]) -> Marker {
 
   var terms = List<Term>()
   for condition in conditions {
-    for term in condition.terms { _ = terms.push_unique(term) }
+    for term in condition.terms {
+      _ = terms.push_unique(term)
+      :one_of(categories) = term.test else continue
+      for category in categories {
+        _ = terms.push_unique(Term { attribute: term.attribute, test: :equals(category) })
+      }
+    }
   }
 
   // With the loops this way round, each case is only fetched from memory once.

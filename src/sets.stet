@@ -1,8 +1,7 @@
 // Decides whether the sets in a condition may be reported. It never changes one, since the spots
 // above depend on the held-back cases, which have no say in which categories are put together.
 import ./cases { Case, Goal, Value }
-import ./conditions { Condition }
-import ./counts { Counts }
+import ./conditions { Condition, Term }
 import ./marks
 import ./options { Gap, Options }
 import ./rules
@@ -53,10 +52,10 @@ pub fn are_earned(
 
   if not condition.terms.any(term => term.test is :one_of(_)) { return true }
 
-  Trial { goal, options, is_held_back, .. } = trial
-  is_searched_inside = marks.without(is_inside, is_held_back)
-  is_left = marks.without(marks.without(is_uncovered, is_inside), is_held_back)
-  left = Tally.of(Counts.of_marked(cases, is_left), goal)
+  Trial { goal, options, sheet, marker, .. } = trial
+  is_searched_inside = marks.without(is_inside, sheet.is_held_back)
+  is_left = marks.without(marks.without(is_uncovered, is_inside), sheet.is_held_back)
+  left = Tally.of(sheet.count(is_left, proof_only(cases)), goal)
   proof marks.marked_is_filter(cases, is_left, case => {
     not options.holds_back(case.id)
       and not condition.matches(case)
@@ -67,11 +66,8 @@ pub fn are_earned(
   for term in condition.terms {
     :one_of(categories) = term.test else continue
     for category in categories {
-      value = Value.category(category)
-      has_it = List.filled_by(cases.size, row => {
-        is_searched_inside[row] and cases[row].attributes.get(term.attribute) == value
-      })
-
+      alone = Condition { terms: [Term { attribute: term.attribute, test: :equals(category) }] }
+      has_it = marks.both(is_searched_inside, marker.mark(cases, alone))
       proof marks.marked_is_two_filters(
         cases,
         has_it,
@@ -108,7 +104,7 @@ fn earns_its_place(
 ) -> Bool {
   spec having = marks.marked(cases, has_it)
 
-  proved require has_it.size == cases.size
+  proved require trial.is_for(cases) and has_it.size == cases.size
   proved require marks.agree(is_uncovered, cases, case => not rules.is_in_any(case, above))
   proved require left.cases == left_cases.size
   proved require left.harm() == rules.harm_in(left_cases, trial.goal)
@@ -116,9 +112,10 @@ fn earns_its_place(
   claim result
     == rules.earns_its_place(having, left_cases, above, trial.goal, trial.options.min_gap)
 
+  sheet = trial.sheet
   is_new = marks.both(has_it, is_uncovered)
   proof marks.fewer_marks_filter(cases, has_it, is_new, case => not rules.is_in_any(case, above))
-  new = Tally.of(Counts.of_marked(cases, is_new), trial.goal)
-  Counts.of_marked(cases, has_it).cases >= min_category_size
+  new = Tally.of(sheet.count(is_new, proof_only(cases)), trial.goal)
+  sheet.count(has_it, proof_only(cases)).cases >= min_category_size
     and is_weak(new, left, trial.goal, trial.options.min_gap)
 }

@@ -2,7 +2,7 @@
 import ./breakdown { BreakdownEntry }
 import ./cases { Case, Goal }
 import ./conditions { Condition }
-import ./counts { Counts, Group }
+import ./counts { Counts, Group, Sheet }
 import ./evidence { Evidence }
 import ./marks { Marker }
 import ./options { Gap, Options }
@@ -41,7 +41,8 @@ pub data Trial {
   goal: Goal,
   options: Options,
   everyone: Group,
-  is_held_back: List<Bool>,
+  sheet: Sheet,
+  marker: Marker,
   proposal_count: Size,
 }
 
@@ -49,7 +50,8 @@ pub spec fn Trial.is_for(self, cases: [Case]) -> Bool {
   rules.have_different_ids(cases)
     and @everyone.condition.terms.is_empty()
     and @everyone.is_exact(cases, @options)
-    and marks.agree(@is_held_back, cases, case => @options.holds_back(case.id))
+    and @sheet.is_for(cases, @options)
+    and @marker.is_for(cases)
 }
 
 pub spec fn Trial.allows(self, condition: Condition, above: [Spot], cases: [Case]) -> Bool {
@@ -66,29 +68,23 @@ pub data Prospect {
 }
 
 // Returns none if it can't be reported, whichever spots are above it.
-pub fn Prospect.measure(
-  cases: [Case],
-  condition: Condition,
-  trial: Trial,
-  marker: Marker,
-) -> Prospect? {
-  proved require trial.is_for(cases) and marker.is_for(cases)
+pub fn Prospect.measure(cases: [Case], condition: Condition, trial: Trial) -> Prospect? {
+  proved require trial.is_for(cases)
 
   claim if result is some(prospect) {
     identical(prospect.group.condition, condition) and prospect.is_valid(cases, trial)
   }
 
-  Trial { goal, options, everyone, is_held_back, .. } = trial
+  Trial { goal, options, everyone, sheet, marker, .. } = trial
   if not sets.are_well_formed(condition, options) { return none }
 
   is_inside = marker.mark(cases, condition)
-  group = Group.of_all(cases, condition, is_inside, is_held_back, options)
+  group = sheet.group(cases, condition, is_inside, options)
   rest_size = everyone.counts.cases - group.counts.cases
   if group.counts.cases < options.min_size or rest_size < options.min_size { return none }
 
-  parts = condition.simpler_parts().map(part => {
-    Group.of_all(cases, part, marker.mark(cases, part), is_held_back, options)
-  })
+  parts = condition.simpler_parts()
+    .map(part => { sheet.group(cases, part, marker.mark(cases, part), options) })
 
   entries = breakdown.measure(cases, condition, is_inside, goal, options)
   Prospect { group, parts, breakdown: entries, is_inside: Frozen.of(is_inside) }
@@ -126,9 +122,8 @@ pub fn Remainder.of(
 
   claim result.is_below(above, cases, trial.options)
 
-  Trial { options, everyone, is_held_back, .. } = trial
-  uncovered =
-    Group.of_new(cases, everyone.condition, is_uncovered, is_held_back, proof_only(options), above)
+  Trial { options, everyone, sheet, .. } = trial
+  uncovered = sheet.group_below(cases, everyone.condition, is_uncovered, proof_only(options), above)
   Remainder { uncovered, is_uncovered }
 }
 
@@ -162,18 +157,11 @@ pub fn confirm(
   // It's only refused if the rules forbid it.
   claim if result is none { not trial.allows(prospect.group.condition, above, cases) }
 
-  Trial { goal, options, everyone, is_held_back, .. } = trial
+  Trial { goal, options, everyone, sheet, .. } = trial
   Prospect { group, parts, is_inside, .. } = prospect
   Remainder { uncovered, is_uncovered } = remainder
   is_new = marks.both(is_inside, is_uncovered)
-  new = Group.of_new(
-    cases,
-    group.condition,
-    is_new,
-    is_held_back,
-    proof_only(options),
-    proof_only(above),
-  )
+  new = sheet.group_below(cases, group.condition, is_new, proof_only(options), proof_only(above))
   proof rule_lemmas.simpler_includes(cases, everyone, group, options)
   proof rule_lemmas.simpler_includes(remaining, uncovered, new, options)
   prove every part in parts {
