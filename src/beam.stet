@@ -17,13 +17,18 @@ pub data Aim {
 // A group clears this if it has more extra harm, at the rate of the others in `everyone`.
 pub data Bar { extra_harm: F64, everyone: Tally }
 
-fn Aim.clears_bar(self, group: Tally) -> Bool {
+fn Aim.is_met_by(self, group: Tally) -> Bool {
+  if @within is some(lead) and not group.is_severe_within(lead) { return false }
+
   bar = @bar else return true
   group.extra_harm(bar.everyone.rate_without(group)) > bar.extra_harm
 }
 
-fn Aim.is_met_by(self, group: Tally) -> Bool {
-  @clears_bar(group) and (@within.map(lead => group.is_severe_within(lead)) else true)
+// With the small groups gone, the beam would fill with terms that nearly every row meets. Those are
+// slow to extend, and can just as well be added last.
+fn Aim.may_extend(self, group: Tally) -> Bool {
+  whole = (@within else @bar?.everyone) else return true
+  10 * group.cases <= 9 * whole.cases
 }
 
 pub data Candidate {
@@ -77,8 +82,8 @@ pub fn Beam.explore(self, rows: [Size], aim: Aim = Aim {}) -> List<Candidate> {
     children.sort_by(child => -child.lift)
 
     // A child without the gap is still extended, since a small weak spot barely shows in its parts.
-    parents = @leading(children).map(child => child.clauses)
-    found.append(@leading(children.filter(child => child.has_gap)))
+    parents = @leading(children, child => aim.may_extend(child.tally)).map(child => child.clauses)
+    found.append(@leading(children, child => child.has_gap))
   }
 
   everyone = @table.tally(rows)
@@ -93,12 +98,16 @@ pub fn Beam.refinements(self, parent: [Clause], rows: [Size], aim: Aim) -> List<
 
   claim @are_well_formed(result, max(parent.size + 1, @options.max_terms))
 
-  children = @extensions(parent, rows, @overview(rows), aim).filter(child => child.has_gap)
-  @leading(children.sorted_by(child => -child.lift))
+  children = @extensions(parent, rows, @overview(rows), aim)
+  @leading(children.sorted_by(child => -child.lift), child => child.has_gap)
 }
 
-// Returns the first few different candidates.
-fn Beam.leading(self, candidates: [Candidate]) -> List<Candidate> {
+// Returns the first few different candidates that are wanted.
+fn Beam.leading(
+  self,
+  candidates: [Candidate],
+  is_wanted: pure fn(Candidate) -> Bool,
+) -> List<Candidate> {
   claim every leader in result {
     any candidate in candidates { identical(candidate, leader) }
   }
@@ -106,7 +115,7 @@ fn Beam.leading(self, candidates: [Candidate]) -> List<Candidate> {
   var seen = Set<List<Clause>>(), kept = List<Candidate>()
   for candidate in candidates {
     if kept.size == @options.search_width { break }
-    if seen.add(candidate.clauses) { kept.push(candidate) }
+    if is_wanted(candidate) and seen.add(candidate.clauses) { kept.push(candidate) }
   }
 
   kept
@@ -280,14 +289,14 @@ pub fn less_luck(score: F64, luck: F64) -> F64 { score - luck / max(score, 1.0) 
 data Pick { tally: Tally, score: F64, has_gap: Bool }
 
 // Judges the rows that a term picks from its parent's. Returns none if they're too few or too many.
-fn Beam.pick(self, tally: Tally, whole: Tally, is_first_term: Bool, aim: Aim) -> Pick? {
+inline fn Beam.pick(self, tally: Tally, whole: Tally, is_first_term: Bool, aim: Aim) -> Pick? {
   proved require whole.includes(tally)
 
   baseline = if is_first_term { whole.without(tally) } else { whole }
   if min(tally.cases, baseline.cases) < @min_rows or tally.cases == whole.cases { return none }
 
   // At best, more terms would leave just the rows that got worse.
-  if not aim.clears_bar(Tally { cases: tally.worse, worse: tally.worse }) { return none }
+  if not aim.is_met_by(Tally { cases: tally.worse, worse: tally.worse }) { return none }
 
   gap = @options.min_gap
   Pick {
@@ -317,16 +326,26 @@ fn Beam.best_choices(
 
   claim every pick in result { pick.0 < @table.columns[column].families[family].size }
 
-  var picks = List<(Size, Pick)>()
+  whole = histogram.total()
+  usual_rate = whole.rate()
+  var best: (Size, Pick)? = none, with_gap: (Size, Pick)? = none
+  var best_score = -F64.infinity(), score_with_gap = -F64.infinity(), previous = Tally {}
   for at, choice in @table.columns[column].families[family] {
-    invariant every earlier in picks { earlier.0 < at }
+    invariant if best is some(earlier) { earlier.0 < at }
+    invariant if with_gap is some(earlier) { earlier.0 < at }
 
-    pick = @pick(histogram.tally(choice), histogram.total(), is_first_term, aim) else continue
-    picks.push((at, pick))
+    // Most choices can't win, as they pick the same rows as the last, or no worse ones than usual.
+    tally = histogram.tally(choice)
+    if replace(edit previous, tally) == tally { continue }
+    if best_score > 0.0 and tally.extra_harm(usual_rate) <= 0.0 { continue }
+
+    pick = @pick(tally, whole, is_first_term, aim) else continue
+    if pick.score > best_score { (best, best_score) = ((at, pick), pick.score) }
+    if pick.has_gap and pick.score > score_with_gap {
+      (with_gap, score_with_gap) = ((at, pick), pick.score)
+    }
   }
 
-  best = picks.max_by(((_, pick)) => pick.score) else return []
-  if best.1.has_gap { return [best] }
-  with_gap = picks.filter(((_, pick)) => pick.has_gap)
-  if with_gap.max_by(((_, pick)) => pick.score) is some(second) { [best, second] } else { [best] }
+  first = best else return []
+  if not first.1.has_gap and with_gap is some(second) { [first, second] } else { [first] }
 }

@@ -81,39 +81,19 @@ pub fn Marker.mark(self, cases: [Case], condition: Condition) -> List<Bool> {
   marks
 }
 
-// Returns the marked rows. The search spends much of its time here, so unlike a `filter` it doesn't
-// branch on each row.
-pub fn keep(rows: [Size], marks: [Bool]) -> List<Size> {
-  proved require marks.size == rows.size
-
-  claim result == marked(rows, marks)
-
-  var kept = List.filled(rows.size, Size(0)), count = 0
-  for at, row in rows {
-    invariant 0 <= count <= at and kept.size == rows.size
-    invariant kept[..count] == marked(rows[..at], marks)
-
-    kept[count] = row
-    count += Int(marks[at])
-  }
-
-  kept.truncate(count)
-  kept
+pub spec fn marked(cases: [Case], marks: [Bool]) -> [Case] {
+  if cases.size == 0 { return [] }
+  last = cases.size - 1
+  earlier = marked(cases[..last], marks)
+  if marks.get(last) == true { earlier + [cases[last]] } else { earlier }
 }
 
-pub spec fn marked<T: Exact>(items: [T], marks: [Bool]) -> [T] {
-  if items.size == 0 { return [] }
-  last = items.size - 1
-  earlier = marked(items[..last], marks)
-  if marks.get(last) == true { earlier + [items[last]] } else { earlier }
-}
+pub proof fn marked_is_filter(cases: [Case], marks: [Bool], test: fn(Case) -> Bool) {
+  require marks.size >= cases.size and every row, case in cases { marks[row] == test(case) }
 
-pub proof fn marked_is_filter<T: Exact>(items: [T], marks: [Bool], test: fn(T) -> Bool) {
-  require marks.size >= items.size and every at, item in items { marks[at] == test(item) }
+  claim identical(marked(cases, marks), cases.filter(test))
 
-  claim identical(marked(items, marks), items.filter(test))
-
-  if items.size > 0 { marked_is_filter(items[..items.size - 1], marks, test) }
+  if cases.size > 0 { marked_is_filter(cases[..cases.size - 1], marks, test) }
 }
 
 pub proof fn marked_is_two_filters(

@@ -242,10 +242,11 @@ fn first_promising(
     any candidate in candidates { search.is_well_formed(lead, candidate.clauses.size) }
   }
 
+  var tried = Set<List<Clause>>()
   for candidate in candidates {
     if candidate.lift < min_lift { continue }
     lead = simplified(search.table, candidate.clauses, rows)
-    if is_promising(search, lead, rows, all_rows) { return lead }
+    if tried.add(lead) and is_promising(search, lead, rows, all_rows) { return lead }
   }
 
   none
@@ -262,9 +263,11 @@ pub fn simplified(table: Table, clauses: [Clause], rows: [Size]) -> List<Clause>
   for clause in clauses {
     others = kept.filter(other => other != clause)
     loosened = replaced(kept, clause, clause.presence())
-    if not others.is_empty() and not stands_out(table, kept, others, rows) {
+    near = table.select(rows, others)
+    if not others.is_empty() and not stands_out(table, [clause], [], near) {
       kept = others
-    } else if table.test(clause) is not :missing and not stands_out(table, kept, loosened, rows) {
+    } else if table.test(clause) is not :missing
+        and not stands_out(table, [clause], [clause.presence()], near) {
       kept = loosened
     }
   }

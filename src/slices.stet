@@ -15,8 +15,16 @@ pub fn without_slices(
 
   claim every each in result { search.is_well_formed(each, search.options.max_terms) }
 
-  followed = proposals.filter(clauses => leads.has(clauses))
-  proposals.filter(narrow => not proposals.any(wide => is_slice(search, narrow, wide, followed)))
+  // They go one at a time, so that none is dropped on account of another that's gone too.
+  var kept = copy proposals
+  for narrow in proposals {
+    followed = kept.filter(clauses => leads.has(clauses))
+    if kept.any(wide => is_slice(search, narrow, wide, followed)) {
+      kept.retain(clauses => clauses != narrow)
+    }
+  }
+
+  kept
 }
 
 // Whether `narrow` is just `wide` with tighter cut-offs, and is no worse apart from the leads
@@ -26,21 +34,39 @@ fn is_slice(search: Beam, narrow: [Clause], wide: [Clause], leads: [List<Clause>
   proved require every lead in leads { search.table.has_clauses(lead) }
 
   table = search.table
-  if outline(table, narrow) != outline(table, wide) or not is_inside(table, narrow, wide) {
+  if narrow == wide
+      or outline(table, narrow) != outline(table, wide)
+      or not is_inside(table, narrow, wide) {
     return false
   }
 
   all_rows = table.all_rows()
-  var rows = copy all_rows, unexplained = copy all_rows
+  rows = without(table, all_rows, leads.filter(lead => is_inside(table, lead, narrow)))
+  if stands_out(table, narrow, wide, rows) { return false }
+
+  // The wider one can't take its place if it's only as weak through other leads.
+  var beside = List<List<Clause>>(), unlike = List<List<Clause>>()
   for lead in leads {
-    if is_inside(table, lead, narrow) { rows = table.reject(rows, lead) }
     if outline(table, lead) != outline(table, wide) {
-      unexplained = table.reject(unexplained, lead)
+      unlike.push(lead)
+    } else if not takes_in(table, lead, narrow) {
+      beside.push(lead)
     }
   }
 
-  // The wider one can't take its place if it's only weak through other leads.
-  not stands_out(table, narrow, wide, rows) and is_promising(search, wide, unexplained, all_rows)
+  not stands_out(table, narrow, wide, without(table, rows, beside))
+    and is_promising(search, wide, without(table, all_rows, unlike), all_rows)
+}
+
+// Returns those of the rows that are in none of the leads.
+fn without(table: Table, rows: [Size], leads: [List<Clause>]) -> List<Size> {
+  proved require table.has_rows(rows) and every lead in leads { table.has_clauses(lead) }
+
+  claim table.has_rows(result)
+
+  var left = copy rows
+  for lead in leads { left = table.reject(left, lead) }
+  left
 }
 
 // Returns the clauses, with each number's cut-offs loosened to `is present`.
@@ -56,7 +82,12 @@ fn outline(table: Table, clauses: [Clause]) -> Set<Clause> {
 fn is_inside(table: Table, inner: [Clause], outer: [Clause]) -> Bool {
   proved require table.has_clauses(inner) and table.has_clauses(outer)
 
-  all_rows = table.all_rows()
-  rows = table.select(all_rows, inner)
-  table.select(rows, outer).size == rows.size and rows.size < table.select(all_rows, outer).size
+  takes_in(table, outer, inner) and not takes_in(table, inner, outer)
+}
+
+fn takes_in(table: Table, outer: [Clause], inner: [Clause]) -> Bool {
+  proved require table.has_clauses(inner) and table.has_clauses(outer)
+
+  rows = table.select(table.all_rows(), inner)
+  table.select(rows, outer).size == rows.size
 }

@@ -4,7 +4,6 @@ import ./chance
 import ./columns { Choice, Column, Histogram, Outcome, Selector }
 import ./conditions { Condition, Term, Test, proper_sublists }
 import ./evidence { Evidence }
-import ./marks
 import ./tally { Tally }
 import ./tiers { Breakdown }
 
@@ -142,9 +141,19 @@ fn Table.narrow(self, rows: [Size], clause: Clause) -> List<Size> {
 
   column = @columns[clause.column]
   is_accepted = List.filled_by(column.code_count, code => column.accepts(clause.selector, code))
-  is_kept = rows.map(row => is_accepted[column.codes[row]])
-  proof marks.marked_is_filter(rows, is_kept, row => @admits(row, [clause]))
-  marks.keep(rows, is_kept)
+
+  // The search spends much of its time here, so unlike a `filter` it doesn't branch on each row.
+  var kept = List.filled(rows.size, Size(0)), count = 0
+  for at, row in rows {
+    invariant 0 <= count <= at and kept.size == rows.size
+    invariant kept[..count] == rows[..at].filter(each => @admits(each, [clause]))
+
+    kept[count] = row
+    count += Int(is_accepted[column.codes[row]])
+  }
+
+  kept.truncate(count)
+  kept
 }
 
 // Returns the rows that `select` leaves out.
@@ -172,9 +181,16 @@ pub fn Table.keep_marked(self, rows: [Size], is_marked: [Bool]) -> List<Size> {
 
   claim @has_rows(result)
 
-  is_kept = rows.map(row => is_marked[row])
-  proof marks.marked_is_filter(rows, is_kept, row => is_marked.get(row) == true)
-  marks.keep(rows, is_kept)
+  var kept = List.filled(rows.size, Size(0)), count = 0
+  for at, row in rows {
+    invariant 0 <= count <= at and kept.size == rows.size and @has_rows(kept[..count])
+
+    kept[count] = row
+    count += Int(is_marked[row])
+  }
+
+  kept.truncate(count)
+  kept
 }
 
 // Returns each way to change one `!=` to an `=` on its attribute, and still pick the same rows.

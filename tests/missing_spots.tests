@@ -257,3 +257,17 @@ test "the spot with the most extra failures is kept, however many small ones the
   spots = search(blocks, goal, seed, Options { max_spots, search_width: 8 })
   expect spots.any(spot => share(spot.counts) == "160/400")
 }
+
+test "a mild end of the numbers isn't taken for a slice of a severe range's part" {
+  blocks =
+    lengths(100, length => if length < 15 { 30 } else if 40 <= length < 53 { 80 } else { 10 })
+  expect conditions_in(search(blocks, each(Goal.all), each(0..5)))
+    == ["length >= 40 and length < 53", "length < 15"]
+}
+
+test "a severe end of a mild range is shown, and so is the rest of that range" {
+  blocks =
+    lengths(60, length => if length == 39 { 100 } else if 20 <= length < 39 { 35 } else { 0 })
+  spots = search(blocks, each(Goal.all), each(0..5))
+  expect spots.map(spot => share(spot.new)) == ["100/100", "665/1900"]
+}
