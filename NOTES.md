@@ -43,7 +43,7 @@ The owner has settled the first sixteen.
 - Infinite numbers are allowed. Categories are compared exactly, with no trimming or change of case.
 - A cut-off comes from the searched cases, and is printed in full. An attribute with more than 257 different numbers is cut near 256 quantiles, more finely toward its ends, and at both ends of any narrow range that plainly stands out.
 - A condition isn't proposed if another differs only in looser or fewer cut-offs, and it doesn't stand out within that one once any worse groups inside it are set aside.
-- After twice `max_spots` leads, the search only follows those that would be among that many with the most extra failures.
+- After twice `max_spots` leads, the search only follows those that would be among that many with the most extra failures. It then skips a `!=` that takes in both weak categories and plainly healthier ones.
 - A category is printed as a JSON string. So is an attribute's name or an id that's empty, or has a space, a comma, a quote or a character that's unsafe to print. Those characters are escaped.
 - A condition has at most one `>=`, one `<` and one `!=` for each attribute.
 - A `!=` term is proposed as an `=` on the same attribute, if that picks the same searched cases and is as fit to propose.

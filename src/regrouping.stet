@@ -75,6 +75,22 @@ fn gives_way(search: Beam, clause: Clause, tier: [Size], others: [Clause], rows:
   not is_weak(unnamed, table.tally(table.reject(rows, clauses)), table.goal, options.min_gap)
 }
 
+// Whether one of the clauses is a `!=` that takes in both weak categories and plainly healthier
+// ones.
+pub fn lumps_together(search: Beam, clauses: [Clause], rows: [Size]) -> Bool {
+  proved require search.table.has_rows(rows) and search.table.has_clauses(clauses)
+
+  table = search.table
+  for clause in clauses {
+    if table.test(clause) is not :other_than(_) { continue }
+
+    breakdown = table.breakdown(clause.column, table.select(rows, clauses))
+    if not breakdown.tiers(search.standard()).is_empty() { return true }
+  }
+
+  false
+}
+
 // Whether the two differ only in a set, and the lead's overlaps the earlier one and is as large.
 // The earlier one was then just a part of another lead, and trying both would break them into
 // scraps.

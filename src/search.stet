@@ -157,6 +157,13 @@ fn find_lead(search: Beam, rows: [Size], all_rows: [Size], aim: Aim) -> List<Cla
   claim if result is some(lead) { search.is_well_formed(lead, search.options.max_terms) }
 
   var candidates = search.explore(rows, aim)
+
+  // By ruling out one healthy category of many, a `!=` would have the extra harm of all the weak
+  // ones.
+  if aim.bar is not none {
+    candidates.retain(candidate => not regrouping.lumps_together(search, candidate.clauses, rows))
+  }
+
   var lead = try first_promising(search, candidates, rows, all_rows)
   for _ in 0..candidates.size {
     invariant search.are_well_formed(candidates, search.options.max_terms)

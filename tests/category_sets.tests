@@ -377,5 +377,6 @@ test "equally weak categories share their spots, whatever the sizes of the sets 
   (side, max_categories) = (40 + rng.below(20), 4 + rng.below(2))
   options = Options { max_spots: 8 + rng.below(5), max_categories, seed: u64(rng.below(20)) }
   report = search(grid(side, side / 2), Goal.all[rng.below(2)], options)
-  expect report.spots.size >= 5 and not has_scraps(report, max_categories)
+  expect not has_scraps(report, max_categories)
+  expect report.spots.size == options.max_spots or report.spots.last()?.left.failed == 0
 }

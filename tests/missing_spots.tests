@@ -271,3 +271,9 @@ test "a severe end of a mild range is shown, and so is the rest of that range" {
   spots = search(blocks, each(Goal.all), each(0..5))
   expect spots.map(spot => share(spot.new)) == ["100/100", "665/1900"]
 }
+
+test "a != that takes in many healthy kinds doesn't push out a weak kind" {
+  blocks = List.filled_by(1000, n => group("kind=k{n}", if n < 300 { 80 } else { 2 }, 100))
+  spots = search(blocks, each(Goal.all), 0, Options { max_categories: 1 })
+  expect spots.map(spot => share(spot.counts)) == List.filled(5, "80/100")
+}
