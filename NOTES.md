@@ -1,7 +1,7 @@
 # Notes
 
 ## Open questions about the spec
-- **Should a breakdown have an entry for a category that's below `min_size`?** A set can name such categories, and the spec says that groups below the minimum size never appear (rule 4). We keep that rule: the condition still names the category, but it has no entry and no row. So a set of just small categories has an empty breakdown, and a small category that got in by luck doesn't show in one. The alternative is to except entries from rule 4, and list every category, with as few as five cases.
+- **Should a spot that takes in most of the cases win a place for its extra failures?** The rule keeps those with the most, so where every attribute matters a little, the last spot can be as broad as `c4 != "v34"`, with 98% of the cases. We follow the rule. The alternative is a limit on a spot's share of the cases.
 
 ## Rules that must always hold
 Of the cases that are in no spot shown above a spot, its **new** cases meet its condition, and the others are **left**.
@@ -19,7 +19,7 @@ Of the cases that are in no spot shown above a spot, its **new** cases meet its 
 12. When no group is really worse, my chance of being shown anything is at most `significance`.
 
 ## Other rules
-The owner has settled the first sixteen.
+The owner has settled the first seventeen.
 - "Clearly worse" means worse by `min_gap`, together with a significance test on the held-back cases.
 - The minimum size counts all the cases, searched and held back together, and holds for the rest too.
 - Standing still while others improve is no regression.
@@ -35,6 +35,7 @@ The owner has settled the first sixteen.
 - An entry of a breakdown counts the cases that meet the spot's whole condition and have its category, even those that are also in a spot above. A spot with no set has no entries.
 - Each set's entries stay together, in the order of the terms. The worst comes first, by its failure rate on all its cases, or for regressions by the rise. Equal rates go in the byte order of their categories.
 - Entries are the last rows of a spot's table, labeled like `with country = "JP"`. A cell with no cases is `-`.
+- A category below `min_size` has no entry in a breakdown, though its set names it.
 - A group inside a spot is shown if it plainly fails more than twice as often as the rest of that spot, and could be a spot itself. For regressions, the rises are compared. What's around it follows, if that still stands.
 - Besides passing on the held-back cases, a spot's new cases have to pass the test against those left on all the cases, with no correction. That test isn't part of the p-value.
 - A regression's p-value also takes in the tests that the whole spot got worse, and that its new cases did.

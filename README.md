@@ -59,15 +59,15 @@ Each of `report.spots` has its `condition`, the `counts` in it and in the `rest`
 
 ## How it works
 1. About half of the cases are **held back**, by a hash of their ids.
-2. A search of the others **proposes** conditions. Their terms are `=` or `!=` a category, `in` a set of categories, `<` or `>=` a number, `is present` and `is missing`. A range takes two terms. A `!=` gives way to an `=` that picks the same searched cases, if that's as fit to propose. If a proposal may turn out to be below `min_size`, the larger groups are searched again by themselves.
-3. The proposals are judged worst first, each against the spots above it. One is **confirmed** if its new cases are worse by `min_gap` than those left, and it's worse by `min_gap` than each of its simpler parts, both on all the cases and on the held-back ones alone. On those it also has to pass an exact test for each comparison, corrected for the number of proposals. For regressions, what's compared is the rise in the failure rate, and the spot and its new cases each have to have got worse by `min_gap`. Each comparison then also has to pass an approximate test that allows for some groups being flakier than others.
+2. A search of the others **proposes** conditions. Their terms are `=` or `!=` a category, `in` a set of categories, `<` or `>=` a number, `is present` and `is missing`. A range takes two terms, whose cut-offs are found together. A group inside a proposal is proposed too, if it plainly fails more than twice as often as the rest of it, or for regressions has more than twice the rise. A `!=` gives way to an `=` that picks the same searched cases, if that's as fit to propose. If a proposal may turn out to be below `min_size`, the larger groups are searched again by themselves.
+3. Each place in the report goes to the worst proposal that can be shown there, judged against just the spots above. So a spot that only stands out once a milder one is set aside comes below that one. A proposal is **confirmed** if its new cases are worse by `min_gap` than those left, and it's worse by `min_gap` than each of its simpler parts, both on all the cases and on the held-back ones alone. On those it also has to pass an exact test for each comparison, corrected for the number of proposals. For regressions, what's compared is the rise in the failure rate, and the spot and its new cases each have to have got worse by `min_gap`. Each comparison then also has to pass an approximate test that allows for some groups being flakier than others.
 4. Each spot is **distinct**: it has `min_size` new cases, and leaves as many. If it differs from a spot above only in its cut-offs, half of its cases have to be new, so that one slope doesn't fill the report.
-5. If there are too many, those whose new cases have the most extra failures are kept, measured against the cases that are in no spot. A spot that's dropped sets no cases aside, so one that only stood out beside it gives its place to the next.
+5. If there are too many, those whose new cases have the most extra failures are kept, measured against the cases that are in no spot. A spot that's dropped sets no cases aside, so one that only stood out beside it gives its place to the next. However many small spots stand out, the search goes on to look for larger ones.
 
 ### Sets
 Weak categories of one attribute share a spot as a **set**, such as `country in ("CN", "JP", "KR")`. It counts as one term and is judged whole, so categories below `min_size` can make a spot together. A number or a missing attribute doesn't meet it.
 - Each category **earns its place** on the searched cases alone. At least five of the spot's searched cases have it, and the new ones among those are worse by `min_gap` than the searched cases that are left. For a regression, they also got worse by `min_gap`.
-- Categories that fail about equally often go together. Where some plainly fail more than twice as often as the others, and both groups can be spots, they stay apart. For regressions, the rises are compared. More than `max_categories` make several sets.
+- Categories that fail about equally often go together. Where some plainly fail more than twice as often as the others, and both groups can be spots, they stay apart. For regressions, the rises are compared. More than `max_categories` make several sets, which are filled in turn.
 - A `!=` gives way to a set that leaves out its healthy categories. It stays where the two pick the same searched cases. It can also stay where sets would leave weak cases unreported, as NOTES.md describes.
 - The held-back cases confirm or reject a set, and never change it. So where a category's place may depend on which spots are shown above, the set is proposed both with it and without it, and each counts as a proposal.
 
@@ -100,7 +100,15 @@ The search doesn't try every condition, and a small group may have too few held-
 
 A spot's simpler parts take in the cases of other spots, which can hide a mild spot of several terms. If rural flats fail 30% of the time, but a severe spot takes `area = "rural"` as a whole to 30% too, the flats aren't reported as a spot.
 
-Time and memory grow with the number of cases times the number of attribute names. With 20 attributes, bench/main.stet takes about 1.5 s for 100,000 cases, and 13 s and 4.5 GB (with its input) for a million. Thousands of attribute names, as with tags or words, are slow: one search of 100,000 cases with 5 of 10,000 tags each takes about 60 s and 2 GB.
+These can also hide a spot, or blur one:
+- **Equally weak groups can hide each other,** since each is compared with a rest that has the others in it. If both ends of a number fail 25% of the time and its middle fifth 1%, the report is empty. A lower `min_gap` finds them, as a higher `max_categories` does for sixty weak categories of a hundred.
+- **No term tells a number from a category.** If every `unit` such as "12B" fails and the plain numbers pass, nothing is reported while each of those categories is rare.
+- **Two attributes that only matter together can get lost** among many unrelated ones. A higher `search_width` helps.
+- **A `!=` can take in a healthy category,** and has no breakdown to show that. Twenty weak countries and two healthy ones may be reported as ruling out just one of the two.
+- **A breakdown doesn't show a small category that got into a set by luck,** since one below `min_size` has no entry.
+- **Equally weak categories can still take separate places,** if they barely earn a place in a set.
+
+Time and memory grow with the number of cases times the number of attribute names. With 20 attributes, bench/main.stet takes about 1 s for 100,000 cases, and 6 s and 4.5 GB (with its input) for a million. Many overlapping sets take longer: where each of ten attributes matters, 100,000 cases take about 3 s, or 10 s with `max_spots` 20. Thousands of attribute names, as with tags or words, are slow: one search of 100,000 cases with 5 of 10,000 tags each takes over a minute and 2 GB.
 
 ## What's proved
 These hold for every report from `find_failures` or `find_regressions`. They're about the spots that a report shows. **Nothing proves that a weak spot is found,** and an empty report would meet them all. Their claims are in weakspots.stet and src/rules.stet.
@@ -108,10 +116,10 @@ These hold for every report from `find_failures` or `find_regressions`. They're 
 - **Simpler parts.** A spot lists every condition that has only some of its terms, and no other. It's worse by `min_gap` than each of those, both on all the cases and on the held-back ones alone.
 - **Held-back cases.** Each spot's condition, with any sets in it, is one that the search proposes when it's given no held-back cases at all. `proposal_count` is the number of those proposals. That the hash holds back about the right share is only tested.
 - **Sizes.** A spot, its rest, its new cases, those left, each part and each entry of its breakdown all have at least `min_size` cases. Their held-back counts may be smaller. There are at most `max_spots` spots, of at most `max_terms` terms.
-- **The p-value.** It's at most `significance`. It's the largest result of the tests on the held-back cases, multiplied by `proposal_count`. Those tests compare the new cases with those left, and the spot with each part. For a regression, they also compare the spot and its new cases with their own past. The arithmetic inside the tests is only tested, against counting every draw and against values that were worked out separately.
+- **The p-value.** It's at most `significance`. It's the largest result of the tests on the held-back cases, multiplied by `proposal_count`. Those tests compare the new cases with those left, and the spot with each part. For a regression, they also compare the spot and its new cases with their own past. The new cases also pass their tests on all the cases, with no correction. The arithmetic inside the tests is only tested, against counting every draw and against values that were worked out separately.
 - **Regressions.** A spot that regressed has more failures than it had before. It and its new cases each got worse by `min_gap`, both on all the cases and on the held-back ones alone.
 - **Distinct spots.** A spot's new cases are worse by `min_gap` than those left, both on all the cases and on the held-back ones alone. No two spots have just the same cases, though they may overlap. If a spot differs from one above it only in its cut-offs, at least half of its cases are new.
-- **Order.** Spots are listed worst first, by their failure rate on all their cases, or for regressions by the rise in it.
+- **Order.** Spots are listed worst first, by their failure rate on all their cases, or for regressions by the rise in it. The one exception is that a spot may be below a milder one if it would break one of these rules in that one's place.
 - **Sets.** A spot's set has from two to `max_categories` different categories, in byte order, and its condition has no other term on that attribute. Each category earned its place, as described under [Sets](#sets), though it may have done so by luck. These are checked for every spot before it's reported, and a proposal that fails is dropped.
 - **Breakdowns.** Each category of a spot's sets has one entry if at least `min_size` of the spot's cases have it, and there are no other entries. They're in the order described under [The breakdown](#the-breakdown).
 - **Examples.** They're the first `max_examples` of your own cases that are new in the spot and failed, and for a regression also passed before. No two of a spot's examples have the same id.
@@ -119,12 +127,12 @@ These hold for every report from `find_failures` or `find_regressions`. They're 
 It's also proved that a search ends, and that no index, sum or conversion in it can panic. That doesn't cover how long it takes, or running out of memory. It fails with `InvalidCase` exactly when an id is repeated, a number is NaN, or it's for regressions and a case has no previous result.
 
 ## What's only tested
-- That real weak spots are found, mild ones beside severe ones too, and that noise and flaky groups seldom are. REVIEWS.md has two inputs where a plain weak spot is missed.
+- That real weak spots are found, and that noise and flaky groups seldom are. That covers mild spots beside severe ones, severe ones inside mild ones, and narrow ranges.
 - Which spots are kept when there are too many.
 - Which categories are put together, and that the others are still reported when one doesn't earn its place.
 - That a `!=` gives way to an `=` or a set.
 - That a breakdown changes nothing else in a report. No code that proposes, judges or orders spots reads one.
-- That a spot's new cases also pass a significance test on all the cases.
+- That a search with many overlapping sets takes seconds, in test/speed.stet.
 - That no part is listed twice, and that the order of the cases only changes the examples.
 - The printed text, a breakdown's rows too, and which case and reason an `InvalidCase` names.
 - That a new project can add the package, pass `stet prove` and run the example above. slow/importer.sh tries that. The gate doesn't run it, so run it after you change the code or its proofs.

@@ -1,5 +1,7 @@
 # Reviews
 
+Bugs 1 to 5 have been mended since. README.md gives the gaps as limits.
+
 ## 2027-01-08, at 6afde2d
 I called the package from a separate program. I tried 3,000 drawn inputs with planted spots (both searches; sets, ranges and missing attributes), 1,200 searches of noise, many equally weak categories, grids of two sets, odd text in a breakdown's rows, huge and tiny numbers, the ends of most options' ranges, and up to a million cases. I saw no panic and no bad printing. Noise gave a spot in 6 of the 1,200.
 
