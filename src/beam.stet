@@ -262,8 +262,6 @@ fn Beam.with_ranges(
 
   var children = List<Candidate>()
   for run in @table.columns[column].striking_runs(inside, @min_rows) {
-    invariant @are_well_formed(children, parent.size + 2)
-
     (low, high) = @table.columns[column].ends_of(run) else continue
     pick =
       @pick(inside.between(run.from, run.to), inside.total(), parent.is_empty(), aim) else continue

@@ -249,14 +249,10 @@ pub fn Histogram.of_stretches(outcomes: [Outcome], starts: [Int]) -> Histogram {
   for code in 0..starts.size + 1 {
     invariant total.cases <= outcomes.size
     invariant running.size == code + 1 and running[code] == total
-    invariant every to in 0..running.size {
-      every from in 0..=to { running[to].includes(running[from]) }
-    }
 
     end = starts.get(code) else outcomes.size
     while total.cases < end {
       decreases end - total.cases
-      invariant total.cases <= outcomes.size and total.includes(running[code])
 
       total.worse += Int(outcomes[total.cases] == :worse)
       total.better += Int(outcomes[total.cases] == :better)

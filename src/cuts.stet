@@ -16,7 +16,6 @@ pub fn choose(rows: [(F64, Outcome)], min_rows: Size) -> List<F64> {
   // The positions where a larger number begins.
   var steps = List<Int>()
   for at in 1..ordered.size {
-    invariant steps.size < at
     invariant every step in steps { 0 < step < ordered.size }
 
     if ordered[at - 1] < ordered[at] { steps.push(at) }

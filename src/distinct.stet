@@ -62,6 +62,8 @@ fn with_whole_sets(
   var shown = copy spots
   for whole in prospects {
     invariant shown.size <= spots.size and are_among(shown, prospects)
+
+    // The spots are only ever replaced by ones that were all judged again.
     invariant rules.are_sound(shown, cases, trial.proposal_count, trial.goal, trial.options)
 
     at = shown.find_where(spot => is_scrap_of(spot, whole, trial)) else continue
@@ -160,6 +162,8 @@ fn keep_distinct(cases: [Case], prospects: [Prospect], trial: Trial) -> List<Spo
     invariant remainder.is_below(kept, cases, trial.options)
 
     (at, spot) = first_confirmed(cases, ranked, remainder, trial, kept) else break
+
+    // It stands below those kept, and it was refused in the place of each milder one.
     proof rule_lemmas.one_more_is_sound(
       kept, spot, cases, trial.proposal_count, trial.goal, trial.options,
     )

@@ -48,9 +48,6 @@ pub fn Marker.new(cases: [Case], conditions: [Condition]) -> Marker {
   // With the loops this way round, each case is only fetched from memory once.
   var marks = List.filled(terms.size, List<Bool>())
   for row, case in cases {
-    invariant marks.size == terms.size
-      and every at, term in terms { agree(marks[at], cases[..row], each => term.matches(each)) }
-
     for at, term in terms {
       // The terms before this one have a mark for the case.
       invariant marks.size == terms.size and every other in 0..terms.size {

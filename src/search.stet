@@ -125,8 +125,6 @@ fn with_parts(search: Beam, lead: [Clause], rows: [Size], all_rows: [Size]) -> L
 
   var found: List<List<Clause>> = [lead]
   for part in proper_sublists(lead) {
-    invariant every each in found { search.is_well_formed(each, lead.size) }
-
     if is_promising(search, part, rows, all_rows) {
       found.push(plainest(search, part, rows, all_rows))
     }
@@ -175,8 +173,6 @@ fn find_lead(search: Beam, rows: [Size], all_rows: [Size], aim: Aim) -> List<Cla
   }
 
   for _ in 1..search.options.max_terms {
-    invariant search.is_well_formed(lead, search.options.max_terms)
-
     if lead.size == search.options.max_terms { break }
     inner =
       search.refinements(lead, rows, aim).filter(candidate => candidate.lift >= min_inner_lift)

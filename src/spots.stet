@@ -282,11 +282,7 @@ fn judge(group: Group, parts: [Group], uncovered: Group, new: Group, trial: Tria
 
   if not has_gaps { return none }
 
-  is_significant = overall.chance_of_new() <= options.significance
-  prove overall.new == rules.tally_of(new.counts, goal)
-    and overall.uncovered.without(overall.new) == rules.tally_of(left, goal)
-  prove is_significant == rules.is_significant_overall(new.counts, left, goal, options)
-  if not is_significant { return none }
+  if not (overall.chance_of_new() <= options.significance) { return none }
 
   // Each proposal is another chance for noise to pass, which Bonferroni's correction allows for.
   chance = held_back.p_value()

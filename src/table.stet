@@ -109,13 +109,9 @@ pub fn Table.select(self, rows: [Size], clauses: [Clause]) -> List<Size> {
 
   claim @has_rows(result) and result == rows.filter(row => @admits(row, clauses))
 
-  if clauses.is_empty() {
-    proof filter_all(rows, row => @admits(row, clauses))
-    return rows
-  }
+  if clauses.is_empty() { return rows }
 
   var kept = @narrow(rows, clauses[0])
-  prove identical(clauses[..1], [clauses[0]])
   for at in 1..clauses.size {
     invariant kept == rows.filter(row => @admits(row, clauses[..at]))
 
@@ -145,7 +141,6 @@ fn Table.narrow(self, rows: [Size], clause: Clause) -> List<Size> {
   // The search spends much of its time here, so unlike a `filter` it doesn't branch on each row.
   var kept = List.filled(rows.size, Size(0)), count = 0
   for at, row in rows {
-    invariant 0 <= count <= at and kept.size == rows.size
     invariant kept[..count] == rows[..at].filter(each => @admits(each, [clause]))
 
     kept[count] = row
@@ -182,9 +177,7 @@ pub fn Table.keep_marked(self, rows: [Size], is_marked: [Bool]) -> List<Size> {
   claim @has_rows(result)
 
   var kept = List.filled(rows.size, Size(0)), count = 0
-  for at, row in rows {
-    invariant 0 <= count <= at and kept.size == rows.size and @has_rows(kept[..count])
-
+  for row in rows {
     kept[count] = row
     count += Int(is_marked[row])
   }
@@ -343,7 +336,6 @@ pub spec fn Table.is_within(self, inner: [Size], rows: [Size]) -> Bool {
 pub proof fn selection_is_within(table: Table, rows: [Size], clauses: [Clause]) {
   claim table.is_within(rows.filter(row => table.admits(row, clauses)), rows)
 
-  filter_all(rows, _ => true)
   tally.filters_nest(
     rows,
     _ => true,

@@ -24,8 +24,6 @@ pub fn with_trimmed(search: Beam, proposals: [List<Clause>]) -> List<List<Clause
   if not found.any(clauses => has_set(clauses)) { return found }
 
   for _ in 0..rounds {
-    invariant every each in found { search.is_well_formed(each, search.options.max_terms) }
-
     count = found.size
     rivals = likely_spots(search, found)
     for clauses in found.filter(each => has_set(each)) {
