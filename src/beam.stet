@@ -144,9 +144,9 @@ fn Beam.extensions(
   claim @are_well_formed(result, parent.size + 2)
   claim @are_well_formed(result, max(parent.size + 1, @options.max_terms))
 
-  inside = @table.select(rows, parent)
+  inside = if parent.is_empty() { copy overview } else { @overview(@table.select(rows, parent)) }
   var children = List<Candidate>()
-  for column, histogram in @overview(inside) {
+  for column, histogram in inside {
     // A set has its column to itself.
     if parent.any(clause => clause.column == column and clause.selector is :set(_)) { continue }
 
