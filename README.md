@@ -132,7 +132,7 @@ It's also proved that a search ends, and that no index, sum or conversion in it 
 - Which categories are put together, and that the others are still reported when one doesn't earn its place.
 - That a `!=` gives way to an `=` or a set.
 - That a breakdown changes nothing else in a report. No code that proposes, judges or orders spots reads one.
-- That a search with many overlapping sets takes seconds, in test/speed.stet.
+- That a search with many overlapping sets takes seconds, in test/speed.sh.
 - That no part is listed twice, and that the order of the cases only changes the examples.
 - The printed text, a breakdown's rows too, and which case and reason an `InvalidCase` names.
 - That a new project can add the package, pass `stet prove` and run the example above. slow/importer.sh tries that. The gate doesn't run it, so run it after you change the code or its proofs.
