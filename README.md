@@ -2,7 +2,7 @@
 
 A Stet package that searches labeled test results for short combinations of attributes under which a function does much worse, or got worse than its previous version.
 
-Add it to your project with `stet add PATH/TO/THIS/FOLDER local/weakspots`. That checks some of its proofs, which can take a minute the first time. Then give it your results:
+Add it to your project with `stet add PATH/TO/THIS/FOLDER local/weakspots`. That checks some of its proofs, which can take a few minutes the first time. Then give it your results:
 
 ```stet
 import local/weakspots { Case, Value }
