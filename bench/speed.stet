@@ -16,8 +16,8 @@ fn grid(side: Size) -> List<Case> {
 }
 
 // Cases with four numbers, and attributes with these counts of categories. All of them have an
-// effect.
-fn ordinary(size: Size, category_counts: [Int], edit rng: random.Rng) -> List<Case> {
+// effect, and every case passed before.
+pub fn ordinary(size: Size, category_counts: [Int], edit rng: random.Rng) -> List<Case> {
   effects = category_counts.map(count => List.filled_by(count, _ => rng.normal()))
   List.filled_by(size, n => {
     var attributes = Map<Text, Value>(), log_odds = -4.0
@@ -33,7 +33,8 @@ fn ordinary(size: Size, category_counts: [Int], edit rng: random.Rng) -> List<Ca
       log_odds += number
     }
 
-    Case { id: "c{n}", attributes, passed: rng.chance(1.0 / (1.0 + log_odds.exp())) }
+    passed = rng.chance(1.0 / (1.0 + log_odds.exp()))
+    Case { id: "c{n}", attributes, passed, passed_before: true }
   })
 }
 

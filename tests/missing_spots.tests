@@ -2,7 +2,7 @@
 import weakspots { Counts, Goal, Options, Spot }
 import /src/helpers { Block, cases_of }
 
-fn search(blocks: [Block], goal: Goal, seed: Int, options: Options = Options {}) -> List<Spot> {
+pub fn search(blocks: [Block], goal: Goal, seed: Int, options: Options = Options {}) -> List<Spot> {
   (cases, seeded) = (cases_of(blocks, "c"), Options { ..options, seed: u64(seed) })
   match goal {
     :failures => weakspots.find_failures(cases, seeded).spots
@@ -10,11 +10,11 @@ fn search(blocks: [Block], goal: Goal, seed: Int, options: Options = Options {})
   }
 }
 
-fn group(attributes: Str, failed: Int, size: Int) -> Block { Block { attributes, size, failed } }
+pub fn group(attributes: Str, failed: Int, size: Int) -> Block { Block { attributes, size, failed } }
 
-fn conditions_in(spots: [Spot]) -> List<Text> { spots.map(spot => "{spot.condition}") }
+pub fn conditions_in(spots: [Spot]) -> List<Text> { spots.map(spot => "{spot.condition}") }
 
-fn share(counts: Counts) -> Text { "{counts.failed}/{counts.cases}" }
+pub fn share(counts: Counts) -> Text { "{counts.failed}/{counts.cases}" }
 
 fn japan_beside_ocr(failed: Int) -> List<Block> {
   [
@@ -203,7 +203,7 @@ test "a city is only a regression of its own if its rise is the steep one" {
 }
 
 // Groups that each have an attribute of their own.
-fn flagged(count: Size, failed: Int, size: Int) -> List<Block> {
+pub fn flagged(count: Size, failed: Int, size: Int) -> List<Block> {
   List.filled_by(count, n => group("source=web t{n}=yes", failed, size))
 }
 

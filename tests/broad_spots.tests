@@ -1,0 +1,71 @@
+// Checks that a spot with over nine tenths of the cases only gets a place that's left over.
+import random
+import weakspots { Goal, Options }
+import /bench/speed { ordinary }
+import /src/helpers { Block }
+import ./missing_spots { conditions_in, flagged, group, search, share }
+
+fn flags(count: Size) -> List<Text> { List.filled_by(count, n => "t{n} is present") }
+
+// Some flagged groups, then a locale that never fails, and 49 that sometimes do.
+fn locales(flag_count: Size, healthy_size: Int = 400) -> List<Block> {
+  List.filled_by(flag_count, n => group("t{n}=yes locale=l{n + 1}", 200 - 5 * n, 200))
+    + [group("locale=l0", 0, healthy_size)]
+    + List.filled_by(49, n => group("locale=l{n + 1}", 60, 400))
+}
+
+test "a broad spot doesn't take the last place from a small one" {
+  spots = search(locales(5), each(Goal.all), each(0..20))
+  expect conditions_in(spots) == flags(5)
+  expect [spots[4].new, spots[4].left].map(share) == ["180/200", "2940/20000"]
+}
+
+test "a broad spot doesn't take the only place" {
+  spots = search(locales(1), each(Goal.all), each(0..20), Options { max_spots: 1 })
+  expect conditions_in(spots) == flags(1)
+  expect [spots[0].counts, spots[0].rest].map(share) == ["200/200", "2940/20000"]
+}
+
+test "a broad spot is shown if there's room for it" {
+  (flag_count, max_spots, counts) =
+    each((5, 6, "3890/20600"), (4, 5, "3710/20400"), (0, 5, "2940/19600"))
+  spots = search(locales(flag_count), each(Goal.all), each(0..20), Options { max_spots })
+  expect conditions_in(spots) == flags(flag_count) + [`locale != "l0"`]
+
+  broad = spots[flag_count]
+  expect [broad.counts, broad.new, broad.left].map(share) == [counts, "2940/19600", "0/400"]
+}
+
+test "a spot with exactly nine tenths of the cases isn't broad" {
+  (healthy_size, wanted) = each((2200, `locale != "l0"`), (2199, "t0 is present"))
+  spots = search(locales(1, healthy_size), each(Goal.all), each(0..20), Options { max_spots: 1 })
+  expect conditions_in(spots) == [wanted]
+}
+
+test "a cut-off can be broad too" {
+  blocks = [group("t0=yes length=50", 200, 200)]
+    + List.filled_by(100, length => group("length={length}", if length < 4 { 0 } else { 40 }, 200))
+  spots = search(blocks, each(Goal.all), each(0..20), Options { max_spots: 1 })
+  expect conditions_in(spots) == flags(1) and share(spots[0].rest) == "3840/20000"
+}
+
+test "a spot with four fifths of the cases is kept for its extra failures" {
+  blocks = flagged(5, 60, 60) + [group("source=ocr", 2400, 8000), group("source=web", 17, 1700)]
+  spots = search(blocks, each(Goal.all), each(0..20))
+  expect spots.size == 5 and conditions_in(spots[..4]).all(found => flags(5).has(found))
+  expect "{spots[4].condition}" == `source = "ocr"`
+  expect [spots[4].new, spots[4].left].map(share) == ["2400/8000", "77/1760"]
+}
+
+// Each of these draws has a broad spot among many others.
+test "where every attribute matters a little, no place goes to a broad spot" {
+  set_time_limit(120s)
+  var rng = random.new(each(3, 5, 24))
+  cases = ordinary(20_000, [3, 5, 10, 30, 50, 200], edit rng)
+  report = match each(Goal.all) {
+    :failures => weakspots.find_failures(cases)
+    :regressions => weakspots.find_regressions(cases)
+  }
+
+  expect report.spots.map(spot => spot.counts.cases <= 18_000) == List.filled(5, true)
+}
