@@ -216,3 +216,47 @@ test "a set takes the place of its pieces, unless one of them is clearly worse" 
   expect conditions_of(choose(cases, pieces + whole, :failures, Options {}))
     == if c_failed == 170 { whole } else { pieces }
 }
+
+// The whole set would leave the scans no new cases, so it only fits once they're dropped. In turn,
+// neither set is broad, just the whole one is, and both are.
+test "a spot that's kept isn't widened into a broad set, unless it was broad already" {
+  (c_size, fine_size, wanted) = each((300, 500, "a b c"), (300, 300, "a b"), (200, 200, "a b c"))
+  cases = cases_of([
+    Block { attributes: "kind=a", size: 2000, failed: 1000 },
+    Block { attributes: "kind=b", size: 2000, failed: 1000 },
+    Block { attributes: "kind=c source=scan", size: c_size, failed: 45 * c_size / 100 },
+    Block { attributes: "kind=fine", size: fine_size, failed: 0 },
+  ])
+
+  pieces: List<Condition> = [kinds("a b"), condition("source=scan")]
+  (proposals, goal) = (pieces + [kinds("a b c")], each(Goal.all))
+  expect conditions_of(choose(cases, proposals, goal, Options {})) == pieces
+  expect conditions_of(choose(cases, proposals, goal, Options { max_spots: 1 })) == [kinds(wanted)]
+}
+
+test "a broad spot gets a place that the others can't use without it" {
+  cases = cases_of([
+    Block { attributes: "source=ocr kind=severe", size: 100, failed: 100 },
+    Block { attributes: "source=ocr", size: 6000, failed: 1800 },
+    Block { attributes: "source=web kind=mild", size: 200, failed: 50 },
+    Block { attributes: "source=web", size: 400, failed: 0 },
+  ])
+
+  proposals = ["kind=severe", "source=ocr", "kind=mild"].map(condition)
+  max_spots = each(1..=3)
+  expect conditions_of(choose(cases, proposals, each(Goal.all), Options { max_spots }))
+    == proposals[..max_spots]
+}
+
+// Against the 30% of the broad spot's cases, the severe kind would have more.
+test "extra failures are measured against the cases that not even a broad spot has" {
+  blocks = [
+    Block { attributes: "source=ocr kind=severe", size: 200, failed: 200 },
+    Block { attributes: "source=ocr kind=large", size: 400, failed: 220 },
+    Block { attributes: "source=ocr", size: 3000, failed: 900 },
+    Block { attributes: "source=web", size: 200, failed: 0 },
+  ]
+
+  expect chosen(blocks, ["kind=severe", "kind=large", "source=ocr"], Options { max_spots: 1 })
+    == ["kind=large"]
+}

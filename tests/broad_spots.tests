@@ -69,3 +69,49 @@ test "where every attribute matters a little, no place goes to a broad spot" {
 
   expect report.spots.map(spot => spot.counts.cases <= 18_000) == List.filled(5, true)
 }
+
+// The ways to tell a large group from a healthy one.
+type Wording = equals | other_than | one_of | at_least | below | present | missing
+
+// Returns the attributes of the large group's nth block, and those of the healthy group's.
+fn sides(wording: Wording, n: Int) -> (Text, Text) {
+  match wording {
+    :equals => ("kind=usual", "kind=fine{n % 2}")
+    :other_than => ("kind=usual{n}", "kind=fine")
+    :one_of => ("kind=usual{n % 3}", "kind=fine{n % 2}")
+    :at_least => ("length={n + 1}", "length=0")
+    :below => ("length={n}", "length=99")
+    :present => ("kind=usual{n}", "")
+    :missing => ("", "kind=fine{n % 2}")
+  }
+}
+
+type SmallCount = Int where 0 <= it <= 6
+type Places = Int where 1 <= it <= 6
+type Tens = Int where 15 <= it <= 50
+type Seed = Int where 0 <= it < 20
+
+// The small groups are inside the large one, and may be all that makes it broad.
+test "a large spot is the first to be kept, or the last if it's broad" (
+  wording: Wording,
+  small_count: SmallCount,
+  healthy_tens: Tens,
+  max_spots: Places,
+  goal: Goal,
+  seed: Seed,
+) {
+  small_sizes = List.filled_by(small_count, n => 110 - 10 * n)
+  var blocks = List<Block>()
+  for n in 0..10 {
+    (large, healthy) = sides(wording, n)
+    blocks.append([group(large, 90, 300), group(healthy, 0, healthy_tens)])
+    if small_sizes.get(n) is some(size) { blocks.push(group("{large} t{n}=yes", size, size)) }
+  }
+
+  large_size = 3000 + small_sizes.sum()
+  is_broad = large_size > 9 * 10 * healthy_tens
+  in_turn = if is_broad { small_sizes + [large_size] } else { [large_size] + small_sizes }
+  spots = search(blocks, goal, seed, Options { max_spots })
+  expect spots.map(spot => Int(spot.counts.cases)).sorted()
+    == in_turn.first_items(max_spots).sorted()
+}
