@@ -37,20 +37,34 @@ pub fn choose(cases: [Case], proposals: [Condition], goal: Goal, options: Option
   kept.sort_by(spot => -Tally.of(spot.new, goal).extra_harm(usual_rate))
   ranked = prospects_of(kept, prospects)
   first = keep_first(cases, ranked, trial)
-  shown = with_whole_sets(cases, first, prospects, trial)
+  shown = with_whole_sets(cases, first, prospects, trial, is_crowded: true)
   if shown.size == first.size { return shown }
 
   // Joining some pieces has freed a place.
   keep_first(cases, prospects_of(shown, prospects) + ranked, trial)
 }
 
+// A spot with over nine tenths of all the cases says little more than that the rest are healthy.
+fn is_broad(counts: Counts, trial: Trial) -> Bool {
+  10 * counts.cases > 9 * trial.everyone.counts.cases
+}
+
+// Whether the prospect is a broad set that could take over the place of a spot that isn't broad.
+fn would_turn_broad(spot: Spot, whole: Prospect, trial: Trial) -> Bool {
+  is_broad(whole.group.counts, trial)
+    and not is_broad(spot.counts, trial)
+    and is_scrap_of(spot, whole, trial)
+}
+
 // Puts each set in place of its pieces, where it can. A trimmed version may have gone first just
-// for its slightly higher rate, or have been needed below a spot that was dropped since.
+// for its slightly higher rate, or have been needed below a spot that was dropped since. If there
+// were too many spots, the report `is_crowded`, and a broad set only replaces a broad piece.
 fn with_whole_sets(
   cases: [Case],
   spots: [Spot],
   prospects: [Prospect],
   trial: Trial,
+  is_crowded: Bool = false,
 ) -> List<Spot> {
   proved require trial.is_for(cases) and are_valid(prospects, cases, trial)
   proved require are_among(spots, prospects)
@@ -67,6 +81,8 @@ fn with_whole_sets(
     invariant rules.are_sound(shown, cases, trial.proposal_count, trial.goal, trial.options)
 
     at = shown.find_where(spot => is_scrap_of(spot, whole, trial)) else continue
+    if is_crowded and shown.any(spot => would_turn_broad(spot, whole, trial)) { continue }
+
     below = shown[at + 1..].filter(spot => not is_scrap_of(spot, whole, trial))
     wanted = prospects_of(shown[..at], prospects) + [whole] + prospects_of(below, prospects)
     joined = keep_distinct(cases, wanted, trial)
@@ -95,22 +111,25 @@ fn prospects_of(spots: [Spot], prospects: [Prospect]) -> List<Prospect> {
   )
 }
 
-// Keeps up to `max_spots` of the prospects, and favors the earlier ones. They have to be judged
-// again, as the others no longer set any cases aside.
+// Keeps up to `max_spots` of the prospects. It favors the earlier ones, but a broad one only gets a
+// place that's left over. They have to be judged again, as the others no longer set any cases
+// aside.
 fn keep_first(cases: [Case], prospects: [Prospect], trial: Trial) -> List<Spot> {
   proved require trial.is_for(cases) and are_valid(prospects, cases, trial)
 
   claim result.size <= trial.options.max_spots and are_among(result, prospects)
   claim rules.are_sound(result, cases, trial.proposal_count, trial.goal, trial.options)
 
+  broad_last = prospects.sorted_by(prospect => is_broad(prospect.group.counts, trial))
+
   // Usually the first ones still stand, which spares the slower way below.
   max_spots = trial.options.max_spots
-  first = keep_distinct(cases, prospects.first_items(max_spots), trial)
+  first = keep_distinct(cases, broad_last.first_items(max_spots), trial)
   if first.size == max_spots { return first }
 
   var shown = List<Spot>()
   for _ in 0..max_spots {
-    shown = with_one_more(cases, shown, prospects, trial) else break
+    shown = with_one_more(cases, shown, broad_last, trial) else break
   }
 
   shown

@@ -10,7 +10,9 @@ pub fn search(blocks: [Block], goal: Goal, seed: Int, options: Options = Options
   }
 }
 
-pub fn group(attributes: Str, failed: Int, size: Int) -> Block { Block { attributes, size, failed } }
+pub fn group(attributes: Str, failed: Int, size: Int) -> Block {
+  Block { attributes, size, failed }
+}
 
 pub fn conditions_in(spots: [Spot]) -> List<Text> { spots.map(spot => "{spot.condition}") }
 
