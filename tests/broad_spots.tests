@@ -115,3 +115,16 @@ test "a large spot is the first to be kept, or the last if it's broad" (
   expect spots.map(spot => Int(spot.counts.cases)).sorted()
     == in_turn.first_items(max_spots).sorted()
 }
+
+// The mild kind only stands out once the broad spot is set aside.
+test "a broad spot and a mild one don't end the search before a severe one is found" {
+  blocks = [
+    group("source=web kind=mild", 320, 1000),
+    group("source=web t0=yes", 40, 40),
+    group("source=web", 0, 2000),
+    group("source=ocr", 9600, 32_000),
+  ]
+
+  spots = search(blocks, each(Goal.all), each(0..5), Options { max_spots: 1 })
+  expect conditions_in(spots) == flags(1)
+}
