@@ -128,3 +128,19 @@ test "a broad spot and a mild one don't end the search before a severe one is fo
   spots = search(blocks, each(Goal.all), each(0..5), Options { max_spots: 1 })
   expect conditions_in(spots) == flags(1)
 }
+
+type Few = Int where 1 <= it <= 3
+
+test "severe groups outside a broad spot are shown, however many mild ones are beside them" (
+  severe_count: Few,
+  mild_count: Few,
+  goal: Goal,
+  seed: Seed,
+) {
+  set_time_limit(120s)
+  blocks = flagged(severe_count, 44, 44)
+    + List.filled_by(mild_count, n => group("source=web m{n}=yes", 180, 300))
+    + [group("source=web", 0, 1500), group("source=ocr", 14_400, 24_000)]
+  spots = search(blocks, goal, seed, Options { max_spots: severe_count })
+  expect conditions_in(spots).sorted() == flags(severe_count)
+}
