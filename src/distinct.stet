@@ -45,14 +45,13 @@ pub fn choose(cases: [Case], proposals: [Condition], goal: Goal, options: Option
 }
 
 // A spot with over nine tenths of all the cases says little more than that the rest are healthy.
-fn is_broad(counts: Counts, trial: Trial) -> Bool {
-  10 * counts.cases > 9 * trial.everyone.counts.cases
-}
+pub fn is_broad(size: Size, case_count: Size) -> Bool { 10 * size > 9 * case_count }
 
 // Whether the prospect is a broad set that could take over the place of a spot that isn't broad.
 fn would_turn_broad(spot: Spot, whole: Prospect, trial: Trial) -> Bool {
-  is_broad(whole.group.counts, trial)
-    and not is_broad(spot.counts, trial)
+  case_count = trial.everyone.counts.cases
+  is_broad(whole.group.counts.cases, case_count)
+    and not is_broad(spot.counts.cases, case_count)
     and is_scrap_of(spot, whole, trial)
 }
 
@@ -120,7 +119,7 @@ fn keep_first(cases: [Case], prospects: [Prospect], trial: Trial) -> List<Spot> 
   claim result.size <= trial.options.max_spots and are_among(result, prospects)
   claim rules.are_sound(result, cases, trial.proposal_count, trial.goal, trial.options)
 
-  broad_last = prospects.sorted_by(prospect => is_broad(prospect.group.counts, trial))
+  broad_last = prospects.sorted_by(prospect => is_broad(prospect.group.counts.cases, cases.size))
 
   // Usually the first ones still stand, which spares the slower way below.
   max_spots = trial.options.max_spots

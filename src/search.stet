@@ -7,6 +7,7 @@ import ./cases { Case, Goal }
 import ./chance
 import ./conditions { Condition, proper_sublists }
 import ./cores
+import ./distinct { is_broad }
 import ./evidence { Evidence }
 import ./options { Options }
 import ./packing
@@ -82,8 +83,9 @@ fn follow_leads(search: Beam, start: [Size], safe_rows: Size) -> Leads {
   all_rows = search.table.all_rows()
 
   var rows = copy start, leads = Leads {}, set_aside = List<Tally>()
+  var rival_rate: F64? = none
   for _ in start {
-    bar = bar_after(set_aside, search.table.tally(rows), search.options)
+    bar = bar_after(set_aside, search.table.tally(rows), rival_rate, search.options)
     strongest = find_lead(search, rows, all_rows, Aim { bar }) else break
     outer = plainest(search, strongest, rows, all_rows)
 
@@ -97,6 +99,8 @@ fn follow_leads(search: Beam, start: [Size], safe_rows: Size) -> Leads {
       or found.all(each => has_small_side(search.table, each, rows, safe_rows))
     if may_be_too_small and leads.rows_at_first_small is none { leads.rows_at_first_small = rows }
 
+    if rival_rate is none { rival_rate = rate_to_rival(search, lead, rows, all_rows) }
+
     leads.proposals.retain(earlier => not regrouping.supersedes(lead, earlier))
     leads.proposals.extend(found)
     _ = leads.followed.add(lead)
@@ -109,10 +113,31 @@ fn follow_leads(search: Beam, start: [Size], safe_rows: Size) -> Leads {
 
 // Some leads won't be confirmed, so the search wants twice as many as can be reported. The
 // strongest needn't be the largest, so after that it goes on with any that would be among those
-// with the most extra harm. `left` has the rows that are in none of the leads so far.
-fn bar_after(leads: [Tally], left: Tally, options: Options) -> Bar? {
+// with the most extra harm. `left` has the rows that are in none of the leads so far. While a broad
+// lead would still get a place, it also goes on with any that reach `rival_rate`.
+fn bar_after(leads: [Tally], left: Tally, rival_rate: F64?, options: Options) -> Bar? {
   extra_harms = leads.map(lead => lead.extra_harm(left.rate())).sorted_by(extra => -extra)
-  Bar { extra_harm: try extra_harms.get(2 * options.max_spots - 1), everyone: left }
+  lacks_rivals =
+    rival_rate is some(rate) and leads.count(lead => lead.rate() >= rate) < options.max_spots
+  Bar {
+    extra_harm: try extra_harms.get(2 * options.max_spots - 1),
+    everyone: left,
+    or_rate: if lacks_rivals { rival_rate } else { none },
+  }
+}
+
+// If the lead may be broad, returns the rate at which a later one could be shown without it.
+fn rate_to_rival(search: Beam, lead: [Clause], rows: [Size], all_rows: [Size]) -> F64? {
+  proved require search.table.has_rows(rows) and search.table.has_rows(all_rows)
+  proved require search.table.has_clauses(lead)
+
+  // The held-back cases count too, and may raise its share by about this many rows.
+  margin = all_rows.size.isqrt()
+  if not is_broad(search.table.tally_where(all_rows, lead).cases + margin, all_rows.size) {
+    return none
+  }
+
+  search.table.tally(rows).rate() + F64(search.options.min_gap.units) / 10_000.0
 }
 
 // Returns the lead and its promising parts, since the held-back cases may bear out only some of its

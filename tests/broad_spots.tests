@@ -138,9 +138,9 @@ test "severe groups outside a broad spot are shown, however many mild ones are b
   seed: Seed,
 ) {
   set_time_limit(120s)
-  blocks = flagged(severe_count, 44, 44)
-    + List.filled_by(mild_count, n => group("source=web m{n}=yes", 180, 300))
-    + [group("source=web", 0, 1500), group("source=ocr", 14_400, 24_000)]
+  blocks = flagged(severe_count, 80, 80)
+    + List.filled_by(mild_count, n => group("source=web m{n}=yes", 360, 600))
+    + [group("source=web", 0, 2400), group("source=ocr", 24_000, 40_000)]
   spots = search(blocks, goal, seed, Options { max_spots: severe_count })
   expect conditions_in(spots).sorted() == flags(severe_count)
 }
