@@ -1,7 +1,7 @@
 # Notes
 
 ## Open questions about the spec
-- **Should a spot that takes in most of the cases win a place for its extra failures?** The rule keeps those with the most, so where every attribute matters a little, the last spot can be as broad as `c4 != "v34"`, with 98% of the cases. We follow the rule. The alternative is a limit on a spot's share of the cases.
+None.
 
 ## Rules that must always hold
 Of the cases that are in no spot shown above a spot, its **new** cases meet its condition, and the others are **left**.
@@ -17,6 +17,7 @@ Of the cases that are in no spot shown above a spot, its **new** cases meet its 
 10. A breakdown changes nothing else. I get the same spots in the same order, with the same counts, p-values and examples.
 11. Spots are listed worst first. One is below a milder one only if it couldn't be shown in that one's place. Wherever it comes, it's judged against just the spots above it.
 12. When no group is really worse, my chance of being shown anything is at most `significance`.
+13. A broad spot never takes a place that another spot needs. It's **broad** if more than nine tenths of all my cases meet its condition.
 
 ## Other rules
 The owner has settled the first seventeen.
@@ -45,12 +46,13 @@ The owner has settled the first seventeen.
 - A cut-off comes from the searched cases, and is printed in full. An attribute with more than 257 different numbers is cut near 256 quantiles, more finely toward its ends, and at both ends of any narrow range that plainly stands out.
 - A condition isn't proposed if another differs only in looser or fewer cut-offs, and it doesn't stand out within that one once any worse groups inside it are set aside.
 - After twice `max_spots` leads, the search only follows those that would be among that many with the most extra failures. It then skips a `!=` that takes in both weak categories and plainly healthier ones.
+- After a lead that may be broad, the search also follows any that could be shown without it, until it has `max_spots` of those.
 - A category is printed as a JSON string. So is an attribute's name or an id that's empty, or has a space, a comma, a quote or a character that's unsafe to print. Those characters are escaped.
 - A condition has at most one `>=`, one `<` and one `!=` for each attribute.
 - A `!=` term is proposed as an `=` on the same attribute, if that picks the same searched cases and is as fit to propose.
 - With more weak categories than `max_categories`, those that stand out most make the first set, and the others make more sets.
 - Proposed sets that differ only in their categories are packed into as few as will hold them, unless some are worse than the others by `min_gap`. That's not done in a condition with two sets.
-- A proposed set is shown in place of any spots that have only some of its categories, if their rates are within `min_gap` of its other categories' and every other spot still stands.
+- A proposed set is shown in place of any spots that have only some of its categories, if their rates are within `min_gap` of its other categories' and every other spot still stands. Once spots have been dropped for `max_spots`, a broad set doesn't replace one that isn't broad.
 - A set that's trimmed to one category is proposed as an `=`.
 - A set that I build is printed in byte order, whatever order I gave. An empty one matches nothing.
 - The order of the cases only affects which examples are shown.

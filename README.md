@@ -63,6 +63,7 @@ Each of `report.spots` has its `condition`, the `counts` in it and in the `rest`
 3. Each place in the report goes to the worst proposal that can be shown there, judged against just the spots above. So a spot that only stands out once a milder one is set aside comes below that one. A proposal is **confirmed** if its new cases are worse by `min_gap` than those left, and it's worse by `min_gap` than each of its simpler parts, both on all the cases and on the held-back ones alone. On those it also has to pass an exact test for each comparison, corrected for the number of proposals. For regressions, what's compared is the rise in the failure rate, and the spot and its new cases each have to have got worse by `min_gap`. Each comparison then also has to pass an approximate test that allows for some groups being flakier than others.
 4. Each spot is **distinct**: it has `min_size` new cases, and leaves as many. If it differs from a spot above only in its cut-offs, half of its cases have to be new, so that one slope doesn't fill the report.
 5. If there are too many, those whose new cases have the most extra failures are kept, measured against the cases that are in no spot. A spot that's dropped sets no cases aside, so one that only stood out beside it gives its place to the next. However many small spots stand out, the search goes on to look for larger ones.
+6. A spot is **broad** if more than nine tenths of all the cases meet its condition, whatever its terms. That counts the searched and the held-back cases, and those in spots above. If there are too many spots, the others are kept first, and broad ones get any places that are left over, each by their extra failures as in step 5. A place is left over if none of the others could be shown in it, so a spot that only stands out below a broad one can't push that one out. A report with room for all its spots shows the broad ones too, and the order is always that of step 3.
 
 ### Sets
 Weak categories of one attribute share a spot as a **set**, such as `country in ("CN", "JP", "KR")`. It counts as one term and is judged whole, so categories below `min_size` can make a spot together. A number or a missing attribute doesn't meet it.
@@ -128,7 +129,7 @@ It's also proved that a search ends, and that no index, sum or conversion in it 
 
 ## What's only tested
 - That real weak spots are found, and that noise and flaky groups seldom are. That covers mild spots beside severe ones, severe ones inside mild ones, and narrow ranges.
-- Which spots are kept when there are too many.
+- Which spots are kept when there are too many, and that a broad one only gets a place that's left over.
 - Which categories are put together, and that the others are still reported when one doesn't earn its place.
 - That a `!=` gives way to an `=` or a set.
 - That a breakdown changes nothing else in a report. No code that proposes, judges or orders spots reads one.
