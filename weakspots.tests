@@ -1,7 +1,6 @@
 import random
 import ./src/helpers { Block, cases_of, simulated, with_weak_spot }
-
-fn conditions_in(found: Report) -> List<Text> { found.spots.map(spot => "{spot.condition}") }
+import ./tests/searching { conditions_in }
 
 test "no cases make an empty report" {
   found = find_failures([])

@@ -1,20 +1,7 @@
 // Checks what a spot says of each category in its sets.
-import weakspots { BreakdownEntry, Case, Counts, Goal, Options, Report, Spot }
+import weakspots { BreakdownEntry, Case, Goal, Options, Report, Spot }
 import /src/helpers { Block, cases_of }
-
-fn search(cases: [Case], goal: Goal = :failures, options: Options = Options {}) -> Report {
-  match goal {
-    :failures => weakspots.find_failures(cases, options)
-    :regressions => weakspots.find_regressions(cases, options)
-  }
-}
-
-fn only_spot(report: Report) -> Spot {
-  [spot] = report.spots else panic("there's one spot")
-  spot
-}
-
-fn share(counts: Counts) -> Text { "{counts.failed}/{counts.cases}" }
+import ./searching { only_spot, search, share }
 
 fn entries_of(spot: Spot) -> List<Text> {
   spot.breakdown.map(entry => "{entry.category} {share(entry.counts)} ({share(entry.held_back)})")

@@ -3,7 +3,8 @@ import random
 import weakspots { Goal, Options }
 import /bench/speed { ordinary }
 import /src/helpers { Block }
-import ./missing_spots { conditions_in, flagged, group, search, share }
+import ./missing_spots { flagged, group }
+import ./searching { Seed, conditions_in, search, search_blocks, share }
 
 fn flags(count: Size) -> List<Text> { List.filled_by(count, n => "t{n} is present") }
 
@@ -15,46 +16,49 @@ fn locales(flag_count: Size, healthy_size: Int = 400) -> List<Block> {
 }
 
 test "a broad spot doesn't take the last place from a small one" {
-  spots = search(locales(5), each(Goal.all), each(0..20))
-  expect conditions_in(spots) == flags(5)
-  expect [spots[4].new, spots[4].left].map(share) == ["180/200", "2940/20000"]
+  report = search_blocks(locales(5), each(Goal.all), Options { seed: u64(each(0..20)) })
+  expect conditions_in(report) == flags(5)
+  expect [report.spots[4].new, report.spots[4].left].map(share) == ["180/200", "2940/20000"]
 }
 
 test "a broad spot doesn't take the only place" {
-  spots = search(locales(1), each(Goal.all), each(0..20), Options { max_spots: 1 })
-  expect conditions_in(spots) == flags(1)
-  expect [spots[0].counts, spots[0].rest].map(share) == ["200/200", "2940/20000"]
+  report =
+    search_blocks(locales(1), each(Goal.all), Options { max_spots: 1, seed: u64(each(0..20)) })
+  expect conditions_in(report) == flags(1)
+  expect [report.spots[0].counts, report.spots[0].rest].map(share) == ["200/200", "2940/20000"]
 }
 
 test "a broad spot is shown if there's room for it" {
   (flag_count, max_spots, counts) =
     each((5, 6, "3890/20600"), (4, 5, "3710/20400"), (0, 5, "2940/19600"))
-  spots = search(locales(flag_count), each(Goal.all), each(0..20), Options { max_spots })
-  expect conditions_in(spots) == flags(flag_count) + [`locale != "l0"`]
+  options = Options { max_spots, seed: u64(each(0..20)) }
+  report = search_blocks(locales(flag_count), each(Goal.all), options)
+  expect conditions_in(report) == flags(flag_count) + [`locale != "l0"`]
 
-  broad = spots[flag_count]
+  broad = report.spots[flag_count]
   expect [broad.counts, broad.new, broad.left].map(share) == [counts, "2940/19600", "0/400"]
 }
 
 test "a spot with exactly nine tenths of the cases isn't broad" {
   (healthy_size, wanted) = each((2200, `locale != "l0"`), (2199, "t0 is present"))
-  spots = search(locales(1, healthy_size), each(Goal.all), each(0..20), Options { max_spots: 1 })
-  expect conditions_in(spots) == [wanted]
+  options = Options { max_spots: 1, seed: u64(each(0..20)) }
+  report = search_blocks(locales(1, healthy_size), each(Goal.all), options)
+  expect conditions_in(report) == [wanted]
 }
 
 test "a cut-off can be broad too" {
   blocks = [group("t0=yes length=50", 200, 200)]
     + List.filled_by(100, length => group("length={length}", if length < 4 { 0 } else { 40 }, 200))
-  spots = search(blocks, each(Goal.all), each(0..20), Options { max_spots: 1 })
-  expect conditions_in(spots) == flags(1) and share(spots[0].rest) == "3840/20000"
+  report = search_blocks(blocks, each(Goal.all), Options { max_spots: 1, seed: u64(each(0..20)) })
+  expect conditions_in(report) == flags(1) and share(report.spots[0].rest) == "3840/20000"
 }
 
 test "a spot with four fifths of the cases is kept for its extra failures" {
   blocks = flagged(5, 60, 60) + [group("source=ocr", 2400, 8000), group("source=web", 17, 1700)]
-  spots = search(blocks, each(Goal.all), each(0..20))
-  expect spots.size == 5 and conditions_in(spots[..4]).all(found => flags(5).has(found))
-  expect "{spots[4].condition}" == `source = "ocr"`
-  expect [spots[4].new, spots[4].left].map(share) == ["2400/8000", "77/1760"]
+  report = search_blocks(blocks, each(Goal.all), Options { seed: u64(each(0..20)) })
+  expect report.spots.size == 5 and conditions_in(report)[..4].all(found => flags(5).has(found))
+  expect "{report.spots[4].condition}" == `source = "ocr"`
+  expect [report.spots[4].new, report.spots[4].left].map(share) == ["2400/8000", "77/1760"]
 }
 
 // Each of these draws has a broad spot among many others.
@@ -62,11 +66,7 @@ test "where every attribute matters a little, no place goes to a broad spot" {
   set_time_limit(120s)
   var rng = random.new(each(3, 5, 24))
   cases = ordinary(20_000, [3, 5, 10, 30, 50, 200], edit rng)
-  report = match each(Goal.all) {
-    :failures => weakspots.find_failures(cases)
-    :regressions => weakspots.find_regressions(cases)
-  }
-
+  report = search(cases, each(Goal.all))
   expect report.spots.map(spot => spot.counts.cases <= 18_000) == List.filled(5, true)
 }
 
@@ -89,7 +89,6 @@ fn sides(wording: Wording, n: Int) -> (Text, Text) {
 type SmallCount = Int where 0 <= it <= 6
 type Places = Int where 1 <= it <= 6
 type Tens = Int where 15 <= it <= 50
-type Seed = Int where 0 <= it < 20
 
 // The small groups are inside the large one, and may be all that makes it broad.
 test "a large spot is the first to be kept, or the last if it's broad" (
@@ -111,8 +110,8 @@ test "a large spot is the first to be kept, or the last if it's broad" (
   large_size = 3000 + small_sizes.sum()
   is_broad = large_size > 9 * 10 * healthy_tens
   in_turn = if is_broad { small_sizes + [large_size] } else { [large_size] + small_sizes }
-  spots = search(blocks, goal, seed, Options { max_spots })
-  expect spots.map(spot => Int(spot.counts.cases)).sorted()
+  report = search_blocks(blocks, goal, Options { max_spots, seed: u64(seed) })
+  expect report.spots.map(spot => Int(spot.counts.cases)).sorted()
     == in_turn.first_items(max_spots).sorted()
 }
 
@@ -125,8 +124,8 @@ test "a broad spot and a mild one don't end the search before a severe one is fo
     group("source=ocr", 9600, 32_000),
   ]
 
-  spots = search(blocks, each(Goal.all), each(0..5), Options { max_spots: 1 })
-  expect conditions_in(spots) == flags(1)
+  report = search_blocks(blocks, each(Goal.all), Options { max_spots: 1, seed: u64(each(0..5)) })
+  expect conditions_in(report) == flags(1)
 }
 
 type Few = Int where 1 <= it <= 3
@@ -141,6 +140,6 @@ test "severe groups outside a broad spot are shown, however many mild ones are b
   blocks = flagged(severe_count, 80, 80)
     + List.filled_by(mild_count, n => group("source=web m{n}=yes", 360, 600))
     + [group("source=web", 0, 2400), group("source=ocr", 24_000, 40_000)]
-  spots = search(blocks, goal, seed, Options { max_spots: severe_count })
-  expect conditions_in(spots).sorted() == flags(severe_count)
+  report = search_blocks(blocks, goal, Options { max_spots: severe_count, seed: u64(seed) })
+  expect conditions_in(report).sorted() == flags(severe_count)
 }

@@ -1,19 +1,8 @@
 // Checks when several weak categories are named as one spot.
 import random
-import weakspots { Case, Condition, Counts, Goal, Options, Report, Term }
+import weakspots { Case, Condition, Goal, Options, Report, Term }
 import /src/helpers { Block, cases_of }
-
-fn search(blocks: [Block], goal: Goal = :failures, options: Options = Options {}) -> Report {
-  cases = cases_of(blocks, "c")
-  match goal {
-    :failures => weakspots.find_failures(cases, options)
-    :regressions => weakspots.find_regressions(cases, options)
-  }
-}
-
-fn conditions_in(report: Report) -> List<Text> { report.spots.map(spot => "{spot.condition}") }
-
-fn share(counts: Counts) -> Text { "{counts.failed}/{counts.cases}" }
+import ./searching { conditions_in, search_blocks, share }
 
 // Returns a block for each word in `endings`, which completes its attributes.
 fn groups(start: Str, endings: Str, failed: Int, size: Int) -> List<Block> {
@@ -34,7 +23,7 @@ fn seven_countries() -> List<Block> {
 }
 
 test "equally weak countries share a spot, whose set counts as one term" {
-  report = search(seven_countries(), options: Options { max_terms: each(1, 3) })
+  report = search_blocks(seven_countries(), options: Options { max_terms: each(1, 3) })
   expect conditions_in(report) == [`country in ("CN", "JP", "KR")`]
   spot = report.spots[0]
   expect spot.condition == set_of("country", "CN JP KR") and spot.parts.is_empty()
@@ -42,12 +31,12 @@ test "equally weak countries share a spot, whose set counts as one term" {
 }
 
 test "with max_categories 1, each country has its own spot" {
-  expect conditions_in(search(seven_countries(), options: Options { max_categories: 1 }))
+  expect conditions_in(search_blocks(seven_countries(), options: Options { max_categories: 1 }))
     == [`country = "JP"`, `country = "CN"`, `country = "KR"`]
 }
 
 test "categories below min_size make a spot together, without one that too few cases have" {
-  report = search(
+  report = search_blocks(
     groups("locale=", locales(0, 6), 18, 24)
       + groups("locale=", locales(6, 60), 0, 24)
       + groups("locale=", "zz", 4, 4),
@@ -59,7 +48,7 @@ test "categories below min_size make a spot together, without one that too few c
 }
 
 test "a set is one term of a longer condition" {
-  report = search(
+  report = search_blocks(
     groups("kind=flat country=", "JP KR CN", 23, 25)
       + groups("kind=house country=", "JP KR CN", 4, 200)
       + groups("kind=flat country=", "US GB DE FR", 3, 150)
@@ -78,14 +67,14 @@ test "a set leaves out a healthy source, and without that source the != stays" {
   blocks = groups("source=", "ocr", 900, 1000)
     + groups("source=", "api", 600, 1000)
     + groups("source=", "web", 60, 3000)
-  report = search(blocks + groups("source=", "csv", 4, 200))
+  report = search_blocks(blocks + groups("source=", "csv", 4, 200))
   expect conditions_in(report) == [`source in ("api", "ocr")`]
   expect [report.spots[0].counts, report.spots[0].rest].map(share) == ["1500/2000", "64/3200"]
-  expect conditions_in(search(blocks)) == [`source != "web"`]
+  expect conditions_in(search_blocks(blocks)) == [`source != "web"`]
 }
 
 test "severe countries and mild ones get a set each" {
-  report = search(
+  report = search_blocks(
     groups("country=", "JP KR", 270, 300)
       + groups("country=", "DE FR", 180, 600)
       + groups("country=", "US GB", 60, 3000)
@@ -104,7 +93,7 @@ test "a country that was already weak stays out of a regression" {
 }
 
 test "a != gives way however few cases its healthy category has" {
-  report = search(
+  report = search_blocks(
     groups("source=", "ocr api", 700, 1000)
       + groups("source=", "web", 60, 3000)
       + groups("source=", "csv", 0, each(4, 12, 40)),
@@ -115,7 +104,7 @@ test "a != gives way however few cases its healthy category has" {
 }
 
 test "a != stays if a set would only lose weak cases" {
-  report = search(
+  report = search_blocks(
     groups("source=", "ocr api", 700, 1000)
       + groups("source=", "web", 60, 3000)
       + groups("source=", "fax", 4, 4)
@@ -126,7 +115,7 @@ test "a != stays if a set would only lose weak cases" {
 
 test "a != gives way to several sets, if it has a healthy category and they have room" {
   (csv_size, max_spots) = (each(0, 200), each(1, 2))
-  report = search(
+  report = search_blocks(
     groups("source=", locales(0, 12), 100, 200)
       + groups("source=", "web", 60, 3000)
       + groups("source=", "csv", 0, csv_size),
@@ -141,7 +130,7 @@ test "a != gives way to several sets, if it has a healthy category and they have
 }
 
 test "a != stays if its first set would barely stand out from its other weak categories" {
-  report = search(
+  report = search_blocks(
     groups("source=", locales(0, 12), 68, 200)
       + groups("source=", "web", 6, 210)
       + groups("source=", "csv", 6, 150)
@@ -150,7 +139,7 @@ test "a != stays if its first set would barely stand out from its other weak cat
 }
 
 test "a term that only kept a healthy category out of a != goes with it" {
-  report = search(
+  report = search_blocks(
     groups("kind=flat source=", "ocr api", 700, 1000)
       + groups("kind=house source=", "ocr api", 0, 60)
       + groups("kind=flat source=", "web", 60, 3000)
@@ -180,12 +169,12 @@ test "severe categories stay apart from mild ones, whatever their sizes" (
   ]
 
   healthy = groups("country=", if has_one_healthy { "US" } else { "US GB" }, 40, 2000)
-  expect conditions_in(search(weak + healthy, goal))
+  expect conditions_in(search_blocks(weak + healthy, goal))
     == [`country in ("JP", "KR")`, `country in ("DE", "FR")`]
 }
 
 test "a small category joins a large one that fails as often" {
-  report = search(
+  report = search_blocks(
     groups("locale=", "ja", 1000, 2000)
       + groups("locale=", "ko", 12, 24)
       + groups("locale=", locales(0, 60), 1, 50)
@@ -195,7 +184,7 @@ test "a small category joins a large one that fails as often" {
 }
 
 test "a set doesn't take the place of one category that picks the same cases" {
-  report = search(
+  report = search_blocks(
     groups("region=asia country=", "JP KR CN", 100, 200)
       + groups("region=europe country=", "GB DE FR", 24, 800)
       + groups("region=america country=", "US CA", 24, 800)
@@ -205,7 +194,7 @@ test "a set doesn't take the place of one category that picks the same cases" {
 }
 
 test "a set doesn't hide the different spots that make its categories weak" {
-  report = search(
+  report = search_blocks(
     groups("country=JP kind=", "flat", 180, 200)
       + groups("country=JP kind=", "house shop", 2, 100)
       + groups("country=KR kind=", "house", 178, 200)
@@ -224,7 +213,7 @@ test "a set doesn't hide the different spots that make its categories weak" {
 }
 
 test "a country that's only weak through a spot above stays out, and the others are reported" {
-  report = search(
+  report = search_blocks(
     groups("source=ocr country=", each("BR US", "BR"), 147, 150)
       + groups("source=web country=", "JP KR CN", 200, 400)
       + groups("source=web country=", "BR", 3, 150)
@@ -238,7 +227,7 @@ test "a country that's only weak through a spot above stays out, and the others 
 }
 
 test "a != gives way if one of its categories is only weak through a spot above" {
-  report = search(
+  report = search_blocks(
     groups("source=ocr country=", "BR US", 147, 150)
       + groups("source=web country=", "JP KR CN", 200, 400)
       + groups("source=web country=", "BR", 3, 150)
@@ -255,13 +244,13 @@ test "more weak categories than a set holds take no more places than they need" 
     + groups("kind=house locale=", locales(1, 20), 45, 100)
     + groups("kind=flat locale=", locales(20, 60), 4, 200)
     + groups("kind=house locale=", locales(20, 60), 4, 200)
-  spots = search(blocks, options: Options { seed: each(0, 1, 2) }).spots
+  spots = search_blocks(blocks, options: Options { seed: each(0, 1, 2) }).spots
   expect "{spots[0].condition}" == `kind = "flat" and locale = "l00"`
   expect spots.size == 4 and spots.sum(spot => spot.new.cases) == 4200
 }
 
 test "a set isn't broken up by an attribute that merely goes with its worst category" {
-  report = search(
+  report = search_blocks(
     groups("source=ocr scanned=", "yes no", 450, 500)
       + groups("scanned=no source=", "api", 600, 1000)
       + groups("scanned=no source=", "web csv", 40, 2000)
@@ -272,7 +261,7 @@ test "a set isn't broken up by an attribute that merely goes with its worst cate
 
 test "a category that a spot above takes in whole stays out, and the others are reported" {
   others = each("JP", "JP KR CN")
-  report = search(
+  report = search_blocks(
     groups("source=ocr country=", "BR US", 80, 100)
       + groups("source=web country=", others, 400, 800)
       + groups("source=web country=", "US GB", 40, 2000),
@@ -284,7 +273,7 @@ test "a category that a spot above takes in whole stays out, and the others are 
 }
 
 test "a category that's only weak beside a spot below doesn't take the others down with it" {
-  report = search(
+  report = search_blocks(
     groups("source=web country=", "JP KR", 168, 400)
       + groups("source=web country=", "CN", 100, 400)
       + groups("source=api country=", "US GB", 900, 3000)
@@ -367,7 +356,7 @@ fn has_scraps(report: Report, max_categories: Int) -> Bool {
 
 test "fifty equally weak categories aren't split into scraps" {
   set_time_limit(120s)
-  report = search(grid(100, 50), each(Goal.all), Options { max_spots: 10 })
+  report = search_blocks(grid(100, 50), each(Goal.all), Options { max_spots: 10 })
   expect report.spots.size == 10 and not has_scraps(report, 8)
 }
 
@@ -376,7 +365,7 @@ test "equally weak categories share their spots, whatever the sizes of the sets 
   var rng = random.new(each(0..8))
   (side, max_categories) = (40 + rng.below(20), 4 + rng.below(2))
   options = Options { max_spots: 8 + rng.below(5), max_categories, seed: u64(rng.below(20)) }
-  report = search(grid(side, side / 2), Goal.all[rng.below(2)], options)
+  report = search_blocks(grid(side, side / 2), Goal.all[rng.below(2)], options)
   expect not has_scraps(report, max_categories)
   expect report.spots.size == options.max_spots or report.spots.last()?.left.failed == 0
 }

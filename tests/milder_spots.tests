@@ -1,19 +1,8 @@
 // Checks what's reported below a severe weak spot.
 import random
-import weakspots { Case, Counts, Goal, Options, Report }
+import weakspots { Case, Goal, Options, Report }
 import /src/helpers { Block, cases_of }
-
-fn search(blocks: [Block], goal: Goal = :failures, options: Options = Options {}) -> Report {
-  cases = cases_of(blocks, "c")
-  match goal {
-    :failures => weakspots.find_failures(cases, options)
-    :regressions => weakspots.find_regressions(cases, options)
-  }
-}
-
-fn conditions_in(report: Report) -> List<Text> { report.spots.map(spot => "{spot.condition}") }
-
-fn share(counts: Counts) -> Text { "{counts.failed}/{counts.cases}" }
+import ./searching { conditions_in, search_blocks, share }
 
 fn four_sources(api_failed: Int) -> List<Block> {
   [
@@ -25,7 +14,7 @@ fn four_sources(api_failed: Int) -> List<Block> {
 }
 
 test "a mild source is named beside a severe one" {
-  report = search(four_sources(380))
+  report = search_blocks(four_sources(380))
   expect conditions_in(report) == [`source = "ocr"`, `source = "api"`]
   api = report.spots[1]
   expect [api.counts, api.rest, api.new, api.left].map(share)
@@ -34,7 +23,7 @@ test "a mild source is named beside a severe one" {
 }
 
 test "only a spot below another prints its new cases and those left" {
-  (first, second) = "{search(four_sources(380))}".cut_text("\n\n2. ")
+  (first, second) = "{search_blocks(four_sources(380))}".cut_text("\n\n2. ")
   expect second == """
     source = "api"
        failing                 all cases         held back
@@ -45,7 +34,7 @@ test "only a spot below another prints its new cases and those left" {
        examples: c1000, c1001, c1002
     """
 
-  alone = search(four_sources(380), options: Options { max_spots: 1 })
+  alone = search_blocks(four_sources(380), options: Options { max_spots: 1 })
   expect conditions_in(alone) == [`source = "ocr"`]
   for text in [Text(first), "{alone}"] {
     expect not text.contains("new here") and not text.contains("left after this")
@@ -60,13 +49,14 @@ test "a spot that's dropped for max_spots sets no cases aside" {
     Block { attributes: "source=web", size: 1200, failed: 0 },
   ]
 
-  expect conditions_in(search(blocks)) == [`source = "ocr"`, `source = "api"`]
-  expect conditions_in(search(blocks, options: Options { max_spots: 1 })) == [`source = "ocr"`]
+  expect conditions_in(search_blocks(blocks)) == [`source = "ocr"`, `source = "api"`]
+  expect conditions_in(search_blocks(blocks, options: Options { max_spots: 1 }))
+    == [`source = "ocr"`]
 }
 
 test "a spot has to leave min_size cases" {
   web_size = each(29, 30)
-  report = search([
+  report = search_blocks([
     Block { attributes: "source=ocr", size: 1000, failed: 900 },
     Block { attributes: "source=api", size: 1000, failed: 380 },
     Block { attributes: "source=web", size: web_size, failed: 0 },
@@ -77,7 +67,7 @@ test "a spot has to leave min_size cases" {
 }
 
 test "a mild regression is named, though its rest broke more often" {
-  report = search(four_sources(250), :regressions)
+  report = search_blocks(four_sources(250), :regressions)
   expect conditions_in(report) == [`source = "ocr"`, `source = "api"`]
   expect report.spots[1].rest.broke == 940 and report.spots[1].rest.cases == 3000
 }
@@ -104,14 +94,14 @@ test "a mild source is reported whatever severe one is above it, and no healthy 
     block("source=mild", mild.0, mild.1),
   ]
   others = List.filled_by(healthy_count, at => block("source=healthy{at}", healthy[at], 2))
-  report = search(weak + others, goal)
+  report = search_blocks(weak + others, goal)
   expect cases_of(weak).all(case => report.spots[0].condition.matches(case))
     or conditions_in(report) == [`source = "severe"`, `source = "mild"`]
 }
 
 test "rural houses are reported beside more rural flats, if they fail too" {
   houses_failed = each(250, 5)
-  report = search([
+  report = search_blocks([
     Block { attributes: "area=rural kind=flat", size: 600, failed: 588 },
     Block { attributes: "area=rural kind=house", size: 500, failed: houses_failed },
     Block { attributes: "area=urban kind=flat", size: 1000, failed: 10 },
@@ -144,7 +134,7 @@ test "a mild group's failures are explained, however much of its spot a severe o
     block("area=rural kind=house", houses.0, houses.1),
   ]
 
-  report = search(
+  report = search_blocks(
     weak + [
       block("area=urban kind=flat", 10, if are_urban_flats_weak { flats.1 } else { 1 }),
       block("area=urban kind=house", 10, 1),
@@ -156,7 +146,7 @@ test "a mild group's failures are explained, however much of its spot a severe o
 }
 
 test "a second name for nearly the same cases isn't reported" {
-  found = conditions_in(search([
+  found = conditions_in(search_blocks([
     Block { attributes: "source=ocr scanned=yes", size: 600, failed: 600 },
     Block { attributes: "source=web scanned=yes", size: 29, failed: 15 },
     Block { attributes: "source=web scanned=no", size: 3000, failed: 30 },
@@ -170,7 +160,7 @@ test "one slope doesn't fill the report" {
     block("length={length}", 1, if length < 60 { 1 } else if length < 70 { 30 } else { 90 })
   })
 
-  expect conditions_in(search(blocks)) == ["length >= 70"]
+  expect conditions_in(search_blocks(blocks)) == ["length >= 70"]
 }
 
 test "noise beside a severe spot is seldom reported" {
@@ -197,7 +187,7 @@ test "noise beside a severe spot is seldom reported" {
 }
 
 test "flats that are all rural are called rural" {
-  report = search([
+  report = search_blocks([
     Block { attributes: "area=rural kind=flat", size: 300, failed: 285 },
     Block { attributes: "area=rural kind=house", size: 600, failed: 6 },
     Block { attributes: "area=urban kind=flat", size: 2000, failed: 20 },
@@ -227,7 +217,7 @@ test "a spot in one category is named with =, whatever other categories it could
 
   if has_shops { blocks.push(block("area=urban kind=shop", urban_shops, 1)) }
   if is_below_another { blocks.push(block("source=ocr", 20, 100)) }
-  found = conditions_in(search(blocks, goal))
+  found = conditions_in(search_blocks(blocks, goal))
   expect found.size == 1 + Int(is_below_another)
   expect found.last() == `area = "rural" and kind = "flat"`
 }
@@ -246,12 +236,12 @@ test "groups with too few new cases don't crowd out a milder spot" {
     blocks.push(Block { attributes: "source=web batch=b{n}", size: 29, failed: 29 })
   }
 
-  expect conditions_in(search(blocks, options: Options { max_categories: 1 }))
+  expect conditions_in(search_blocks(blocks, options: Options { max_categories: 1 }))
     == [`source = "ocr"`, `batch = "weak"`]
 }
 
 test "a cut-off is widened if it would add too few cases to the spots above" {
-  report = search(
+  report = search_blocks(
     [
       block("source=ocr length=1", 10, 100),
       block("source=ocr length=3", 10, 100),
@@ -267,7 +257,7 @@ test "a cut-off is widened if it would add too few cases to the spots above" {
 
 test "a spot still has to beat a simpler part that takes in a severe spot" {
   ocr_area = each("rural", "urban")
-  report = search([
+  report = search_blocks([
     block("source=ocr area={ocr_area} kind=house", 10, 100),
     block("source=web area=rural kind=flat", 3, 30),
     block("source=web area=rural kind=house", 25, 1),

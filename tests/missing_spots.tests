@@ -1,22 +1,11 @@
 // Checks that plain weak spots are shown, whatever is around them.
-import weakspots { Counts, Goal, Options, Spot }
+import weakspots { Goal, Options }
 import /src/helpers { Block, cases_of }
-
-pub fn search(blocks: [Block], goal: Goal, seed: Int, options: Options = Options {}) -> List<Spot> {
-  (cases, seeded) = (cases_of(blocks, "c"), Options { ..options, seed: u64(seed) })
-  match goal {
-    :failures => weakspots.find_failures(cases, seeded).spots
-    :regressions => weakspots.find_regressions(cases, seeded).spots
-  }
-}
+import ./searching { Seed, conditions_in, search_blocks, share }
 
 pub fn group(attributes: Str, failed: Int, size: Int) -> Block {
   Block { attributes, size, failed }
 }
-
-pub fn conditions_in(spots: [Spot]) -> List<Text> { spots.map(spot => "{spot.condition}") }
-
-pub fn share(counts: Counts) -> Text { "{counts.failed}/{counts.cases}" }
 
 fn japan_beside_ocr(failed: Int) -> List<Block> {
   [
@@ -28,18 +17,18 @@ fn japan_beside_ocr(failed: Int) -> List<Block> {
 
 test "a spot that can't come first is shown below a milder one" {
   failed = each(290, 301, 310)
-  spots = search(japan_beside_ocr(failed), each(Goal.all), each(0..20))
-  expect conditions_in(spots) == [`source = "ocr"`, `country = "JP"`]
-  expect [spots[1].new, spots[1].left].map(share) == ["{failed}/1000", "10/1000"]
+  report =
+    search_blocks(japan_beside_ocr(failed), each(Goal.all), Options { seed: u64(each(0..20)) })
+  expect conditions_in(report) == [`source = "ocr"`, `country = "JP"`]
+  expect [report.spots[1].new, report.spots[1].left].map(share) == ["{failed}/1000", "10/1000"]
 }
 
 test "the worse spot comes first if it can" {
-  spots = search(japan_beside_ocr(450), each(Goal.all), each(0..20))
-  expect conditions_in(spots) == [`country = "JP"`, `source = "ocr"`]
-  expect [spots[1].new, spots[1].left].map(share) == ["2400/8000", "10/1000"]
+  report = search_blocks(japan_beside_ocr(450), each(Goal.all), Options { seed: u64(each(0..20)) })
+  expect conditions_in(report) == [`country = "JP"`, `source = "ocr"`]
+  expect [report.spots[1].new, report.spots[1].left].map(share) == ["2400/8000", "10/1000"]
 }
 
-type Seed = Int where 0 <= it < 20
 type WeakPercent = Int where 25 <= it <= 100
 
 // The large spot stands out whatever the other two do.
@@ -56,7 +45,7 @@ test "beside a large spot, weak groups are shown however often they fail" (
     group("source=web country=US kind=house", 12, 1200),
   ]
 
-  expect conditions_in(search(blocks, goal, seed)).sorted()
+  expect conditions_in(search_blocks(blocks, goal, Options { seed: u64(seed) })).sorted()
     == [`country = "JP"`, `kind = "flat"`, `source = "ocr"`]
 }
 
@@ -67,9 +56,9 @@ fn lengths(count: Size, failed: fn(Int) -> Int) -> List<Block> {
 
 test "one length that always fails is found without its neighbors" {
   blocks = lengths(200, length => if length == 100 { 100 } else { 10 })
-  spots = search(blocks, each(Goal.all), each(0..20))
-  expect conditions_in(spots) == ["length >= 100 and length < 101"]
-  expect [spots[0].counts, spots[0].rest].map(share) == ["100/100", "1990/19900"]
+  report = search_blocks(blocks, each(Goal.all), Options { seed: u64(each(0..20)) })
+  expect conditions_in(report) == ["length >= 100 and length < 101"]
+  expect [report.spots[0].counts, report.spots[0].rest].map(share) == ["100/100", "1990/19900"]
 }
 
 type LengthCount = Int where 20 <= it <= 600
@@ -88,7 +77,7 @@ test "a narrow range that always fails is named exactly, wherever it lies" (
 ) {
   from = 1 + (count - width - 2) * position / 100
   blocks = lengths(count, length => if from <= length < from + width { 100 } else { usual })
-  expect conditions_in(search(blocks, goal, seed))
+  expect conditions_in(search_blocks(blocks, goal, Options { seed: u64(seed) }))
     == ["length >= {from} and length < {from + width}"]
 }
 
@@ -99,7 +88,7 @@ test "a narrow range is found if it only fails for one small kind" {
     group("kind=house length={length}", if length == bad { 5 } else { 50 }, 500),
   ])
 
-  expect conditions_in(search(blocks, each(Goal.all), 0))
+  expect conditions_in(search_blocks(blocks, each(Goal.all)))
     == ["kind = \"flat\" and length >= {bad} and length < {bad + 1}"]
 }
 
@@ -112,18 +101,22 @@ test "a city that always fails is shown above its milder country" {
     group("country=US city=Denver", 40, 2000),
   ]
 
-  spots = search(blocks, each(Goal.all), each(0..20))
-  expect conditions_in(spots) == [`city = "Kyoto"`, `country = "JP"`]
-  expect [spots[0].counts, spots[1].new, spots[1].left].map(share)
+  report = search_blocks(blocks, each(Goal.all), Options { seed: u64(each(0..20)) })
+  expect conditions_in(report) == [`city = "Kyoto"`, `country = "JP"`]
+  expect [report.spots[0].counts, report.spots[1].new, report.spots[1].left].map(share)
     == ["200/200", "1200/4000", "80/4000"]
 }
 
 test "the top of a range is shown above the rest of it" {
   blocks = lengths(100, length => if length < 50 { 2 } else if length < 98 { 30 } else { 100 })
-  spots = search(blocks, each(Goal.all), each(0..20))
-  expect conditions_in(spots) == ["length >= 98", "length >= 50"]
-  expect [spots[0].counts, spots[1].counts, spots[1].new, spots[1].left].map(share)
-    == ["200/200", "1640/5000", "1440/4800", "100/5000"]
+  report = search_blocks(blocks, each(Goal.all), Options { seed: u64(each(0..20)) })
+  expect conditions_in(report) == ["length >= 98", "length >= 50"]
+  expect [
+    report.spots[0].counts,
+    report.spots[1].counts,
+    report.spots[1].new,
+    report.spots[1].left,
+  ].map(share) == ["200/200", "1640/5000", "1440/4800", "100/5000"]
 }
 
 // The ways to name a mild spot, and a severe group inside it.
@@ -178,8 +171,10 @@ test "a severe group inside any spot is shown, and then what's around it" (
     )
   }
 
-  spots = search(blocks, goal, seed)
-  expect spots.size == 2 and share(spots[0].counts) == "100/100" and spots[1].left.failed == 0
+  report = search_blocks(blocks, goal, Options { seed: u64(seed) })
+  expect report.spots.size == 2
+    and share(report.spots[0].counts) == "100/100"
+    and report.spots[1].left.failed == 0
 }
 
 test "a city that fails less than twice as often stays in its country's spot" {
@@ -189,7 +184,8 @@ test "a city that fails less than twice as often stays in its country's spot" {
     group("country=US city=Boston", 80, 4000),
   ]
 
-  expect search(blocks, each(Goal.all), each(0..5)).map(spot => share(spot.counts)) == ["1300/4200"]
+  report = search_blocks(blocks, each(Goal.all), Options { seed: u64(each(0..5)) })
+  expect report.spots.map(spot => share(spot.counts)) == ["1300/4200"]
 }
 
 test "a city is only a regression of its own if its rise is the steep one" {
@@ -224,9 +220,9 @@ test "small spots don't push out the one with the most failures" {
     ),
   )
 
-  spots = search(blocks, each(Goal.all), each(0..20))
-  expect spots.size == 5 and "{spots[4].condition}" == `source = "ocr"`
-  expect share(spots[4].new) == new and share(spots[4].left) == left
+  report = search_blocks(blocks, each(Goal.all), Options { seed: u64(each(0..20)) })
+  expect report.spots.size == 5 and "{report.spots[4].condition}" == `source = "ocr"`
+  expect share(report.spots[4].new) == new and share(report.spots[4].left) == left
 }
 
 type SmallCount = Int where 0 <= it <= 60
@@ -256,26 +252,26 @@ test "the spot with the most extra failures is kept, however many small ones the
     group("{usual} kind=flat", 100, 1000),
   ]
 
-  spots = search(blocks, goal, seed, Options { max_spots, search_width: 8 })
-  expect spots.any(spot => share(spot.counts) == "160/400")
+  report = search_blocks(blocks, goal, Options { max_spots, search_width: 8, seed: u64(seed) })
+  expect report.spots.any(spot => share(spot.counts) == "160/400")
 }
 
 test "a mild end of the numbers isn't taken for a slice of a severe range's part" {
   blocks =
     lengths(100, length => if length < 15 { 30 } else if 40 <= length < 53 { 80 } else { 10 })
-  expect conditions_in(search(blocks, each(Goal.all), each(0..5)))
+  expect conditions_in(search_blocks(blocks, each(Goal.all), Options { seed: u64(each(0..5)) }))
     == ["length >= 40 and length < 53", "length < 15"]
 }
 
 test "a severe end of a mild range is shown, and so is the rest of that range" {
   blocks =
     lengths(60, length => if length == 39 { 100 } else if 20 <= length < 39 { 35 } else { 0 })
-  spots = search(blocks, each(Goal.all), each(0..5))
-  expect spots.map(spot => share(spot.new)) == ["100/100", "665/1900"]
+  report = search_blocks(blocks, each(Goal.all), Options { seed: u64(each(0..5)) })
+  expect report.spots.map(spot => share(spot.new)) == ["100/100", "665/1900"]
 }
 
 test "a != that takes in many healthy kinds doesn't push out a weak kind" {
   blocks = List.filled_by(1000, n => group("kind=k{n}", if n < 300 { 80 } else { 2 }, 100))
-  spots = search(blocks, each(Goal.all), 0, Options { max_categories: 1 })
-  expect spots.map(spot => share(spot.counts)) == List.filled(5, "80/100")
+  report = search_blocks(blocks, each(Goal.all), Options { max_categories: 1 })
+  expect report.spots.map(spot => share(spot.counts)) == List.filled(5, "80/100")
 }

@@ -4,6 +4,7 @@ import weakspots { BreakdownEntry, Case, Condition, Counts, Goal, Options, Repor
 import /src/evidence { Evidence }
 import /src/helpers { simulated, with_weak_spot }
 import /src/tally { Tally }
+import ./searching { conditions_in, search }
 
 type Level = Int where 0 <= it <= 2
 type Quarters = Int where 0 <= it <= 4
@@ -38,13 +39,6 @@ fn cases_of(blocks: [Block]) -> List<Case> {
   }
 
   cases
-}
-
-fn search(cases: [Case], goal: Goal, options: Options = Options {}) -> Report {
-  match goal {
-    :failures => weakspots.find_failures(cases, options)
-    :regressions => weakspots.find_regressions(cases, options)
-  }
 }
 
 fn counted(cases: [Case]) -> Counts {
@@ -297,8 +291,7 @@ test "a report keeps the rules wherever a small spot comes beside a large one" {
 test "a condition can have two sets" {
   cases = with_weak_spot(3000, 1, s => s.a < 2 and s.b >= 3)
   goal = each(Goal.all)
-  expect search(cases, goal).spots.map(spot => "{spot.condition}")
-    == [`a in ("a0", "a1") and b in ("b3", "b4")`]
+  expect conditions_in(search(cases, goal)) == [`a in ("a0", "a1") and b in ("b3", "b4")`]
   expect keeps_the_rules(cases, goal, Options {})
 }
 
@@ -340,7 +333,7 @@ test "the values of held-back cases don't move a cut-off" {
     }
   }
 
-  expect search(cases, :failures).spots.map(spot => "{spot.condition}") == ["x >= 80"]
+  expect conditions_in(search(cases, :failures)) == ["x >= 80"]
 }
 
 test "noise is seldom reported" {
