@@ -1,5 +1,5 @@
 import ./conditions { Term }
-import ./helpers { Block, cases_of, condition }
+import ./helpers { Block, cases_of, condition, set_of }
 
 fn is_spot_alone(cases: [Case], proposal: Condition, options: Options = Options {}) -> Bool {
   not choose(cases, [proposal], :failures, options).is_empty()
@@ -197,11 +197,6 @@ test "a place is only left empty if no other spot is distinct from those that ar
   }
 }
 
-fn kinds(names: Str) -> Condition {
-  categories = names.words().map(name => Text(name))
-  Condition { terms: [Term { attribute: "kind", test: :one_of(categories) }] }
-}
-
 test "a set takes the place of its pieces, unless one of them is clearly worse" {
   c_failed = each(170, 140)
   cases = cases_of([
@@ -211,8 +206,8 @@ test "a set takes the place of its pieces, unless one of them is clearly worse" 
     Block { attributes: "kind=fine", size: 1000, failed: 10 },
   ])
 
-  pieces: List<Condition> = [kinds("a b"), condition("kind=c")]
-  whole: List<Condition> = [kinds("a b c")]
+  pieces: List<Condition> = [set_of("kind", "a b"), condition("kind=c")]
+  whole: List<Condition> = [set_of("kind", "a b c")]
   expect conditions_of(choose(cases, pieces + whole, :failures, Options {}))
     == if c_failed == 170 { whole } else { pieces }
 }
@@ -228,10 +223,11 @@ test "a spot that's kept isn't widened into a broad set, unless it was broad alr
     Block { attributes: "kind=fine", size: fine_size, failed: 0 },
   ])
 
-  pieces: List<Condition> = [kinds("a b"), condition("source=scan")]
-  (proposals, goal) = (pieces + [kinds("a b c")], each(Goal.all))
+  pieces: List<Condition> = [set_of("kind", "a b"), condition("source=scan")]
+  (proposals, goal) = (pieces + [set_of("kind", "a b c")], each(Goal.all))
   expect conditions_of(choose(cases, proposals, goal, Options {})) == pieces
-  expect conditions_of(choose(cases, proposals, goal, Options { max_spots: 1 })) == [kinds(wanted)]
+  expect conditions_of(choose(cases, proposals, goal, Options { max_spots: 1 }))
+    == [set_of("kind", wanted)]
 }
 
 test "a broad spot gets a place that the others can't use without it" {

@@ -26,9 +26,25 @@ pub fn condition(description: Str) -> Condition {
   Condition { terms }
 }
 
+// The condition that an attribute is one of some categories, such as "JP KR", in the order given.
+pub fn set_of(attribute: Str, categories: Str) -> Condition {
+  names = categories.words().map(name => Text(name))
+  Condition { terms: [Term { attribute, test: :one_of(names) }] }
+}
+
 // Cases with the same attributes. The first ones fail now but passed before, the next `fixed` did
 // the opposite, and the others pass in both versions.
 pub data Block { attributes: Text, size: Int, failed: Int, fixed: Int = 0 }
+
+// The numbers are in a report's order, so 160/200 is `block("country=JP", 160, 200)`.
+pub fn block(attributes: Str, failed: Int, size: Int) -> Block {
+  Block { attributes, size, failed }
+}
+
+// Returns a block for each word in `endings`, which completes its attributes.
+pub fn blocks_of(start: Str, endings: Str, failed: Int, size: Int) -> List<Block> {
+  endings.words().map(ending => block("{start}{ending}", failed, size))
+}
 
 pub fn cases_of(blocks: [Block], id_prefix: Str = "") -> List<Case> {
   var cases = List<Case>()

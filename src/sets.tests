@@ -1,17 +1,12 @@
-import ./conditions { Term }
 import ./distinct { choose }
-import ./helpers { Block, cases_of, condition, on_one_side }
-
-fn countries(names: [Text]) -> Condition {
-  Condition { terms: [Term { attribute: "country", test: :one_of(names) }] }
-}
+import ./helpers { Block, cases_of, condition, on_one_side, set_of }
 
 // The held-back cases always bear out the set of JP and KR, so the searched ones in KR decide.
 fn is_confirmed(korea: Block, rest: Block, goal: Goal) -> Bool {
   japan = Block { attributes: "country=JP", size: 100, failed: 90 }
   cases = on_one_side(false, [japan, korea, rest])
     + on_one_side(true, [japan, Block { ..japan, attributes: "country=KR" }, rest])
-  not choose(cases, [countries(["JP", "KR"])], goal, Options {}).is_empty()
+  not choose(cases, [set_of("country", "JP KR")], goal, Options {}).is_empty()
 }
 
 test "a category needs five searched cases" {
@@ -43,7 +38,7 @@ test "the held-back cases don't judge a category by itself" {
 
   cases = on_one_side(false, others + [Block { attributes: "country=KR", size: 50, failed: 45 }])
     + on_one_side(true, others + [Block { attributes: "country=KR", size: each(0, 50), failed: 0 }])
-  set = countries(["JP", "KR"])
+  set = set_of("country", "JP KR")
   expect choose(cases, [set], :failures, Options {}).map(spot => spot.condition) == [set]
 }
 
@@ -55,7 +50,7 @@ test "a category is judged against just the spots that are shown above" {
     Block { attributes: "source=web country=US", size: 1000, failed: 10 },
   ])
 
-  (set, ocr) = (countries(["BR", "JP"]), condition("source=ocr"))
+  (set, ocr) = (set_of("country", "BR JP"), condition("source=ocr"))
   min_size = each(100, 101)
   expect choose(cases, [set, ocr], :failures, Options { min_size }).map(spot => spot.condition)
     == [if min_size == 100 { ocr } else { set }]
@@ -63,15 +58,15 @@ test "a category is judged against just the spots that are shown above" {
 
 test "a set has from two to max_categories categories in order, and its attribute to itself" {
   options = Options { max_categories: 3 }
-  expect are_well_formed(countries(["JP", "KR"]), options)
-  expect are_well_formed(countries(["CN", "JP", "KR"]), options)
+  expect are_well_formed(set_of("country", "JP KR"), options)
+  expect are_well_formed(set_of("country", "CN JP KR"), options)
   expect not are_well_formed(
     each(
-      countries(["JP"]),
-      countries(["JP", "JP"]),
-      countries(["KR", "JP"]),
-      countries(["BR", "CN", "JP", "KR"]),
-      Condition { terms: countries(["JP", "KR"]).terms + condition("country=JP").terms },
+      set_of("country", "JP"),
+      set_of("country", "JP JP"),
+      set_of("country", "KR JP"),
+      set_of("country", "BR CN JP KR"),
+      Condition { terms: set_of("country", "JP KR").terms + condition("country=JP").terms },
     ),
     options,
   )

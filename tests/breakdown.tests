@@ -1,24 +1,19 @@
 // Checks what a spot says of each category in its sets.
 import weakspots { BreakdownEntry, Case, Goal, Options, Report, Spot }
-import /src/helpers { Block, cases_of }
+import /src/helpers { Block, blocks_of, cases_of }
 import ./searching { only_spot, search, share }
 
 fn entries_of(spot: Spot) -> List<Text> {
   spot.breakdown.map(entry => "{entry.category} {share(entry.counts)} ({share(entry.held_back)})")
 }
 
-// Returns a block for each word in `endings`, which completes its attributes.
-fn groups(start: Str, endings: Str, failed: Int, size: Int) -> List<Block> {
-  endings.words().map(ending => Block { attributes: "{start}{ending}", size, failed })
-}
-
 // JP, KR and CN each have these failures and cases, and four healthy countries follow.
 fn countries(jp: (Int, Int), kr: (Int, Int), cn: (Int, Int)) -> List<Case> {
   cases_of(
-    groups("country=", "JP", jp.0, jp.1)
-      + groups("country=", "KR", kr.0, kr.1)
-      + groups("country=", "CN", cn.0, cn.1)
-      + groups("country=", "US GB DE FR", 24, 800),
+    blocks_of("country=", "JP", jp.0, jp.1)
+      + blocks_of("country=", "KR", kr.0, kr.1)
+      + blocks_of("country=", "CN", cn.0, cn.1)
+      + blocks_of("country=", "US GB DE FR", 24, 800),
     "c",
   )
 }
@@ -37,11 +32,11 @@ test "equal rates go in byte order" {
 
 fn flats_and_houses() -> List<Case> {
   cases_of(
-    groups("kind=flat country=", "JP", 80, 100)
-      + groups("kind=flat country=", "KR", 95, 100)
-      + groups("kind=house country=", "JP KR", 8, 400)
-      + groups("kind=flat country=", "US GB DE FR", 3, 150)
-      + groups("kind=house country=", "US GB DE FR", 12, 600),
+    blocks_of("kind=flat country=", "JP", 80, 100)
+      + blocks_of("kind=flat country=", "KR", 95, 100)
+      + blocks_of("kind=house country=", "JP KR", 8, 400)
+      + blocks_of("kind=flat country=", "US GB DE FR", 3, 150)
+      + blocks_of("kind=house country=", "US GB DE FR", 12, 600),
     "c",
   )
 }
@@ -54,10 +49,10 @@ test "an entry counts just the cases that meet the whole condition" {
 
 fn countries_below_ocr() -> List<Case> {
   cases_of(
-    groups("source=ocr country=", "KR US", 147, 150)
-      + groups("source=web country=", "JP", 220, 400)
-      + groups("source=web country=", "KR", 200, 400)
-      + groups("source=web country=", "US GB", 40, 2000),
+    blocks_of("source=ocr country=", "KR US", 147, 150)
+      + blocks_of("source=web country=", "JP", 220, 400)
+      + blocks_of("source=web country=", "KR", 200, 400)
+      + blocks_of("source=web country=", "US GB", 40, 2000),
     "c",
   )
 }
@@ -90,8 +85,8 @@ test "for regressions, the steepest rise comes first" {
 test "cases that got fixed count against a category's rise" {
   cases = cases_of(
     [Block { attributes: "country=JP", size: 200, failed: 120, fixed: 40 }]
-      + groups("country=", "KR", 100, 200)
-      + groups("country=", "US GB", 24, 800)
+      + blocks_of("country=", "KR", 100, 200)
+      + blocks_of("country=", "US GB", 24, 800)
   )
 
   spot = only_spot(search(cases, :regressions))
@@ -100,14 +95,14 @@ test "cases that got fixed count against a category's rise" {
 
 test "each set's entries stay together, in the order of the terms" {
   cases = cases_of(
-    groups("country=JP source=", "api", 160, 200)
-      + groups("country=JP source=", "ocr", 180, 200)
-      + groups("country=JP source=", "web csv", 4, 200)
-      + groups("country=KR source=", "api", 140, 200)
-      + groups("country=KR source=", "ocr", 170, 200)
-      + groups("country=KR source=", "web csv", 4, 200)
-      + groups("country=US source=", "api ocr web csv", 4, 200)
-      + groups("country=GB source=", "api ocr web csv", 4, 200),
+    blocks_of("country=JP source=", "api", 160, 200)
+      + blocks_of("country=JP source=", "ocr", 180, 200)
+      + blocks_of("country=JP source=", "web csv", 4, 200)
+      + blocks_of("country=KR source=", "api", 140, 200)
+      + blocks_of("country=KR source=", "ocr", 170, 200)
+      + blocks_of("country=KR source=", "web csv", 4, 200)
+      + blocks_of("country=US source=", "api ocr web csv", 4, 200)
+      + blocks_of("country=GB source=", "api ocr web csv", 4, 200),
     "c",
   )
 
@@ -136,9 +131,9 @@ test "a category with no held-back cases still has its entry" {
 
 fn all_but_web() -> List<Case> {
   cases_of(
-    groups("source=", "ocr", 900, 1000)
-      + groups("source=", "api", 600, 1000)
-      + groups("source=", "web", 60, 3000),
+    blocks_of("source=", "ocr", 900, 1000)
+      + blocks_of("source=", "api", 600, 1000)
+      + blocks_of("source=", "web", 60, 3000),
     "c",
   )
 }

@@ -2,17 +2,17 @@
 import random
 import weakspots { Goal, Options }
 import /bench/speed { ordinary }
-import /src/helpers { Block }
-import ./missing_spots { flagged, group }
+import /src/helpers { Block, block }
+import ./missing_spots { flagged }
 import ./searching { Seed, conditions_in, search, search_blocks, share }
 
 fn flags(count: Size) -> List<Text> { List.filled_by(count, n => "t{n} is present") }
 
 // Some flagged groups, then a locale that never fails, and 49 that sometimes do.
 fn locales(flag_count: Size, healthy_size: Int = 400) -> List<Block> {
-  List.filled_by(flag_count, n => group("t{n}=yes locale=l{n + 1}", 200 - 5 * n, 200))
-    + [group("locale=l0", 0, healthy_size)]
-    + List.filled_by(49, n => group("locale=l{n + 1}", 60, 400))
+  List.filled_by(flag_count, n => block("t{n}=yes locale=l{n + 1}", 200 - 5 * n, 200))
+    + [block("locale=l0", 0, healthy_size)]
+    + List.filled_by(49, n => block("locale=l{n + 1}", 60, 400))
 }
 
 test "a broad spot doesn't take the last place from a small one" {
@@ -47,14 +47,14 @@ test "a spot with exactly nine tenths of the cases isn't broad" {
 }
 
 test "a cut-off can be broad too" {
-  blocks = [group("t0=yes length=50", 200, 200)]
-    + List.filled_by(100, length => group("length={length}", if length < 4 { 0 } else { 40 }, 200))
+  blocks = [block("t0=yes length=50", 200, 200)]
+    + List.filled_by(100, length => block("length={length}", if length < 4 { 0 } else { 40 }, 200))
   report = search_blocks(blocks, each(Goal.all), Options { max_spots: 1, seed: u64(each(0..20)) })
   expect conditions_in(report) == flags(1) and share(report.spots[0].rest) == "3840/20000"
 }
 
 test "a spot with four fifths of the cases is kept for its extra failures" {
-  blocks = flagged(5, 60, 60) + [group("source=ocr", 2400, 8000), group("source=web", 17, 1700)]
+  blocks = flagged(5, 60, 60) + [block("source=ocr", 2400, 8000), block("source=web", 17, 1700)]
   report = search_blocks(blocks, each(Goal.all), Options { seed: u64(each(0..20)) })
   expect report.spots.size == 5 and conditions_in(report)[..4].all(found => flags(5).has(found))
   expect "{report.spots[4].condition}" == `source = "ocr"`
@@ -103,8 +103,8 @@ test "a large spot is the first to be kept, or the last if it's broad" (
   var blocks = List<Block>()
   for n in 0..10 {
     (large, healthy) = sides(wording, n)
-    blocks.append([group(large, 90, 300), group(healthy, 0, healthy_tens)])
-    if small_sizes.get(n) is some(size) { blocks.push(group("{large} t{n}=yes", size, size)) }
+    blocks.append([block(large, 90, 300), block(healthy, 0, healthy_tens)])
+    if small_sizes.get(n) is some(size) { blocks.push(block("{large} t{n}=yes", size, size)) }
   }
 
   large_size = 3000 + small_sizes.sum()
@@ -118,10 +118,10 @@ test "a large spot is the first to be kept, or the last if it's broad" (
 // The mild kind only stands out once the broad spot is set aside.
 test "a broad spot and a mild one don't end the search before a severe one is found" {
   blocks = [
-    group("source=web kind=mild", 320, 1000),
-    group("source=web t0=yes", 40, 40),
-    group("source=web", 0, 2000),
-    group("source=ocr", 9600, 32_000),
+    block("source=web kind=mild", 320, 1000),
+    block("source=web t0=yes", 40, 40),
+    block("source=web", 0, 2000),
+    block("source=ocr", 9600, 32_000),
   ]
 
   report = search_blocks(blocks, each(Goal.all), Options { max_spots: 1, seed: u64(each(0..5)) })
@@ -138,8 +138,8 @@ test "severe groups outside a broad spot are shown, however many mild ones are b
 ) {
   set_time_limit(120s)
   blocks = flagged(severe_count, 80, 80)
-    + List.filled_by(mild_count, n => group("source=web m{n}=yes", 360, 600))
-    + [group("source=web", 0, 2400), group("source=ocr", 24_000, 40_000)]
+    + List.filled_by(mild_count, n => block("source=web m{n}=yes", 360, 600))
+    + [block("source=web", 0, 2400), block("source=ocr", 24_000, 40_000)]
   report = search_blocks(blocks, goal, Options { max_spots: severe_count, seed: u64(seed) })
   expect conditions_in(report).sorted() == flags(severe_count)
 }

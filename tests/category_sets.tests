@@ -1,25 +1,16 @@
 // Checks when several weak categories are named as one spot.
 import random
-import weakspots { Case, Condition, Goal, Options, Report, Term }
-import /src/helpers { Block, cases_of }
+import weakspots { Case, Goal, Options, Report, Term }
+import /src/helpers { Block, block, blocks_of, cases_of, set_of }
 import ./searching { conditions_in, search_blocks, share }
-
-// Returns a block for each word in `endings`, which completes its attributes.
-fn groups(start: Str, endings: Str, failed: Int, size: Int) -> List<Block> {
-  endings.words().map(ending => Block { attributes: "{start}{ending}", size, failed })
-}
 
 // Returns words such as "l00 l01 l02".
 fn locales(from: Int, to: Int) -> Text {
   List.filled_by(to - from, at => "l{(from + at).zero_pad(2)}").join(" ")
 }
 
-fn set_of(attribute: Str, words: Str) -> Condition {
-  Condition { terms: [Term { attribute, test: :one_of(words.words().map(word => Text(word))) }] }
-}
-
 fn seven_countries() -> List<Block> {
-  groups("country=", "JP KR CN", 100, 200) + groups("country=", "US GB DE FR", 24, 800)
+  blocks_of("country=", "JP KR CN", 100, 200) + blocks_of("country=", "US GB DE FR", 24, 800)
 }
 
 test "equally weak countries share a spot, whose set counts as one term" {
@@ -37,9 +28,9 @@ test "with max_categories 1, each country has its own spot" {
 
 test "categories below min_size make a spot together, without one that too few cases have" {
   report = search_blocks(
-    groups("locale=", locales(0, 6), 18, 24)
-      + groups("locale=", locales(6, 60), 0, 24)
-      + groups("locale=", "zz", 4, 4),
+    blocks_of("locale=", locales(0, 6), 18, 24)
+      + blocks_of("locale=", locales(6, 60), 0, 24)
+      + blocks_of("locale=", "zz", 4, 4),
     each(Goal.all),
   )
 
@@ -49,10 +40,10 @@ test "categories below min_size make a spot together, without one that too few c
 
 test "a set is one term of a longer condition" {
   report = search_blocks(
-    groups("kind=flat country=", "JP KR CN", 23, 25)
-      + groups("kind=house country=", "JP KR CN", 4, 200)
-      + groups("kind=flat country=", "US GB DE FR", 3, 150)
-      + groups("kind=house country=", "US GB DE FR", 12, 600),
+    blocks_of("kind=flat country=", "JP KR CN", 23, 25)
+      + blocks_of("kind=house country=", "JP KR CN", 4, 200)
+      + blocks_of("kind=flat country=", "US GB DE FR", 3, 150)
+      + blocks_of("kind=house country=", "US GB DE FR", 12, 600),
     each(Goal.all),
   )
 
@@ -64,10 +55,10 @@ test "a set is one term of a longer condition" {
 }
 
 test "a set leaves out a healthy source, and without that source the != stays" {
-  blocks = groups("source=", "ocr", 900, 1000)
-    + groups("source=", "api", 600, 1000)
-    + groups("source=", "web", 60, 3000)
-  report = search_blocks(blocks + groups("source=", "csv", 4, 200))
+  blocks = blocks_of("source=", "ocr", 900, 1000)
+    + blocks_of("source=", "api", 600, 1000)
+    + blocks_of("source=", "web", 60, 3000)
+  report = search_blocks(blocks + blocks_of("source=", "csv", 4, 200))
   expect conditions_in(report) == [`source in ("api", "ocr")`]
   expect [report.spots[0].counts, report.spots[0].rest].map(share) == ["1500/2000", "64/3200"]
   expect conditions_in(search_blocks(blocks)) == [`source != "web"`]
@@ -75,9 +66,9 @@ test "a set leaves out a healthy source, and without that source the != stays" {
 
 test "severe countries and mild ones get a set each" {
   report = search_blocks(
-    groups("country=", "JP KR", 270, 300)
-      + groups("country=", "DE FR", 180, 600)
-      + groups("country=", "US GB", 60, 3000)
+    blocks_of("country=", "JP KR", 270, 300)
+      + blocks_of("country=", "DE FR", 180, 600)
+      + blocks_of("country=", "US GB", 60, 3000)
   )
 
   expect conditions_in(report) == [`country in ("JP", "KR")`, `country in ("DE", "FR")`]
@@ -94,9 +85,9 @@ test "a country that was already weak stays out of a regression" {
 
 test "a != gives way however few cases its healthy category has" {
   report = search_blocks(
-    groups("source=", "ocr api", 700, 1000)
-      + groups("source=", "web", 60, 3000)
-      + groups("source=", "csv", 0, each(4, 12, 40)),
+    blocks_of("source=", "ocr api", 700, 1000)
+      + blocks_of("source=", "web", 60, 3000)
+      + blocks_of("source=", "csv", 0, each(4, 12, 40)),
     each(Goal.all),
   )
 
@@ -105,9 +96,9 @@ test "a != gives way however few cases its healthy category has" {
 
 test "a != stays if a set would only lose weak cases" {
   report = search_blocks(
-    groups("source=", "ocr api", 700, 1000)
-      + groups("source=", "web", 60, 3000)
-      + groups("source=", "fax", 4, 4)
+    blocks_of("source=", "ocr api", 700, 1000)
+      + blocks_of("source=", "web", 60, 3000)
+      + blocks_of("source=", "fax", 4, 4)
   )
 
   expect conditions_in(report) == [`source != "web"`]
@@ -116,9 +107,9 @@ test "a != stays if a set would only lose weak cases" {
 test "a != gives way to several sets, if it has a healthy category and they have room" {
   (csv_size, max_spots) = (each(0, 200), each(1, 2))
   report = search_blocks(
-    groups("source=", locales(0, 12), 100, 200)
-      + groups("source=", "web", 60, 3000)
-      + groups("source=", "csv", 0, csv_size),
+    blocks_of("source=", locales(0, 12), 100, 200)
+      + blocks_of("source=", "web", 60, 3000)
+      + blocks_of("source=", "csv", 0, csv_size),
     options: Options { max_spots },
   )
 
@@ -131,20 +122,20 @@ test "a != gives way to several sets, if it has a healthy category and they have
 
 test "a != stays if its first set would barely stand out from its other weak categories" {
   report = search_blocks(
-    groups("source=", locales(0, 12), 68, 200)
-      + groups("source=", "web", 6, 210)
-      + groups("source=", "csv", 6, 150)
+    blocks_of("source=", locales(0, 12), 68, 200)
+      + blocks_of("source=", "web", 6, 210)
+      + blocks_of("source=", "csv", 6, 150)
   )
   expect conditions_in(report) == [`source != "web"`]
 }
 
 test "a term that only kept a healthy category out of a != goes with it" {
   report = search_blocks(
-    groups("kind=flat source=", "ocr api", 700, 1000)
-      + groups("kind=house source=", "ocr api", 0, 60)
-      + groups("kind=flat source=", "web", 60, 3000)
-      + groups("kind=flat source=", "csv", 0, 40)
-      + groups("kind=house source=", "csv", 40, 2000)
+    blocks_of("kind=flat source=", "ocr api", 700, 1000)
+      + blocks_of("kind=house source=", "ocr api", 0, 60)
+      + blocks_of("kind=flat source=", "web", 60, 3000)
+      + blocks_of("kind=flat source=", "csv", 0, 40)
+      + blocks_of("kind=house source=", "csv", 40, 2000)
   )
 
   expect conditions_in(report) == [`source in ("api", "ocr")`]
@@ -152,32 +143,28 @@ test "a term that only kept a healthy category out of a != goes with it" {
 
 type Hundreds = Int where 2 <= it <= 20
 
-fn country(name: Str, hundreds: Int, percent: Int) -> Block {
-  Block { attributes: "country={name}", size: 100 * hundreds, failed: percent * hundreds }
-}
-
 test "severe categories stay apart from mild ones, whatever their sizes" (
   sizes: [Hundreds; 4],
   has_one_healthy: Bool,
   goal: Goal,
 ) {
   weak: List<Block> = [
-    country("JP", sizes[0], 90),
-    country("KR", sizes[1], 90),
-    country("DE", sizes[2], 30),
-    country("FR", sizes[3], 30),
+    block("country=JP", 90 * sizes[0], 100 * sizes[0]),
+    block("country=KR", 90 * sizes[1], 100 * sizes[1]),
+    block("country=DE", 30 * sizes[2], 100 * sizes[2]),
+    block("country=FR", 30 * sizes[3], 100 * sizes[3]),
   ]
 
-  healthy = groups("country=", if has_one_healthy { "US" } else { "US GB" }, 40, 2000)
+  healthy = blocks_of("country=", if has_one_healthy { "US" } else { "US GB" }, 40, 2000)
   expect conditions_in(search_blocks(weak + healthy, goal))
     == [`country in ("JP", "KR")`, `country in ("DE", "FR")`]
 }
 
 test "a small category joins a large one that fails as often" {
   report = search_blocks(
-    groups("locale=", "ja", 1000, 2000)
-      + groups("locale=", "ko", 12, 24)
-      + groups("locale=", locales(0, 60), 1, 50)
+    blocks_of("locale=", "ja", 1000, 2000)
+      + blocks_of("locale=", "ko", 12, 24)
+      + blocks_of("locale=", locales(0, 60), 1, 50)
   )
 
   expect conditions_in(report) == [`locale in ("ja", "ko")`]
@@ -185,9 +172,9 @@ test "a small category joins a large one that fails as often" {
 
 test "a set doesn't take the place of one category that picks the same cases" {
   report = search_blocks(
-    groups("region=asia country=", "JP KR CN", 100, 200)
-      + groups("region=europe country=", "GB DE FR", 24, 800)
-      + groups("region=america country=", "US CA", 24, 800)
+    blocks_of("region=asia country=", "JP KR CN", 100, 200)
+      + blocks_of("region=europe country=", "GB DE FR", 24, 800)
+      + blocks_of("region=america country=", "US CA", 24, 800)
   )
 
   expect conditions_in(report) == [`region = "asia"`]
@@ -195,14 +182,14 @@ test "a set doesn't take the place of one category that picks the same cases" {
 
 test "a set doesn't hide the different spots that make its categories weak" {
   report = search_blocks(
-    groups("country=JP kind=", "flat", 180, 200)
-      + groups("country=JP kind=", "house shop", 2, 100)
-      + groups("country=KR kind=", "house", 178, 200)
-      + groups("country=KR kind=", "flat shop", 2, 100)
-      + groups("country=CN kind=", "shop", 176, 200)
-      + groups("country=CN kind=", "flat house", 2, 100)
-      + groups("country=US kind=", "flat house shop", 40, 2000)
-      + groups("country=GB kind=", "flat house shop", 40, 2000)
+    blocks_of("country=JP kind=", "flat", 180, 200)
+      + blocks_of("country=JP kind=", "house shop", 2, 100)
+      + blocks_of("country=KR kind=", "house", 178, 200)
+      + blocks_of("country=KR kind=", "flat shop", 2, 100)
+      + blocks_of("country=CN kind=", "shop", 176, 200)
+      + blocks_of("country=CN kind=", "flat house", 2, 100)
+      + blocks_of("country=US kind=", "flat house shop", 40, 2000)
+      + blocks_of("country=GB kind=", "flat house shop", 40, 2000)
   )
 
   expect conditions_in(report) == [
@@ -214,10 +201,10 @@ test "a set doesn't hide the different spots that make its categories weak" {
 
 test "a country that's only weak through a spot above stays out, and the others are reported" {
   report = search_blocks(
-    groups("source=ocr country=", each("BR US", "BR"), 147, 150)
-      + groups("source=web country=", "JP KR CN", 200, 400)
-      + groups("source=web country=", "BR", 3, 150)
-      + groups("source=web country=", "US GB", 40, 2000),
+    blocks_of("source=ocr country=", each("BR US", "BR"), 147, 150)
+      + blocks_of("source=web country=", "JP KR CN", 200, 400)
+      + blocks_of("source=web country=", "BR", 3, 150)
+      + blocks_of("source=web country=", "US GB", 40, 2000),
     each(Goal.all),
     Options { max_terms: each(1, 3) },
   )
@@ -228,22 +215,22 @@ test "a country that's only weak through a spot above stays out, and the others 
 
 test "a != gives way if one of its categories is only weak through a spot above" {
   report = search_blocks(
-    groups("source=ocr country=", "BR US", 147, 150)
-      + groups("source=web country=", "JP KR CN", 200, 400)
-      + groups("source=web country=", "BR", 3, 150)
-      + groups("source=web country=", "US", 80, 4000)
+    blocks_of("source=ocr country=", "BR US", 147, 150)
+      + blocks_of("source=web country=", "JP KR CN", 200, 400)
+      + blocks_of("source=web country=", "BR", 3, 150)
+      + blocks_of("source=web country=", "US", 80, 4000)
   )
 
   expect conditions_in(report) == [`source = "ocr"`, `country in ("CN", "JP", "KR")`]
 }
 
 test "more weak categories than a set holds take no more places than they need" {
-  blocks = groups("kind=flat locale=", "l00", 200, 200)
-    + groups("kind=house locale=", "l00", 100, 200)
-    + groups("kind=flat locale=", locales(1, 20), 45, 100)
-    + groups("kind=house locale=", locales(1, 20), 45, 100)
-    + groups("kind=flat locale=", locales(20, 60), 4, 200)
-    + groups("kind=house locale=", locales(20, 60), 4, 200)
+  blocks = blocks_of("kind=flat locale=", "l00", 200, 200)
+    + blocks_of("kind=house locale=", "l00", 100, 200)
+    + blocks_of("kind=flat locale=", locales(1, 20), 45, 100)
+    + blocks_of("kind=house locale=", locales(1, 20), 45, 100)
+    + blocks_of("kind=flat locale=", locales(20, 60), 4, 200)
+    + blocks_of("kind=house locale=", locales(20, 60), 4, 200)
   spots = search_blocks(blocks, options: Options { seed: each(0, 1, 2) }).spots
   expect "{spots[0].condition}" == `kind = "flat" and locale = "l00"`
   expect spots.size == 4 and spots.sum(spot => spot.new.cases) == 4200
@@ -251,9 +238,9 @@ test "more weak categories than a set holds take no more places than they need" 
 
 test "a set isn't broken up by an attribute that merely goes with its worst category" {
   report = search_blocks(
-    groups("source=ocr scanned=", "yes no", 450, 500)
-      + groups("scanned=no source=", "api", 600, 1000)
-      + groups("scanned=no source=", "web csv", 40, 2000)
+    blocks_of("source=ocr scanned=", "yes no", 450, 500)
+      + blocks_of("scanned=no source=", "api", 600, 1000)
+      + blocks_of("scanned=no source=", "web csv", 40, 2000)
   )
 
   expect conditions_in(report) == [`source in ("api", "ocr")`]
@@ -262,9 +249,9 @@ test "a set isn't broken up by an attribute that merely goes with its worst cate
 test "a category that a spot above takes in whole stays out, and the others are reported" {
   others = each("JP", "JP KR CN")
   report = search_blocks(
-    groups("source=ocr country=", "BR US", 80, 100)
-      + groups("source=web country=", others, 400, 800)
-      + groups("source=web country=", "US GB", 40, 2000),
+    blocks_of("source=ocr country=", "BR US", 80, 100)
+      + blocks_of("source=web country=", others, 400, 800)
+      + blocks_of("source=web country=", "US GB", 40, 2000),
     each(Goal.all),
   )
 
@@ -274,10 +261,10 @@ test "a category that a spot above takes in whole stays out, and the others are 
 
 test "a category that's only weak beside a spot below doesn't take the others down with it" {
   report = search_blocks(
-    groups("source=web country=", "JP KR", 168, 400)
-      + groups("source=web country=", "CN", 100, 400)
-      + groups("source=api country=", "US GB", 900, 3000)
-      + groups("source=web country=", "US GB", 40, 2000)
+    blocks_of("source=web country=", "JP KR", 168, 400)
+      + blocks_of("source=web country=", "CN", 100, 400)
+      + blocks_of("source=api country=", "US GB", 900, 3000)
+      + blocks_of("source=web country=", "US GB", 40, 2000)
   )
 
   expect conditions_in(report) == [`country in ("JP", "KR")`, `source = "api"`, `country = "CN"`]
@@ -285,9 +272,9 @@ test "a category that's only weak beside a spot below doesn't take the others do
 
 test "the same sets are tried, whether or not the held-back cases confirm the spot above" {
   cases = cases_of(
-    groups("source=ocr country=", "BR US", 80, 100)
-      + groups("source=web country=", "JP KR", 400, 800)
-      + groups("source=web country=", "US GB", 40, 2000)
+    blocks_of("source=ocr country=", "BR US", 80, 100)
+      + blocks_of("source=web country=", "JP KR", 400, 800)
+      + blocks_of("source=web country=", "US GB", 40, 2000)
   )
 
   var mended = copy cases

@@ -1,15 +1,15 @@
 // Checks what's reported below a severe weak spot.
 import random
 import weakspots { Case, Goal, Options, Report }
-import /src/helpers { Block, cases_of }
+import /src/helpers { Block, block, cases_of }
 import ./searching { conditions_in, search_blocks, share }
 
 fn four_sources(api_failed: Int) -> List<Block> {
   [
-    Block { attributes: "source=ocr", size: 1000, failed: 900 },
-    Block { attributes: "source=api", size: 1000, failed: api_failed },
-    Block { attributes: "source=web", size: 1000, failed: 20 },
-    Block { attributes: "source=csv", size: 1000, failed: 20 },
+    block("source=ocr", 900, 1000),
+    block("source=api", api_failed, 1000),
+    block("source=web", 20, 1000),
+    block("source=csv", 20, 1000),
   ]
 }
 
@@ -44,9 +44,9 @@ test "only a spot below another prints its new cases and those left" {
 test "a spot that's dropped for max_spots sets no cases aside" {
   // The api has the most extra failures, but it only stands out once ocr is set aside.
   blocks = [
-    Block { attributes: "source=ocr", size: 400, failed: 400 },
-    Block { attributes: "source=api", size: 2000, failed: 600 },
-    Block { attributes: "source=web", size: 1200, failed: 0 },
+    block("source=ocr", 400, 400),
+    block("source=api", 600, 2000),
+    block("source=web", 0, 1200),
   ]
 
   expect conditions_in(search_blocks(blocks)) == [`source = "ocr"`, `source = "api"`]
@@ -57,9 +57,9 @@ test "a spot that's dropped for max_spots sets no cases aside" {
 test "a spot has to leave min_size cases" {
   web_size = each(29, 30)
   report = search_blocks([
-    Block { attributes: "source=ocr", size: 1000, failed: 900 },
-    Block { attributes: "source=api", size: 1000, failed: 380 },
-    Block { attributes: "source=web", size: web_size, failed: 0 },
+    block("source=ocr", 900, 1000),
+    block("source=api", 380, 1000),
+    block("source=web", 0, web_size),
   ])
 
   expect conditions_in(report).join(", ")
@@ -77,23 +77,24 @@ type SeverePercent = Int where 70 <= it <= 100
 type MildPercent = Int where 25 <= it <= 50
 type SourceCount = Int where 1 <= it <= 3
 
-fn block(attributes: Str, hundreds: Int, percent: Int) -> Block {
-  Block { attributes, size: 100 * hundreds, failed: percent * hundreds }
-}
-
 // The first spot may take in both weak sources. If it doesn't, the mild one has to get its own.
 test "a mild source is reported whatever severe one is above it, and no healthy one in its place" (
-  severe: (Hundreds, SeverePercent),
-  mild: (Hundreds, MildPercent),
+  severe_hundreds: Hundreds,
+  severe_percent: SeverePercent,
+  mild_hundreds: Hundreds,
+  mild_percent: MildPercent,
   healthy: [Hundreds; 3],
   healthy_count: SourceCount,
   goal: Goal,
 ) {
   weak: List<Block> = [
-    block("source=severe", severe.0, severe.1),
-    block("source=mild", mild.0, mild.1),
+    block("source=severe", severe_percent * severe_hundreds, 100 * severe_hundreds),
+    block("source=mild", mild_percent * mild_hundreds, 100 * mild_hundreds),
   ]
-  others = List.filled_by(healthy_count, at => block("source=healthy{at}", healthy[at], 2))
+  others = List.filled_by(
+    healthy_count,
+    at => block("source=healthy{at}", 2 * healthy[at], 100 * healthy[at]),
+  )
   report = search_blocks(weak + others, goal)
   expect cases_of(weak).all(case => report.spots[0].condition.matches(case))
     or conditions_in(report) == [`source = "severe"`, `source = "mild"`]
@@ -102,10 +103,10 @@ test "a mild source is reported whatever severe one is above it, and no healthy 
 test "rural houses are reported beside more rural flats, if they fail too" {
   houses_failed = each(250, 5)
   report = search_blocks([
-    Block { attributes: "area=rural kind=flat", size: 600, failed: 588 },
-    Block { attributes: "area=rural kind=house", size: 500, failed: houses_failed },
-    Block { attributes: "area=urban kind=flat", size: 1000, failed: 10 },
-    Block { attributes: "area=urban kind=house", size: 1000, failed: 10 },
+    block("area=rural kind=flat", 588, 600),
+    block("area=rural kind=house", houses_failed, 500),
+    block("area=urban kind=flat", 10, 1000),
+    block("area=urban kind=house", 10, 1000),
   ])
 
   if houses_failed == 5 {
@@ -124,20 +125,23 @@ type HighPercent = Int where 90 <= it <= 100
 
 // The severe spot is either the flats among the rural cases, or all the flats.
 test "a mild group's failures are explained, however much of its spot a severe one takes up" (
-  flats: (ManyHundreds, HighPercent),
-  houses: (Hundreds, MildPercent),
+  flat_hundreds: ManyHundreds,
+  flat_percent: HighPercent,
+  house_hundreds: Hundreds,
+  house_percent: MildPercent,
   are_urban_flats_weak: Bool,
   goal: Goal,
 ) {
   weak: List<Block> = [
-    block("area=rural kind=flat", flats.0, flats.1),
-    block("area=rural kind=house", houses.0, houses.1),
+    block("area=rural kind=flat", flat_percent * flat_hundreds, 100 * flat_hundreds),
+    block("area=rural kind=house", house_percent * house_hundreds, 100 * house_hundreds),
   ]
 
+  urban_percent = if are_urban_flats_weak { flat_percent } else { 1 }
   report = search_blocks(
     weak + [
-      block("area=urban kind=flat", 10, if are_urban_flats_weak { flats.1 } else { 1 }),
-      block("area=urban kind=house", 10, 1),
+      block("area=urban kind=flat", 10 * urban_percent, 1000),
+      block("area=urban kind=house", 10, 1000),
     ],
     goal,
   )
@@ -147,9 +151,9 @@ test "a mild group's failures are explained, however much of its spot a severe o
 
 test "a second name for nearly the same cases isn't reported" {
   found = conditions_in(search_blocks([
-    Block { attributes: "source=ocr scanned=yes", size: 600, failed: 600 },
-    Block { attributes: "source=web scanned=yes", size: 29, failed: 15 },
-    Block { attributes: "source=web scanned=no", size: 3000, failed: 30 },
+    block("source=ocr scanned=yes", 600, 600),
+    block("source=web scanned=yes", 15, 29),
+    block("source=web scanned=no", 30, 3000),
   ]))
 
   expect found == [`source = "ocr"`] or found == [`scanned = "yes"`]
@@ -157,7 +161,7 @@ test "a second name for nearly the same cases isn't reported" {
 
 test "one slope doesn't fill the report" {
   blocks = List.filled_by(100, length => {
-    block("length={length}", 1, if length < 60 { 1 } else if length < 70 { 30 } else { 90 })
+    block("length={length}", if length < 60 { 1 } else if length < 70 { 30 } else { 90 }, 100)
   })
 
   expect conditions_in(search_blocks(blocks)) == ["length >= 70"]
@@ -188,11 +192,11 @@ test "noise beside a severe spot is seldom reported" {
 
 test "flats that are all rural are called rural" {
   report = search_blocks([
-    Block { attributes: "area=rural kind=flat", size: 300, failed: 285 },
-    Block { attributes: "area=rural kind=house", size: 600, failed: 6 },
-    Block { attributes: "area=urban kind=flat", size: 2000, failed: 20 },
-    Block { attributes: "area=urban kind=house", size: 900, failed: 9 },
-    Block { attributes: "area=suburban kind=house", size: 100, failed: 1 },
+    block("area=rural kind=flat", 285, 300),
+    block("area=rural kind=house", 6, 600),
+    block("area=urban kind=flat", 20, 2000),
+    block("area=urban kind=house", 9, 900),
+    block("area=suburban kind=house", 1, 100),
   ])
 
   expect conditions_in(report) == [`area = "rural" and kind = "flat"`]
@@ -208,15 +212,18 @@ test "a spot in one category is named with =, whatever other categories it could
   goal: Goal,
 ) {
   var blocks: List<Block> = [
-    block("area=rural kind=flat", sizes[0], 80),
-    block("area=rural kind=house", sizes[1], 1),
-    block("area=urban kind=flat", sizes[2], 1),
-    block("area=urban kind=house", sizes[3], 1),
-    block("area=suburban kind=house", suburban_houses, 1),
+    block("area=rural kind=flat", 80 * sizes[0], 100 * sizes[0]),
+    block("area=rural kind=house", sizes[1], 100 * sizes[1]),
+    block("area=urban kind=flat", sizes[2], 100 * sizes[2]),
+    block("area=urban kind=house", sizes[3], 100 * sizes[3]),
+    block("area=suburban kind=house", suburban_houses, 100 * suburban_houses),
   ]
 
-  if has_shops { blocks.push(block("area=urban kind=shop", urban_shops, 1)) }
-  if is_below_another { blocks.push(block("source=ocr", 20, 100)) }
+  if has_shops {
+    blocks.push(block("area=urban kind=shop", urban_shops, 100 * urban_shops))
+  }
+
+  if is_below_another { blocks.push(block("source=ocr", 2000, 2000)) }
   found = conditions_in(search_blocks(blocks, goal))
   expect found.size == 1 + Int(is_below_another)
   expect found.last() == `area = "rural" and kind = "flat"`
@@ -225,15 +232,15 @@ test "a spot in one category is named with =, whatever other categories it could
 test "groups with too few new cases don't crowd out a milder spot" {
   // Each batch is large, but all except 29 of its cases are in the severe spot.
   var blocks: List<Block> = [
-    block("source=ocr batch=other", 10, 100),
-    Block { attributes: "source=web batch=weak", size: 100, failed: 45 },
-    block("source=web batch=fine", 80, 1),
-    block("source=web batch=good", 80, 1),
+    block("source=ocr batch=other", 1000, 1000),
+    block("source=web batch=weak", 45, 100),
+    block("source=web batch=fine", 80, 8000),
+    block("source=web batch=good", 80, 8000),
   ]
 
   for n in 0..20 {
-    blocks.push(block("source=ocr batch=b{n}", 1, 100))
-    blocks.push(Block { attributes: "source=web batch=b{n}", size: 29, failed: 29 })
+    blocks.push(block("source=ocr batch=b{n}", 100, 100))
+    blocks.push(block("source=web batch=b{n}", 29, 29))
   }
 
   expect conditions_in(search_blocks(blocks, options: Options { max_categories: 1 }))
@@ -243,11 +250,11 @@ test "groups with too few new cases don't crowd out a milder spot" {
 test "a cut-off is widened if it would add too few cases to the spots above" {
   report = search_blocks(
     [
-      block("source=ocr length=1", 10, 100),
-      block("source=ocr length=3", 10, 100),
-      Block { attributes: "source=web length=3", size: 250, failed: 250 },
-      block("source=web length=2", 2, 2),
-      block("source=web length=1", 40, 2),
+      block("source=ocr length=1", 1000, 1000),
+      block("source=ocr length=3", 1000, 1000),
+      block("source=web length=3", 250, 250),
+      block("source=web length=2", 4, 200),
+      block("source=web length=1", 80, 4000),
     ],
     options: Options { min_size: 300 },
   )
@@ -258,10 +265,10 @@ test "a cut-off is widened if it would add too few cases to the spots above" {
 test "a spot still has to beat a simpler part that takes in a severe spot" {
   ocr_area = each("rural", "urban")
   report = search_blocks([
-    block("source=ocr area={ocr_area} kind=house", 10, 100),
-    block("source=web area=rural kind=flat", 3, 30),
-    block("source=web area=rural kind=house", 25, 1),
-    block("source=web area=urban kind=flat", 25, 1),
+    block("source=ocr area={ocr_area} kind=house", 1000, 1000),
+    block("source=web area=rural kind=flat", 90, 300),
+    block("source=web area=rural kind=house", 25, 2500),
+    block("source=web area=urban kind=flat", 25, 2500),
   ])
 
   expect conditions_in(report).join(", ")

@@ -1,17 +1,13 @@
 // Checks that plain weak spots are shown, whatever is around them.
 import weakspots { Goal, Options }
-import /src/helpers { Block, cases_of }
+import /src/helpers { Block, block, cases_of }
 import ./searching { Seed, conditions_in, search_blocks, share }
-
-pub fn group(attributes: Str, failed: Int, size: Int) -> Block {
-  Block { attributes, size, failed }
-}
 
 fn japan_beside_ocr(failed: Int) -> List<Block> {
   [
-    group("source=ocr country=US", 2400, 8000),
-    group("source=web country=JP", failed, 1000),
-    group("source=web country=US", 10, 1000),
+    block("source=ocr country=US", 2400, 8000),
+    block("source=web country=JP", failed, 1000),
+    block("source=web country=US", 10, 1000),
   ]
 }
 
@@ -39,10 +35,10 @@ test "beside a large spot, weak groups are shown however often they fail" (
   seed: Seed,
 ) {
   blocks = [
-    group("source=ocr country=US kind=house", 4000, 8000),
-    group("source=web country=JP kind=house", 2 * japan, 200),
-    group("source=web country=US kind=flat", 2 * flats, 200),
-    group("source=web country=US kind=house", 12, 1200),
+    block("source=ocr country=US kind=house", 4000, 8000),
+    block("source=web country=JP kind=house", 2 * japan, 200),
+    block("source=web country=US kind=flat", 2 * flats, 200),
+    block("source=web country=US kind=house", 12, 1200),
   ]
 
   expect conditions_in(search_blocks(blocks, goal, Options { seed: u64(seed) })).sorted()
@@ -51,7 +47,7 @@ test "beside a large spot, weak groups are shown however often they fail" (
 
 // 100 cases for each length below `count`, of which `failed` gives the number that fail.
 fn lengths(count: Size, failed: fn(Int) -> Int) -> List<Block> {
-  List.filled_by(count, length => group("length={length}", failed(length), 100))
+  List.filled_by(count, length => block("length={length}", failed(length), 100))
 }
 
 test "one length that always fails is found without its neighbors" {
@@ -84,8 +80,8 @@ test "a narrow range that always fails is named exactly, wherever it lies" (
 test "a narrow range is found if it only fails for one small kind" {
   bad = each(3, 20, 36)
   blocks = List.filled_by(40, length => length).flat_map(length => [
-    group("kind=flat length={length}", if length == bad { 50 } else { 5 }, 50),
-    group("kind=house length={length}", if length == bad { 5 } else { 50 }, 500),
+    block("kind=flat length={length}", if length == bad { 50 } else { 5 }, 50),
+    block("kind=house length={length}", if length == bad { 5 } else { 50 }, 500),
   ])
 
   expect conditions_in(search_blocks(blocks, each(Goal.all)))
@@ -94,11 +90,11 @@ test "a narrow range is found if it only fails for one small kind" {
 
 test "a city that always fails is shown above its milder country" {
   blocks = [
-    group("country=JP city=Kyoto", 200, 200),
-    group("country=JP city=Tokyo", 600, 2000),
-    group("country=JP city=Osaka", 600, 2000),
-    group("country=US city=Boston", 40, 2000),
-    group("country=US city=Denver", 40, 2000),
+    block("country=JP city=Kyoto", 200, 200),
+    block("country=JP city=Tokyo", 600, 2000),
+    block("country=JP city=Osaka", 600, 2000),
+    block("country=US city=Boston", 40, 2000),
+    block("country=US city=Denver", 40, 2000),
   ]
 
   report = search_blocks(blocks, each(Goal.all), Options { seed: u64(each(0..20)) })
@@ -149,8 +145,8 @@ test "a severe group inside any spot is shown, and then what's around it" (
     (country, kind, length) = (n % 4, n / 4 % 2, n / 8)
     failed = if is_around(around, country, kind, length) { mild / 4 } else { 0 }
     common = "country=c{country} city=c{country} kind=k{kind} length={2 * length}"
-    blocks.push(group("{common} shop=yes source=web", failed, 25))
-    blocks.push(group("{common} shop=no source=ocr", failed, 25))
+    blocks.push(block("{common} shop=yes source=web", failed, 25))
+    blocks.push(block("{common} shop=no source=ocr", failed, 25))
   }
 
   // The last value that an attribute is given is the one that counts.
@@ -163,7 +159,7 @@ test "a severe group inside any spot is shown, and then what's around it" (
 
   for length in 10..20 {
     blocks.push(
-      group(
+      block(
         "country=c0 city=c0 kind=k0 length={2 * length} shop=yes source=web {difference}",
         10,
         10,
@@ -179,9 +175,9 @@ test "a severe group inside any spot is shown, and then what's around it" (
 
 test "a city that fails less than twice as often stays in its country's spot" {
   blocks = [
-    group("country=JP city=Kyoto", 100, 200),
-    group("country=JP city=Tokyo", 1200, 4000),
-    group("country=US city=Boston", 80, 4000),
+    block("country=JP city=Kyoto", 100, 200),
+    block("country=JP city=Tokyo", 1200, 4000),
+    block("country=US city=Boston", 80, 4000),
   ]
 
   report = search_blocks(blocks, each(Goal.all), Options { seed: u64(each(0..5)) })
@@ -191,9 +187,9 @@ test "a city that fails less than twice as often stays in its country's spot" {
 test "a city is only a regression of its own if its rise is the steep one" {
   was_failing = each(0, 140)
   var cases = cases_of([
-    group("country=JP city=Kyoto", 200, 200),
-    group("country=JP city=Tokyo", 1200, 4000),
-    group("country=US city=Boston", 80, 4000),
+    block("country=JP city=Kyoto", 200, 200),
+    block("country=JP city=Tokyo", 1200, 4000),
+    block("country=US city=Boston", 80, 4000),
   ])
 
   for edit case in cases[..was_failing] { case.passed_before = false }
@@ -202,19 +198,19 @@ test "a city is only a regression of its own if its rise is the steep one" {
 
 // Groups that each have an attribute of their own.
 pub fn flagged(count: Size, failed: Int, size: Int) -> List<Block> {
-  List.filled_by(count, n => group("source=web t{n}=yes", failed, size))
+  List.filled_by(count, n => block("source=web t{n}=yes", failed, size))
 }
 
 test "small spots don't push out the one with the most failures" {
   set_time_limit(120s)
   (blocks, new, left) = each(
     (
-      flagged(10, 200, 200) + [group("source=ocr", 1100, 5000), group("source=web", 300, 15_000)],
+      flagged(10, 200, 200) + [block("source=ocr", 1100, 5000), block("source=web", 300, 15_000)],
       "1100/5000",
       "1500/16200",
     ),
     (
-      flagged(25, 100, 100) + [group("source=ocr", 500, 2000), group("source=web", 600, 30_000)],
+      flagged(25, 100, 100) + [block("source=ocr", 500, 2000), block("source=web", 600, 30_000)],
       "500/2000",
       "2700/32100",
     ),
@@ -244,12 +240,12 @@ test "the spot with the most extra failures is kept, however many small ones the
     :range => "length=2"
   }
 
-  blocks = List.filled_by(count, n => group("{usual} t{n}=yes length={1 + n % 2 * 2}", 40, 40)) + [
-    group("{usual} {difference}", 160, 400),
-    group(usual, 50, 5000),
-    group("{usual} length=3", 50, 5000),
-    group("{usual} source=ocr", 100, 1000),
-    group("{usual} kind=flat", 100, 1000),
+  blocks = List.filled_by(count, n => block("{usual} t{n}=yes length={1 + n % 2 * 2}", 40, 40)) + [
+    block("{usual} {difference}", 160, 400),
+    block(usual, 50, 5000),
+    block("{usual} length=3", 50, 5000),
+    block("{usual} source=ocr", 100, 1000),
+    block("{usual} kind=flat", 100, 1000),
   ]
 
   report = search_blocks(blocks, goal, Options { max_spots, search_width: 8, seed: u64(seed) })
@@ -271,7 +267,7 @@ test "a severe end of a mild range is shown, and so is the rest of that range" {
 }
 
 test "a != that takes in many healthy kinds doesn't push out a weak kind" {
-  blocks = List.filled_by(1000, n => group("kind=k{n}", if n < 300 { 80 } else { 2 }, 100))
+  blocks = List.filled_by(1000, n => block("kind=k{n}", if n < 300 { 80 } else { 2 }, 100))
   report = search_blocks(blocks, each(Goal.all), Options { max_categories: 1 })
   expect report.spots.map(spot => share(spot.counts)) == List.filled(5, "80/100")
 }
