@@ -7,32 +7,32 @@ import ./search { is_promising, min_lift, plainest, promising, simplified }
 import ./table { Clause, Table, fewer_clauses_include, in_order }
 
 // Returns the lead's core, or the core of that and so on. It's the lead itself if there's none.
-pub fn innermost(search: Beam, lead: [Clause], rows: [Size], bar: Bar?) -> List<Clause> {
-  proved require search.table.has_rows(rows)
-  proved require search.is_well_formed(lead, search.options.max_terms)
+pub fn innermost(beam: Beam, lead: [Clause], rows: [Size], bar: Bar?) -> List<Clause> {
+  proved require beam.table.has_rows(rows)
+  proved require beam.is_well_formed(lead, beam.options.max_terms)
 
-  claim search.is_well_formed(result, search.options.max_terms)
+  claim beam.is_well_formed(result, beam.options.max_terms)
 
   var core = copy lead
-  for _ in rows { core = find_core(search, core, rows, bar) else break }
+  for _ in rows { core = find_core(beam, core, rows, bar) else break }
   core
 }
 
-fn find_core(search: Beam, lead: [Clause], rows: [Size], bar: Bar?) -> List<Clause>? {
-  proved require search.table.has_rows(rows) and search.table.has_clauses(lead)
+fn find_core(beam: Beam, lead: [Clause], rows: [Size], bar: Bar?) -> List<Clause>? {
+  proved require beam.table.has_rows(rows) and beam.table.has_clauses(lead)
 
-  claim if result is some(core) { search.is_well_formed(core, search.options.max_terms) }
+  claim if result is some(core) { beam.is_well_formed(core, beam.options.max_terms) }
 
-  table = search.table
+  table = beam.table
   inside = table.select(rows, lead)
   whole = table.tally(inside)
   if whole.harm() == whole.cases { return none }
 
-  for candidate in search.explore(inside, Aim { within: whole, bar }) {
+  for candidate in beam.explore(inside, Aim { within: whole, bar }) {
     if candidate.lift < min_lift or not is_plain(table, candidate.clauses, inside) { continue }
 
     clauses = simplified(table, candidate.clauses, inside)
-    if spelled_out(search, clauses, lead, inside, rows) is some(core) { return core }
+    if spelled_out(beam, clauses, lead, inside, rows) is some(core) { return core }
   }
 
   none
@@ -53,29 +53,29 @@ fn is_plain(table: Table, clauses: [Clause], inside: [Size]) -> Bool {
 // lead's own as it takes to pick that group from all the `rows`. A city needs none of its
 // country's.
 fn spelled_out(
-  search: Beam,
+  beam: Beam,
   clauses: [Clause],
   lead: [Clause],
   inside: [Size],
   rows: [Size],
 ) -> List<Clause>? {
-  proved require search.table.has_rows(inside) and search.table.has_rows(rows)
-  proved require search.table.has_clauses(clauses) and search.table.has_clauses(lead)
+  proved require beam.table.has_rows(inside) and beam.table.has_rows(rows)
+  proved require beam.table.has_clauses(clauses) and beam.table.has_clauses(lead)
 
-  claim if result is some(core) { search.is_well_formed(core, search.options.max_terms) }
+  claim if result is some(core) { beam.is_well_formed(core, beam.options.max_terms) }
 
-  all_rows = search.table.all_rows()
+  all_rows = beam.table.all_rows()
   around = lead.filter(outer => not clauses.any(inner => inner.overrides(outer)))
   var contexts: List<List<Clause>> = [[]]
   contexts.append(proper_sublists(around))
   _ = contexts.push_unique(around)
   for context in reverse contexts {
     core = in_order(context + clauses)
-    if core.size <= search.options.max_terms
-        and is_core(search.table, core, inside, rows)
-        and is_promising(search, core, rows, all_rows) {
-      plain = plainest(search, core, rows, all_rows)
-      return if is_core(search.table, plain, inside, rows) { plain } else { core }
+    if core.size <= beam.options.max_terms
+        and is_core(beam.table, core, inside, rows)
+        and is_promising(beam, core, rows, all_rows) {
+      plain = plainest(beam, core, rows, all_rows)
+      return if is_core(beam.table, plain, inside, rows) { plain } else { core }
     }
   }
 

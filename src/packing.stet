@@ -15,13 +15,13 @@ data Member { clauses: List<Clause>, codes: List<Size> }
 // Returns the proposals, with full sets in place of any that overlap or would fit in fewer. Some of
 // them are `leads`, and the others are parts of those.
 pub fn repacked(
-  search: Beam,
+  beam: Beam,
   proposals: [List<Clause>],
   leads: Set<List<Clause>>,
 ) -> List<List<Clause>> {
-  proved require every each in proposals { search.is_well_formed(each, search.options.max_terms) }
+  proved require every each in proposals { beam.is_well_formed(each, beam.options.max_terms) }
 
-  claim every each in result { search.is_well_formed(each, search.options.max_terms) }
+  claim every each in result { beam.is_well_formed(each, beam.options.max_terms) }
 
   var found = copy proposals, families = Set<Family>()
   for clauses in proposals {
@@ -32,7 +32,7 @@ pub fn repacked(
         continue
       }
 
-      found = with_family_packed(search, found, family, leads)
+      found = with_family_packed(beam, found, family, leads)
     }
   }
 
@@ -40,25 +40,25 @@ pub fn repacked(
 }
 
 fn with_family_packed(
-  search: Beam,
+  beam: Beam,
   proposals: [List<Clause>],
   family: Family,
   leads: Set<List<Clause>>,
 ) -> List<List<Clause>> {
-  proved require every each in proposals { search.is_well_formed(each, search.options.max_terms) }
-  proved require family.column < search.table.columns.size
-  proved require search.is_well_formed(family.others, search.options.max_terms - 1)
+  proved require every each in proposals { beam.is_well_formed(each, beam.options.max_terms) }
+  proved require family.column < beam.table.columns.size
+  proved require beam.is_well_formed(family.others, beam.options.max_terms - 1)
 
-  claim every each in result { search.is_well_formed(each, search.options.max_terms) }
+  claim every each in result { beam.is_well_formed(each, beam.options.max_terms) }
 
-  Beam { table, options, .. } = search
+  Beam { table, options, .. } = beam
   Family { column, others } = family
   members = proposals.filter_map(clauses => as_member(table, clauses, family, leads.has(clauses)))
   if members.size < 2 { return proposals }
 
   breakdown = table.breakdown(column, table.select(table.all_rows(), others))
   var found = copy proposals
-  for pool in equally_weak(search, members, breakdown) {
+  for pool in equally_weak(beam, members, breakdown) {
     // A lead's categories are weak even below the leads before it, so they're the best kept
     // together.
     named = pool
@@ -101,7 +101,7 @@ fn as_member(table: Table, clauses: [Clause], family: Family, is_lead: Bool) -> 
 
 // Sorts the members into pools, worst first. One starts a new pool if the categories that it would
 // add are clearly milder.
-fn equally_weak(search: Beam, members: [Member], breakdown: Breakdown) -> List<List<Member>> {
+fn equally_weak(beam: Beam, members: [Member], breakdown: Breakdown) -> List<List<Member>> {
   proved require breakdown.is_valid()
 
   var pools = List<List<Member>>(), pool = List<Member>()
@@ -109,7 +109,7 @@ fn equally_weak(search: Beam, members: [Member], breakdown: Breakdown) -> List<L
     codes = pool.flat_map(each => each.codes)
     pooled = breakdown.tally(codes)
     added = breakdown.tally(member.codes.filter(code => not codes.has(code)))
-    if pooled.exceeds(added, search.options.min_gap)
+    if pooled.exceeds(added, beam.options.min_gap)
         and pooled.standard_score(breakdown.tally(codes + member.codes)) >= min_lift {
       pools.push(replace(edit pool, []))
     }

@@ -7,13 +7,13 @@ import ./sets { is_weak }
 import ./table { Clause, Table, fewer_clauses_include }
 
 // Returns the clauses that should take this one's place beside the others, with the best first.
-pub fn replacements(search: Beam, clause: Clause, others: [Clause], rows: [Size]) -> List<Clause> {
-  proved require search.table.has_rows(rows)
-  proved require search.table.has_clause(clause) and search.table.has_clauses(others)
+pub fn replacements(beam: Beam, clause: Clause, others: [Clause], rows: [Size]) -> List<Clause> {
+  proved require beam.table.has_rows(rows)
+  proved require beam.table.has_clause(clause) and beam.table.has_clauses(others)
 
-  claim search.table.has_clauses(result)
+  claim beam.table.has_clauses(result)
 
-  Beam { table, options, .. } = search
+  Beam { table, options, .. } = beam
   test = table.test(clause)
   if options.max_categories == 1
       or test is not (:equals(_) | :other_than(_) | :one_of(_))
@@ -22,7 +22,7 @@ pub fn replacements(search: Beam, clause: Clause, others: [Clause], rows: [Size]
   }
 
   column = table.columns[clause.column]
-  tiers = table.breakdown(clause.column, table.select(rows, others)).tiers(search.standard())
+  tiers = table.breakdown(clause.column, table.select(rows, others)).tiers(beam.standard())
   tier = tiers.first_where(codes => codes.any(code => column.accepts(clause.selector, code)))
     else return []
 
@@ -31,7 +31,7 @@ pub fn replacements(search: Beam, clause: Clause, others: [Clause], rows: [Size]
     found.append(table.exclusions_for(clause.column, tier, others))
   }
 
-  if (test is not :other_than(_) or gives_way(search, clause, tier, others, rows))
+  if (test is not :other_than(_) or gives_way(beam, clause, tier, others, rows))
       and column.selector_for(tier.first_items(options.max_categories)) is some(selector) {
     found.push(Clause { column: clause.column, selector })
   }
@@ -41,11 +41,11 @@ pub fn replacements(search: Beam, clause: Clause, others: [Clause], rows: [Size]
 
 // Whether a `!=` takes in cases that don't belong with the tier's, so that sets would say it
 // better.
-fn gives_way(search: Beam, clause: Clause, tier: [Size], others: [Clause], rows: [Size]) -> Bool {
-  proved require search.table.has_rows(rows)
-  proved require search.table.has_clause(clause) and search.table.has_clauses(others)
+fn gives_way(beam: Beam, clause: Clause, tier: [Size], others: [Clause], rows: [Size]) -> Bool {
+  proved require beam.table.has_rows(rows)
+  proved require beam.table.has_clause(clause) and beam.table.has_clauses(others)
 
-  Beam { table, options, .. } = search
+  Beam { table, options, .. } = beam
   if tier.size > options.max_categories * options.max_spots { return false }
 
   column = table.columns[clause.column]
@@ -77,15 +77,15 @@ fn gives_way(search: Beam, clause: Clause, tier: [Size], others: [Clause], rows:
 
 // Whether one of the clauses is a `!=` that takes in both weak categories and plainly healthier
 // ones.
-pub fn lumps_together(search: Beam, clauses: [Clause], rows: [Size]) -> Bool {
-  proved require search.table.has_rows(rows) and search.table.has_clauses(clauses)
+pub fn lumps_together(beam: Beam, clauses: [Clause], rows: [Size]) -> Bool {
+  proved require beam.table.has_rows(rows) and beam.table.has_clauses(clauses)
 
-  table = search.table
+  table = beam.table
   for clause in clauses {
     if table.test(clause) is not :other_than(_) { continue }
 
     breakdown = table.breakdown(clause.column, table.select(rows, clauses))
-    if not breakdown.tiers(search.standard()).is_empty() { return true }
+    if not breakdown.tiers(beam.standard()).is_empty() { return true }
   }
 
   false

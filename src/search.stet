@@ -33,30 +33,30 @@ pub fn propose(searched: [Case], goal: Goal, options: Options) -> List<Condition
   claim every condition in result { condition.terms.size <= options.max_terms }
 
   min_rows = min_searched_size(options)
-  var search = Beam { table: Table.new(searched, goal, min_rows), options, min_rows }
+  var beam = Beam { table: Table.new(searched, goal, min_rows), options, min_rows }
   safe_rows = min(2 * min_rows, options.min_size)
-  var leads = follow_leads(search, search.table.all_rows(), safe_rows)
+  var leads = follow_leads(beam, beam.table.all_rows(), safe_rows)
 
   // A group that's too small to report may have used up a lead, or taken the place of a wider
   // cut-off. So from the first that might be, the larger groups get a search of their own.
   if leads.rows_at_first_small is some(rows) {
-    search.min_rows = safe_rows
-    larger = follow_leads(search, rows, safe_rows)
+    beam.min_rows = safe_rows
+    larger = follow_leads(beam, rows, safe_rows)
     leads.proposals.add_all(larger.proposals)
     leads.followed.add_all(larger.followed)
-    search.min_rows = min_rows
+    beam.min_rows = min_rows
   }
 
-  whole = without_slices(search, leads.proposals.keys(), leads.followed)
-  packed = packing.repacked(search, whole, leads.followed)
+  whole = without_slices(beam, leads.proposals.keys(), leads.followed)
+  packed = packing.repacked(beam, whole, leads.followed)
 
   // With a `map` here, the proof fails in a project that imports us. See slow/importer.sh.
   var proposed = List<Condition>()
-  for clauses in trimming.with_trimmed(search, packed) {
+  for clauses in trimming.with_trimmed(beam, packed) {
     // A condition has a term for each clause, and a set is one clause.
     invariant every condition in proposed { condition.terms.size <= options.max_terms }
 
-    proposed.push(search.table.condition(clauses))
+    proposed.push(beam.table.condition(clauses))
   }
 
   proposed
@@ -71,41 +71,39 @@ data Leads {
 }
 
 // Returns the leads among these rows, and those of their parts that are promising.
-fn follow_leads(search: Beam, start: [Size], safe_rows: Size) -> Leads {
-  proved require search.table.has_rows(start)
+fn follow_leads(beam: Beam, start: [Size], safe_rows: Size) -> Leads {
+  proved require beam.table.has_rows(start)
 
-  claim every clauses in result.proposals {
-    search.is_well_formed(clauses, search.options.max_terms)
-  }
+  claim every clauses in result.proposals { beam.is_well_formed(clauses, beam.options.max_terms) }
 
-  claim if result.rows_at_first_small is some(rows) { search.table.has_rows(rows) }
+  claim if result.rows_at_first_small is some(rows) { beam.table.has_rows(rows) }
 
-  all_rows = search.table.all_rows()
+  all_rows = beam.table.all_rows()
 
   var rows = copy start, leads = Leads {}, set_aside = List<Tally>()
   var rival_rate: F64? = none
   for _ in start {
-    bar = bar_after(set_aside, search.table.tally(rows), rival_rate, search.options)
-    strongest = find_lead(search, rows, all_rows, Aim { bar }) else break
-    outer = plainest(search, strongest, rows, all_rows)
+    bar = bar_after(set_aside, beam.table.tally(rows), rival_rate, beam.options)
+    strongest = find_lead(beam, rows, all_rows, Aim { bar }) else break
+    outer = plainest(beam, strongest, rows, all_rows)
 
     // Only a core's rows are set aside, so that a later lead can find any other core beside it.
-    lead = cores.innermost(search, outer, rows, bar)
-    var found = with_parts(search, lead, rows, all_rows)
-    if outer != lead { found.append(with_parts(search, outer, rows, all_rows)) }
+    lead = cores.innermost(beam, outer, rows, bar)
+    var found = with_parts(beam, lead, rows, all_rows)
+    if outer != lead { found.append(with_parts(beam, outer, rows, all_rows)) }
 
     // Too few new rows in a lead do no harm if one of its parts has enough.
-    may_be_too_small = found.any(each => has_small_side(search.table, each, all_rows, safe_rows))
-      or found.all(each => has_small_side(search.table, each, rows, safe_rows))
+    may_be_too_small = found.any(each => has_small_side(beam.table, each, all_rows, safe_rows))
+      or found.all(each => has_small_side(beam.table, each, rows, safe_rows))
     if may_be_too_small and leads.rows_at_first_small is none { leads.rows_at_first_small = rows }
 
-    if rival_rate is none { rival_rate = rate_to_rival(search, lead, rows, all_rows) }
+    if rival_rate is none { rival_rate = rate_to_rival(beam, lead, rows, all_rows) }
 
     leads.proposals.retain(earlier => not regrouping.supersedes(lead, earlier))
     leads.proposals.extend(found)
     _ = leads.followed.add(lead)
-    set_aside.push(search.table.tally_where(rows, lead))
-    rows = search.table.reject(rows, lead)
+    set_aside.push(beam.table.tally_where(rows, lead))
+    rows = beam.table.reject(rows, lead)
   }
 
   leads
@@ -127,32 +125,30 @@ fn bar_after(leads: [Tally], left: Tally, rival_rate: F64?, options: Options) ->
 }
 
 // If the lead may be broad, returns the rate at which a later one could be shown without it.
-fn rate_to_rival(search: Beam, lead: [Clause], rows: [Size], all_rows: [Size]) -> F64? {
-  proved require search.table.has_rows(rows) and search.table.has_rows(all_rows)
-  proved require search.table.has_clauses(lead)
+fn rate_to_rival(beam: Beam, lead: [Clause], rows: [Size], all_rows: [Size]) -> F64? {
+  proved require beam.table.has_rows(rows) and beam.table.has_rows(all_rows)
+  proved require beam.table.has_clauses(lead)
 
   // The held-back cases count too, and may raise its share by about this many rows.
   margin = all_rows.size.isqrt()
-  if not is_broad(search.table.tally_where(all_rows, lead).cases + margin, all_rows.size) {
+  if not is_broad(beam.table.tally_where(all_rows, lead).cases + margin, all_rows.size) {
     return none
   }
 
-  search.table.tally(rows).rate() + F64(search.options.min_gap.units) / 10_000.0
+  beam.table.tally(rows).rate() + F64(beam.options.min_gap.units) / 10_000.0
 }
 
 // Returns the lead and its promising parts, since the held-back cases may bear out only some of its
 // terms.
-fn with_parts(search: Beam, lead: [Clause], rows: [Size], all_rows: [Size]) -> List<List<Clause>> {
-  proved require search.table.has_rows(rows) and search.table.has_rows(all_rows)
-  proved require search.table.has_clauses(lead)
+fn with_parts(beam: Beam, lead: [Clause], rows: [Size], all_rows: [Size]) -> List<List<Clause>> {
+  proved require beam.table.has_rows(rows) and beam.table.has_rows(all_rows)
+  proved require beam.table.has_clauses(lead)
 
-  claim every each in result { search.is_well_formed(each, lead.size) }
+  claim every each in result { beam.is_well_formed(each, lead.size) }
 
   var found: List<List<Clause>> = [lead]
   for part in proper_sublists(lead) {
-    if is_promising(search, part, rows, all_rows) {
-      found.push(plainest(search, part, rows, all_rows))
-    }
+    if is_promising(beam, part, rows, all_rows) { found.push(plainest(beam, part, rows, all_rows)) }
   }
 
   found
@@ -174,34 +170,33 @@ fn min_searched_size(options: Options) -> Size {
 
 // Returns the strongest promising condition, or the worst spot inside it if there's a clear one.
 // That spot would otherwise be set aside unseen. What's around it is left for a later lead.
-fn find_lead(search: Beam, rows: [Size], all_rows: [Size], aim: Aim) -> List<Clause>? {
-  proved require search.table.has_rows(rows) and search.table.has_rows(all_rows)
+fn find_lead(beam: Beam, rows: [Size], all_rows: [Size], aim: Aim) -> List<Clause>? {
+  proved require beam.table.has_rows(rows) and beam.table.has_rows(all_rows)
 
-  claim if result is some(lead) { search.is_well_formed(lead, search.options.max_terms) }
+  claim if result is some(lead) { beam.is_well_formed(lead, beam.options.max_terms) }
 
-  var candidates = search.explore(rows, aim)
+  var candidates = beam.explore(rows, aim)
 
   // By ruling out one healthy category of many, a `!=` would have the extra harm of all the weak
   // ones.
   if aim.bar is not none {
-    candidates.retain(candidate => not regrouping.lumps_together(search, candidate.clauses, rows))
+    candidates.retain(candidate => not regrouping.lumps_together(beam, candidate.clauses, rows))
   }
 
-  var lead = try first_promising(search, candidates, rows, all_rows)
+  var lead = try first_promising(beam, candidates, rows, all_rows)
   for _ in 0..candidates.size {
-    invariant search.are_well_formed(candidates, search.options.max_terms)
+    invariant beam.are_well_formed(candidates, beam.options.max_terms)
 
-    candidates = worse_across(search, plainest(search, lead, rows, all_rows), candidates, rows)
-    worse = first_promising(search, candidates, rows, all_rows) else break
+    candidates = worse_across(beam, plainest(beam, lead, rows, all_rows), candidates, rows)
+    worse = first_promising(beam, candidates, rows, all_rows) else break
     if worse == lead { break }
     lead = worse
   }
 
-  for _ in 1..search.options.max_terms {
-    if lead.size == search.options.max_terms { break }
-    inner =
-      search.refinements(lead, rows, aim).filter(candidate => candidate.lift >= min_inner_lift)
-    lead = first_promising(search, inner, rows, all_rows) else break
+  for _ in 1..beam.options.max_terms {
+    if lead.size == beam.options.max_terms { break }
+    inner = beam.refinements(lead, rows, aim).filter(candidate => candidate.lift >= min_inner_lift)
+    lead = first_promising(beam, inner, rows, all_rows) else break
   }
 
   lead
@@ -210,21 +205,21 @@ fn find_lead(search: Beam, rows: [Size], all_rows: [Size], aim: Aim) -> List<Cla
 // If the lead puts categories together, returns the worse candidates that stand out within them.
 // Those may be all that makes a category weak, so they should be set aside first.
 fn worse_across(
-  search: Beam,
+  beam: Beam,
   lead: [Clause],
   candidates: [Candidate],
   rows: [Size],
 ) -> List<Candidate> {
-  proved require every candidate in candidates { search.table.has_clauses(candidate.clauses) }
-  proved require search.table.has_rows(rows) and search.table.has_clauses(lead)
+  proved require every candidate in candidates { beam.table.has_clauses(candidate.clauses) }
+  proved require beam.table.has_rows(rows) and beam.table.has_clauses(lead)
 
   claim every worse in result {
     any candidate in candidates { identical(candidate, worse) }
   }
 
-  table = search.table
+  table = beam.table
   broad = lead.filter(clause => table.test(clause) is :one_of(_) | :other_than(_))
-  if broad.is_empty() or search.options.max_categories == 1 { return [] }
+  if broad.is_empty() or beam.options.max_categories == 1 { return [] }
 
   inside = table.select(rows, lead)
   rate = table.tally(inside).rate()
@@ -258,23 +253,23 @@ fn score_within_categories(table: Table, column: Size, clauses: [Clause], rows: 
 }
 
 fn first_promising(
-  search: Beam,
+  beam: Beam,
   candidates: [Candidate],
   rows: [Size],
   all_rows: [Size],
 ) -> List<Clause>? {
-  proved require every candidate in candidates { search.table.has_clauses(candidate.clauses) }
-  proved require search.table.has_rows(rows) and search.table.has_rows(all_rows)
+  proved require every candidate in candidates { beam.table.has_clauses(candidate.clauses) }
+  proved require beam.table.has_rows(rows) and beam.table.has_rows(all_rows)
 
   claim if result is some(lead) {
-    any candidate in candidates { search.is_well_formed(lead, candidate.clauses.size) }
+    any candidate in candidates { beam.is_well_formed(lead, candidate.clauses.size) }
   }
 
   var tried = Set<List<Clause>>()
   for candidate in candidates {
     if candidate.lift < min_lift { continue }
-    lead = simplified(search.table, candidate.clauses, rows)
-    if tried.add(lead) and is_promising(search, lead, rows, all_rows) { return lead }
+    lead = simplified(beam.table, candidate.clauses, rows)
+    if tried.add(lead) and is_promising(beam, lead, rows, all_rows) { return lead }
   }
 
   none
@@ -305,20 +300,20 @@ pub fn simplified(table: Table, clauses: [Clause], rows: [Size]) -> List<Clause>
 
 // Regroups the categories, and then changes each `!=` to an `=` that picks the same rows, so long
 // as the result is still promising.
-pub fn plainest(search: Beam, clauses: [Clause], rows: [Size], all_rows: [Size]) -> List<Clause> {
-  proved require search.table.has_rows(rows) and search.table.has_rows(all_rows)
-  proved require search.table.has_clauses(clauses)
+pub fn plainest(beam: Beam, clauses: [Clause], rows: [Size], all_rows: [Size]) -> List<Clause> {
+  proved require beam.table.has_rows(rows) and beam.table.has_rows(all_rows)
+  proved require beam.table.has_clauses(clauses)
 
-  claim search.is_well_formed(result, clauses.size)
+  claim beam.is_well_formed(result, clauses.size)
 
   var plain = copy clauses
   for clause in clauses {
-    if plain.has(clause) { plain = regrouped(search, plain, clause, rows, all_rows) }
+    if plain.has(clause) { plain = regrouped(beam, plain, clause, rows, all_rows) }
   }
 
   for _ in clauses {
-    rewordings = search.table.rewordings(plain)
-    plain = rewordings.first_where(each => is_promising(search, each, rows, all_rows)) else break
+    rewordings = beam.table.rewordings(plain)
+    plain = rewordings.first_where(each => is_promising(beam, each, rows, all_rows)) else break
   }
 
   plain
@@ -326,27 +321,27 @@ pub fn plainest(search: Beam, clauses: [Clause], rows: [Size], all_rows: [Size])
 
 // Gives one of the clauses the categories that belong together, if the result is promising.
 fn regrouped(
-  search: Beam,
+  beam: Beam,
   clauses: [Clause],
   clause: Clause,
   rows: [Size],
   all_rows: [Size],
 ) -> List<Clause> {
-  proved require search.table.has_rows(rows) and search.table.has_rows(all_rows)
-  proved require search.table.has_clauses(clauses) and search.table.has_clause(clause)
+  proved require beam.table.has_rows(rows) and beam.table.has_rows(all_rows)
+  proved require beam.table.has_clauses(clauses) and beam.table.has_clause(clause)
 
-  claim search.is_well_formed(result, clauses.size)
+  claim beam.is_well_formed(result, clauses.size)
 
   others = clauses.filter(other => other != clause)
-  for better in regrouping.replacements(search, clause, others, rows) {
+  for better in regrouping.replacements(beam, clause, others, rows) {
     if better == clause { break }
     reworded = replaced(clauses, clause, better)
-    if is_promising(search, reworded, rows, all_rows) { return reworded }
+    if is_promising(beam, reworded, rows, all_rows) { return reworded }
 
     // Some of the other clauses may only have served to keep healthy categories out of a `!=`.
-    if search.table.test(clause) is :other_than(_) and better.selector is :set(_) {
+    if beam.table.test(clause) is :other_than(_) and better.selector is :set(_) {
       for part in reverse proper_sublists(reworded) {
-        if part.has(better) and is_promising(search, part, rows, all_rows) { return part }
+        if part.has(better) and is_promising(beam, part, rows, all_rows) { return part }
       }
     }
   }
@@ -366,21 +361,21 @@ pub fn stands_out(table: Table, narrow: [Clause], wide: [Clause], rows: [Size]) 
 
 // `rows` are those that no earlier lead has set aside. It has to beat its simpler parts among all
 // the rows too, since that's how it will be confirmed.
-pub fn is_promising(search: Beam, clauses: [Clause], rows: [Size], all_rows: [Size]) -> Bool {
-  proved require search.table.has_rows(rows) and search.table.has_rows(all_rows)
-  proved require search.table.has_clauses(clauses)
+pub fn is_promising(beam: Beam, clauses: [Clause], rows: [Size], all_rows: [Size]) -> Bool {
+  proved require beam.table.has_rows(rows) and beam.table.has_rows(all_rows)
+  proved require beam.table.has_clauses(clauses)
 
   // A longer condition or a set was picked from among far more, so it has to stand out further.
   // Proposing noise would raise the bar that the real weak spots have to clear.
-  here = search.table.evidence(rows, clauses)
-  max_chance = promising.powi(clauses.size) / search.table.luck(clauses).exp()
-  if not (shows_promise(here, search.options)
+  here = beam.table.evidence(rows, clauses)
+  max_chance = promising.powi(clauses.size) / beam.table.luck(clauses).exp()
+  if not (shows_promise(here, beam.options)
       and chance.of_standing_out(here.new, here.uncovered) <= max_chance) {
     return false
   }
 
-  overall = search.table.evidence(all_rows, clauses)
-  shows_promise(Evidence { ..overall, uncovered: here.uncovered, new: here.new }, search.options)
+  overall = beam.table.evidence(all_rows, clauses)
+  shows_promise(Evidence { ..overall, uncovered: here.uncovered, new: here.new }, beam.options)
 }
 
 fn shows_promise(evidence: Evidence, options: Options) -> Bool {

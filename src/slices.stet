@@ -7,19 +7,19 @@ import ./table { Clause, Table }
 
 // Some of the proposals are `leads`.
 pub fn without_slices(
-  search: Beam,
+  beam: Beam,
   proposals: [List<Clause>],
   leads: Set<List<Clause>>,
 ) -> List<List<Clause>> {
-  proved require every each in proposals { search.is_well_formed(each, search.options.max_terms) }
+  proved require every each in proposals { beam.is_well_formed(each, beam.options.max_terms) }
 
-  claim every each in result { search.is_well_formed(each, search.options.max_terms) }
+  claim every each in result { beam.is_well_formed(each, beam.options.max_terms) }
 
   // They go one at a time, so that none is dropped on account of another that's gone too.
   var kept = copy proposals
   for narrow in proposals {
     followed = kept.filter(clauses => leads.has(clauses))
-    if kept.any(wide => is_slice(search, narrow, wide, followed)) {
+    if kept.any(wide => is_slice(beam, narrow, wide, followed)) {
       kept.retain(clauses => clauses != narrow)
     }
   }
@@ -29,11 +29,11 @@ pub fn without_slices(
 
 // Whether `narrow` is just `wide` with tighter cut-offs, and is no worse apart from the leads
 // inside it.
-fn is_slice(search: Beam, narrow: [Clause], wide: [Clause], leads: [List<Clause>]) -> Bool {
-  proved require search.table.has_clauses(narrow) and search.table.has_clauses(wide)
-  proved require every lead in leads { search.table.has_clauses(lead) }
+fn is_slice(beam: Beam, narrow: [Clause], wide: [Clause], leads: [List<Clause>]) -> Bool {
+  proved require beam.table.has_clauses(narrow) and beam.table.has_clauses(wide)
+  proved require every lead in leads { beam.table.has_clauses(lead) }
 
-  table = search.table
+  table = beam.table
   if narrow == wide
       or outline(table, narrow) != outline(table, wide)
       or not is_inside(table, narrow, wide) {
@@ -55,7 +55,7 @@ fn is_slice(search: Beam, narrow: [Clause], wide: [Clause], leads: [List<Clause>
   }
 
   not stands_out(table, narrow, wide, without(table, rows, beside))
-    and is_promising(search, wide, without(table, all_rows, unlike), all_rows)
+    and is_promising(beam, wide, without(table, all_rows, unlike), all_rows)
 }
 
 // Returns those of the rows that are in none of the leads.

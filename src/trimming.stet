@@ -15,25 +15,25 @@ const convincing = 1e-6
 const rounds = 3
 
 // Returns the proposals, followed by their trimmed versions and what's left over from those.
-pub fn with_trimmed(search: Beam, proposals: [List<Clause>]) -> List<List<Clause>> {
-  proved require every each in proposals { search.is_well_formed(each, search.options.max_terms) }
+pub fn with_trimmed(beam: Beam, proposals: [List<Clause>]) -> List<List<Clause>> {
+  proved require every each in proposals { beam.is_well_formed(each, beam.options.max_terms) }
 
-  claim every each in result { search.is_well_formed(each, search.options.max_terms) }
+  claim every each in result { beam.is_well_formed(each, beam.options.max_terms) }
 
   var found = copy proposals
   if not found.any(clauses => has_set(clauses)) { return found }
 
   for _ in 0..rounds {
     count = found.size
-    rivals = likely_spots(search, found)
+    rivals = likely_spots(beam, found)
     for clauses in found.filter(each => has_set(each)) {
-      unexplained = outside_other_spots(search.table, clauses, rivals)
-      for version in trimmed_versions(search, clauses, rivals) {
+      unexplained = outside_other_spots(beam.table, clauses, rivals)
+      for version in trimmed_versions(beam, clauses, rivals) {
         _ = found.push_unique(version)
 
         // The categories that it dropped may be a spot further down.
-        below = search.table.reject(unexplained, version)
-        if new_version(search, clauses, below, found) is some(rest) { found.push(rest) }
+        below = beam.table.reject(unexplained, version)
+        if new_version(beam, clauses, below, found) is some(rest) { found.push(rest) }
       }
     }
 
@@ -50,12 +50,12 @@ fn has_set(clauses: [Clause]) -> Bool { clauses.any(clause => clause.selector is
 data Rival { clauses: List<Clause>, tally: Tally, is_outside: List<Bool>, is_sure: Bool }
 
 // Guesses the report from the searched cases alone.
-fn likely_spots(search: Beam, proposals: [List<Clause>]) -> List<Rival> {
-  proved require every clauses in proposals { search.table.has_clauses(clauses) }
+fn likely_spots(beam: Beam, proposals: [List<Clause>]) -> List<Rival> {
+  proved require every clauses in proposals { beam.table.has_clauses(clauses) }
 
-  claim every rival in result { search.table.has_marks(rival.is_outside) }
+  claim every rival in result { beam.table.has_marks(rival.is_outside) }
 
-  Beam { table, options, min_rows } = search
+  Beam { table, options, min_rows } = beam
   all_rows = table.all_rows()
   var rows = copy all_rows, rivals = List<Rival>()
   tallied = proposals.map(clauses => (clauses, table.tally_where(all_rows, clauses)))
@@ -63,7 +63,7 @@ fn likely_spots(search: Beam, proposals: [List<Clause>]) -> List<Rival> {
     here = table.evidence(rows, clauses)
     if here.new.cases < min_rows
         or here.new.standard_score(here.uncovered) < min_lift
-        or trimmed(search, clauses, rows) != clauses {
+        or trimmed(beam, clauses, rows) != clauses {
       continue
     }
 
@@ -85,13 +85,13 @@ fn likely_spots(search: Beam, proposals: [List<Clause>]) -> List<Rival> {
 
 // Trims the proposal below the rivals that will surely be above it. Then it adds each doubtful one
 // to those, both by itself and with the doubtful ones before it.
-fn trimmed_versions(search: Beam, clauses: [Clause], rivals: [Rival]) -> List<List<Clause>> {
-  proved require search.table.has_clauses(clauses)
-  proved require every rival in rivals { search.table.has_marks(rival.is_outside) }
+fn trimmed_versions(beam: Beam, clauses: [Clause], rivals: [Rival]) -> List<List<Clause>> {
+  proved require beam.table.has_clauses(clauses)
+  proved require every rival in rivals { beam.table.has_marks(rival.is_outside) }
 
-  claim every version in result { search.is_well_formed(version, clauses.size) }
+  claim every version in result { beam.is_well_formed(version, clauses.size) }
 
-  table = search.table
+  table = beam.table
   var rows = table.all_rows(), doubtful = List<List<Bool>>()
   tally = table.tally_where(rows, clauses)
   for rival in rivals {
@@ -105,12 +105,12 @@ fn trimmed_versions(search: Beam, clauses: [Clause], rivals: [Rival]) -> List<Li
   }
 
   var versions = List<List<Clause>>(), fewest_rows = copy rows
-  if new_version(search, clauses, rows, []) is some(version) { versions.push(version) }
+  if new_version(beam, clauses, rows, []) is some(version) { versions.push(version) }
   for is_outside in doubtful {
     fewer_rows = table.keep_marked(rows, is_outside)
     fewest_rows = table.keep_marked(fewest_rows, is_outside)
-    if new_version(search, clauses, fewer_rows, versions) is some(each) { versions.push(each) }
-    if new_version(search, clauses, fewest_rows, versions) is some(each) { versions.push(each) }
+    if new_version(beam, clauses, fewer_rows, versions) is some(each) { versions.push(each) }
+    if new_version(beam, clauses, fewest_rows, versions) is some(each) { versions.push(each) }
   }
 
   versions
@@ -134,19 +134,19 @@ fn outside_other_spots(table: Table, clauses: [Clause], rivals: [Rival]) -> List
 
 // Returns the proposal as trimmed among these rows, if that's promising and isn't known already.
 fn new_version(
-  search: Beam,
+  beam: Beam,
   clauses: [Clause],
   rows: [Size],
   known: [List<Clause>],
 ) -> List<Clause>? {
-  proved require search.table.has_rows(rows) and search.table.has_clauses(clauses)
+  proved require beam.table.has_rows(rows) and beam.table.has_clauses(clauses)
 
-  claim if result is some(version) { search.is_well_formed(version, clauses.size) }
+  claim if result is some(version) { beam.is_well_formed(version, clauses.size) }
 
-  version = try trimmed(search, clauses, rows)
+  version = try trimmed(beam, clauses, rows)
   if version == clauses
       or known.has(version)
-      or not is_promising(search, version, rows, search.table.all_rows()) {
+      or not is_promising(beam, version, rows, beam.table.all_rows()) {
     return none
   }
 
@@ -155,21 +155,21 @@ fn new_version(
 
 // Drops the categories that aren't weak among these rows. Returns none if that leaves too little of
 // a set.
-fn trimmed(search: Beam, clauses: [Clause], rows: [Size]) -> List<Clause>? {
-  proved require search.table.has_rows(rows) and search.table.has_clauses(clauses)
+fn trimmed(beam: Beam, clauses: [Clause], rows: [Size]) -> List<Clause>? {
+  proved require beam.table.has_rows(rows) and beam.table.has_clauses(clauses)
 
-  claim if result is some(kept) { search.is_well_formed(kept, clauses.size) }
+  claim if result is some(kept) { beam.is_well_formed(kept, clauses.size) }
 
-  table = search.table
+  table = beam.table
   whole = table.tally(rows)
   var kept = copy clauses, inside = table.select(rows, clauses)
   proof selection_is_within(table, rows, clauses)
 
   // A category that's dropped joins those left, so the others have to be judged again.
-  for _ in 0..search.options.max_terms * search.options.max_categories {
+  for _ in 0..beam.options.max_terms * beam.options.max_categories {
     invariant table.has_rows(inside) and table.is_within(inside, rows)
 
-    fewer = try trimmed_once(search, kept, inside, whole.without(table.tally(inside)))
+    fewer = try trimmed_once(beam, kept, inside, whole.without(table.tally(inside)))
     if fewer == kept { break }
     kept = fewer
     proof selection_is_within(table, inside, kept)
@@ -180,16 +180,16 @@ fn trimmed(search: Beam, clauses: [Clause], rows: [Size]) -> List<Clause>? {
 }
 
 // Trims the first set that needs it. `inside` has the rows that meet the clauses.
-fn trimmed_once(search: Beam, clauses: [Clause], inside: [Size], left: Tally) -> List<Clause>? {
-  proved require search.table.has_rows(inside) and search.table.has_clauses(clauses)
+fn trimmed_once(beam: Beam, clauses: [Clause], inside: [Size], left: Tally) -> List<Clause>? {
+  proved require beam.table.has_rows(inside) and beam.table.has_clauses(clauses)
 
-  claim if result is some(kept) { search.is_well_formed(kept, clauses.size) }
+  claim if result is some(kept) { beam.is_well_formed(kept, clauses.size) }
 
-  table = search.table
+  table = beam.table
   for clause in clauses {
     :set(codes) = clause.selector else continue
     weak = table.breakdown(clause.column, inside).categories
-      .filter(category => is_weak(category.tally, left, table.goal, search.options.min_gap))
+      .filter(category => is_weak(category.tally, left, table.goal, beam.options.min_gap))
     if weak.size < codes.size {
       selector = try table.columns[clause.column].selector_for(weak.map(category => category.code))
       return replaced(clauses, clause, Clause { column: clause.column, selector })
