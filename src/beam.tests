@@ -3,7 +3,7 @@ import ./helpers { Block, cases_of }
 fn explored(blocks: [Block], options: Options = Options {}) -> List<Text> {
   table = Table.new(cases_of(blocks), :failures, 10)
   beam = Beam { table, options, min_rows: 10 }
-  beam.explore(table.all_rows()).map(candidate => "{table.condition(candidate.clauses)}")
+  beam.explore(table.all_rows).map(candidate => "{table.condition(candidate.clauses)}")
 }
 
 test "a combination comes before its parts, unless it has too many terms" {

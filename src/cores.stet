@@ -64,7 +64,6 @@ fn spelled_out(
 
   claim if result is some(core) { beam.is_well_formed(core, beam.options.max_terms) }
 
-  all_rows = beam.table.all_rows()
   around = lead.filter(outer => not clauses.any(inner => inner.overrides(outer)))
   var contexts: List<List<Clause>> = [[]]
   contexts.append(proper_sublists(around))
@@ -73,8 +72,8 @@ fn spelled_out(
     core = in_order(context + clauses)
     if core.size <= beam.options.max_terms
         and is_core(beam.table, core, inside, rows)
-        and is_promising(beam, core, rows, all_rows) {
-      plain = plainest(beam, core, rows, all_rows)
+        and is_promising(beam, core, rows) {
+      plain = plainest(beam, core, rows)
       return if is_core(beam.table, plain, inside, rows) { plain } else { core }
     }
   }

@@ -56,7 +56,7 @@ fn with_family_packed(
   members = proposals.filter_map(clauses => as_member(table, clauses, family, leads.has(clauses)))
   if members.size < 2 { return proposals }
 
-  breakdown = table.breakdown(column, table.select(table.all_rows(), others))
+  breakdown = table.breakdown(column, table.select(table.all_rows, others))
   var found = copy proposals
   for pool in equally_weak(beam, members, breakdown) {
     // A lead's categories are weak even below the leads before it, so they're the best kept

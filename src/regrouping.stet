@@ -67,7 +67,7 @@ fn gives_way(beam: Beam, clause: Clause, tier: [Size], others: [Clause], rows: [
     return group.rate() - table.tally(left).rate() >= 2.0 * F64(options.min_gap.units) / 10_000.0
   }
 
-  categories = table.breakdown(clause.column, table.select(table.all_rows(), clauses)).categories
+  categories = table.breakdown(clause.column, table.select(table.all_rows, clauses)).categories
   if categories.any(category => not tier.has(category.code)) { return true }
 
   // No set can name the other cases, so they'd go unreported if they're weak.

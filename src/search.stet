@@ -35,7 +35,7 @@ pub fn propose(searched: [Case], goal: Goal, options: Options) -> List<Condition
   min_rows = min_searched_size(options)
   var beam = Beam { table: Table.new(searched, goal, min_rows), options, min_rows }
   safe_rows = min(2 * min_rows, options.min_size)
-  var leads = follow_leads(beam, beam.table.all_rows(), safe_rows)
+  var leads = follow_leads(beam, beam.table.all_rows, safe_rows)
 
   // A group that's too small to report may have used up a lead, or taken the place of a wider
   // cut-off. So from the first that might be, the larger groups get a search of their own.
@@ -78,26 +78,25 @@ fn follow_leads(beam: Beam, start: [Size], safe_rows: Size) -> Leads {
 
   claim if result.rows_at_first_small is some(rows) { beam.table.has_rows(rows) }
 
-  all_rows = beam.table.all_rows()
-
   var rows = copy start, leads = Leads {}, set_aside = List<Tally>()
   var rival_rate: F64? = none
   for _ in start {
     bar = bar_after(set_aside, beam.table.tally(rows), rival_rate, beam.options)
-    strongest = find_lead(beam, rows, all_rows, Aim { bar }) else break
-    outer = plainest(beam, strongest, rows, all_rows)
+    strongest = find_lead(beam, rows, Aim { bar }) else break
+    outer = plainest(beam, strongest, rows)
 
     // Only a core's rows are set aside, so that a later lead can find any other core beside it.
     lead = cores.innermost(beam, outer, rows, bar)
-    var found = with_parts(beam, lead, rows, all_rows)
-    if outer != lead { found.append(with_parts(beam, outer, rows, all_rows)) }
+    var found = with_parts(beam, lead, rows)
+    if outer != lead { found.append(with_parts(beam, outer, rows)) }
 
     // Too few new rows in a lead do no harm if one of its parts has enough.
-    may_be_too_small = found.any(each => has_small_side(beam.table, each, all_rows, safe_rows))
-      or found.all(each => has_small_side(beam.table, each, rows, safe_rows))
+    may_be_too_small = found.any(
+      each => has_small_side(beam.table, each, beam.table.all_rows, safe_rows)
+    ) or found.all(each => has_small_side(beam.table, each, rows, safe_rows))
     if may_be_too_small and leads.rows_at_first_small is none { leads.rows_at_first_small = rows }
 
-    if rival_rate is none { rival_rate = rate_to_rival(beam, lead, rows, all_rows) }
+    if rival_rate is none { rival_rate = rate_to_rival(beam, lead, rows) }
 
     leads.proposals.retain(earlier => not regrouping.supersedes(lead, earlier))
     leads.proposals.extend(found)
@@ -125,9 +124,11 @@ fn bar_after(leads: [Tally], left: Tally, rival_rate: F64?, options: Options) ->
 }
 
 // If the lead may be broad, returns the rate at which a later one could be shown without it.
-fn rate_to_rival(beam: Beam, lead: [Clause], rows: [Size], all_rows: [Size]) -> F64? {
-  proved require beam.table.has_rows(rows) and beam.table.has_rows(all_rows)
+fn rate_to_rival(beam: Beam, lead: [Clause], rows: [Size]) -> F64? {
+  proved require beam.table.has_rows(rows)
   proved require beam.table.has_clauses(lead)
+
+  all_rows = beam.table.all_rows
 
   // The held-back cases count too, and may raise its share by about this many rows.
   margin = all_rows.size.isqrt()
@@ -140,15 +141,15 @@ fn rate_to_rival(beam: Beam, lead: [Clause], rows: [Size], all_rows: [Size]) -> 
 
 // Returns the lead and its promising parts, since the held-back cases may bear out only some of its
 // terms.
-fn with_parts(beam: Beam, lead: [Clause], rows: [Size], all_rows: [Size]) -> List<List<Clause>> {
-  proved require beam.table.has_rows(rows) and beam.table.has_rows(all_rows)
+fn with_parts(beam: Beam, lead: [Clause], rows: [Size]) -> List<List<Clause>> {
+  proved require beam.table.has_rows(rows)
   proved require beam.table.has_clauses(lead)
 
   claim every each in result { beam.is_well_formed(each, lead.size) }
 
   var found: List<List<Clause>> = [lead]
   for part in proper_sublists(lead) {
-    if is_promising(beam, part, rows, all_rows) { found.push(plainest(beam, part, rows, all_rows)) }
+    if is_promising(beam, part, rows) { found.push(plainest(beam, part, rows)) }
   }
 
   found
@@ -170,8 +171,8 @@ fn min_searched_size(options: Options) -> Size {
 
 // Returns the strongest promising condition, or the worst spot inside it if there's a clear one.
 // That spot would otherwise be set aside unseen. What's around it is left for a later lead.
-fn find_lead(beam: Beam, rows: [Size], all_rows: [Size], aim: Aim) -> List<Clause>? {
-  proved require beam.table.has_rows(rows) and beam.table.has_rows(all_rows)
+fn find_lead(beam: Beam, rows: [Size], aim: Aim) -> List<Clause>? {
+  proved require beam.table.has_rows(rows)
 
   claim if result is some(lead) { beam.is_well_formed(lead, beam.options.max_terms) }
 
@@ -183,12 +184,12 @@ fn find_lead(beam: Beam, rows: [Size], all_rows: [Size], aim: Aim) -> List<Claus
     candidates.retain(candidate => not regrouping.lumps_together(beam, candidate.clauses, rows))
   }
 
-  var lead = try first_promising(beam, candidates, rows, all_rows)
+  var lead = try first_promising(beam, candidates, rows)
   for _ in 0..candidates.size {
     invariant beam.are_well_formed(candidates, beam.options.max_terms)
 
-    candidates = worse_across(beam, plainest(beam, lead, rows, all_rows), candidates, rows)
-    worse = first_promising(beam, candidates, rows, all_rows) else break
+    candidates = worse_across(beam, plainest(beam, lead, rows), candidates, rows)
+    worse = first_promising(beam, candidates, rows) else break
     if worse == lead { break }
     lead = worse
   }
@@ -196,7 +197,7 @@ fn find_lead(beam: Beam, rows: [Size], all_rows: [Size], aim: Aim) -> List<Claus
   for _ in 1..beam.options.max_terms {
     if lead.size == beam.options.max_terms { break }
     inner = beam.refinements(lead, rows, aim).filter(candidate => candidate.lift >= min_inner_lift)
-    lead = first_promising(beam, inner, rows, all_rows) else break
+    lead = first_promising(beam, inner, rows) else break
   }
 
   lead
@@ -252,14 +253,9 @@ fn score_within_categories(table: Table, column: Size, clauses: [Clause], rows: 
   }
 }
 
-fn first_promising(
-  beam: Beam,
-  candidates: [Candidate],
-  rows: [Size],
-  all_rows: [Size],
-) -> List<Clause>? {
+fn first_promising(beam: Beam, candidates: [Candidate], rows: [Size]) -> List<Clause>? {
   proved require every candidate in candidates { beam.table.has_clauses(candidate.clauses) }
-  proved require beam.table.has_rows(rows) and beam.table.has_rows(all_rows)
+  proved require beam.table.has_rows(rows)
 
   claim if result is some(lead) {
     any candidate in candidates { beam.is_well_formed(lead, candidate.clauses.size) }
@@ -269,7 +265,7 @@ fn first_promising(
   for candidate in candidates {
     if candidate.lift < min_lift { continue }
     lead = simplified(beam.table, candidate.clauses, rows)
-    if tried.add(lead) and is_promising(beam, lead, rows, all_rows) { return lead }
+    if tried.add(lead) and is_promising(beam, lead, rows) { return lead }
   }
 
   none
@@ -300,34 +296,28 @@ pub fn simplified(table: Table, clauses: [Clause], rows: [Size]) -> List<Clause>
 
 // Regroups the categories, and then changes each `!=` to an `=` that picks the same rows, so long
 // as the result is still promising.
-pub fn plainest(beam: Beam, clauses: [Clause], rows: [Size], all_rows: [Size]) -> List<Clause> {
-  proved require beam.table.has_rows(rows) and beam.table.has_rows(all_rows)
+pub fn plainest(beam: Beam, clauses: [Clause], rows: [Size]) -> List<Clause> {
+  proved require beam.table.has_rows(rows)
   proved require beam.table.has_clauses(clauses)
 
   claim beam.is_well_formed(result, clauses.size)
 
   var plain = copy clauses
   for clause in clauses {
-    if plain.has(clause) { plain = regrouped(beam, plain, clause, rows, all_rows) }
+    if plain.has(clause) { plain = regrouped(beam, plain, clause, rows) }
   }
 
   for _ in clauses {
     rewordings = beam.table.rewordings(plain)
-    plain = rewordings.first_where(each => is_promising(beam, each, rows, all_rows)) else break
+    plain = rewordings.first_where(each => is_promising(beam, each, rows)) else break
   }
 
   plain
 }
 
 // Gives one of the clauses the categories that belong together, if the result is promising.
-fn regrouped(
-  beam: Beam,
-  clauses: [Clause],
-  clause: Clause,
-  rows: [Size],
-  all_rows: [Size],
-) -> List<Clause> {
-  proved require beam.table.has_rows(rows) and beam.table.has_rows(all_rows)
+fn regrouped(beam: Beam, clauses: [Clause], clause: Clause, rows: [Size]) -> List<Clause> {
+  proved require beam.table.has_rows(rows)
   proved require beam.table.has_clauses(clauses) and beam.table.has_clause(clause)
 
   claim beam.is_well_formed(result, clauses.size)
@@ -336,12 +326,12 @@ fn regrouped(
   for better in regrouping.replacements(beam, clause, others, rows) {
     if better == clause { break }
     reworded = replaced(clauses, clause, better)
-    if is_promising(beam, reworded, rows, all_rows) { return reworded }
+    if is_promising(beam, reworded, rows) { return reworded }
 
     // Some of the other clauses may only have served to keep healthy categories out of a `!=`.
     if beam.table.test(clause) is :other_than(_) and better.selector is :set(_) {
       for part in reverse proper_sublists(reworded) {
-        if part.has(better) and is_promising(beam, part, rows, all_rows) { return part }
+        if part.has(better) and is_promising(beam, part, rows) { return part }
       }
     }
   }
@@ -361,8 +351,8 @@ pub fn stands_out(table: Table, narrow: [Clause], wide: [Clause], rows: [Size]) 
 
 // `rows` are those that no earlier lead has set aside. It has to beat its simpler parts among all
 // the rows too, since that's how it will be confirmed.
-pub fn is_promising(beam: Beam, clauses: [Clause], rows: [Size], all_rows: [Size]) -> Bool {
-  proved require beam.table.has_rows(rows) and beam.table.has_rows(all_rows)
+pub fn is_promising(beam: Beam, clauses: [Clause], rows: [Size]) -> Bool {
+  proved require beam.table.has_rows(rows)
   proved require beam.table.has_clauses(clauses)
 
   // A longer condition or a set was picked from among far more, so it has to stand out further.
@@ -374,7 +364,7 @@ pub fn is_promising(beam: Beam, clauses: [Clause], rows: [Size], all_rows: [Size
     return false
   }
 
-  overall = beam.table.evidence(all_rows, clauses)
+  overall = beam.table.evidence(beam.table.all_rows, clauses)
   shows_promise(Evidence { ..overall, uncovered: here.uncovered, new: here.new }, beam.options)
 }
 

@@ -40,8 +40,7 @@ fn is_slice(beam: Beam, narrow: [Clause], wide: [Clause], leads: [List<Clause>])
     return false
   }
 
-  all_rows = table.all_rows()
-  rows = without(table, all_rows, leads.filter(lead => is_inside(table, lead, narrow)))
+  rows = without(table, table.all_rows, leads.filter(lead => is_inside(table, lead, narrow)))
   if stands_out(table, narrow, wide, rows) { return false }
 
   // The wider one can't take its place if it's only as weak through other leads.
@@ -55,7 +54,7 @@ fn is_slice(beam: Beam, narrow: [Clause], wide: [Clause], leads: [List<Clause>])
   }
 
   not stands_out(table, narrow, wide, without(table, rows, beside))
-    and is_promising(beam, wide, without(table, all_rows, unlike), all_rows)
+    and is_promising(beam, wide, without(table, table.all_rows, unlike))
 }
 
 // Returns those of the rows that are in none of the leads.
@@ -88,6 +87,6 @@ fn is_inside(table: Table, inner: [Clause], outer: [Clause]) -> Bool {
 fn takes_in(table: Table, outer: [Clause], inner: [Clause]) -> Bool {
   proved require table.has_clauses(inner) and table.has_clauses(outer)
 
-  rows = table.select(table.all_rows(), inner)
+  rows = table.select(table.all_rows, inner)
   table.select(rows, outer).size == rows.size
 }

@@ -10,9 +10,12 @@ import ./tiers { Breakdown }
 pub type Table {
   pub readonly goal: Goal,
   pub readonly columns: List<Column>,
+  // A row is the position of a case. These are all of them, in order.
+  pub readonly all_rows: List<Size>,
   outcomes: List<Outcome>,
 }
   claim every column in @columns { column.codes.size == @outcomes.size }
+  claim every row in @all_rows { row < @outcomes.size }
 
 // A term on one of the table's columns. A list of these stands for a condition, and is kept sorted
 // so that equal conditions are equal lists.
@@ -63,13 +66,8 @@ pub spec fn Table.has_clauses(self, clauses: [Clause]) -> Bool {
 
 pub fn Table.new(cases: [Case], goal: Goal, min_rows: Size) -> Table {
   outcomes = cases.map(case => Outcome.of(case, goal))
-  Table { goal, columns: columns.of_cases(cases, outcomes, min_rows), outcomes }
-}
-
-pub fn Table.all_rows(self) -> List<Size> {
-  claim @has_rows(result)
-
-  List.filled_by(@outcomes.size, row => Size(row))
+  all_rows = List.filled_by(cases.size, row => Size(row))
+  Table { goal, columns: columns.of_cases(cases, outcomes, min_rows), all_rows, outcomes }
 }
 
 pub fn Table.test(self, clause: Clause) -> Test {
@@ -197,7 +195,7 @@ pub fn Table.rewordings(self, clauses: [Clause]) -> List<List<Clause>> {
     if @test(clause) is not :other_than(_) { continue }
 
     // A category that all of these rows have isn't the one that's ruled out, so it adds no rows.
-    inside = @select(@all_rows(), clauses)
+    inside = @select(@all_rows, clauses)
     for family, choices in @columns[clause.column].families {
       [Choice { test: :equals(_), .. }] = choices else continue
       equals = Clause { column: clause.column, selector: :choice(family, 0) }
@@ -215,7 +213,7 @@ pub fn Table.exclusions_for(self, column: Size, codes: [Size], others: [Clause])
 
   claim @has_clauses(result)
 
-  histogram = @histogram(column, @select(@all_rows(), others))
+  histogram = @histogram(column, @select(@all_rows, others))
   wanted = @columns[column].breakdown(histogram).tally(codes)
   var found = List<Clause>()
   for family, choices in @columns[column].families {

@@ -56,9 +56,8 @@ fn likely_spots(beam: Beam, proposals: [List<Clause>]) -> List<Rival> {
   claim every rival in result { beam.table.has_marks(rival.is_outside) }
 
   Beam { table, options, min_rows } = beam
-  all_rows = table.all_rows()
-  var rows = copy all_rows, rivals = List<Rival>()
-  tallied = proposals.map(clauses => (clauses, table.tally_where(all_rows, clauses)))
+  var rows = copy table.all_rows, rivals = List<Rival>()
+  tallied = proposals.map(clauses => (clauses, table.tally_where(table.all_rows, clauses)))
   for (clauses, tally) in tallied.sorted_by(((_, each)) => -each.rate()) {
     here = table.evidence(rows, clauses)
     if here.new.cases < min_rows
@@ -73,7 +72,7 @@ fn likely_spots(beam: Beam, proposals: [List<Clause>]) -> List<Rival> {
     rivals.push(Rival {
       clauses,
       tally,
-      is_outside: table.mark_outside(all_rows, clauses),
+      is_outside: table.mark_outside(table.all_rows, clauses),
       is_sure,
     })
 
@@ -92,7 +91,7 @@ fn trimmed_versions(beam: Beam, clauses: [Clause], rivals: [Rival]) -> List<List
   claim every version in result { beam.is_well_formed(version, clauses.size) }
 
   table = beam.table
-  var rows = table.all_rows(), doubtful = List<List<Bool>>()
+  var rows = table.all_rows, doubtful = List<List<Bool>>()
   tally = table.tally_where(rows, clauses)
   for rival in rivals {
     // The held-back cases move the difference in rates by less than this, 99 times in 100.
@@ -122,7 +121,7 @@ fn outside_other_spots(table: Table, clauses: [Clause], rivals: [Rival]) -> List
 
   claim table.has_rows(result)
 
-  var rows = table.all_rows()
+  var rows = table.all_rows
   for rival in rivals {
     if rival.is_sure and rival.clauses != clauses {
       rows = table.keep_marked(rows, rival.is_outside)
@@ -144,9 +143,7 @@ fn new_version(
   claim if result is some(version) { beam.is_well_formed(version, clauses.size) }
 
   version = try trimmed(beam, clauses, rows)
-  if version == clauses
-      or known.has(version)
-      or not is_promising(beam, version, rows, beam.table.all_rows()) {
+  if version == clauses or known.has(version) or not is_promising(beam, version, rows) {
     return none
   }
 
