@@ -3,8 +3,10 @@
 import ./beam { Aim, Bar, Beam }
 import ./chance
 import ./conditions { proper_sublists }
-import ./search { is_promising, min_lift, plainest, promising, simplified }
+import ./promise { is_promising }
+import ./rewording { plainest, simplified }
 import ./table { Clause, Table, fewer_clauses_include, in_order }
+import ./thresholds { min_lift, promising }
 
 // Returns the lead's core, or the core of that and so on. It's the lead itself if there's none.
 pub fn innermost(beam: Beam, lead: [Clause], rows: [Size], bar: Bar?) -> List<Clause> {

@@ -2,8 +2,8 @@
 // categories from its own rows, so the sets in different leads' parts overlap at random. Below one
 // of those, the others could only be shown as scraps.
 import ./beam { Beam }
-import ./search { min_lift }
 import ./table { Clause, Table, joined }
+import ./thresholds { min_lift }
 import ./tiers { Breakdown }
 
 // Proposals of one family differ only in which of a column's categories they name.

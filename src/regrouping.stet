@@ -2,12 +2,38 @@
 // beam may have picked them before those were added, or along with some that were dropped since.
 import ./beam { Beam }
 import ./chance
-import ./search { promising }
+import ./conditions { proper_sublists }
+import ./promise { is_promising }
 import ./sets { is_weak }
-import ./table { Clause, Table, fewer_clauses_include }
+import ./table { Clause, fewer_clauses_include, replaced }
+import ./thresholds { promising }
+
+// Gives one of the clauses the categories that belong together, if the result is promising.
+pub fn regrouped(beam: Beam, clauses: [Clause], clause: Clause, rows: [Size]) -> List<Clause> {
+  proved require beam.table.has_rows(rows)
+  proved require beam.table.has_clauses(clauses) and beam.table.has_clause(clause)
+
+  claim beam.is_well_formed(result, clauses.size)
+
+  others = clauses.filter(other => other != clause)
+  for better in replacements(beam, clause, others, rows) {
+    if better == clause { break }
+    reworded = replaced(clauses, clause, better)
+    if is_promising(beam, reworded, rows) { return reworded }
+
+    // Some of the other clauses may only have served to keep healthy categories out of a `!=`.
+    if beam.table.test(clause) is :other_than(_) and better.selector is :set(_) {
+      for part in reverse proper_sublists(reworded) {
+        if part.has(better) and is_promising(beam, part, rows) { return part }
+      }
+    }
+  }
+
+  clauses
+}
 
 // Returns the clauses that should take this one's place beside the others, with the best first.
-pub fn replacements(beam: Beam, clause: Clause, others: [Clause], rows: [Size]) -> List<Clause> {
+fn replacements(beam: Beam, clause: Clause, others: [Clause], rows: [Size]) -> List<Clause> {
   proved require beam.table.has_rows(rows)
   proved require beam.table.has_clause(clause) and beam.table.has_clauses(others)
 

@@ -2,7 +2,7 @@
 // stands out as a cut-off by itself, so the two have to be found together.
 import ./chance
 import ./columns { Histogram }
-import ./search { min_lift, promising }
+import ./thresholds { min_lift, promising }
 
 // A run's ends are clearest at a level halfway between its rate and the usual one. These are the
 // levels that are tried, as shares of the way from the usual rate up to 1.

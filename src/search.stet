@@ -4,25 +4,19 @@
 // This is all guesswork. A slip here can lose a weak spot, but it can't report a false one.
 import ./beam { Aim, Bar, Beam, Candidate, less_luck }
 import ./cases { Case, Goal }
-import ./chance
 import ./conditions { Condition, proper_sublists }
 import ./cores
 import ./distinct { is_broad }
-import ./evidence { Evidence }
 import ./options { Options }
 import ./packing
+import ./promise { is_promising }
 import ./regrouping
+import ./rewording { plainest, simplified }
 import ./slices { without_slices }
-import ./table { Clause, Table, fewer_clauses_include, replaced }
+import ./table { Clause, Table }
 import ./tally { Tally }
+import ./thresholds { min_lift }
 import ./trimming
-
-// The p-value at which a difference among the searched cases is worth following up. It's about one
-// over the number of ways to choose a term.
-pub const promising = 0.005
-
-// A candidate with less lift than this is far from promising, so it's spared the exact tests.
-pub const min_lift = 2.0
 
 // Some corner of any large lead looks worse by luck, so it takes more than luck gives to pursue
 // one.
@@ -269,107 +263,4 @@ fn first_promising(beam: Beam, candidates: [Candidate], rows: [Size]) -> List<Cl
   }
 
   none
-}
-
-// Drops each term that may only fit noise, or loosens it to `is present`. By luck alone, some
-// cut-off such as `unit < 39` will usually look a little worse than having a unit at all.
-pub fn simplified(table: Table, clauses: [Clause], rows: [Size]) -> List<Clause> {
-  proved require table.has_rows(rows) and table.has_clauses(clauses)
-
-  claim table.has_clauses(result) and result.size <= clauses.size
-
-  var kept = copy clauses
-  for clause in clauses {
-    others = kept.filter(other => other != clause)
-    loosened = replaced(kept, clause, clause.presence())
-    near = table.select(rows, others)
-    if not others.is_empty() and not stands_out(table, [clause], [], near) {
-      kept = others
-    } else if table.test(clause) is not :missing
-        and not stands_out(table, [clause], [clause.presence()], near) {
-      kept = loosened
-    }
-  }
-
-  kept
-}
-
-// Regroups the categories, and then changes each `!=` to an `=` that picks the same rows, so long
-// as the result is still promising.
-pub fn plainest(beam: Beam, clauses: [Clause], rows: [Size]) -> List<Clause> {
-  proved require beam.table.has_rows(rows)
-  proved require beam.table.has_clauses(clauses)
-
-  claim beam.is_well_formed(result, clauses.size)
-
-  var plain = copy clauses
-  for clause in clauses {
-    if plain.has(clause) { plain = regrouped(beam, plain, clause, rows) }
-  }
-
-  for _ in clauses {
-    rewordings = beam.table.rewordings(plain)
-    plain = rewordings.first_where(each => is_promising(beam, each, rows)) else break
-  }
-
-  plain
-}
-
-// Gives one of the clauses the categories that belong together, if the result is promising.
-fn regrouped(beam: Beam, clauses: [Clause], clause: Clause, rows: [Size]) -> List<Clause> {
-  proved require beam.table.has_rows(rows)
-  proved require beam.table.has_clauses(clauses) and beam.table.has_clause(clause)
-
-  claim beam.is_well_formed(result, clauses.size)
-
-  others = clauses.filter(other => other != clause)
-  for better in regrouping.replacements(beam, clause, others, rows) {
-    if better == clause { break }
-    reworded = replaced(clauses, clause, better)
-    if is_promising(beam, reworded, rows) { return reworded }
-
-    // Some of the other clauses may only have served to keep healthy categories out of a `!=`.
-    if beam.table.test(clause) is :other_than(_) and better.selector is :set(_) {
-      for part in reverse proper_sublists(reworded) {
-        if part.has(better) and is_promising(beam, part, rows) { return part }
-      }
-    }
-  }
-
-  clauses
-}
-
-pub fn stands_out(table: Table, narrow: [Clause], wide: [Clause], rows: [Size]) -> Bool {
-  proved require table.has_rows(rows) and table.has_clauses(narrow) and table.has_clauses(wide)
-
-  wide_rows = table.select(rows, wide)
-  group = table.tally_where(wide_rows, narrow)
-  whole = table.tally_where(wide_rows, [])
-  proof fewer_clauses_include(table, wide_rows, [], whole, narrow, group)
-  chance.of_standing_out(group, whole) <= promising
-}
-
-// `rows` are those that no earlier lead has set aside. It has to beat its simpler parts among all
-// the rows too, since that's how it will be confirmed.
-pub fn is_promising(beam: Beam, clauses: [Clause], rows: [Size]) -> Bool {
-  proved require beam.table.has_rows(rows)
-  proved require beam.table.has_clauses(clauses)
-
-  // A longer condition or a set was picked from among far more, so it has to stand out further.
-  // Proposing noise would raise the bar that the real weak spots have to clear.
-  here = beam.table.evidence(rows, clauses)
-  max_chance = promising.powi(clauses.size) / beam.table.luck(clauses).exp()
-  if not (shows_promise(here, beam.options)
-      and chance.of_standing_out(here.new, here.uncovered) <= max_chance) {
-    return false
-  }
-
-  overall = beam.table.evidence(beam.table.all_rows, clauses)
-  shows_promise(Evidence { ..overall, uncovered: here.uncovered, new: here.new }, beam.options)
-}
-
-fn shows_promise(evidence: Evidence, options: Options) -> Bool {
-  proved require evidence.is_nested()
-
-  evidence.shows_gap(options.min_gap) and evidence.p_value() <= promising
 }

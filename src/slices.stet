@@ -2,7 +2,7 @@
 // range inside it. If a slice happened to have the higher rate it would be shown first, and break
 // up the wider spot or hide it.
 import ./beam { Beam }
-import ./search { is_promising, stands_out }
+import ./promise { is_promising, stands_out }
 import ./table { Clause, Table }
 
 // Some of the proposals are `leads`.

@@ -2,10 +2,11 @@
 // isn't weak below the spots above it, and those needn't be the leads that were found before it.
 // Which they are depends on the held-back cases, so a set is proposed for each likely answer.
 import ./beam { Beam }
-import ./search { is_promising, min_lift }
+import ./promise { is_promising }
 import ./sets { is_weak }
 import ./table { Clause, Table, replaced, selection_is_within }
 import ./tally { Tally }
+import ./thresholds { min_lift }
 
 // The p-value on the searched cases at which the held-back ones will almost surely agree.
 const convincing = 1e-6
