@@ -1,4 +1,5 @@
 // Builds conditions a term at a time, and keeps only the most striking ones of each length.
+import ./bar { Bar }
 import ./columns { Histogram }
 import ./options { Options }
 import ./table { Clause, Table, joined }
@@ -14,16 +15,11 @@ pub data Aim {
   bar: Bar? = none,
 }
 
-// A group clears this if it has more extra harm, at the rate of the others in `everyone`. If
-// there's an `or_rate`, reaching that will do too.
-pub data Bar { extra_harm: F64, everyone: Tally, or_rate: F64? }
-
 fn Aim.is_met_by(self, group: Tally) -> Bool {
   if @within is some(lead) and not group.is_severe_within(lead) { return false }
 
   bar = @bar else return true
-  group.extra_harm(bar.everyone.rate_without(group)) > bar.extra_harm
-    or (bar.or_rate is some(rate) and group.rate() >= rate)
+  bar.is_cleared_by(group)
 }
 
 // With the small groups gone, the beam would fill with terms that nearly every row meets. Those are

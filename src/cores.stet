@@ -1,6 +1,7 @@
 // Looks inside a lead for a core: a group that plainly fails more than twice as often as the rest
 // of it. A small one stands out less than the lead does, and would be set aside with it unseen.
-import ./beam { Aim, Bar, Beam }
+import ./bar { Bar }
+import ./beam { Aim, Beam }
 import ./chance
 import ./conditions { proper_sublists }
 import ./promise { is_promising }

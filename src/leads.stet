@@ -1,5 +1,6 @@
 // Finds one lead, which is the condition that's most worth following among some rows.
-import ./beam { Aim, Bar, Beam, Candidate, less_luck }
+import ./bar { Bar }
+import ./beam { Aim, Beam, Candidate, less_luck }
 import ./conditions { proper_sublists }
 import ./cores
 import ./promise { is_promising }

@@ -116,16 +116,3 @@ pub fn lumps_together(beam: Beam, clauses: [Clause], rows: [Size]) -> Bool {
 
   false
 }
-
-// Whether the two differ only in a set, and the lead's overlaps the earlier one and is as large.
-// The earlier one was then just a part of another lead, and trying both would break them into
-// scraps.
-pub fn supersedes(lead: [Clause], earlier: [Clause]) -> Bool {
-  [Clause { column, selector: :set(codes) }] =
-    lead.filter(clause => not earlier.has(clause)) else return false
-  [other] = earlier.filter(clause => not lead.has(clause)) else return false
-  other.column == column
-    and other.selector is :set(others)
-    and others.size <= codes.size
-    and others.any(code => codes.has(code))
-}

@@ -2,17 +2,15 @@
 // so that one large weak spot can't crowd out the others.
 //
 // This is all guesswork. A slip here can lose a weak spot, but it can't report a false one.
-import ./beam { Bar, Beam }
+import ./bar { SetAside }
+import ./beam { Beam }
 import ./cases { Case, Goal }
 import ./conditions { Condition }
-import ./distinct { is_broad }
-import ./leads { next_lead }
+import ./leads { Lead, next_lead }
 import ./options { Options }
 import ./packing
-import ./regrouping
 import ./slices { without_slices }
 import ./table { Clause, Table }
-import ./tally { Tally }
 import ./trimming
 
 // It's only given the cases that may be searched.
@@ -65,56 +63,39 @@ fn follow_leads(beam: Beam, start: [Size], safe_rows: Size) -> Leads {
 
   claim if result.rows_at_first_small is some(rows) { beam.table.has_rows(rows) }
 
-  var rows = copy start, leads = Leads {}, set_aside = List<Tally>()
-  var rival_rate: F64? = none
+  Beam { table, options, .. } = beam
+  var rows = copy start, leads = Leads {}, set_aside = SetAside()
   for _ in start {
-    bar = bar_after(set_aside, beam.table.tally(rows), rival_rate, beam.options)
-    lead = next_lead(beam, rows, bar) else break
-    if leads.rows_at_first_small is none and lead.may_be_too_small(beam.table, rows, safe_rows) {
+    lead = next_lead(beam, rows, set_aside.bar(table.tally(rows), options.max_spots)) else break
+    if leads.rows_at_first_small is none and lead.may_be_too_small(table, rows, safe_rows) {
       leads.rows_at_first_small = rows
     }
 
-    if rival_rate is none { rival_rate = rate_to_rival(beam, lead.clauses, rows) }
-
-    leads.proposals.retain(earlier => not regrouping.supersedes(lead.clauses, earlier))
-    leads.proposals.extend(lead.proposals)
-    _ = leads.followed.add(lead.clauses)
-    set_aside.push(beam.table.tally_where(rows, lead.clauses))
-    rows = beam.table.reject(rows, lead.clauses)
+    leads.add(lead)
+    set_aside.add(table, lead.clauses, rows, options.min_gap)
+    rows = table.reject(rows, lead.clauses)
   }
 
   leads
 }
 
-// Some leads won't be confirmed, so the search wants twice as many as can be reported. The
-// strongest needn't be the largest, so after that it goes on with any that would be among those
-// with the most extra harm. `left` has the rows that are in none of the leads so far. While a broad
-// lead would still get a place, it also goes on with any that reach `rival_rate`.
-fn bar_after(leads: [Tally], left: Tally, rival_rate: F64?, options: Options) -> Bar? {
-  extra_harms = leads.map(lead => lead.extra_harm(left.rate())).sorted_by(extra => -extra)
-  lacks_rivals =
-    rival_rate is some(rate) and leads.count(lead => lead.rate() >= rate) < options.max_spots
-  Bar {
-    extra_harm: try extra_harms.get(2 * options.max_spots - 1),
-    everyone: left,
-    or_rate: if lacks_rivals { rival_rate } else { none },
-  }
+fn Leads.add(edit self, lead: Lead) {
+  @proposals.retain(earlier => not supersedes(lead.clauses, earlier))
+  @proposals.extend(lead.proposals)
+  _ = @followed.add(lead.clauses)
 }
 
-// If the lead may be broad, returns the rate at which a later one could be shown without it.
-fn rate_to_rival(beam: Beam, lead: [Clause], rows: [Size]) -> F64? {
-  proved require beam.table.has_rows(rows)
-  proved require beam.table.has_clauses(lead)
-
-  all_rows = beam.table.all_rows
-
-  // The held-back cases count too, and may raise its share by about this many rows.
-  margin = all_rows.size.isqrt()
-  if not is_broad(beam.table.tally_where(all_rows, lead).cases + margin, all_rows.size) {
-    return none
-  }
-
-  beam.table.tally(rows).rate() + F64(beam.options.min_gap.units) / 10_000.0
+// Whether the two differ only in a set, and the lead's overlaps the earlier one and is as large.
+// The earlier one was then just a part of another lead, and trying both would break them into
+// scraps.
+fn supersedes(lead: [Clause], earlier: [Clause]) -> Bool {
+  [Clause { column, selector: :set(codes) }] =
+    lead.filter(clause => not earlier.has(clause)) else return false
+  [other] = earlier.filter(clause => not lead.has(clause)) else return false
+  other.column == column
+    and other.selector is :set(others)
+    and others.size <= codes.size
+    and others.any(code => codes.has(code))
 }
 
 // This is two thirds of the searched cases that a group of the minimum size has on average, so that
