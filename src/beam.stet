@@ -226,8 +226,7 @@ fn Beam.with_sets(
 
     codes = tier.first_items(@options.max_categories)
     pick = @pick(breakdown.tally(codes), breakdown.whole, parent.is_empty(), aim) else continue
-    selector = @table.columns[column].selector_for(codes) else continue
-    clause = Clause { column, selector }
+    clause = @table.clause_for(column, codes) else continue
     alone = @table.columns[column].breakdown(overall).tally(codes)
     luck = @table.luck([clause])
     children.push(Candidate {

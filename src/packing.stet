@@ -72,8 +72,8 @@ fn with_family_packed(
     // A lead stays, in case the categories that join it turn out not to belong.
     found.retain(clauses => leads.has(clauses) or not pool.any(member => member.clauses == clauses))
     for chunk in codes.chunks(options.max_categories) {
-      selector = table.columns[column].selector_for(chunk) else continue
-      _ = found.push_unique(joined(others, Clause { column, selector }))
+      clause = table.clause_for(column, chunk) else continue
+      _ = found.push_unique(joined(others, clause))
     }
   }
 

@@ -57,48 +57,72 @@ fn replacements(beam: Beam, clause: Clause, others: [Clause], rows: [Size]) -> L
     found.append(table.exclusions_for(clause.column, tier, others))
   }
 
-  if (test is not :other_than(_) or gives_way(beam, clause, tier, others, rows))
-      and column.selector_for(tier.first_items(options.max_categories)) is some(selector) {
-    found.push(Clause { column: clause.column, selector })
+  if test is :other_than(_) {
+    gives_way = if tier.size <= options.max_categories {
+      gives_way_to_one_set(beam, clause, tier, others, rows)
+    } else {
+      gives_way_to_several_sets(beam, clause, tier, others, rows)
+    }
+
+    if not gives_way { return found }
+  }
+
+  if table.clause_for(clause.column, tier.first_items(options.max_categories)) is some(named) {
+    found.push(named)
   }
 
   found
 }
 
-// Whether a `!=` takes in cases that don't belong with the tier's, so that sets would say it
-// better.
-fn gives_way(beam: Beam, clause: Clause, tier: [Size], others: [Clause], rows: [Size]) -> Bool {
+// Whether a `!=` takes in cases that don't belong with the tier's, so that the tier's set would say
+// it better.
+fn gives_way_to_one_set(
+  beam: Beam,
+  clause: Clause,
+  tier: [Size],
+  others: [Clause],
+  rows: [Size],
+) -> Bool {
   proved require beam.table.has_rows(rows)
+  proved require beam.table.has_clause(clause) and beam.table.has_clauses(others)
+
+  Beam { table, options, .. } = beam
+  named = table.clause_for(clause.column, tier) else return false
+  clauses = others + [clause]
+  categories = table.breakdown(clause.column, table.select(table.all_rows, clauses)).categories
+  if categories.any(category => not tier.has(category.code)) { return true }
+
+  // No set can name the other cases, so they'd go unreported if they're weak.
+  unnamed = table.tally(table.reject(table.select(rows, clauses), [named]))
+  not is_weak(unnamed, table.tally(table.reject(rows, clauses)), table.goal, options.min_gap)
+}
+
+// The same, for a tier that's too large for one set. It takes plain evidence to turn one spot into
+// several, and the report has to have room for them.
+fn gives_way_to_several_sets(
+  beam: Beam,
+  clause: Clause,
+  tier: [Size],
+  others: [Clause],
+  rows: [Size],
+) -> Bool {
+  proved require beam.table.has_rows(rows) and tier.size > beam.options.max_categories
   proved require beam.table.has_clause(clause) and beam.table.has_clauses(others)
 
   Beam { table, options, .. } = beam
   if tier.size > options.max_categories * options.max_spots { return false }
 
-  column = table.columns[clause.column]
-  selector = column.selector_for(tier) else return false
-  named = [Clause { column: clause.column, selector }]
-  clauses = others + [clause]
-  inside = table.select(rows, clauses)
+  named = table.clause_for(clause.column, tier) else return false
+  inside = table.select(rows, others + [clause])
+  group = table.tally_where(inside, [named])
+  whole = table.tally_where(inside, [])
+  proof fewer_clauses_include(table, inside, [], whole, [named], group)
+  if chance.of_standing_out(group, whole) > promising / table.luck([named]).exp() { return false }
 
-  // It takes plain evidence to turn one spot into several.
-  if tier.size > options.max_categories {
-    group = table.tally_where(inside, named)
-    whole = table.tally_where(inside, [])
-    proof fewer_clauses_include(table, inside, [], whole, named, group)
-    if chance.of_standing_out(group, whole) > promising / table.luck(named).exp() { return false }
-
-    // The first set leaves the others' cases, and none may be shown unless it easily beats those.
-    first = column.selector_for(tier[..options.max_categories]) else return false
-    left = table.reject(rows, others + [Clause { column: clause.column, selector: first }])
-    return group.rate() - table.tally(left).rate() >= 2.0 * F64(options.min_gap.units) / 10_000.0
-  }
-
-  categories = table.breakdown(clause.column, table.select(table.all_rows, clauses)).categories
-  if categories.any(category => not tier.has(category.code)) { return true }
-
-  // No set can name the other cases, so they'd go unreported if they're weak.
-  unnamed = table.tally(table.reject(inside, named))
-  not is_weak(unnamed, table.tally(table.reject(rows, clauses)), table.goal, options.min_gap)
+  // The first set leaves the others' cases, and none may be shown unless it easily beats those.
+  first = table.clause_for(clause.column, tier[..options.max_categories]) else return false
+  left = table.tally(table.reject(rows, others + [first]))
+  group.rate() - left.rate() >= 2.0 * F64(options.min_gap.units) / 10_000.0
 }
 
 // Whether one of the clauses is a `!=` that takes in both weak categories and plainly healthier

@@ -76,6 +76,15 @@ pub fn Table.test(self, clause: Clause) -> Test {
   @columns[clause.column].test(clause.selector)
 }
 
+// Returns the set or the `=` that names these codes of a column, if there is one.
+pub fn Table.clause_for(self, column: Size, codes: [Size]) -> Clause? {
+  proved require column < @columns.size
+
+  claim if result is some(clause) { @has_clause(clause) }
+
+  Clause { column, selector: try @columns[column].selector_for(codes) }
+}
+
 pub fn Table.condition(self, clauses: [Clause]) -> Condition {
   proved require @has_clauses(clauses)
 

@@ -189,8 +189,8 @@ fn trimmed_once(beam: Beam, clauses: [Clause], inside: [Size], left: Tally) -> L
     weak = table.breakdown(clause.column, inside).categories
       .filter(category => is_weak(category.tally, left, table.goal, beam.options.min_gap))
     if weak.size < codes.size {
-      selector = try table.columns[clause.column].selector_for(weak.map(category => category.code))
-      return replaced(clauses, clause, Clause { column: clause.column, selector })
+      fewer = try table.clause_for(clause.column, weak.map(category => category.code))
+      return replaced(clauses, clause, fewer)
     }
   }
 
