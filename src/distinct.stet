@@ -1,13 +1,14 @@
 // Narrows the proposals down to a few weak spots that each say something new.
 import ./cases { Case, Goal }
 import ./conditions { Condition }
-import ./counts { Counts, Group, Sheet }
+import ./counts { Group, Sheet }
 import ./marks { Marker }
 import ./options { Options }
-import ./rules
-import ./spots { Prospect, Remainder, Spot, Trial, confirm }
-import ./tally { Tally }
 import ./rule_lemmas
+import ./rules
+import ./spots { Prospect, Remainder, Spot, confirm }
+import ./tally { Tally }
+import ./trial { Trial }
 
 // Returns the spots to report, with the highest rate first. That puts a condition before its
 // simpler parts, which are then only kept if they're bad without it. One that can't be shown in its
@@ -67,17 +68,17 @@ fn with_whole_sets(
 ) -> List<Spot> {
   proved require trial.is_for(cases) and are_valid(prospects, cases, trial)
   proved require are_among(spots, prospects)
-  proved require rules.are_sound(spots, cases, trial.proposal_count, trial.goal, trial.options)
+  proved require trial.are_sound(spots, cases)
 
   claim result.size <= spots.size and are_among(result, prospects)
-  claim rules.are_sound(result, cases, trial.proposal_count, trial.goal, trial.options)
+  claim trial.are_sound(result, cases)
 
   var shown = copy spots
   for whole in prospects {
     invariant shown.size <= spots.size and are_among(shown, prospects)
 
     // The spots are only ever replaced by ones that were all judged again.
-    invariant rules.are_sound(shown, cases, trial.proposal_count, trial.goal, trial.options)
+    invariant trial.are_sound(shown, cases)
 
     at = shown.find_where(spot => is_scrap_of(spot, whole, trial)) else continue
     if is_crowded and shown.any(spot => would_turn_broad(spot, whole, trial)) { continue }
@@ -117,7 +118,7 @@ fn keep_first(cases: [Case], prospects: [Prospect], trial: Trial) -> List<Spot> 
   proved require trial.is_for(cases) and are_valid(prospects, cases, trial)
 
   claim result.size <= trial.options.max_spots and are_among(result, prospects)
-  claim rules.are_sound(result, cases, trial.proposal_count, trial.goal, trial.options)
+  claim trial.are_sound(result, cases)
 
   broad_last = prospects.sorted_by(prospect => is_broad(prospect.group.counts.cases, cases.size))
 
@@ -140,9 +141,7 @@ fn with_one_more(cases: [Case], shown: [Spot], prospects: [Prospect], trial: Tri
   proved require are_among(shown, prospects)
 
   claim if result is some(more) { more.size == shown.size + 1 and are_among(more, prospects) }
-  claim if result is some(more) {
-    rules.are_sound(more, cases, trial.proposal_count, trial.goal, trial.options)
-  }
+  claim if result is some(more) { trial.are_sound(more, cases) }
 
   for prospect in prospects {
     if shown.any(spot => spot.condition == prospect.group.condition) { continue }
@@ -158,11 +157,12 @@ fn keep_distinct(cases: [Case], prospects: [Prospect], trial: Trial) -> List<Spo
   proved require trial.is_for(cases) and are_valid(prospects, cases, trial)
 
   claim result.size <= prospects.size and are_among(result, prospects)
-  claim rules.are_sound(result, cases, trial.proposal_count, trial.goal, trial.options)
+  claim trial.are_sound(result, cases)
 
   // None is left out that could be shown below the others.
-  claim result.size == prospects.size
-    or every prospect in prospects { not trial.allows(prospect.group.condition, result, cases) }
+  claim result.size == prospects.size or every prospect in prospects {
+    not trial.could_be_shown(prospect.group.condition, result, cases)
+  }
 
   var kept = List<Spot>()
   var remainder = Remainder.of(cases, List.filled(cases.size, true), trial, proof_only(kept))
@@ -171,7 +171,7 @@ fn keep_distinct(cases: [Case], prospects: [Prospect], trial: Trial) -> List<Spo
     invariant kept.size == count and are_among(kept, ranked)
 
     // Each spot is judged against just those above it, so a later one can't undo that.
-    invariant rules.are_sound(kept, cases, trial.proposal_count, trial.goal, trial.options)
+    invariant trial.are_sound(kept, cases)
 
     // Each place so far went to the worst prospect that could have it.
     invariant every prospect in ranked { may_follow(prospect, kept, cases, trial) }
@@ -182,9 +182,7 @@ fn keep_distinct(cases: [Case], prospects: [Prospect], trial: Trial) -> List<Spo
     (at, spot) = first_confirmed(cases, ranked, remainder, trial, kept) else break
 
     // It stands below those kept, and it was refused in the place of each milder one.
-    proof rule_lemmas.one_more_is_sound(
-      kept, spot, cases, trial.proposal_count, trial.goal, trial.options,
-    )
+    proof rule_lemmas.one_more_is_sound(kept, spot, cases, trial)
     kept.push(spot)
     is_uncovered = marks.without(remainder.is_uncovered, ranked[at].is_inside)
     remainder = Remainder.of(cases, is_uncovered, trial, proof_only(kept))
@@ -208,11 +206,11 @@ fn first_confirmed(
     at < prospects.size
       and identical(spot.condition, prospects[at].group.condition)
       and spot.counts == prospects[at].group.counts
-      and rules.stands_below(spot, above, cases, trial.proposal_count, trial.goal, trial.options)
+      and trial.stands_below(spot, above, cases)
   }
 
   claim every passed_over in 0..(result?.0 else prospects.size) {
-    not trial.allows(prospects[passed_over].group.condition, above, cases)
+    not trial.could_be_shown(prospects[passed_over].group.condition, above, cases)
   }
 
   for at, prospect in prospects {
@@ -224,9 +222,7 @@ fn first_confirmed(
 
 spec fn may_follow(prospect: Prospect, above: [Spot], cases: [Case], trial: Trial) -> Bool {
   Group { condition, counts, .. } = prospect.group
-  rules.is_in_its_place(
-    condition, counts, above, cases, trial.proposal_count, trial.goal, trial.options,
-  )
+  trial.is_in_its_place(condition, counts, above, cases)
 }
 
 fn worst_first(prospects: [Prospect], goal: Goal) -> List<Prospect> {

@@ -7,6 +7,7 @@ import ./options { Options }
 import ./rules
 import ./spots { Spot }
 import ./tally
+import ./trial { Trial }
 
 // When every previous result is known, the failures have risen by what broke less what was fixed.
 pub proof fn failures_rise_by_harm(cases: [Case]) {
@@ -106,21 +107,11 @@ proof fn counts_add_up(
   }
 }
 
-pub proof fn one_more_is_sound(
-  above: [Spot],
-  spot: Spot,
-  cases: [Case],
-  proposal_count: Size,
-  goal: Goal,
-  options: Options,
-) {
-  require rules.are_sound(above, cases, proposal_count, goal, options)
-  require rules.stands_below(spot, above, cases, proposal_count, goal, options)
-  require rules.is_in_its_place(
-    spot.condition, spot.counts, above, cases, proposal_count, goal, options,
-  )
+pub proof fn one_more_is_sound(above: [Spot], spot: Spot, cases: [Case], trial: Trial) {
+  require trial.are_sound(above, cases) and trial.stands_below(spot, above, cases)
+  require trial.is_in_its_place(spot.condition, spot.counts, above, cases)
 
-  claim rules.are_sound(above + [spot], cases, proposal_count, goal, options)
+  claim trial.are_sound(above + [spot], cases)
 }
 
 pub proof fn distinct_spots_never_repeat(spots: [Spot], cases: [Case], options: Options) {

@@ -5,8 +5,9 @@ import ./conditions { Condition, Term }
 import ./marks
 import ./options { Gap, Options }
 import ./rules
-import ./spots { Spot, Trial }
+import ./spots { Spot }
 import ./tally { Tally }
+import ./trial { Trial }
 
 // The fewest of a spot's searched cases that each category in its set can have.
 pub const min_category_size = 5

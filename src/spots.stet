@@ -2,14 +2,15 @@
 import ./breakdown { BreakdownEntry }
 import ./cases { Case, Goal }
 import ./conditions { Condition }
-import ./counts { Counts, Group, Sheet }
+import ./counts { Counts, Group }
 import ./evidence { Evidence }
-import ./marks { Marker }
+import ./marks
 import ./options { Gap, Options }
+import ./rule_lemmas
 import ./rules
 import ./sets
 import ./tally { Tally }
-import ./rule_lemmas
+import ./trial { Trial }
 
 pub data Spot {
   condition: Condition,
@@ -34,28 +35,6 @@ pub data Spot {
   p_value: F64,
   // The first few of its new cases that failed or, in a search for regressions, that broke.
   examples: List<Case>,
-}
-
-// What every proposal in a search is judged by.
-pub data Trial {
-  goal: Goal,
-  options: Options,
-  everyone: Group,
-  sheet: Sheet,
-  marker: Marker,
-  proposal_count: Size,
-}
-
-pub spec fn Trial.is_for(self, cases: [Case]) -> Bool {
-  rules.have_different_ids(cases)
-    and @everyone.condition.terms.is_empty()
-    and @everyone.is_exact(cases, @options)
-    and @sheet.is_for(cases, @options)
-    and @marker.is_for(cases)
-}
-
-pub spec fn Trial.allows(self, condition: Condition, above: [Spot], cases: [Case]) -> Bool {
-  rules.could_be_shown(condition, above, cases, @proposal_count, @goal, @options)
 }
 
 // A proposal and its simpler parts, counted on all the cases. Whether it's a weak spot depends on
@@ -155,7 +134,9 @@ pub fn confirm(
   }
 
   // It's only refused if the rules forbid it.
-  claim if result is none { not trial.allows(prospect.group.condition, above, cases) }
+  claim if result is none {
+    not trial.could_be_shown(prospect.group.condition, above, cases)
+  }
 
   Trial { goal, options, everyone, sheet, .. } = trial
   Prospect { group, parts, is_inside, .. } = prospect
@@ -177,8 +158,7 @@ pub fn confirm(
 
   // Any spot with this condition that kept the rules would have just these counts.
   prove every other: Spot {
-    if identical(other.condition, group.condition)
-        and rules.stands_below(other, above, cases, trial.proposal_count, goal, options) {
+    if identical(other.condition, group.condition) and trial.stands_below(other, above, cases) {
       other.has_counts(group, parts, uncovered, new) and other.passes(trial)
     }
   } by {
