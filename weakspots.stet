@@ -15,10 +15,11 @@ import ./src/counts
 import ./src/distinct
 import ./src/options as settings
 import ./src/report
+import ./src/rule_lemmas
 import ./src/rules
 import ./src/search
 import ./src/spots
-import ./src/rule_lemmas
+import ./src/trial { Trial }
 
 // What a search is given.
 pub type Case = input.Case
@@ -95,13 +96,13 @@ fn find(cases: [Case], goal: Goal, options: Options) -> Report fails InvalidCase
   input.validate(cases, goal)
 
   proposals = search.propose(cases.filter(case => not options.holds_back(case.id)), goal, options)
-  everyone = Group.measure(cases, Condition { terms: [] }, options)
-  proof filter_all(cases, case => everyone.condition.matches(case))
+  trial = Trial.new(cases, proposals, goal, options)
+  proof filter_all(cases, case => trial.everyone.condition.matches(case))
   Report {
     goal,
-    counts: everyone.counts,
-    held_back: everyone.held_back,
+    counts: trial.everyone.counts,
+    held_back: trial.everyone.held_back,
     proposal_count: proposals.size,
-    spots: distinct.choose(cases, proposals, goal, options),
+    spots: distinct.choose(cases, proposals, trial),
   }
 }

@@ -54,13 +54,6 @@ pub fn Sheet.new(cases: [Case], options: Options) -> Sheet {
   }
 }
 
-pub fn Group.measure(cases: [Case], condition: Condition, options: Options) -> Group {
-  claim identical(result.condition, condition) and result.is_exact(cases, options)
-
-  is_inside = cases.map(case => condition.matches(case))
-  Sheet.new(cases, options).group(cases, condition, is_inside, options)
-}
-
 pub fn Sheet.group(
   self,
   cases: [Case],

@@ -8,6 +8,11 @@ fn case_in(area: Str, id: Str, passed_before: Bool?, passed: Bool) -> Case {
 
 const rural = Condition { terms: [Term { attribute: "area", test: :equals("rural") }] }
 
+fn counts_where(cases: [Case], condition: Condition) -> Counts {
+  is_inside = cases.map(case => condition.matches(case))
+  Sheet.new(cases, Options {}).group(cases, condition, is_inside, Options {}).counts
+}
+
 test "each kind of result is counted, in a group and in the rest" {
   cases = [
     case_in("rural", "a", true, false),
@@ -19,8 +24,8 @@ test "each kind of result is counted, in a group and in the rest" {
     case_in("urban", "g", true, false),
   ]
 
-  counts = Group.measure(cases, rural, Options {}).counts
+  counts = counts_where(cases, rural)
   expect counts == Counts { cases: 6, failed: 4, failed_before: 2, broke: 2, fixed: 1 }
-  overall = Group.measure(cases, Condition { terms: [] }, Options {}).counts
+  overall = counts_where(cases, Condition { terms: [] })
   expect overall.without(counts) == Counts { cases: 1, failed: 1, broke: 1 }
 }

@@ -1,9 +1,8 @@
 // Narrows the proposals down to a few weak spots that each say something new.
 import ./cases { Case, Goal }
 import ./conditions { Condition }
-import ./counts { Group, Sheet }
-import ./marks { Marker }
-import ./options { Options }
+import ./counts { Group }
+import ./marks
 import ./rule_lemmas
 import ./rules
 import ./spots { Prospect, Remainder, Spot, confirm }
@@ -13,29 +12,26 @@ import ./trial { Trial }
 // Returns the spots to report, with the highest rate first. That puts a condition before its
 // simpler parts, which are then only kept if they're bad without it. One that can't be shown in its
 // place may still come further down.
-pub fn choose(cases: [Case], proposals: [Condition], goal: Goal, options: Options) -> List<Spot> {
-  proved require rules.have_different_ids(cases)
+pub fn choose(cases: [Case], proposals: [Condition], trial: Trial) -> List<Spot> {
+  proved require trial.is_for(cases)
 
-  claim result.size <= options.max_spots
+  claim result.size <= trial.options.max_spots
   claim every spot in result {
     any proposal in proposals { identical(proposal, spot.condition) }
   }
 
-  claim rules.are_sound(result, cases, proposals.size, goal, options)
+  claim trial.are_sound(result, cases)
   claim rules.never_repeat(result, cases) by {
-    rule_lemmas.distinct_spots_never_repeat(result, cases, options)
+    rule_lemmas.distinct_spots_never_repeat(result, cases, trial.options)
   }
 
-  (sheet, marker) = (Sheet.new(cases, options), Marker.new(cases, proposals))
-  everyone = sheet.group(cases, Condition { terms: [] }, List.filled(cases.size, true), options)
-  trial = Trial { goal, options, everyone, sheet, marker, proposal_count: proposals.size }
   prospects = proposals.filter_map(condition => Prospect.measure(cases, condition, trial))
   var kept = with_whole_sets(cases, keep_distinct(cases, prospects, trial), prospects, trial)
-  if kept.size <= options.max_spots { return kept }
+  if kept.size <= trial.options.max_spots { return kept }
 
   // All the spots are measured alike, against the cases that are in none of them.
-  usual_rate = Tally.of(kept[kept.size - 1].left, goal).rate()
-  kept.sort_by(spot => -Tally.of(spot.new, goal).extra_harm(usual_rate))
+  usual_rate = Tally.of(kept[kept.size - 1].left, trial.goal).rate()
+  kept.sort_by(spot => -Tally.of(spot.new, trial.goal).extra_harm(usual_rate))
   ranked = prospects_of(kept, prospects)
   first = keep_first(cases, ranked, trial)
   shown = with_whole_sets(cases, first, prospects, trial, is_crowded: true)

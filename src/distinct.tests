@@ -1,8 +1,9 @@
 import ./conditions { Term }
-import ./helpers { Block, cases_of, condition, set_of }
+import ./helpers { Block, cases_of, condition, set_of, spots_among }
+import ./options { Options }
 
 fn is_spot_alone(cases: [Case], proposal: Condition, options: Options = Options {}) -> Bool {
-  not choose(cases, [proposal], :failures, options).is_empty()
+  not spots_among(cases, [proposal], :failures, options).is_empty()
 }
 
 // Every one of the conditions has to be a weak spot in its own right.
@@ -13,7 +14,7 @@ fn chosen(blocks: [Block], descriptions: [Str], options: Options = Options {}) -
     panic("a condition wasn't confirmed")
   }
 
-  choose(cases, proposals, :failures, options).map(spot => {
+  spots_among(cases, proposals, :failures, options).map(spot => {
     at = proposals.find(spot.condition) else panic("a spot was made up")
     copy descriptions[at]
   })
@@ -76,7 +77,7 @@ test "a spot that only moves the cut-off of any one above needs half of its case
   ])
 
   proposals = [at_least("length", 3.0), condition("source=ocr"), at_least(attribute, 2.0)]
-  expect choose(cases, proposals, :failures, Options {}).size
+  expect spots_among(cases, proposals).size
     == if attribute == "length" and new_size == 99 { 2 } else { 3 }
 }
 
@@ -143,9 +144,9 @@ test "no spot is left out for one with fewer extra failures" (
 
   cases = cases_of(blocks)
   proposals = List.filled_by(3, at => condition("kind=k{at}"))
-  spots = choose(cases, proposals, :failures, Options {})
+  spots = spots_among(cases, proposals)
   ordinary = cases.filter(case => not spots.any(spot => spot.condition.matches(case)))
-  shown = choose(cases, proposals, :failures, Options { max_spots })
+  shown = spots_among(cases, proposals, :failures, Options { max_spots })
   expect shown.size == min(spots.size, max_spots)
   for left_out in spots.filter(spot => not conditions_of(shown).has(spot.condition)) {
     for spot in shown {
@@ -189,11 +190,11 @@ test "a place is only left empty if no other spot is distinct from those that ar
   ])
 
   proposals = ["area=rural kind=flat", "area=rural", "area=port", "area=hill"].map(condition)
-  all = conditions_of(choose(cases, proposals, :failures, Options {}))
+  all = conditions_of(spots_among(cases, proposals))
   for max_spots in 1..=3 {
-    shown = conditions_of(choose(cases, all, :failures, Options { max_spots }))
+    shown = conditions_of(spots_among(cases, all, :failures, Options { max_spots }))
     expect shown.size == max_spots
-      or all.all(other => choose(cases, shown + [other], :failures, Options {}).size <= shown.size)
+      or all.all(other => spots_among(cases, shown + [other]).size <= shown.size)
   }
 }
 
@@ -208,7 +209,7 @@ test "a set takes the place of its pieces, unless one of them is clearly worse" 
 
   pieces: List<Condition> = [set_of("kind", "a b"), condition("kind=c")]
   whole: List<Condition> = [set_of("kind", "a b c")]
-  expect conditions_of(choose(cases, pieces + whole, :failures, Options {}))
+  expect conditions_of(spots_among(cases, pieces + whole))
     == if c_failed == 170 { whole } else { pieces }
 }
 
@@ -225,8 +226,8 @@ test "a spot that's kept isn't widened into a broad set, unless it was broad alr
 
   pieces: List<Condition> = [set_of("kind", "a b"), condition("source=scan")]
   (proposals, goal) = (pieces + [set_of("kind", "a b c")], each(Goal.all))
-  expect conditions_of(choose(cases, proposals, goal, Options {})) == pieces
-  expect conditions_of(choose(cases, proposals, goal, Options { max_spots: 1 }))
+  expect conditions_of(spots_among(cases, proposals, goal)) == pieces
+  expect conditions_of(spots_among(cases, proposals, goal, Options { max_spots: 1 }))
     == [set_of("kind", wanted)]
 }
 
@@ -240,7 +241,7 @@ test "a broad spot gets a place that the others can't use without it" {
 
   proposals = ["kind=severe", "source=ocr", "kind=mild"].map(condition)
   max_spots = each(1..=3)
-  expect conditions_of(choose(cases, proposals, each(Goal.all), Options { max_spots }))
+  expect conditions_of(spots_among(cases, proposals, each(Goal.all), Options { max_spots }))
     == proposals[..max_spots]
 }
 

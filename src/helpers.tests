@@ -1,8 +1,11 @@
 // Builds cases and conditions from short descriptions.
 import random
-import ./cases { Case, Value }
+import ./cases { Case, Goal, Value }
 import ./conditions { Condition, Term }
+import ./distinct
 import ./options { Options }
+import ./spots { Spot }
+import ./trial { Trial }
 
 // Reads attributes such as "area=rural length=12".
 pub fn attributes(description: Str) -> Map<Text, Value> {
@@ -110,4 +113,14 @@ pub fn on_one_side(is_held_back: Bool, blocks: [Block]) -> List<Case> {
   var cases = cases_of(blocks)
   for at, edit case in cases { case.id = ids[at] }
   cases
+}
+
+// Returns the spots that are reported if these are the search's proposals.
+pub fn spots_among(
+  cases: [Case],
+  proposals: [Condition],
+  goal: Goal = :failures,
+  options: Options = Options {},
+) -> List<Spot> {
+  distinct.choose(cases, proposals, Trial.new(cases, proposals, goal, options))
 }

@@ -1,12 +1,11 @@
-import ./distinct { choose }
-import ./helpers { Block, cases_of, condition, on_one_side, set_of }
+import ./helpers { Block, cases_of, condition, on_one_side, set_of, spots_among }
 
 // The held-back cases always bear out the set of JP and KR, so the searched ones in KR decide.
 fn is_confirmed(korea: Block, rest: Block, goal: Goal) -> Bool {
   japan = Block { attributes: "country=JP", size: 100, failed: 90 }
   cases = on_one_side(false, [japan, korea, rest])
     + on_one_side(true, [japan, Block { ..japan, attributes: "country=KR" }, rest])
-  not choose(cases, [set_of("country", "JP KR")], goal, Options {}).is_empty()
+  not spots_among(cases, [set_of("country", "JP KR")], goal).is_empty()
 }
 
 test "a category needs five searched cases" {
@@ -39,7 +38,7 @@ test "the held-back cases don't judge a category by itself" {
   cases = on_one_side(false, others + [Block { attributes: "country=KR", size: 50, failed: 45 }])
     + on_one_side(true, others + [Block { attributes: "country=KR", size: each(0, 50), failed: 0 }])
   set = set_of("country", "JP KR")
-  expect choose(cases, [set], :failures, Options {}).map(spot => spot.condition) == [set]
+  expect spots_among(cases, [set]).map(spot => spot.condition) == [set]
 }
 
 test "a category is judged against just the spots that are shown above" {
@@ -52,7 +51,7 @@ test "a category is judged against just the spots that are shown above" {
 
   (set, ocr) = (set_of("country", "BR JP"), condition("source=ocr"))
   min_size = each(100, 101)
-  expect choose(cases, [set, ocr], :failures, Options { min_size }).map(spot => spot.condition)
+  expect spots_among(cases, [set, ocr], :failures, Options { min_size }).map(spot => spot.condition)
     == [if min_size == 100 { ocr } else { set }]
 }
 

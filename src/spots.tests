@@ -1,5 +1,4 @@
-import ./distinct { choose }
-import ./helpers { Block, cases_of, condition, on_one_side }
+import ./helpers { Block, cases_of, condition, on_one_side, spots_among }
 
 // Only rural flats are bad.
 fn addresses() -> List<Case> {
@@ -16,13 +15,13 @@ fn is_confirmed(
   goal: Goal = :failures,
   options: Options = Options {},
 ) -> Bool {
-  not choose(cases, [condition(description)], goal, options).is_empty()
+  not spots_among(cases, [condition(description)], goal, options).is_empty()
 }
 
 test "a spot comes with its counts, its examples and what it was compared with" {
   cases = addresses()
   proposals = [condition("area=urban"), condition("area=rural kind=flat")]
-  [spot] = choose(cases, proposals, :failures, Options {}) else panic("there's one spot")
+  [spot] = spots_among(cases, proposals) else panic("there's one spot")
   expect spot.counts == Counts { cases: 40, failed: 38, broke: 38 }
   expect spot.rest == Counts { cases: 400, failed: 8, broke: 8 }
   expect spot.held_back.cases == cases[..40].count(case => Options {}.holds_back(case.id))
@@ -34,14 +33,14 @@ test "a spot comes with its counts, its examples and what it was compared with" 
 test "the examples stop at the limit, or when the spot has no more failures" {
   limit = each(0, 1, 38, 39)
   options = Options { max_examples: limit }
-  spots = choose(addresses(), [condition("area=rural kind=flat")], :failures, options)
+  spots = spots_among(addresses(), [condition("area=rural kind=flat")], :failures, options)
   expect spots[0].examples == addresses()[..min(limit, 38)]
 }
 
 test "a case that failed before is no example of a regression" {
   var cases = addresses()
   cases[0].passed_before = false
-  spots = choose(cases, [condition("area=rural kind=flat")], :regressions, Options {})
+  spots = spots_among(cases, [condition("area=rural kind=flat")], :regressions)
   expect spots[0].examples.map(case => case.id) == ["1", "2", "3"]
 }
 
@@ -94,7 +93,7 @@ test "more proposals call for stronger evidence" {
 
   proposals = [condition("area=rural")] + List.filled_by(500, i => condition("area=other{i}"))
   expect is_confirmed(cases, "area=rural")
-  expect choose(cases, proposals, :failures, Options {}).is_empty()
+  expect spots_among(cases, proposals).is_empty()
 }
 
 test "the p-value is the weakest held-back comparison's, times the number of proposals" {
@@ -116,7 +115,8 @@ test "the p-value is the weakest held-back comparison's, times the number of pro
   weakest = if goal == :failures { 1.0 / 495.0 } else { F64(1.25).erfc() / 2.0 }
   proposals = [condition("area=rural kind=flat")] + List.filled(each(0, 2), condition("area=urban"))
   options = Options { significance: 0.2 }
-  [spot] = choose(held_back + searched, proposals, goal, options) else panic("there's one spot")
+  [spot] =
+    spots_among(held_back + searched, proposals, goal, options) else panic("there's one spot")
   expect spot.p_value.is_near(weakest * F64(proposals.size), 1e-12)
 }
 
@@ -134,7 +134,7 @@ test "a later spot's p-value compares its new held-back cases with those left" {
 
   // Of the 91,390 ways to place 4 failures among the 40 cases that aren't ocr, 70 are all in api.
   proposals = [condition("source=api"), condition("source=ocr")]
-  spots = choose(held_back + searched, proposals, :failures, Options {})
+  spots = spots_among(held_back + searched, proposals)
   expect spots[1].p_value.is_near(2.0 * 70.0 / 91_390.0, 1e-12)
 }
 
@@ -153,7 +153,7 @@ test "a later spot needs the gap on the held-back cases and on all of them" {
       false,
       blocks + [Block { attributes: "source=api", size: 300, failed: searched_failed }],
     )
-  spots = choose(cases, [condition("source=ocr"), condition("source=api")], :failures, Options {})
+  spots = spots_among(cases, [condition("source=ocr"), condition("source=api")])
   expect spots.size == if min(held_back_failed, searched_failed) == 30 { 2 } else { 1 }
 }
 
@@ -187,7 +187,7 @@ test "a later regression has to have lost ground, and so do its new cases" {
     Block { attributes: "area=urban kind=house", size: 600, failed: 0, fixed: 300 },
   ])
 
-  spots = choose(cases, [condition("kind=flat"), condition("area=rural")], :regressions, Options {})
+  spots = spots_among(cases, [condition("kind=flat"), condition("area=rural")], :regressions)
   expect spots.size == if flats_broke and houses_failed == 60 { 2 } else { 1 }
 }
 

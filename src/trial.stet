@@ -16,6 +16,17 @@ pub data Trial {
   proposal_count: Size,
 }
 
+pub fn Trial.new(cases: [Case], proposals: [Condition], goal: Goal, options: Options) -> Trial {
+  proved require rules.have_different_ids(cases)
+
+  claim result.is_for(cases) and result.proposal_count == proposals.size
+  claim result.goal == goal and identical(result.options, options)
+
+  (sheet, marker) = (Sheet.new(cases, options), Marker.new(cases, proposals))
+  everyone = sheet.group(cases, Condition { terms: [] }, List.filled(cases.size, true), options)
+  Trial { goal, options, everyone, sheet, marker, proposal_count: proposals.size }
+}
+
 pub spec fn Trial.is_for(self, cases: [Case]) -> Bool {
   rules.have_different_ids(cases)
     and @everyone.condition.terms.is_empty()
