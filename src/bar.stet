@@ -1,5 +1,5 @@
 // Decides which further leads are worth following, once the search has plenty.
-import ./distinct { is_broad }
+import ./crowding { is_broad }
 import ./options { Gap, Positive }
 import ./table { Clause, Table }
 import ./tally { Tally }

@@ -1,3 +1,4 @@
+import ./cases { Goal }
 import ./conditions { Term }
 import ./helpers { Block, cases_of, condition, set_of, spots_among }
 import ./options { Options }

@@ -1,6 +1,6 @@
 // Packs equally weak categories into as few proposals as will hold them. Each lead picks its
 // categories from its own rows, so the sets in different leads' parts overlap at random. Below one
-// of those, the others could only be shown as scraps.
+// of those, the others could only be shown in pieces.
 import ./beam { Beam }
 import ./table { Clause, Table, joined }
 import ./thresholds { min_lift }

@@ -87,7 +87,7 @@ fn Leads.add(edit self, lead: Lead) {
 
 // Whether the two differ only in a set, and the lead's overlaps the earlier one and is as large.
 // The earlier one was then just a part of another lead, and trying both would break them into
-// scraps.
+// pieces.
 fn supersedes(lead: [Clause], earlier: [Clause]) -> Bool {
   [Clause { column, selector: :set(codes) }] =
     lead.filter(clause => not earlier.has(clause)) else return false

@@ -329,7 +329,7 @@ fn grid(side: Int, weak: Int) -> List<Block> {
 }
 
 // Whether two spots are each one term on the same attribute, and would fit in one set.
-fn has_scraps(report: Report, max_categories: Int) -> Bool {
+fn has_needless_pieces(report: Report, max_categories: Int) -> Bool {
   var sizes = List<(Text, Int)>()
   for spot in report.spots {
     [Term { attribute, test }] = spot.condition.terms else continue
@@ -341,10 +341,10 @@ fn has_scraps(report: Report, max_categories: Int) -> Bool {
   false
 }
 
-test "fifty equally weak categories aren't split into scraps" {
+test "fifty equally weak categories aren't split into needless pieces" {
   set_time_limit(120s)
   report = search_blocks(grid(100, 50), each(Goal.all), Options { max_spots: 10 })
-  expect report.spots.size == 10 and not has_scraps(report, 8)
+  expect report.spots.size == 10 and not has_needless_pieces(report, 8)
 }
 
 test "equally weak categories share their spots, whatever the sizes of the sets and the input" {
@@ -353,6 +353,6 @@ test "equally weak categories share their spots, whatever the sizes of the sets 
   (side, max_categories) = (40 + rng.below(20), 4 + rng.below(2))
   options = Options { max_spots: 8 + rng.below(5), max_categories, seed: u64(rng.below(20)) }
   report = search_blocks(grid(side, side / 2), Goal.all[rng.below(2)], options)
-  expect not has_scraps(report, max_categories)
+  expect not has_needless_pieces(report, max_categories)
   expect report.spots.size == options.max_spots or report.spots.last()?.left.failed == 0
 }
