@@ -3,12 +3,12 @@
 must not panic
 
 import ./cases { Case, Goal }
-import ./conditions { Condition }
+import ./conditions { Condition, Term }
 import ./counts { Counts }
 import ./marks
-import ./options { Options }
 import ./rules
 import ./tally { Tally }
+import ./trial { Trial }
 
 // The cases that meet a spot's whole condition and have this category, even if they're also in a
 // spot above. `counts` covers all of them, including those in `held_back`.
@@ -19,22 +19,22 @@ pub fn measure(
   cases: [Case],
   condition: Condition,
   is_inside: [Bool],
-  goal: Goal,
-  options: Options,
+  trial: Trial,
 ) -> List<BreakdownEntry> {
+  proved require trial.is_for(cases)
   proved require marks.agree(is_inside, cases, case => condition.matches(case))
-  proved require rules.has_well_formed_sets(condition, options)
+  proved require rules.has_well_formed_sets(condition, trial.options)
 
-  claim rules.is_breakdown_of(result, condition, cases, goal, options)
-  claim every entry in result { entry.counts.cases >= options.min_size }
+  claim rules.is_breakdown_of(result, condition, cases, trial.goal, trial.options)
+  claim every entry in result { entry.counts.cases >= trial.options.min_size }
 
   var breakdown = List<BreakdownEntry>()
   for at, term in condition.terms {
     spec done = condition.terms[..at]
 
     invariant every entry in breakdown {
-      rules.is_exact_entry(entry, condition, cases, options)
-        and entry.counts.cases >= options.min_size
+      rules.is_exact_entry(entry, condition, cases, trial.options)
+        and entry.counts.cases >= trial.options.min_size
     }
 
     invariant every entry in breakdown {
@@ -42,17 +42,22 @@ pub fn measure(
     }
 
     invariant every each in done {
-      rules.is_broken_down(each, breakdown, condition, cases, options)
+      rules.is_broken_down(each, breakdown, condition, cases, trial.options)
     }
 
-    invariant rules.are_in_order(breakdown, condition.terms, goal)
+    invariant rules.are_in_order(breakdown, condition.terms, trial.goal)
 
     :one_of(categories) = term.test else continue
-    var entries = count_each(cases, condition, is_inside, term.attribute, categories, options)
+    var entries = count_each(cases, condition, is_inside, term.attribute, categories, trial)
+
+    // The categories are in byte order, so their entries are too.
+    prove every later in 0..entries.size {
+      every earlier in 0..later { entries[earlier].category < entries[later].category }
+    }
 
     // A set can name categories that are too small to be shown as groups of their own.
-    entries.retain(entry => entry.counts.cases >= options.min_size)
-    breakdown.append(worst_first(entries, goal))
+    entries.retain(entry => entry.counts.cases >= trial.options.min_size)
+    breakdown.append(worst_first(entries, trial.goal))
   }
 
   breakdown
@@ -77,63 +82,45 @@ fn count_each(
   cases: [Case],
   condition: Condition,
   is_inside: [Bool],
-  attribute: Str,
+  attribute: Text,
   categories: [Text],
-  options: Options,
+  trial: Trial,
 ) -> List<BreakdownEntry> {
+  proved require trial.is_for(cases)
   proved require marks.agree(is_inside, cases, case => condition.matches(case))
 
   claim result.size == categories.size and every at, entry in result {
     entry.attribute == attribute
       and entry.category == categories[at]
-      and rules.is_exact_entry(entry, condition, cases, options)
+      and rules.is_exact_entry(entry, condition, cases, trial.options)
   }
 
-  var entries = categories.map(category => {
-    BreakdownEntry { attribute, category, counts: Counts {}, held_back: Counts {} }
-  })
-
-  for row, case in cases {
-    invariant entries.size == categories.size and every at, entry in entries {
+  Trial { options, sheet, marker, .. } = trial
+  var entries = List<BreakdownEntry>()
+  for done, category in categories {
+    invariant entries.size == done and every at, entry in entries {
       entry.attribute == attribute
         and entry.category == categories[at]
-        and rules.is_exact_entry(entry, condition, cases[..row], options)
+        and rules.is_exact_entry(entry, condition, cases, options)
     }
 
-    if not is_inside[row] { continue }
-    some(:category(category)) = case.attributes.get(attribute) else continue
-    for at in 0..entries.size {
-      // The entries before this one have been offered the case.
-      invariant entries.size == categories.size and every other, entry in entries {
-        entry.attribute == attribute
-          and entry.category == categories[other]
-          and rules.is_exact_entry(entry, condition, cases[..row + Int(other < at)], options)
-      }
+    has_it = marker.narrow(cases, is_inside, Term { attribute, test: :equals(category) })
+    is_held_back = marks.both(has_it, sheet.is_held_back)
+    proof marks.marked_is_filter(cases, has_it, case => {
+      rules.is_in_entry(case, condition, attribute, category)
+    })
 
-      entries[at].offer(case, category, options, proof_only(condition), proof_only(cases[..row]))
-    }
+    proof marks.marked_is_filter(cases, is_held_back, case => {
+      rules.is_in_entry(case, condition, attribute, category) and options.holds_back(case.id)
+    })
+
+    entries.push(BreakdownEntry {
+      attribute,
+      category,
+      counts: sheet.count(has_it, proof_only(cases)),
+      held_back: sheet.count(is_held_back, proof_only(cases)),
+    })
   }
 
   entries
-}
-
-// Counts one of the condition's cases if its category is this entry's. `seen` has the cases before
-// it.
-fn BreakdownEntry.offer(
-  edit self,
-  case: Case,
-  category: Str,
-  options: Options,
-  condition: ProofOnly<Condition>,
-  seen: ProofOnly<List<Case>>,
-) {
-  proved require seen.size < 1 << 48 and rules.is_exact_entry(self, condition, seen, options)
-  proved require rules.is_in_entry(case, condition, @attribute, category)
-
-  claim @attribute == old @attribute and @category == old @category
-  claim rules.is_exact_entry(self, condition, seen + [case], options)
-
-  if category != @category { return }
-  @counts.add(case)
-  if options.holds_back(case.id) { @held_back.add(case) }
 }

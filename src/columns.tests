@@ -1,7 +1,6 @@
 import ./cases { Value }
 import ./conditions { Term }
-import ./counts { Counts }
-import ./helpers { Block, cases_of }
+import ./helpers { Block, cases_of, counted }
 
 fn columns_of(cases: [Case], min_rows: Size) -> List<Column> {
   of_cases(cases, cases.map(case => Outcome.of(case, :failures)), min_rows)
@@ -46,12 +45,11 @@ test "each choice accepts and tallies the cases that meet its test" (rows: List<
     histogram = column.histogram(List.filled_by(cases.size, row => Size(row)), outcomes)
     for choice in column.families.flat_map(family => family) {
       term = Term { attribute: "x", test: choice.test }
-      var counts = Counts {}
       for row, case in cases {
         expect choice.accepts(column.codes[row]) == term.matches(case)
-        if term.matches(case) { counts.add(case) }
       }
 
+      counts = counted(cases.filter(case => term.matches(case)))
       expect histogram.tally(choice) == Tally.of(counts, goal)
     }
   }

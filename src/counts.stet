@@ -128,20 +128,6 @@ pub fn Sheet.count(self, is_counted: [Bool], cases: ProofOnly<List<Case>>) -> Co
   counts
 }
 
-pub fn Counts.add(edit self, case: Case) {
-  proved require @cases < 1 << 48  // No list is longer.
-  proved require @failed <= @cases
-    and @failed_before <= @cases
-    and @broke <= @cases
-    and @fixed <= @cases
-
-  @cases += 1
-  if not case.passed { @failed += 1 }
-  if case.passed_before == false { @failed_before += 1 }
-  if case.is_broken() { @broke += 1 }
-  if case.is_fixed() { @fixed += 1 }
-}
-
 // Returns the counts for what's left when some of these cases are taken away.
 pub fn Counts.without(self, some_cases: Counts) -> Counts {
   proved require @includes(some_cases)

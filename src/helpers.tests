@@ -2,6 +2,7 @@
 import random
 import ./cases { Case, Goal, Value }
 import ./conditions { Condition, Term }
+import ./counts { Counts }
 import ./distinct
 import ./options { Options }
 import ./spots { Spot }
@@ -123,4 +124,15 @@ pub fn spots_among(
   options: Options = Options {},
 ) -> List<Spot> {
   distinct.choose(cases, proposals, Trial.new(cases, proposals, goal, options))
+}
+
+// Counts the cases the slow way, as a model for the package's own counting.
+pub fn counted(cases: [Case]) -> Counts {
+  Counts {
+    cases: cases.size,
+    failed: cases.count(case => not case.passed),
+    failed_before: cases.count(case => case.passed_before == false),
+    broke: cases.count(case => (case.passed_before, case.passed) == (some(true), false)),
+    fixed: cases.count(case => (case.passed_before, case.passed) == (some(false), true)),
+  }
 }

@@ -71,11 +71,21 @@ pub fn Marker.mark(self, cases: [Case], condition: Condition) -> List<Bool> {
   for at, term in condition.terms {
     invariant agree(marks, cases, case => condition.terms[..at].all(each => each.matches(case)))
 
-    known = @terms.find(term) else return cases.map(case => condition.matches(case))
-    marks = both(marks, @marks[known])
+    marks = @narrow(cases, marks, term)
   }
 
   marks
+}
+
+// Keeps the marks of just the cases that meet the term.
+pub fn Marker.narrow(self, cases: [Case], marks: [Bool], term: Term) -> List<Bool> {
+  proved require @is_for(cases) and marks.size == cases.size
+
+  claim result.size == cases.size
+  claim every row, case in cases { result[row] == (marks[row] and term.matches(case)) }
+
+  known = @terms.find(term) else return both(marks, cases.map(case => term.matches(case)))
+  both(marks, @marks[known])
 }
 
 pub spec fn marked(cases: [Case], marks: [Bool]) -> [Case] {

@@ -67,8 +67,8 @@ pub fn are_earned(
   for term in condition.terms {
     :one_of(categories) = term.test else continue
     for category in categories {
-      alone = Condition { terms: [Term { attribute: term.attribute, test: :equals(category) }] }
-      has_it = marks.both(is_searched_inside, marker.mark(cases, alone))
+      alone = Term { attribute: term.attribute, test: :equals(category) }
+      has_it = marker.narrow(cases, is_searched_inside, alone)
       proof marks.marked_is_two_filters(
         cases,
         has_it,

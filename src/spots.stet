@@ -54,7 +54,7 @@ pub fn Prospect.measure(cases: [Case], condition: Condition, trial: Trial) -> Pr
     identical(prospect.group.condition, condition) and prospect.is_valid(cases, trial)
   }
 
-  Trial { goal, options, everyone, sheet, marker, .. } = trial
+  Trial { options, everyone, sheet, marker, .. } = trial
   if not sets.are_well_formed(condition, options) { return none }
 
   is_inside = marker.mark(cases, condition)
@@ -65,7 +65,7 @@ pub fn Prospect.measure(cases: [Case], condition: Condition, trial: Trial) -> Pr
   parts = condition.simpler_parts()
     .map(part => { sheet.group(cases, part, marker.mark(cases, part), options) })
 
-  entries = breakdown.measure(cases, condition, is_inside, goal, options)
+  entries = breakdown.measure(cases, condition, is_inside, trial)
   Prospect { group, parts, breakdown: entries, is_inside: Frozen.of(is_inside) }
 }
 

@@ -1,8 +1,8 @@
 // Checks whole reports against the rules, through the public interface and by plain filtering.
 import random
-import weakspots { BreakdownEntry, Case, Condition, Counts, Goal, Options, Report, Value }
+import weakspots { BreakdownEntry, Case, Condition, Goal, Options, Report, Value }
 import /src/evidence { Evidence }
-import /src/helpers { simulated, with_weak_spot }
+import /src/helpers { counted, simulated, with_weak_spot }
 import /src/tally { Tally }
 import ./searching { conditions_in, search }
 
@@ -39,16 +39,6 @@ fn cases_of(blocks: [Block]) -> List<Case> {
   }
 
   cases
-}
-
-fn counted(cases: [Case]) -> Counts {
-  Counts {
-    cases: cases.size,
-    failed: cases.count(case => not case.passed),
-    failed_before: cases.count(case => case.passed_before == false),
-    broke: cases.count(case => (case.passed_before, case.passed) == (some(true), false)),
-    fixed: cases.count(case => (case.passed_before, case.passed) == (some(false), true)),
-  }
 }
 
 fn rate(cases: [Case], goal: Goal) -> F64 {
