@@ -2,7 +2,7 @@
 import ./crowding { is_broad }
 import ./options { Gap, Positive }
 import ./table { Clause, Table }
-import ./tally { Tally }
+import ./tally { Tally, as_rate }
 
 // What a group needs to be followed. `everyone` has the rows that are in no lead so far.
 pub type Bar { pub readonly everyone: Tally, extra_harm: F64, or_rate: F64? }
@@ -28,7 +28,7 @@ pub fn SetAside.add(edit self, table: Table, lead: [Clause], rows: [Size], gap: 
 
   @tallies.push(table.tally_where(rows, lead))
   if @rival_rate is none and may_be_broad(table, lead) {
-    @rival_rate = table.tally(rows).rate() + F64(gap.units) / 10_000.0
+    @rival_rate = table.tally(rows).rate() + as_rate(gap)
   }
 }
 

@@ -3,7 +3,7 @@ import ./bar { Bar }
 import ./columns { Histogram }
 import ./options { Options }
 import ./table { Clause, Table, joined }
-import ./tally { Tally }
+import ./tally { Tally, is_far_above }
 import ./tiers { Standard }
 
 pub data Beam { table: Table, options: Options, min_rows: Size }
@@ -16,7 +16,9 @@ pub data Aim {
 }
 
 fn Aim.is_met_by(self, group: Tally) -> Bool {
-  if @within is some(lead) and not group.is_severe_within(lead) { return false }
+  if @within is some(lead) and not is_far_above(group.rate(), lead.rate_without(group)) {
+    return false
+  }
 
   bar = @bar else return true
   bar.is_cleared_by(group)

@@ -2,11 +2,11 @@
 // of it. A small one stands out less than the lead does, and would be set aside with it unseen.
 import ./bar { Bar }
 import ./beam { Aim, Beam }
-import ./chance
 import ./conditions { proper_sublists }
 import ./promise { is_promising }
 import ./rewording { plainest, simplified }
-import ./table { Clause, Table, fewer_clauses_include, in_order }
+import ./table { Clause, Table, in_order }
+import ./tally { is_far_above }
 import ./thresholds { min_lift, promising }
 
 // Returns the lead's core, or the core of that and so on. It's the lead itself if there's none.
@@ -46,9 +46,7 @@ fn find_core(beam: Beam, lead: [Clause], rows: [Size], bar: Bar?) -> List<Clause
 fn is_plain(table: Table, clauses: [Clause], inside: [Size]) -> Bool {
   proved require table.has_rows(inside) and table.has_clauses(clauses)
 
-  (group, whole) = (table.tally_where(inside, clauses), table.tally_where(inside, []))
-  proof fewer_clauses_include(table, inside, [], whole, clauses, group)
-  chance.of_standing_out(group, whole)
+  table.chance_of_standing_out(inside, clauses)
     <= promising.powi(clauses.size + 1) / table.luck(clauses).exp()
 }
 
@@ -91,5 +89,6 @@ fn is_core(table: Table, clauses: [Clause], inside: [Size], rows: [Size]) -> Boo
   (group, lead) = (table.tally_where(rows, clauses), table.tally(inside))
   overlap = table.tally_where(inside, clauses)
   2 * overlap.cases > group.cases
-    and group.rate() > max(lead.rate(), 2.0 * lead.rate_without(overlap))
+    and group.rate() > lead.rate()
+    and is_far_above(group.rate(), lead.rate_without(overlap))
 }

@@ -4,7 +4,7 @@
 import ./cases { Case }
 import ./lineup { Lineup, are_among, are_valid }
 import ./spots { Prospect }
-import ./tally { Tally }
+import ./tally { Tally, as_rate }
 import ./trial { Trial }
 
 // Shows `whole` in place of the pieces that it can replace, if every other spot still stands.
@@ -28,5 +28,5 @@ pub fn can_replace(whole: Prospect, spot: Prospect, trial: Trial) -> Bool {
   piece = Tally.of(spot.group.counts, trial.goal)
   others_rate = Tally.of(whole.group.counts, trial.goal).rate_without(piece)
   spot.group.condition.is_piece_of(whole.group.condition)
-    and (piece.rate() - others_rate).abs() < F64(trial.options.min_gap.units) / 10_000.0
+    and (piece.rate() - others_rate).abs() < as_rate(trial.options.min_gap)
 }

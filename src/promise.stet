@@ -4,7 +4,7 @@ import ./beam { Beam }
 import ./chance
 import ./evidence { Evidence }
 import ./options { Options }
-import ./table { Clause, Table, fewer_clauses_include }
+import ./table { Clause, Table }
 import ./thresholds { promising }
 
 // `rows` are those that no earlier lead has set aside. It has to beat its simpler parts among all
@@ -35,9 +35,5 @@ fn shows_promise(evidence: Evidence, options: Options) -> Bool {
 pub fn stands_out(table: Table, narrow: [Clause], wide: [Clause], rows: [Size]) -> Bool {
   proved require table.has_rows(rows) and table.has_clauses(narrow) and table.has_clauses(wide)
 
-  wide_rows = table.select(rows, wide)
-  group = table.tally_where(wide_rows, narrow)
-  whole = table.tally_where(wide_rows, [])
-  proof fewer_clauses_include(table, wide_rows, [], whole, narrow, group)
-  chance.of_standing_out(group, whole) <= promising
+  table.chance_of_standing_out(table.select(rows, wide), narrow) <= promising
 }

@@ -1,11 +1,11 @@
 // Thinks again about the categories that a clause takes in, once the other clauses are known. The
 // beam may have picked them before those were added, or along with some that were dropped since.
 import ./beam { Beam }
-import ./chance
 import ./conditions { proper_sublists }
 import ./promise { is_promising }
 import ./sets { is_weak }
-import ./table { Clause, fewer_clauses_include, replaced }
+import ./table { Clause, replaced }
+import ./tally { as_rate }
 import ./thresholds { promising }
 
 // Gives one of the clauses the categories that belong together, if the result is promising.
@@ -114,15 +114,14 @@ fn gives_way_to_several_sets(
 
   named = table.clause_for(clause.column, tier) else return false
   inside = table.select(rows, others + [clause])
-  group = table.tally_where(inside, [named])
-  whole = table.tally_where(inside, [])
-  proof fewer_clauses_include(table, inside, [], whole, [named], group)
-  if chance.of_standing_out(group, whole) > promising / table.luck([named]).exp() { return false }
+  if table.chance_of_standing_out(inside, [named]) > promising / table.luck([named]).exp() {
+    return false
+  }
 
   // The first set leaves the others' cases, and none may be shown unless it easily beats those.
   first = table.clause_for(clause.column, tier[..options.max_categories]) else return false
   left = table.tally(table.reject(rows, others + [first]))
-  group.rate() - left.rate() >= 2.0 * F64(options.min_gap.units) / 10_000.0
+  table.tally_where(inside, [named]).rate() - left.rate() >= 2.0 * as_rate(options.min_gap)
 }
 
 // Whether one of the clauses is a `!=` that takes in both weak categories and plainly healthier

@@ -271,6 +271,14 @@ pub fn Table.breakdown(self, column: Size, rows: [Size]) -> Breakdown {
   @columns[column].breakdown(@histogram(column, rows))
 }
 
+// Returns the chance that those of the rows that meet the clauses would stand out this far by luck.
+pub fn Table.chance_of_standing_out(self, rows: [Size], clauses: [Clause]) -> F64 {
+  proved require @has_rows(rows) and @has_clauses(clauses)
+
+  proof selection_is_within(self, rows, clauses)
+  chance.of_standing_out(@tally_where(rows, clauses), @tally(rows))
+}
+
 // Returns the evidence for a condition, as if no rows but these existed.
 pub fn Table.evidence(self, rows: [Size], clauses: [Clause]) -> Evidence {
   proved require @has_rows(rows) and @has_clauses(clauses)
@@ -306,7 +314,7 @@ pub spec fn Table.is_tally_of(self, counted: Tally, rows: [Size]) -> Bool {
 }
 
 // Dropping clauses loses none of the rows that met them.
-pub proof fn fewer_clauses_include(
+proof fn fewer_clauses_include(
   table: Table,
   rows: [Size],
   fewer: [Clause],

@@ -31,10 +31,13 @@ pub fn Tally.rate_without(self, inner: Tally) -> F64 {
 // How much more harm there is than there would be at the usual rate.
 pub fn Tally.extra_harm(self, usual_rate: F64) -> F64 { F64(@harm()) - usual_rate * F64(@cases) }
 
-// Whether the harm per case is more than twice that of the others in `whole`.
-pub fn Tally.is_severe_within(self, whole: Tally) -> Bool {
-  @rate() > 2.0 * whole.rate_without(self)
-}
+// Whether one rate is more than twice the other, which is what it takes to keep two weak groups
+// apart.
+pub fn is_far_above(rate: F64, other: F64) -> Bool { rate > 2.0 * other }
+
+// Returns the gap as a float, to compare with rates. That's good enough for a guess, but a spot is
+// only confirmed by `reaches` and `exceeds`, which are exact.
+pub fn as_rate(gap: Gap) -> F64 { F64(gap.units) / 10_000.0 }
 
 // Whether `inner` could be the tally of some of these cases.
 pub spec fn Tally.includes(self, inner: Tally) -> Bool {

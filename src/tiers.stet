@@ -7,7 +7,7 @@ import ./cases { Goal }
 import ./chance
 import ./options { Gap }
 import ./sets { is_weak }
-import ./tally { Tally }
+import ./tally { Tally, is_far_above }
 
 // A division has to make the results about 20 times likelier, after allowing for luck.
 const min_score = 3.0
@@ -160,7 +160,7 @@ fn first_tier_size(weak: [Category], min_rows: Size, whole: ProofOnly<Tally>) ->
     decreases size
 
     cut = best_cut(weak[..size - 1], total(weak[..size], whole), size, (worse, milder) => {
-      min(worse.cases, milder.cases) >= min_rows and worse.rate() > 2.0 * milder.rate()
+      min(worse.cases, milder.cases) >= min_rows and is_far_above(worse.rate(), milder.rate())
     })
 
     size = cut else return size
