@@ -130,6 +130,23 @@ fn Beam.overview(self, rows: [Size]) -> List<Histogram> {
   List.filled_by(@table.columns.size, column => @table.histogram(column, rows))
 }
 
+// A condition to extend, and a column to extend it by.
+data Branch {
+  parent: [Clause],
+  column: Size,
+  // The column's histograms, for the parent's rows and for all of those being searched.
+  inside: read Histogram,
+  overall: read Histogram,
+  aim: Aim,
+}
+
+spec fn Beam.has_branch(self, branch: Branch) -> Bool {
+  @table.has_clauses(branch.parent)
+    and branch.column < @table.columns.size
+    and branch.inside.code_count() == @table.columns[branch.column].code_count
+    and branch.overall.code_count() == @table.columns[branch.column].code_count
+}
+
 // Returns the best ways to add to `parent`, from the sets, the ranges and each family that it
 // hasn't used.
 fn Beam.extensions(
@@ -150,38 +167,25 @@ fn Beam.extensions(
     // A set has its column to itself.
     if parent.any(clause => clause.column == column and clause.selector is :set(_)) { continue }
 
-    overall = overview[column]
-    children.append(@with_choices(parent, column, histogram, overall, aim))
+    branch = Branch { parent, column, inside: histogram, overall: overview[column], aim }
+    children.append(@with_choices(branch))
     if parent.any(clause => clause.column == column) { continue }
 
-    if @options.max_categories > 1 {
-      children.append(@with_sets(parent, column, histogram, overall, aim))
-    }
+    if @options.max_categories > 1 { children.append(@with_sets(branch)) }
 
-    if parent.size + 2 <= @options.max_terms {
-      children.append(@with_ranges(parent, column, histogram, overall, aim))
-    }
+    if parent.size + 2 <= @options.max_terms { children.append(@with_ranges(branch)) }
   }
 
   children
 }
 
-// `inside` is the histogram of the parent's rows, and `overall` is that of all the rows.
-fn Beam.with_choices(
-  self,
-  parent: [Clause],
-  column: Size,
-  inside: Histogram,
-  overall: Histogram,
-  aim: Aim,
-) -> List<Candidate> {
-  proved require @table.has_clauses(parent)
-  proved require column < @table.columns.size
-  proved require inside.code_count() == @table.columns[column].code_count
-  proved require overall.code_count() == @table.columns[column].code_count
+// Returns the parent with the best choices from each family that it hasn't used.
+fn Beam.with_choices(self, branch: Branch) -> List<Candidate> {
+  proved require @has_branch(branch)
 
-  claim @are_well_formed(result, parent.size + 1)
+  claim @are_well_formed(result, branch.parent.size + 1)
 
+  Branch { parent, column, inside, overall, aim } = branch
   luck = @table.luck(parent)
   var children = List<Candidate>()
   for family, choices in @table.columns[column].families {
@@ -205,22 +209,13 @@ fn Beam.with_choices(
   children
 }
 
-// Returns `parent` with a set for each of the column's tiers.
-fn Beam.with_sets(
-  self,
-  parent: [Clause],
-  column: Size,
-  inside: Histogram,
-  overall: Histogram,
-  aim: Aim,
-) -> List<Candidate> {
-  proved require @table.has_clauses(parent)
-  proved require column < @table.columns.size
-  proved require inside.code_count() == @table.columns[column].code_count
-  proved require overall.code_count() == @table.columns[column].code_count
+// Returns the parent with a set for each of the column's tiers.
+fn Beam.with_sets(self, branch: Branch) -> List<Candidate> {
+  proved require @has_branch(branch)
 
-  claim @are_well_formed(result, parent.size + 1)
+  claim @are_well_formed(result, branch.parent.size + 1)
 
+  Branch { parent, column, inside, overall, aim } = branch
   breakdown = @table.columns[column].breakdown(inside)
   var children = List<Candidate>()
   for tier in breakdown.tiers(@standard()) {
@@ -243,22 +238,13 @@ fn Beam.with_sets(
   children
 }
 
-// Returns `parent` with both ends of each run of numbers that stands out.
-fn Beam.with_ranges(
-  self,
-  parent: [Clause],
-  column: Size,
-  inside: Histogram,
-  overall: Histogram,
-  aim: Aim,
-) -> List<Candidate> {
-  proved require @table.has_clauses(parent)
-  proved require column < @table.columns.size
-  proved require inside.code_count() == @table.columns[column].code_count
-  proved require overall.code_count() == @table.columns[column].code_count
+// Returns the parent with both ends of each run of numbers that stands out.
+fn Beam.with_ranges(self, branch: Branch) -> List<Candidate> {
+  proved require @has_branch(branch)
 
-  claim @are_well_formed(result, parent.size + 2)
+  claim @are_well_formed(result, branch.parent.size + 2)
 
+  Branch { parent, column, inside, overall, aim } = branch
   var children = List<Candidate>()
   for run in @table.columns[column].striking_runs(inside, @min_rows) {
     (low, high) = @table.columns[column].ends_of(run) else continue
