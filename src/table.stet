@@ -144,14 +144,21 @@ fn Table.narrow(self, rows: [Size], clause: Clause) -> List<Size> {
 
   column = @columns[clause.column]
   is_accepted = List.filled_by(column.code_count, code => column.accepts(clause.selector, code))
+  keep_where(rows, row => is_accepted[column.codes[row]])
+}
 
-  // The search spends much of its time here, so unlike a `filter` it doesn't branch on each row.
+// This gives what `rows.filter` would. The search spends much of its time here, and which rows are
+// kept is hard for a processor to predict, so it writes every row and doesn't branch.
+inline fn keep_where(rows: [Size], is_kept: pure fn(Size) -> Bool) -> List<Size> {
+  claim result == rows.filter(is_kept)
+
   var kept = List.filled(rows.size, Size(0)), count = 0
   for at, row in rows {
-    invariant kept[..count] == rows[..at].filter(each => @admits(each, [clause]))
+    invariant count <= at and kept.size == rows.size
+    invariant kept[..count] == rows[..at].filter(is_kept)
 
     kept[count] = row
-    count += Int(is_accepted[column.codes[row]])
+    count += Int(is_kept(row))
   }
 
   kept.truncate(count)
@@ -183,14 +190,7 @@ pub fn Table.keep_marked(self, rows: [Size], is_marked: [Bool]) -> List<Size> {
 
   claim @has_rows(result)
 
-  var kept = List.filled(rows.size, Size(0)), count = 0
-  for row in rows {
-    kept[count] = row
-    count += Int(is_marked[row])
-  }
-
-  kept.truncate(count)
-  kept
+  keep_where(rows, row => is_marked[row])
 }
 
 // Returns each way to change one `!=` to an `=` on its attribute, and still pick the same rows.
