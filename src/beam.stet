@@ -25,7 +25,8 @@ fn Aim.is_met_by(self, group: Tally) -> Bool {
 }
 
 // With the small groups gone, the beam would fill with terms that nearly every row meets. Those are
-// slow to extend, and can just as well be added last.
+// slow to extend, and can just as well be added last. The nine tenths here only steers the beam. It
+// isn't the rule on broad spots, and needn't change with it.
 fn Aim.may_extend(self, group: Tally) -> Bool {
   whole = (@within else @bar?.everyone) else return true
   10 * group.cases <= 9 * whole.cases
@@ -216,15 +217,15 @@ fn Beam.with_sets(self, branch: Branch) -> List<Candidate> {
   claim @are_well_formed(result, branch.parent.size + 1)
 
   Branch { parent, column, inside, overall, aim } = branch
-  breakdown = @table.columns[column].breakdown(inside)
+  tallies = @table.columns[column].category_tallies(inside)
   var children = List<Candidate>()
-  for tier in breakdown.tiers(@standard()) {
+  for tier in tallies.tiers(@standard()) {
     if tier.size == 1 { continue }
 
     codes = tier.first_items(@options.max_categories)
-    pick = @pick(breakdown.tally(codes), breakdown.whole, parent.is_empty(), aim) else continue
+    pick = @pick(tallies.tally(codes), tallies.whole, parent.is_empty(), aim) else continue
     clause = @table.clause_for(column, codes) else continue
-    alone = @table.columns[column].breakdown(overall).tally(codes)
+    alone = @table.columns[column].category_tallies(overall).tally(codes)
     luck = @table.luck([clause])
     children.push(Candidate {
       clauses: joined(parent, clause),
@@ -295,7 +296,7 @@ fn Pick.lift(self, alone: Tally, is_first_term: Bool) -> F64 {
 }
 
 // Returns the family's choice that stands out most from `whole`. If that one lacks the gap, it's
-// followed by the best that has it, so that a broad, mild trend can't hide a severe extreme.
+// followed by the best that has it, so that a long, mild trend can't hide a severe extreme.
 fn Beam.best_choices(
   self,
   column: Size,

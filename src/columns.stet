@@ -9,7 +9,7 @@ import ./cuts
 import ./runs { Run }
 import ./sets { min_category_size }
 import ./tally { Tally }
-import ./tiers { Breakdown, Category }
+import ./tiers { CategoryTallies, Category }
 import ./values { Values, by_attribute }
 
 pub type Outcome = even | worse | better
@@ -276,7 +276,7 @@ pub fn Histogram.tally(self, choice: Choice) -> Tally {
   if choice.except is some(code) { in_range.without(@between(code, code + 1)) } else { in_range }
 }
 
-pub fn Column.breakdown(self, histogram: Histogram) -> Breakdown {
+pub fn Column.category_tallies(self, histogram: Histogram) -> CategoryTallies {
   proved require histogram.code_count() == @code_count
 
   claim result.is_valid()
@@ -289,7 +289,7 @@ pub fn Column.breakdown(self, histogram: Histogram) -> Breakdown {
     if tally.cases >= min_category_size { categories.push(Category { code, tally }) }
   }
 
-  Breakdown { whole: histogram.total(), categories }
+  CategoryTallies { whole: histogram.total(), categories }
 }
 
 pub fn Histogram.between(self, from: Size, to: Size) -> Tally {

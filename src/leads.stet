@@ -121,13 +121,13 @@ fn worse_across(
   }
 
   table = beam.table
-  broad = lead.filter(clause => table.test(clause) is :one_of(_) | :other_than(_))
-  if broad.is_empty() or beam.options.max_categories == 1 { return [] }
+  groupings = lead.filter(clause => table.test(clause) is :one_of(_) | :other_than(_))
+  if groupings.is_empty() or beam.options.max_categories == 1 { return [] }
 
   inside = table.select(rows, lead)
   rate = table.tally(inside).rate()
   candidates.filter(
-    candidate => candidate.tally.rate() > rate and broad.all(clause => {
+    candidate => candidate.tally.rate() > rate and groupings.all(clause => {
       score_within_categories(table, clause.column, candidate.clauses, inside) >= min_inner_lift
     })
   )
@@ -138,9 +138,10 @@ fn worse_across(
 fn score_within_categories(table: Table, column: Size, clauses: [Clause], rows: [Size]) -> F64 {
   proved require column < table.columns.size and table.has_rows(rows) and table.has_clauses(clauses)
 
-  everyone = Map.of(table.breakdown(column, rows).categories, each => (each.code, each.tally))
+  everyone =
+    Map.of(table.category_tallies(column, rows).categories, each => (each.code, each.tally))
   var sum = 0.0, count = 0.0
-  for category in table.breakdown(column, table.select(rows, clauses)).categories {
+  for category in table.category_tallies(column, table.select(rows, clauses)).categories {
     if everyone.get(category.code) is some(whole) and category.tally.cases < whole.cases {
       sum += category.tally.standard_score(whole)
       count += 1.0

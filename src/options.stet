@@ -14,10 +14,13 @@ pub type Percent = Int where 1 <= it <= 99
 pub type Probability = F64 where 0.0 < it < 1.0
 
 pub data Options {
-  // The fewest cases that a weak spot can have, and the fewest that it can leave for comparison. It
-  // counts both the searched and the held-back ones.
+  // The fewest cases in any group that a report shows, counting both searched and held-back ones.
+  // That covers a spot, its rest and each entry of its breakdown. Of the cases in no spot above, it
+  // also covers the spot's new ones and those that it leaves.
   min_size: Positive = 30,
-  // How much worse a weak spot has to be than the rest, and than each of its simpler parts.
+  // How much worse a spot's new cases have to be than those left, and the spot than each of its
+  // simpler parts. For a regression, the spot and its new cases also have to have got this much
+  // worse.
   min_gap: Gap = 0.1,
   max_terms: TermCount = 3,
   max_spots: Positive = 5,

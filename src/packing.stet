@@ -4,10 +4,10 @@
 import ./beam { Beam }
 import ./table { Clause, Table, joined }
 import ./thresholds { min_lift }
-import ./tiers { Breakdown }
+import ./tiers { CategoryTallies }
 
-// Proposals of one family differ only in which of a column's categories they name.
-data Family { column: Size, others: List<Clause> }
+// Proposals with the same pattern differ only in which of a column's categories they name.
+data Pattern { column: Size, others: List<Clause> }
 
 // A proposal, and the codes of those categories.
 data Member { clauses: List<Clause>, codes: List<Size> }
@@ -23,42 +23,42 @@ pub fn repacked(
 
   claim every each in result { beam.is_well_formed(each, beam.options.max_terms) }
 
-  var found = copy proposals, families = Set<Family>()
+  var found = copy proposals, patterns = Set<Pattern>()
   for clauses in proposals {
     for at, clause in clauses {
       // Beside another set, a set's categories were picked to suit just that one's.
-      family = Family { column: clause.column, others: clauses[..at] + clauses[at + 1..] }
-      if family.others.any(other => other.selector is :set(_)) or not families.add(family) {
+      pattern = Pattern { column: clause.column, others: clauses[..at] + clauses[at + 1..] }
+      if pattern.others.any(other => other.selector is :set(_)) or not patterns.add(pattern) {
         continue
       }
 
-      found = with_family_packed(beam, found, family, leads)
+      found = with_pattern_packed(beam, found, pattern, leads)
     }
   }
 
   found
 }
 
-fn with_family_packed(
+fn with_pattern_packed(
   beam: Beam,
   proposals: [List<Clause>],
-  family: Family,
+  pattern: Pattern,
   leads: Set<List<Clause>>,
 ) -> List<List<Clause>> {
   proved require every each in proposals { beam.is_well_formed(each, beam.options.max_terms) }
-  proved require family.column < beam.table.columns.size
-  proved require beam.is_well_formed(family.others, beam.options.max_terms - 1)
+  proved require pattern.column < beam.table.columns.size
+  proved require beam.is_well_formed(pattern.others, beam.options.max_terms - 1)
 
   claim every each in result { beam.is_well_formed(each, beam.options.max_terms) }
 
   Beam { table, options, .. } = beam
-  Family { column, others } = family
-  members = proposals.filter_map(clauses => as_member(table, clauses, family, leads.has(clauses)))
+  Pattern { column, others } = pattern
+  members = proposals.filter_map(clauses => as_member(table, clauses, pattern, leads.has(clauses)))
   if members.size < 2 { return proposals }
 
-  breakdown = table.breakdown(column, table.select(table.all_rows, others))
+  tallies = table.category_tallies(column, table.select(table.all_rows, others))
   var found = copy proposals
-  for pool in equally_weak(beam, members, breakdown) {
+  for pool in equally_weak(beam, members, tallies) {
     // A lead's categories are weak even below the leads before it, so they're the best kept
     // together.
     named = pool
@@ -81,15 +81,15 @@ fn with_family_packed(
 }
 
 // An `=` only counts in a lead. In a part, its category may be weak through that part's lead alone.
-fn as_member(table: Table, clauses: [Clause], family: Family, is_lead: Bool) -> Member? {
+fn as_member(table: Table, clauses: [Clause], pattern: Pattern, is_lead: Bool) -> Member? {
   proved require table.has_clauses(clauses)
 
-  [clause] = clauses.filter(each => each.column == family.column) else return none
-  if clauses.filter(each => each != clause) != family.others { return none }
+  [clause] = clauses.filter(each => each.column == pattern.column) else return none
+  if clauses.filter(each => each != clause) != pattern.others { return none }
   match clause.selector {
     :set(codes) => Member { clauses, codes }
-    :choice(kind, at) => {
-      choice = table.columns[clause.column].families[kind][at]
+    :choice(family, at) => {
+      choice = table.columns[clause.column].families[family][at]
       if is_lead and choice.test is :equals(_) {
         Member { clauses, codes: [choice.from] }
       } else {
@@ -101,16 +101,16 @@ fn as_member(table: Table, clauses: [Clause], family: Family, is_lead: Bool) -> 
 
 // Sorts the members into pools, worst first. One starts a new pool if the categories that it would
 // add are clearly milder.
-fn equally_weak(beam: Beam, members: [Member], breakdown: Breakdown) -> List<List<Member>> {
-  proved require breakdown.is_valid()
+fn equally_weak(beam: Beam, members: [Member], tallies: CategoryTallies) -> List<List<Member>> {
+  proved require tallies.is_valid()
 
   var pools = List<List<Member>>(), pool = List<Member>()
-  for member in members.sorted_by(each => -breakdown.tally(each.codes).rate()) {
+  for member in members.sorted_by(each => -tallies.tally(each.codes).rate()) {
     codes = pool.flat_map(each => each.codes)
-    pooled = breakdown.tally(codes)
-    added = breakdown.tally(member.codes.filter(code => not codes.has(code)))
+    pooled = tallies.tally(codes)
+    added = tallies.tally(member.codes.filter(code => not codes.has(code)))
     if pooled.exceeds(added, beam.options.min_gap)
-        and pooled.standard_score(breakdown.tally(codes + member.codes)) >= min_lift {
+        and pooled.standard_score(tallies.tally(codes + member.codes)) >= min_lift {
       pools.push(replace(edit pool, []))
     }
 

@@ -48,7 +48,7 @@ fn replacements(beam: Beam, clause: Clause, others: [Clause], rows: [Size]) -> L
   }
 
   column = table.columns[clause.column]
-  tiers = table.breakdown(clause.column, table.select(rows, others)).tiers(beam.standard())
+  tiers = table.category_tallies(clause.column, table.select(rows, others)).tiers(beam.standard())
   tier = tiers.first_where(codes => codes.any(code => column.accepts(clause.selector, code)))
     else return []
 
@@ -89,7 +89,8 @@ fn gives_way_to_one_set(
   Beam { table, options, .. } = beam
   named = table.clause_for(clause.column, tier) else return false
   clauses = others + [clause]
-  categories = table.breakdown(clause.column, table.select(table.all_rows, clauses)).categories
+  categories =
+    table.category_tallies(clause.column, table.select(table.all_rows, clauses)).categories
   if categories.any(category => not tier.has(category.code)) { return true }
 
   // No set can name the other cases, so they'd go unreported if they're weak.
@@ -133,8 +134,8 @@ pub fn lumps_together(beam: Beam, clauses: [Clause], rows: [Size]) -> Bool {
   for clause in clauses {
     if table.test(clause) is not :other_than(_) { continue }
 
-    breakdown = table.breakdown(clause.column, table.select(rows, clauses))
-    if not breakdown.tiers(beam.standard()).is_empty() { return true }
+    tallies = table.category_tallies(clause.column, table.select(rows, clauses))
+    if not tallies.tiers(beam.standard()).is_empty() { return true }
   }
 
   false

@@ -13,7 +13,9 @@ pub data Report {
   held_back: Counts,
   // How many conditions were tried on the held-back cases.
   proposal_count: Size,
-  // The highest failure rate comes first, or in a search for regressions, the steepest rise.
+  // The highest failure rate comes first, or in a search for regressions, the steepest rise. The
+  // exception is a spot that couldn't be shown in a milder one's place, which may come below that
+  // one.
   spots: List<Spot>,
 }
 

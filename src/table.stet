@@ -5,7 +5,7 @@ import ./columns { Choice, Column, Histogram, Outcome, Selector }
 import ./conditions { Condition, Term, Test, proper_sublists }
 import ./evidence { Evidence }
 import ./tally { Tally }
-import ./tiers { Breakdown }
+import ./tiers { CategoryTallies }
 
 pub type Table {
   pub readonly goal: Goal,
@@ -223,7 +223,7 @@ pub fn Table.exclusions_for(self, column: Size, codes: [Size], others: [Clause])
   claim @has_clauses(result)
 
   histogram = @histogram(column, @select(@all_rows, others))
-  wanted = @columns[column].breakdown(histogram).tally(codes)
+  wanted = @columns[column].category_tallies(histogram).tally(codes)
   var found = List<Clause>()
   for family, choices in @columns[column].families {
     for at, choice in choices {
@@ -263,12 +263,12 @@ pub fn Table.histogram(self, column: Size, rows: [Size]) -> Histogram {
   @columns[column].histogram(rows, @outcomes)
 }
 
-pub fn Table.breakdown(self, column: Size, rows: [Size]) -> Breakdown {
+pub fn Table.category_tallies(self, column: Size, rows: [Size]) -> CategoryTallies {
   proved require column < @columns.size and @has_rows(rows)
 
   claim result.is_valid()
 
-  @columns[column].breakdown(@histogram(column, rows))
+  @columns[column].category_tallies(@histogram(column, rows))
 }
 
 // Returns the chance that those of the rows that meet the clauses would stand out this far by luck.

@@ -15,7 +15,7 @@ const min_score = 3.0
 pub data Category { code: Size, tally: Tally }
 
 // Some rows, and the categories that enough of them have for a set.
-pub data Breakdown { whole: Tally, categories: List<Category> }
+pub data CategoryTallies { whole: Tally, categories: List<Category> }
 
 // What it takes for some categories to be a spot.
 pub data Standard { goal: Goal, gap: Gap, min_rows: Size }
@@ -28,10 +28,10 @@ pub spec fn fit_in(categories: [Category], whole: Tally) -> Bool {
     and categories.sum(category => category.tally.unchanged()) <= whole.unchanged()
 }
 
-pub spec fn Breakdown.is_valid(self) -> Bool { fit_in(@categories, @whole) }
+pub spec fn CategoryTallies.is_valid(self) -> Bool { fit_in(@categories, @whole) }
 
 // Returns the tally of the categories that have these codes.
-pub fn Breakdown.tally(self, codes: [Size]) -> Tally {
+pub fn CategoryTallies.tally(self, codes: [Size]) -> Tally {
   proved require @is_valid()
 
   claim @whole.includes(result)
@@ -44,7 +44,7 @@ pub fn Breakdown.tally(self, codes: [Size]) -> Tally {
 }
 
 // Returns the codes in each tier. The worst tier comes first, as do its most striking categories.
-pub fn Breakdown.tiers(self, standard: Standard) -> List<List<Size>> {
+pub fn CategoryTallies.tiers(self, standard: Standard) -> List<List<Size>> {
   proved require @is_valid()
 
   var weak = @weak_enough(standard).sorted_by(category => -category.tally.rate())
@@ -63,7 +63,7 @@ pub fn Breakdown.tiers(self, standard: Standard) -> List<List<Size>> {
 
 // Returns weak categories with `min_rows` between them, if there are any. Those that are too small
 // are joined by milder ones, which they would otherwise hide.
-fn Breakdown.weak_enough(self, standard: Standard) -> List<Category> {
+fn CategoryTallies.weak_enough(self, standard: Standard) -> List<Category> {
   proved require @is_valid()
 
   claim fit_in(result, @whole)
@@ -85,7 +85,7 @@ fn Breakdown.weak_enough(self, standard: Standard) -> List<Category> {
 }
 
 // Takes away the categories that have these codes, along with their rows.
-fn Breakdown.without(self, codes: Set<Size>) -> Breakdown {
+fn CategoryTallies.without(self, codes: Set<Size>) -> CategoryTallies {
   proved require @is_valid()
 
   claim result.is_valid()
@@ -101,7 +101,7 @@ fn Breakdown.without(self, codes: Set<Size>) -> Breakdown {
     }
   }
 
-  Breakdown { whole, categories }
+  CategoryTallies { whole, categories }
 }
 
 // Returns the categories that stand out most from all the other rows, each by the gap.

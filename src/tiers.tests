@@ -9,7 +9,7 @@ fn tiers_of(tallies: [Tally], goal: Goal = :failures, min_rows: Size = 10) -> Li
   }
 
   categories = List.filled_by(tallies.size, code => Category { code, tally: tallies[code] })
-  found = Breakdown { whole, categories }.tiers(Standard { goal, gap: 0.1, min_rows })
+  found = CategoryTallies { whole, categories }.tiers(Standard { goal, gap: 0.1, min_rows })
   found.map(codes => codes.sorted())
 }
 

@@ -186,7 +186,7 @@ fn trimmed_once(beam: Beam, clauses: [Clause], inside: [Size], left: Tally) -> L
   table = beam.table
   for clause in clauses {
     :set(codes) = clause.selector else continue
-    weak = table.breakdown(clause.column, inside).categories
+    weak = table.category_tallies(clause.column, inside).categories
       .filter(category => is_weak(category.tally, left, table.goal, beam.options.min_gap))
     if weak.size < codes.size {
       fewer = try table.clause_for(clause.column, weak.map(category => category.code))
