@@ -1,8 +1,8 @@
 // Checks whole reports against the rules, through the public interface and by plain filtering.
 import random
-import weakspots { BreakdownEntry, Case, Condition, Goal, Options, Report, Value }
+import weakspots { BreakdownEntry, Case, Condition, Goal, Options, Report, Spot, Value }
 import /src/evidence { Evidence }
-import /src/helpers { counted, simulated, with_weak_spot }
+import /src/helpers { block, cases_of, counted, simulated, with_weak_spot }
 import /src/tally { Tally }
 import ./searching { conditions_in, search }
 
@@ -13,13 +13,13 @@ type MinSize = Int where 1 <= it <= 40
 type Cell = absent | letter(Level) | number(Level)
 
 // Cases with the same attributes, and the same chances of failing now and before.
-data Block { cells: [Cell; 3], size: BlockSize, now: Quarters, before: Quarters }
+data DrawnBlock { cells: [Cell; 3], size: BlockSize, now: Quarters, before: Quarters }
 
-fn cases_of(blocks: [Block]) -> List<Case> {
+fn drawn_cases(blocks: [DrawnBlock]) -> List<Case> {
   var rng = random.new(1), cases = List<Case>()
-  for block in blocks {
+  for drawn in blocks {
     var attributes = Map<Text, Value>()
-    for at, cell in block.cells {
+    for at, cell in drawn.cells {
       match cell {
         :absent => {}
         :letter(level) => attributes["x{at}"] = :category("v{level}")
@@ -27,13 +27,13 @@ fn cases_of(blocks: [Block]) -> List<Case> {
       }
     }
 
-    for _ in 0..10 + block.size {
-      passed = rng.below(4) >= block.now
+    for _ in 0..10 + drawn.size {
+      passed = rng.below(4) >= drawn.now
       cases.push(Case {
         id: "{cases.size}",
         attributes,
         passed,
-        passed_before: rng.below(4) >= block.before,
+        passed_before: rng.below(4) >= drawn.before,
       })
     }
   }
@@ -70,7 +70,7 @@ fn shape(condition: Condition) -> List<Text> {
     .sorted()
 }
 
-// `inside`, `new` and `left` are the condition's searched cases.
+// A category is judged by just the searched ones among `inside`, `new` and `left`.
 fn has_fair_sets(
   condition: Condition,
   inside: [Case],
@@ -86,9 +86,9 @@ fn has_fair_sets(
       and condition.terms.count(other => other.attribute == term.attribute) == 1
       and categories.all(category => {
         value = Value.category(category)
-        own = new.filter(case => case.attributes.get(term.attribute) == value)
-        inside.count(case => case.attributes.get(term.attribute) == value) >= 5
-          and is_clearly_worse(own, left, goal)
+        own = searched(new, options).filter(case => case.attributes.get(term.attribute) == value)
+        searched(inside, options).count(case => case.attributes.get(term.attribute) == value) >= 5
+          and is_clearly_worse(own, searched(left, options), goal)
           and (goal == :failures or rate(own, goal) >= 0.1 - 1e-12)
       })
   })
@@ -155,100 +155,121 @@ fn could_take_place(
     and held_back_chance * F64(report.proposal_count) <= options.significance
     and chance_of_new(new, remaining, goal) <= options.significance
     and (not shapes.has(shape(condition)) or 2 * new.size >= inside.size)
-    and has_fair_sets(
-      condition,
-      searched(inside, options),
-      searched(new, options),
-      searched(left, options),
-      goal,
-      options,
-    )
+    and has_fair_sets(condition, inside, new, left, goal, options)
 }
 
-fn keeps_the_rules(cases: [Case], goal: Goal, options: Options) -> Bool {
-  var uncovered = copy cases, places = List<(F64, List<Case>)>(), shapes = List<List<Text>>()
-  report = search(cases, goal, options)
-  for spot in report.spots {
-    inside = cases.filter(case => spot.condition.matches(case))
-    outside = cases.filter(case => not spot.condition.matches(case))
-    new = uncovered.filter(case => spot.condition.matches(case))
-    left = uncovered.filter(case => not spot.condition.matches(case))
-    for (group, counts, held_back_counts) in [
-      (inside, spot.counts, spot.held_back),
-      (outside, spot.rest, spot.held_back_rest),
-      (new, spot.new, spot.held_back_new),
-      (left, spot.left, spot.held_back_left),
-    ] {
-      if counts != counted(group) or held_back_counts != counted(held_back(group, options)) {
-        return false
-      }
-
-      if group.size < options.min_size { return false }
+// Returns each condition that has some of the terms, but not all of them.
+fn parts_of(condition: Condition) -> List<Condition> {
+  var parts = List<Condition>()
+  for mask in 1..(1 << condition.terms.size) - 1 {
+    var part = Condition { terms: [] }
+    for at, term in condition.terms {
+      if ((mask >> at) & 1) == 1 { part.terms.push(term) }
     }
 
-    if not (is_clearly_worse(new, left, goal)
-        and is_clearly_worse(held_back(new, options), held_back(left, options), goal)) {
-      return false
-    }
-
-    for group in [inside, held_back(inside, options), new, held_back(new, options)] {
-      if goal == :regressions and rate(group, goal) < 0.1 - 1e-12 { return false }
-    }
-
-    for at, (earlier_rate, remaining) in places {
-      if rate(inside, goal) > earlier_rate
-          and could_take_place(spot.condition, inside, remaining, shapes[..at], report, options) {
-        return false
-      }
-    }
-
-    harmed =
-      new.filter(case => not case.passed and (goal == :failures or case.passed_before == true))
-    if spot.examples != harmed.first_items(options.max_examples) { return false }
-
-    if not has_fair_sets(
-      spot.condition,
-      searched(inside, options),
-      searched(new, options),
-      searched(left, options),
-      goal,
-      options,
-    ) {
-      return false
-    }
-
-    if spot.breakdown != breakdown_of(spot.condition, inside, goal, options) { return false }
-
-    terms = spot.condition.terms
-    if not (1 <= terms.size <= options.max_terms) { return false }
-    for mask in 1..(1 << terms.size) - 1 {
-      var part = Condition { terms: [] }
-      for at, term in terms {
-        if ((mask >> at) & 1) == 1 { part.terms.push(term) }
-      }
-
-      if not is_clearly_worse(inside, cases.filter(case => part.matches(case)), goal) {
-        return false
-      }
-    }
-
-    if shapes.has(shape(spot.condition)) and 2 * new.size < inside.size { return false }
-    shapes.push(shape(spot.condition))
-    places.push((rate(inside, goal), uncovered))
-    uncovered = left
+    parts.push(part)
   }
 
-  true
+  parts
+}
+
+fn in_none_of(spots: [Spot], cases: [Case]) -> List<Case> {
+  cases.filter(case => not spots.any(spot => spot.condition.matches(case)))
+}
+
+// Names the rules that are broken by the spot at this place in the report.
+fn rules_broken_at(place: Size, report: Report, cases: [Case], options: Options) -> List<Str> {
+  (spot, above, goal) = (report.spots[place], report.spots[..place], report.goal)
+  condition = spot.condition
+  inside = cases.filter(case => condition.matches(case))
+  outside = cases.filter(case => not condition.matches(case))
+  (new, left) = (in_none_of(above, inside), in_none_of(above, outside))
+  var broken = List<Str>()
+  for (group, counts, held_back_counts) in [
+    (inside, spot.counts, spot.held_back),
+    (outside, spot.rest, spot.held_back_rest),
+    (new, spot.new, spot.held_back_new),
+    (left, spot.left, spot.held_back_left),
+  ] {
+    if counts != counted(group) { broken.push("exact counts") }
+    if held_back_counts != counted(held_back(group, options)) {
+      broken.push("exact held-back counts")
+    }
+
+    if group.size < options.min_size { broken.push("min_size") }
+  }
+
+  if not (is_clearly_worse(new, left, goal)
+      and is_clearly_worse(held_back(new, options), held_back(left, options), goal)) {
+    broken.push("worse than those left")
+  }
+
+  for group in [inside, held_back(inside, options), new, held_back(new, options)] {
+    if goal == :regressions and rate(group, goal) < 0.1 - 1e-12 { broken.push("worse than before") }
+  }
+
+  if not (1 <= condition.terms.size <= options.max_terms) { broken.push("max_terms") }
+  for part in parts_of(condition) {
+    if not is_clearly_worse(inside, cases.filter(case => part.matches(case)), goal) {
+      broken.push("worse than its parts")
+    }
+  }
+
+  shapes = above.map(earlier => shape(earlier.condition))
+  if shapes.has(shape(condition)) and 2 * new.size < inside.size {
+    broken.push("half new, if only cut-offs differ")
+  }
+
+  for at, earlier in above {
+    if rate(inside, goal) > rate(cases.filter(case => earlier.condition.matches(case)), goal)
+        and could_take_place(
+          condition,
+          inside,
+          in_none_of(above[..at], cases),
+          shapes[..at],
+          report,
+          options,
+        ) {
+      broken.push("worst first")
+    }
+  }
+
+  harmed = new.filter(case => not case.passed and (goal == :failures or case.passed_before == true))
+  if spot.examples != harmed.first_items(options.max_examples) { broken.push("examples") }
+  if not has_fair_sets(condition, inside, new, left, goal, options) { broken.push("fair sets") }
+  if spot.breakdown != breakdown_of(condition, inside, goal, options) { broken.push("breakdown") }
+  broken
+}
+
+// Returns a line for each rule that the report breaks, with the spot that breaks it.
+fn broken_rules(report: Report, cases: [Case], options: Options = Options {}) -> List<Text> {
+  var lines = List<Text>()
+  for place, spot in report.spots {
+    for rule in rules_broken_at(place, report, cases, options) {
+      lines.push("{spot.condition}: {rule}")
+    }
+  }
+
+  lines
+}
+
+test "a rule that's broken is named, along with its spot" {
+  cases = with_weak_spot(600, 1, s => s.a == 0)
+  var report = search(cases)
+  report.spots[0].rest.failed += 1
+  report.spots[0].examples.reverse()
+  expect broken_rules(report, cases) == [`a = "a0": exact counts`, `a = "a0": examples`]
 }
 
 test "every report keeps the rules" (
-  blocks: [Block; 8],
+  blocks: [DrawnBlock; 8],
   goal: Goal,
   min_size: MinSize,
   level: Level,
 ) {
   options = Options { min_size, max_spots: level + 1, max_terms: level + 2, search_width: 8 }
-  expect keeps_the_rules(cases_of(blocks), goal, options)
+  cases = drawn_cases(blocks)
+  expect broken_rules(search(cases, goal, options), cases, options) == []
 }
 
 type MaxCategories = Int where 1 <= it <= 4
@@ -265,32 +286,32 @@ test "every report with sets keeps the rules" (
   cases =
     simulated(600, 1, s => max([0.03, 0.03, 0.9][a[s.a]], [0.03, 0.4, 0.6][b[s.b]]), _ => 0.03)
   options = Options { min_size, max_categories, max_spots: level + 1, search_width: 8 }
-  expect keeps_the_rules(cases, goal, options)
+  expect broken_rules(search(cases, goal, options), cases, options) == []
 }
 
 test "a report keeps the rules wherever a small spot comes beside a large one" {
-  cases = helpers.cases_of([
-    helpers.Block { attributes: "source=ocr country=US", size: 2000, failed: 1000 },
-    helpers.Block { attributes: "source=web country=JP", size: 100, failed: each(45..70) },
-    helpers.Block { attributes: "source=web country=US", size: 300, failed: 3 },
+  cases = cases_of([
+    block("source=ocr country=US", 1000, 2000),
+    block("source=web country=JP", each(45..70), 100),
+    block("source=web country=US", 3, 300),
   ])
 
-  expect keeps_the_rules(cases, each(Goal.all), Options {})
+  expect broken_rules(search(cases, each(Goal.all)), cases) == []
 }
 
 test "a condition can have two sets" {
   cases = with_weak_spot(3000, 1, s => s.a < 2 and s.b >= 3)
-  goal = each(Goal.all)
-  expect conditions_in(search(cases, goal)) == [`a in ("a0", "a1") and b in ("b3", "b4")`]
-  expect keeps_the_rules(cases, goal, Options {})
+  report = search(cases, each(Goal.all))
+  expect conditions_in(report) == [`a in ("a0", "a1") and b in ("b3", "b4")`]
+  expect broken_rules(report, cases) == []
 }
 
 test "a report with long conditions keeps the rules" {
   cases =
     with_weak_spot(3000, 1, s => (s.a == 1 and s.c == 0 and s.x >= 50) or (s.b == 0 and s.y < 50))
-  goal = each(Goal.all)
-  expect search(cases, goal).spots.map(spot => spot.condition.terms.size).sorted() == [2, 3]
-  expect keeps_the_rules(cases, goal, Options {})
+  report = search(cases, each(Goal.all))
+  expect report.spots.map(spot => spot.condition.terms.size).sorted() == [2, 3]
+  expect broken_rules(report, cases) == []
 }
 
 test "a weak spot among just the held-back cases is never proposed" {
@@ -302,12 +323,12 @@ test "a weak spot among just the held-back cases is never proposed" {
 }
 
 test "as many conditions are tried when the held-back cases are left out" (
-  blocks: [Block; 8],
+  blocks: [DrawnBlock; 8],
   goal: Goal,
   seed: u64,
 ) {
   options = Options { min_size: 10, seed, search_width: 8 }
-  cases = cases_of(blocks)
+  cases = drawn_cases(blocks)
   without = search(cases.filter(case => not options.holds_back(case.id)), goal, options)
   expect without.proposal_count == search(cases, goal, options).proposal_count
   expect without.spots.is_empty()
@@ -369,19 +390,19 @@ test "a plain weak spot is found, whatever groups are just too small to report" 
   var small = List.filled_by(small_kinds, n => "x=1 kind=small{n}")
   if has_small_top { small.push("x=3 kind=a") }
   size = min_size - shortfall
-  var blocks = small.map(attributes => helpers.Block { attributes, size, failed: size })
+  var blocks = small.map(attributes => block(attributes, size, size))
   if has_severe_spot {
     for group in small + ["x=1 kind=a", "x=1 kind=b", "x=1 kind=c"] {
-      blocks.push(helpers.Block { attributes: "{group} source=ocr", size: 100, failed: 100 })
+      blocks.push(block("{group} source=ocr", 100, 100))
     }
   }
 
-  cases = helpers.cases_of(
+  cases = cases_of(
     blocks + [
-      helpers.Block { attributes: "x=2 kind=a", size: 3 * min_size, failed: min_size + 20 },
-      helpers.Block { attributes: "x=1 kind=a", size: 2000, failed: 0 },
-      helpers.Block { attributes: "x=1 kind=b", size: 2000, failed: 0 },
-      helpers.Block { attributes: "x=1 kind=c", size: 2000, failed: 0 },
+      block("x=2 kind=a", min_size + 20, 3 * min_size),
+      block("x=1 kind=a", 0, 2000),
+      block("x=1 kind=b", 0, 2000),
+      block("x=1 kind=c", 0, 2000),
     ]
   )
 
