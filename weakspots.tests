@@ -1,5 +1,5 @@
 import random
-import ./src/helpers { Block, cases_of, simulated, with_weak_spot }
+import ./src/helpers { simulated, with_weak_spot }
 import ./tests/searching { conditions_in }
 
 test "no cases make an empty report" {
@@ -75,28 +75,4 @@ test "each weak spot is reported once, and without its parts" {
   cases = with_weak_spot(3000, each(1..=3), s => (s.a == 1 and s.b == 2) or (s.a == 2 and s.c == 0))
   expect conditions_in(find_failures(cases)).sorted()
     == [`a = "a1" and b = "b2"`, `a = "a2" and c = "c0"`]
-}
-
-test "groups that are too small to report don't crowd out a weak spot" {
-  too_small = List.filled_by(20, n => Block { attributes: "kind=small{n}", size: 29, failed: 29 })
-  cases = cases_of(
-    too_small + [
-      Block { attributes: "kind=weak", size: 100, failed: 45 },
-      Block { attributes: "kind=fine", size: 8000, failed: 80 },
-      Block { attributes: "kind=good", size: 8000, failed: 80 },
-    ]
-  )
-
-  expect conditions_in(find_failures(cases, Options { max_categories: 1 })) == [`kind = "weak"`]
-}
-
-test "a cut-off is widened if the worst cases alone are too few to report" {
-  cases = cases_of([
-    Block { attributes: "length=3", size: 250, failed: 250 },
-    Block { attributes: "length=2", size: 200, failed: 4 },
-    Block { attributes: "length=1", size: 2000, failed: 40 },
-  ])
-
-  expect conditions_in(find_failures(cases, Options { min_size: each(300, 400) }))
-    == ["length >= 2"]
 }

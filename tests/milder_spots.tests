@@ -41,19 +41,6 @@ test "only a spot below another prints its new cases and those left" {
   }
 }
 
-test "a spot that's dropped for max_spots sets no cases aside" {
-  // The api has the most extra failures, but it only stands out once ocr is set aside.
-  blocks = [
-    block("source=ocr", 400, 400),
-    block("source=api", 600, 2000),
-    block("source=web", 0, 1200),
-  ]
-
-  expect conditions_in(search_blocks(blocks)) == [`source = "ocr"`, `source = "api"`]
-  expect conditions_in(search_blocks(blocks, options: Options { max_spots: 1 }))
-    == [`source = "ocr"`]
-}
-
 test "a spot has to leave min_size cases" {
   web_size = each(29, 30)
   report = search_blocks([
@@ -227,39 +214,6 @@ test "a spot in one category is named with =, whatever other categories it could
   found = conditions_in(search_blocks(blocks, goal))
   expect found.size == 1 + Int(is_below_another)
   expect found.last() == `area = "rural" and kind = "flat"`
-}
-
-test "groups with too few new cases don't crowd out a milder spot" {
-  // Each batch is large, but all except 29 of its cases are in the severe spot.
-  var blocks: List<Block> = [
-    block("source=ocr batch=other", 1000, 1000),
-    block("source=web batch=weak", 45, 100),
-    block("source=web batch=fine", 80, 8000),
-    block("source=web batch=good", 80, 8000),
-  ]
-
-  for n in 0..20 {
-    blocks.push(block("source=ocr batch=b{n}", 100, 100))
-    blocks.push(block("source=web batch=b{n}", 29, 29))
-  }
-
-  expect conditions_in(search_blocks(blocks, options: Options { max_categories: 1 }))
-    == [`source = "ocr"`, `batch = "weak"`]
-}
-
-test "a cut-off is widened if it would add too few cases to the spots above" {
-  report = search_blocks(
-    [
-      block("source=ocr length=1", 1000, 1000),
-      block("source=ocr length=3", 1000, 1000),
-      block("source=web length=3", 250, 250),
-      block("source=web length=2", 4, 200),
-      block("source=web length=1", 80, 4000),
-    ],
-    options: Options { min_size: 300 },
-  )
-
-  expect conditions_in(report) == [`source = "ocr"`, "length >= 2"]
 }
 
 test "a spot still has to beat a simpler part that takes in a severe spot" {

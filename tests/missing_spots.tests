@@ -196,62 +196,6 @@ test "a city is only a regression of its own if its rise is the steep one" {
   expect weakspots.find_regressions(cases).spots.size == if was_failing == 0 { 2 } else { 1 }
 }
 
-// Groups that each have an attribute of their own.
-pub fn flagged(count: Size, failed: Int, size: Int) -> List<Block> {
-  List.filled_by(count, n => block("source=web t{n}=yes", failed, size))
-}
-
-test "small spots don't push out the one with the most failures" {
-  set_time_limit(120s)
-  (blocks, new, left) = each(
-    (
-      flagged(10, 200, 200) + [block("source=ocr", 1100, 5000), block("source=web", 300, 15_000)],
-      "1100/5000",
-      "1500/16200",
-    ),
-    (
-      flagged(25, 100, 100) + [block("source=ocr", 500, 2000), block("source=web", 600, 30_000)],
-      "500/2000",
-      "2700/32100",
-    ),
-  )
-
-  report = search_blocks(blocks, each(Goal.all), Options { seed: u64(each(0..20)) })
-  expect report.spots.size == 5 and "{report.spots[4].condition}" == `source = "ocr"`
-  expect share(report.spots[4].new) == new and share(report.spots[4].left) == left
-}
-
-type SmallCount = Int where 0 <= it <= 60
-type Places = Int where 1 <= it <= 4
-type Large = category | pair | range
-
-// There may be more small spots than the search is wide.
-test "the spot with the most extra failures is kept, however many small ones there are" (
-  count: SmallCount,
-  large: Large,
-  max_spots: Places,
-  goal: Goal,
-  seed: Seed,
-) {
-  usual = "source=web kind=house length=1"
-  difference = match large {
-    :category => "source=fax"
-    :pair => "source=ocr kind=flat"
-    :range => "length=2"
-  }
-
-  blocks = List.filled_by(count, n => block("{usual} t{n}=yes length={1 + n % 2 * 2}", 40, 40)) + [
-    block("{usual} {difference}", 160, 400),
-    block(usual, 50, 5000),
-    block("{usual} length=3", 50, 5000),
-    block("{usual} source=ocr", 100, 1000),
-    block("{usual} kind=flat", 100, 1000),
-  ]
-
-  report = search_blocks(blocks, goal, Options { max_spots, search_width: 8, seed: u64(seed) })
-  expect report.spots.any(spot => share(spot.counts) == "160/400")
-}
-
 test "a mild end of the numbers isn't taken for a slice of a severe range's part" {
   blocks =
     lengths(100, length => if length < 15 { 30 } else if 40 <= length < 53 { 80 } else { 10 })
@@ -264,10 +208,4 @@ test "a severe end of a mild range is shown, and so is the rest of that range" {
     lengths(60, length => if length == 39 { 100 } else if 20 <= length < 39 { 35 } else { 0 })
   report = search_blocks(blocks, each(Goal.all), Options { seed: u64(each(0..5)) })
   expect report.spots.map(spot => share(spot.new)) == ["100/100", "665/1900"]
-}
-
-test "a != that takes in many healthy kinds doesn't push out a weak kind" {
-  blocks = List.filled_by(1000, n => block("kind=k{n}", if n < 300 { 80 } else { 2 }, 100))
-  report = search_blocks(blocks, each(Goal.all), Options { max_categories: 1 })
-  expect report.spots.map(spot => share(spot.counts)) == List.filled(5, "80/100")
 }

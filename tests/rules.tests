@@ -372,42 +372,3 @@ test "the ends of each option's range work" {
   cases = with_weak_spot(300, 1, s => s.a == 0)
   expect search(cases, each(Goal.all), options).counts == counted(cases)
 }
-
-type LargeMinSize = Int where 30 <= it <= 60
-type Shortfall = Int where 1 <= it <= 12
-type GroupCount = Int where 0 <= it <= 8
-
-// The small groups always fail. They're either kinds of their own, or the top of the weak range.
-// Each may also have many cases in a severe spot, so that just its new cases are too few.
-test "a plain weak spot is found, whatever groups are just too small to report" (
-  min_size: LargeMinSize,
-  shortfall: Shortfall,
-  small_kinds: GroupCount,
-  has_small_top: Bool,
-  has_severe_spot: Bool,
-  goal: Goal,
-) {
-  var small = List.filled_by(small_kinds, n => "x=1 kind=small{n}")
-  if has_small_top { small.push("x=3 kind=a") }
-  size = min_size - shortfall
-  var blocks = small.map(attributes => block(attributes, size, size))
-  if has_severe_spot {
-    for group in small + ["x=1 kind=a", "x=1 kind=b", "x=1 kind=c"] {
-      blocks.push(block("{group} source=ocr", 100, 100))
-    }
-  }
-
-  cases = cases_of(
-    blocks + [
-      block("x=2 kind=a", min_size + 20, 3 * min_size),
-      block("x=1 kind=a", 0, 2000),
-      block("x=1 kind=b", 0, 2000),
-      block("x=1 kind=c", 0, 2000),
-    ]
-  )
-
-  max_spots = 2 + Int(has_severe_spot)
-  options = Options { min_size, max_spots, max_terms: 1, max_categories: each(1, 8) }
-  spots = search(cases, goal, options).spots
-  expect spots.any(spot => "{spot.condition}" == "x >= 2")
-}

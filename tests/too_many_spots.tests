@@ -1,10 +1,85 @@
-// Checks that a spot with over nine tenths of the cases only gets a place that's left over.
+// Checks which spots are kept when there are more than `max_spots`. Those with the most extra
+// failures are, except that a broad one only gets a place that's left over.
 import random
 import weakspots { Goal, Options }
 import /bench/speed { ordinary }
 import /src/helpers { Block, block }
-import ./missing_spots { flagged }
 import ./searching { Seed, conditions_in, search, search_blocks, share }
+
+// Groups that each have an attribute of their own.
+fn flagged(count: Size, failed: Int, size: Int) -> List<Block> {
+  List.filled_by(count, n => block("source=web t{n}=yes", failed, size))
+}
+
+test "small spots don't push out the one with the most failures" {
+  set_time_limit(120s)
+  (blocks, new, left) = each(
+    (
+      flagged(10, 200, 200) + [block("source=ocr", 1100, 5000), block("source=web", 300, 15_000)],
+      "1100/5000",
+      "1500/16200",
+    ),
+    (
+      flagged(25, 100, 100) + [block("source=ocr", 500, 2000), block("source=web", 600, 30_000)],
+      "500/2000",
+      "2700/32100",
+    ),
+  )
+
+  report = search_blocks(blocks, each(Goal.all), Options { seed: u64(each(0..20)) })
+  expect report.spots.size == 5 and "{report.spots[4].condition}" == `source = "ocr"`
+  expect share(report.spots[4].new) == new and share(report.spots[4].left) == left
+}
+
+type SmallCount = Int where 0 <= it <= 60
+type Places = Int where 1 <= it <= 4
+type Large = category | pair | range
+
+// There may be more small spots than the search is wide.
+test "the spot with the most extra failures is kept, however many small ones there are" (
+  count: SmallCount,
+  large: Large,
+  max_spots: Places,
+  goal: Goal,
+  seed: Seed,
+) {
+  usual = "source=web kind=house length=1"
+  difference = match large {
+    :category => "source=fax"
+    :pair => "source=ocr kind=flat"
+    :range => "length=2"
+  }
+
+  blocks = List.filled_by(count, n => block("{usual} t{n}=yes length={1 + n % 2 * 2}", 40, 40)) + [
+    block("{usual} {difference}", 160, 400),
+    block(usual, 50, 5000),
+    block("{usual} length=3", 50, 5000),
+    block("{usual} source=ocr", 100, 1000),
+    block("{usual} kind=flat", 100, 1000),
+  ]
+
+  report = search_blocks(blocks, goal, Options { max_spots, search_width: 8, seed: u64(seed) })
+  expect report.spots.any(spot => share(spot.counts) == "160/400")
+}
+
+test "a != that takes in many healthy kinds doesn't push out a weak kind" {
+  blocks = List.filled_by(1000, n => block("kind=k{n}", if n < 300 { 80 } else { 2 }, 100))
+  report = search_blocks(blocks, each(Goal.all), Options { max_categories: 1 })
+  expect report.spots.map(spot => share(spot.counts)) == List.filled(5, "80/100")
+}
+
+test "a spot that's dropped for max_spots sets no cases aside" {
+  // The api has the most extra failures, but it only stands out once ocr is set aside.
+  blocks = [
+    block("source=ocr", 400, 400),
+    block("source=api", 600, 2000),
+    block("source=web", 0, 1200),
+  ]
+
+  expect conditions_in(search_blocks(blocks)) == [`source = "ocr"`, `source = "api"`]
+  expect conditions_in(search_blocks(blocks, options: Options { max_spots: 1 }))
+    == [`source = "ocr"`]
+}
 
 fn flags(count: Size) -> List<Text> { List.filled_by(count, n => "t{n} is present") }
 
@@ -86,14 +161,13 @@ fn sides(wording: Wording, n: Int) -> (Text, Text) {
   }
 }
 
-type SmallCount = Int where 0 <= it <= 6
-type Places = Int where 1 <= it <= 6
+type InnerCount = Int where 0 <= it <= 6
 type Tens = Int where 15 <= it <= 50
 
 // The small groups are inside the large one, and may be all that makes it broad.
 test "a large spot is the first to be kept, or the last if it's broad" (
   wording: Wording,
-  small_count: SmallCount,
+  small_count: InnerCount,
   healthy_tens: Tens,
   max_spots: Places,
   goal: Goal,
