@@ -136,3 +136,24 @@ pub fn counted(cases: [Case]) -> Counts {
     fixed: cases.count(case => (case.passed_before, case.passed) == (some(false), true)),
   }
 }
+
+pub fn conditions_of(spots: [Spot]) -> List<Condition> { spots.map(spot => spot.condition) }
+
+// Returns the descriptions of the conditions that are reported. Every one of them has to be a weak
+// spot in its own right.
+pub fn chosen(blocks: [Block], descriptions: [Str], options: Options = Options {}) -> List<Text> {
+  cases = cases_of(blocks)
+  proposals = descriptions.map(condition)
+  if not proposals.all(proposal => is_spot_alone(cases, proposal, options)) {
+    panic("a condition wasn't confirmed")
+  }
+
+  spots_among(cases, proposals, :failures, options).map(spot => {
+    at = proposals.find(spot.condition) else panic("a spot was made up")
+    copy descriptions[at]
+  })
+}
+
+fn is_spot_alone(cases: [Case], proposal: Condition, options: Options = Options {}) -> Bool {
+  not spots_among(cases, [proposal], :failures, options).is_empty()
+}
