@@ -1,6 +1,6 @@
 // Checks what's reported below a severe weak spot.
 import random
-import weakspots { Case, Goal, Options, Report }
+import weakspots { Case, Goal, Options }
 import /src/helpers { Block, block, cases_of }
 import ./searching { conditions_in, search_blocks, share }
 
