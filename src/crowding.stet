@@ -103,9 +103,6 @@ fn with_whole_sets(cases: [Case], kept: Lineup, prospects: [Prospect], trial: Tr
 
   var shown = copy kept
   for whole in prospects {
-    invariant shown.spots.size <= kept.spots.size and are_among(shown.prospects, prospects)
-    invariant trial.are_sound(shown.spots, cases)
-
     is_outranked = shown.prospects.any(spot => {
       can_replace(whole, spot, trial) and priority(spot, trial) > priority(whole, trial)
     })

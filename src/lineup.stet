@@ -32,9 +32,6 @@ pub fn Lineup.of(cases: [Case], prospects: [Prospect], trial: Trial) -> Lineup {
   ranked = worst_first(prospects, trial.goal)
   for count in 0..ranked.size {
     invariant kept.size == count and sources.size == count and are_among(sources, ranked)
-    invariant every place, each in kept {
-      identical(each.condition, sources[place].group.condition)
-    }
 
     // Each spot is judged against just those above it, so a later one can't undo that.
     invariant trial.are_sound(kept, cases)

@@ -68,11 +68,7 @@ pub fn Marker.mark(self, cases: [Case], condition: Condition) -> List<Bool> {
   claim agree(result, cases, case => condition.matches(case))
 
   var marks = List.filled(cases.size, true)
-  for at, term in condition.terms {
-    invariant agree(marks, cases, case => condition.terms[..at].all(each => each.matches(case)))
-
-    marks = @narrow(cases, marks, term)
-  }
+  for term in condition.terms { marks = @narrow(cases, marks, term) }
 
   marks
 }

@@ -154,7 +154,7 @@ inline fn keep_where(rows: [Size], is_kept: pure fn(Size) -> Bool) -> List<Size>
 
   var kept = List.filled(rows.size, Size(0)), count = 0
   for at, row in rows {
-    invariant count <= at and kept.size == rows.size
+    // A row that isn't kept is written just past the others, where the next one overwrites it.
     invariant kept[..count] == rows[..at].filter(is_kept)
 
     kept[count] = row
@@ -351,6 +351,7 @@ pub spec fn Table.is_within(self, inner: [Size], rows: [Size]) -> Bool {
 pub proof fn selection_is_within(table: Table, rows: [Size], clauses: [Clause]) {
   claim table.is_within(rows.filter(row => table.admits(row, clauses)), rows)
 
+  // All the rows are what a filter that refuses none would keep.
   tally.filters_nest(
     rows,
     _ => true,
