@@ -1,8 +1,21 @@
 # weakspots
 
-A Stet package that searches labeled test results for short combinations of attributes under which a function does much worse, or got worse than its previous version.
+A function can score well overall and still fail badly on one kind of input. An address parser may get most addresses right, and yet miss nearly every rural one that has an apartment number.
 
-Add it to your project with `stet add PATH/TO/THIS/FOLDER local/weakspots`. That checks some of its proofs, which can take a few minutes the first time. Then give it your results:
+This Stet package finds such groups, which it calls weak spots. You give it your test results, along with some facts about each test. It tells you where the function fails much more often than elsewhere, or where it got worse than its previous version. It looks for weak spots in half of your results and checks them on the other half, so it seldom reports one that's only luck.
+
+## Finding weak spots
+Create a project and add the package to it. Adding it checks some of its proofs, which can take a few minutes the first time.
+
+```sh
+stet new addresses tool empty
+cd addresses
+stet add PATH/TO/THIS/FOLDER local/weakspots
+```
+
+Each test result is a **case**. It has an id of its own, says whether the test passed, and has **attributes** that describe the input. An attribute's value is either a number or a **category**, which is a piece of text such as "rural". Cases needn't all have the same attributes.
+
+This program makes up 3,000 results for an address parser that has two faults, and searches them. Put it in src/main.stet.
 
 ```stet
 import local/weakspots { Case, Value }
@@ -27,6 +40,9 @@ fn main() {
   Console.print("{report}")
 }
 ```
+
+`stet run` then prints this report.
+
 ```text
 Of 3,000 cases, 573 failed.
 4 conditions were tried on the 1,470 held back.
@@ -51,53 +67,72 @@ Of 3,000 cases, 573 failed.
    examples: address-2, address-12, address-22
 ```
 
-To compare two versions, set `passed_before` on every case and call `find_regressions`. demo/main.stet does both for a toy address parser, and demo/expected.txt has what it prints.
+## Reading the report
+The cases are split in two, by a hash of their ids. The package looks through the **searched** cases for **conditions** under which many of them fail, such as `area = "rural"`. It then tries each of those conditions on the **held-back** cases, which had no say in picking them. Here it tried four, and reported two as **spots**. The worst spot normally comes first.
 
-Of the cases that are in no spot shown above a spot, its **new** cases are those that meet its condition, and the others are **left**. Every spot but the first prints them as two more rows, `new here` and `left after this`.
+Each cell of a spot's table gives a failure rate, followed by the failures and the cases. The first column counts all of your cases, and the second counts just the held-back ones. The search favors conditions that happen to look bad on the searched cases, so the second column is the fairer estimate. A cell with no cases is `-`.
 
-Each of `report.spots` has its `condition`, the `counts` in it and in the `rest`, the counts of its `new` cases and of those `left`, the same four for the held-back cases alone (`held_back`, `held_back_rest`, `held_back_new` and `held_back_left`), the counts for its simpler `parts`, a `breakdown` of its sets, a `p_value` and some `examples` from its new cases. `spot.condition.matches(case)` filters your own cases. A set is a term whose `test` is `:one_of(categories)`, and you can build one, as in `weakspots.Term { attribute: "country", test: :one_of(["JP", "KR"]) }`. A search fails with `InvalidCase` if an id is repeated, a number is NaN, or it's for regressions and a case has no previous result.
+| Row | The cases that it counts |
+|-|-|
+| `here` | Those that meet the spot's condition. |
+| `in the rest` | All the others, which are called the spot's **rest**. |
+| `new here` | The spot's **new** cases, which are those that are in no spot above it. The first spot doesn't need this row or the next. |
+| `left after this` | The cases that are **left**, because they're neither in this spot nor in one above it. |
+| `where …` | Those that meet a **simpler part** of the condition. A condition is made of **terms** joined by `and`, and a simpler part has only some of them. |
+| `with …` | The spot's cases that have one category of a **set**, which is a term that names several. These rows are the spot's **breakdown**. |
 
-## How it works
-1. About half of the cases are **held back**, by a hash of their ids.
-2. A search of the others **proposes** conditions. Their terms are `=` or `!=` a category, `in` a set of categories, `<` or `>=` a number, `is present` and `is missing`. A range takes two terms, whose cut-offs are found together. A group inside a proposal is proposed too, if it plainly fails more than twice as often as the rest of it, or for regressions has more than twice the rise. A `!=` gives way to an `=` that picks the same searched cases, if that's as fit to propose. If a proposal may turn out to be below `min_size`, the larger groups are searched again by themselves.
-3. Each place in the report goes to the worst proposal that can be shown there, judged against just the spots above. So a spot that only stands out once a milder one is set aside comes below that one. A proposal is **confirmed** if its new cases are worse by `min_gap` than those left, and it's worse by `min_gap` than each of its simpler parts, both on all the cases and on the held-back ones alone. On those it also has to pass an exact test for each comparison, corrected for the number of proposals. For regressions, what's compared is the rise in the failure rate, and the spot and its new cases each have to have got worse by `min_gap`. Each comparison then also has to pass an approximate test that allows for some groups being flakier than others.
-4. Each spot is **distinct**: it has `min_size` new cases, and leaves as many. If it differs from a spot above only in its cut-offs, half of its cases have to be new, so that one slope doesn't fill the report.
-5. If there are too many, those whose new cases have the most extra failures are kept, measured against the cases that are in no spot. A spot that's dropped sets no cases aside, so one that only stood out beside it gives its place to the next. However many small spots stand out, the search goes on to look for larger ones.
-6. A spot is **broad** if more than nine tenths of all the cases meet its condition, whatever its terms. That counts the searched and the held-back cases, and those in spots above. If there are too many spots, the others are kept first, and broad ones get any places that are left over, each by their extra failures as in step 5. A place is left over if none of the others could be shown in it, so a spot that only stands out below a broad one can't push that one out. A report with room for all its spots shows the broad ones too, and the order is always that of step 3.
+So the first spot says that all 143 rural addresses with an apartment failed, against 15.1% of the others. Apartments as a whole fail 43.6% of the time and rural addresses 27.3%, so it's the combination that matters.
 
-### Sets
-Weak categories of one attribute share a spot as a **set**, such as `country in ("CN", "JP", "KR")`. It counts as one term and is judged whole, so categories below `min_size` can make a spot together. A number or a missing attribute doesn't meet it.
-- Each category **earns its place** on the searched cases alone. At least five of the spot's searched cases have it, and the new ones among those are worse by `min_gap` than the searched cases that are left. For a regression, they also got worse by `min_gap`.
-- Categories that fail about equally often go together. Where some plainly fail more than twice as often as the others, and both groups can be spots, they stay apart. For regressions, the rises are compared. More than `max_categories` make several sets, which are filled in turn.
-- A `!=` gives way to a set that leaves out its healthy categories. It stays where the two pick the same searched cases. It can also stay where sets would leave weak cases unreported, as NOTES.md describes.
-- The held-back cases confirm or reject a set, and never change it. So where a category's place may depend on which spots are shown above, the set is proposed both with it and without it, and each counts as a proposal.
+The second spot says that three countries fail about half of the time, and about equally. That isn't just the first fault again, since 50.0% of its new cases fail too. Only 1.9% of the cases that are left fail, so the two spots explain nearly everything.
 
-A small healthy category can get into a set by luck, and a small weak one can be missed. The p-value is about the set as a whole, and not about each of its categories.
+The examples are the ids of the first few new cases that failed.
 
-### The breakdown
-A spot's `breakdown` shows how each category of its sets does. A `BreakdownEntry` has the `attribute`, the `category`, the `counts` of the cases that meet the spot's whole condition and have that category, and the same for the `held_back` ones alone. That includes cases that are also in a spot above. The entries are the `with` rows at the end of a spot's table, where a cell with no cases is `-`.
-- The worst entry comes first, by its failure rate on all its cases, or for regressions by the rise in that rate. Equal rates go in the byte order of their categories. Each set's entries stay together, in the order of the terms.
-- **The entries have no significance test of their own,** so a difference between two of them may be luck. The search picked the categories on the other cases, so the held-back counts give the fairer estimate.
-- A category with fewer than `min_size` of the spot's cases has no entry, since no group that small is shown. So the entries may not add up to the spot. A spot with no set has none.
+## Comparing two versions
+To see where a new version got worse, set `passed_before` on every case and call `weakspots.find_regressions(cases)`. It works in the same way, but compares the rise in the failure rate wherever `find_failures` compares the rate itself.
 
-### Options
-Both functions take options, as in `find_failures(cases, weakspots.Options { min_size: 100 })`.
+Each cell then shows both versions. For instance, `13.4% -> 100.0% (44 -> 329/329)` means that 44 of 329 cases failed before, and all of them fail now. The examples are cases that passed before.
+
+A group that stood still while the others improved is no regression. A decline that's spread evenly over all the cases isn't a spot either, and only shows in the report's overall counts.
+
+demo/main.stet runs both searches on a toy address parser, and demo/expected.txt has what it prints.
+
+## Using a report in code
+A `Report` has the `counts` of all your cases, the same for the `held_back` ones, and the `spots`. Its `proposal_count` is the number of conditions that were tried. Each spot has these fields.
+
+| Field | What it holds |
+|-|-|
+| `condition` | The condition. Call `spot.condition.matches(case)` to filter your own cases. |
+| `counts`, `rest`, `new`, `left` | The counts for the first four rows, on all the cases. |
+| `held_back`, `held_back_rest`, `held_back_new`, `held_back_left` | The same, on the held-back cases. |
+| `parts` | The `condition`, `counts` and `held_back` of each simpler part. |
+| `breakdown` | An **entry** for each `with` row, which has its `attribute`, `category`, `counts` and `held_back`. |
+| `p_value` | How easily luck could make the held-back cases look this bad, allowing for the number of conditions that were tried. A smaller one is surer. |
+| `examples` | The example cases. |
+
+Each of those counts says how many `cases` there are, and how many `failed`. Of the cases that have a previous result, it also says how many `failed_before`, how many `broke` and how many were `fixed`.
+
+A search fails with `InvalidCase` if an id is repeated, if a number is NaN, or if it's for regressions and a case has no previous result. The failure names the first case that's at fault.
+
+## Options
+Both searches take options, as in `weakspots.find_failures(cases, weakspots.Options { min_size: 100 })`.
 
 | Option | Default | What it sets |
 |-|-|-|
-| `min_size` | 30 | The fewest cases in a spot and in the rest, the fewest that are new and left, and the fewest in an entry of a breakdown |
-| `min_gap` | 0.1 | How much worse a spot has to be. 0.1 is ten percentage points, so lower it for a function that seldom fails |
-| `max_terms` | 3 | The longest condition, up to 6 |
-| `max_spots` | 5 | The most spots in a report |
-| `max_examples` | 3 | The most examples for a spot |
-| `significance` | 0.05 | The accepted chance of reporting anything when no group is really worse |
-| `held_back_percent` | 50 | The share of cases that's held back |
-| `seed` | 0 | Which cases those are |
-| `search_width` | 32 | How many conditions of each length are extended |
-| `max_categories` | 8 | The most categories in a set, up to 64. With 1, there are no sets |
+| `min_size` | 30 | The fewest cases in a spot, in its rest, among its new cases, among those left, and in an entry of its breakdown. Searched and held-back cases both count. |
+| `min_gap` | 0.1 | How much worse a spot's new cases have to be than those left, and the spot than each simpler part. 0.1 is ten percentage points, so lower it for a function that seldom fails. |
+| `max_terms` | 3 | The most terms in a condition, up to 6. |
+| `max_spots` | 5 | The most spots in a report. |
+| `max_examples` | 3 | The most examples for a spot. |
+| `significance` | 0.05 | The accepted chance of reporting anything when no group is really worse. |
+| `held_back_percent` | 50 | The share of cases that's held back. |
+| `seed` | 0 | Which cases those are. |
+| `search_width` | 32 | How many conditions of each length the search tries adding a term to. More is slower, and misses less. |
+| `max_categories` | 8 | The most categories in a set, up to 64. With 1, there are no sets. |
 
-### Limits
-The search doesn't try every condition, and a small group may have too few held-back cases to confirm it, so an empty report doesn't show that there are no weak spots. The p-values assume that cases are independent. Near copies of one case make a spot look surer than it is, and so does trying seeds until one appears.
+## Limits
+The search doesn't try every condition, and a small group may have too few held-back cases to confirm it, so an empty report doesn't show that there are no weak spots.
+
+The p-values assume that cases are independent. Near copies of one case make a spot look surer than it is, and so does trying seeds until one appears.
 
 A spot's simpler parts take in the cases of other spots, which can hide a mild spot of several terms. If rural flats fail 30% of the time, but a severe spot takes `area = "rural"` as a whole to 30% too, the flats aren't reported as a spot.
 
@@ -107,37 +142,89 @@ These can also hide a spot, or blur one:
 - **Two attributes that only matter together can get lost** among many unrelated ones. A higher `search_width` helps.
 - **A `!=` can take in a healthy category,** and has no breakdown to show that. Twenty weak countries and two healthy ones may be reported as ruling out just one of the two.
 - **A breakdown doesn't show a small category that got into a set by luck,** since one below `min_size` has no entry.
-- **Equally weak categories can still take separate places,** if they barely earn a place in a set.
+- **Equally weak categories can still take separate places,** if they're barely weak enough for a set.
 
 Time and memory grow with the number of cases times the number of attribute names. With 20 attributes, bench/main.stet takes about 1 s for 100,000 cases, and 6 s and 4.5 GB (with its input) for a million. Many overlapping sets take longer: where each of ten attributes matters, 100,000 cases take about 3 s, or 10 s with `max_spots` 20. Thousands of attribute names, as with tags or words, are slow: one search of 100,000 cases with 5 of 10,000 tags each takes over a minute and 2 GB.
 
 ## What's proved
-These hold for every report from `find_failures` or `find_regressions`. They're about the spots that a report shows. **Nothing proves that a weak spot is found,** and an empty report would meet them all. Their claims are in weakspots.stet and src/rules.stet.
+Stet proves the following for every report from either search. The claims are in weakspots.stet and src/rules.stet. They're about the spots that a report shows, so an empty report would meet them all. **Nothing proves that a weak spot is found.**
 - **Counts.** Every count is what you get by filtering your cases. That covers a spot, its rest, its parts, its new cases, those left and its breakdown, on all the cases and on the held-back ones. What each kind of term matches is proved too.
-- **Simpler parts.** A spot lists every condition that has only some of its terms, and no other. It's worse by `min_gap` than each of those, both on all the cases and on the held-back ones alone.
-- **Held-back cases.** Each spot's condition, with any sets in it, is one that the search proposes when it's given no held-back cases at all. `proposal_count` is the number of those proposals. That the hash holds back about the right share is only tested.
+- **Simpler parts.** A spot lists all of its simpler parts, and nothing else as one. It's worse by `min_gap` than each of them, both on all the cases and on the held-back ones alone.
+- **Held-back cases.** Each spot's condition, with any sets in it, is one that the search picks when it's given no held-back cases at all. `proposal_count` is the number of conditions that it picks then.
 - **Sizes.** A spot, its rest, its new cases, those left, each part and each entry of its breakdown all have at least `min_size` cases. Their held-back counts may be smaller. There are at most `max_spots` spots, of at most `max_terms` terms.
-- **The p-value.** It's at most `significance`. It's the largest result of the tests on the held-back cases, multiplied by `proposal_count`. Those tests compare the new cases with those left, and the spot with each part. For a regression, they also compare the spot and its new cases with their own past. The new cases also pass their tests on all the cases, with no correction. The arithmetic inside the tests is only tested, against counting every draw and against values that were worked out separately.
+- **Distinct spots.** A spot's new cases are worse by `min_gap` than those left, both on all the cases and on the held-back ones alone. No two spots have just the same cases, though they may overlap. If a spot differs from one above it only in its **cut-offs**, which are the numbers after `<` and `>=`, at least half of its cases are new.
 - **Regressions.** A spot that regressed has more failures than it had before. It and its new cases each got worse by `min_gap`, both on all the cases and on the held-back ones alone.
-- **Distinct spots.** A spot's new cases are worse by `min_gap` than those left, both on all the cases and on the held-back ones alone. No two spots have just the same cases, though they may overlap. If a spot differs from one above it only in its cut-offs, at least half of its cases are new.
+- **The p-value.** A spot's p-value is at most `significance`. It's the largest result of the significance tests on the held-back cases, multiplied by `proposal_count`. Those tests compare the new cases with those left, and the spot with each part. For a regression, they also compare the spot and its new cases with their own past. Apart from the p-value, the new cases also pass their tests on all the cases, without that multiplying.
+- **Sets.** A spot's set has from two to `max_categories` different categories, in byte order, and its condition has no other term on that attribute. Each category was weak enough on the searched cases, by the rule under [Sets](#sets), though that may have been luck. These are checked for every spot before it's reported, and a condition that fails is dropped.
+- **Breakdowns.** Each category of a spot's sets has one entry if at least `min_size` of the spot's cases have it, and there are no other entries. They're in the order described under [Breakdowns](#breakdowns).
+- **Examples.** A spot's examples are the first `max_examples` of your own cases that are new in it and failed, and for a regression also passed before. No two of them have the same id.
 - **Order.** Spots are listed worst first, by their failure rate on all their cases, or for regressions by the rise in it. The one exception is that a spot may be below a milder one if it would break one of these rules in that one's place.
-- **Sets.** A spot's set has from two to `max_categories` different categories, in byte order, and its condition has no other term on that attribute. Each category earned its place, as described under [Sets](#sets), though it may have done so by luck. These are checked for every spot before it's reported, and a proposal that fails is dropped.
-- **Breakdowns.** Each category of a spot's sets has one entry if at least `min_size` of the spot's cases have it, and there are no other entries. They're in the order described under [The breakdown](#the-breakdown).
-- **Examples.** They're the first `max_examples` of your own cases that are new in the spot and failed, and for a regression also passed before. No two of a spot's examples have the same id.
 
 It's also proved that a search ends, and that no index, sum or conversion in it can panic. That doesn't cover how long it takes, or running out of memory. It fails with `InvalidCase` exactly when an id is repeated, a number is NaN, or it's for regressions and a case has no previous result.
 
 ## What's only tested
-- That real weak spots are found, and that noise and flaky groups seldom are. That covers mild spots beside severe ones, severe ones inside mild ones, and narrow ranges.
-- Which spots are kept when there are too many, and that a broad one only gets a place that's left over.
-- Which categories are put together, and that the others are still reported when one doesn't earn its place.
-- That a `!=` gives way to an `=` or a set.
-- That a breakdown changes nothing else in a report. No code that proposes, judges or orders spots reads one.
-- That a search with many overlapping sets takes seconds, in test/speed.sh.
-- That no part is listed twice, and that the order of the cases only changes the examples.
-- The printed text, a breakdown's rows too, and which case and reason an `InvalidCase` names.
-- That a new project can add the package, pass `stet prove` and run the example above. slow/importer.sh tries that. The gate doesn't run it, so run it after you change the code or its proofs.
+Tests check the following, and no proof does.
+- Real weak spots are found, and noise seldom is. Nor are flaky groups, whose results merely flip between versions. The tests cover mild spots beside severe ones, severe ones inside mild ones, and narrow ranges.
+- The arithmetic inside the significance tests agrees with counting every possible draw, and with values that were worked out separately.
+- The hash holds back about the right share of the cases.
+- The right spots are kept when there are [too many](#too-many-spots), and one that has nearly every case only gets a place that's left over.
+- The right categories are put together, and the others are still reported when one isn't weak enough for their set. A `!=` gives way to an `=` or a set when it should.
+- A breakdown changes nothing else in a report. No code that picks, judges or orders spots reads one.
+- No simpler part is listed twice, and the order of the cases only changes the examples.
+- A report is printed correctly, and an `InvalidCase` names the right case and reason.
+- A search with many overlapping sets takes seconds. test/speed.sh times that.
+- A new project can add the package, pass `stet prove` and run the example above. slow/importer.sh tries that.
 
-## What's checked at run time
-- The ranges of the options, where your code sets them.
-- That an attribute's common categories and cut-offs fit in 32-bit codes. This is the one call of `panic` that `stet add` mentions, and it would take billions of cases to reach it.
+Two more things are checked at run time. The options are checked against their ranges, where your code sets them. And a search panics if an attribute has too many common categories and cut-offs for a 32-bit code. That's the one call of `panic` that `stet add` mentions, and it would take billions of cases to reach it.
+
+## The finer rules
+You don't need these to get started, but they can explain a report that surprises you. NOTES.md has the rarer ones.
+
+### Terms
+| Term | It's met if the attribute |
+|-|-|
+| `area = "rural"` | is that category. Categories are compared exactly, with no trimming or change of case. |
+| `area != "rural"` | is any other category, or a number. |
+| `country in ("JP", "KR")` | is one of those categories. |
+| `length < 49`, `length >= 49` | is a number on that side of the cut-off. A range takes two terms, whose cut-offs are found together. |
+| `apartment is present` | has any value. |
+| `apartment is missing` | has none. This is the only term on an attribute that a case without it meets. |
+
+An attribute may be a number in some cases and a category in others, and a number may be infinite. You can build a term yourself, as in `weakspots.Term { attribute: "country", test: :one_of(["JP", "KR"]) }`.
+
+### How spots are chosen
+The conditions that the search picks are called **proposals**. A group inside a proposal is proposed too, if it plainly fails more than twice as often as the rest of that proposal. It's shown if it can be a spot itself, and what's around it follows if that's still a spot. If a proposal may turn out to be below `min_size`, the larger groups are searched again by themselves.
+
+Each place in the report then goes to the worst proposal that can be shown there, judged against just the spots above. So a spot that only stands out once a milder one is set aside comes below that one. A proposal can be shown if all of these hold:
+- It has `min_size` new cases, and leaves as many.
+- Its new cases are worse by `min_gap` than those left, and it's worse by `min_gap` than each simpler part. For a regression, it and its new cases also each got worse by `min_gap`. All of that holds both on all the cases and on the held-back ones alone.
+- On the held-back cases, each comparison passes an exact significance test, corrected for the number of proposals. For regressions, each also passes an approximate test that allows for some groups being flakier than others. The new cases pass their tests on all the cases too, with no correction.
+- If it differs from a spot above only in its cut-offs, half of its cases are new. That keeps one gradual slope from filling the report.
+- Each category in its sets earns its place, as described under [Sets](#sets).
+
+### Too many spots
+If there are more than `max_spots`, those with the most **extra failures** are kept. Those are the failures among a spot's new cases, less the number that they'd have at the rate of the cases that are in no spot. However many small spots stand out, the search goes on to look for larger ones. A spot that's dropped sets no cases aside, so one that only stood out beside it gives its place to the next.
+
+A spot is **broad** if more than nine tenths of all the cases meet its condition, including those in spots above. It says little more than that the rest are healthy, so the other spots are kept first. Broad ones then get any places that are left over, again by their extra failures. A place is left over if none of the others could be shown in it, so a spot that only stands out below a broad one can't push that one out. A report with room for all its spots shows the broad ones too, and being broad never changes the order.
+
+### Sets
+A set counts as one term and is judged whole, so categories below `min_size` can make a spot together.
+- Each category has to **earn its place** on the searched cases alone. At least five of the spot's searched cases have it, and the new ones among those are worse by `min_gap` than the searched cases that are left. For a regression, they also got worse by `min_gap`.
+- Categories that fail about equally often go together. Where some plainly fail more than twice as often as the others, and both groups can be spots, they stay apart. More than `max_categories` make several sets.
+- A `!=` gives way to a set that leaves out its healthy categories, and stays where the two pick the same searched cases. It can also stay where sets would leave weak cases unreported, as NOTES.md describes. It gives way to an `=` that picks the same searched cases, if that's as fit to propose.
+- The held-back cases confirm or reject a set, and never change it. So where a category's place may depend on which spots are shown above, the set is proposed both with it and without it, and each counts as a proposal.
+
+A small healthy category can get into a set by luck, and a small weak one can be missed. The p-value is about the set as a whole, and not about each of its categories.
+
+### Breakdowns
+An entry counts the cases that meet the spot's whole condition and have its category, even those that are also in a spot above. The entries are the last rows of a spot's table, and a spot with no set has none.
+- The worst entry comes first, by its failure rate on all its cases, or for regressions by the rise in that rate. Equal rates go in the byte order of their categories. Each set's entries stay together, in the order of the terms.
+- The entries have no significance test of their own, so a difference between two of them may be luck.
+- A category with fewer than `min_size` of the spot's cases has no entry, since no group that small is shown. So the entries may not add up to the spot.
+
+## Changing the package
+The code in src/ has two halves, which `find` in weakspots.stet calls in turn.
+- `search.propose` guesses conditions from the searched cases. It follows one lead after another (leads.stet), each built a term at a time (beam.stet), and then tidies the proposals (slices.stet, packing.stet and trimming.stet).
+- `distinct.choose` trusts none of that, and counts each proposal again (counts.stet and marks.stet). It judges and orders them (spots.stet and lineup.stet), puts sets back together (pieces.stet), and cuts the report down to `max_spots` (crowding.stet).
+
+The tests in tests/ go through the public interface, and share the helpers in tests/searching.tests and src/helpers.tests. After a change, run `stet prove --thorough` and `stet test --thorough --scripts`. Then run slow/importer.sh, which neither of those does.
