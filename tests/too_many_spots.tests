@@ -1,9 +1,10 @@
 // Checks which spots are kept when there are more than `max_spots`. Those with the most extra
 // failures are, except that a broad one only gets a place that's left over.
 import random
-import weakspots { Goal, Options }
+import weakspots { Case, Goal, Options, Spot }
 import /bench/speed { ordinary }
-import /src/helpers { Block, block }
+import /src/helpers { Block, block, cases_of, conditions_of, spots_among }
+import /src/search as proposals
 import ./searching { Seed, conditions_in, search, search_blocks, share }
 
 // Groups that each have an attribute of their own.
@@ -165,6 +166,66 @@ type InnerCount = Int where 0 <= it <= 6
 type Tens = Int where 15 <= it <= 50
 
 // The small groups are inside the large one, and may be all that makes it broad.
+fn nested_groups(wording: Wording, small_sizes: [Int], healthy_tens: Int) -> List<Case> {
+  var blocks = List<Block>()
+  for n in 0..10 {
+    (large, healthy) = sides(wording, n)
+    blocks.append([block(large, 90, 300), block(healthy, 0, healthy_tens)])
+    if small_sizes.get(n) is some(size) { blocks.push(block("{large} t{n}=yes", size, size)) }
+  }
+
+  cases_of(blocks, "c")
+}
+
+fn sizes_of(spots: [Spot]) -> List<Int> { spots.map(spot => Int(spot.counts.cases)) }
+
+// Returns the sizes of the spots that get places, if the broad ones come last. One that only stands
+// beside a spot that's dropped gives its place to the next.
+fn by_extra_failures(spots: [Spot], cases: [Case], goal: Goal, options: Options) -> List<Int> {
+  left = spots[spots.size - 1].left
+  ranked = spots.sorted_by(spot => {
+    extra = F64(spot.new.failed) - F64(spot.new.cases * left.failed) / F64(left.cases)
+    (10 * spot.counts.cases > 9 * cases.size, -extra)
+  })
+
+  var kept = List<Spot>()
+  for spot in ranked {
+    if spots_among(cases, conditions_of(kept + [spot]), goal, options).size > kept.size {
+      kept.push(spot)
+    }
+  }
+
+  sizes_of(kept)
+}
+
+// Returns the sizes of the spots among `nested_groups`, in the order that they should get places.
+fn sizes_in_turn(cases: [Case], small_sizes: [Int], goal: Goal, options: Options) -> List<Int> {
+  searched = cases.filter(case => not options.holds_back(case.id))
+  found = spots_among(cases, proposals.propose(searched, goal, options), goal, Options {
+    ..options,
+    max_spots: 99,
+  })
+
+  large_size = 3000 + small_sizes.sum()
+
+  // The blocks that have small groups really are worse than the others. If the search happens to
+  // propose those together, they're one more spot, and take failures from any below them.
+  if sizes_of(found).any(size => 300 < size < large_size) {
+    return by_extra_failures(found, cases, goal, options)
+  }
+
+  // The search can only rank the small groups by their searched cases, and needn't go on past twice
+  // `max_spots` of them.
+  seen = List.filled_by(small_sizes.size, n => searched.count(case => case.attributes.has("t{n}")))
+  var small = List<Int>()
+  for n, size in small_sizes {
+    rank = seen.count(other => other >= seen[n])
+    if rank <= 2 * options.max_spots or sizes_of(found).has(size) { small.push(size) }
+  }
+
+  if 10 * large_size > 9 * cases.size { small + [large_size] } else { [large_size] + small }
+}
+
 test "a large spot is the first to be kept, or the last if it's broad" (
   wording: Wording,
   small_count: InnerCount,
@@ -174,19 +235,23 @@ test "a large spot is the first to be kept, or the last if it's broad" (
   seed: Seed,
 ) {
   small_sizes = List.filled_by(small_count, n => 110 - 10 * n)
-  var blocks = List<Block>()
-  for n in 0..10 {
-    (large, healthy) = sides(wording, n)
-    blocks.append([block(large, 90, 300), block(healthy, 0, healthy_tens)])
-    if small_sizes.get(n) is some(size) { blocks.push(block("{large} t{n}=yes", size, size)) }
-  }
+  cases = nested_groups(wording, small_sizes, healthy_tens)
+  options = Options { max_spots, seed: u64(seed) }
+  expect sizes_of(search(cases, goal, options).spots).sorted()
+    == sizes_in_turn(cases, small_sizes, goal, options).first_items(max_spots).sorted()
+}
 
-  large_size = 3000 + small_sizes.sum()
-  is_broad = large_size > 9 * 10 * healthy_tens
-  in_turn = if is_broad { small_sizes + [large_size] } else { [large_size] + small_sizes }
-  report = search_blocks(blocks, goal, Options { max_spots, seed: u64(seed) })
-  expect report.spots.map(spot => Int(spot.counts.cases)).sorted()
-    == in_turn.first_items(max_spots).sorted()
+// With this seed, the small groups have 46, 49 and 48 searched cases.
+test "a slightly larger group can be passed over if fewer of its cases are searched" {
+  cases = nested_groups(:below, [110, 100, 90], 16)
+  report = search(cases, each(Goal.all), Options { max_spots: 1, seed: 4 })
+  expect conditions_in(report) == ["t1 is present"]
+}
+
+test "a range that takes in all the small groups can be kept before any of them" {
+  cases = nested_groups(:below, [110, 100, 90, 80], 32)
+  report = search(cases, each(Goal.all), Options { max_spots: 1, seed: 7 })
+  expect conditions_in(report) == ["length < 4"] and share(report.spots[0].counts) == "740/1580"
 }
 
 // The mild kind only stands out once the broad spot is set aside.
