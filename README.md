@@ -154,7 +154,7 @@ Stet proves the following for every report from either search. The claims are in
 - **Sizes.** A spot, its rest, its new cases, those left, each part and each entry of its breakdown all have at least `min_size` cases. Their held-back counts may be smaller. There are at most `max_spots` spots, of at most `max_terms` terms.
 - **Distinct spots.** A spot's new cases are worse by `min_gap` than those left, both on all the cases and on the held-back ones alone. No two spots have just the same cases, though they may overlap. If a spot differs from one above it only in its **cut-offs**, which are the numbers after `<` and `>=`, at least half of its cases are new.
 - **Regressions.** A spot that regressed has more failures than it had before. It and its new cases each got worse by `min_gap`, both on all the cases and on the held-back ones alone.
-- **The p-value.** A spot's p-value is at most `significance`. It's the largest result of the significance tests on the held-back cases, multiplied by `proposal_count`. Those tests compare the new cases with those left, and the spot with each part. For a regression, they also compare the spot and its new cases with their own past. Apart from the p-value, the new cases also pass their tests on all the cases, without that multiplying.
+- **The p-value.** A spot's p-value is at most `significance`. It's the largest result of the significance tests on the held-back cases, multiplied by `proposal_count`. Those tests compare the new cases with those left, and the spot with each part. For a regression, they also compare the spot and its new cases with their own past. Apart from the p-value, the new cases also pass their tests on all the cases, where the results aren't multiplied.
 - **Sets.** A spot's set has from two to `max_categories` different categories, in byte order, and its condition has no other term on that attribute. Each category was weak enough on the searched cases, by the rule under [Sets](#sets), though that may have been luck. These are checked for every spot before it's reported, and a condition that fails is dropped.
 - **Breakdowns.** Each category of a spot's sets has one entry if at least `min_size` of the spot's cases have it, and there are no other entries. They're in the order described under [Breakdowns](#breakdowns).
 - **Examples.** A spot's examples are the first `max_examples` of your own cases that are new in it and failed, and for a regression also passed before. No two of them have the same id.
@@ -164,7 +164,7 @@ It's also proved that a search ends, and that no index, sum or conversion in it 
 
 ## What's only tested
 Tests check the following, and no proof does.
-- Real weak spots are found, and noise seldom is. Nor are flaky groups, whose results merely flip between versions. The tests cover mild spots beside severe ones, severe ones inside mild ones, and narrow ranges.
+- Real weak spots are found. Noise is seldom reported, and the same goes for flaky groups, whose results merely flip between versions. The tests cover mild spots beside severe ones, severe ones inside mild ones, and narrow ranges.
 - The arithmetic inside the significance tests agrees with counting every possible draw, and with values that were worked out separately.
 - The hash holds back about the right share of the cases.
 - The right spots are kept when there are [too many](#too-many-spots), and one that has nearly every case only gets a place that's left over.
@@ -203,7 +203,7 @@ Each place in the report then goes to the worst proposal that can be shown there
 - Each category in its sets earns its place, as described under [Sets](#sets).
 
 ### Too many spots
-If there are more than `max_spots`, those with the most **extra failures** are kept. Those are the failures among a spot's new cases, less the number that they'd have at the rate of the cases that are in no spot. However many small spots stand out, the search goes on to look for larger ones. A spot that's dropped sets no cases aside, so one that only stood out beside it gives its place to the next.
+If there are more than `max_spots`, those with the most **extra failures** are kept. Those are the failures among a spot's new cases, less the number that they'd have at the rate of the cases that are in no spot. However many small spots stand out, the search goes on to look for larger ones. It goes by the searched cases, so among groups of about the same size it can pass over the largest. A spot that's dropped sets no cases aside, so one that only stood out beside it gives its place to the next.
 
 A spot is **broad** if more than nine tenths of all the cases meet its condition, including those in spots above. It says little more than that the rest are healthy, so the other spots are kept first. Broad ones then get any places that are left over, again by their extra failures. A place is left over if none of the others could be shown in it, so a spot that only stands out below a broad one can't push that one out. A report with room for all its spots shows the broad ones too, and being broad never changes the order.
 
